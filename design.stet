@@ -1,0 +1,242 @@
+// Declaring components, and wiring them together.
+
+part of reactor
+
+pub type Design<State: Owned + Copy, Value: Owned + Copy> {
+  components: List<ComponentEntry<State>> = [],
+  reactions: List<ReactionEntry<State, Value>> = [],
+  inputs: List<Inlet> = [],
+  actuators: List<Inlet> = [],
+  sensors: List<u32> = [],  // Each sensor's signal
+  signals: List<Signal> = [:silent],
+
+  // Equal timers share a signal, as do equal delays of one source, so that a thousand of them cost
+  // no more to keep track of than one.
+  shared_signals: Map<Signal, u32> = Map(),
+}
+
+type ComponentEntry<State> { name: Text, state: State, reactions: List<u32> = [] }
+
+type ReactionEntry<State: Owned + Copy, Value: Owned + Copy> {
+  name: Text,
+  component: u32,
+  body: fn(edit State, edit Instant<Value>),
+  inputs: List<Input>,
+  timers: List<Timer>,
+}
+
+// Where a connection ends: an input, or an actuator, which has no component.
+type Inlet { name: Text, component: u32?, signal: u32 = silent_signal }
+
+// Something that can happen at an instant. Times are in microseconds.
+type Signal = silent | output(Outlet) | sensor | timer(Beat) | delayed(Delay)
+
+data Outlet { name: Text, component: u32 }
+data Beat { first: Int, period: Int? }
+data Delay { source: u32, length: Int }
+
+// What an input reads until it's connected.
+const silent_signal: u32 = 0
+
+// A connection, by the names of its ends, such as "governor.demand".
+pub data Link { from: Text, to: Text }
+
+pub type DesignError =
+  | undelayed_loop(List<Link>)  // Each link ends at the component where the next one starts.
+  | connected_twice(Text)
+
+DesignError is Shown {
+  fn text(self) -> Text {
+    match self {
+      :undelayed_loop(links) => {
+        shown = links.map(link => "{link.from} -> {link.to}").join(", ")
+        "a loop of connections has no delay: {shown}"
+      }
+      :connected_twice(name) => "{name} already has a connection"
+    }
+  }
+}
+
+pub fn Design.new() -> Design<State, Value> { Design {} }
+
+// Adds a component, which starts in `state`.
+pub fn Design.component(edit self, name: Str, take state: State) -> Component {
+  @components.push(ComponentEntry { name, state })
+  Component { id: u32(@components.size - 1) }
+}
+
+pub fn Design.input(edit self, owner: Component, name: Str) -> Input {
+  @inputs.push(Inlet { name: @full_name(owner, name), component: owner.id })
+  Input { id: u32(@inputs.size - 1), component: owner.id }
+}
+
+pub fn Design.output(edit self, owner: Component, name: Str) -> Output {
+  signal = @add_signal(:output(Outlet { name: @full_name(owner, name), component: owner.id }))
+  Output { signal, component: owner.id }
+}
+
+// Adds a timer that's due at `first`, and then after each `period`. With no period it's due once.
+pub fn Design.timer(edit self, owner: Component, period: Duration?, first: Duration = 0s) -> Timer {
+  require first >= 0s, (period else 1us) > 0s
+
+  beat = Beat { first: first.micros(), period: period.map(length => length.micros()) }
+  Timer { signal: @shared_signal(:timer(beat)), component: owner.id }
+}
+
+// Adds a source of stamped readings.
+pub fn Design.sensor(edit self) -> Sensor {
+  @sensors.push(@add_signal(:sensor))
+  Sensor { id: u32(@sensors.size - 1) }
+}
+
+// Adds a way out. Each value that reaches it becomes a command.
+pub fn Design.actuator(edit self, name: Str) -> Actuator {
+  @actuators.push(Inlet { name, component: none })
+  Actuator { id: u32(@actuators.size - 1) }
+}
+
+// Adds a reaction, which runs once at each instant when any of `inputs` has a value or any of
+// `timers` is due. It may read all of its component's inputs, and set all of its outputs. A
+// component's reactions run in the order that they were added.
+pub fn Design.reaction(
+  edit self,
+  owner: Component,
+  name: Str,
+  take body: fn(edit State, edit Instant<Value>),
+  inputs: [Input] = [],
+  timers: [Timer] = [],
+) -> ignorable Reaction {
+  require inputs.size > 0 or timers.size > 0
+  require inputs.all(input => input.component == owner.id)
+  require timers.all(timer => timer.component == owner.id)
+
+  id = u32(@reactions.size)
+  @reactions.push(ReactionEntry {
+    name: @full_name(owner, name),
+    component: owner.id,
+    body,
+    inputs: copy inputs,
+    timers: copy timers,
+  })
+
+  @components[owner.id].reactions.push(id)
+  Reaction { id }
+}
+
+// What a connection can start at, and what it can end at.
+type Start = output(Output) | sensor(Sensor)
+type End = input(Input) | actuator(Actuator)
+
+trait Source { as_start(self) -> Start }
+trait Destination { as_end(self) -> End }
+
+pub Output is Source {
+  fn as_start(self) -> Start { :output(self) }
+}
+
+pub Sensor is Source {
+  fn as_start(self) -> Start { :sensor(self) }
+}
+
+pub Input is Destination {
+  fn as_end(self) -> End { :input(self) }
+}
+
+pub Actuator is Destination {
+  fn as_end(self) -> End { :actuator(self) }
+}
+
+// Connects an Output or a Sensor to an Input or an Actuator. Each value arrives `delay` after it
+// was sent. A source may have many connections, but a destination has only one, since nothing would
+// say which of two values wins.
+pub fn Design.connect(edit self, from: any Source, to: any Destination, delay: Duration = 0s)
+    fails DesignError {
+  require delay >= 0s
+
+  end = to.as_end()
+  if @inlet(end).signal != silent_signal { fail :connected_twice(@inlet(end).name) }
+
+  source = match from.as_start() {
+    :output(output) => output.signal
+    :sensor(sensor) => @sensors[sensor.id]
+  }
+
+  signal = if delay == 0s {
+    source
+  } else {
+    @shared_signal(:delayed(Delay { source, length: delay.micros() }))
+  }
+
+  @inlet(end).signal = signal
+}
+
+// Returns the reactions' names, level by level. Those in one level may run at the same time.
+pub fn Design.levels(self) -> List<List<Text>> fails DesignError {
+  @reactions_by_level().map(level => level.map(id => @reactions[id].name))
+}
+
+// A level has at most one reaction of each component, and has them in the components' order.
+fn Design.reactions_by_level(self) -> List<List<u32>> fails DesignError {
+  var nodes = @components.map(each => levels.Node { feeders: [], span: each.reactions.size })
+  for input in @inputs {
+    if input.component is some(component) and @signals[input.signal] is :output(outlet) {
+      nodes[component].feeders.push(outlet.component)
+    }
+  }
+
+  first_levels = levels.first_levels(nodes) catch found {
+    fail :undelayed_loop(@links_around(found))
+  }
+
+  var by_level = List<List<u32>>()
+  for index, component in @components {
+    for position, id in component.reactions {
+      level = first_levels[index] + position
+      by_level.grow_to(level + 1, [])
+      by_level[level].push(id)
+    }
+  }
+
+  by_level
+}
+
+// Names a connection for each step around a loop, in the direction that values travel.
+fn Design.links_around(self, found: levels.Loop) -> List<Link> {
+  var link_between = Map<(Int, Int), Link>()
+  for input in reverse @inputs {
+    if input.component is some(component) and @signals[input.signal] is :output(outlet) {
+      link_between[(outlet.component, component)] = Link { from: outlet.name, to: input.name }
+    }
+  }
+
+  var links = List<Link>(), from = found.nodes[0]
+  for to in reverse found.nodes {
+    links.push(link_between.get((from, to)) else panic("each step of a loop is a connection"))
+    from = to
+  }
+
+  links
+}
+
+fn Design.inlet(self, end: End) -> edit Inlet {
+  match end {
+    :input(input) => @inputs[input.id]
+    :actuator(actuator) => @actuators[actuator.id]
+  }
+}
+
+fn Design.full_name(self, owner: Component, name: Str) -> Text {
+  "{@components[owner.id].name}.{name}"
+}
+
+fn Design.add_signal(edit self, take signal: Signal) -> u32 {
+  @signals.push(signal)
+  u32(@signals.size - 1)
+}
+
+fn Design.shared_signal(edit self, signal: Signal) -> u32 {
+  if @shared_signals.get(signal) is some(id) { return id }
+  id = @add_signal(signal)
+  @shared_signals[signal] = id
+  id
+}
