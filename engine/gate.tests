@@ -1,0 +1,17 @@
+test "each sensor's stamps have to rise, but sensors needn't keep in step" {
+  var gate = Gate.new(2)
+  gate.admit(0, 50)
+  gate.admit(1, 0)
+  expect gate.admit(0, 50) fails :out_of_order
+  expect gate.admit(0, 49) fails :out_of_order
+  expect gate.admit(1, 1) succeeds
+}
+
+test "nothing gets in before the start, or at a sealed time" {
+  var gate = Gate.new(1)
+  expect gate.admit(0, -1) fails :too_late
+  gate.seal(10)
+  gate.seal(5)
+  expect gate.admit(0, 10) fails :too_late
+  expect gate.admit(0, 11) succeeds
+}
