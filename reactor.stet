@@ -7,9 +7,13 @@
 
 pub module
 
-part design, instant
+part design, instant, runtime, schedule
 
+import ./engine/agenda { Agenda }
+import ./engine/gate { Gate }
 import ./engine/levels
+import ./engine/ready { ReadySet }
+import ./engine/rows { Rows }
 
 // These handles are numbers within one Design. Use them only with that design and its runtimes.
 pub type Component { id: u32 }

@@ -1,0 +1,142 @@
+// Running a design, one instant after another. Nothing here reads a clock or waits.
+
+part of reactor
+
+// What a run reports. Within an instant, readings come in the order that their sensors were added,
+// and then commands in the order of their actuators.
+pub type Event<Value> = reading(Reading<Value>) | command(Command<Value>)
+pub data Reading<Value> { at: Duration, sensor: Sensor, value: Value }
+pub data Command<Value> { at: Duration, actuator: Actuator, value: Value }
+
+pub type Refusal = gate.Refusal
+
+pub type Runtime<State: Owned + Copy, Value: Owned + Copy> {
+  schedule: Schedule<State, Value>,
+  states: List<State>,
+  signals: Signals<Value>,
+  agenda: Agenda<Value>,
+  gate: Gate,
+  unsent: Deque<Event<Value>> = Deque(),
+
+  // These are empty between levels, and are kept so that an instant doesn't have to allocate.
+  batch: List<u32> = [],
+  writes: List<Write<Value>> = [],
+}
+
+type Signals<Value: Owned + Copy> { slots: List<Slot<Value>>, ready: ReadySet }
+
+// Returns a runtime at time zero. A design can be started any number of times.
+pub fn Design.start(self) -> Runtime<State, Value> fails DesignError {
+  (schedule, agenda) = @schedule()
+  signals = Signals {
+    slots: List.filled(@signals.size, Slot<Value> {}),
+    ready: ReadySet.new(schedule.jobs.size + schedule.exits.size),
+  }
+
+  states = @components.map(component => component.state)
+  Runtime { schedule, states, signals, agenda, gate: Gate.new(@sensors.size) }
+}
+
+pub fn Runtime.state(self, component: Component) -> read State { @states[component.id] }
+
+// Queues a reading for its instant. Each sensor's stamps have to rise, and be later than what has
+// already run.
+pub fn Runtime.inject(edit self, sensor: Sensor, at: Duration, take value: Value) fails Refusal {
+  @gate.admit(sensor.id, at.micros())
+  @agenda.send(sensor.id, at.micros(), @schedule.sensor_signals[sensor.id], value)
+}
+
+// Returns the next time at which anything is due, as far as the readings so far show.
+pub fn Runtime.next_time(self) -> Duration? { @agenda.next_time().map(at => at * 1us) }
+
+// Runs every instant up to and including `through`, as fast as it can, and passes each one's events
+// to `emit` once it's over. If `emit` fails, the next run begins by offering it that event again.
+pub fn Runtime.run<State: Owned + Copy, Value: Owned + Copy, E>(
+  edit self,
+  through: Duration,
+  emit: fn(Event<Value>) fails E,
+) fails E {
+  loop {
+    while @unsent.first() is some(event) {
+      emit(event)
+      @unsent.pop_front()
+    }
+
+    at = @agenda.next_time() else break
+    if at > through.micros() { break }
+    @run_instant(at)
+  }
+
+  @gate.seal(through.micros())
+}
+
+fn Runtime.run_instant(edit self, at: Int) {
+  @gate.seal(at)
+  @agenda.take_due(at, (lane, signal, take value) => {
+    if lane < @schedule.sensor_signals.size and value is some(reading) {
+      @unsent.push_back(:reading(Reading {
+        at: at * 1us,
+        sensor: Sensor { id: lane },
+        value: reading,
+      }))
+    }
+
+    @signals.raise(@schedule.wakes, signal, at, value)
+  })
+
+  // A job only wakes jobs of later levels, so one pass from the front finds them all.
+  var done: Size = 0
+  while @signals.ready.first(done) is some(first) {
+    @batch.clear()
+    if first >= @schedule.jobs.size { return @run_exits(at, first) }
+    done = @schedule.jobs[first].level_end
+    @signals.ready.take_up_to(first, done, edit @batch)
+    @run_level(at)
+  }
+}
+
+inline fn Runtime.run_level(edit self, at: Int) {
+  var now = Instant {
+    at,
+    slots: @signals.slots,
+    input_signals: @schedule.input_signals,
+    writes: replace(edit @writes, []),
+  }
+
+  for index in @batch {
+    job = @schedule.jobs[index]
+    now.component = job.component
+    job.body(edit @states[job.component], edit now)
+  }
+
+  @writes = take now.writes
+  for write in @writes {
+    @signals.raise(@schedule.wakes, write.signal, at, write.value)
+  }
+
+  @writes.clear()
+}
+
+fn Runtime.run_exits(edit self, at: Int, first: Size) {
+  @signals.ready.take_up_to(first, @schedule.jobs.size + @schedule.exits.size, edit @batch)
+  for index in @batch {
+    exit = @schedule.exits[index - @schedule.jobs.size]
+    value = @signals.slots[exit.signal].value else panic("only a value wakes an exit")
+    match exit.to {
+      :actuator(actuator) => @unsent.push_back(:command(Command { at: at * 1us, actuator, value }))
+      :later(later) => @agenda.send(later.lane, at + later.length, later.signal, value)
+    }
+  }
+}
+
+// Makes a signal present at an instant, and wakes the jobs that wait for it.
+inline fn Signals.raise(
+  edit self,
+  wakes: Rows<ready.Group>,
+  signal: u32,
+  at: Int,
+  take value: Value?,
+) {
+  @slots[signal] = Slot { at, value }
+  for group in wakes.row(signal) { @ready.wake(group) }
+}

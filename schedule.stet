@@ -1,0 +1,70 @@
+// Turns a design into the flat tables that a runtime dispatches from.
+
+part of reactor
+
+// Everything that a signal can wake is a job. The reactions come first, level by level, and the
+// exits follow them.
+type Schedule<State: Owned + Copy, Value: Owned + Copy> {
+  jobs: List<Job<State, Value>>,
+  exits: List<Exit>,
+  wakes: Rows<ready.Group>,  // A row for each signal
+  input_signals: List<u32>,
+  sensor_signals: List<u32>,
+}
+
+type Job<State: Owned + Copy, Value: Owned + Copy> {
+  body: fn(edit State, edit Instant<Value>),
+  component: u32,
+  level_end: u32,  // The first job of the next level
+}
+
+// A way for a signal's value to leave its instant. Exits run last, and so see only final values.
+data Exit { signal: u32, to: ExitTarget }
+type ExitTarget = actuator(Actuator) | later(Postponement)
+data Postponement { lane: u32, length: Int, signal: u32 }
+
+// Also returns the agenda that a run starts with. Its lane k is for the readings of sensor k.
+fn Design.schedule(self) -> (Schedule<State, Value>, Agenda<Value>) fails DesignError {
+  var woken = List.filled(@signals.size, List<u32>()), jobs = List<Job<State, Value>>()
+  for level in @reactions_by_level() {
+    level_end = u32(jobs.size + level.size)
+    for id in level {
+      reaction = @reactions[id]
+      for input in reaction.inputs { woken[@inputs[input.id].signal].push(u32(jobs.size)) }
+      for timer in reaction.timers { woken[timer.signal].push(u32(jobs.size)) }
+      jobs.push(Job { body: reaction.body, component: reaction.component, level_end })
+    }
+  }
+
+  var agenda = Agenda<Value>.new(), exits = List<Exit>(), lane_for_delay = Map<Int, u32>()
+  for _ in @sensors { agenda.add_queue() }
+  for id, signal in @signals {
+    match signal {
+      :timer(beat) => agenda.add_timer(u32(id), beat.first, beat.period)
+      :delayed(Delay { source, length }) => {
+        lane = lane_for_delay.get_or_insert_by(length, () => agenda.add_queue())
+        exits.push(Exit {
+          signal: source,
+          to: :later(Postponement { lane, length, signal: u32(id) }),
+        })
+      }
+      :silent | :output(_) | :sensor => {}
+    }
+  }
+
+  for id, actuator in @actuators {
+    exits.push(Exit { signal: actuator.signal, to: :actuator(Actuator { id: u32(id) }) })
+  }
+
+  for index, exit in exits { woken[exit.signal].push(u32(jobs.size + index)) }
+
+  schedule = Schedule {
+    jobs,
+    exits,
+    wakes: Rows.of(woken.map(ready.groups_of)),
+    input_signals: @inputs.map(input => input.signal),
+    sensor_signals: @sensors,
+  }
+
+  (schedule, agenda)
+}
