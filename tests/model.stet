@@ -1,0 +1,78 @@
+// The slow, plain version. It has no levels or queues: it visits every microsecond, keeps every
+// value that was ever sent, and runs a component by first running whatever feeds it.
+
+import ./network { Entry, Network, Source, View, Wire, behave }
+
+type Model {
+  states: List<u64>,
+  has_run: Set<(Int, Int)> = Set(),  // By time and part
+  sent: Map<(Int, Source), u64> = Map(),
+}
+
+pub fn expected_entries(network: Network) -> List<Entry> {
+  var model = Model { states: network.parts.map(_ => u64(0)) }, entries = List<Entry>()
+  for at in 0..=network.end {
+    for sample in network.samples.filter(sample => sample.at == at) {
+      model.sent[(at, :sensor(sample.sensor))] = sample.value
+      entries.push(:reading(at, sample.sensor, sample.value))
+    }
+
+    for index in 0..network.parts.size { model.run_part(network, index, at) }
+    for index, wire in network.actuators {
+      if model.value_on(wire, at) is some(value) { entries.push(:command(at, index, value)) }
+    }
+  }
+
+  entries
+}
+
+fn Model.run_part(edit self, network: Network, index: Int, at: Int) {
+  if not @has_run.add((at, index)) { return }
+  part = network.parts[index]
+  for feeder in feeders(network, index) { @run_part(network, feeder, at) }
+
+  view = View {
+    at,
+    present: part.inputs.map(wire => @value_on(try wire, at)),
+    latest: part.inputs.map(wire => @latest_on(try wire, at)),
+    due: part.timers.map(beat => {
+      at == beat.first
+        or (at > beat.first and beat.period is some(period) and (at - beat.first) % period == 0)
+    }),
+  }
+
+  for rule in part.rules {
+    if rule.inputs.any(k => view.present[k] is not none) or rule.timers.any(k => view.due[k]) {
+      for k, output in behave(edit @states[index], rule.salt, view) {
+        if output is some(value) { @sent[(at, :output(index, k))] = value }
+      }
+    }
+  }
+}
+
+fn Model.value_on(self, wire: Wire, at: Int) -> u64? { @sent.get((at - wire.delay, wire.source)) }
+
+fn Model.latest_on(self, wire: Wire, at: Int) -> u64? {
+  for earlier in reverse 0..=at {
+    if @value_on(wire, earlier) is some(value) { return value }
+  }
+
+  none
+}
+
+// The parts that reach this one with no delay.
+fn feeders(network: Network, index: Int) -> List<Int> {
+  network.parts[index].inputs.filter_map(input => {
+    if input is some(Wire { source: :output(from, _), delay: 0 }) { from } else { none }
+  })
+}
+
+// Without a loop, no chain of feeders is as long as the number of parts.
+pub fn has_undelayed_loop(network: Network) -> Bool {
+  var reached = List.filled_by(network.parts.size, index => index)
+  for _ in network.parts {
+    reached = Set.of(reached.flat_map(index => feeders(network, index))).keys()
+  }
+
+  not reached.is_empty()
+}

@@ -1,0 +1,64 @@
+import reactor { Link }
+import ./network { random_network }
+
+type PartCount = Int where 0 <= it <= 12
+
+test "the runtime agrees with the model" (seed: Int, part_count: PartCount) {
+  network = random_network(seed, part_count, end: 30)
+  wired = network.wired()
+  expect network.run(wired).map(event => wired.entry(event)) == expected_entries(network)
+}
+
+test "it agrees when levels are wider than a word of the ready set" {
+  network = random_network(each(1, 2), 400, end: 12)
+  wired = network.wired()
+  expect wired.design.levels().any(level => level.size > 64)
+  expect network.run(wired).map(event => wired.entry(event)) == expected_entries(network)
+}
+
+test "it doesn't matter how a run is cut up, or how early readings come" (
+  seed: Int,
+  step: PartCount,
+) {
+  network = random_network(seed, 6, end: 30)
+  wired = network.wired()
+  var runtime = wired.design.start(), entries = List<Entry>(), samples = Deque.of(network.samples)
+  for at in 0..=network.end {
+    if at % (step + 1) != 0 and at != network.end { continue }
+    while samples.first() is some(sample) and sample.at <= at {
+      runtime.inject(wired.sensors[sample.sensor], sample.at * 1us, sample.value)
+      samples.pop_front()
+    }
+
+    runtime.run(at * 1us, event => entries.push(wired.entry(event)))
+  }
+
+  expect entries == expected_entries(network)
+}
+
+fn undelayed_links(network: Network) -> List<Link> {
+  var links = List<Link>()
+  for index, part in network.parts {
+    for k, input in part.inputs {
+      if input is some(Wire { source: :output(from, output), delay: 0 }) {
+        links.push(Link { from: "{from}.out{output}", to: "{index}.in{k}" })
+      }
+    }
+  }
+
+  links
+}
+
+test "just the designs with a loop are refused, and the loop shown is real" (
+  seed: Int,
+  part_count: PartCount,
+) {
+  network = random_network(seed, part_count, end: 0, may_loop: true)
+  var shown = List<Link>()
+  _ = network.wired().design.start() catch :undelayed_loop(links) { shown = links }
+  expect shown.is_empty() != has_undelayed_loop(network)
+  for index, link in shown {
+    expect undelayed_links(network).has(link)
+    expect link.to.cut('.').0 == shown[(index + 1) % shown.size].from.cut('.').0
+  }
+}

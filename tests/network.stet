@@ -1,0 +1,179 @@
+// Random networks of components, as plain data that both the runtime and the model can run. Times
+// are in microseconds. Each reaction hashes all that it can see, so any slip reaches a command.
+
+import random { Rng }
+import reactor { Actuator, Design, Event, Input, Instant, Output, Sensor, Timer }
+
+pub const sensor_count = 3
+pub const outputs_each = 2
+
+pub type Source = sensor(Int) | output(Int, Int)
+pub data Wire { source: Source, delay: Int }
+pub data Beat { first: Int, period: Int? }
+pub data Rule { name: Text, salt: u64, inputs: List<Int>, timers: List<Int> }
+pub data Part { inputs: List<Wire?>, timers: List<Beat>, rules: List<Rule> }
+pub data Sample { at: Int, sensor: Int, value: u64 }
+pub data Network { parts: List<Part>, actuators: List<Wire>, samples: List<Sample>, end: Int }
+
+// What a reaction can see at an instant.
+pub data View { at: Int, present: List<u64?>, latest: List<u64?>, due: List<Bool> }
+
+// What every reaction does. It returns the value, if any, for each output.
+pub fn behave(edit state: u64, salt: u64, view: View) -> List<u64?> {
+  state = mix(mix(state, salt), u64(view.at))
+  for value in view.present { state = mix(state, value else 1) }
+  for value in view.latest { state = mix(state, value else 2) }
+  for is_due in view.due { state = mix(state, u64(Int(is_due))) }
+  List.filled_by(outputs_each, k => if mix(state, u64(k)) % 4 == 0 {
+    none
+  } else {
+    state +% u64(k)
+  })
+}
+
+fn mix(a: u64, b: u64) -> u64 { ((a ^ b) *% 0x9e37_79b9_7f4a_7c15).rotate_left(29) +% 1 }
+
+// Unless `may_loop` is true, a wire with no delay only goes from a lower rank to a higher one.
+pub fn random_network(seed: Int, part_count: Size, end: Size, may_loop: Bool = false) -> Network {
+  var rng = random.new(seed)
+  ranks = List.filled_by(part_count, _ => rng.below(5))
+  parts = List.filled_by(part_count, index => {
+    inputs: List<Wire?> = List.filled_by(1 + rng.below(3), _ => {
+      var wire = random_wire(edit rng, part_count)
+      if wire.source is :output(from, _) and ranks[from] >= ranks[index] and not may_loop {
+        wire.delay = max(wire.delay, 1)
+      }
+
+      if rng.chance(0.1) { none } else { wire }
+    })
+
+    timers = List.filled_by(rng.below(3), _ => {
+      Beat { first: rng.below(4), period: if rng.chance(0.2) { none } else { 3 + rng.below(4) } }
+    })
+
+    rules = List.filled_by(
+      rng.below(4),
+      k => random_rule(edit rng, "{index}.{k}", inputs.size, timers.size),
+    )
+    Part { inputs, timers, rules }
+  })
+
+  var samples = List<Sample>()
+  for at in 0..=end {
+    for sensor in 0..sensor_count {
+      if rng.chance(0.2) { samples.push(Sample { at, sensor, value: rng.next() }) }
+    }
+  }
+
+  actuators = List.filled_by(part_count + 1, _ => random_wire(edit rng, part_count))
+  Network { parts, actuators, samples, end }
+}
+
+fn random_wire(edit rng: Rng, part_count: Size) -> Wire {
+  source: Source = if part_count == 0 or rng.chance(0.2) {
+    :sensor(rng.below(sensor_count))
+  } else {
+    :output(rng.below(part_count), rng.below(outputs_each))
+  }
+
+  Wire { source, delay: if rng.chance(0.7) { 0 } else { 1 + rng.below(5) } }
+}
+
+fn random_rule(edit rng: Rng, name: Str, input_count: Size, timer_count: Size) -> Rule {
+  Rule {
+    name,
+    salt: rng.next(),
+    inputs: List.filled_by(1 + rng.below(2), _ => rng.below(input_count)),
+    timers: List.filled_by(rng.below(timer_count + 1), _ => rng.below(timer_count)),
+  }
+}
+
+// A network as a real design.
+pub data Wired { design: Design<u64, u64>, sensors: List<Sensor>, actuators: List<Actuator> }
+
+data Ports { inputs: List<Input>, outputs: List<Output>, timers: List<Timer> }
+
+pub fn Network.wired(self) -> Wired {
+  var design = Design<u64, u64>.new(), all_ports = List<Ports>()
+  for index, part in @parts {
+    component = design.component("{index}", 0)
+    ports = Ports {
+      inputs: List.filled_by(part.inputs.size, k => design.input(component, "in{k}")),
+      outputs: List.filled_by(outputs_each, k => design.output(component, "out{k}")),
+      timers: part.timers.map(beat => {
+        design.timer(component, beat.period.map(period => period * 1us), beat.first * 1us)
+      }),
+    }
+
+    for k, rule in part.rules {
+      inputs = rule.inputs.map(input => ports.inputs[input])
+      timers = rule.timers.map(timer => ports.timers[timer])
+      design.reaction(component, "{k}", react(_, _, ports, rule.salt), inputs, timers)
+    }
+
+    all_ports.push(ports)
+  }
+
+  sensors = List.filled_by(sensor_count, _ => design.sensor())
+  for index, part in @parts {
+    for k, input in part.inputs {
+      wire = input else continue
+      to = all_ports[index].inputs[k]
+      match wire.source {
+        :sensor(sensor) => design.connect(sensors[sensor], to, wire.delay * 1us)
+        :output(from, output) =>
+          design.connect(all_ports[from].outputs[output], to, wire.delay * 1us)
+      }
+    }
+  }
+
+  actuators = @actuators.map(wire => {
+    to = design.actuator("actuator")
+    match wire.source {
+      :sensor(sensor) => design.connect(sensors[sensor], to, wire.delay * 1us)
+      :output(from, output) => design.connect(all_ports[from].outputs[output], to, wire.delay * 1us)
+    }
+
+    to
+  })
+
+  Wired { design, sensors, actuators }
+}
+
+fn react(edit state: u64, edit now: Instant<u64>, ports: Ports, salt: u64) {
+  view = View {
+    at: now.time().micros(),
+    present: ports.inputs.map(input => now.get(input)),
+    latest: ports.inputs.map(input => now.latest(input)),
+    due: ports.timers.map(timer => now.is_due(timer)),
+  }
+
+  for k, output in behave(edit state, salt, view) {
+    if output is some(value) { now.set(ports.outputs[k], value) }
+  }
+}
+
+// An event in the network's own terms: a time, what it's about and a value.
+pub type Entry = reading(Int, Int, u64) | command(Int, Int, u64)
+
+pub fn Wired.entry(self, event: Event<u64>) -> Entry {
+  match event {
+    :reading(it) => :reading(it.at.micros(), position(@sensors, it.sensor), it.value)
+    :command(it) => :command(it.at.micros(), position(@actuators, it.actuator), it.value)
+  }
+}
+
+fn position<T: Equal>(handles: [T], handle: T) -> Int {
+  handles.find(handle) else panic("an event names a handle from another design")
+}
+
+// Runs a network on the real runtime, with all of its readings injected beforehand.
+pub fn Network.run(self, wired: Wired) -> List<Event<u64>> {
+  var runtime = wired.design.start(), events = List<Event<u64>>()
+  for sample in @samples {
+    runtime.inject(wired.sensors[sample.sensor], sample.at * 1us, sample.value)
+  }
+
+  runtime.run(@end * 1us, event => events.push(event))
+  events
+}
