@@ -23,6 +23,12 @@ type ReactionEntry<State: Owned + Copy, Value: Owned + Copy> {
   body: fn(edit State, edit Instant<Value>),
   inputs: List<Input>,
   timers: List<Timer>,
+  fallback: Fallback<State, Value>? = none,
+}
+
+type Fallback<State: Owned + Copy, Value: Owned + Copy> {
+  deadline: Duration,
+  body: fn(edit State, edit Instant<Value>),
 }
 
 // Where a connection ends: an input, or an actuator, which has no component.
@@ -122,6 +128,22 @@ pub fn Design.reaction(
   @components[owner.id].reactions.push(id)
   Reaction { id }
 }
+
+// Runs `fallback` in place of a reaction whenever that's about to start more than `deadline` after
+// its instant's time. A reaction that starts in time is never interrupted.
+pub fn Design.set_deadline(
+  edit self,
+  reaction: Reaction,
+  deadline: Duration,
+  take fallback: fn(edit State, edit Instant<Value>),
+) {
+  require deadline >= 0s
+
+  @reactions[reaction.id].fallback = Fallback { deadline, body: fallback }
+}
+
+// Returns a name such as "governor.regulate".
+pub fn Design.reaction_name(self, reaction: Reaction) -> Str { @reactions[reaction.id].name }
 
 // What a connection can start at, and what it can end at.
 type Start = output(Output) | sensor(Sensor)

@@ -3,10 +3,14 @@
 part of reactor
 
 // What a run reports. Within an instant, readings come in the order that their sensors were added,
-// and then commands in the order of their actuators.
-pub type Event<Value> = reading(Reading<Value>) | command(Command<Value>)
+// then misses level by level, and then commands in the order of their actuators.
+pub type Event<Value> = reading(Reading<Value>) | miss(Miss) | command(Command<Value>)
 pub data Reading<Value> { at: Duration, sensor: Sensor, value: Value }
+pub data Miss { at: Duration, reaction: Reaction }
 pub data Command<Value> { at: Duration, actuator: Actuator, value: Value }
+
+// A reaction that has a deadline, and is about to start.
+pub data Due { at: Duration, reaction: Reaction, deadline: Duration }
 
 pub type Refusal = gate.Refusal
 
@@ -51,9 +55,21 @@ pub fn Runtime.next_time(self) -> Duration? { @agenda.next_time().map(at => at *
 
 // Runs every instant up to and including `through`, as fast as it can, and passes each one's events
 // to `emit` once it's over. If `emit` fails, the next run begins by offering it that event again.
+// No reaction is ever late in such a run.
 pub fn Runtime.run<State: Owned + Copy, Value: Owned + Copy, E>(
   edit self,
   through: Duration,
+  emit: fn(Event<Value>) fails E,
+) fails E {
+  @run_with_deadlines(through, _ => false, emit)
+}
+
+// Like `run`, but asks `is_late` before each reaction that has a deadline. That's the only way for
+// physical time to affect a run, and each answer of true is reported as a miss.
+pub fn Runtime.run_with_deadlines<State: Owned + Copy, Value: Owned + Copy, E>(
+  edit self,
+  through: Duration,
+  is_late: fn(Due) -> Bool,
   emit: fn(Event<Value>) fails E,
 ) fails E {
   loop {
@@ -64,13 +80,13 @@ pub fn Runtime.run<State: Owned + Copy, Value: Owned + Copy, E>(
 
     at = @agenda.next_time() else break
     if at > through.micros() { break }
-    @run_instant(at)
+    @run_instant(at, is_late)
   }
 
   @gate.seal(through.micros())
 }
 
-fn Runtime.run_instant(edit self, at: Int) {
+fn Runtime.run_instant(edit self, at: Int, is_late: fn(Due) -> Bool) {
   @gate.seal(at)
   @agenda.take_due(at, (lane, signal, take value) => {
     if lane < @schedule.sensor_signals.size and value is some(reading) {
@@ -91,11 +107,11 @@ fn Runtime.run_instant(edit self, at: Int) {
     if first >= @schedule.jobs.size { return @run_exits(at, first) }
     done = @schedule.jobs[first].level_end
     @signals.ready.take_up_to(first, done, edit @batch)
-    @run_level(at)
+    @run_level(at, is_late)
   }
 }
 
-inline fn Runtime.run_level(edit self, at: Int) {
+inline fn Runtime.run_level(edit self, at: Int, is_late: fn(Due) -> Bool) {
   var now = Instant {
     at,
     slots: @signals.slots,
@@ -104,7 +120,7 @@ inline fn Runtime.run_level(edit self, at: Int) {
   }
 
   for index in @batch {
-    job = @schedule.jobs[index]
+    job = @schedule.jobs[@schedule.job_to_run(index, at, is_late, edit @unsent)]
     now.component = job.component
     job.body(edit @states[job.component], edit now)
   }
@@ -115,6 +131,23 @@ inline fn Runtime.run_level(edit self, at: Int) {
   }
 
   @writes.clear()
+}
+
+// Returns the job itself, or if it's late, reports the miss and returns its fallback.
+inline fn Schedule.job_to_run(
+  self,
+  job: u32,
+  at: Int,
+  is_late: fn(Due) -> Bool,
+  edit events: Deque<Event<Value>>,
+) -> u32 {
+  deadline = @jobs[job].deadline else return job
+  if not is_late(Due { at: at * 1us, reaction: deadline.reaction, deadline: deadline.length }) {
+    return job
+  }
+
+  events.push_back(:miss(Miss { at: at * 1us, reaction: deadline.reaction }))
+  deadline.fallback_job
 }
 
 fn Runtime.run_exits(edit self, at: Int, first: Size) {

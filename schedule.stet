@@ -2,8 +2,8 @@
 
 part of reactor
 
-// Everything that a signal can wake is a job. The reactions come first, level by level, and the
-// exits follow them.
+// Everything that a signal can wake is a job. The reactions come first, level by level. Then come
+// their fallbacks, which are never woken but only swapped in, and then the exits.
 type Schedule<State: Owned + Copy, Value: Owned + Copy> {
   jobs: List<Job<State, Value>>,
   exits: List<Exit>,
@@ -16,7 +16,10 @@ type Job<State: Owned + Copy, Value: Owned + Copy> {
   body: fn(edit State, edit Instant<Value>),
   component: u32,
   level_end: u32,  // The first job of the next level
+  deadline: Deadline? = none,
 }
+
+data Deadline { reaction: Reaction, length: Duration, fallback_job: u32 }
 
 // A way for a signal's value to leave its instant. Exits run last, and so see only final values.
 data Exit { signal: u32, to: ExitTarget }
@@ -26,15 +29,30 @@ data Postponement { lane: u32, length: Int, signal: u32 }
 // Also returns the agenda that a run starts with. Its lane k is for the readings of sensor k.
 fn Design.schedule(self) -> (Schedule<State, Value>, Agenda<Value>) fails DesignError {
   var woken = List.filled(@signals.size, List<u32>()), jobs = List<Job<State, Value>>()
+  var fallbacks = List<Job<State, Value>>()
   for level in @reactions_by_level() {
     level_end = u32(jobs.size + level.size)
     for id in level {
       reaction = @reactions[id]
       for input in reaction.inputs { woken[@inputs[input.id].signal].push(u32(jobs.size)) }
       for timer in reaction.timers { woken[timer.signal].push(u32(jobs.size)) }
-      jobs.push(Job { body: reaction.body, component: reaction.component, level_end })
+
+      var job = Job { body: reaction.body, component: reaction.component, level_end }
+      if reaction.fallback is some(fallback) {
+        fallback_job = u32(@reactions.size + fallbacks.size)
+        fallbacks.push(Job { ..job, body: fallback.body })
+        job.deadline = Deadline {
+          reaction: Reaction { id },
+          length: fallback.deadline,
+          fallback_job,
+        }
+      }
+
+      jobs.push(job)
     }
   }
+
+  jobs.append(fallbacks)
 
   var agenda = Agenda<Value>.new(), exits = List<Exit>(), lane_for_delay = Map<Int, u32>()
   for _ in @sensors { agenda.add_queue() }

@@ -1,12 +1,13 @@
 // The slow, plain version. It has no levels or queues: it visits every microsecond, keeps every
 // value that was ever sent, and runs a component by first running whatever feeds it.
 
-import ./network { Entry, Network, Source, View, Wire, behave }
+import ./network { Entry, Network, Source, View, Wire, behave, is_late }
 
 type Model {
   states: List<u64>,
   has_run: Set<(Int, Int)> = Set(),  // By time and part
   sent: Map<(Int, Source), u64> = Map(),
+  misses: List<Entry> = [],
 }
 
 pub fn expected_entries(network: Network) -> List<Entry> {
@@ -18,12 +19,27 @@ pub fn expected_entries(network: Network) -> List<Entry> {
     }
 
     for index in 0..network.parts.size { model.run_part(network, index, at) }
+    entries.append(replace(edit model.misses, []))
     for index, wire in network.actuators {
       if model.value_on(wire, at) is some(value) { entries.push(:command(at, index, value)) }
     }
   }
 
-  entries
+  with_misses_sorted(entries)
+}
+
+// The model has no levels, so it finds an instant's misses in another order than the runtime does.
+pub fn with_misses_sorted(entries: [Entry]) -> List<Entry> {
+  var sorted = copy entries
+  for end in 1..sorted.size {
+    for k in reverse 1..=end {
+      (:miss(at, name), :miss(next_at, next_name)) = (sorted[k - 1], sorted[k]) else break
+      if at != next_at or name <= next_name { break }
+      sorted.swap(k - 1, k)
+    }
+  }
+
+  sorted
 }
 
 fn Model.run_part(edit self, network: Network, index: Int, at: Int) {
@@ -43,7 +59,10 @@ fn Model.run_part(edit self, network: Network, index: Int, at: Int) {
 
   for rule in part.rules {
     if rule.inputs.any(k => view.present[k] is not none) or rule.timers.any(k => view.due[k]) {
-      for k, output in behave(edit @states[index], rule.salt, view) {
+      falls_back = rule.has_deadline and is_late(rule.name, at)
+      if falls_back { @misses.push(:miss(at, rule.name)) }
+      salt = if falls_back { ~rule.salt } else { rule.salt }
+      for k, output in behave(edit @states[index], salt, view) {
         if output is some(value) { @sent[(at, :output(index, k))] = value }
       }
     }

@@ -1,19 +1,23 @@
-import reactor { Link }
-import ./network { random_network }
+import reactor { Event, Link }
+import ./network { Wired, random_network }
 
 type PartCount = Int where 0 <= it <= 12
+
+fn agrees(network: Network, wired: Wired, events: [Event<u64>]) -> Bool {
+  with_misses_sorted(events.map(event => wired.entry(event))) == expected_entries(network)
+}
 
 test "the runtime agrees with the model" (seed: Int, part_count: PartCount) {
   network = random_network(seed, part_count, end: 30)
   wired = network.wired()
-  expect network.run(wired).map(event => wired.entry(event)) == expected_entries(network)
+  expect agrees(network, wired, network.run(wired))
 }
 
 test "it agrees when levels are wider than a word of the ready set" {
   network = random_network(each(1, 2), 400, end: 12)
   wired = network.wired()
   expect wired.design.levels().any(level => level.size > 64)
-  expect network.run(wired).map(event => wired.entry(event)) == expected_entries(network)
+  expect agrees(network, wired, network.run(wired))
 }
 
 test "it doesn't matter how a run is cut up, or how early readings come" (
@@ -22,7 +26,9 @@ test "it doesn't matter how a run is cut up, or how early readings come" (
 ) {
   network = random_network(seed, 6, end: 30)
   wired = network.wired()
-  var runtime = wired.design.start(), entries = List<Entry>(), samples = Deque.of(network.samples)
+  var runtime = wired.design.start()
+  var events = List<Event<u64>>()
+  var samples = Deque.of(network.samples)
   for at in 0..=network.end {
     if at % (step + 1) != 0 and at != network.end { continue }
     while samples.first() is some(sample) and sample.at <= at {
@@ -30,10 +36,10 @@ test "it doesn't matter how a run is cut up, or how early readings come" (
       samples.pop_front()
     }
 
-    runtime.run(at * 1us, event => entries.push(wired.entry(event)))
+    runtime.run_with_deadlines(at * 1us, due => wired.is_late(due), event => events.push(event))
   }
 
-  expect entries == expected_entries(network)
+  expect agrees(network, wired, events)
 }
 
 fn undelayed_links(network: Network) -> List<Link> {

@@ -2,7 +2,7 @@
 // are in microseconds. Each reaction hashes all that it can see, so any slip reaches a command.
 
 import random { Rng }
-import reactor { Actuator, Design, Event, Input, Instant, Output, Sensor, Timer }
+import reactor { Actuator, Design, Due, Event, Input, Instant, Output, Sensor, Timer }
 
 pub const sensor_count = 3
 pub const outputs_each = 2
@@ -10,7 +10,7 @@ pub const outputs_each = 2
 pub type Source = sensor(Int) | output(Int, Int)
 pub data Wire { source: Source, delay: Int }
 pub data Beat { first: Int, period: Int? }
-pub data Rule { name: Text, salt: u64, inputs: List<Int>, timers: List<Int> }
+pub data Rule { name: Text, salt: u64, inputs: List<Int>, timers: List<Int>, has_deadline: Bool }
 pub data Part { inputs: List<Wire?>, timers: List<Beat>, rules: List<Rule> }
 pub data Sample { at: Int, sensor: Int, value: u64 }
 pub data Network { parts: List<Part>, actuators: List<Wire>, samples: List<Sample>, end: Int }
@@ -18,7 +18,8 @@ pub data Network { parts: List<Part>, actuators: List<Wire>, samples: List<Sampl
 // What a reaction can see at an instant.
 pub data View { at: Int, present: List<u64?>, latest: List<u64?>, due: List<Bool> }
 
-// What every reaction does. It returns the value, if any, for each output.
+// What every reaction does, and with its salt inverted, every fallback. It returns the value, if
+// any, for each output.
 pub fn behave(edit state: u64, salt: u64, view: View) -> List<u64?> {
   state = mix(mix(state, salt), u64(view.at))
   for value in view.present { state = mix(state, value else 1) }
@@ -29,6 +30,13 @@ pub fn behave(edit state: u64, salt: u64, view: View) -> List<u64?> {
   } else {
     state +% u64(k)
   })
+}
+
+// Makes about a third of the starts late.
+pub fn is_late(name: Str, at: Int) -> Bool {
+  var hash = u64(at)
+  for byte in name.bytes { hash = mix(hash, byte) }
+  hash % 3 == 0
 }
 
 fn mix(a: u64, b: u64) -> u64 { ((a ^ b) *% 0x9e37_79b9_7f4a_7c15).rotate_left(29) +% 1 }
@@ -85,6 +93,7 @@ fn random_rule(edit rng: Rng, name: Str, input_count: Size, timer_count: Size) -
     salt: rng.next(),
     inputs: List.filled_by(1 + rng.below(2), _ => rng.below(input_count)),
     timers: List.filled_by(rng.below(timer_count + 1), _ => rng.below(timer_count)),
+    has_deadline: rng.chance(0.4),
   }
 }
 
@@ -108,7 +117,10 @@ pub fn Network.wired(self) -> Wired {
     for k, rule in part.rules {
       inputs = rule.inputs.map(input => ports.inputs[input])
       timers = rule.timers.map(timer => ports.timers[timer])
-      design.reaction(component, "{k}", react(_, _, ports, rule.salt), inputs, timers)
+      reaction = design.reaction(component, "{k}", react(_, _, ports, rule.salt), inputs, timers)
+      if rule.has_deadline {
+        design.set_deadline(reaction, 1ms, react(_, _, ports, ~rule.salt))
+      }
     }
 
     all_ports.push(ports)
@@ -154,13 +166,18 @@ fn react(edit state: u64, edit now: Instant<u64>, ports: Ports, salt: u64) {
 }
 
 // An event in the network's own terms: a time, what it's about and a value.
-pub type Entry = reading(Int, Int, u64) | command(Int, Int, u64)
+pub type Entry = reading(Int, Int, u64) | miss(Int, Text) | command(Int, Int, u64)
 
 pub fn Wired.entry(self, event: Event<u64>) -> Entry {
   match event {
     :reading(it) => :reading(it.at.micros(), position(@sensors, it.sensor), it.value)
+    :miss(it) => :miss(it.at.micros(), @design.reaction_name(it.reaction))
     :command(it) => :command(it.at.micros(), position(@actuators, it.actuator), it.value)
   }
+}
+
+pub fn Wired.is_late(self, due: Due) -> Bool {
+  is_late(@design.reaction_name(due.reaction), due.at.micros())
 }
 
 fn position<T: Equal>(handles: [T], handle: T) -> Int {
@@ -174,6 +191,6 @@ pub fn Network.run(self, wired: Wired) -> List<Event<u64>> {
     runtime.inject(wired.sensors[sample.sensor], sample.at * 1us, sample.value)
   }
 
-  runtime.run(@end * 1us, event => events.push(event))
+  runtime.run_with_deadlines(@end * 1us, due => wired.is_late(due), event => events.push(event))
   events
 }
