@@ -23,8 +23,14 @@ type ReactionEntry<State: Owned + Copy, Value: Owned + Copy> {
   body: fn(edit State, edit Instant<Value>),
   inputs: List<Input>,
   timers: List<Timer>,
+  weight: Weight,
   fallback: Fallback<State, Value>? = none,
 }
+
+// Handing work to another thread takes about a microsecond, so a reaction that's quicker than that
+// is `light`. A level is only shared out when two heavy ones are ready. Weights never change what a
+// reaction sees.
+pub type Weight = light | heavy
 
 type Fallback<State: Owned + Copy, Value: Owned + Copy> {
   deadline: Duration,
@@ -111,10 +117,13 @@ pub fn Design.reaction(
   take body: fn(edit State, edit Instant<Value>),
   inputs: [Input] = [],
   timers: [Timer] = [],
+  weight: Weight = :heavy,
 ) -> ignorable Reaction {
   require inputs.size > 0 or timers.size > 0
-  require inputs.all(input => input.component == owner.id)
-  require timers.all(timer => timer.component == owner.id)
+
+  if inputs.any(it => it.component != owner.id) or timers.any(it => it.component != owner.id) {
+    panic("a reaction can only be started by its own component's inputs and timers")
+  }
 
   id = u32(@reactions.size)
   @reactions.push(ReactionEntry {
@@ -123,6 +132,7 @@ pub fn Design.reaction(
     body,
     inputs: copy inputs,
     timers: copy timers,
+    weight,
   })
 
   @components[owner.id].reactions.push(id)

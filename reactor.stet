@@ -7,13 +7,15 @@
 
 pub module
 
-part design, instant, runtime, schedule
+part design, dispatch, instant, runtime, schedule
 
+import parallel
 import ./engine/agenda { Agenda }
 import ./engine/gate { Gate }
 import ./engine/levels
 import ./engine/ready { ReadySet }
 import ./engine/rows { Rows }
+import ./engine/waves
 
 // These handles are numbers within one Design. Use them only with that design and its runtimes.
 pub type Component { id: u32 }

@@ -16,21 +16,29 @@ pub type Refusal = gate.Refusal
 
 pub type Runtime<State: Owned + Copy, Value: Owned + Copy> {
   schedule: Schedule<State, Value>,
+  threads: Size,
   states: List<State>,
   signals: Signals<Value>,
   agenda: Agenda<Value>,
   gate: Gate,
   unsent: Deque<Event<Value>> = Deque(),
 
-  // These are empty between levels, and are kept so that an instant doesn't have to allocate.
+  // Scratch space for one level, which is kept so that it needn't be allocated each time.
   batch: List<u32> = [],
   writes: List<Write<Value>> = [],
+  loads: List<waves.Load> = [],
+  cuts: List<Size> = [],
+  bounds: List<Int> = [],
 }
 
 type Signals<Value: Owned + Copy> { slots: List<Slot<Value>>, ready: ReadySet }
 
-// Returns a runtime at time zero. A design can be started any number of times.
-pub fn Design.start(self) -> Runtime<State, Value> fails DesignError {
+// Returns a runtime at time zero, which shares each level among at most `threads` threads. Ask for
+// no more than there are free cores, or shares wait for each other after their deadlines were
+// judged. A design can be started any number of times.
+pub fn Design.start(self, threads: Size = 1) -> Runtime<State, Value> fails DesignError {
+  require threads >= 1
+
   (schedule, agenda) = @schedule()
   signals = Signals {
     slots: List.filled(@signals.size, Slot<Value> {}),
@@ -38,7 +46,7 @@ pub fn Design.start(self) -> Runtime<State, Value> fails DesignError {
   }
 
   states = @components.map(component => component.state)
-  Runtime { schedule, states, signals, agenda, gate: Gate.new(@sensors.size) }
+  Runtime { schedule, threads, states, signals, agenda, gate: Gate.new(@sensors.size) }
 }
 
 pub fn Runtime.state(self, component: Component) -> read State { @states[component.id] }
@@ -111,45 +119,6 @@ fn Runtime.run_instant(edit self, at: Int, is_late: fn(Due) -> Bool) {
   }
 }
 
-inline fn Runtime.run_level(edit self, at: Int, is_late: fn(Due) -> Bool) {
-  var now = Instant {
-    at,
-    slots: @signals.slots,
-    input_signals: @schedule.input_signals,
-    writes: replace(edit @writes, []),
-  }
-
-  for index in @batch {
-    job = @schedule.jobs[@schedule.job_to_run(index, at, is_late, edit @unsent)]
-    now.component = job.component
-    job.body(edit @states[job.component], edit now)
-  }
-
-  @writes = take now.writes
-  for write in @writes {
-    @signals.raise(@schedule.wakes, write.signal, at, write.value)
-  }
-
-  @writes.clear()
-}
-
-// Returns the job itself, or if it's late, reports the miss and returns its fallback.
-inline fn Schedule.job_to_run(
-  self,
-  job: u32,
-  at: Int,
-  is_late: fn(Due) -> Bool,
-  edit events: Deque<Event<Value>>,
-) -> u32 {
-  deadline = @jobs[job].deadline else return job
-  if not is_late(Due { at: at * 1us, reaction: deadline.reaction, deadline: deadline.length }) {
-    return job
-  }
-
-  events.push_back(:miss(Miss { at: at * 1us, reaction: deadline.reaction }))
-  deadline.fallback_job
-}
-
 fn Runtime.run_exits(edit self, at: Int, first: Size) {
   @signals.ready.take_up_to(first, @schedule.jobs.size + @schedule.exits.size, edit @batch)
   for index in @batch {
@@ -160,6 +129,10 @@ fn Runtime.run_exits(edit self, at: Int, first: Size) {
       :later(later) => @agenda.send(later.lane, at + later.length, later.signal, value)
     }
   }
+}
+
+inline fn Signals.commit(edit self, wakes: Rows<ready.Group>, at: Int, writes: [Write<Value>]) {
+  for write in writes { @raise(wakes, write.signal, at, write.value) }
 }
 
 // Makes a signal present at an instant, and wakes the jobs that wait for it.

@@ -16,6 +16,8 @@ type Job<State: Owned + Copy, Value: Owned + Copy> {
   body: fn(edit State, edit Instant<Value>),
   component: u32,
   level_end: u32,  // The first job of the next level
+  level_may_be_shared: Bool,
+  load: waves.Load,
   deadline: Deadline? = none,
 }
 
@@ -32,12 +34,23 @@ fn Design.schedule(self) -> (Schedule<State, Value>, Agenda<Value>) fails Design
   var fallbacks = List<Job<State, Value>>()
   for level in @reactions_by_level() {
     level_end = u32(jobs.size + level.size)
+    level_may_be_shared = level.count(id => @reactions[id].weight == :heavy) > 1
     for id in level {
       reaction = @reactions[id]
       for input in reaction.inputs { woken[@inputs[input.id].signal].push(u32(jobs.size)) }
       for timer in reaction.timers { woken[timer.signal].push(u32(jobs.size)) }
 
-      var job = Job { body: reaction.body, component: reaction.component, level_end }
+      var job = Job {
+        body: reaction.body,
+        component: reaction.component,
+        level_end,
+        level_may_be_shared,
+        load: waves.Load {
+          is_heavy: reaction.weight == :heavy,
+          has_deadline: reaction.fallback is not none,
+        },
+      }
+
       if reaction.fallback is some(fallback) {
         fallback_job = u32(@reactions.size + fallbacks.size)
         fallbacks.push(Job { ..job, body: fallback.body })

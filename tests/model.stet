@@ -42,6 +42,7 @@ pub fn with_misses_sorted(entries: [Entry]) -> List<Entry> {
   sorted
 }
 
+// allow(may-not-terminate): A part is entered only once in each instant.
 fn Model.run_part(edit self, network: Network, index: Int, at: Int) {
   if not @has_run.add((at, index)) { return }
   part = network.parts[index]

@@ -7,17 +7,22 @@ fn agrees(network: Network, wired: Wired, events: [Event<u64>]) -> Bool {
   with_misses_sorted(events.map(event => wired.entry(event))) == expected_entries(network)
 }
 
-test "the runtime agrees with the model" (seed: Int, part_count: PartCount) {
+test "the runtime agrees with the model, on any number of threads" (
+  seed: Int,
+  part_count: PartCount,
+) {
   network = random_network(seed, part_count, end: 30)
   wired = network.wired()
-  expect agrees(network, wired, network.run(wired))
+  events = network.run(wired, threads: 1)
+  expect agrees(network, wired, events)
+  for threads in [2, 3, 16] { expect network.run(wired, threads) == events }
 }
 
 test "it agrees when levels are wider than a word of the ready set" {
   network = random_network(each(1, 2), 400, end: 12)
   wired = network.wired()
   expect wired.design.levels().any(level => level.size > 64)
-  expect agrees(network, wired, network.run(wired))
+  expect agrees(network, wired, network.run(wired, threads: each(1, 4)))
 }
 
 test "it doesn't matter how a run is cut up, or how early readings come" (

@@ -2,7 +2,7 @@
 // are in microseconds. Each reaction hashes all that it can see, so any slip reaches a command.
 
 import random { Rng }
-import reactor { Actuator, Design, Due, Event, Input, Instant, Output, Sensor, Timer }
+import reactor { Actuator, Design, Due, Event, Input, Instant, Output, Sensor, Timer, Weight }
 
 pub const sensor_count = 3
 pub const outputs_each = 2
@@ -10,7 +10,16 @@ pub const outputs_each = 2
 pub type Source = sensor(Int) | output(Int, Int)
 pub data Wire { source: Source, delay: Int }
 pub data Beat { first: Int, period: Int? }
-pub data Rule { name: Text, salt: u64, inputs: List<Int>, timers: List<Int>, has_deadline: Bool }
+
+pub data Rule {
+  name: Text,
+  salt: u64,
+  inputs: List<Int>,
+  timers: List<Int>,
+  has_deadline: Bool,
+  weight: Weight,
+}
+
 pub data Part { inputs: List<Wire?>, timers: List<Beat>, rules: List<Rule> }
 pub data Sample { at: Int, sensor: Int, value: u64 }
 pub data Network { parts: List<Part>, actuators: List<Wire>, samples: List<Sample>, end: Int }
@@ -94,6 +103,7 @@ fn random_rule(edit rng: Rng, name: Str, input_count: Size, timer_count: Size) -
     inputs: List.filled_by(1 + rng.below(2), _ => rng.below(input_count)),
     timers: List.filled_by(rng.below(timer_count + 1), _ => rng.below(timer_count)),
     has_deadline: rng.chance(0.4),
+    weight: if rng.chance(0.3) { :light } else { :heavy },
   }
 }
 
@@ -117,9 +127,16 @@ pub fn Network.wired(self) -> Wired {
     for k, rule in part.rules {
       inputs = rule.inputs.map(input => ports.inputs[input])
       timers = rule.timers.map(timer => ports.timers[timer])
-      reaction = design.reaction(component, "{k}", react(_, _, ports, rule.salt), inputs, timers)
+      reaction = design.reaction(
+        component,
+        "{k}",
+        react(_, _, copy ports, rule.salt),
+        inputs,
+        timers,
+        rule.weight,
+      )
       if rule.has_deadline {
-        design.set_deadline(reaction, 1ms, react(_, _, ports, ~rule.salt))
+        design.set_deadline(reaction, 1ms, react(_, _, copy ports, ~rule.salt))
       }
     }
 
@@ -185,8 +202,8 @@ fn position<T: Equal>(handles: [T], handle: T) -> Int {
 }
 
 // Runs a network on the real runtime, with all of its readings injected beforehand.
-pub fn Network.run(self, wired: Wired) -> List<Event<u64>> {
-  var runtime = wired.design.start(), events = List<Event<u64>>()
+pub fn Network.run(self, wired: Wired, threads: Size) -> List<Event<u64>> {
+  var runtime = wired.design.start(threads), events = List<Event<u64>>()
   for sample in @samples {
     runtime.inject(wired.sensors[sample.sensor], sample.at * 1us, sample.value)
   }

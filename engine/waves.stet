@@ -1,0 +1,55 @@
+// Shares out the jobs of one level among threads.
+//
+// Only the calling thread can read a clock, so a job is judged late or not just before its *wave*
+// begins. A wave has a *share* of jobs for each thread. For that judgment to be fair, a job with a
+// deadline never comes after a heavy one in its share. It starts another share, or another wave.
+
+pub data Load { is_heavy: Bool, has_deadline: Bool }
+
+// Plans the wave that begins with the first of `loads`. Share k is `cuts[k]..cuts[k + 1]`, and any
+// jobs after the last cut are left for later waves.
+pub fn plan_wave(loads: [Load], heavy_count: Size, threads: Size, edit cuts: List<Size>) {
+  require loads.size > 0, threads > 0
+
+  claim 2 <= cuts.size <= threads + 1 and cuts[0] == 0
+  claim every k in 1..cuts.size { cuts[k - 1] < cuts[k] <= loads.size }
+  claim every k in 1..cuts.size { is_fair(loads, cuts[k - 1], cuts[k]) }
+
+  heavy_per_share = heavy_count.ceil_div(threads)
+  cuts.clear()
+  cuts.push(0)
+  var start: Size = 0
+  while cuts.size <= threads and start < loads.size {
+    invariant 1 <= cuts.size <= threads + 1 and cuts[0] == 0 and cuts[cuts.size - 1] == start
+    invariant every k in 1..cuts.size { cuts[k - 1] < cuts[k] <= loads.size }
+    invariant every k in 1..cuts.size { is_fair(loads, cuts[k - 1], cuts[k]) }
+
+    start = share_end(loads, start, heavy_per_share)
+    cuts.push(start)
+  }
+}
+
+fn share_end(loads: [Load], start: Size, max_heavy: Int) -> Size {
+  require start < loads.size
+
+  claim start < result <= loads.size and is_fair(loads, start, result)
+
+  var heavy = 0
+  for at in start..loads.size {
+    invariant is_fair(loads, start, at)
+    invariant heavy >= 0 and (heavy > 0) == any k in start..at { loads[k].is_heavy }
+
+    load = loads[at]
+    if heavy > 0 and (load.has_deadline or (load.is_heavy and heavy >= max_heavy)) { return at }
+    heavy += Int(load.is_heavy)
+  }
+
+  loads.size
+}
+
+// No job with a deadline has to wait for a heavy one.
+spec fn is_fair(loads: [Load], start: Int, end: Int) -> Bool {
+  0 <= start and end <= loads.size and every later in start..end {
+    every earlier in start..later { not (loads[earlier].is_heavy and loads[later].has_deadline) }
+  }
+}
