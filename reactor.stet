@@ -7,8 +7,9 @@
 
 pub module
 
-part design, dispatch, instant, runtime, schedule
+part design, dispatch, instant, replay, runtime, schedule
 
+import bytes { Bytes }
 import parallel
 import ./engine/agenda { Agenda }
 import ./engine/gate { Gate }

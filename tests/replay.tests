@@ -1,0 +1,50 @@
+import bytes
+import reactor { BadRecording, Event, Miss, Reading }
+import ./helpers { IntDesign, Stage, multiply }
+import ./network { random_network }
+
+test "a saved recording gives the same events on any number of threads" (seed: Int) {
+  network = random_network(seed, 10, end: 30)
+  wired = network.wired()
+  recording = network.run(wired, threads: 2)
+
+  // The commands are taken out, so that they can only come from running the design again.
+  saved = bytes.encode(recording.filter(event => event is not :command(_)))
+  loaded = bytes.try_decode<List<Event<u64>>>(saved) else panic("a recording reads back")
+  for threads in [1, 3] {
+    var events = List<Event<u64>>()
+    wired.design.replay(loaded, network.end * 1us, threads, event => events.push(event))
+    expect events == recording
+  }
+}
+
+test "a recording that doesn't fit the design is refused before anything runs" {
+  var design = IntDesign.new()
+  component = design.component("stage", 0)
+  stage = Stage { input: design.input(component, "in"), output: design.output(component, "out") }
+  reaction = design.reaction(component, "double", multiply(_, _, stage, 2), inputs: [stage.input])
+  sensor = design.sensor()
+  var larger = copy design
+  stranger = larger.sensor()
+
+  good: Event<Int> = :reading(Reading { at: 1ms, sensor, value: 1 })
+  foreign: Event<Int> = :reading(Reading { at: 2ms, sensor: stranger, value: 1 })
+  miss: Event<Int> = :miss(Miss { at: 1ms, reaction })
+  var emitted = 0
+  expect design.replay([good, foreign], 1s, 1, _ => emitted += 1) fails BadRecording {
+    index: 1,
+    reason: :no_such_sensor,
+  }
+
+  expect design.replay([good, miss], 1s, 1, _ => emitted += 1) fails BadRecording {
+    index: 1,
+    reason: :no_such_deadline,
+  }
+
+  expect design.replay([good, good], 1s, 1, _ => emitted += 1) fails BadRecording {
+    index: 1,
+    reason: :refused(:out_of_order),
+  }
+
+  expect emitted == 0
+}
