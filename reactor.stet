@@ -7,10 +7,11 @@
 
 pub module
 
-part design, dispatch, instant, replay, runtime, schedule
+part design, dispatch, instant, live, replay, runtime, schedule
 
 import bytes { Bytes }
 import parallel
+import tasks
 import ./engine/agenda { Agenda }
 import ./engine/gate { Gate }
 import ./engine/levels

@@ -61,6 +61,9 @@ pub fn Runtime.inject(edit self, sensor: Sensor, at: Duration, take value: Value
 // Returns the next time at which anything is due, as far as the readings so far show.
 pub fn Runtime.next_time(self) -> Duration? { @agenda.next_time().map(at => at * 1us) }
 
+// Every instant up to this time has run, and none after it. It's negative before the first run.
+pub fn Runtime.finished_through(self) -> Duration { @gate.sealed * 1us }
+
 // Runs every instant up to and including `through`, as fast as it can, and passes each one's events
 // to `emit` once it's over. If `emit` fails, the next run begins by offering it that event again.
 // No reaction is ever late in such a run.

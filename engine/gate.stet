@@ -11,12 +11,14 @@ pub type Gate { pub readonly sealed: Int, pub readonly promised: List<Int> }
 pub type Refusal =
   | too_late      // Its instant may already have run.
   | out_of_order  // Its sensor has already sent, or ruled out, a reading at that time or later.
+  | closed        // The inbox takes no more readings.
 
 Refusal is Shown {
   fn text(self) -> Text {
     match self {
       :too_late => "the reading's instant has already passed"
       :out_of_order => "the reading's stamp isn't later than its sensor's last one"
+      :closed => "the inbox is closed"
     }
   }
 }
@@ -35,6 +37,44 @@ pub fn Gate.admit(edit self, sensor: Size, at: Int) fails Refusal {
   if at <= @sealed { fail :too_late }
   if at <= @promised[sensor] { fail :out_of_order }
   @promised[sensor] = at
+}
+
+// The earliest stamp, from `now` on, that a sensor can use.
+pub fn Gate.first_open_time(self, sensor: Size, now: Int) -> Int {
+  require sensor < @promised.size
+
+  claim result >= now and result > @sealed and result > @promised[sensor]
+
+  max(now, max(@sealed, @promised[sensor]) + 1)
+}
+
+pub fn Gate.promise(edit self, sensor: Size, through: Int) {
+  require sensor < @promised.size
+
+  claim @sealed == old @sealed and @promised[sensor] == max(old @promised[sensor], through)
+
+  @promised[sensor] = max(@promised[sensor], through)
+}
+
+// Whether no sensor can have more to say about a time.
+pub fn Gate.has_heard_from_all(self, at: Int) -> Bool { @promised.all(through => through >= at) }
+
+// The last instant that may run when the clock reads `now`. An instant waits until its time has
+// come, and then until every sensor is past it or `patience` has run out.
+pub fn Gate.last_runnable(self, now: Int, patience: Int) -> Int {
+  require patience >= 0
+
+  // Nothing runs early, or shuts out a sensor that's still within its patience.
+  claim result <= now
+  claim every through in @promised { result <= through or result + patience < now }
+
+  // A dead sensor holds nothing up for longer than that, and sensors that have answered, not at
+  // all.
+  claim result >= now - patience - 1
+  claim result == now or any through in @promised { through <= result }
+
+  slowest = @promised.min() else now
+  min(now, max(slowest, now - patience - 1))
 }
 
 pub fn Gate.seal(edit self, through: Int) {

@@ -15,3 +15,13 @@ test "nothing gets in before the start, or at a sealed time" {
   expect gate.admit(0, 10) fails :too_late
   expect gate.admit(0, 11) succeeds
 }
+
+test "an instant waits for the slowest sensor, but only while there's patience" {
+  var gate = Gate.new(2)
+  gate.admit(0, 100)
+  gate.promise(1, 90)
+  expect gate.last_runnable(now: 80, patience: 20) == 80
+  expect gate.last_runnable(now: 100, patience: 20) == 90
+  expect gate.last_runnable(now: 120, patience: 20) == 99
+  expect Gate.new(0).last_runnable(now: 7, patience: 20) == 7
+}

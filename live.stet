@@ -1,0 +1,136 @@
+// Running in step with the clock, on readings that other threads send.
+
+part of reactor
+
+// Where sensor threads leave their readings. Make a locked port from it, and provide that around
+// the threads and `serve`:
+//
+//     locked port Sensors = reactor.Inbox<F64>
+//     with Sensors = runtime.inbox(patience: 2ms) { … }
+pub port type Inbox<Value: Owned + Copy> {
+  timebase: Timebase,
+  patience: Size,
+  gate: Gate,
+  readings: List<Reading<Value>> = [],
+  latest_stamp: Duration = 0s,
+  closes_at: Duration? = none,
+  has_news: Bool = false,
+  news: tasks.Notify,
+}
+
+// The logical time was `offset` when the clock read `origin`.
+data Timebase { origin: MonotonicTime, offset: Duration }
+
+fn Timebase.now(self) -> Duration { @offset + (Clock.monotonic() - @origin) }
+
+// Returns an inbox for this runtime, whose clock starts now, from where the runtime has got to.
+// From then on, inject readings only through the inbox.
+//
+// An instant waits up to `patience` for sensors that haven't yet sent or ruled out a reading for
+// it. So a reading that's injected within that long of its stamp is never too late. With `forever`,
+// none is, but a silent sensor stops everything. The wait counts toward deadlines.
+pub fn Runtime.inbox(self, patience: Duration) -> Inbox<Value> uses Clock, tasks {
+  require patience >= 0s
+
+  Inbox {
+    timebase: Timebase { origin: Clock.monotonic(), offset: max(@finished_through(), 0s) },
+    patience: patience.micros(),
+    gate: @gate,
+    news: tasks.Notify.new(),
+  }
+}
+
+// The present, on the clock that stamps and deadlines go by.
+pub fn Inbox.now(self) -> Duration uses Clock { @timebase.now() }
+
+// Adds a reading that its sensor has stamped.
+pub fn Inbox.inject(edit self, sensor: Sensor, at: Duration, take value: Value) fails Refusal
+    uses tasks {
+  if @closes_at is not none { fail :closed }
+  @gate.admit(sensor.id, at.micros())
+  @readings.push(Reading { at, sensor, value })
+  @latest_stamp = max(@latest_stamp, at)
+  @announce()
+}
+
+// Stamps a reading with the present, or the first time after it that's open to its sensor, and
+// returns the stamp. It's only refused if the inbox is closed.
+pub fn Inbox.inject_now(edit self, sensor: Sensor, take value: Value) -> ignorable Duration
+    fails Refusal uses Clock, tasks {
+  at = @gate.first_open_time(sensor.id, @now().micros()) * 1us
+  @inject(sensor, at, value)
+  at
+}
+
+// Promises that a sensor has no more readings up to and including `through`, so that those instants
+// needn't wait for it. A sensor that samples every 10 ms can promise the next 9.999 ms each time.
+pub fn Inbox.promise(edit self, sensor: Sensor, through: Duration) uses tasks {
+  @gate.promise(sensor.id, through.micros())
+  @announce()
+}
+
+// Refuses all further readings. `serve` returns once it has reached the present, and the stamp of
+// every reading that was accepted.
+pub fn Inbox.close(edit self) uses Clock, tasks {
+  end = @closes_at else max(@now(), @latest_stamp)
+  @closes_at = end
+  for sensor in 0..@gate.promised.size { @gate.promise(sensor, end.micros()) }
+  @announce()
+}
+
+fn Inbox.announce(edit self) {
+  if not replace(edit @has_news, true) { @news.wake_all() }
+}
+
+// Every reading for the instants up to `sealed` is in this delivery or an earlier one. Serving
+// stops at `end`.
+data Delivery<Value> { readings: List<Reading<Value>>, sealed: Duration, end: Duration }
+
+// Sealing and handing over are one step under the lock, so no reading can slip in between them.
+internal fn Inbox.deliver(edit self, through: Duration) -> Delivery<Value> uses Clock {
+  end = min(@closes_at else through, through)
+  @gate.seal(min(@gate.last_runnable(@now().micros(), @patience), end.micros()))
+  @has_news = false
+  Delivery { readings: replace(edit @readings, []), sealed: min(@gate.sealed * 1us, end), end }
+}
+
+// How long it will be until an instant may run, unless there's news.
+internal fn Inbox.wait_for(self, at: Duration) -> Duration uses Clock {
+  wait = if @gate.has_heard_from_all(at.micros()) { 0s } else { (@patience + 1) * 1us }
+  at + wait - @now()
+}
+
+internal fn Inbox.has_news_now(self) -> Bool { @has_news }
+internal fn Inbox.clock_and_news(self) -> (Timebase, tasks.Notify) { (@timebase, @news) }
+
+// Runs each instant when its time has come, with the readings from `inbox`, until `through` or
+// until the inbox is closed. Readings with stamps after `through` stay queued. It fails if its task
+// is canceled, and `finished_through` then says how far it got.
+pub fn Runtime.serve<State: Owned + Copy, Value: Owned + Copy, E>(
+  edit self,
+  inbox: port Inbox<Value>,
+  through: Duration = forever,
+  emit: fn(Event<Value>) fails E,
+) fails tasks.CancelReason | E uses Clock, tasks {
+  (clock, news) = inbox.clock_and_news()
+  loop {
+    delivery = inbox.deliver(through)
+    for reading in delivery.readings {
+      @inject(reading.sensor, reading.at, reading.value) catch _ {
+        panic("a runtime was run or given readings apart from its inbox")
+      }
+    }
+
+    // A backlog is run an instant at a time, so that a cancel is noticed.
+    loop {
+      next = min(@next_time() else delivery.sealed, delivery.sealed)
+      @run_with_deadlines(next, due => clock.now() - due.at > due.deadline, emit)
+      if not tasks.yield_now() and tasks.cancel_reason() is some(reason) { fail reason }
+      if next == delivery.sealed { break }
+    }
+
+    if delivery.sealed == delivery.end { return }
+    wait = inbox.wait_for(min(@next_time() else delivery.end, delivery.end))
+    if wait > 0s { _ = news.wait_until(wait, () => inbox.has_news_now()) }
+  }
+}

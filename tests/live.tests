@@ -1,0 +1,126 @@
+import reactor { Inbox, Runtime, Sensor }
+import sim
+import tasks
+import ./helpers { IntDesign, Stage, multiply }
+
+locked port Sensors = Inbox<Int>
+
+// One sensor, whose readings are doubled, or negated if that would start over 3 ms late.
+fn doubler() -> (Runtime<Int, Int>, Sensor) {
+  var design = IntDesign.new()
+  component = design.component("doubler", 0)
+  stage = Stage { input: design.input(component, "in"), output: design.output(component, "out") }
+  reaction = design.reaction(component, "run", multiply(_, _, stage, 2), inputs: [stage.input])
+  design.set_deadline(reaction, 3ms, multiply(_, _, stage, -1))
+  sensor = design.sensor()
+  design.connect(sensor, stage.input)
+  design.connect(stage.output, design.actuator("gate"))
+  (design.start(), sensor)
+}
+
+// Returns each command's stamp and value, and the time when it came out.
+fn served(
+  edit runtime: Runtime<Int, Int>,
+  through: Duration = forever,
+) -> List<(Duration, Int, Duration)> {
+  var commands = List<(Duration, Int, Duration)>()
+  runtime.serve(Sensors, through, event => {
+    if event is :command(sent) { commands.push((sent.at, sent.value, Sensors.now())) }
+  })
+
+  commands
+}
+
+test "a reading waits for its time, and one that comes past the deadline takes the fallback" {
+  sim.set_max_delay(0ms)
+  (started, sensor) = doubler()
+  var runtime = started
+  with Sensors = runtime.inbox(patience: 10ms) {
+    (commands, _) = tasks.all(
+      () => served(edit runtime, 100ms),
+      () => {
+        Sensors.inject(sensor, 20ms, 1)
+        _ = tasks.sleep(33ms)
+        Sensors.inject(sensor, 30ms, 2)
+        _ = tasks.sleep(11ms)
+        Sensors.inject(sensor, 40ms, 3)
+      },
+    )
+
+    expect commands == [(20ms, 2, 20ms), (30ms, 4, 33ms), (40ms, -3, 44ms)]
+    expect runtime.finished_through() == 100ms
+  }
+}
+
+test "a silent sensor holds an instant up for the patience, and is then too late for it" {
+  sim.set_max_delay(0ms)
+  has_promised = each(false, true)
+  var design = IntDesign.new()
+  (prompt, silent) = (design.sensor(), design.sensor())
+  design.connect(prompt, design.actuator("gate"))
+  var runtime = design.start()
+  with Sensors = runtime.inbox(patience: 10ms) {
+    if has_promised { Sensors.promise(silent, 5ms) }
+    Sensors.inject(prompt, 5ms, 1)
+    [(_, _, sent_at)] = served(edit runtime, 5ms) else panic("there's one command")
+    expect if has_promised { sent_at == 5ms } else { 15ms < sent_at <= 16ms }
+    expect Sensors.inject(silent, 5ms, 2) fails :too_late
+  }
+}
+
+test "readings that are stamped on arrival all get in, until the inbox is closed" {
+  sim.set_max_delay(0ms)
+  (started, sensor) = doubler()
+  var runtime = started
+  with Sensors = runtime.inbox(patience: 0s) {
+    (commands, stamps) = tasks.all(
+      () => served(edit runtime),
+      () => {
+        _ = tasks.sleep(7ms)
+        burst = [Sensors.inject_now(sensor, 1), Sensors.inject_now(sensor, 2)]
+        _ = tasks.sleep(2ms)
+        Sensors.close()
+        burst
+      },
+    )
+
+    expect stamps == [7ms, 7001us]
+    expect commands.map(((at, value, _)) => (at, value)) == [(7ms, 2), (7001us, 4)]
+    expect runtime.finished_through() == 9ms
+    expect Sensors.inject_now(sensor, 3) fails :closed
+  }
+}
+
+test "serving that's interrupted says so, and can go on later with nothing lost" {
+  sim.set_max_delay(0ms)
+  (started, sensor) = doubler()
+  var runtime = started
+  with Sensors = runtime.inbox(patience: 0s) {
+    Sensors.inject(sensor, 50ms, 1)
+    expect tasks.limit_waits(10ms, () => served(edit runtime)) fails tasks.CancelReason(_)
+    expect served(edit runtime, 60ms) == [(50ms, 2, 50ms)]
+  }
+}
+
+test "after a run on the bench, the inbox's clock carries on from there" {
+  sim.set_max_delay(0ms)
+  (started, sensor) = doubler()
+  var runtime = started
+  runtime.run(1h, _ => {})
+  with Sensors = runtime.inbox(patience: 0s) {
+    expect Sensors.inject(sensor, 1h, 1) fails :too_late
+    Sensors.inject(sensor, 1h + 2ms, 1)
+    expect served(edit runtime, 1h + 5ms) == [(1h + 2ms, 2, 1h + 2ms)]
+  }
+}
+
+test "closing the inbox doesn't drop a reading that it has accepted" {
+  sim.set_max_delay(0ms)
+  (started, sensor) = doubler()
+  var runtime = started
+  with Sensors = runtime.inbox(patience: forever) {
+    Sensors.inject(sensor, 8ms, 1)
+    Sensors.close()
+    expect served(edit runtime) == [(8ms, 2, 8ms)]
+  }
+}
