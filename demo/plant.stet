@@ -1,0 +1,145 @@
+// The plant as a design:
+//
+//     water, village ──> turbine ──> governor ──> heaters ──> bus
+//                           ^                                  │
+//                           └───────────── delay ──────────────┘
+
+import reactor { Actuator, Design, Input, Instant, Output, Sensor, Weight }
+import ./physics { Governor, Heater, Turbine }
+
+pub type Machine = turbine(Turbine) | governor(Governor) | heater(Heater) | bus
+
+pub data Plant {
+  design: Design<Machine, F64>,
+  water: Sensor,
+  village: Sensor,
+  frequency_dial: Actuator,
+  diverted_dial: Actuator,
+  relays: List<Actuator>,  // Each is told its heater's percentage, when that changes.
+}
+
+pub const governor_deadline = 5ms
+
+data Meters { water: Input, village: Input }
+data TurbinePorts { meters: Meters, diverted: Input, hz: Output }
+data GovernorPorts { meters: Meters, hz: Input, demand: Output }
+data HeaterPorts { demand: Input, kw: Output, percent: Output }
+
+pub fn Plant.new(heaters: [Heater], feedback_delay: Duration = physics.step) -> Plant {
+  var design = Design<Machine, F64>.new()
+  (water, village) = (design.sensor(), design.sensor())
+  turbine = add_turbine(edit design)
+  governor = add_governor(edit design)
+  design.connect(turbine.hz, governor.hz)
+  for meters in [turbine.meters, governor.meters] {
+    design.connect(water, meters.water)
+    design.connect(village, meters.village)
+  }
+
+  bus = design.component("bus", :bus)
+  var loads = List<Input>(), relays = List<Actuator>()
+  for k, heater in heaters {
+    ports = add_heater(edit design, "heater{k}", heater)
+    (load, relay) = (design.input(bus, "load{k}"), design.actuator("relay{k}"))
+    design.connect(governor.demand, ports.demand)
+    design.connect(ports.kw, load)
+    design.connect(ports.percent, relay)
+    loads.push(load)
+    relays.push(relay)
+  }
+
+  total = design.output(bus, "total")
+  design.reaction(bus, "add_up", add_up(_, _, loads, total), inputs: loads, weight: :light)
+  design.connect(total, turbine.diverted, feedback_delay)
+
+  (frequency_dial, diverted_dial) = (design.actuator("frequency"), design.actuator("diverted"))
+  design.connect(turbine.hz, frequency_dial)
+  design.connect(total, diverted_dial)
+  Plant { design, water, village, frequency_dial, diverted_dial, relays }
+}
+
+fn add_turbine(edit design: Design<Machine, F64>) -> TurbinePorts {
+  turbine = design.component("turbine", :turbine(Turbine {}))
+  ports = TurbinePorts {
+    meters: Meters {
+      water: design.input(turbine, "water"),
+      village: design.input(turbine, "village"),
+    },
+    diverted: design.input(turbine, "diverted"),
+    hz: design.output(turbine, "hz"),
+  }
+
+  tick = design.timer(turbine, physics.step)
+  design.reaction(turbine, "turn", turn(_, _, ports), timers: [tick], weight: :light)
+  ports
+}
+
+fn add_governor(edit design: Design<Machine, F64>) -> GovernorPorts {
+  governor = design.component("governor", :governor(Governor {}))
+  ports = GovernorPorts {
+    meters: Meters {
+      water: design.input(governor, "water"),
+      village: design.input(governor, "village"),
+    },
+    hz: design.input(governor, "hz"),
+    demand: design.output(governor, "demand"),
+  }
+
+  body = regulate(_, _, ports)
+  reaction = design.reaction(governor, "regulate", body, inputs: [ports.hz], weight: :light)
+  design.set_deadline(reaction, governor_deadline, balance(_, _, ports))
+  ports
+}
+
+fn add_heater(edit design: Design<Machine, F64>, name: Str, heater: Heater) -> HeaterPorts {
+  component = design.component(name, :heater(heater))
+  ports = HeaterPorts {
+    demand: design.input(component, "demand"),
+    kw: design.output(component, "kw"),
+    percent: design.output(component, "percent"),
+  }
+
+  // A layer takes a few nanoseconds.
+  weight: Weight = if heater.celsius.size < 250 { :light } else { :heavy }
+  design.reaction(component, "heat", heat(_, _, ports), inputs: [ports.demand], weight: weight)
+  ports
+}
+
+// A meter counts as zero until its first reading.
+fn spare_kw(now: Instant<F64>, meters: Meters) -> F64 {
+  (now.latest(meters.water) else 0.0) - (now.latest(meters.village) else 0.0)
+}
+
+fn turn(edit machine: Machine, edit now: Instant<F64>, ports: TurbinePorts) {
+  :turbine(turbine) = edit machine else panic("this is the turbine's reaction")
+  surplus_kw = spare_kw(now, ports.meters) - (now.latest(ports.diverted) else 0.0)
+  now.set(ports.hz, turbine.turn(surplus_kw))
+}
+
+fn regulate(edit machine: Machine, edit now: Instant<F64>, ports: GovernorPorts) {
+  :governor(governor) = edit machine else panic("this is the governor's reaction")
+  hz = now.get(ports.hz) else panic("only a frequency starts this")
+  now.set(ports.demand, governor.regulate(hz))
+}
+
+fn balance(edit machine: Machine, edit now: Instant<F64>, ports: GovernorPorts) {
+  :governor(governor) = edit machine else panic("this is the governor's fallback")
+  now.set(ports.demand, governor.balance(spare_kw(now, ports.meters)))
+}
+
+fn heat(edit machine: Machine, edit now: Instant<F64>, ports: HeaterPorts) {
+  :heater(heater) = edit machine else panic("this is a heater's reaction")
+  demand_kw = now.get(ports.demand) else panic("only a demand starts this")
+  percent_before = heater.percent
+  now.set(ports.kw, heater.heat(demand_kw))
+  if heater.percent != percent_before { now.set(ports.percent, heater.percent) }
+}
+
+fn add_up(edit _bus: Machine, edit now: Instant<F64>, loads: [Input], total: Output) {
+  var kw = 0.0
+  for load in loads {
+    kw += now.get(load) else panic("every heater answers each demand")
+  }
+
+  now.set(total, kw)
+}

@@ -1,0 +1,43 @@
+import reactor { Link }
+
+// 80 kW of water, and a village that drops from 60 kW to 20 kW after a second.
+fn frequencies(heaters: [Heater], is_late: Bool) -> List<F64> {
+  plant = Plant.new(heaters)
+  var runtime = plant.design.start(threads: 2), dial = List<F64>()
+  runtime.inject(plant.water, 0s, 80.0)
+  runtime.inject(plant.village, 0s, 60.0)
+  runtime.inject(plant.village, 1s, 20.0)
+  runtime.run_with_deadlines(
+    3s,
+    _ => is_late,
+    event => {
+      if event is :command(sent) and sent.actuator == plant.frequency_dial { dial.push(sent.value) }
+    },
+  )
+
+  dial
+}
+
+fn is_near_nominal(hz: F64, within: F64) -> Bool { (hz - physics.nominal_hz).abs() < within }
+
+test "the heaters take up a sudden surplus, whether or not the governor is on time" {
+  dial = frequencies(physics.heater_bank(4, layers: 1), is_late: each(false, true))
+  expect dial.size == 3001 and dial.all(hz => is_near_nominal(hz, 0.5))
+  expect is_near_nominal(dial[3000], 0.02)
+}
+
+test "the other heaters make up for one that has cut out" {
+  var heaters = physics.heater_bank(4, layers: 1)
+  heaters[0].celsius[0] = 95.0
+  expect is_near_nominal(frequencies(heaters, is_late: false)[3000], 0.02)
+}
+
+test "without its delay, the plant is refused" {
+  plant = Plant.new(physics.heater_bank(1, layers: 1), feedback_delay: 0s)
+  expect plant.design.start() fails :undelayed_loop([
+    Link { from: "turbine.hz", to: "governor.hz" },
+    Link { from: "governor.demand", to: "heater0.demand" },
+    Link { from: "heater0.kw", to: "bus.load0" },
+    Link { from: "bus.total", to: "turbine.diverted" },
+  ])
+}
