@@ -1,0 +1,11 @@
+import system { FakeStdout }
+
+test "the demo's stall causes misses, and its replays still match" {
+  set_time_limit(120s)
+  var stdout = FakeStdout.new()
+  code = with Console = edit stdout { main() }
+  printed = stdout.out.utf8_lossy()
+  expect code == 0 and printed.count("identical") == 3
+  expect not printed.contains(" 0 missed deadlines")
+  expect printed.contains("bus.total -> turbine.diverted")
+}
