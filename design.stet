@@ -155,6 +155,8 @@ pub fn Design.set_deadline(
 // Returns a name such as "governor.regulate".
 pub fn Design.reaction_name(self, reaction: Reaction) -> Str { @reactions[reaction.id].name }
 
+pub fn Design.actuator_name(self, actuator: Actuator) -> Str { @actuators[actuator.id].name }
+
 // What a connection can start at, and what it can end at.
 type Start = output(Output) | sensor(Sensor)
 type End = input(Input) | actuator(Actuator)

@@ -21,12 +21,15 @@ import ./engine/waves
 
 // These handles are numbers within one Design. Use them only with that design and its runtimes.
 pub type Component { id: u32 }
-pub type Reaction { id: u32 }
 pub type Input { id: u32, component: u32 }
 pub type Output { signal: u32, component: u32 }
 pub type Timer { signal: u32, component: u32 }
-pub type Sensor { id: u32 }
-pub type Actuator { id: u32 }
+
+// Events name these three. Each kind's ids count from 0, in the order that they were added, so an
+// id can index a list of your own.
+pub type Sensor { pub readonly id: u32 }
+pub type Reaction { pub readonly id: u32 }
+pub type Actuator { pub readonly id: u32 }
 
 Component is Equal
 Reaction is Equal

@@ -54,6 +54,12 @@ test "a component may feed itself only through a delay" {
   }
 }
 
+test "an actuator can be told by its id or its name" {
+  var design = Design<Int, Int>.new()
+  (gate, brake) = (design.actuator("gate"), design.actuator("brake"))
+  expect gate.id == 0 and brake.id == 1 and design.actuator_name(brake) == "brake"
+}
+
 test "a second connection to an input or an actuator is refused" {
   var design = Design<Int, Int>.new()
   stage = add_stage(edit design, "stage")
