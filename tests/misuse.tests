@@ -1,0 +1,37 @@
+import reactor { Instant, Timer }
+import sim
+import tasks
+import ./helpers { IntDesign, Stage, add_multiplier }
+
+type Trespass = nothing | get | latest | set | is_due
+
+fn trespass(edit _state: Int, edit now: Instant<Int>, how: Trespass, other: Stage, timer: Timer) {
+  match how {
+    :nothing => {}
+    :get => _ = now.get(other.input)
+    :latest => _ = now.latest(other.input)
+    :set => now.set(other.output, 1)
+    :is_due => _ = now.is_due(timer)
+  }
+}
+
+fn run_trespasser(how: Trespass) {
+  var design = IntDesign.new()
+  other = add_multiplier(edit design, 2)
+  other_timer = design.timer(design.component("clock", 0), 1ms)
+  intruder = design.component("intruder", 0)
+  tick = design.timer(intruder, 1ms)
+  design.reaction(intruder, "pry", trespass(_, _, how, other, other_timer), timers: [tick])
+  var runtime = design.start()
+  runtime.run(0s, _ => {})
+}
+
+test "a reaction can't get round the schedule by using another component's ports" {
+  how = each(Trespass.all)
+  if how == :nothing {
+    expect tasks.isolated(() => run_trespasser(how)) succeeds
+  } else {
+    sim.allow_panics(1)
+    expect tasks.isolated(() => run_trespasser(how)) fails tasks.StopReport { .. }
+  }
+}
