@@ -32,6 +32,7 @@ pub fn Gate.admit(edit self, sensor: Size, at: Int) fails Refusal {
 
   claim succeeds == (at > old @sealed and at > old @promised[sensor])
   claim if fails { identical(self, old self) } else { @promised[sensor] == at }
+  claim every other, through in old @promised { other == sensor or @promised[other] == through }
   claim @sealed == old @sealed
 
   if at <= @sealed { fail :too_late }
@@ -52,6 +53,7 @@ pub fn Gate.promise(edit self, sensor: Size, through: Int) {
   require sensor < @promised.size
 
   claim @sealed == old @sealed and @promised[sensor] == max(old @promised[sensor], through)
+  claim every other, before in old @promised { other == sensor or @promised[other] == before }
 
   @promised[sensor] = max(@promised[sensor], through)
 }
@@ -78,7 +80,7 @@ pub fn Gate.last_runnable(self, now: Int, patience: Int) -> Int {
 }
 
 pub fn Gate.seal(edit self, through: Int) {
-  claim @sealed == max(old @sealed, through)
+  claim @sealed == max(old @sealed, through) and @promised == old @promised
 
   @sealed = max(@sealed, through)
 }
