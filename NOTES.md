@@ -17,3 +17,21 @@
 4. Time never runs backward. A reading is either handled at its own stamp or refused, and is never
    dropped or moved in silence.
 5. A late reaction takes its fallback in place of its body, never both, and the miss is recorded.
+
+## Other rules
+- An instant is a whole number of microseconds. There are no steps within one, so a delay of zero is
+  no delay, and a sensor has at most one reading in an instant.
+- A component's reactions run in the order that they were added. If several set one output in an
+  instant, only the last value goes anywhere.
+- An input or an actuator takes one connection. One with none is allowed, and never has a value.
+- An instant's commands come out together, after its last level. So a slow reaction delays the
+  others' commands at that instant, even if they met their deadlines.
+- A deadline is on a reaction's start, and counts from the instant's stamp, so the wait for sensors is
+  part of it. Starting exactly at the deadline is on time.
+- A controller that has fallen behind runs every instant that it owes, and skips no timer.
+- A reading may be stamped in the future, and waits for its time. Its sensor can't then send an
+  earlier one, and `inject_now` stamps after it.
+- Closing the inbox doesn't drop an accepted reading. Serving goes on until the last one's stamp.
+- A recording names sensors, reactions and actuators by the order in which they were added. To replay
+  an old one on a changed design, add the new ones last.
+- A panic in a reaction isn't caught, and ends the run.
