@@ -44,7 +44,7 @@ fn main() {
     cores.each(2, thread => if thread == 1 {
       for value in [50.0, 50.3, 49.8] {
         _ = tasks.sleep(10ms)
-        Sensors.inject_now(meter, value)
+        _ = Sensors.inject_now(meter, value)
       }
 
       Sensors.close()
