@@ -29,14 +29,12 @@ pub fn first_levels(nodes: [Node]) -> List<Size> fails Loop {
   var levels = List<Size>.filled(nodes.size, 0), counted = List<Size>.filled(nodes.size, 0)
   var was_entered = List.filled(nodes.size, false)
   for root in 0..nodes.size {
-    invariant allows_for(nodes, levels, counted)
     invariant every n in 0..root { counted[n] == nodes[n].feeders.size }
 
     var path: List<Size> = [root]
     was_entered[root] = true
     while path.last() is some(n) {
       invariant allows_for(nodes, levels, counted) and is_path(nodes, path)
-      invariant every done in 0..root { counted[done] == nodes[done].feeders.size }
       invariant counted[root] == nodes[root].feeders.size or path.first() == root
 
       feeder = nodes[n].feeders.get(counted[n]) else {

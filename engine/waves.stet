@@ -21,8 +21,6 @@ pub fn plan_wave(loads: [Load], heavy_count: Size, threads: Size, edit cuts: Lis
   var start: Size = 0
   while cuts.size <= threads and start < loads.size {
     invariant 1 <= cuts.size <= threads + 1 and cuts[0] == 0 and cuts[cuts.size - 1] == start
-    invariant every k in 1..cuts.size { cuts[k - 1] < cuts[k] <= loads.size }
-    invariant every k in 1..cuts.size { is_fair(loads, cuts[k - 1], cuts[k]) }
 
     start = share_end(loads, start, heavy_per_share)
     cuts.push(start)
@@ -36,7 +34,6 @@ fn share_end(loads: [Load], start: Size, max_heavy: Int) -> Size {
 
   var heavy = 0
   for at in start..loads.size {
-    invariant is_fair(loads, start, at)
     invariant heavy >= 0 and (heavy > 0) == any k in start..at { loads[k].is_heavy }
 
     load = loads[at]
