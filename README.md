@@ -113,7 +113,8 @@ The code that feeds those rules and acts on them is only tested, and so is the m
 - Just the random designs that have a loop are refused, and the connections shown form one.
 - With racing sensor threads, exactly the accepted readings are run, and a replay gives the same
   events. That's simulated in the tests, and real in test/sensors.stet.
-- A late reaction takes its fallback instead of its body, and the miss is reported.
+- A late reaction takes its fallback instead of its body, and the miss is reported. That includes one
+  that's late because it had to wait for a thread, in test/overrun.stet.
 
 Checked at run time, by a panic: a reaction uses only its own component's ports and timers, it has
 something to start it, and no delay, period or deadline is out of range. Nothing checks that a handle
