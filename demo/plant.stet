@@ -18,6 +18,14 @@ pub data Plant {
   relays: List<Actuator>,  // Each is told its heater's percentage, when that changes.
 }
 
+pub data Unit {
+  water: Sensor,
+  village: Sensor,
+  frequency_dial: Actuator,
+  diverted_dial: Actuator,
+  relays: List<Actuator>,
+}
+
 pub const governor_deadline = 5ms
 
 data Meters { water: Input, village: Input }
@@ -27,6 +35,17 @@ data HeaterPorts { demand: Input, kw: Output, percent: Output }
 
 pub fn Plant.new(heaters: [Heater], feedback_delay: Duration = physics.step) -> Plant {
   var design = Design<Machine, F64>.new()
+  Unit { water, village, frequency_dial, diverted_dial, relays } =
+    add_unit(edit design, heaters, feedback_delay)
+  Plant { design, water, village, frequency_dial, diverted_dial, relays }
+}
+
+// Adds one turbine with all that goes with it. A larger station has several.
+pub fn add_unit(
+  edit design: Design<Machine, F64>,
+  heaters: [Heater],
+  feedback_delay: Duration = physics.step,
+) -> Unit {
   (water, village) = (design.sensor(), design.sensor())
   turbine = add_turbine(edit design)
   governor = add_governor(edit design)
@@ -55,7 +74,7 @@ pub fn Plant.new(heaters: [Heater], feedback_delay: Duration = physics.step) -> 
   (frequency_dial, diverted_dial) = (design.actuator("frequency"), design.actuator("diverted"))
   design.connect(turbine.hz, frequency_dial)
   design.connect(total, diverted_dial)
-  Plant { design, water, village, frequency_dial, diverted_dial, relays }
+  Unit { water, village, frequency_dial, diverted_dial, relays }
 }
 
 fn add_turbine(edit design: Design<Machine, F64>) -> TurbinePorts {
