@@ -45,9 +45,11 @@ fn Meter.kw(self, at: Duration) -> F64 {
 }
 
 // About one start in a thousand is late.
-fn is_late(due: Due) -> Bool {
-  scramble(due.at.micros(), due.reaction.id) < (1 << 32) / 1000
+fn starts_late(at: Duration, reaction: Int) -> Bool {
+  scramble(at.micros(), reaction) < (1 << 32) / 1000
 }
+
+fn is_late(due: Due) -> Bool { starts_late(due.at, due.reaction.id) }
 
 data Digest { events: Int = 0, hash: u64 = 0 }
 

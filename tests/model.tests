@@ -47,6 +47,53 @@ test "it doesn't matter how a run is cut up, or how early readings come" (
   expect agrees(network, wired, events)
 }
 
+test "an instant's misses come level by level" (seed: Int) {
+  network = random_network(seed, 12, end: 30)
+  wired = network.wired()
+  order = wired.design.levels().flatten()
+  misses = network.run(wired, threads: 1).filter_map(event => {
+    if wired.entry(event) is :miss(at, name) { (at, try order.find(name)) } else { none }
+  })
+
+  expect misses.is_sorted()
+}
+
+data Jammed {}
+
+test "wherever emit fails, its instant is over, and no event is lost or repeated" (
+  seed: Int,
+  gap: PartCount,
+) {
+  network = random_network(seed, 8, end: 20)
+  wired = network.wired()
+  var runtime = wired.design.start(threads: 2), events = List<Event<u64>>(), offers = 0
+  for sample in network.samples {
+    runtime.inject(wired.sensors[sample.sensor], sample.at * 1us, sample.value)
+  }
+
+  // This one is never interrupted.
+  var witness = copy runtime
+  loop {
+    runtime.run_with_deadlines(
+      network.end * 1us,
+      due => wired.is_late(due),
+      event => {
+        offers += 1
+        if offers % (gap + 2) == 0 { fail Jammed {} }
+        events.push(event)
+      },
+    ) catch _ {
+      witness.run_with_deadlines(runtime.finished_through(), due => wired.is_late(due), _ => {})
+      expect runtime.next_time() == witness.next_time()
+      continue
+    }
+
+    break
+  }
+
+  expect events == network.run(wired, threads: 1)
+}
+
 fn undelayed_links(network: Network) -> List<Link> {
   var links = List<Link>()
   for index, part in network.parts {

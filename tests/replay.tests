@@ -1,7 +1,7 @@
 import bytes
 import reactor { BadRecording, Event, Miss, Reading }
 import ./helpers { IntDesign, Stage, multiply }
-import ./network { random_network }
+import ./network { Network, random_network }
 
 test "a saved recording gives the same events on any number of threads" (seed: Int) {
   network = random_network(seed, 10, end: 30)
@@ -15,6 +15,29 @@ test "a saved recording gives the same events on any number of threads" (seed: I
     var events = List<Event<u64>>()
     wired.design.replay(loaded, network.end * 1us, threads, event => events.push(event))
     expect events == recording
+  }
+}
+
+test "a recording needn't be in order of time, and a replay may stop short of its end" (
+  seed: Int,
+  end: u8,
+) {
+  network = random_network(seed, 10, end: 30)
+  wired = network.wired()
+  recording = network.run(wired, threads: 1)
+
+  // The misses come first, backward and twice, and then each sensor's readings.
+  misses = recording.filter(event => event is :miss(_)).reversed()
+  readings = recording.filter_map(event => if event is :reading(it) { it } else { none })
+  var jumbled = misses + misses
+  for reading in readings.sorted_by(it => -Int(it.sensor.id)) { jumbled.push(:reading(reading)) }
+
+  through = Int(end % 32) - 1
+  shorter = Network { ..network, end: through }
+  for given in [recording, jumbled] {
+    var events = List<Event<u64>>()
+    wired.design.replay(given, through * 1us, 1, event => events.push(event))
+    expect events == shorter.run(wired, threads: 1)
   }
 }
 
