@@ -1,55 +1,119 @@
-// Running the reactions of one level, on this thread or on several.
+// Running an instant's reactions, on this thread or on several.
 
 part of reactor
 
-// Runs the jobs in `@batch`, which are all of one level.
-inline fn Runtime.run_level(edit self, at: Int, is_late: fn(Due) -> Bool) {
-  if @threads > 1 and @batch.size > 1 and @schedule.jobs[@batch[0]].level_may_be_shared {
-    @run_in_waves(at, is_late)
-  } else {
-    @run_here(0, at, is_late)
+// A job only wakes jobs of later levels, so one pass from the front finds them all.
+inline fn Runtime.run_reactions(edit self, at: Int, is_late: fn(Due) -> Bool) {
+  var done: Size = 0
+  while @signals.ready.first(done) is some(first) and first < @schedule.blocks.size {
+    done = if @schedule.blocks[first].may_be_shared {
+      @run_shared_level(first, at, is_late)
+    } else {
+      @run_here(first, at, is_late)
+    }
   }
 }
 
-// Runs the batch's jobs from `start` on, one after another.
-inline fn Runtime.run_here(edit self, start: Size, at: Int, is_late: fn(Due) -> Bool) {
+// Runs blocks from `first` on, until it comes to a level that may be shared. Returns how far it
+// got.
+fn Runtime.run_here(edit self, first: Size, at: Int, is_late: fn(Due) -> Bool) -> Size {
   var now = Instant {
     at,
-    slots: @signals.slots,
     input_signals: @schedule.input_signals,
-    writes: replace(edit @writes, []),
+    wakes: @schedule.wakes,
+    signals: replace(edit @signals, Signals {}),
   }
 
-  for index in @batch[start..] {
-    job = @schedule.jobs[@schedule.job_to_run(index, at, is_late, edit @unsent)]
-    now.component = job.component
-    job.body(edit @states[job.component], edit now)
+  edit states = @states[..]
+  var index = first
+  loop {
+    block = @schedule.blocks[index]
+    var bits = now.signals.ready.take_block(index)
+    while bits != 0 {
+      position = bits.trailing_zeros()
+      var first_job = Int(block.first_job) + position, count = 1
+      if (block.with_deadline >> position) & 1 != 0 {
+        first_job = @schedule.job_to_run(u32(first_job), at, is_late, edit @unsent)
+        bits &= bits - 1
+      } else {
+        // The carry clears a stretch of neighbors that have no deadline.
+        plain = bits & ~block.with_deadline
+        run = plain & ~(plain +% ready.bit(position))
+        count = run.count_ones()
+        bits ^= run
+      }
+
+      run_jobs(@schedule.jobs[first_job..first_job + count], edit states, 0, edit now)
+    }
+
+    index = now.signals.ready.first(index) else break
+    if index >= @schedule.blocks.size or @schedule.blocks[index].may_be_shared { break }
   }
 
-  @writes = take now.writes
-  @signals.commit(@schedule.wakes, at, @writes)
-  @writes.clear()
+  @signals = take now.signals
+  index
 }
 
-fn Runtime.run_in_waves(edit self, at: Int, is_late: fn(Due) -> Bool) {
+// Runs the level that has block `first`, and returns the first block of the next one.
+fn Runtime.run_shared_level(edit self, first: Size, at: Int, is_late: fn(Due) -> Bool) -> Size {
+  level_end = @schedule.blocks[first].level_end
+  @batch.clear()
   @loads.clear()
-  for index in @batch { @loads.push(@schedule.jobs[index].load) }
+  var index = first, heavy_left = 0
+  loop {
+    block = @schedule.blocks[index]
+    var bits = @signals.ready.take_block(index)
+    heavy_left += (bits & block.heavy).count_ones()
+    while bits != 0 {
+      position = bits.trailing_zeros()
+      bits &= bits - 1
+      @batch.push(block.first_job + u32(position))
+      @loads.push(waves.Load {
+        is_heavy: block.heavy & ready.bit(position) != 0,
+        has_deadline: block.with_deadline & ready.bit(position) != 0,
+      })
+    }
+
+    index = @signals.ready.first(index) else break
+    if index >= level_end { break }
+  }
 
   // Other threads only help while two heavy jobs are left.
-  var start: Size = 0, heavy_left = @loads.count(load => load.is_heavy)
+  var start: Size = 0
   while heavy_left > 1 {
     waves.plan_wave(@loads[start..], heavy_left, @threads, edit @cuts)
     end = start + @cuts[@cuts.size - 1]
-    for edit index in @batch[start..end] {
-      index = @schedule.job_to_run(index, at, is_late, edit @unsent)
+    for k in start..end {
+      heavy_left -= Int(@loads[k].is_heavy)
+      if @loads[k].has_deadline {
+        @batch[k] = @schedule.job_to_run(@batch[k], at, is_late, edit @unsent)
+      }
     }
 
     @run_wave(start, at)
-    heavy_left -= @loads[start..end].count(load => load.is_heavy)
     start = end
   }
 
-  @run_here(start, at, is_late)
+  if start < @batch.size { @run_rest(start, at, is_late) }
+  level_end
+}
+
+// Runs the batch's jobs from `start` on, one after another.
+fn Runtime.run_rest(edit self, start: Size, at: Int, is_late: fn(Due) -> Bool) {
+  var now = Instant {
+    at,
+    input_signals: @schedule.input_signals,
+    wakes: @schedule.wakes,
+    signals: replace(edit @signals, Signals {}),
+  }
+
+  for k in start..@batch.size {
+    var id = @batch[k]
+    if @loads[k].has_deadline { id = @schedule.job_to_run(id, at, is_late, edit @unsent) }
+    run_jobs(@schedule.jobs[id..id + 1], edit @states, 0, edit now)
+  }
+
+  @signals = take now.signals
 }
 
 // A level's jobs are in the order of their components. So each share's states are a separate
@@ -64,24 +128,27 @@ fn Runtime.run_wave(edit self, start: Size, at: Int) {
     indexes = wave[@cuts[share]..@cuts[share + 1]]
     var now = Instant {
       at,
-      slots: @signals.slots,
       input_signals: @schedule.input_signals,
-      writes: [],
+      wakes: @schedule.wakes,
+      shared_slots: @signals.slots,
     }
 
     now.writes.reserve(indexes.size)
     for index in indexes {
-      now.component = jobs[index].component
-      jobs[index].body(edit states[now.component - @bounds[share]], edit now)
+      run_jobs(jobs[index..index + 1], edit states, @bounds[share], edit now)
     }
 
     take now.writes
   })
 
-  for writes in writes_by_share { @signals.commit(@schedule.wakes, at, writes) }
+  for writes in take writes_by_share {
+    for write in take writes {
+      @signals.raise(@schedule.wakes, write.signal, at, write.value)
+    }
+  }
 }
 
-// Returns the job itself, or if it's late, reports the miss and returns its fallback.
+// Returns a job that has a deadline, or if it's late, reports the miss and returns its fallback.
 inline fn Schedule.job_to_run(
   self,
   job: u32,
@@ -89,11 +156,26 @@ inline fn Schedule.job_to_run(
   is_late: fn(Due) -> Bool,
   edit events: Deque<Event<Value>>,
 ) -> u32 {
-  deadline = @jobs[job].deadline else return job
+  deadline = @deadlines[@jobs[job].deadline]
   if not is_late(Due { at: at * 1us, reaction: deadline.reaction, deadline: deadline.length }) {
     return job
   }
 
   events.push_back(:miss(Miss { at: at * 1us, reaction: deadline.reaction }))
   deadline.fallback_job
+}
+
+// Every reaction is called from here and nowhere else. With just one call, the compiler puts the
+// reactions' own code in this loop, which saves a fifth of the time that light ones take.
+fn run_jobs<State: Owned + Copy, Value: Owned + Copy>(
+  jobs: [Job<State, Value>],
+  edit states: [State],
+  first_component: Size,
+  edit now: Instant<Value>,
+) {
+  hint.no_inline()
+  for job in jobs {
+    now.component = job.component
+    job.body(edit states[job.component - first_component], edit now)
+  }
 }

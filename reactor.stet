@@ -10,6 +10,7 @@ pub module
 part design, dispatch, instant, live, replay, runtime, schedule
 
 import bytes { Bytes }
+import hint
 import parallel
 import tasks
 import ./engine/agenda { Agenda }

@@ -25,13 +25,10 @@ pub type Runtime<State: Owned + Copy, Value: Owned + Copy> {
 
   // Scratch space for one level, which is kept so that it needn't be allocated each time.
   batch: List<u32> = [],
-  writes: List<Write<Value>> = [],
   loads: List<waves.Load> = [],
   cuts: List<Size> = [],
   bounds: List<Int> = [],
 }
-
-type Signals<Value: Owned + Copy> { slots: List<Slot<Value>>, ready: ReadySet }
 
 // Returns a runtime at time zero, which shares each level among at most `threads` threads. Ask for
 // no more than there are free cores, or shares wait for each other after their deadlines were
@@ -39,12 +36,7 @@ type Signals<Value: Owned + Copy> { slots: List<Slot<Value>>, ready: ReadySet }
 pub fn Design.start(self, threads: Size = 1) -> Runtime<State, Value> fails DesignError {
   require threads >= 1
 
-  (schedule, agenda) = @schedule()
-  signals = Signals {
-    slots: List.filled(@signals.size, Slot<Value> {}),
-    ready: ReadySet.new(schedule.jobs.size + schedule.exits.size),
-  }
-
+  (schedule, signals, agenda) = @schedule(threads)
   states = @components.map(component => component.state)
   Runtime { schedule, threads, states, signals, agenda, gate: Gate.new(@sensors.size) }
 }
@@ -111,41 +103,27 @@ fn Runtime.run_instant(edit self, at: Int, is_late: fn(Due) -> Bool) {
     @signals.raise(@schedule.wakes, signal, at, value)
   })
 
-  // A job only wakes jobs of later levels, so one pass from the front finds them all.
-  var done: Size = 0
-  while @signals.ready.first(done) is some(first) {
-    @batch.clear()
-    if first >= @schedule.jobs.size { return @run_exits(at, first) }
-    done = @schedule.jobs[first].level_end
-    @signals.ready.take_up_to(first, done, edit @batch)
-    @run_level(at, is_late)
-  }
-}
+  @run_reactions(at, is_late)
 
-fn Runtime.run_exits(edit self, at: Int, first: Size) {
-  @signals.ready.take_up_to(first, @schedule.jobs.size + @schedule.exits.size, edit @batch)
-  for index in @batch {
-    exit = @schedule.exits[index - @schedule.jobs.size]
-    value = @signals.slots[exit.signal].value else panic("only a value wakes an exit")
-    match exit.to {
-      :actuator(actuator) => @unsent.push_back(:command(Command { at: at * 1us, actuator, value }))
-      :later(later) => @agenda.send(later.lane, at + later.length, later.signal, value)
+  var done = @schedule.blocks.size
+  while @signals.ready.first(done) is some(block) {
+    done = block
+    var bits = @signals.ready.take_block(block)
+    while bits != 0 {
+      position = bits.trailing_zeros()
+      bits &= bits - 1
+      if block < @schedule.first_actuator_block {
+        delay = @schedule.delays[(block - @schedule.blocks.size) * 64 + position]
+        @agenda.send(delay.lane, at + delay.length, delay.signal, @signals.value_of(delay.source))
+      } else {
+        id = u32((block - @schedule.first_actuator_block) * 64 + position)
+        value = @signals.value_of(@schedule.actuator_signals[id])
+        @unsent.push_back(:command(Command { at: at * 1us, actuator: Actuator { id }, value }))
+      }
     }
   }
 }
 
-inline fn Signals.commit(edit self, wakes: Rows<ready.Group>, at: Int, writes: [Write<Value>]) {
-  for write in writes { @raise(wakes, write.signal, at, write.value) }
-}
-
-// Makes a signal present at an instant, and wakes the jobs that wait for it.
-inline fn Signals.raise(
-  edit self,
-  wakes: Rows<ready.Group>,
-  signal: u32,
-  at: Int,
-  take value: Value?,
-) {
-  @slots[signal] = Slot { at, value }
-  for group in wakes.row(signal) { @ready.wake(group) }
+inline fn Signals.value_of(self, signal: u32) -> Value {
+  @slots[signal].value else panic("only a value wakes a delay or an actuator")
 }

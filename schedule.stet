@@ -2,100 +2,131 @@
 
 part of reactor
 
-// Everything that a signal can wake is a job. The reactions come first, level by level. Then come
-// their fallbacks, which are never woken but only swapped in, and then the exits.
+// Everything that a signal can wake is a job, and has a bit in one of the ready set's blocks. The
+// reactions' blocks come first, level by level, then those of the delays, and then those of the
+// actuators. The last two kinds run after every reaction, and so see only final values.
 type Schedule<State: Owned + Copy, Value: Owned + Copy> {
+  blocks: List<Block>,  // Just the reactions'
   jobs: List<Job<State, Value>>,
-  exits: List<Exit>,
+  deadlines: List<Deadline>,
+  delays: List<Postponement>,
+  first_actuator_block: Size,
+  actuator_signals: List<u32>,
   wakes: Rows<ready.Group>,  // A row for each signal
   input_signals: List<u32>,
   sensor_signals: List<u32>,
 }
 
+// Up to 64 reactions of one level. The masks have a bit for each.
+data Block {
+  first_job: u32,
+  level_end: u32,  // The first block of the next level
+  may_be_shared: Bool,
+  heavy: u64 = 0,
+  with_deadline: u64 = 0,
+}
+
 type Job<State: Owned + Copy, Value: Owned + Copy> {
   body: fn(edit State, edit Instant<Value>),
   component: u32,
-  level_end: u32,  // The first job of the next level
-  level_may_be_shared: Bool,
-  load: waves.Load,
-  deadline: Deadline? = none,
+  deadline: u32,  // An index into `deadlines`, if its block says that it has one
 }
 
 data Deadline { reaction: Reaction, length: Duration, fallback_job: u32 }
 
-// A way for a signal's value to leave its instant. Exits run last, and so see only final values.
-data Exit { signal: u32, to: ExitTarget }
-type ExitTarget = actuator(Actuator) | later(Postponement)
-data Postponement { lane: u32, length: Int, signal: u32 }
+// Sends each value of `source` down one of the agenda's lanes, to come back as `signal`.
+data Postponement { source: u32, lane: u32, length: Int, signal: u32 }
 
-// Also returns the agenda that a run starts with. Its lane k is for the readings of sensor k.
-fn Design.schedule(self) -> (Schedule<State, Value>, Agenda<Value>) fails DesignError {
-  var woken = List.filled(@signals.size, List<u32>()), jobs = List<Job<State, Value>>()
-  var fallbacks = List<Job<State, Value>>()
+// Also returns the signals and the agenda that a run starts with. The agenda's lane k is for the
+// readings of sensor k.
+fn Design.schedule(self, threads: Size) -> (Schedule<State, Value>, Signals<Value>, Agenda<Value>)
+    fails DesignError {
+  var woken = List.filled(@signals.size, List<ready.Group>()), blocks = List<Block>()
+  var jobs = List<Job<State, Value>>(), fallbacks = List<Job<State, Value>>()
+  var deadlines = List<Deadline>()
   for level in @reactions_by_level() {
-    level_end = u32(jobs.size + level.size)
-    level_may_be_shared = level.count(id => @reactions[id].weight == :heavy) > 1
-    for id in level {
-      reaction = @reactions[id]
-      for input in reaction.inputs { woken[@inputs[input.id].signal].push(u32(jobs.size)) }
-      for timer in reaction.timers { woken[timer.signal].push(u32(jobs.size)) }
+    level_end = u32(blocks.size + level.size.ceil_div(64))
+    may_be_shared = threads > 1 and level.count(id => @reactions[id].weight == :heavy) > 1
+    for ids in level.chunks(64) {
+      var block = Block { first_job: u32(jobs.size), level_end, may_be_shared }
+      for position, id in ids {
+        reaction = @reactions[id]
+        for input in reaction.inputs {
+          ready.add_job(edit woken[@inputs[input.id].signal], u32(blocks.size), position)
+        }
 
-      var job = Job {
-        body: reaction.body,
-        component: reaction.component,
-        level_end,
-        level_may_be_shared,
-        load: waves.Load {
-          is_heavy: reaction.weight == :heavy,
-          has_deadline: reaction.fallback is not none,
-        },
-      }
+        for timer in reaction.timers {
+          ready.add_job(edit woken[timer.signal], u32(blocks.size), position)
+        }
 
-      if reaction.fallback is some(fallback) {
-        fallback_job = u32(@reactions.size + fallbacks.size)
-        fallbacks.push(Job { ..job, body: fallback.body })
-        job.deadline = Deadline {
-          reaction: Reaction { id },
-          length: fallback.deadline,
-          fallback_job,
+        (component, deadline) = (reaction.component, u32(deadlines.size))
+        jobs.push(Job { body: reaction.body, component, deadline })
+        if reaction.weight == :heavy { block.heavy |= ready.bit(position) }
+        if reaction.fallback is some(fallback) {
+          block.with_deadline |= ready.bit(position)
+          deadlines.push(Deadline {
+            reaction: Reaction { id },
+            length: fallback.deadline,
+            fallback_job: u32(@reactions.size + fallbacks.size),
+          })
+
+          fallbacks.push(Job { body: fallback.body, component, deadline })
         }
       }
 
-      jobs.push(job)
+      blocks.push(block)
     }
   }
 
+  // Fallbacks are never woken, but only swapped in.
   jobs.append(fallbacks)
 
-  var agenda = Agenda<Value>.new(), exits = List<Exit>(), lane_for_delay = Map<Int, u32>()
+  (agenda, delays) = @agenda_and_delays()
+  for index, delay in delays {
+    ready.add_job(edit woken[delay.source], u32(blocks.size + index / 64), index % 64)
+  }
+
+  first_actuator_block = blocks.size + delays.size.ceil_div(64)
+  for id, actuator in @actuators {
+    ready.add_job(edit woken[actuator.signal], u32(first_actuator_block + id / 64), id % 64)
+  }
+
+  signals = Signals {
+    slots: woken.map(groups => match groups {
+      [group] => Slot<Value> { block: group.block, mask: group.mask }
+      else => Slot<Value> { block: no_block, mask: 0 }
+    }),
+    ready: ReadySet.new(first_actuator_block + @actuators.size.ceil_div(64)),
+  }
+
+  schedule = Schedule {
+    blocks,
+    jobs,
+    deadlines,
+    delays,
+    first_actuator_block,
+    actuator_signals: @actuators.map(actuator => actuator.signal),
+    wakes: Rows.of(woken),
+    input_signals: @inputs.map(input => input.signal),
+    sensor_signals: @sensors,
+  }
+
+  (schedule, signals, agenda)
+}
+
+fn Design.agenda_and_delays(self) -> (Agenda<Value>, List<Postponement>) {
+  var agenda = Agenda<Value>.new(), delays = List<Postponement>(), lane_for_delay = Map<Int, u32>()
   for _ in @sensors { agenda.add_queue() }
   for id, signal in @signals {
     match signal {
       :timer(beat) => agenda.add_timer(u32(id), beat.first, beat.period)
       :delayed(Delay { source, length }) => {
         lane = lane_for_delay.get_or_insert_by(length, () => agenda.add_queue())
-        exits.push(Exit {
-          signal: source,
-          to: :later(Postponement { lane, length, signal: u32(id) }),
-        })
+        delays.push(Postponement { source, lane, length, signal: u32(id) })
       }
       :silent | :output(_) | :sensor => {}
     }
   }
 
-  for id, actuator in @actuators {
-    exits.push(Exit { signal: actuator.signal, to: :actuator(Actuator { id: u32(id) }) })
-  }
-
-  for index, exit in exits { woken[exit.signal].push(u32(jobs.size + index)) }
-
-  schedule = Schedule {
-    jobs,
-    exits,
-    wakes: Rows.of(woken.map(ready.groups_of)),
-    input_signals: @inputs.map(input => input.signal),
-    sensor_signals: @sensors,
-  }
-
-  (schedule, agenda)
+  (agenda, delays)
 }

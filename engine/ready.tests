@@ -1,12 +1,18 @@
-// These few jobs lie around the edges of words and of summary words.
+// These few jobs lie around the edges of blocks and of summary words.
 type Edge = Int where 0 <= it < 9
 const edges: List<u32> = [0, 1, 63, 64, 65, 4095, 4096, 4097, 12_287]
-const job_count = 12_288
+const block_count = 192
 
-type Step = wake(List<Edge>) | take_through(Edge)
+type Step = wake(List<Edge>) | take_first
+
+fn groups_of(jobs: [u32]) -> List<Group> {
+  var groups = List<Group>()
+  for job in jobs { add_job(edit groups, job / 64, job % 64) }
+  groups
+}
 
 test "jobs come out once each and in order, as they would from a sorted list" (steps: List<Step>) {
-  var ready = ReadySet.new(job_count), model = List<u32>()
+  var ready = ReadySet.new(block_count), model = List<u32>()
   for step in steps {
     match step {
       :wake(picks) => {
@@ -15,18 +21,17 @@ test "jobs come out once each and in order, as they would from a sorted list" (s
         for job in jobs { model.push_unique(job) }
         model.sort()
       }
-      :take_through(pick) => if ready.first(0) is some(first) and first <= edges[pick] {
-        var taken = List<u32>()
-        ready.take_up_to(first, edges[pick] + 1, edit taken)
-        expect taken == model.filter(job => job <= edges[pick])
-        model.retain(job => job > edges[pick])
+      :take_first => if ready.first(0) is some(block) {
+        taken = Group { block: u32(block), mask: ready.take_block(block) }
+        expect [taken].list() == groups_of(model.filter(job => job / 64 <= block))
+        model.retain(job => job / 64 > block)
       }
     }
 
-    expect ready.first(0) == model.first().map(job => Int(job))
+    expect ready.first(0) == model.first().map(job => Int(job / 64))
   }
 }
 
 test "neighbors are woken by one group" {
-  expect groups_of([66, 1, 0, 1]) == [Group { word: 0, mask: 3 }, Group { word: 1, mask: 4 }]
+  expect groups_of([0, 1, 1, 66]) == [Group { block: 0, mask: 3 }, Group { block: 1, mask: 4 }]
 }
