@@ -2,18 +2,6 @@
 
 part of reactor
 
-// A job only wakes jobs of later levels, so one pass from the front finds them all.
-inline fn Runtime.run_reactions(edit self, at: Int, is_late: fn(Due) -> Bool) {
-  var done: Size = 0
-  while @signals.ready.first(done) is some(first) and first < @schedule.blocks.size {
-    done = if @schedule.blocks[first].may_be_shared {
-      @run_shared_level(first, at, is_late)
-    } else {
-      @run_here(first, at, is_late)
-    }
-  }
-}
-
 // Runs blocks from `first` on, until it comes to a level that may be shared. Returns how far it
 // got.
 fn Runtime.run_here(edit self, first: Size, at: Int, is_late: fn(Due) -> Bool) -> Size {
@@ -33,7 +21,7 @@ fn Runtime.run_here(edit self, first: Size, at: Int, is_late: fn(Due) -> Bool) -
       position = bits.trailing_zeros()
       var first_job = Int(block.first_job) + position, count = 1
       if (block.with_deadline >> position) & 1 != 0 {
-        first_job = @schedule.job_to_run(u32(first_job), at, is_late, edit @unsent)
+        first_job = @schedule.job_to_run(u32(first_job), at, is_late, edit now.signals.ready)
         bits &= bits - 1
       } else {
         // The carry clears a stretch of neighbors that have no deadline.
@@ -86,7 +74,7 @@ fn Runtime.run_shared_level(edit self, first: Size, at: Int, is_late: fn(Due) ->
     for k in start..end {
       heavy_left -= Int(@loads[k].is_heavy)
       if @loads[k].has_deadline {
-        @batch[k] = @schedule.job_to_run(@batch[k], at, is_late, edit @unsent)
+        @batch[k] = @schedule.job_to_run(@batch[k], at, is_late, edit @signals.ready)
       }
     }
 
@@ -109,7 +97,10 @@ fn Runtime.run_rest(edit self, start: Size, at: Int, is_late: fn(Due) -> Bool) {
 
   for k in start..@batch.size {
     var id = @batch[k]
-    if @loads[k].has_deadline { id = @schedule.job_to_run(id, at, is_late, edit @unsent) }
+    if @loads[k].has_deadline {
+      id = @schedule.job_to_run(id, at, is_late, edit now.signals.ready)
+    }
+
     run_jobs(@schedule.jobs[id..id + 1], edit @states, 0, edit now)
   }
 
@@ -154,14 +145,15 @@ inline fn Schedule.job_to_run(
   job: u32,
   at: Int,
   is_late: fn(Due) -> Bool,
-  edit events: Deque<Event<Value>>,
+  edit waiting: ReadySet,
 ) -> u32 {
-  deadline = @deadlines[@jobs[job].deadline]
+  index = @jobs[job].deadline
+  deadline = @deadlines[index]
   if not is_late(Due { at: at * 1us, reaction: deadline.reaction, deadline: deadline.length }) {
     return job
   }
 
-  events.push_back(:miss(Miss { at: at * 1us, reaction: deadline.reaction }))
+  waiting.wake(ready.Group { block: u32(@first_miss_block + index / 64), mask: ready.bit(index) })
   deadline.fallback_job
 }
 

@@ -21,7 +21,6 @@ pub type Runtime<State: Owned + Copy, Value: Owned + Copy> {
   signals: Signals<Value>,
   agenda: Agenda<Value>,
   gate: Gate,
-  unsent: Deque<Event<Value>> = Deque(),
 
   // Scratch space for one level, which is kept so that it needn't be allocated each time.
   batch: List<u32> = [],
@@ -76,11 +75,7 @@ pub fn Runtime.run_with_deadlines<State: Owned + Copy, Value: Owned + Copy, E>(
   emit: fn(Event<Value>) fails E,
 ) fails E {
   loop {
-    while @unsent.first() is some(event) {
-      emit(event)
-      @unsent.pop_front()
-    }
-
+    @report(emit)
     at = @agenda.next_time() else break
     if at > through.micros() { break }
     @run_instant(at, is_late)
@@ -89,41 +84,66 @@ pub fn Runtime.run_with_deadlines<State: Owned + Copy, Value: Owned + Copy, E>(
   @gate.seal(through.micros())
 }
 
-fn Runtime.run_instant(edit self, at: Int, is_late: fn(Due) -> Bool) {
+inline fn Runtime.run_instant(edit self, at: Int, is_late: fn(Due) -> Bool) {
   @gate.seal(at)
-  @agenda.take_due(at, (lane, signal, take value) => {
-    if lane < @schedule.sensor_signals.size and value is some(reading) {
-      @unsent.push_back(:reading(Reading {
-        at: at * 1us,
-        sensor: Sensor { id: lane },
-        value: reading,
-      }))
-    }
+  @agenda.take_due(at, (signal, take value) => @signals.raise(@schedule.wakes, signal, at, value))
 
-    @signals.raise(@schedule.wakes, signal, at, value)
-  })
-
-  @run_reactions(at, is_late)
-
-  var done = @schedule.blocks.size
-  while @signals.ready.first(done) is some(block) {
-    done = block
-    var bits = @signals.ready.take_block(block)
-    while bits != 0 {
-      position = bits.trailing_zeros()
-      bits &= bits - 1
-      if block < @schedule.first_actuator_block {
-        delay = @schedule.delays[(block - @schedule.blocks.size) * 64 + position]
-        @agenda.send(delay.lane, at + delay.length, delay.signal, @signals.value_of(delay.source))
-      } else {
-        id = u32((block - @schedule.first_actuator_block) * 64 + position)
-        value = @signals.value_of(@schedule.actuator_signals[id])
-        @unsent.push_back(:command(Command { at: at * 1us, actuator: Actuator { id }, value }))
-      }
+  // A job only wakes jobs of later blocks, so one pass from the front finds them all.
+  var done: Size = 0
+  while @signals.ready.first(done) is some(block) and block < @schedule.first_reading_block {
+    done = if block >= @schedule.blocks.size {
+      @postpone(block, at)
+      block
+    } else if @schedule.blocks[block].may_be_shared {
+      @run_shared_level(block, at, is_late)
+    } else {
+      @run_here(block, at, is_late)
     }
   }
 }
 
-inline fn Signals.value_of(self, signal: u32) -> Value {
-  @slots[signal].value else panic("only a value wakes a delay or an actuator")
+// Sends values down the delayed connections of one block.
+inline fn Runtime.postpone(edit self, block: Size, at: Int) {
+  delays = @schedule.delays[(block - @schedule.blocks.size) * 64..]
+  @signals.ready.drain(block, position => {
+    Postponement { source, lane, length, signal } = delays[position]
+    @agenda.send(lane, at + length, signal, value_in(@signals.slots, source))
+  })
+}
+
+// Emits the events of the last instant that ran. They're made straight from its signals, and any
+// that `emit` hasn't accepted stay in the ready set.
+inline fn Runtime.report<State: Owned + Copy, Value: Owned + Copy, E>(
+  edit self,
+  emit: fn(Event<Value>) fails E,
+) fails E {
+  at = @gate.sealed * 1us
+  var done = @schedule.first_reading_block
+  while @signals.ready.first(done) is some(block) {
+    done = block
+    if block >= @schedule.first_command_block {
+      first = (block - @schedule.first_command_block) * 64
+      @signals.ready.drain(block, position => {
+        actuator = Actuator { id: u32(first + position) }
+        value = value_in(@signals.slots, @schedule.actuator_signals[actuator.id])
+        emit(:command(Command { at, actuator, value }))
+      })
+    } else if block >= @schedule.first_miss_block {
+      first = (block - @schedule.first_miss_block) * 64
+      @signals.ready.drain(block, position => {
+        emit(:miss(Miss { at, reaction: @schedule.deadlines[first + position].reaction }))
+      })
+    } else {
+      first = (block - @schedule.first_reading_block) * 64
+      @signals.ready.drain(block, position => {
+        sensor = Sensor { id: u32(first + position) }
+        value = value_in(@signals.slots, @schedule.sensor_signals[sensor.id])
+        emit(:reading(Reading { at, sensor, value }))
+      })
+    }
+  }
+}
+
+inline fn value_in<Value: Copy>(slots: [Slot<Value>], signal: u32) -> Value {
+  slots[signal].value else panic("only a value is delayed or reported")
 }

@@ -2,15 +2,17 @@
 
 part of reactor
 
-// Everything that a signal can wake is a job, and has a bit in one of the ready set's blocks. The
-// reactions' blocks come first, level by level, then those of the delays, and then those of the
-// actuators. The last two kinds run after every reaction, and so see only final values.
+// All that an instant has to do is a job, with a bit in one of the ready set's blocks. The
+// reactions' blocks come first, level by level, and then those of the delays, which so see only
+// final values. The rest are the events to report: readings, misses and then commands.
 type Schedule<State: Owned + Copy, Value: Owned + Copy> {
   blocks: List<Block>,  // Just the reactions'
   jobs: List<Job<State, Value>>,
   deadlines: List<Deadline>,
   delays: List<Postponement>,
-  first_actuator_block: Size,
+  first_reading_block: Size,
+  first_miss_block: Size,
+  first_command_block: Size,
   actuator_signals: List<u32>,
   wakes: Rows<ready.Group>,  // A row for each signal
   input_signals: List<u32>,
@@ -86,9 +88,15 @@ fn Design.schedule(self, threads: Size) -> (Schedule<State, Value>, Signals<Valu
     ready.add_job(edit woken[delay.source], u32(blocks.size + index / 64), index % 64)
   }
 
-  first_actuator_block = blocks.size + delays.size.ceil_div(64)
+  first_reading_block = blocks.size + delays.size.ceil_div(64)
+  first_miss_block = first_reading_block + @sensors.size.ceil_div(64)
+  first_command_block = first_miss_block + deadlines.size.ceil_div(64)
+  for id, signal in @sensors {
+    ready.add_job(edit woken[signal], u32(first_reading_block + id / 64), id % 64)
+  }
+
   for id, actuator in @actuators {
-    ready.add_job(edit woken[actuator.signal], u32(first_actuator_block + id / 64), id % 64)
+    ready.add_job(edit woken[actuator.signal], u32(first_command_block + id / 64), id % 64)
   }
 
   signals = Signals {
@@ -96,7 +104,7 @@ fn Design.schedule(self, threads: Size) -> (Schedule<State, Value>, Signals<Valu
       [group] => Slot<Value> { block: group.block, mask: group.mask }
       else => Slot<Value> { block: no_block, mask: 0 }
     }),
-    ready: ReadySet.new(first_actuator_block + @actuators.size.ceil_div(64)),
+    ready: ReadySet.new(first_command_block + @actuators.size.ceil_div(64)),
   }
 
   schedule = Schedule {
@@ -104,7 +112,9 @@ fn Design.schedule(self, threads: Size) -> (Schedule<State, Value>, Signals<Valu
     jobs,
     deadlines,
     delays,
-    first_actuator_block,
+    first_reading_block,
+    first_miss_block,
+    first_command_block,
     actuator_signals: @actuators.map(actuator => actuator.signal),
     wakes: Rows.of(woken),
     input_signals: @inputs.map(input => input.signal),

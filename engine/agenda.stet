@@ -35,19 +35,19 @@ pub inline fn Agenda.send(edit self, lane: u32, at: Int, signal: u32, take value
 
 pub inline fn Agenda.next_time(self) -> Int? { @heads.peek()?.at }
 
-// Removes everything that's due at `now`, which is the next time, and passes each one's lane,
+// Removes everything that's due at `now`, which is the next time, and passes each one's
 // signal and value to `arrive`, in the order of the lanes. A timer has no value.
-pub inline fn Agenda.take_due(edit self, now: Int, arrive: fn(u32, u32, take Value?)) {
+pub inline fn Agenda.take_due(edit self, now: Int, arrive: fn(u32, take Value?)) {
   while @next_time() == now {
     lane = @heads.unordered()[0].lane
     next: Int? = match edit @lanes[lane] {
       :timer(timer) => {
-        arrive(lane, timer.signal, none)
+        arrive(timer.signal, none)
         timer.period.map(period => now + period)
       }
       :queue(queue) => {
         while queue.first()?.at == now and queue.pop_front() is some(arrival) {
-          arrive(lane, arrival.signal, arrival.value)
+          arrive(arrival.signal, arrival.value)
         }
 
         queue.first()?.at

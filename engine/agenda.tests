@@ -2,7 +2,7 @@
 fn Agenda.take_next<Value: Owned>(edit self) -> (Int, List<(u32, Value?)>)? {
   now = try @next_time()
   var arrivals = List<(u32, Value?)>()
-  @take_due(now, (_, signal, take value) => arrivals.push((signal, value)))
+  @take_due(now, (signal, take value) => arrivals.push((signal, value)))
   (now, arrivals)
 }
 

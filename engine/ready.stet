@@ -51,5 +51,19 @@ pub inline fn ReadySet.take_block(edit self, block: Size) -> u64 {
   replace(edit @words[block], 0)
 }
 
+// Removes a block's waiting jobs, and passes each one's position in the block to `run`. If that
+// fails, the job and those after it are still waiting.
+pub inline fn ReadySet.drain<E>(edit self, block: Size, run: fn(Size) fails E) fails E {
+  var bits = @take_block(block)
+  while bits != 0 {
+    run(bits.trailing_zeros()) catch failure {
+      @wake(Group { block: u32(block), mask: bits })
+      fail failure
+    }
+
+    bits &= bits - 1
+  }
+}
+
 // The bit that stands for `position` within its word.
 pub inline fn bit(position: Size) -> u64 { u64(1) << (position & 63) }
