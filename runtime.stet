@@ -46,7 +46,7 @@ pub fn Runtime.state(self, component: Component) -> read State { @states[compone
 // already run.
 pub fn Runtime.inject(edit self, sensor: Sensor, at: Duration, take value: Value) fails Refusal {
   @gate.admit(sensor.id, at.micros())
-  @agenda.send(sensor.id, at.micros(), @schedule.sensor_signals[sensor.id], value)
+  @agenda.add_reading(sensor.id, at.micros(), value)
 }
 
 // Returns the next time at which anything is due, as far as the readings so far show.
@@ -86,7 +86,7 @@ pub fn Runtime.run_with_deadlines<State: Owned + Copy, Value: Owned + Copy, E>(
 
 inline fn Runtime.run_instant(edit self, at: Int, is_late: fn(Due) -> Bool) {
   @gate.seal(at)
-  @agenda.take_due(at, (signal, take value) => @signals.raise(@schedule.wakes, signal, at, value))
+  @agenda.take_next((signal, take value) => @signals.raise(@schedule.wakes, signal, at, value))
 
   // A job only wakes jobs of later blocks, so one pass from the front finds them all.
   var done: Size = 0

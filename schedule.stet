@@ -39,8 +39,7 @@ data Deadline { reaction: Reaction, length: Duration, fallback_job: u32 }
 // Sends each value of `source` down one of the agenda's lanes, to come back as `signal`.
 data Postponement { source: u32, lane: u32, length: Int, signal: u32 }
 
-// Also returns the signals and the agenda that a run starts with. The agenda's lane k is for the
-// readings of sensor k.
+// Also returns the signals and the agenda that a run starts with.
 fn Design.schedule(self, threads: Size) -> (Schedule<State, Value>, Signals<Value>, Agenda<Value>)
     fails DesignError {
   var woken = List.filled(@signals.size, List<ready.Group>()), blocks = List<Block>()
@@ -125,13 +124,13 @@ fn Design.schedule(self, threads: Size) -> (Schedule<State, Value>, Signals<Valu
 }
 
 fn Design.agenda_and_delays(self) -> (Agenda<Value>, List<Postponement>) {
-  var agenda = Agenda<Value>.new(), delays = List<Postponement>(), lane_for_delay = Map<Int, u32>()
-  for _ in @sensors { agenda.add_queue() }
+  var agenda = Agenda<Value>.new(@sensors), delays = List<Postponement>()
+  var lane_for_delay = Map<Int, u32>()
   for id, signal in @signals {
     match signal {
       :timer(beat) => agenda.add_timer(u32(id), beat.first, beat.period)
       :delayed(Delay { source, length }) => {
-        lane = lane_for_delay.get_or_insert_by(length, () => agenda.add_queue())
+        lane = lane_for_delay.get_or_insert_by(length, () => agenda.add_lane())
         delays.push(Postponement { source, lane, length, signal: u32(id) })
       }
       :silent | :output(_) | :sensor => {}
