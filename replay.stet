@@ -38,25 +38,78 @@ pub fn Design.replay<State: Owned + Copy, Value: Owned + Copy, E>(
 ) fails DesignError | BadRecording | E {
   require threads >= 1
 
-  var runtime = @start(threads), misses = Set<(Duration, u32)>()
+  var runtime = @start(threads)
+  is_in_order = @check_recording(recording)
+  sorted: List<Event<Value>> = if is_in_order { [] } else { inputs_in_order(recording) }
+  events = if is_in_order { recording } else { sorted[..] }
+
+  // Each event is fed in just before its instant, so that the recording is never copied.
+  var missed_at = List.filled(@reactions.size, -1us), now = 0s, fed: Size = 0
+  loop {
+    var stop = through
+    while events.get(fed) is some(event) {
+      if input_time(event) is some(at) and at > now {
+        stop = min(at - 1us, through)
+        break
+      }
+
+      match event {
+        :reading(it) => runtime.agenda.add_reading(it.sensor.id, it.at.micros(), it.value)
+        :miss(it) => missed_at[it.reaction.id] = it.at
+        :command(_) => {}
+      }
+
+      fed += 1
+    }
+
+    runtime.run_with_deadlines(stop, due => missed_at[due.reaction.id] == due.at, emit)
+    if stop == through { return }
+    now = stop + 1us
+  }
+}
+
+// Fails at the first event that doesn't fit. Otherwise returns whether the readings and misses are
+// in order of time, as a run's own are.
+fn Design.check_recording(self, recording: [Event<Value>]) -> Bool fails BadRecording {
+  var admitted = Gate.new(@sensors.size), is_in_order = true, last = 0s
   for index, event in recording {
-    match event {
-      :reading(Reading { at, sensor, value }) => {
-        if sensor.id >= @sensors.size { fail BadRecording { index, reason: :no_such_sensor } }
-        runtime.inject(sensor, at, value) catch refusal {
+    at = match event {
+      :reading(it) => {
+        if it.sensor.id >= @sensors.size { fail BadRecording { index, reason: :no_such_sensor } }
+        admitted.admit(it.sensor.id, it.at.micros()) catch refusal {
           fail BadRecording { index, reason: :refused(refusal) }
         }
+
+        it.at
       }
-      :miss(Miss { at, reaction }) => {
-        if not (@reactions.get(reaction.id) is some(entry) and entry.fallback is not none) {
+      :miss(it) => {
+        if not (@reactions.get(it.reaction.id) is some(entry) and entry.fallback is not none) {
           fail BadRecording { index, reason: :no_such_deadline }
         }
 
-        misses.add((at, reaction.id))
+        it.at
       }
-      :command(_) => {}
+      :command(_) => continue
     }
+
+    if at < last { is_in_order = false }
+    last = at
   }
 
-  runtime.run_with_deadlines(through, due => misses.has((due.at, due.reaction.id)), emit)
+  is_in_order
+}
+
+// The time of a reading or a miss. A replay ignores commands.
+inline fn input_time<Value>(event: Event<Value>) -> Duration? {
+  match event {
+    :reading(it) => it.at
+    :miss(it) => it.at
+    :command(_) => none
+  }
+}
+
+fn inputs_in_order<Value: Owned + Copy>(recording: [Event<Value>]) -> List<Event<Value>> {
+  var inputs = recording.filter(event => event is not :command(_))
+  inputs.sort_by(event => input_time(event) else panic("the commands were left out"))
+  inputs
 }
