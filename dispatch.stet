@@ -110,33 +110,76 @@ fn Runtime.run_rest(edit self, start: Size, at: Int, is_late: fn(Due) -> Bool) {
 // A level's jobs are in the order of their components. So each share's states are a separate
 // stretch of the list, which its thread edits in place with no lock.
 fn Runtime.run_wave(edit self, start: Size, at: Int) {
-  (jobs, wave) = (@schedule.jobs[..], @batch[start..])
+  (jobs, wave, share_count) = (@schedule.jobs[..], @batch[start..], @cuts.size - 1)
   @bounds.clear()
-  for cut in @cuts[..@cuts.size - 1] { @bounds.push(jobs[wave[cut]].component) }
-  @bounds.push(jobs[wave[@cuts[@cuts.size - 1] - 1]].component + 1)
+  for cut in @cuts[..share_count] { @bounds.push(jobs[wave[cut]].component) }
+  @bounds.push(jobs[wave[@cuts[share_count] - 1]].component + 1)
 
-  writes_by_share = parallel.map_parts(edit @states, @bounds, (share, edit states) => {
-    indexes = wave[@cuts[share]..@cuts[share + 1]]
-    var now = Instant {
-      at,
-      input_signals: @schedule.input_signals,
-      wakes: @schedule.wakes,
-      shared_slots: @signals.slots,
-    }
+  // Threads start on equal stretches a few microseconds sooner, and a regular design has those.
+  (first, size) = (@bounds[0], @bounds[1] - @bounds[0])
+  is_even = @bounds[share_count] <= first + share_count * size and every k in 1..share_count {
+    jobs[wave[@cuts[k] - 1]].component < first + k * size <= @bounds[k]
+  }
 
-    now.writes.reserve(indexes.size)
-    for index in indexes {
-      run_jobs(jobs[index..index + 1], edit states, @bounds[share], edit now)
-    }
+  if is_even {
+    @writes.grow_to(share_count, [])
+    edit states = @states[first..]
+    edit writes = @writes[..]
+    parallel.each_index(share_count, k => {
+      share = wave[@cuts[k]..@cuts[k + 1]]
+      edit own_states = states.chunk_up_to(k, size)
+      edit own_writes = writes[k]
+      @schedule.run_share(
+        share,
+        at,
+        @signals.slots,
+        edit own_states,
+        first + k * size,
+        edit own_writes,
+      )
+    })
+  } else {
+    @writes = parallel.map_parts(edit @states, @bounds, (k, edit states) => {
+      share = wave[@cuts[k]..@cuts[k + 1]]
+      var writes = List<Write<Value>>()
+      writes.reserve(share.size)
+      @schedule.run_share(share, at, @signals.slots, edit states, @bounds[k], edit writes)
+      writes
+    })
+  }
 
-    take now.writes
-  })
-
-  for writes in take writes_by_share {
-    for write in take writes {
-      @signals.raise(@schedule.wakes, write.signal, at, write.value)
+  // Popping moves each value, and leaves the lists' memory for the next wave.
+  for edit writes in @writes[..share_count] {
+    while writes.pop() is some(write) {
+      @signals.raise(@schedule.wakes, write.signal, at, take write.value)
     }
   }
+}
+
+// Runs some jobs whose states are in `states`, and adds what they set to `writes`, last first.
+fn Schedule.run_share(
+  self,
+  share: [u32],
+  at: Int,
+  slots: [Slot<Value>],
+  edit states: [State],
+  first_component: Size,
+  edit writes: List<Write<Value>>,
+) {
+  var now = Instant {
+    at,
+    input_signals: @input_signals,
+    wakes: @wakes,
+    shared_slots: slots,
+    writes: writes.take(),
+  }
+
+  for id in share {
+    run_jobs(@jobs[id..id + 1], edit states, first_component, edit now)
+  }
+
+  writes = take now.writes
+  writes.reverse()
 }
 
 // Returns a job that has a deadline, or if it's late, reports the miss and returns its fallback.

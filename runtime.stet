@@ -27,6 +27,7 @@ pub type Runtime<State: Owned + Copy, Value: Owned + Copy> {
   loads: List<waves.Load> = [],
   cuts: List<Size> = [],
   bounds: List<Int> = [],
+  writes: List<List<Write<Value>>> = [],  // A list for each share
 }
 
 // Returns a runtime at time zero, which shares each level among at most `threads` threads. Ask for
