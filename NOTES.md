@@ -31,6 +31,8 @@
 - A controller that has fallen behind runs every instant that it owes, and skips no timer.
 - A reading may be stamped in the future, and waits for its time. Its sensor can't then send an
   earlier one, and `inject_now` stamps after it.
+- In service, a reading that starts no reaction and isn't passed on may be reported up to 1 ms after
+  its instant could have run, together with the next real work. No command waits for that.
 - Closing the inbox doesn't drop an accepted reading. Serving goes on until the last one's stamp.
 - A recording names sensors, reactions and actuators by the order in which they were added. To replay
   an old one on a changed design, add the new ones last.

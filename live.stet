@@ -14,6 +14,8 @@ pub port type Inbox<Value: Owned + Copy> {
   readings: List<Reading<Value>> = [],
   latest_stamp: Duration = 0s,
   closes_at: Duration? = none,
+  is_quiet: List<Bool>,
+  alarm: Alarm = Alarm.off(),
   has_news: Bool = false,
   news: tasks.Notify,
 }
@@ -36,6 +38,7 @@ pub fn Runtime.inbox(self, patience: Duration) -> Inbox<Value> uses Clock, tasks
     timebase: Timebase { origin: Clock.monotonic(), offset: max(@finished_through(), 0s) },
     patience: patience.micros(),
     gate: @gate,
+    is_quiet: @schedule.is_quiet,
     news: tasks.Notify.new(),
   }
 }
@@ -47,10 +50,14 @@ pub fn Inbox.now(self) -> Duration uses Clock { @timebase.now() }
 pub fn Inbox.inject(edit self, sensor: Sensor, at: Duration, take value: Value) fails Refusal
     uses tasks {
   if @closes_at is not none { fail :closed }
+  before = @gate.promised[sensor.id]
   @gate.admit(sensor.id, at.micros())
   @readings.push(Reading { at, sensor, value })
   @latest_stamp = max(@latest_stamp, at)
-  @announce()
+  if @alarm.rings_for_promise(before, at.micros())
+      or @alarm.rings_for_reading(at.micros(), @is_quiet[sensor.id]) {
+    @announce()
+  }
 }
 
 // Stamps a reading with the present, or the first time after it that's open to its sensor, and
@@ -65,8 +72,9 @@ pub fn Inbox.inject_now(edit self, sensor: Sensor, take value: Value) -> ignorab
 // Promises that a sensor has no more readings up to and including `through`, so that those instants
 // needn't wait for it. A sensor that samples every 10 ms can promise the next 9.999 ms each time.
 pub fn Inbox.promise(edit self, sensor: Sensor, through: Duration) uses tasks {
+  before = @gate.promised[sensor.id]
   @gate.promise(sensor.id, through.micros())
-  @announce()
+  if @alarm.rings_for_promise(before, through.micros()) { @announce() }
 }
 
 // Refuses all further readings. `serve` returns once it has reached the present, and the stamp of
@@ -90,22 +98,34 @@ data Delivery<Value> { readings: List<Reading<Value>>, sealed: Duration, end: Du
 internal fn Inbox.deliver(edit self, through: Duration) -> Delivery<Value> uses Clock {
   end = min(@closes_at else through, through)
   @gate.seal(min(@gate.last_runnable(@now().micros(), @patience), end.micros()))
-  @has_news = false
+  (@has_news, @alarm) = (false, Alarm.off())
   Delivery { readings: replace(edit @readings, []), sealed: min(@gate.sealed * 1us, end), end }
 }
 
-// How long it will be until an instant may run, unless there's news.
-internal fn Inbox.wait_for(self, at: Duration) -> Duration uses Clock {
-  wait = if @gate.has_heard_from_all(at.micros()) { 0s } else { (@patience + 1) * 1us }
-  at + wait - @now()
+// Sets the alarm for a server that has nothing due before `next`, and nothing but quiet readings
+// before `next_active`. Returns how long it may sleep, unless there's news.
+internal fn Inbox.set_alarm(edit self, next: Duration, next_active: Duration) -> Duration
+    uses Clock {
+  if @has_news { return 0s }
+
+  // The server hasn't seen the readings that have come since its last delivery.
+  var first = next, first_active = next_active
+  for reading in @readings {
+    first = min(first, reading.at)
+    if not @is_quiet[reading.sensor.id] { first_active = min(first_active, reading.at) }
+  }
+
+  now = @now()
+  @alarm = Alarm.plan(@gate, now.micros(), @patience, first.micros(), first_active.micros())
+  @alarm.time * 1us - now
 }
 
-internal fn Inbox.has_news_now(self) -> Bool { @has_news }
 internal fn Inbox.clock_and_news(self) -> (Timebase, tasks.Notify) { (@timebase, @news) }
 
 // Runs each instant when its time has come, with the readings from `inbox`, until `through` or
 // until the inbox is closed. Readings with stamps after `through` stay queued. It fails if its task
-// is canceled, and `finished_through` then says how far it got.
+// is canceled, and `finished_through` then says how far it got. An instant that only has readings
+// to report, and nothing to do with them, may wait up to a millisecond for the next one.
 pub fn Runtime.serve<State: Owned + Copy, Value: Owned + Copy, E>(
   edit self,
   inbox: port Inbox<Value>,
@@ -130,7 +150,21 @@ pub fn Runtime.serve<State: Owned + Copy, Value: Owned + Copy, E>(
     }
 
     if delivery.sealed == delivery.end { return }
-    wait = inbox.wait_for(min(@next_time() else delivery.end, delivery.end))
-    if wait > 0s { _ = news.wait_until(wait, () => inbox.has_news_now()) }
+    next = min(@next_time() else delivery.end, delivery.end)
+    next_active = @agenda.next_time_without(@schedule.is_quiet).map(at => at * 1us)
+    wait = inbox.set_alarm(next, min(next_active else delivery.end, delivery.end))
+    if wait > 0s {
+      _ = tasks.cancel_on_wake(news, () => tasks.sleep(time_to_sleep(wait)))
+    }
   }
+}
+
+// Linux ends a sleep about this much later than it was asked to.
+const timer_slack = 50us
+
+// A server that wakes too soon just sleeps again, so this aims at the end of `wait` and not past
+// it. Only a sleep of under a millisecond is precise, and others are rounded up to whole ones.
+fn time_to_sleep(wait: Duration) -> Duration {
+  aim = if wait > timer_slack { wait - timer_slack } else { wait }
+  if aim < 1ms { aim } else { aim.round_down(1ms) }
 }

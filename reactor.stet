@@ -14,6 +14,7 @@ import hint
 import parallel
 import tasks
 import ./engine/agenda { Agenda }
+import ./engine/alarm { Alarm }
 import ./engine/gate { Gate }
 import ./engine/levels
 import ./engine/ready { ReadySet }

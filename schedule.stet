@@ -17,6 +17,7 @@ type Schedule<State: Owned + Copy, Value: Owned + Copy> {
   wakes: Rows<ready.Group>,  // A row for each signal
   input_signals: List<u32>,
   sensor_signals: List<u32>,
+  is_quiet: List<Bool>,  // Whether a sensor's readings wake nothing but their own reports
 }
 
 // Up to 64 reactions of one level. The masks have a bit for each.
@@ -118,6 +119,7 @@ fn Design.schedule(self, threads: Size) -> (Schedule<State, Value>, Signals<Valu
     wakes: Rows.of(woken),
     input_signals: @inputs.map(input => input.signal),
     sensor_signals: @sensors,
+    is_quiet: @sensors.map(signal => woken[signal].size == 1),
   }
 
   (schedule, signals, agenda)

@@ -57,6 +57,16 @@ pub inline fn Agenda.next_time(self) -> Int? {
   if @next == no_time { none } else { @next }
 }
 
+// Like `next_time`, but leaves out the readings of some sensors.
+pub fn Agenda.next_time_without(self, is_left_out: [Bool]) -> Int? {
+  var next = min(@timers.peek()?.at else no_time, @delayed.heads.peek()?.at else no_time)
+  for head in @readings.heads.unordered() {
+    if not is_left_out[head.lane] { next = min(next, head.at) }
+  }
+
+  if next == no_time { none } else { next }
+}
+
 // Removes everything that's due at the next time, and passes each one's signal and value to
 // `arrive`, in no particular order. A timer has no value.
 pub inline fn Agenda.take_next(edit self, arrive: fn(u32, take Value?)) {

@@ -124,3 +124,16 @@ test "closing the inbox doesn't drop a reading that it has accepted" {
     expect served(edit runtime) == [(8ms, 2, 8ms)]
   }
 }
+
+test "a reading that goes straight to an actuator isn't kept waiting for the next instant" {
+  sim.set_max_delay(0ms)
+  var design = IntDesign.new()
+  sensor = design.sensor()
+  design.connect(sensor, design.actuator("gate"))
+  var runtime = design.start()
+  with Sensors = runtime.inbox(patience: forever) {
+    Sensors.inject(sensor, 4ms, 1)
+    Sensors.promise(sensor, forever)
+    expect served(edit runtime, 5ms) == [(4ms, 1, 4ms)]
+  }
+}

@@ -1,0 +1,57 @@
+// Decides how long a server may sleep, and what news is worth waking it for. Times are in
+// microseconds.
+//
+// Waking a thread costs far more than running an instant. So a server sleeps through any news that
+// wouldn't let it act sooner. A reading is *quiet* if it starts no reaction and isn't passed on, so
+// that all there is to do for it is to report it. That may wait a little for the next real work.
+
+import ./gate { Gate }
+
+// How long the report of a quiet reading may wait
+pub const quiet_slack = 1000
+
+// The server wakes at `time`, or sooner for a reading that's stamped before the limit for its kind,
+// or when all of the `laggards` have got past `awaited`.
+pub data Alarm { time: Int, active_before: Int, quiet_before: Int, awaited: Int, laggards: Size }
+
+// Nothing rings this one. It's for a server that's awake.
+pub fn Alarm.off() -> Alarm { Alarm.at(-1) }
+
+fn Alarm.at(time: Int) -> Alarm {
+  Alarm { time, active_before: time, quiet_before: time - quiet_slack, awaited: time, laggards: 0 }
+}
+
+// `next` is the first instant that's due, and `next_active` is the first that isn't just quiet
+// readings.
+pub fn Alarm.plan(gate: Gate, now: Int, patience: Int, next: Int, next_active: Int) -> Alarm {
+  require patience >= 0, next <= next_active
+
+  target = if next_active - next <= quiet_slack { next_active } else { next }
+
+  // Sensors that are keeping up will probably have answered by then, so they needn't wake anyone.
+  are_keeping_up = gate.has_heard_from_all(now - patience - 1)
+  if gate.has_heard_from_all(target) or (target > now and are_keeping_up) {
+    return Alarm.at(target)
+  }
+
+  laggards = gate.promised.count(through => through < next)
+  if laggards == 0 { return Alarm.at(next) }
+  Alarm {
+    time: target + patience + 1,
+    active_before: target,
+    quiet_before: next,
+    awaited: next,
+    laggards,
+  }
+}
+
+pub fn Alarm.rings_for_reading(self, at: Int, is_quiet: Bool) -> Bool {
+  at < if is_quiet { @quiet_before } else { @active_before }
+}
+
+// Notes that a sensor's promise has moved on, and returns whether it was the last laggard.
+pub fn Alarm.rings_for_promise(edit self, before: Int, after: Int) -> Bool {
+  if @laggards == 0 or not (before < @awaited <= after) { return false }
+  @laggards -= 1
+  @laggards == 0
+}

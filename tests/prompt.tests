@@ -1,0 +1,97 @@
+// A server sleeps through most news. This checks that it never sleeps through any that matters.
+
+import reactor { Event, Inbox, Instant, Output, Sensor }
+import sim
+import tasks
+import ./helpers { IntDesign }
+
+locked port Sensors = Inbox<Int>
+
+// The simulator's clock moves in whole milliseconds, and so do these times.
+type Pause = Int where 0 <= it <= 4
+type Lead = Int where -3 <= it <= 6
+type Which = Int where 0 <= it < 3
+type Act = inject | promise
+data Step { pause: Pause, sensor: Which, act: Act, lead: Lead }
+
+// At the time `when`, a sensor had nothing more to say up to `through`.
+data Said { when: Duration, sensor: Which, through: Duration, act: Act }
+
+const end = 30ms
+
+fn tick(edit _state: Int, edit now: Instant<Int>, output: Output) { now.set(output, 0) }
+
+fn play(steps: [Step], sensors: [Sensor]) -> List<Said> {
+  var log = List<Said>()
+  for Step { pause, sensor, act, lead } in steps {
+    if pause > 0 { _ = tasks.sleep(pause * 1ms) }
+    through = Sensors.now() + lead * 1ms
+    match act {
+      :inject => Sensors.inject(sensors[sensor], through, 1) catch _ { continue }
+      :promise => Sensors.promise(sensors[sensor], through)
+    }
+
+    log.push(Said { when: Sensors.now(), sensor, through, act })
+  }
+
+  // Even endless patience is rewarded in the end.
+  _ = tasks.sleep(5ms)
+  for index, sensor in sensors {
+    Sensors.promise(sensor, forever)
+    log.push(Said { when: Sensors.now(), sensor: index, through: forever, act: :promise })
+  }
+
+  log
+}
+
+// The first time at which an instant has come, and has heard from every sensor or lost patience.
+fn earliest(at: Duration, log: [Said], patience: Duration) -> Duration {
+  var heard = at
+  for sensor in 0..3 {
+    said = log.first_where(it => it.sensor == sensor and it.through >= at) else panic("all do")
+    heard = max(heard, said.when)
+  }
+
+  // A reading that comes after the patience still gets in, if its time hasn't been sealed.
+  arrivals =
+    log.filter_map(it => if it.act == :inject and it.through == at { it.when } else { none })
+  max(min(heard, at + patience + 1ms), arrivals.max() else at)
+}
+
+test "a command goes out as soon as its instant may run, and a reading within a millisecond" (
+  steps: List<Step>,
+  period: Pause,
+  patience_ms: Pause?,
+) {
+  sim.set_max_delay(0ms)
+  patience = patience_ms.map(ms => ms * 1ms) else forever
+
+  // Sensor 0 drives an actuator, and the other two are quiet.
+  var design = IntDesign.new()
+  sensors = List.filled_by(3, _ => design.sensor())
+  design.connect(sensors[0], design.actuator("gate"))
+  if period > 0 {
+    clock = design.component("clock", 0)
+    (output, timer) = (design.output(clock, "out"), design.timer(clock, period * 1ms))
+    design.reaction(clock, "tick", tick(_, _, output), timers: [timer])
+    design.connect(output, design.actuator("dial"))
+  }
+
+  var runtime = design.start(), emitted = List<(Event<Int>, Duration)>()
+  (_, log) = with Sensors = runtime.inbox(patience) {
+    tasks.all(
+      () => runtime.serve(Sensors, end, event => emitted.push((event, Sensors.now()))),
+      () => play(steps, sensors),
+    )
+  }
+
+  for (event, when) in emitted {
+    match event {
+      :command(it) => expect when == earliest(it.at, log, patience)
+      :reading(it) => expect 0ms <= when - earliest(it.at, log, patience) <= 1ms
+      :miss(_) => panic("nothing has a deadline")
+    }
+  }
+
+  expect runtime.finished_through() == end
+}
