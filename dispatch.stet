@@ -2,9 +2,9 @@
 
 part of reactor
 
-// Runs blocks from `first` on, until it comes to a level that may be shared. Returns how far it
-// got.
-fn Runtime.run_here(edit self, first: Size, at: Int, is_late: fn(Due) -> Bool) -> Size {
+// Runs blocks from `first` on, until it comes to a level that may be shared. Returns the first
+// block that's still waiting.
+fn Runtime.run_here(edit self, first: Size, at: Int, is_late: fn(Due) -> Bool) -> Size? {
   var now = Instant {
     at,
     input_signals: @schedule.input_signals,
@@ -12,38 +12,34 @@ fn Runtime.run_here(edit self, first: Size, at: Int, is_late: fn(Due) -> Bool) -
     signals: replace(edit @signals, Signals {}),
   }
 
-  edit states = @states[..]
-  var index = first
-  loop {
-    block = @schedule.blocks[index]
+  var next: Size? = first
+  while next is some(index)
+      and @schedule.blocks.get(index) is some(block)
+      and not block.may_be_shared {
     var bits = now.signals.ready.take_block(index)
     while bits != 0 {
-      position = bits.trailing_zeros()
-      var first_job = Int(block.first_job) + position, count = 1
-      if (block.with_deadline >> position) & 1 != 0 {
-        first_job = @schedule.job_to_run(u32(first_job), at, is_late, edit now.signals.ready)
-        bits &= bits - 1
-      } else {
-        // The carry clears a stretch of neighbors that have no deadline.
-        plain = bits & ~block.with_deadline
-        run = plain & ~(plain +% ready.bit(position))
-        count = run.count_ones()
-        bits ^= run
+      // Only the first of the jobs that run together may have a deadline.
+      (job, rest) = (block.first_job + u32(bits.trailing_zeros()), bits & (bits - 1))
+      var first_job = block.first_job
+      var together = bits & ready.bits_before(rest & block.with_deadline)
+      bits ^= together
+      if together & block.with_deadline != 0 {
+        chosen = @schedule.job_to_run(job, at, is_late, edit now.signals.ready)
+        if chosen != job { (first_job, together, bits) = (chosen, 1, rest) }
       }
 
-      run_jobs(@schedule.jobs[first_job..first_job + count], edit states, 0, edit now)
+      run_jobs(@schedule.jobs[first_job..], together, edit @states, 0, edit now)
     }
 
-    index = now.signals.ready.first(index) else break
-    if index >= @schedule.blocks.size or @schedule.blocks[index].may_be_shared { break }
+    next = now.signals.ready.first(index)
   }
 
   @signals = take now.signals
-  index
+  next
 }
 
-// Runs the level that has block `first`, and returns the first block of the next one.
-fn Runtime.run_shared_level(edit self, first: Size, at: Int, is_late: fn(Due) -> Bool) -> Size {
+// Runs the level that has block `first`, and returns the first block that's still waiting.
+fn Runtime.run_shared_level(edit self, first: Size, at: Int, is_late: fn(Due) -> Bool) -> Size? {
   level_end = @schedule.blocks[first].level_end
   @batch.clear()
   @loads.clear()
@@ -83,7 +79,7 @@ fn Runtime.run_shared_level(edit self, first: Size, at: Int, is_late: fn(Due) ->
   }
 
   if start < @batch.size { @run_rest(start, at, is_late) }
-  level_end
+  @signals.ready.first(level_end)
 }
 
 // Runs the batch's jobs from `start` on, one after another.
@@ -101,7 +97,7 @@ fn Runtime.run_rest(edit self, start: Size, at: Int, is_late: fn(Due) -> Bool) {
       id = @schedule.job_to_run(id, at, is_late, edit now.signals.ready)
     }
 
-    run_jobs(@schedule.jobs[id..id + 1], edit @states, 0, edit now)
+    run_jobs(@schedule.jobs[id..], 1, edit @states, 0, edit now)
   }
 
   @signals = take now.signals
@@ -174,8 +170,15 @@ fn Schedule.run_share(
     writes: writes.take(),
   }
 
-  for id in share {
-    run_jobs(@jobs[id..id + 1], edit states, first_component, edit now)
+  var done: Size = 0
+  while share.get(done) is some(first) {
+    var together: u64 = 0, last = first
+    while share.get(done) is some(id) and last <= id and id - first < 64 {
+      together |= ready.bit(id - first)
+      (last, done) = (id, done + 1)
+    }
+
+    run_jobs(@jobs[first..], together, edit states, first_component, edit now)
   }
 
   writes = take now.writes
@@ -204,13 +207,22 @@ inline fn Schedule.job_to_run(
 // reactions' own code in this loop, which saves a fifth of the time that light ones take.
 fn run_jobs<State: Owned + Copy, Value: Owned + Copy>(
   jobs: [Job<State, Value>],
+  chosen: u64,
   edit states: [State],
   first_component: Size,
   edit now: Instant<Value>,
 ) {
   hint.no_inline()
-  for job in jobs {
-    now.component = job.component
-    job.body(edit states[job.component - first_component], edit now)
+  var bits = chosen
+  while bits != 0 {
+    // The carry clears the lowest stretch of neighbors.
+    start = bits.trailing_zeros()
+    carried = bits +% ready.bit(start)
+    for job in jobs[start..carried.trailing_zeros()] {
+      now.component = job.component
+      job.body(edit states[job.component - first_component], edit now)
+    }
+
+    bits &= carried
   }
 }

@@ -21,6 +21,7 @@ pub type Runtime<State: Owned + Copy, Value: Owned + Copy> {
   signals: Signals<Value>,
   agenda: Agenda<Value>,
   gate: Gate,
+  next_report: Size? = none,  // The first block that has an event to emit
 
   // Scratch space for one level, which is kept so that it needn't be allocated each time.
   batch: List<u32> = [],
@@ -90,17 +91,19 @@ inline fn Runtime.run_instant(edit self, at: Int, is_late: fn(Due) -> Bool) {
   @agenda.take_next((signal, take value) => @signals.raise(@schedule.wakes, signal, at, value))
 
   // A job only wakes jobs of later blocks, so one pass from the front finds them all.
-  var done: Size = 0
-  while @signals.ready.first(done) is some(block) and block < @schedule.first_reading_block {
-    done = if block >= @schedule.blocks.size {
+  var next = @signals.ready.first(0)
+  while next is some(block) and block < @schedule.first_reading_block {
+    next = if block >= @schedule.blocks.size {
       @postpone(block, at)
-      block
+      @signals.ready.first(block)
     } else if @schedule.blocks[block].may_be_shared {
       @run_shared_level(block, at, is_late)
     } else {
       @run_here(block, at, is_late)
     }
   }
+
+  @next_report = next
 }
 
 // Sends values down the delayed connections of one block.
@@ -119,9 +122,7 @@ inline fn Runtime.report<State: Owned + Copy, Value: Owned + Copy, E>(
   emit: fn(Event<Value>) fails E,
 ) fails E {
   at = @gate.sealed * 1us
-  var done = @schedule.first_reading_block
-  while @signals.ready.first(done) is some(block) {
-    done = block
+  while @next_report is some(block) {
     if block >= @schedule.first_command_block {
       first = (block - @schedule.first_command_block) * 64
       @signals.ready.drain(block, position => {
@@ -142,6 +143,8 @@ inline fn Runtime.report<State: Owned + Copy, Value: Owned + Copy, E>(
         emit(:reading(Reading { at, sensor, value }))
       })
     }
+
+    @next_report = @signals.ready.first(block)
   }
 }
 

@@ -67,3 +67,6 @@ pub inline fn ReadySet.drain<E>(edit self, block: Size, run: fn(Size) fails E) f
 
 // The bit that stands for `position` within its word.
 pub inline fn bit(position: Size) -> u64 { u64(1) << (position & 63) }
+
+// The bits below the lowest one of `bits`, or all of them if it has none.
+pub inline fn bits_before(bits: u64) -> u64 { ~bits & (bits -% 1) }
