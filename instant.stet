@@ -89,6 +89,7 @@ inline fn Signals.raise(
   if @ready.has_block(slot.block) {
     @ready.wake(ready.Group { block: slot.block, mask: slot.mask })
   } else {
+    hint.cold_path()
     for group in wakes.row(signal) { @ready.wake(group) }
   }
 }
