@@ -26,6 +26,10 @@ fn Alarm.at(time: Int) -> Alarm {
 pub fn Alarm.plan(gate: Gate, now: Int, patience: Int, next: Int, next_active: Int) -> Alarm {
   require patience >= 0, next <= next_active
 
+  // It never oversleeps work that has heard from every sensor, or that has run out of patience.
+  claim if gate.has_heard_from_all(next_active) { result.time <= next_active }
+  claim result.time <= min(next_active, next + quiet_slack) + patience + 1
+
   target = if next_active - next <= quiet_slack { next_active } else { next }
 
   // Sensors that are keeping up will probably have answered by then, so they needn't wake anyone.
