@@ -85,17 +85,29 @@ seconds with a thread for each meter, stalls once to miss some deadlines, and re
     stet build demo/main.stet -o tmp/demo && tmp/demo
     stet build bench/main.stet -o tmp/bench && tmp/bench
 
-On a four-core Xeon virtual machine, an instant took:
+On a four-core EPYC virtual machine, an instant took:
 
 | Heaters | Plain loop | 1 thread | 2 threads | 4 threads |
 |-|-:|-:|-:|-:|
-| 4 light | 0.04 µs | 0.27 µs | 0.25 µs | 0.25 µs |
-| 1,024 light | 3.9 µs | 18 µs | 17 µs | 17 µs |
-| 100,000 light | 420 µs | 2,400 µs | 2,300 µs | 2,400 µs |
-| 8 heavy | 30 µs | 30 µs | 18 µs | 17 µs |
-| 64 heavy | 240 µs | 240 µs | 130 µs | 77 µs |
+| 4 light | 0.02 µs | 0.11 µs | 0.11 µs | 0.10 µs |
+| 1,024 light | 2.2 µs | 6.3 µs | 6.3 µs | 6.3 µs |
+| 100,000 light | 230 µs | 790 µs | 790 µs | 790 µs |
+| 8 heavy | 17 µs | 17 µs | 9.6 µs | 8.1 µs |
+| 64 heavy | 140 µs | 140 µs | 75 µs | 43 µs |
 
-So dispatch adds 13 to 35 ns to a reaction. Light reactions stay on one thread.
+So dispatch adds 4 to 12 ns to a light reaction. Light reactions stay on one thread.
+
+bench/station.stet has eight such units, with 16 heaters and two meters each.
+
+    stet build bench/station.stet -o tmp/station && tmp/station light    # or heavy, or live
+
+| Use | On the same machine |
+|-|-|
+| An hour with light reactions, run or replayed | 4.1 s on 1 thread or 4, in little more memory than the recording |
+| A minute with heaters that take 2 µs each | 16.8 s on 1 thread, 8.5 s on 2 and 5.0 s on 4 |
+| Ten seconds on the real clock | Half of the commands within 25 µs of their instant, and 90% within 65 µs. Serving takes 2% of a core. |
+
+Those meters `promise` the time up to their next reading. Otherwise each instant waits out its patience.
 
 ## What's proved, and what's only tested
 Proved, for calls that return:
@@ -105,6 +117,9 @@ Proved, for calls that return:
   and what its own sensor has sent or promised. The sealed time never goes back.
 - The rule for how far time may be sealed never passes the clock, or a sensor that's still within its
   patience, and doesn't wait longer than that for a silent one.
+- The rule for when a sleeping server is due to wake picks a time no later than its next work, if
+  every sensor has already answered for that, and never later than the end of that work's patience.
+  Waking it sooner for news is only tested.
 - When a level is shared out, no reaction with a deadline is put behind a heavy one in its share.
 
 The code that feeds those rules and acts on them is only tested, and so is the main promise:
@@ -113,6 +128,8 @@ The code that feeds those rules and acts on them is only tested, and so is the m
 - Just the random designs that have a loop are refused, and the connections shown form one.
 - With racing sensor threads, exactly the accepted readings are run, and a replay gives the same
   events. That's simulated in the tests, and real in test/sensors.stet.
+- The station gives the same events as a plain loop over its physics.
+- In simulation, each command goes out as soon as its instant may run, whenever the sensors speak.
 - A late reaction takes its fallback instead of its body, and the miss is reported. That includes one
   that's late because it had to wait for a thread, in test/overrun.stet.
 
