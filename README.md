@@ -128,7 +128,8 @@ The code that feeds those rules and acts on them is only tested, and so is the m
 - Just the random designs that have a loop are refused, and the connections shown form one.
 - With racing sensor threads, exactly the accepted readings are run, and a replay gives the same
   events. That's simulated in the tests, and real in test/sensors.stet.
-- The station gives the same events as a plain loop over its physics.
+- The station gives the same events as a plain loop over its physics. test/station.sh runs its whole
+  hour.
 - In simulation, each command goes out as soon as its instant may run, whenever the sensors speak.
 - A late reaction takes its fallback instead of its body, and the miss is reported. That includes one
   that's late because it had to wait for a thread, in test/overrun.stet.

@@ -1,4 +1,4 @@
-import reactor { Command, Input, Instant, Output, Reading, Runtime, Timer }
+import reactor { Command, Event, Input, Instant, Output, Reading, Runtime, Timer }
 import ./helpers { IntDesign, Stage, add_multiplier, commands_in, events_through, multiply }
 
 fn commands_through(edit runtime: Runtime<Int, Int>, through: Duration) -> List<(Duration, Int)> {
@@ -110,4 +110,13 @@ test "a value that's delayed past the end of time never arrives" {
   runtime.inject(sensor, 0s, 1)
   runtime.inject(sensor, last, 2)
   expect commands_through(edit runtime, last) == [(last, 1)]
+}
+
+test "many sensors' readings of one instant come in the order that the sensors were added" {
+  var design = IntDesign.new()
+  sensors = List.filled_by(150, _ => design.sensor())
+  var runtime = design.start()
+  for index, sensor in reverse sensors { runtime.inject(sensor, 1ms, index) }
+  expect events_through(edit runtime, 1s)
+    == sensors.map(sensor => Event.reading(Reading { at: 1ms, sensor, value: Int(sensor.id) }))
 }
