@@ -89,13 +89,13 @@ On a four-core EPYC virtual machine, an instant took:
 
 | Heaters | Plain loop | 1 thread | 2 threads | 4 threads |
 |-|-:|-:|-:|-:|
-| 4 light | 0.02 µs | 0.11 µs | 0.11 µs | 0.10 µs |
-| 1,024 light | 2.2 µs | 6.3 µs | 6.3 µs | 6.3 µs |
-| 100,000 light | 230 µs | 790 µs | 790 µs | 790 µs |
-| 8 heavy | 17 µs | 17 µs | 9.6 µs | 8.1 µs |
-| 64 heavy | 140 µs | 140 µs | 75 µs | 43 µs |
+| 4 light | 0.02 µs | 0.11 µs | 0.11 µs | 0.11 µs |
+| 1,024 light | 2.2 µs | 6.6 µs | 6.6 µs | 6.6 µs |
+| 100,000 light | 230 µs | 830 µs | 820 µs | 840 µs |
+| 8 heavy | 17 µs | 18 µs | 12 µs | 8.1 µs |
+| 64 heavy | 140 µs | 140 µs | 77 µs | 44 µs |
 
-So dispatch adds 4 to 12 ns to a light reaction. Light reactions stay on one thread.
+So dispatch adds 4 to 13 ns to a light reaction. Light reactions stay on one thread.
 
 bench/station.stet has eight such units, with 16 heaters and two meters each.
 
@@ -103,9 +103,9 @@ bench/station.stet has eight such units, with 16 heaters and two meters each.
 
 | Use | On the same machine |
 |-|-|
-| An hour with light reactions, run or replayed | 4.1 s on 1 thread or 4, in little more memory than the recording |
-| A minute with heaters that take 2 µs each | 16.8 s on 1 thread, 8.5 s on 2 and 5.0 s on 4 |
-| Ten seconds on the real clock | Half of the commands within 25 µs of their instant, and 90% within 65 µs. Serving takes 2% of a core. |
+| An hour with light reactions, run or replayed | 4.5 s on 1 thread or 4, in little more memory than the recording |
+| A minute with heaters that take 2 µs each | 16.2 s on 1 thread, 8.3 s on 2 and 5.0 s on 4 |
+| Ten seconds on the real clock | Half of the commands within 25 µs of their instant, and 90% within 70 µs. Serving takes 2% of a core. |
 
 Those meters `promise` the time up to their next reading. Otherwise each instant waits out its patience.
 

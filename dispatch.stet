@@ -204,15 +204,15 @@ inline fn Schedule.job_to_run(
 }
 
 // Every reaction is called from here and nowhere else. With just one call, the compiler puts the
-// reactions' own code in this loop, which saves a fifth of the time that light ones take.
-fn run_jobs<State: Owned + Copy, Value: Owned + Copy>(
+// reactions' own code in this loop, which saves a fifth of the time that light ones take. It's
+// `simd` so that it isn't inlined into its callers, which would make several calls of it.
+simd fn run_jobs<State: Owned + Copy, Value: Owned + Copy>(
   jobs: [Job<State, Value>],
   chosen: u64,
   edit states: [State],
   first_component: Size,
   edit now: Instant<Value>,
 ) {
-  hint.no_inline()
   var bits = chosen
   while bits != 0 {
     // The carry clears the lowest stretch of neighbors.

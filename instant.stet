@@ -37,7 +37,6 @@ pub inline fn Instant.time(self) -> Duration { @at * 1us }
 pub inline fn Instant.get(self, input: Input) -> Value? {
   signal = @signal_of(input)
   if signal < @signals.slots.size { return @signals.slots[signal].value_at(@at) }
-  hint.cold_path()
   @shared_slots[signal].value_at(@at)
 }
 
@@ -55,7 +54,6 @@ pub inline fn Instant.set(edit self, output: Output, take value: Value) {
   if output.signal < @signals.slots.size {
     @signals.raise(@wakes, output.signal, @at, value)
   } else {
-    hint.cold_path()
     @writes.push(Write { signal: output.signal, value })
   }
 }
@@ -71,7 +69,6 @@ inline fn Instant.signal_of(self, input: Input) -> u32 {
 
 inline fn Instant.slot(self, signal: u32) -> read Slot<Value> {
   if signal < @signals.slots.size { return @signals.slots[signal] }
-  hint.cold_path()
   @shared_slots[signal]
 }
 
@@ -89,7 +86,6 @@ inline fn Signals.raise(
   if @ready.has_block(slot.block) {
     @ready.wake(ready.Group { block: slot.block, mask: slot.mask })
   } else {
-    hint.cold_path()
     for group in wakes.row(signal) { @ready.wake(group) }
   }
 }

@@ -10,7 +10,6 @@ pub module
 part design, dispatch, instant, live, replay, runtime, schedule
 
 import bytes { Bytes }
-import hint
 import parallel
 import tasks
 import ./engine/agenda { Agenda }

@@ -4,8 +4,6 @@
 // queue is just a word of bits for each block. That sorts the jobs for free, and one that's woken
 // twice still runs once.
 
-import hint
-
 // Some of the jobs in one block.
 pub data Group { block: u32, mask: u64 }
 
@@ -35,10 +33,7 @@ pub inline fn ReadySet.has_block(self, block: Size) -> Bool { block < @words.siz
 pub inline fn ReadySet.wake(edit self, group: Group) {
   before = @words[group.block]
   @words[group.block] = before | group.mask
-  if before == 0 {
-    hint.cold_path()
-    @summary[group.block >> 6] |= bit(group.block)
-  }
+  if before == 0 { @summary[group.block >> 6] |= bit(group.block) }
 }
 
 // Returns the first block that has a waiting job. The caller knows that there's none below `from`.
