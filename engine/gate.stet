@@ -24,6 +24,9 @@ Refusal is Shown {
 }
 
 pub fn Gate.new(sensor_count: Size) -> Gate {
+  claim result.sealed == -1 and result.promised.size == sensor_count
+  claim every through in result.promised { through == -1 }
+
   Gate { sealed: -1, promised: List.filled(sensor_count, -1) }
 }
 
@@ -45,6 +48,7 @@ pub fn Gate.first_open_time(self, sensor: Size, now: Int) -> Int {
   require sensor < @promised.size
 
   claim result >= now and result > @sealed and result > @promised[sensor]
+  claim every at in now..result { at <= @sealed or at <= @promised[sensor] }
 
   max(now, max(@sealed, @promised[sensor]) + 1)
 }
@@ -59,7 +63,19 @@ pub fn Gate.promise(edit self, sensor: Size, through: Int) {
 }
 
 // Whether no sensor can have more to say about a time.
-pub fn Gate.has_heard_from_all(self, at: Int) -> Bool { @promised.all(through => through >= at) }
+pub fn Gate.has_heard_from_all(self, at: Int) -> Bool {
+  claim result == not any through in @promised { through < at }
+
+  @promised.all(through => through >= at)
+}
+
+// The gate's rules agree. An instant whose time has come may run as soon as all have been heard
+// from, and not sooner while there's patience left.
+pub proof fn hearing_from_all_frees_an_instant(gate: Gate, at: Size, now: Size, patience: Size) {
+  require at <= now <= at + patience
+
+  claim gate.has_heard_from_all(at) == (at <= gate.last_runnable(now, patience))
+}
 
 // The last instant that may run when the clock reads `now`. An instant waits until its time has
 // come, and then until every sensor is past it or `patience` has run out.

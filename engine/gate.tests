@@ -25,3 +25,10 @@ test "an instant waits for the slowest sensor, but only while there's patience" 
   expect gate.last_runnable(now: 120, patience: 20) == 99
   expect Gate.new(0).last_runnable(now: 7, patience: 20) == 7
 }
+
+test "a sensor has been heard from up to and including the time that it promised" {
+  var gate = Gate.new(1)
+  gate.promise(0, 90)
+  expect gate.has_heard_from_all(90) and not gate.has_heard_from_all(91)
+  expect gate.first_open_time(0, now: 50) == 91 and gate.first_open_time(0, now: 95) == 95
+}
