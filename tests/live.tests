@@ -137,3 +137,61 @@ test "a reading that goes straight to an actuator isn't kept waiting for the nex
     expect served(edit runtime, 5ms) == [(4ms, 1, 4ms)]
   }
 }
+
+test "nor is one that starts a reaction" {
+  sim.set_max_delay(0ms)
+  (started, sensor) = doubler()
+  var runtime = started
+  with Sensors = runtime.inbox(patience: forever) {
+    Sensors.inject(sensor, 4ms, 1)
+    Sensors.promise(sensor, forever)
+    expect served(edit runtime, 5ms) == [(4ms, 2, 4ms)]
+  }
+}
+
+test "nor is one that comes while the server is busy" {
+  sim.set_max_delay(0ms)
+  (started, sensor) = doubler()
+  var runtime = started, sent_at = List<Duration>()
+  with Sensors = runtime.inbox(patience: forever) {
+    Sensors.inject(sensor, 1ms, 1)
+    runtime.serve(Sensors, 5ms, event => if event is :command(sent) {
+      sent_at.push(Sensors.now())
+      if sent.at == 1ms {
+        Sensors.inject(sensor, 4ms, 2)
+        Sensors.promise(sensor, forever)
+      }
+    })
+  }
+
+  expect sent_at == [1ms, 4ms]
+}
+
+test "a server that's busy when its inbox is closed stops then, and doesn't go to sleep" {
+  sim.set_max_delay(0ms)
+  (started, sensor) = doubler()
+  var runtime = started
+  with Sensors = runtime.inbox(patience: 0s) {
+    Sensors.inject(sensor, 2ms, 1)
+    runtime.serve(Sensors, 1h, _ => Sensors.close())
+    expect Sensors.now() == 2ms and runtime.finished_through() == 2ms
+  }
+}
+
+test "a cancel is noticed in the middle of a backlog, and the rest can be served later" {
+  sim.set_max_delay(0ms)
+  (started, sensor) = doubler()
+  var runtime = started
+  with Sensors = runtime.inbox(patience: 0s) {
+    for k in 1..=10 { Sensors.inject(sensor, k * 1ms, k) }
+    _ = tasks.sleep(20ms)
+
+    // Each command takes 2 ms to send, so the time runs out during the third.
+    expect tasks.limit_waits(5ms, () => {
+      runtime.serve(Sensors, forever, event => if event is :command(_) { _ = tasks.sleep(2ms) })
+    }) fails tasks.CancelReason(_)
+
+    expect runtime.finished_through() == 3ms
+    expect served(edit runtime, 30ms).map(((at, _, _)) => at.ms()) == [4, 5, 6, 7, 8, 9, 10]
+  }
+}

@@ -3,7 +3,7 @@
 import reactor { Event, Inbox, Instant, Output, Sensor }
 import sim
 import tasks
-import ./helpers { IntDesign }
+import ./helpers { IntDesign, add_multiplier }
 
 locked port Sensors = Inbox<Int>
 
@@ -16,6 +16,9 @@ data Step { pause: Pause, sensor: Which, act: Act, lead: Lead }
 
 // At the time `when`, a sensor had nothing more to say up to `through`.
 data Said { when: Duration, sensor: Which, through: Duration, act: Act }
+
+// How a sensor's readings get to an actuator.
+type Route = straight | by_reaction
 
 const end = 30ms
 
@@ -58,18 +61,23 @@ fn earliest(at: Duration, log: [Said], patience: Duration) -> Duration {
   max(min(heard, at + patience + 1ms), arrivals.max() else at)
 }
 
-test "a command goes out as soon as its instant may run, and a reading within a millisecond" (
-  steps: List<Step>,
-  period: Pause,
-  patience_ms: Pause?,
-) {
+// The caller of `serve` takes `busy` over each event, while the sensors go on speaking.
+fn expect_prompt(steps: [Step], period: Pause, patience_ms: Pause?, route: Route, busy: Duration) {
   sim.set_max_delay(0ms)
   patience = patience_ms.map(ms => ms * 1ms) else forever
 
   // Sensor 0 drives an actuator, and the other two are quiet.
   var design = IntDesign.new()
   sensors = List.filled_by(3, _ => design.sensor())
-  design.connect(sensors[0], design.actuator("gate"))
+  match route {
+    :straight => design.connect(sensors[0], design.actuator("gate"))
+    :by_reaction => {
+      stage = add_multiplier(edit design, 2)
+      design.connect(sensors[0], stage.input)
+      design.connect(stage.output, design.actuator("gate"))
+    }
+  }
+
   if period > 0 {
     clock = design.component("clock", 0)
     (output, timer) = (design.output(clock, "out"), design.timer(clock, period * 1ms))
@@ -80,18 +88,42 @@ test "a command goes out as soon as its instant may run, and a reading within a 
   var runtime = design.start(), emitted = List<(Event<Int>, Duration)>()
   (_, log) = with Sensors = runtime.inbox(patience) {
     tasks.all(
-      () => runtime.serve(Sensors, end, event => emitted.push((event, Sensors.now()))),
+      () => runtime.serve(Sensors, end, event => {
+        emitted.push((event, Sensors.now()))
+        if busy > 0s { _ = tasks.sleep(busy) }
+      }),
       () => play(steps, sensors),
     )
   }
 
+  var free_at = 0s
   for (event, when) in emitted {
     match event {
-      :command(it) => expect when == earliest(it.at, log, patience)
-      :reading(it) => expect 0ms <= when - earliest(it.at, log, patience) <= 1ms
+      :command(it) => expect when == max(earliest(it.at, log, patience), free_at)
+      :reading(it) => expect 0ms <= when - max(earliest(it.at, log, patience), free_at) <= 1ms
       :miss(_) => panic("nothing has a deadline")
     }
+
+    if busy > 0s { free_at = when + busy }
   }
 
+  accepted = log.count(said => said.act == :inject and said.through <= end)
+  expect emitted.count(((event, _)) => event is :reading(_)) == accepted
   expect runtime.finished_through() == end
+}
+
+test "a command goes out as soon as its instant may run, and a reading within a millisecond" (
+  steps: List<Step>,
+  period: Pause,
+  patience_ms: Pause?,
+) {
+  expect_prompt(steps, period, patience_ms, each(Route.all), busy: 0s)
+}
+
+test "the same goes for news that comes while the server is busy" (
+  steps: List<Step>,
+  period: Pause,
+  patience_ms: Pause?,
+) {
+  expect_prompt(steps, period, patience_ms, each(Route.all), busy: each(1ms, 3ms))
 }
