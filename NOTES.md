@@ -33,7 +33,8 @@
   earlier one, and `inject_now` stamps after it.
 - In service, a reading that starts no reaction and isn't passed on may be reported up to 1 ms after
   its instant could have run, together with the next real work. No command waits for that.
-- Closing the inbox doesn't drop an accepted reading. Serving goes on until the last one's stamp.
+- Closing the inbox doesn't drop an accepted reading, even one that the runtime had queued before
+  the inbox was made. Serving goes on until the last one's stamp.
 - A recording names sensors, reactions and actuators by the order in which they were added. To replay
   an old one on a changed design, add the new ones last.
 - A panic in a reaction isn't caught, and ends the run.

@@ -12,7 +12,7 @@ pub port type Inbox<Value: Owned + Copy> {
   patience: Size,
   gate: Gate,
   readings: List<Reading<Value>> = [],
-  latest_stamp: Duration = 0s,
+  latest_stamp: Duration,
   closes_at: Duration? = none,
   is_quiet: List<Bool>,
   alarm: Alarm = Alarm.off(),
@@ -38,6 +38,7 @@ pub fn Runtime.inbox(self, patience: Duration) -> Inbox<Value> uses Clock, tasks
     timebase: Timebase { origin: Clock.monotonic(), offset: max(@finished_through(), 0s) },
     patience: patience.micros(),
     gate: @gate,
+    latest_stamp: (@gate.promised.max() else 0) * 1us,  // Of the readings that are queued already
     is_quiet: @schedule.is_quiet,
     news: tasks.Notify.new(),
   }

@@ -195,3 +195,14 @@ test "a cancel is noticed in the middle of a backlog, and the rest can be served
     expect served(edit runtime, 30ms).map(((at, _, _)) => at.ms()) == [4, 5, 6, 7, 8, 9, 10]
   }
 }
+
+test "closing the inbox doesn't drop a reading that was queued before it was made" {
+  sim.set_max_delay(0ms)
+  (started, sensor) = doubler()
+  var runtime = started
+  runtime.inject(sensor, 8ms, 1)
+  with Sensors = runtime.inbox(patience: forever) {
+    Sensors.close()
+    expect served(edit runtime) == [(8ms, 2, 8ms)]
+  }
+}
