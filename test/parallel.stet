@@ -1,0 +1,56 @@
+// Checks on real threads that a level's heavy reactions really are shared out. It goes by the
+// calling thread's own processor time, which other programs on the machine hardly disturb.
+
+import cores
+import io
+import reactor { Design, Instant }
+import unix
+
+// This takes tens of milliseconds, since each root needs the last.
+fn grind(edit state: F64, edit _now: Instant<F64>) {
+  for _ in 0..10_000_000 { state = (state + 1.0).sqrt() }
+}
+
+// Returns the calling thread's nanoseconds for an instant. Each "H" in `layout` is a component with
+// a heavy reaction, and each "." is one with none.
+fn callers_time(layout: Str, threads: Size) -> Int {
+  var design = Design<F64, F64>.new()
+  for k, kind in layout.bytes {
+    component = design.component("part{k}", 0.0)
+    if kind == 'H' {
+      design.reaction(component, "grind", grind, timers: [design.timer(component, none)])
+    }
+  }
+
+  var runtime = design.start(threads)
+  start = unix.Process.read_clock(:thread)
+  runtime.run(0s, _ => {})
+  unix.Process.read_clock(:thread) - start
+}
+
+// The caller's share is half. On a busy machine it may do both, or spin while it waits for the
+// other, so this has several tries.
+fn is_shared(layout: Str) -> Bool {
+  for _ in 0..30 {
+    if callers_time(layout, threads: 2) * 4 < callers_time(layout, threads: 1) * 3 { return true }
+  }
+
+  false
+}
+
+fn main() -> u8 {
+  if cores.count() < 2 {
+    if Env.get("SKIP_FILE") is some(file) { io.save("{file}", "there's only one core") }
+    return 0
+  }
+
+  // Shares whose states are equal stretches of the list are started in another way than the rest.
+  for layout in ["HH", "HHHH", "H...HHH"] {
+    if not is_shared(layout) {
+      Log.line("the calling thread did all the work of {layout}")
+      return 1
+    }
+  }
+
+  0
+}
