@@ -19,6 +19,23 @@ pub port type Inbox<Value: Owned + Copy> {
   has_news: Bool = false,
   news: tasks.Notify,
 }
+  // Each reading that's waiting here can still be run at its own stamp, and before the close.
+  claim every reading in @readings {
+    reading.at.micros() > @gate.sealed and reading.at <= @latest_stamp
+  }
+  claim if @closes_at is some(end) { @latest_stamp <= end }
+
+  // No news is lost. Unless the server has been told to look, its alarm allows for all that the
+  // sensors have said, and so `alarm.silence_is_safe` applies to each reading.
+  claim @has_news or @alarm.is_sound(@gate, @patience)
+  claim @has_news or every reading in @readings {
+    not @alarm.rings_for_reading(reading.at.micros(), @is_quiet.get(reading.sensor.id) == true)
+  }
+
+  // News wakes the server, and only a delivery clears it.
+  claim every method except [deliver] {
+    if old @has_news { @has_news } else { not @has_news or announce called }
+  }
 
 // The logical time was `offset` when the clock read `origin`.
 data Timebase { origin: MonotonicTime, offset: Duration }
@@ -50,6 +67,16 @@ pub fn Inbox.now(self) -> Duration uses Clock { @timebase.now() }
 // Adds a reading that its sensor has stamped.
 pub fn Inbox.inject(edit self, sensor: Sensor, at: Duration, take value: Value) fails Refusal
     uses tasks {
+  // A reading is kept just as it came, or else refused, and only for a good reason.
+  claim succeeds
+    == (old @closes_at is none
+      and at.micros() > max(old @gate.sealed, old @gate.promised[sensor.id]))
+  claim if succeeds {
+    identical(@readings, old @readings + [Reading { at, sensor, value }])
+  } else {
+    identical(self, old self)
+  }
+
   if @closes_at is not none { fail :closed }
   before = @gate.promised[sensor.id]
   @gate.admit(sensor.id, at.micros())
@@ -57,7 +84,7 @@ pub fn Inbox.inject(edit self, sensor: Sensor, at: Duration, take value: Value) 
   @latest_stamp = max(@latest_stamp, at)
   if @alarm.rings_for_promise(before, at.micros())
       or @alarm.rings_for_reading(at.micros(), @is_quiet[sensor.id]) {
-    @announce()
+    announce(edit @has_news, @news)
   }
 }
 
@@ -75,20 +102,22 @@ pub fn Inbox.inject_now(edit self, sensor: Sensor, take value: Value) -> ignorab
 pub fn Inbox.promise(edit self, sensor: Sensor, through: Duration) uses tasks {
   before = @gate.promised[sensor.id]
   @gate.promise(sensor.id, through.micros())
-  if @alarm.rings_for_promise(before, through.micros()) { @announce() }
+  if @alarm.rings_for_promise(before, through.micros()) { announce(edit @has_news, @news) }
 }
 
 // Refuses all further readings. `serve` returns once it has reached the present, and the stamp of
 // every reading that was accepted.
 pub fn Inbox.close(edit self) uses Clock, tasks {
+  claim @has_news and @closes_at is not none
+
   end = @closes_at else max(@now(), @latest_stamp)
   @closes_at = end
   for sensor in 0..@gate.promised.size { @gate.promise(sensor, end.micros()) }
-  @announce()
+  announce(edit @has_news, @news)
 }
 
-fn Inbox.announce(edit self) {
-  if not replace(edit @has_news, true) { @news.wake_all() }
+fn announce(edit has_news: Bool, news: tasks.Notify) {
+  if not replace(edit has_news, true) { news.wake_all() }
 }
 
 // Every reading for the instants up to `sealed` is in this delivery or an earlier one. Serving
@@ -97,6 +126,15 @@ data Delivery<Value> { readings: List<Reading<Value>>, sealed: Duration, end: Du
 
 // Sealing and handing over are one step under the lock, so no reading can slip in between them.
 internal fn Inbox.deliver(edit self, through: Duration) -> Delivery<Value> uses Clock {
+  claim identical(result.readings, old @readings) and @readings.is_empty()
+  claim result.sealed.micros() <= @gate.sealed and result.sealed <= result.end <= through
+
+  // No instant is sealed before its time, or while a sensor is still within its patience.
+  claim @gate.sealed == old @gate.sealed
+    or (last Timebase.now returned now
+      and @gate.sealed <= now.micros()
+      and (@gate.has_heard_from_all(@gate.sealed) or @gate.sealed + @patience < now.micros()))
+
   end = min(@closes_at else through, through)
   @gate.seal(min(@gate.last_runnable(@now().micros(), @patience), end.micros()))
   (@has_news, @alarm) = (false, Alarm.off())
@@ -107,11 +145,28 @@ internal fn Inbox.deliver(edit self, through: Duration) -> Delivery<Value> uses 
 // before `next_active`. Returns how long it may sleep, unless there's news.
 internal fn Inbox.set_alarm(edit self, next: Duration, next_active: Duration) -> Duration
     uses Clock {
+  require next <= next_active
+
+  // The server sleeps through neither its own work nor any news that came while it was busy.
+  claim if old @has_news {
+    result == 0s
+  } else {
+    @alarm.is_in_time(@gate, @patience, next_active.micros(), next_active.micros())
+      and @alarm.is_in_time(@gate, @patience, next.micros(), next.micros() + 1000)
+      and last Timebase.now returned now
+      and result <= max(@alarm.time * 1us - now, 0s)
+  }
+
   if @has_news { return 0s }
 
   // The server hasn't seen the readings that have come since its last delivery.
   var first = next, first_active = next_active
-  for reading in @readings {
+  for k, reading in @readings {
+    invariant first <= next and first_active <= next_active
+    invariant every seen in @readings[..k] {
+      first <= seen.at and (@is_quiet.get(seen.sensor.id) == true or first_active <= seen.at)
+    }
+
     first = min(first, reading.at)
     if not @is_quiet[reading.sensor.id] { first_active = min(first_active, reading.at) }
   }
@@ -166,6 +221,10 @@ const timer_slack = 50us
 // A server that wakes too soon just sleeps again, so this aims at the end of `wait` and not past
 // it. Only a sleep of under a millisecond is precise, and others are rounded up to whole ones.
 fn time_to_sleep(wait: Duration) -> Duration {
+  require wait > 0s
+
+  claim 0s < result <= wait and result > wait - 1100us
+
   aim = if wait > timer_slack { wait - timer_slack } else { wait }
   if aim < 1ms { aim } else { aim.round_down(1ms) }
 }

@@ -14,6 +14,29 @@ pub const quiet_slack = 1000
 // or when all of the `laggards` have got past `awaited`.
 pub data Alarm { time: Int, active_before: Int, quiet_before: Int, awaited: Int, laggards: Size }
 
+// Whether a server that sleeps by this alarm is up in time for an instant. It is if it wakes by
+// `due`. Otherwise the instant has to be waiting for a sensor, and the server then wakes at the end
+// of the patience.
+pub spec fn Alarm.is_in_time(self, gate: Gate, patience: Int, at: Int, due: Int) -> Bool {
+  @time <= due or (@time <= due + patience + 1 and any through in gate.promised { through < at })
+}
+
+// The alarm keeps true count of its laggards, and any reading that would need it sooner rings it.
+pub spec fn Alarm.is_sound(self, gate: Gate, patience: Int) -> Bool {
+  due = min(@active_before, @quiet_before + quiet_slack)
+  if @laggards == 0 { return @time <= due }
+  @laggards == gate.promised.count(through => through < @awaited)
+    and @awaited <= min(@active_before, @quiet_before)
+    and @time <= due + patience + 1
+}
+
+// A server never oversleeps a reading that didn't ring its alarm.
+pub proof fn silence_is_safe(alarm: Alarm, gate: Gate, patience: Int, at: Int, is_quiet: Bool) {
+  require patience >= 0, alarm.is_sound(gate, patience), not alarm.rings_for_reading(at, is_quiet)
+
+  claim alarm.is_in_time(gate, patience, at, if is_quiet { at + 1000 } else { at })
+}
+
 // Nothing rings this one. It's for a server that's awake.
 pub fn Alarm.off() -> Alarm { Alarm.at(-1) }
 
@@ -29,6 +52,10 @@ pub fn Alarm.plan(gate: Gate, now: Int, patience: Int, next: Int, next_active: I
   // It never oversleeps work that has heard from every sensor, or that has run out of patience.
   claim if gate.has_heard_from_all(next_active) { result.time <= next_active }
   claim result.time <= min(next_active, next + quiet_slack) + patience + 1
+
+  // That still holds after any news that doesn't ring it.
+  claim result.is_sound(gate, patience)
+  claim result.quiet_before <= next and result.active_before <= next_active
 
   target = if next_active - next <= quiet_slack { next_active } else { next }
 

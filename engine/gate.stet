@@ -3,6 +3,8 @@
 // Instants up to `sealed` may have run, so no reading can be added to them. Each sensor has also
 // promised not to send another reading for a time up to its entry in `promised`.
 pub type Gate { pub readonly sealed: Int, pub readonly promised: List<Int> }
+  claim @sealed >= -1
+
   // Time never runs backward.
   claim every method {
     @sealed >= old @sealed and @promised.size == old @promised.size
