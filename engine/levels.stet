@@ -21,13 +21,29 @@ pub fn first_levels(nodes: [Node]) -> List<Size> fails Loop {
     }
   }
 
-  // It only refuses a real loop.
+  // And no later, or nodes that could run side by side would wait for each other.
+  claim if succeeds {
+    every n, node in nodes {
+      result[n] == 0
+        or any feeder in node.feeders { result[feeder] + nodes[feeder].span == result[n] }
+    }
+  }
+
+  // It only refuses a real loop, and it refuses every one, even of nodes that take up no levels.
   claim if fails Loop(found) { is_loop(nodes, found.nodes) }
+  claim if succeeds {
+    every path: List<Size> { not is_loop(nodes, path) }
+  }
+
+  claim terminates
 
   // This is a depth-first search with its own stack, since a chain of components may be long.
   // `counted[n]` is how many of n's feeders its level allows for so far.
   var levels = List<Size>.filled(nodes.size, 0), counted = List<Size>.filled(nodes.size, 0)
   var was_entered = List.filled(nodes.size, false)
+
+  // These are the levels that the nodes would have if each took up one.
+  spec var depths: [Int] = levels
   for root in 0..nodes.size {
     invariant every n in 0..root { counted[n] == nodes[n].feeders.size }
 
@@ -35,7 +51,13 @@ pub fn first_levels(nodes: [Node]) -> List<Size> fails Loop {
     was_entered[root] = true
     while path.last() is some(n) {
       invariant allows_for(nodes, levels, counted) and is_path(nodes, path)
+      invariant is_deeper(nodes, depths, counted) and is_tight(nodes, levels, counted)
       invariant counted[root] == nodes[root].feeders.size or path.first() == root
+      decreases (
+        was_entered.count(it => not it),
+        nodes.sum(node => node.feeders.size) - counted.sum(),
+        path.size,
+      )
 
       feeder = nodes[n].feeders.get(counted[n]) else {
         _ = path.pop()
@@ -44,6 +66,7 @@ pub fn first_levels(nodes: [Node]) -> List<Size> fails Loop {
 
       if counted[feeder] == nodes[feeder].feeders.size {
         levels[n] = max(levels[n], levels[feeder] + nodes[feeder].span)
+        spec depths[n] = max(depths[n], depths[feeder] + 1)
         counted[n] += 1
       } else if was_entered[feeder] {
         start = path.find(feeder) else panic("an unfinished node that was entered is on the path")
@@ -54,6 +77,8 @@ pub fn first_levels(nodes: [Node]) -> List<Size> fails Loop {
       }
     }
   }
+
+  prove every path: List<Size> { not is_loop(nodes, path) } by { no_way_back(nodes, depths, path) }
 
   levels
 }
@@ -67,6 +92,39 @@ spec fn allows_for(nodes: [Node], levels: [Size], counted: [Size]) -> Bool {
         and counted[feeder] == nodes[feeder].feeders.size
         and levels[feeder] + nodes[feeder].span <= levels[n]
     }
+  }
+}
+
+spec fn is_deeper(nodes: [Node], depths: [Int], counted: [Size]) -> Bool {
+  depths.size == nodes.size and counted.size == nodes.size and every n, node in nodes {
+    counted[n] <= node.feeders.size and every k in 0..counted[n] {
+      node.feeders[k] < nodes.size and depths[node.feeders[k]] < depths[n]
+    }
+  }
+}
+
+// Each node starts at 0, or just as one of its counted feeders ends.
+spec fn is_tight(nodes: [Node], levels: [Size], counted: [Size]) -> Bool {
+  require allows_for(nodes, levels, counted)
+
+  every n, node in nodes {
+    levels[n] == 0 or any k in 0..counted[n] {
+      levels[node.feeders[k]] + nodes[node.feeders[k]].span == levels[n]
+    }
+  }
+}
+
+// Depths fall all along a path, so it can't come back to where it began.
+proof fn no_way_back(nodes: [Node], depths: [Int], path: [Size]) {
+  require depths.size == nodes.size,
+    every n, node in nodes {
+      every feeder in node.feeders { feeder < nodes.size and depths[feeder] < depths[n] }
+    }
+
+  claim not is_loop(nodes, path)
+
+  if is_path(nodes, path) {
+    prove every i in 0..path.size { depths[path[i]] <= depths[path[0]] }
   }
 }
 
