@@ -26,7 +26,7 @@ type Signals<Value: Owned + Copy> {
 
 // A signal's last value, and when it came. Nothing has to be cleared between instants. Most signals
 // wake just one group of jobs, which is kept here. The others have `no_block`, and a row of wakes.
-data Slot<Value> { at: Int = -1, value: Value? = none, block: u32, mask: u64 }
+data Slot<Value> { at: Int = -1, value: Value? = none, block: u32, mask: ready.Mask }
 data Write<Value> { signal: u32, value: Value }
 
 const no_block = u32.max_value()

@@ -102,7 +102,7 @@ fn Design.schedule(self, threads: Size) -> (Schedule<State, Value>, Signals<Valu
   signals = Signals {
     slots: woken.map(groups => match groups {
       [group] => Slot<Value> { block: group.block, mask: group.mask }
-      else => Slot<Value> { block: no_block, mask: 0 }
+      else => Slot<Value> { block: no_block, mask: 1 }
     }),
     ready: ReadySet.new(first_command_block + @actuators.size.ceil_div(64)),
   }
