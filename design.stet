@@ -44,8 +44,9 @@ type Inlet { name: Text, component: u32?, signal: u32 = silent_signal }
 type Signal = silent | output(Outlet) | sensor | timer(Beat) | delayed(Delay)
 
 data Outlet { name: Text, component: u32 }
-data Beat { first: Int, period: Int? }
-data Delay { source: u32, length: Int }
+data Beat { first: Int where it >= 0, period: Period? }
+data Delay { source: u32, length: Length }
+type Length = Int where it > 0
 
 // What an input reads until it's connected.
 const silent_signal: u32 = 0

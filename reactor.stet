@@ -12,7 +12,7 @@ part design, dispatch, instant, live, replay, runtime, schedule
 import bytes { Bytes }
 import parallel
 import tasks
-import ./engine/agenda { Agenda }
+import ./engine/agenda { Agenda, Arrival, Period }
 import ./engine/alarm { Alarm }
 import ./engine/gate { Gate }
 import ./engine/levels

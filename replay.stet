@@ -54,7 +54,9 @@ pub fn Design.replay<State: Owned + Copy, Value: Owned + Copy, E>(
       }
 
       match event {
-        :reading(it) => runtime.agenda.add_reading(it.sensor.id, it.at.micros(), it.value)
+        :reading(it) => runtime.inject(it.sensor, it.at, it.value) catch _ {
+          panic("a recording's readings were checked, and are fed in before their time")
+        }
         :miss(it) => missed_at[it.reaction.id] = it.at
         :command(_) => {}
       }

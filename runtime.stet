@@ -30,6 +30,9 @@ pub type Runtime<State: Owned + Copy, Value: Owned + Copy> {
   bounds: List<Int> = [],
   writes: List<List<Write<Value>>> = [],  // A list for each share
 }
+  // Nothing that's queued is ever left behind, and time never runs backward.
+  claim @agenda.earliest() > @gate.sealed
+  claim every method { @gate.sealed >= old @gate.sealed }
 
 // Returns a runtime at time zero, which shares each level among at most `threads` threads. Ask for
 // no more than there are free cores, or shares wait for each other after their deadlines were
@@ -47,6 +50,15 @@ pub fn Runtime.state(self, component: Component) -> read State { @states[compone
 // Queues a reading for its instant. Each sensor's stamps have to rise, and be later than what has
 // already run.
 pub fn Runtime.inject(edit self, sensor: Sensor, at: Duration, take value: Value) fails Refusal {
+  // It's queued for its own stamp, or else refused, and only for a good reason.
+  spec queued = old @agenda.readings_of(sensor.id)
+  claim succeeds == (at.micros() > max(old @gate.sealed, old @gate.promised[sensor.id]))
+  claim if succeeds {
+    identical(@agenda.readings_of(sensor.id), queued + [Arrival { at: at.micros(), item: value }])
+  } else {
+    identical(self, old self)
+  }
+
   @gate.admit(sensor.id, at.micros())
   @agenda.add_reading(sensor.id, at.micros(), value)
 }
@@ -76,7 +88,13 @@ pub fn Runtime.run_with_deadlines<State: Owned + Copy, Value: Owned + Copy, E>(
   is_late: fn(Due) -> Bool,
   emit: fn(Event<Value>) fails E,
 ) fails E {
+  // It gets as far as `through`, and no further.
+  spec end = max(old @gate.sealed, through.micros())
+  claim if succeeds { @gate.sealed == end } else { @gate.sealed <= end }
+
   loop {
+    invariant old @gate.sealed <= @gate.sealed <= end
+
     @report(emit)
     at = @agenda.next_time() else break
     if at > through.micros() { break }
@@ -87,12 +105,19 @@ pub fn Runtime.run_with_deadlines<State: Owned + Copy, Value: Owned + Copy, E>(
 }
 
 inline fn Runtime.run_instant(edit self, at: Int, is_late: fn(Due) -> Bool) {
+  proved require @agenda.next_time() == at
+
+  // No instant is run twice.
+  claim old @gate.sealed < at and @gate.sealed == at
+
   @gate.seal(at)
   @agenda.take_next((signal, take value) => @signals.raise(@schedule.wakes, signal, at, value))
 
   // A job only wakes jobs of later blocks, so one pass from the front finds them all.
   var next = @signals.ready.first(0)
   while next is some(block) and block < @schedule.first_reading_block {
+    invariant @gate.sealed == at
+
     next = if block >= @schedule.blocks.size {
       @postpone(block, at)
       @signals.ready.first(block)
@@ -108,8 +133,12 @@ inline fn Runtime.run_instant(edit self, at: Int, is_late: fn(Due) -> Bool) {
 
 // Sends values down the delayed connections of one block.
 inline fn Runtime.postpone(edit self, block: Size, at: Int) {
+  proved require at == @gate.sealed
+
   delays = @schedule.delays[(block - @schedule.blocks.size) * 64..]
   @signals.ready.drain(block, position => {
+    invariant @agenda.earliest() > at
+
     Postponement { source, lane, length, signal } = delays[position]
     @agenda.send(lane, at + length, signal, value_in(@signals.slots, source))
   })

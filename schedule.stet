@@ -38,11 +38,13 @@ type Job<State: Owned + Copy, Value: Owned + Copy> {
 data Deadline { reaction: Reaction, length: Duration, fallback_job: u32 }
 
 // Sends each value of `source` down one of the agenda's lanes, to come back as `signal`.
-data Postponement { source: u32, lane: u32, length: Int, signal: u32 }
+data Postponement { source: u32, lane: u32, length: Length, signal: u32 }
 
 // Also returns the signals and the agenda that a run starts with.
 fn Design.schedule(self, threads: Size) -> (Schedule<State, Value>, Signals<Value>, Agenda<Value>)
     fails DesignError {
+  claim if succeeds { result.2.earliest() >= 0 }
+
   var woken = List.filled(@signals.size, List<ready.Group>()), blocks = List<Block>()
   var jobs = List<Job<State, Value>>(), fallbacks = List<Job<State, Value>>()
   var deadlines = List<Deadline>()
@@ -126,9 +128,13 @@ fn Design.schedule(self, threads: Size) -> (Schedule<State, Value>, Signals<Valu
 }
 
 fn Design.agenda_and_delays(self) -> (Agenda<Value>, List<Postponement>) {
+  claim result.0.earliest() >= 0
+
   var agenda = Agenda<Value>.new(@sensors), delays = List<Postponement>()
   var lane_for_delay = Map<Int, u32>()
   for id, signal in @signals {
+    invariant agenda.earliest() >= 0
+
     match signal {
       :timer(beat) => agenda.add_timer(u32(id), beat.first, beat.period)
       :delayed(Delay { source, length }) => {
