@@ -46,35 +46,101 @@ pub fn Design.replay<State: Owned + Copy, Value: Owned + Copy, E>(
   // Each event is fed in just before its instant, so that the recording is never copied.
   var missed_at = List.filled(@reactions.size, -1us), now = 0s, fed: Size = 0
   loop {
-    var stop = through
-    while events.get(fed) is some(event) {
-      if input_time(event) is some(at) and at > now {
-        stop = min(at - 1us, through)
-        break
-      }
+    invariant now >= 0s and are_fed_before(events, fed, now)
+    invariant every at in missed_at { at < now }
 
-      match event {
-        :reading(it) => runtime.inject(it.sensor, it.at, it.value) catch _ {
-          panic("a recording's readings were checked, and are fed in before their time")
-        }
-        :miss(it) => missed_at[it.reaction.id] = it.at
-        :command(_) => {}
-      }
-
-      fed += 1
-    }
-
+    stop = runtime.feed(events, edit fed, edit missed_at, now, through)
     runtime.run_with_deadlines(stop, due => missed_at[due.reaction.id] == due.at, emit)
     if stop == through { return }
     now = stop + 1us
   }
 }
 
+// Feeds in the events up to `now`, and returns how far the runtime can go on those alone.
+inline fn Runtime.feed(
+  edit self,
+  events: [Event<Value>],
+  edit fed: Size,
+  edit missed_at: List<Duration>,
+  now: Duration,
+  through: Duration,
+) -> Duration {
+  proved require is_in_time_order(events), now >= 0s, are_fed_before(events, fed, now)
+  proved require every at in missed_at { at < now }
+
+  // It stops short of the first event that's left.
+  claim result == through or now <= result < through
+  claim old fed <= fed <= events.size and every k, event in events {
+    if input_time(event) is some(at) {
+      if k < fed { at <= now } else { at > result }
+    }
+  }
+
+  // Until then, a reaction is late at just the instants when it was recorded to be.
+  claim every reaction, last_miss in missed_at {
+    last_miss <= now and (last_miss == now) == has_miss(events[..fed], reaction, now)
+  }
+
+  // Each reading is queued for its own stamp.
+  claim every event in events[old fed..fed] { @has_queued(event) }
+
+  while events.get(fed) is some(event) {
+    invariant old fed <= fed <= events.size
+    invariant every k in 0..fed { (input_time(events[k]) else now) <= now }
+    invariant every reaction, last_miss in missed_at {
+      last_miss <= now and (last_miss == now) == has_miss(events[..fed], reaction, now)
+    }
+
+    invariant every k in old fed..fed { @has_queued(events[k]) }
+
+    if input_time(event) is some(at) and at > now { return min(at - 1us, through) }
+    match event {
+      :reading(it) => @inject(it.sensor, it.at, it.value) catch _ {
+        panic("a recording's readings were checked, and are fed in before their time")
+      }
+      :miss(it) => missed_at[it.reaction.id] = it.at
+      :command(_) => {}
+    }
+
+    fed += 1
+  }
+
+  through
+}
+
 // Fails at the first event that doesn't fit. Otherwise returns whether the readings and misses are
 // in order of time, as a run's own are.
 fn Design.check_recording(self, recording: [Event<Value>]) -> Bool fails BadRecording {
+  claim if succeeds {
+    every index in 0..recording.size { @fits(recording, index) }
+  }
+
+  claim if succeeds and result { is_in_time_order(recording) }
+  claim if fails BadRecording(bad) {
+    0 <= bad.index < recording.size
+      and not @fits(recording, bad.index)
+      and every index in 0..bad.index { @fits(recording, index) }
+  }
+
   var admitted = Gate.new(@sensors.size), is_in_order = true, last = 0s
   for index, event in recording {
+    invariant every k in 0..index { @fits(recording, k) }
+    invariant admitted.sealed == -1 and admitted.promised.size == @sensors.size
+    invariant every k in 0..index {
+      if recording[k] is :reading(it) { it.at.micros() <= admitted.promised[it.sensor.id] }
+    }
+
+    invariant every sensor, stamp in admitted.promised {
+      stamp == -1 or any k in 0..index {
+        recording[k] is :reading(it) and it.sensor.id == sensor and it.at.micros() == stamp
+      }
+    }
+
+    invariant if is_in_order {
+      is_in_time_order(recording[..index])
+        and every k in 0..index { (input_time(recording[k]) else last) <= last }
+    }
+
     at = match event {
       :reading(it) => {
         if it.sensor.id >= @sensors.size { fail BadRecording { index, reason: :no_such_sensor } }
@@ -111,7 +177,52 @@ inline fn input_time<Value>(event: Event<Value>) -> Duration? {
 }
 
 fn inputs_in_order<Value: Owned + Copy>(recording: [Event<Value>]) -> List<Event<Value>> {
+  claim is_in_time_order(result)
+  claim is_permutation(result, recording.filter(event => event is not :command(_)))
+
   var inputs = recording.filter(event => event is not :command(_))
   inputs.sort_by(event => input_time(event) else panic("the commands were left out"))
   inputs
+}
+
+// A miss is of a reaction that has a deadline. A reading is from one of the design's sensors, and
+// is stamped after that sensor's earlier ones.
+spec fn Design.fits(self, recording: [Event<Value>], index: Int) -> Bool {
+  require 0 <= index < recording.size
+
+  match recording[index] {
+    :reading(it) => it.sensor.id < @sensors.size and it.at >= 0s and every k in 0..index {
+      if recording[k] is :reading(earlier) { earlier.sensor != it.sensor or earlier.at < it.at }
+    }
+    :miss(it) => @reactions.get(it.reaction.id) is some(entry) and entry.fallback is not none
+    :command(_) => true
+  }
+}
+
+spec fn is_in_time_order<Value>(events: [Event<Value>]) -> Bool {
+  every later in 0..events.size {
+    every earlier in 0..later {
+      if input_time(events[earlier]) is some(a) and input_time(events[later]) is some(b) { a <= b }
+    }
+  }
+}
+
+spec fn are_fed_before<Value>(events: [Event<Value>], fed: Int, now: Duration) -> Bool {
+  0 <= fed <= events.size and every k in 0..fed {
+    if input_time(events[k]) is some(at) { at < now }
+  }
+}
+
+spec fn has_miss<Value>(events: [Event<Value>], reaction: Int, at: Duration) -> Bool {
+  any event in events {
+    event is :miss(it) and it.reaction.id == reaction and it.at == at
+  }
+}
+
+// If an event is a reading, it's on the agenda.
+spec fn Runtime.has_queued(self, event: Event<Value>) -> Bool {
+  :reading(it) = event else return true
+  any arrival in @agenda.readings_of(it.sensor.id) {
+    arrival.at == it.at.micros() and identical(arrival.item, it.value)
+  }
 }

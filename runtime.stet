@@ -59,6 +59,10 @@ pub fn Runtime.inject(edit self, sensor: Sensor, at: Duration, take value: Value
     identical(self, old self)
   }
 
+  claim every other: Size {
+    other == sensor.id or identical(@agenda.readings_of(other), old @agenda.readings_of(other))
+  }
+
   @gate.admit(sensor.id, at.micros())
   @agenda.add_reading(sensor.id, at.micros(), value)
 }
