@@ -14,6 +14,16 @@ pub type Design<State: Owned + Copy, Value: Owned + Copy> {
   // no more to keep track of than one.
   shared_signals: Map<Signal, u32> = Map(),
 }
+  // Each component lists just its own reactions, in the order that they were added.
+  claim every index, component in @components {
+    ready.is_rising(component.reactions) and every id in component.reactions {
+      id < @reactions.size and @reactions[id].component == index
+    }
+  }
+  claim every id, reaction in @reactions {
+    reaction.component < @components.size
+      and any listed in @components[reaction.component].reactions { listed == id }
+  }
 
 type ComponentEntry<State> { name: Text, state: State, reactions: List<u32> = [] }
 
@@ -208,49 +218,6 @@ pub fn Design.connect(edit self, from: any Source, to: any Destination, delay: D
 // Returns the reactions' names, level by level. Those in one level may run at the same time.
 pub fn Design.levels(self) -> List<List<Text>> fails DesignError {
   @reactions_by_level().map(level => level.map(id => @reactions[id].name))
-}
-
-// A level has at most one reaction of each component, and has them in the components' order.
-fn Design.reactions_by_level(self) -> List<List<u32>> fails DesignError {
-  var nodes = @components.map(each => levels.Node { feeders: [], span: each.reactions.size })
-  for input in @inputs {
-    if input.component is some(component) and @signals[input.signal] is :output(outlet) {
-      nodes[component].feeders.push(outlet.component)
-    }
-  }
-
-  first_levels = levels.first_levels(nodes) catch found {
-    fail :undelayed_loop(@links_around(found))
-  }
-
-  var by_level = List<List<u32>>()
-  for index, component in @components {
-    for position, id in component.reactions {
-      level = first_levels[index] + position
-      by_level.grow_to(level + 1, [])
-      by_level[level].push(id)
-    }
-  }
-
-  by_level
-}
-
-// Names a connection for each step around a loop, in the direction that values travel.
-fn Design.links_around(self, found: levels.Loop) -> List<Link> {
-  var link_between = Map<(Int, Int), Link>()
-  for input in reverse @inputs {
-    if input.component is some(component) and @signals[input.signal] is :output(outlet) {
-      link_between[(outlet.component, component)] = Link { from: outlet.name, to: input.name }
-    }
-  }
-
-  var links = List<Link>(), from = found.nodes[0]
-  for to in reverse found.nodes {
-    links.push(link_between.get((from, to)) else panic("each step of a loop is a connection"))
-    from = to
-  }
-
-  links
 }
 
 fn Design.inlet(self, end: End) -> edit Inlet {

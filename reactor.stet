@@ -7,7 +7,8 @@
 
 pub module
 
-part design, dispatch, instant, live, replay, runtime, schedule
+part design, dispatch, instant, live, order, replay, runtime, schedule
+part proofs/order
 
 import bytes { Bytes }
 import parallel

@@ -128,11 +128,11 @@ proof fn no_way_back(nodes: [Node], depths: [Int], path: [Size]) {
   }
 }
 
-spec fn is_path(nodes: [Node], path: [Size]) -> Bool {
+pub spec fn is_path(nodes: [Node], path: [Size]) -> Bool {
   (every n in path { n < nodes.size })
     and every i in 1..path.size { nodes[path[i - 1]].feeders.has(path[i]) }
 }
 
-spec fn is_loop(nodes: [Node], path: [Size]) -> Bool {
+pub spec fn is_loop(nodes: [Node], path: [Size]) -> Bool {
   path.size > 0 and is_path(nodes, path) and nodes[path[path.size - 1]].feeders.has(path[0])
 }

@@ -1,0 +1,154 @@
+// Puts a design's reactions in levels, or refuses it for a loop.
+
+part of reactor
+
+// Whether a connection with no delay goes from one component to another.
+spec fn Design.feeds(self, from: Int, to: Int) -> Bool {
+  any input in @inputs { @is_link(input, from, to) }
+}
+
+spec fn Design.is_link(self, input: Inlet, from: Int, to: Int) -> Bool {
+  input.component is some(component)
+    and component == to
+    and @signals.get(input.signal) is some(:output(outlet))
+    and outlet.component == from
+}
+
+// Whether each of some components is fed by the next, and the last by the first.
+spec fn Design.is_loop(self, path: [Size]) -> Bool {
+  path.size > 0
+    and (every i in 1..path.size { @feeds(path[i], path[i - 1]) })
+    and @feeds(path[0], path[path.size - 1])
+}
+
+// Whether one reaction has to finish before another starts, when both run in an instant.
+spec fn Design.must_precede(self, earlier: Int, later: Int) -> Bool {
+  @reactions.get(earlier) is some(a)
+    and @reactions.get(later) is some(b)
+    and if a.component == b.component { earlier < later } else { @feeds(a.component, b.component) }
+}
+
+// Every reaction is in one level, which is later than those of all that it has to follow. A level
+// has at most one reaction of each component, and has them in the components' order.
+spec fn Design.is_leveled(self, by_level: [List<u32>]) -> Bool {
+  opaque
+
+  (every level in by_level {
+    every id in level { id < @reactions.size }
+  })
+    and (every id in 0..@reactions.size {
+      any level in by_level {
+        any each in level { each == id }
+      }
+    })
+    and (every level in by_level {
+      every j in 0..level.size {
+        every i in 0..j {
+          @reactions[level[i]].component < @reactions[level[j]].component
+        }
+      }
+    })
+    and every l in 0..by_level.size {
+      every m in 0..by_level.size {
+        every a in by_level[l] {
+          every b in by_level[m] { (a != b or l == m) and (not @must_precede(a, b) or l < m) }
+        }
+      }
+    }
+}
+
+fn Design.reactions_by_level(self) -> List<List<u32>> fails DesignError {
+  claim if succeeds { @is_leveled(result) }
+
+  // Just the designs that have a loop are refused.
+  claim if succeeds {
+    every path: List<Size> { not @is_loop(path) }
+  } else {
+    any path: List<Size> { @is_loop(path) }
+  }
+
+  nodes = @nodes()
+  first_levels = levels.first_levels(nodes) catch found {
+    proof same_loops(self, nodes, found.nodes)
+    fail :undelayed_loop(@links_around(found))
+  }
+
+  prove every path: List<Size> { not @is_loop(path) } by { same_loops(self, nodes, path) }
+
+  @sorted_into_levels(first_levels)
+}
+
+fn Design.nodes(self) -> List<levels.Node> {
+  claim @has_nodes(result)
+
+  var nodes = @components.map(each => levels.Node { feeders: [], span: each.reactions.size })
+  for done, input in @inputs {
+    invariant nodes.size == @components.size
+    invariant every to, node in nodes { node.span == @components[to].reactions.size }
+    invariant every to, node in nodes {
+      every from in node.feeders { @feeds(from, to) }
+    }
+
+    invariant every k in 0..done {
+      every from: Size {
+        every to: Size {
+          if @is_link(@inputs[k], from, to) { to < nodes.size and nodes[to].feeders.has(from) }
+        }
+      }
+    }
+
+    if input.component is some(component) and @signals[input.signal] is :output(outlet) {
+      nodes[component].feeders.push(outlet.component)
+    }
+  }
+
+  nodes
+}
+
+// Gives each component's reactions a level each, from its first one on.
+fn Design.sorted_into_levels(self, first_levels: [Size]) -> List<List<u32>> {
+  proved require first_levels.size == @components.size
+  proved require every from, component in @components {
+    every to in 0..@components.size {
+      if @feeds(from, to) {
+        first_levels[from] + component.reactions.size <= first_levels[to]
+      }
+    }
+  }
+
+  claim @is_leveled(result)
+
+  var by_level = List<List<u32>>()
+  for index, component in @components {
+    invariant @is_sorted_up_to(first_levels, by_level, index, 0)
+
+    for position, id in component.reactions {
+      invariant @is_sorted_up_to(first_levels, by_level, index, position)
+
+      level = first_levels[index] + position
+      by_level.grow_to(level + 1, [])
+      by_level[level].push(id)
+    }
+  }
+
+  proof unfold @is_leveled(by_level)
+  by_level
+}
+
+// Names a connection for each step around a loop, in the direction that values travel.
+fn Design.links_around(self, found: levels.Loop) -> List<Link> {
+  var link_between = Map<(Int, Int), Link>()
+  for input in reverse @inputs {
+    if input.component is some(component) and @signals[input.signal] is :output(outlet) {
+      link_between[(outlet.component, component)] = Link { from: outlet.name, to: input.name }
+    }
+  }
+
+  var links = List<Link>(), from = found.nodes[0]
+  for to in reverse found.nodes {
+    links.push(link_between.get((from, to)) else panic("each step of a loop is a connection"))
+    from = to
+  }
+
+  links
+}
