@@ -7,8 +7,8 @@
 
 pub module
 
-part design, dispatch, instant, live, order, replay, runtime, schedule
-part proofs/order
+part design, dispatch, instant, live, order, replay, runtime, schedule, teams
+part proofs/order, proofs/teams
 
 import bytes { Bytes }
 import parallel

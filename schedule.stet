@@ -48,38 +48,39 @@ fn Design.schedule(self, threads: Size) -> (Schedule<State, Value>, Signals<Valu
   var woken = List.filled(@signals.size, List<ready.Group>()), blocks = List<Block>()
   var jobs = List<Job<State, Value>>(), fallbacks = List<Job<State, Value>>()
   var deadlines = List<Deadline>()
-  for level in @reactions_by_level() {
-    level_end = u32(blocks.size + level.size.ceil_div(64))
-    may_be_shared = threads > 1 and level.count(id => @reactions[id].weight == :heavy) > 1
-    for ids in level.chunks(64) {
-      var block = Block { first_job: u32(jobs.size), level_end, may_be_shared }
-      for position, id in ids {
-        reaction = @reactions[id]
-        for input in reaction.inputs {
-          ready.add_job(edit woken[@inputs[input.id].signal], u32(blocks.size), position)
-        }
+  for team in @teams(@reactions_by_level(), threads) {
+    var block = Block {
+      first_job: u32(jobs.size),
+      level_end: team.level_end,
+      may_be_shared: team.may_be_shared,
+    }
 
-        for timer in reaction.timers {
-          ready.add_job(edit woken[timer.signal], u32(blocks.size), position)
-        }
-
-        (component, deadline) = (reaction.component, u32(deadlines.size))
-        jobs.push(Job { body: reaction.body, component, deadline })
-        if reaction.weight == :heavy { block.heavy |= ready.bit(position) }
-        if reaction.fallback is some(fallback) {
-          block.with_deadline |= ready.bit(position)
-          deadlines.push(Deadline {
-            reaction: Reaction { id },
-            length: fallback.deadline,
-            fallback_job: u32(@reactions.size + fallbacks.size),
-          })
-
-          fallbacks.push(Job { body: fallback.body, component, deadline })
-        }
+    for position, id in team.reactions {
+      reaction = @reactions[id]
+      for input in reaction.inputs {
+        ready.add_job(edit woken[@inputs[input.id].signal], u32(blocks.size), position)
       }
 
-      blocks.push(block)
+      for timer in reaction.timers {
+        ready.add_job(edit woken[timer.signal], u32(blocks.size), position)
+      }
+
+      (component, deadline) = (reaction.component, u32(deadlines.size))
+      jobs.push(Job { body: reaction.body, component, deadline })
+      if reaction.weight == :heavy { block.heavy |= ready.bit(position) }
+      if reaction.fallback is some(fallback) {
+        block.with_deadline |= ready.bit(position)
+        deadlines.push(Deadline {
+          reaction: Reaction { id },
+          length: fallback.deadline,
+          fallback_job: u32(@reactions.size + fallbacks.size),
+        })
+
+        fallbacks.push(Job { body: fallback.body, component, deadline })
+      }
     }
+
+    blocks.push(block)
   }
 
   // Fallbacks are never woken, but only swapped in.
