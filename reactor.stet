@@ -7,7 +7,7 @@
 
 pub module
 
-part design, dispatch, instant, live, order, replay, runtime, schedule, teams
+part design, dispatch, instant, jobs, live, order, replay, runtime, schedule, teams
 part proofs/order, proofs/teams
 
 import bytes { Bytes }

@@ -20,23 +20,6 @@ type Schedule<State: Owned + Copy, Value: Owned + Copy> {
   is_quiet: List<Bool>,  // Whether a sensor's readings wake nothing but their own reports
 }
 
-// Up to 64 reactions of one level. The masks have a bit for each.
-data Block {
-  first_job: u32,
-  level_end: u32,  // The first block of the next level
-  may_be_shared: Bool,
-  heavy: u64 = 0,
-  with_deadline: u64 = 0,
-}
-
-type Job<State: Owned + Copy, Value: Owned + Copy> {
-  body: fn(edit State, edit Instant<Value>),
-  component: u32,
-  deadline: u32,  // An index into `deadlines`, if its block says that it has one
-}
-
-data Deadline { reaction: Reaction, length: Duration, fallback_job: u32 }
-
 // Sends each value of `source` down one of the agenda's lanes, to come back as `signal`.
 data Postponement { source: u32, lane: u32, length: Length, signal: u32 }
 
@@ -45,46 +28,21 @@ fn Design.schedule(self, threads: Size) -> (Schedule<State, Value>, Signals<Valu
     fails DesignError {
   claim if succeeds { result.2.earliest() >= 0 }
 
-  var woken = List.filled(@signals.size, List<ready.Group>()), blocks = List<Block>()
-  var jobs = List<Job<State, Value>>(), fallbacks = List<Job<State, Value>>()
-  var deadlines = List<Deadline>()
-  for team in @teams(@reactions_by_level(), threads) {
-    var block = Block {
-      first_job: u32(jobs.size),
-      level_end: team.level_end,
-      may_be_shared: team.may_be_shared,
-    }
-
+  teams = @teams(@reactions_by_level(), threads)
+  (blocks, jobs, deadlines) = @jobs_for(teams)
+  var woken = List.filled(@signals.size, List<ready.Group>())
+  for block, team in teams {
     for position, id in team.reactions {
       reaction = @reactions[id]
       for input in reaction.inputs {
-        ready.add_job(edit woken[@inputs[input.id].signal], u32(blocks.size), position)
+        ready.add_job(edit woken[@inputs[input.id].signal], u32(block), position)
       }
 
       for timer in reaction.timers {
-        ready.add_job(edit woken[timer.signal], u32(blocks.size), position)
-      }
-
-      (component, deadline) = (reaction.component, u32(deadlines.size))
-      jobs.push(Job { body: reaction.body, component, deadline })
-      if reaction.weight == :heavy { block.heavy |= ready.bit(position) }
-      if reaction.fallback is some(fallback) {
-        block.with_deadline |= ready.bit(position)
-        deadlines.push(Deadline {
-          reaction: Reaction { id },
-          length: fallback.deadline,
-          fallback_job: u32(@reactions.size + fallbacks.size),
-        })
-
-        fallbacks.push(Job { body: fallback.body, component, deadline })
+        ready.add_job(edit woken[timer.signal], u32(block), position)
       }
     }
-
-    blocks.push(block)
   }
-
-  // Fallbacks are never woken, but only swapped in.
-  jobs.append(fallbacks)
 
   (agenda, delays) = @agenda_and_delays()
   for index, delay in delays {
