@@ -25,6 +25,12 @@ pub type Design<State: Owned + Copy, Value: Owned + Copy> {
       and any listed in @components[reaction.component].reactions { listed == id }
   }
 
+  // A reaction is only started by its own component's inputs, and by timers.
+  claim every reaction in @reactions {
+    (every input in reaction.inputs { @inputs.get(input.id)?.component == reaction.component })
+      and every timer in reaction.timers { @signals.get(timer.signal) is some(:timer(_)) }
+  }
+
 type ComponentEntry<State> { name: Text, state: State, reactions: List<u32> = [] }
 
 type ReactionEntry<State: Owned + Copy, Value: Owned + Copy> {
@@ -132,7 +138,8 @@ pub fn Design.reaction(
 ) -> ignorable Reaction {
   require inputs.size > 0 or timers.size > 0
 
-  if inputs.any(it => it.component != owner.id) or timers.any(it => it.component != owner.id) {
+  if inputs.any(it => it.component != owner.id or @inputs[it.id].component != owner.id)
+      or timers.any(it => it.component != owner.id or @signals[it.signal] is not :timer(_)) {
     panic("a reaction can only be started by its own component's inputs and timers")
   }
 

@@ -7,8 +7,8 @@
 
 pub module
 
-part design, dispatch, instant, jobs, live, order, replay, runtime, schedule, teams
-part proofs/order, proofs/teams
+part design, dispatch, instant, jobs, live, order, replay, runtime, schedule, teams, wakes
+part proofs/order, proofs/teams, proofs/wakes
 
 import bytes { Bytes }
 import parallel

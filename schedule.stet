@@ -18,6 +18,7 @@ type Schedule<State: Owned + Copy, Value: Owned + Copy> {
   input_signals: List<u32>,
   sensor_signals: List<u32>,
   is_quiet: List<Bool>,  // Whether a sensor's readings wake nothing but their own reports
+  teams: ProofOnly<List<Team>>,
 }
 
 // Sends each value of `source` down one of the agenda's lanes, to come back as `signal`.
@@ -26,39 +27,25 @@ data Postponement { source: u32, lane: u32, length: Length, signal: u32 }
 // Also returns the signals and the agenda that a run starts with.
 fn Design.schedule(self, threads: Size) -> (Schedule<State, Value>, Signals<Value>, Agenda<Value>)
     fails DesignError {
+  claim if succeeds { @is_scheduled_by(result.0, threads) }
+  claim if succeeds {
+    @wakes_only_later_levels(result.0) and @is_truly_quiet(result.0)
+  }
+
   claim if succeeds { result.2.earliest() >= 0 }
 
   teams = @teams(@reactions_by_level(), threads)
   (blocks, jobs, deadlines) = @jobs_for(teams)
-  var woken = List.filled(@signals.size, List<ready.Group>())
-  for block, team in teams {
-    for position, id in team.reactions {
-      reaction = @reactions[id]
-      for input in reaction.inputs {
-        ready.add_job(edit woken[@inputs[input.id].signal], u32(block), position)
-      }
-
-      for timer in reaction.timers {
-        ready.add_job(edit woken[timer.signal], u32(block), position)
-      }
-    }
-  }
-
   (agenda, delays) = @agenda_and_delays()
-  for index, delay in delays {
-    ready.add_job(edit woken[delay.source], u32(blocks.size + index / 64), index % 64)
-  }
-
   first_reading_block = blocks.size + delays.size.ceil_div(64)
   first_miss_block = first_reading_block + @sensors.size.ceil_div(64)
   first_command_block = first_miss_block + deadlines.size.ceil_div(64)
-  for id, signal in @sensors {
-    ready.add_job(edit woken[signal], u32(first_reading_block + id / 64), id % 64)
-  }
+  actuator_signals = @actuators.map(actuator => actuator.signal)
 
-  for id, actuator in @actuators {
-    ready.add_job(edit woken[actuator.signal], u32(first_command_block + id / 64), id % 64)
-  }
+  var woken = @reactions_woken(teams)
+  add_wakes(edit woken, blocks.size, delays.map(delay => delay.source))
+  add_wakes(edit woken, first_reading_block, @sensors)
+  add_wakes(edit woken, first_command_block, actuator_signals)
 
   signals = Signals {
     slots: woken.map(groups => match groups {
@@ -76,23 +63,58 @@ fn Design.schedule(self, threads: Size) -> (Schedule<State, Value>, Signals<Valu
     first_reading_block,
     first_miss_block,
     first_command_block,
-    actuator_signals: @actuators.map(actuator => actuator.signal),
+    actuator_signals,
     wakes: Rows.of(woken),
     input_signals: @inputs.map(input => input.signal),
     sensor_signals: @sensors,
     is_quiet: @sensors.map(signal => woken[signal].size == 1),
+    teams: proof_only(teams),
   }
 
+  prove every c: Size { not @feeds(c, c) } by { prove not @is_loop([c]) }
+  prove @has_wakes(schedule) by { unfold @has_wakes(schedule) }
+  proof outputs_wake_later_levels(self, schedule)
+  proof lone_groups_are_quiet(self, schedule)
   (schedule, signals, agenda)
 }
 
+spec fn Design.is_scheduled_by(self, schedule: Schedule<State, Value>, threads: Int) -> Bool {
+  @is_teamed(schedule.teams)
+    and @is_shared_on(schedule.teams, threads)
+    and @has_jobs_for(schedule.teams, schedule.blocks, schedule.jobs, schedule.deadlines)
+    and @has_wakes(schedule)
+    and @has_delays(schedule.delays)
+    and schedule.input_signals == @inputs.map(input => input.signal)
+}
+
+// There's a postponement for each delayed signal, and no other.
+spec fn Design.has_delays(self, delays: [Postponement]) -> Bool {
+  (every id, signal in @signals {
+    signal is not :delayed(_) or any delay in delays { delay.signal == id }
+  })
+    and every delay in delays {
+      @signals.get(delay.signal) is some(:delayed(it))
+        and it.source == delay.source
+        and it.length == delay.length
+    }
+}
+
 fn Design.agenda_and_delays(self) -> (Agenda<Value>, List<Postponement>) {
-  claim result.0.earliest() >= 0
+  claim result.0.earliest() >= 0 and @has_delays(result.1)
 
   var agenda = Agenda<Value>.new(@sensors), delays = List<Postponement>()
   var lane_for_delay = Map<Int, u32>()
   for id, signal in @signals {
     invariant agenda.earliest() >= 0
+    invariant every k in 0..id {
+      @signals[k] is not :delayed(_) or any delay in delays { delay.signal == k }
+    }
+
+    invariant every delay in delays {
+      @signals.get(delay.signal) is some(:delayed(it))
+        and it.source == delay.source
+        and it.length == delay.length
+    }
 
     match signal {
       :timer(beat) => agenda.add_timer(u32(id), beat.first, beat.period)

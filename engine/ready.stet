@@ -41,7 +41,7 @@ pub fn ReadySet.new(block_count: Size) -> ReadySet {
 pub fn add_job(edit groups: List<Group>, block: u32, position: Size) {
   require position < 64
 
-  claim every b: Size {
+  claim every b: Int {
     every p in 0..64 {
       has_job(groups, b, p) == (has_job(old groups, b, p) or (b == block and p == position))
     }
@@ -84,7 +84,7 @@ pub inline fn ReadySet.first(self, from: Size) -> Size? {
 // Removes a block's waiting jobs, and returns their bits.
 pub inline fn ReadySet.take_block(edit self, block: Size) -> u64 {
   claim result == old @waiting(block) and @block_count() == old @block_count()
-  claim every b: Size {
+  claim every b: Int {
     @waiting(b) == if b == block { 0 } else { old @waiting(b) }
   }
 

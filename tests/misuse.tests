@@ -1,7 +1,7 @@
 import reactor { Instant, Timer }
 import sim
 import tasks
-import ./helpers { IntDesign, Stage, add_multiplier }
+import ./helpers { IntDesign, Stage, add_multiplier, multiply }
 
 type Trespass = nothing | get | latest | set | is_due
 
@@ -34,4 +34,16 @@ test "a reaction can't get round the schedule by using another component's ports
     sim.allow_panics(1)
     expect tasks.isolated(() => run_trespasser(how)) fails tasks.StopReport { .. }
   }
+}
+
+test "an input of another design is refused, if it would pass for another component's" {
+  var design = IntDesign.new(), other_design = IntDesign.new()
+  (first, second) = (design.component("first", 0), design.component("second", 0))
+  _ = design.input(second, "in")
+  stranger = add_multiplier(edit other_design, 2)
+  sim.allow_panics(1)
+  expect tasks.isolated(() => {
+    var changed = copy design
+    changed.reaction(first, "pry", multiply(_, _, stranger, 2), inputs: [stranger.input])
+  }) fails tasks.StopReport { .. }
 }
