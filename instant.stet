@@ -35,21 +35,43 @@ pub inline fn Instant.time(self) -> Duration { @at * 1us }
 
 // Returns the value that an input has at this very instant, if any.
 pub inline fn Instant.get(self, input: Input) -> Value? {
+  claim @sees(input) is some(slot)
+    and identical(result, if slot.at == @at { slot.value } else { none })
+
   signal = @signal_of(input)
   if signal < @signals.slots.size { return @signals.slots[signal].value_at(@at) }
   @shared_slots[signal].value_at(@at)
 }
 
 // Returns the last value that an input has had, at this instant or an earlier one.
-pub inline fn Instant.latest(self, input: Input) -> Value? { @slot(@signal_of(input)).value }
+pub inline fn Instant.latest(self, input: Input) -> Value? {
+  claim @sees(input) is some(slot) and identical(result, slot.value)
+
+  @slot(@signal_of(input)).value
+}
 
 pub inline fn Instant.is_due(self, timer: Timer) -> Bool {
+  claim timer.component == @component
+  claim @seen(timer.signal) is some(slot) and result == (slot.at == @at)
+
   if timer.component != @component { panic("a reaction used another component's timer") }
   @slot(timer.signal).at == @at
 }
 
 // Gives an output its value for this instant. If it's set again, only the last value is seen.
 pub inline fn Instant.set(edit self, output: Output, take value: Value) {
+  claim output.component == @component
+
+  // It's raised at once or held back to be raised later, and nothing else changes.
+  claim identical(self, Instant { ..old self, signals: @signals, writes: @writes })
+  claim if output.signal < old @signals.slots.size {
+    @signals.has_raised(old @signals, @wakes, output.signal, @at, value)
+      and identical(@writes, old @writes)
+  } else {
+    identical(@writes, old @writes + [Write { signal: output.signal, value }])
+      and identical(@signals, old @signals)
+  }
+
   if output.component != @component { panic("a reaction set another component's output") }
   if output.signal < @signals.slots.size {
     @signals.raise(@wakes, output.signal, @at, value)
@@ -80,12 +102,58 @@ inline fn Signals.raise(
   at: Int,
   take value: Value?,
 ) {
+  claim @has_raised(old self, wakes, signal, at, value)
+
   edit slot = @slots[signal]
   slot.at = at
   slot.value = value
   if @ready.has_block(slot.block) {
     @ready.wake(ready.Group { block: slot.block, mask: slot.mask })
   } else {
-    for group in wakes.row(signal) { @ready.wake(group) }
+    groups = wakes.row(signal)
+    for done, group in groups {
+      invariant @ready.has_woken(old @ready, groups[..done])
+
+      @ready.wake(group)
+    }
+  }
+}
+
+// A reaction sees the same slot for a signal whether or not its level is shared out.
+spec fn Instant.seen(self, signal: Int) -> Slot<Value>? {
+  @signals.slots.get(signal) else @shared_slots.get(signal)
+}
+
+// It only sees its own component's inputs.
+spec fn Instant.sees(self, input: Input) -> Slot<Value>? {
+  if input.component != @component { return none }
+  @seen(try @input_signals.get(input.id))
+}
+
+// One slot has been set, and just the jobs in its row of wakes have been woken.
+spec fn Signals.has_raised(
+  self,
+  before: Signals<Value>,
+  wakes: Rows<ready.Group>,
+  signal: Int,
+  at: Int,
+  value: Value?,
+) -> Bool {
+  0 <= signal < before.slots.size
+    and @slots.size == before.slots.size
+    and (every other, slot in @slots { other == signal or identical(slot, before.slots[other]) })
+    and @slots[signal].at == at
+    and identical(@slots[signal].value, value)
+    and if before.agree_with(wakes) {
+      @agree_with(wakes) and @ready.has_woken(before.ready, wakes.items_in(signal))
+    }
+}
+
+// A group that's kept in a slot is the whole of that signal's row.
+spec fn Signals.agree_with(self, wakes: Rows<ready.Group>) -> Bool {
+  every signal, slot in @slots {
+    if slot.block < @ready.block_count() {
+      wakes.items_in(signal) == [ready.Group { block: slot.block, mask: slot.mask }]
+    }
   }
 }

@@ -32,6 +32,12 @@ fn Design.schedule(self, threads: Size) -> (Schedule<State, Value>, Signals<Valu
     @wakes_only_later_levels(result.0) and @is_truly_quiet(result.0)
   }
 
+  // A run starts with no signal present, and with nothing due before time zero.
+  claim if succeeds {
+    result.1.agree_with(result.0.wakes)
+      and every slot in result.1.slots { slot.at < 0 and slot.value is none }
+  }
+
   claim if succeeds { result.2.earliest() >= 0 }
 
   teams = @teams(@reactions_by_level(), threads)
@@ -52,7 +58,7 @@ fn Design.schedule(self, threads: Size) -> (Schedule<State, Value>, Signals<Valu
       [group] => Slot<Value> { block: group.block, mask: group.mask }
       else => Slot<Value> { block: no_block, mask: 1 }
     }),
-    ready: ReadySet.new(first_command_block + @actuators.size.ceil_div(64)),
+    ready: ReadySet.new(u32(first_command_block + @actuators.size.ceil_div(64))),
   }
 
   schedule = Schedule {

@@ -26,6 +26,16 @@ pub spec fn has_job(groups: [Group], block: Int, position: Int) -> Bool {
   any group in groups { group.block == block and has_bit(group.mask, position) }
 }
 
+// The jobs that are waiting are just those that were before, and those of some groups.
+pub spec fn ReadySet.has_woken(self, before: ReadySet, groups: [Group]) -> Bool {
+  @block_count() == before.block_count() and every block: Size {
+    every p in 0..64 {
+      has_bit(@waiting(block), p)
+        == (has_bit(before.waiting(block), p) or has_job(groups, block, p))
+    }
+  }
+}
+
 pub inline fn ReadySet.empty() -> ReadySet { ReadySet {} }
 
 pub fn ReadySet.new(block_count: Size) -> ReadySet {
