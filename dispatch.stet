@@ -2,6 +2,9 @@
 
 part of reactor
 
+// The turns of some reactions, in the order that they started. Only proofs see these.
+type Turns = ProofOnly<List<Int>>
+
 // Runs blocks from `first` on, until it comes to a level that may be shared. Returns the first
 // block that's still waiting.
 fn Runtime.run_here(edit self, first: Size, at: Int, is_late: fn(Due) -> Bool) -> Size? {
@@ -16,27 +19,63 @@ fn Runtime.run_here(edit self, first: Size, at: Int, is_late: fn(Due) -> Bool) -
   while next is some(index)
       and @schedule.blocks.get(index) is some(block)
       and not block.may_be_shared {
-    var bits = now.signals.ready.take_block(index)
-    while bits != 0 {
-      // Only the first of the jobs that run together may have a deadline.
-      (job, rest) = (block.first_job + u32(bits.trailing_zeros()), bits & (bits - 1))
-      var first_job = block.first_job
-      var together = bits & ready.bits_before(rest & block.with_deadline)
-      bits ^= together
-      if together & block.with_deadline != 0 {
-        chosen = @schedule.job_to_run(job, at, is_late, edit now.signals.ready)
-        if chosen != job { (first_job, together, bits) = (chosen, 1, rest) }
-      }
-
-      run_jobs(@schedule.jobs[first_job..], together, edit @states, 0, edit now)
-    }
-
-    next = now.signals.ready.first(index)
+    @schedule.run_block(index, block, at, is_late, edit @states, edit now, edit @started)
+    next = now.signals.ready.first(index + 1)
   }
 
   @signals = take now.signals
   next
 }
+
+// Runs a block's waiting jobs, one after another.
+inline fn Schedule.run_block(
+  self,
+  index: Size,
+  block: Block,
+  at: Int,
+  is_late: fn(Due) -> Bool,
+  edit states: [State],
+  edit now: Instant<Value>,
+  edit started: Turns,
+) {
+  proved require @blocks.get(index) == block
+
+  claim has_started(old started, started, old now.signals.ready, index, index + 1)
+
+  var bits = block.take_from(edit now.signals.ready, index)
+  spec all = started + turns_in(index, bits)
+  while bits != 0 {
+    invariant block.has_all(bits) and started + turns_in(index, bits) == all
+
+    proof next_in_block(self, index, bits)
+
+    // Only the first of the jobs that run together may have a deadline.
+    (job, rest) = (block.first_job + u32(bits.trailing_zeros()), bits & (bits - 1))
+    var first_job = block.first_job
+    var together = bits & ready.bits_before(rest & block.with_deadline)
+    spec waiting = bits
+    bits ^= together
+    if together & block.with_deadline != 0 {
+      chosen = @job_to_run(job, at, is_late, edit now.signals.ready)
+      proof one_turn(@jobs, chosen)
+      if chosen != job { (first_job, together, bits) = (chosen, 1, rest) }
+    }
+
+    prove turns_at(@jobs, first_job, together) + turns_in(index, bits) == turns_in(index, waiting)
+    run_jobs(@jobs, first_job, together, edit states, 0, edit now, edit started)
+  }
+
+  proof block_has_started(old started, old now.signals.ready, index)
+}
+
+// Removes a block's waiting jobs from the ready set, and returns their bits.
+inline fn Block.take_from(self, edit waiting: ReadySet, index: Size) -> u64 {
+  bits = waiting.take_block(index)
+  if not @has_all(bits) { panic("a job was woken that doesn't exist") }
+  bits
+}
+
+inline fn Block.has_all(self, bits: u64) -> Bool { bits >> @last_position <= 1 }
 
 // Runs the level that has block `first`, and returns the first block that's still waiting.
 fn Runtime.run_shared_level(edit self, first: Size, at: Int, is_late: fn(Due) -> Bool) -> Size? {
@@ -97,7 +136,7 @@ fn Runtime.run_rest(edit self, start: Size, at: Int, is_late: fn(Due) -> Bool) {
       id = @schedule.job_to_run(id, at, is_late, edit now.signals.ready)
     }
 
-    run_jobs(@schedule.jobs[id..], 1, edit @states, 0, edit now)
+    run_jobs(@schedule.jobs, id, 1, edit @states, 0, edit now, edit @started)
   }
 
   @signals = take now.signals
@@ -178,7 +217,8 @@ fn Schedule.run_share(
       (last, done) = (id, done + 1)
     }
 
-    run_jobs(@jobs[first..], together, edit states, first_component, edit now)
+    var started: Turns = proof_only([])
+    run_jobs(@jobs, first, together, edit states, first_component, edit now, edit started)
   }
 
   writes = take now.writes
@@ -193,36 +233,95 @@ inline fn Schedule.job_to_run(
   is_late: fn(Due) -> Bool,
   edit waiting: ReadySet,
 ) -> u32 {
+  // Lateness is asked about once. The fallback is returned just when the miss is recorded.
+  claim ask.calls.size == 1
+  claim @jobs.get(job) is some(entry)
+    and @deadlines.get(entry.deadline) is some(deadline)
+    and if ask returned true {
+      result == deadline.fallback_job and waiting.has_woken(old waiting, [@miss_of(entry.deadline)])
+    } else {
+      result == job and identical(waiting, old waiting)
+    }
+
   index = @jobs[job].deadline
   deadline = @deadlines[index]
-  if not is_late(Due { at: at * 1us, reaction: deadline.reaction, deadline: deadline.length }) {
+  if not ask(is_late, Due {
+    at: at * 1us,
+    reaction: deadline.reaction,
+    deadline: deadline.length,
+  }) {
     return job
   }
 
-  waiting.wake(ready.Group { block: u32(@first_miss_block + index / 64), mask: ready.bit(index) })
+  waiting.wake(@miss_of(index))
   deadline.fallback_job
+}
+
+// A claim can ask about the calls of this function, but not about those of a closure.
+inline fn ask(is_late: fn(Due) -> Bool, due: Due) -> Bool { is_late(due) }
+
+// The job that reports a miss of one of the deadlines.
+inline fn Schedule.miss_of(self, deadline: u32) -> ready.Group {
+  ready.Group { block: u32(@first_miss_block + deadline / 64), mask: ready.bit(deadline) }
 }
 
 // Every reaction is called from here and nowhere else. With just one call, the compiler puts the
 // reactions' own code in this loop, which saves a fifth of the time that light ones take. It's
 // `simd` so that it isn't inlined into its callers, which would make several calls of it.
 simd fn run_jobs<State: Owned + Copy, Value: Owned + Copy>(
-  jobs: [Job<State, Value>],
+  all_jobs: [Job<State, Value>],
+  first: u32,
   chosen: u64,
   edit states: [State],
   first_component: Size,
   edit now: Instant<Value>,
+  edit started: Turns,
 ) {
+  claim started == old started + turns_at(all_jobs, first, chosen)
+
+  jobs = all_jobs[first..]
   var bits = chosen
   while bits != 0 {
+    invariant started + turns_at(all_jobs, first, bits)
+      == old started + turns_at(all_jobs, first, chosen)
+
     // The carry clears the lowest stretch of neighbors.
     start = bits.trailing_zeros()
     carried = bits +% ready.bit(start)
-    for job in jobs[start..carried.trailing_zeros()] {
+    end = carried.trailing_zeros()
+    proof stretch_is_set(bits)
+    prove ready.bit(start) == u64(1) <<% start
+    prove bits_from(bits, start) == bits and bits_from(bits, end) == bits & carried
+    for k, job in jobs[start..end] {
+      invariant started + turns_at(all_jobs, first, bits_from(bits, start + k))
+        == old started + turns_at(all_jobs, first, chosen)
+
+      proof next_turn(all_jobs, first, bits, start + k)
       now.component = job.component
       job.body(edit states[job.component - first_component], edit now)
+      started = proof_only(started + [job.turn])
     }
 
     bits &= carried
   }
+
+  proof one_turn(all_jobs, first)
+}
+
+// The reactions that have started since `before` are just those that were waiting in the blocks
+// from `first` up to `end`. Each started once, as its body or its fallback, and in order.
+spec fn has_started(before: [Int], after: [Int], waiting: ReadySet, first: Int, end: Int) -> Bool {
+  before.is_prefix_of(after) and are_waiting(after[before.size..], waiting, first, end)
+}
+
+spec fn are_waiting(turns: [Int], waiting: ReadySet, first: Int, end: Int) -> Bool {
+  ready.is_rising(turns)
+    and (every turn in turns {
+      first * 64 <= turn < end * 64 and has_bit(waiting.waiting(turn / 64), turn % 64)
+    })
+    and every block in first..end {
+      every p in 0..64 {
+        if has_bit(waiting.waiting(block), p) { turns.has(block * 64 + p) }
+      }
+    }
 }

@@ -143,3 +143,38 @@ spec fn Design.has_job_at(
         and identical(stand_in, Job { ..job, body: fallback.body })
     }
 }
+
+// That's all that dispatch needs to know: each job and its fallback have their position's turn.
+spec fn are_numbered<State: Owned + Copy, Value: Owned + Copy>(
+  blocks: [Block],
+  jobs: [Job<State, Value>],
+  deadlines: [Deadline],
+) -> Bool {
+  opaque
+
+  every b, block in blocks {
+    b < block.level_end <= blocks.size and every p in 0..block.last_position + 1 {
+      turn_of(jobs, block.first_job + p) == b * 64 + p
+        and if has_bit(block.with_deadline, p) {
+          has_fallback(jobs, deadlines, block.first_job + p)
+        }
+    }
+  }
+}
+
+spec fn turn_of<State: Owned + Copy, Value: Owned + Copy>(
+  jobs: [Job<State, Value>],
+  id: Int,
+) -> Int {
+  if jobs.get(id) is some(job) { job.turn } else { -1 }
+}
+
+spec fn has_fallback<State: Owned + Copy, Value: Owned + Copy>(
+  jobs: [Job<State, Value>],
+  deadlines: [Deadline],
+  id: Int,
+) -> Bool {
+  jobs.get(id) is some(job)
+    and deadlines.get(job.deadline) is some(deadline)
+    and turn_of(jobs, deadline.fallback_job) == job.turn
+}

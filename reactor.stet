@@ -8,7 +8,7 @@
 pub module
 
 part design, dispatch, instant, jobs, live, order, replay, runtime, schedule, teams, wakes
-part proofs/order, proofs/teams, proofs/wakes
+part proofs/dispatch, proofs/order, proofs/teams, proofs/wakes
 
 import bytes { Bytes }
 import parallel

@@ -21,7 +21,8 @@ pub type Runtime<State: Owned + Copy, Value: Owned + Copy> {
   signals: Signals<Value>,
   agenda: Agenda<Value>,
   gate: Gate,
-  next_report: Size? = none,  // The first block that has an event to emit
+  next_report: Size? = none,        // The first block that has an event to emit
+  started: Turns = proof_only([]),  // The reactions that have started at the latest instant
 
   // Scratch space for one level, which is kept so that it needn't be allocated each time.
   batch: List<u32> = [],
@@ -124,7 +125,7 @@ inline fn Runtime.run_instant(edit self, at: Int, is_late: fn(Due) -> Bool) {
 
     next = if block >= @schedule.blocks.size {
       @postpone(block, at)
-      @signals.ready.first(block)
+      @signals.ready.first(block + 1)
     } else if @schedule.blocks[block].may_be_shared {
       @run_shared_level(block, at, is_late)
     } else {

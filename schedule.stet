@@ -20,6 +20,7 @@ type Schedule<State: Owned + Copy, Value: Owned + Copy> {
   is_quiet: List<Bool>,  // Whether a sensor's readings wake nothing but their own reports
   teams: ProofOnly<List<Team>>,
 }
+  claim are_numbered(@blocks, @jobs, @deadlines)
 
 // Sends each value of `source` down one of the agenda's lanes, to come back as `signal`.
 data Postponement { source: u32, lane: u32, length: Length, signal: u32 }
@@ -42,6 +43,12 @@ fn Design.schedule(self, threads: Size) -> (Schedule<State, Value>, Signals<Valu
 
   teams = @teams(@reactions_by_level(), threads)
   (blocks, jobs, deadlines) = @jobs_for(teams)
+  prove are_numbered(blocks, jobs, deadlines) by {
+    unfold are_numbered(blocks, jobs, deadlines)
+    unfold @has_jobs_for(teams, blocks, jobs, deadlines)
+    unfold @is_teamed(teams)
+  }
+
   (agenda, delays) = @agenda_and_delays()
   first_reading_block = blocks.size + delays.size.ceil_div(64)
   first_miss_block = first_reading_block + @sensors.size.ceil_div(64)

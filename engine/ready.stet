@@ -78,14 +78,19 @@ pub inline fn ReadySet.wake(edit self, group: Group) {
 }
 
 // Returns the first block that has a waiting job. The caller knows that there's none below `from`.
+// If this comes across one anyway, it panics, so that no block can have a second turn.
 pub inline fn ReadySet.first(self, from: Size) -> Size? {
-  claim if result is some(block) { @waiting(block) != 0 }
+  claim if result is some(block) { block >= from and @waiting(block) != 0 }
   claim every block in from..(result else @block_count()) { @waiting(block) == 0 }
 
   for index in from >> 6..@summary.size {
     invariant every block in from..index * 64 { @waiting(block) == 0 }
 
-    if @summary[index] != 0 { return index * 64 + @summary[index].trailing_zeros() }
+    if @summary[index] != 0 {
+      block = index * 64 + @summary[index].trailing_zeros()
+      if block < from { panic("a job was woken after its turn") }
+      return block
+    }
   }
 
   none
@@ -153,6 +158,30 @@ pub proof fn next_position(all: [Int], done: Int, bits: u64) {
   claim positions(bits & (bits - 1)) == all[done + 1..]
 
   unfold positions(bits)
+}
+
+// A word's positions can be taken in two parts, if all of the first come before the second.
+pub proof fn positions_in_parts(low: u64, high: u64) {
+  require low & ~bits_before(high) == 0
+  decreases low
+
+  claim positions(low | high) == positions(low) + positions(high)
+
+  unfold positions(low)
+  if low != 0 {
+    unfold positions(low | high)
+    prove (low | high).trailing_zeros() == low.trailing_zeros()
+    prove (low | high) & ((low | high) -% 1) == (low & (low -% 1)) | high
+    positions_in_parts(low & (low -% 1), high)
+  }
+}
+
+pub proof fn one_position(position: Size) {
+  require position < 64
+
+  claim positions(bit(position)) == [position] and positions(0) == []
+
+  unfold positions(bit(position)) 2
 }
 
 // Each set bit is there, once.

@@ -1,0 +1,158 @@
+// Why dispatch's tricks with bits start each waiting job once, and in order.
+
+part of reactor
+
+// The turns of some positions in a block.
+spec fn turns_in(block: Int, bits: u64) -> [Int] {
+  opaque
+
+  ready.positions(bits).map(p => block * 64 + p)
+}
+
+// The turns of some jobs, whose positions count from `first`.
+spec fn turns_at<State: Owned + Copy, Value: Owned + Copy>(
+  jobs: [Job<State, Value>],
+  first: Int,
+  bits: u64,
+) -> [Int] {
+  opaque
+
+  ready.positions(bits).map(p => turn_of(jobs, first + p))
+}
+
+spec fn bits_from(bits: u64, position: Int) -> u64 {
+  opaque
+
+  if 0 <= position < 64 { (bits >> position) <<% position } else { 0 }
+}
+
+// Adding a word's lowest bit to it carries through the stretch of set bits that begins there.
+proof fn stretch_is_set(bits: u64) {
+  require bits != 0
+
+  spec start = bits.trailing_zeros()
+  spec carried = bits +% (u64(1) <<% start)
+  spec end = carried.trailing_zeros()
+  claim every p in 0..64 {
+    if start <= p < end { has_bit(bits, p) }
+  } by bits
+
+  claim start < end and (bits >> start) <<% start == bits by bits
+  claim (if end < 64 { (bits >> end) <<% end } else { 0 }) == bits & carried by bits
+}
+
+proof fn one_turn<State: Owned + Copy, Value: Owned + Copy>(jobs: [Job<State, Value>], id: Int) {
+  claim turns_at(jobs, id, 1) == [turn_of(jobs, id)] and turns_at(jobs, id, 0) == []
+
+  ready.one_position(0)
+}
+
+proof fn next_turn<State: Owned + Copy, Value: Owned + Copy>(
+  jobs: [Job<State, Value>],
+  first: Int,
+  bits: u64,
+  position: Int,
+) {
+  require has_bit(bits, position)
+
+  claim turns_at(jobs, first, bits_from(bits, position))
+    == [turn_of(jobs, first + position)] + turns_at(jobs, first, bits_from(bits, position + 1))
+
+  left = bits_from(bits, position)
+  prove left != 0 and left.trailing_zeros() == position
+  prove left & (left -% 1) == bits_from(bits, position + 1)
+  unfold ready.positions(left)
+}
+
+proof fn block_is_numbered<State: Owned + Copy, Value: Owned + Copy>(
+  schedule: Schedule<State, Value>,
+  index: Int,
+) {
+  require 0 <= index < schedule.blocks.size
+
+  spec block = schedule.blocks[index]
+  claim index < block.level_end <= schedule.blocks.size
+  claim every p in 0..block.last_position + 1 {
+    turn_of(schedule.jobs, block.first_job + p) == index * 64 + p
+      and if has_bit(block.with_deadline, p) {
+        has_fallback(schedule.jobs, schedule.deadlines, block.first_job + p)
+      }
+  }
+
+  unfold are_numbered(schedule.blocks, schedule.jobs, schedule.deadlines)
+}
+
+proof fn turns_of_block<State: Owned + Copy, Value: Owned + Copy>(
+  schedule: Schedule<State, Value>,
+  index: Int,
+  bits: u64,
+) {
+  require 0 <= index < schedule.blocks.size, schedule.blocks[index].has_all(bits)
+
+  claim turns_at(schedule.jobs, schedule.blocks[index].first_job, bits) == turns_in(index, bits)
+
+  block_is_numbered(schedule, index)
+  ready.positions_are_the_bits(bits)
+  prove every p in 0..64 {
+    not has_bit(bits, p) or p <= schedule.blocks[index].last_position
+  }
+}
+
+// The jobs up to the next deadline come before the rest, and only the first can have one.
+proof fn next_in_block<State: Owned + Copy, Value: Owned + Copy>(
+  schedule: Schedule<State, Value>,
+  index: Int,
+  bits: u64,
+) {
+  require 0 <= index < schedule.blocks.size, schedule.blocks[index].has_all(bits), bits != 0
+
+  spec block = schedule.blocks[index]
+  spec job = block.first_job + bits.trailing_zeros()
+  spec rest = bits & (bits - 1)
+  spec together = bits & ready.bits_before(rest & block.with_deadline)
+  claim block.has_all(rest) and block.has_all(bits ^ together)
+  claim turns_in(index, bits) == [turn_of(schedule.jobs, job)] + turns_in(index, rest)
+  claim turns_in(index, bits)
+    == turns_at(schedule.jobs, block.first_job, together) + turns_in(index, bits ^ together)
+  claim if together & block.with_deadline != 0 {
+    has_fallback(schedule.jobs, schedule.deadlines, job)
+  }
+
+  block_is_numbered(schedule, index)
+  split_at_deadline(block, bits)
+  unfold ready.positions(bits)
+  ready.positions_in_parts(together, bits ^ together)
+  turns_of_block(schedule, index, together)
+}
+
+proof fn split_at_deadline(block: Block, bits: u64) {
+  require block.has_all(bits), bits != 0
+
+  spec rest = bits & (bits - 1)
+  spec together = bits & ready.bits_before(rest & block.with_deadline)
+  claim block.has_all(rest) and block.has_all(together) and block.has_all(bits ^ together) by bits
+  claim bits.trailing_zeros() <= block.last_position by bits
+  claim together | (bits ^ together) == bits by bits
+  claim together & ~ready.bits_before(bits ^ together) == 0 by bits
+  claim (together & block.with_deadline != 0)
+    == has_bit(block.with_deadline, bits.trailing_zeros()) by bits
+}
+
+proof fn block_has_started(before: [Int], waiting: ReadySet, block: Int) {
+  require block >= 0
+
+  claim turns_in(block, 0) == []
+  claim has_started(
+    before,
+    before + turns_in(block, waiting.waiting(block)),
+    waiting,
+    block,
+    block + 1,
+  )
+
+  turns = turns_in(block, waiting.waiting(block))
+  ready.positions_are_the_bits(waiting.waiting(block))
+  ready.one_position(0)
+  prove (before + turns)[before.size..] == turns
+  prove are_waiting(turns, waiting, block, block + 1)
+}
