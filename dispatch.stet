@@ -79,50 +79,102 @@ inline fn Block.has_all(self, bits: u64) -> Bool { bits >> @last_position <= 1 }
 
 // Runs the level that has block `first`, and returns the first block that's still waiting.
 fn Runtime.run_shared_level(edit self, first: Size, at: Int, is_late: fn(Due) -> Bool) -> Size? {
-  level_end = @schedule.blocks[first].level_end
-  @batch.clear()
-  @loads.clear()
-  var index = first, heavy_left = 0
-  loop {
-    block = @schedule.blocks[index]
-    var bits = @signals.ready.take_block(index)
-    heavy_left += (bits & block.heavy).count_ones()
-    while bits != 0 {
-      position = bits.trailing_zeros()
-      bits &= bits - 1
-      @batch.push(block.first_job + u32(position))
-      @loads.push(waves.Load {
-        is_heavy: block.heavy & ready.bit(position) != 0,
-        has_deadline: block.with_deadline & ready.bit(position) != 0,
-      })
-    }
+  // This starts just what `run_block` would on each of the level's blocks, and in the same order.
+  claim @schedule.blocks.get(first) is some(block)
+    and has_started(old @started, @started, old @signals.ready, first, block.level_end)
+    and first < block.level_end <= (result else block.level_end)
 
-    index = @signals.ready.first(index) else break
-    if index >= level_end { break }
-  }
+  level_end = @schedule.blocks[first].level_end
+  proof block_is_numbered(@schedule, first)
+  var heavy_left = @schedule.gather(first, level_end, edit @signals.ready, edit @batch, edit @loads)
+  spec turns = turns_of(@schedule.jobs, @batch)
 
   // Other threads only help while two heavy jobs are left.
   var start: Size = 0
   while heavy_left > 1 {
+    invariant start <= turns.size and @started == old @started + turns[..start]
+    invariant turns_of(@schedule.jobs, @batch) == turns
+      and @schedule.can_fall_back(@batch, @loads, start)
+
     waves.plan_wave(@loads[start..], heavy_left, @threads, edit @cuts)
     end = start + @cuts[@cuts.size - 1]
     for k in start..end {
+      invariant @batch.size == turns.size and @schedule.can_fall_back(@batch, @loads, k)
+      invariant every i, id in @batch { turn_of(@schedule.jobs, id) == turns[i] }
+
       heavy_left -= Int(@loads[k].is_heavy)
       if @loads[k].has_deadline {
         @batch[k] = @schedule.job_to_run(@batch[k], at, is_late, edit @signals.ready)
       }
     }
 
+    prove turns_of(@schedule.jobs, @batch[start..end]) == turns[start..end]
     @run_wave(start, at)
     start = end
   }
 
+  prove turns_of(@schedule.jobs, @batch[start..]) == turns[start..]
   if start < @batch.size { @run_rest(start, at, is_late) }
+  prove @started == old @started + turns
   @signals.ready.first(level_end)
+}
+
+// Moves the waiting jobs of the blocks from `first` up to `end` into a batch, and returns how many
+// of them are heavy.
+inline fn Schedule.gather(
+  self,
+  first: Size,
+  end: Size,
+  edit waiting: ReadySet,
+  edit batch: List<u32>,
+  edit loads: List<waves.Load>,
+) -> Int {
+  proved require first < end
+
+  claim are_waiting(turns_of(@jobs, batch), old waiting, first, end)
+  claim @can_fall_back(batch, loads, 0)
+
+  batch.clear()
+  loads.clear()
+  var index = first, heavy_count = 0
+  loop {
+    invariant first <= index < end
+      and are_waiting(turns_of(@jobs, batch), old waiting, first, index)
+    invariant every b: Size { b < index or waiting.waiting(b) == (old waiting).waiting(b) }
+    invariant @can_fall_back(batch, loads, 0)
+
+    block = @blocks[index]
+    var bits = block.take_from(edit waiting, index)
+    heavy_count += (bits & block.heavy).count_ones()
+    spec before = turns_of(@jobs, batch)
+    spec all = before + turns_in(index, bits)
+    while bits != 0 {
+      invariant block.has_all(bits) and turns_of(@jobs, batch) + turns_in(index, bits) == all
+      invariant @can_fall_back(batch, loads, 0)
+
+      proof lowest_in_block(self, index, bits)
+      position = bits.trailing_zeros()
+      bits &= bits - 1
+      batch.push(block.first_job + u32(position))
+      loads.push(waves.Load {
+        is_heavy: block.heavy & ready.bit(position) != 0,
+        has_deadline: block.with_deadline & ready.bit(position) != 0,
+      })
+    }
+
+    next = waiting.first(index + 1) else end
+    proof block_is_added(before, old waiting, first, index, min(next, end))
+    if next >= end { return heavy_count }
+    index = next
+  }
 }
 
 // Runs the batch's jobs from `start` on, one after another.
 fn Runtime.run_rest(edit self, start: Size, at: Int, is_late: fn(Due) -> Bool) {
+  proved require start <= @batch.size, @schedule.can_fall_back(@batch, @loads, start)
+
+  claim @started == old @started + turns_of(@schedule.jobs, @batch[start..])
+
   var now = Instant {
     at,
     input_signals: @schedule.input_signals,
@@ -131,11 +183,14 @@ fn Runtime.run_rest(edit self, start: Size, at: Int, is_late: fn(Due) -> Bool) {
   }
 
   for k in start..@batch.size {
+    invariant @started == old @started + turns_of(@schedule.jobs, @batch[start..k])
+
     var id = @batch[k]
     if @loads[k].has_deadline {
       id = @schedule.job_to_run(id, at, is_late, edit now.signals.ready)
     }
 
+    proof one_turn(@schedule.jobs, id)
     run_jobs(@schedule.jobs, id, 1, edit @states, 0, edit now, edit @started)
   }
 
@@ -145,6 +200,13 @@ fn Runtime.run_rest(edit self, start: Size, at: Int, is_late: fn(Due) -> Bool) {
 // A level's jobs are in the order of their components. So each share's states are a separate
 // stretch of the list, which its thread edits in place with no lock.
 fn Runtime.run_wave(edit self, start: Size, at: Int) {
+  proved require @cuts.size >= 2, @cuts[0] == 0, start <= @batch.size
+  proved require every k in 1..@cuts.size { @cuts[k - 1] < @cuts[k] <= @batch.size - start }
+
+  // Each job of the wave is in one share, however it's cut up.
+  claim @started
+    == old @started + turns_of(@schedule.jobs, @batch[start..start + @cuts[@cuts.size - 1]])
+
   (jobs, wave, share_count) = (@schedule.jobs[..], @batch[start..], @cuts.size - 1)
   @bounds.clear()
   for cut in @cuts[..share_count] { @bounds.push(jobs[wave[cut]].component) }
@@ -157,41 +219,56 @@ fn Runtime.run_wave(edit self, start: Size, at: Int) {
   }
 
   if is_even {
-    @writes.grow_to(share_count, [])
+    @outcomes.grow_to(share_count, Outcome {})
     edit states = @states[first..]
-    edit writes = @writes[..]
+    edit outcomes = @outcomes[..]
     parallel.each_index(share_count, k => {
+      invariant every i in 0..k {
+        outcomes[i].started == turns_of(jobs, wave[@cuts[i]..@cuts[i + 1]])
+      }
+
       share = wave[@cuts[k]..@cuts[k + 1]]
       edit own_states = states.chunk_up_to(k, size)
-      edit own_writes = writes[k]
+      edit outcome = outcomes[k]
       @schedule.run_share(
         share,
         at,
         @signals.slots,
         edit own_states,
         first + k * size,
-        edit own_writes,
+        edit outcome,
       )
     })
   } else {
-    @writes = parallel.map_parts(edit @states, @bounds, (k, edit states) => {
+    @outcomes = parallel.map_parts(edit @states, @bounds, (k, edit states) => {
       share = wave[@cuts[k]..@cuts[k + 1]]
-      var writes = List<Write<Value>>()
-      writes.reserve(share.size)
-      @schedule.run_share(share, at, @signals.slots, edit states, @bounds[k], edit writes)
-      writes
+      var outcome = Outcome<Value> {}
+      outcome.writes.reserve(share.size)
+      @schedule.run_share(share, at, @signals.slots, edit states, @bounds[k], edit outcome)
+      outcome
     })
   }
 
   // Popping moves each value, and leaves the lists' memory for the next wave.
-  for edit writes in @writes[..share_count] {
+  for k in 0..share_count {
+    invariant @outcomes.size >= share_count and every i in k..share_count {
+      @outcomes[i].started == turns_of(jobs, wave[@cuts[i]..@cuts[i + 1]])
+    }
+
+    invariant @started == old @started + turns_of(jobs, wave[..@cuts[k]])
+
+    @started = proof_only(@started + @outcomes[k].started)
+    edit writes = @outcomes[k].writes
     while writes.pop() is some(write) {
       @signals.raise(@schedule.wakes, write.signal, at, take write.value)
     }
   }
 }
 
-// Runs some jobs whose states are in `states`, and adds what they set to `writes`, last first.
+// What a thread hands back from its share: all that its reactions set, last first.
+data Outcome<Value> { writes: List<Write<Value>> = [], started: Turns = proof_only([]) }
+
+// Runs some jobs whose states are in `states`.
 fn Schedule.run_share(
   self,
   share: [u32],
@@ -199,30 +276,43 @@ fn Schedule.run_share(
   slots: [Slot<Value>],
   edit states: [State],
   first_component: Size,
-  edit writes: List<Write<Value>>,
+  edit outcome: Outcome<Value>,
 ) {
+  claim outcome.started == turns_of(@jobs, share)
+
   var now = Instant {
     at,
     input_signals: @input_signals,
     wakes: @wakes,
     shared_slots: slots,
-    writes: writes.take(),
+    writes: outcome.writes.take(),
   }
 
+  outcome.started = proof_only([])
   var done: Size = 0
   while share.get(done) is some(first) {
-    var together: u64 = 0, last = first
-    while share.get(done) is some(id) and last <= id and id - first < 64 {
+    invariant done <= share.size and outcome.started == turns_of(@jobs, share[..done])
+
+    spec from = done
+    var together: u64 = 1, last = first
+    done += 1
+    proof one_turn(@jobs, first)
+    while share.get(done) is some(id) and last < id and id - first < 64 {
+      invariant from < done <= share.size
+        and first <= last < first + 64
+        and together >> (last - first) <= 1
+      invariant turns_at(@jobs, first, together) == turns_of(@jobs, share[from..done])
+
+      proof later_turn(@jobs, first, together, last - first, id - first)
       together |= ready.bit(id - first)
       (last, done) = (id, done + 1)
     }
 
-    var started: Turns = proof_only([])
-    run_jobs(@jobs, first, together, edit states, first_component, edit now, edit started)
+    run_jobs(@jobs, first, together, edit states, first_component, edit now, edit outcome.started)
   }
 
-  writes = take now.writes
-  writes.reverse()
+  outcome.writes = take now.writes
+  outcome.writes.reverse()
 }
 
 // Returns a job that has a deadline, or if it's late, reports the miss and returns its fallback.
@@ -324,4 +414,11 @@ spec fn are_waiting(turns: [Int], waiting: ReadySet, first: Int, end: Int) -> Bo
         if has_bit(waiting.waiting(block), p) { turns.has(block * 64 + p) }
       }
     }
+}
+
+spec fn turns_of<State: Owned + Copy, Value: Owned + Copy>(
+  jobs: [Job<State, Value>],
+  ids: [u32],
+) -> [Int] {
+  ids.map(id => turn_of(jobs, id))
 }

@@ -29,7 +29,7 @@ pub type Runtime<State: Owned + Copy, Value: Owned + Copy> {
   loads: List<waves.Load> = [],
   cuts: List<Size> = [],
   bounds: List<Int> = [],
-  writes: List<List<Write<Value>>> = [],  // A list for each share
+  outcomes: List<Outcome<Value>> = [],  // One for each share
 }
   // Nothing that's queued is ever left behind, and time never runs backward.
   claim @agenda.earliest() > @gate.sealed

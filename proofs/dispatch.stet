@@ -98,6 +98,26 @@ proof fn turns_of_block<State: Owned + Copy, Value: Owned + Copy>(
   }
 }
 
+proof fn lowest_in_block<State: Owned + Copy, Value: Owned + Copy>(
+  schedule: Schedule<State, Value>,
+  index: Int,
+  bits: u64,
+) {
+  require 0 <= index < schedule.blocks.size, schedule.blocks[index].has_all(bits), bits != 0
+
+  spec block = schedule.blocks[index]
+  spec job = block.first_job + bits.trailing_zeros()
+  claim block.has_all(bits & (bits - 1))
+  claim turns_in(index, bits) == [turn_of(schedule.jobs, job)] + turns_in(index, bits & (bits - 1))
+  claim if block.with_deadline & ready.bit(bits.trailing_zeros()) != 0 {
+    has_fallback(schedule.jobs, schedule.deadlines, job)
+  }
+
+  block_is_numbered(schedule, index)
+  split_at_deadline(block, bits)
+  unfold ready.positions(bits)
+}
+
 // The jobs up to the next deadline come before the rest, and only the first can have one.
 proof fn next_in_block<State: Owned + Copy, Value: Owned + Copy>(
   schedule: Schedule<State, Value>,
@@ -155,4 +175,42 @@ proof fn block_has_started(before: [Int], waiting: ReadySet, block: Int) {
   ready.one_position(0)
   prove (before + turns)[before.size..] == turns
   prove are_waiting(turns, waiting, block, block + 1)
+}
+
+// Any blocks after this one, up to `next`, have no jobs waiting.
+proof fn block_is_added(turns: [Int], waiting: ReadySet, first: Int, block: Int, next: Int) {
+  require 0 <= first <= block < next, are_waiting(turns, waiting, first, block)
+  require every b in block + 1..next { waiting.waiting(b) == 0 }
+
+  claim turns_in(block, 0) == []
+  claim are_waiting(turns + turns_in(block, waiting.waiting(block)), waiting, first, next)
+
+  block_has_started([], waiting, block)
+  prove are_waiting(turns_in(block, waiting.waiting(block)), waiting, block, block + 1)
+  zero_has_no_bits()
+}
+
+proof fn later_turn<State: Owned + Copy, Value: Owned + Copy>(
+  jobs: [Job<State, Value>],
+  first: Int,
+  bits: u64,
+  last: Int,
+  position: Int,
+) {
+  require 0 <= last < position < 64, bits >> last <= 1
+
+  spec more = bits | ready.bit(position)
+  claim turns_at(jobs, first, more)
+    == turns_at(jobs, first, bits) + [turn_of(jobs, first + position)]
+  claim more >> position <= 1
+
+  ready.one_position(position)
+  ready.positions_in_parts(bits, ready.bit(position))
+}
+
+// From `start` on, each job of a batch that's marked as having a deadline has a fallback.
+spec fn Schedule.can_fall_back(self, batch: [u32], loads: [waves.Load], start: Int) -> Bool {
+  start >= 0 and loads.size == batch.size and every k in start..batch.size {
+    if loads[k].has_deadline { has_fallback(@jobs, @deadlines, batch[k]) }
+  }
 }
