@@ -8,6 +8,10 @@ type Turns = ProofOnly<List<Int>>
 // Runs blocks from `first` on, until it comes to a level that may be shared. Returns the first
 // block that's still waiting.
 fn Runtime.run_here(edit self, first: Size, at: Int, is_late: fn(Due) -> Bool) -> Size? {
+  proved require rise_to(@started, first)
+
+  claim rise_to(@started, result)
+
   var now = Instant {
     at,
     input_signals: @schedule.input_signals,
@@ -19,7 +23,11 @@ fn Runtime.run_here(edit self, first: Size, at: Int, is_late: fn(Due) -> Bool) -
   while next is some(index)
       and @schedule.blocks.get(index) is some(block)
       and not block.may_be_shared {
+    invariant rise_to(@started, next)
+
+    spec (before, waiting) = (@started, now.signals.ready)
     @schedule.run_block(index, block, at, is_late, edit @states, edit now, edit @started)
+    proof still_rise(before, @started, waiting, index, index + 1)
     next = now.signals.ready.first(index + 1)
   }
 
@@ -421,4 +429,12 @@ spec fn turns_of<State: Owned + Copy, Value: Owned + Copy>(
   ids: [u32],
 ) -> [Int] {
   ids.map(id => turn_of(jobs, id))
+}
+
+// Some turns are in order, and all come before the next block that's to run, if there is one.
+spec fn rise_to(turns: [Int], next: Int?) -> Bool {
+  ready.is_rising(turns)
+    and if next is some(block) {
+      every turn in turns { turn < block * 64 }
+    }
 }

@@ -35,11 +35,26 @@ pub type Runtime<State: Owned + Copy, Value: Owned + Copy> {
   claim @agenda.earliest() > @gate.sealed
   claim every method { @gate.sealed >= old @gate.sealed }
 
+  // Its schedule never changes, and an instant's reactions start in the order of their turns.
+  claim every pub method {
+    identical(@schedule, old @schedule)
+      and if ready.is_rising(old @started) { ready.is_rising(@started) }
+  }
+
 // Returns a runtime at time zero, which shares each level among at most `threads` threads. Ask for
 // no more than there are free cores, or shares wait for each other after their deadlines were
 // judged. A design can be started any number of times.
 pub fn Design.start(self, threads: Size = 1) -> Runtime<State, Value> fails DesignError {
   require threads >= 1
+
+  claim if succeeds {
+    @is_scheduled_by(result.schedule, threads)
+      and result.threads == threads
+      and result.started == []
+  }
+
+  // Just the designs that have a loop are refused.
+  claim fails == any path: List<Size> { @is_loop(path) }
 
   (schedule, signals, agenda) = @schedule(threads)
   states = @components.map(component => component.state)
@@ -99,6 +114,7 @@ pub fn Runtime.run_with_deadlines<State: Owned + Copy, Value: Owned + Copy, E>(
 
   loop {
     invariant old @gate.sealed <= @gate.sealed <= end
+    invariant if ready.is_rising(old @started) { ready.is_rising(@started) }
 
     @report(emit)
     at = @agenda.next_time() else break
@@ -112,28 +128,65 @@ pub fn Runtime.run_with_deadlines<State: Owned + Copy, Value: Owned + Copy, E>(
 inline fn Runtime.run_instant(edit self, at: Int, is_late: fn(Due) -> Bool) {
   proved require @agenda.next_time() == at
 
-  // No instant is run twice.
+  // No instant is run twice, and within one, no reaction starts twice or out of turn.
   claim old @gate.sealed < at and @gate.sealed == at
+  claim ready.is_rising(@started)
 
+  @started = proof_only([])
   @gate.seal(at)
   @agenda.take_next((signal, take value) => @signals.raise(@schedule.wakes, signal, at, value))
 
   // A job only wakes jobs of later blocks, so one pass from the front finds them all.
   var next = @signals.ready.first(0)
   while next is some(block) and block < @schedule.first_reading_block {
-    invariant @gate.sealed == at
+    invariant @gate.sealed == at and rise_to(@started, next)
 
     next = if block >= @schedule.blocks.size {
       @postpone(block, at)
       @signals.ready.first(block + 1)
     } else if @schedule.blocks[block].may_be_shared {
-      @run_shared_level(block, at, is_late)
+      spec (before, waiting) = (@started, @signals.ready)
+      after_level = @run_shared_level(block, at, is_late)
+      proof still_rise(before, @started, waiting, block, @schedule.blocks[block].level_end)
+      after_level
     } else {
       @run_here(block, at, is_late)
     }
   }
 
   @next_report = next
+}
+
+// What that order means for a runtime that a design has started. In an instant, no reaction starts
+// twice, or as both its body and its fallback, or before one that it has to follow. Nor does it
+// share a level with that one, so they never run side by side.
+pub proof fn reactions_follow_their_feeders<State: Owned + Copy, Value: Owned + Copy>(
+  design: Design<State, Value>,
+  runtime: Runtime<State, Value>,
+) {
+  require design.is_scheduled_by(runtime.schedule, runtime.threads),
+    ready.is_rising(runtime.started)
+
+  spec (teams, turns) = (runtime.schedule.teams, runtime.started)
+  claim every j in 0..turns.size {
+    every i in 0..j {
+      if reaction_at(teams, turns[i]) is some(earlier)
+          and reaction_at(teams, turns[j]) is some(later) {
+        earlier != later
+          and not design.must_precede(later, earlier)
+          and if design.must_precede(earlier, later) {
+            teams[turns[i] / 64].level_end <= turns[j] / 64
+          }
+      }
+    }
+  }
+
+  unfold design.is_teamed(teams)
+}
+
+spec fn reaction_at(teams: [Team], turn: Int) -> u32? {
+  if turn < 0 { return none }
+  (try teams.get(turn / 64)).reactions.get(turn % 64)
 }
 
 // Sends values down the delayed connections of one block.

@@ -28,6 +28,7 @@ data Postponement { source: u32, lane: u32, length: Length, signal: u32 }
 // Also returns the signals and the agenda that a run starts with.
 fn Design.schedule(self, threads: Size) -> (Schedule<State, Value>, Signals<Value>, Agenda<Value>)
     fails DesignError {
+  claim fails == any path: List<Size> { @is_loop(path) }
   claim if succeeds { @is_scheduled_by(result.0, threads) }
   claim if succeeds {
     @wakes_only_later_levels(result.0) and @is_truly_quiet(result.0)

@@ -214,3 +214,11 @@ spec fn Schedule.can_fall_back(self, batch: [u32], loads: [waves.Load], start: I
     if loads[k].has_deadline { has_fallback(@jobs, @deadlines, batch[k]) }
   }
 }
+
+proof fn still_rise(before: [Int], after: [Int], waiting: ReadySet, first: Int, end: Int) {
+  require first <= end, rise_to(before, first), has_started(before, after, waiting, first, end)
+
+  claim rise_to(after, end)
+
+  prove every k in before.size..after.size { after[k] == after[before.size..][k - before.size] }
+}
