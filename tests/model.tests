@@ -1,4 +1,4 @@
-import reactor { Event, Link }
+import reactor { Due, Event, Link }
 import ./network { Wired, random_network }
 
 type PartCount = Int where 0 <= it <= 12
@@ -56,6 +56,32 @@ test "an instant's misses come level by level" (seed: Int) {
   })
 
   expect misses.is_sorted()
+}
+
+fn deadlines_judged(network: Network, wired: Wired, threads: Size) -> List<Due> {
+  var runtime = wired.design.start(threads), judged = List<Due>()
+  for sample in network.samples {
+    runtime.inject(wired.sensors[sample.sensor], sample.at * 1us, sample.value)
+  }
+
+  runtime.run_with_deadlines(
+    network.end * 1us,
+    due => {
+      judged.push(due)
+      wired.is_late(due)
+    },
+    _ => {},
+  )
+
+  judged
+}
+
+test "each deadline is judged once, and in the same order on any number of threads" (seed: Int) {
+  network = random_network(seed, 12, end: 30)
+  wired = network.wired()
+  judged = deadlines_judged(network, wired, threads: 1)
+  expect judged.all(due => judged.count(other => other == due) == 1)
+  for threads in [2, 16] { expect deadlines_judged(network, wired, threads) == judged }
 }
 
 data Jammed {}

@@ -178,7 +178,11 @@ fn react(edit state: u64, edit now: Instant<u64>, ports: Ports, salt: u64) {
   }
 
   for k, output in behave(edit state, salt, view) {
-    if output is some(value) { now.set(ports.outputs[k], value) }
+    value = output else continue
+
+    // Some values are set wrongly at first, since only the last may go anywhere.
+    if value % 3 == 0 { now.set(ports.outputs[k], ~value) }
+    now.set(ports.outputs[k], value)
   }
 }
 
