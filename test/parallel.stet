@@ -13,7 +13,7 @@ fn grind(edit state: F64, edit _now: Instant<F64>) {
 
 // Returns the calling thread's nanoseconds for an instant. Each "H" in `layout` is a component with
 // a heavy reaction, and each "." is one with none.
-fn callers_time(layout: Str, threads: Size) -> Int {
+fn callers_time(layout: Str, threads: Size, is_replay: Bool) -> Int {
   var design = Design<F64, F64>.new()
   for k, kind in layout.bytes {
     component = design.component("part{k}", 0.0)
@@ -24,15 +24,21 @@ fn callers_time(layout: Str, threads: Size) -> Int {
 
   var runtime = design.start(threads)
   start = unix.Process.read_clock(:thread)
-  runtime.run(0s, _ => {})
+  if is_replay {
+    design.replay([], 0s, threads, _ => {})
+  } else {
+    runtime.run(0s, _ => {})
+  }
+
   unix.Process.read_clock(:thread) - start
 }
 
 // The caller's share is half. On a busy machine it may do both, or spin while it waits for the
 // other, so this has several tries.
-fn is_shared(layout: Str) -> Bool {
+fn is_shared(layout: Str, is_replay: Bool) -> Bool {
   for _ in 0..30 {
-    if callers_time(layout, threads: 2) * 4 < callers_time(layout, threads: 1) * 3 { return true }
+    (alone, shared) = (callers_time(layout, 1, is_replay), callers_time(layout, 2, is_replay))
+    if shared * 4 < alone * 3 { return true }
   }
 
   false
@@ -45,8 +51,8 @@ fn main() -> u8 {
   }
 
   // Shares whose states are equal stretches of the list are started in another way than the rest.
-  for layout in ["HH", "HHHH", "H...HHH"] {
-    if not is_shared(layout) {
+  for (layout, is_replay) in [("HH", false), ("HHHH", true), ("H...HHH", false)] {
+    if not is_shared(layout, is_replay) {
       Log.line("the calling thread did all the work of {layout}")
       return 1
     }

@@ -1,7 +1,7 @@
 import reactor { Inbox, Runtime, Sensor }
 import sim
 import tasks
-import ./helpers { IntDesign, Stage, multiply }
+import ./helpers { IntDesign, Stage, add_multiplier, multiply }
 
 locked port Sensors = Inbox<Int>
 
@@ -149,6 +149,8 @@ test "nor is one that starts a reaction" {
   }
 }
 
+// A server wakes a millisecond early anyway, so the simulator only shows it waiting for the next
+// instant if the news comes within that last millisecond.
 test "nor is one that comes while the server is busy" {
   sim.set_max_delay(0ms)
   (started, sensor) = doubler()
@@ -158,6 +160,7 @@ test "nor is one that comes while the server is busy" {
     runtime.serve(Sensors, 5ms, event => if event is :command(sent) {
       sent_at.push(Sensors.now())
       if sent.at == 1ms {
+        _ = tasks.sleep(3ms)
         Sensors.inject(sensor, 4ms, 2)
         Sensors.promise(sensor, forever)
       }
@@ -165,6 +168,43 @@ test "nor is one that comes while the server is busy" {
   }
 
   expect sent_at == [1ms, 4ms]
+}
+
+test "nor is one whose last laggard answers while the server is busy" {
+  sim.set_max_delay(0ms)
+  var design = IntDesign.new()
+  (sensor, laggard) = (design.sensor(), design.sensor())
+  stage = add_multiplier(edit design, 2)
+  design.connect(sensor, stage.input)
+  design.connect(stage.output, design.actuator("gate"))
+  var runtime = design.start(), sent_at = List<Duration>()
+  with Sensors = runtime.inbox(patience: forever) {
+    for at in [1ms, 4ms] { Sensors.inject(sensor, at, 1) }
+    Sensors.promise(sensor, forever)
+    Sensors.promise(laggard, 1ms)
+    runtime.serve(Sensors, 5ms, event => if event is :command(sent) {
+      sent_at.push(Sensors.now())
+      if sent.at == 1ms {
+        _ = tasks.sleep(3ms)
+        Sensors.promise(laggard, forever)
+      }
+    })
+  }
+
+  expect sent_at == [1ms, 4ms]
+}
+
+test "once the inbox is closed, nothing waits for a silent sensor" {
+  sim.set_max_delay(0ms)
+  var design = IntDesign.new()
+  (prompt, _) = (design.sensor(), design.sensor())
+  design.connect(prompt, design.actuator("gate"))
+  var runtime = design.start()
+  with Sensors = runtime.inbox(patience: 1h) {
+    Sensors.inject(prompt, 5ms, 1)
+    Sensors.close()
+    expect served(edit runtime) == [(5ms, 1, 5ms)]
+  }
 }
 
 test "a server that's busy when its inbox is closed stops then, and doesn't go to sleep" {

@@ -1,0 +1,65 @@
+// Checks on the real clock that a server doesn't oversleep by a fraction of a millisecond, which
+// the simulator's clock can't show. A busy machine can make any one try late, so the best one
+// counts.
+
+import reactor { Design, Inbox, Input, Instant, Output }
+
+locked port Sensors = Inbox<Int>
+
+// How a sensor's readings get to an actuator.
+type Route = straight | by_reaction | by_delay
+
+fn pass_on(edit _state: Int, edit now: Instant<Int>, input: Input, output: Output) {
+  if now.get(input) is some(value) { now.set(output, value) }
+}
+
+// Returns how long a command follows its instant. Serving ends 950 µs after the reading, so a
+// server that took it for a quiet one would sleep until then.
+fn lag(route: Route, stamp: Duration) -> Duration {
+  var design = Design<Int, Int>.new()
+  (sensor, gate) = (design.sensor(), design.actuator("gate"))
+  match route {
+    :straight => design.connect(sensor, gate)
+    :by_delay => design.connect(sensor, gate, 1us)
+    :by_reaction => {
+      relay = design.component("relay", 0)
+      (input, output) = (design.input(relay, "in"), design.output(relay, "out"))
+      design.reaction(relay, "pass_on", pass_on(_, _, input, output), inputs: [input])
+      design.connect(sensor, input)
+      design.connect(output, gate)
+    }
+  }
+
+  var runtime = design.start(), found = forever
+  with Sensors = runtime.inbox(patience: forever) {
+    Sensors.inject(sensor, stamp, 1)
+    Sensors.promise(sensor, forever)
+    runtime.serve(Sensors, stamp + 950us, event => {
+      if event is :command(sent) { found = Sensors.now() - sent.at }
+    })
+  }
+
+  found
+}
+
+// A sleep usually ends within 100 µs of its time, and the faults in question add 700 or more.
+fn is_punctual(route: Route, stamp: Duration) -> Bool {
+  for _ in 0..1000 {
+    if lag(route, stamp) < 500us { return true }
+  }
+
+  false
+}
+
+fn main() -> u8 {
+  for route in Route.all {
+    for stamp in [250us, 2250us] {
+      if not is_punctual(route, stamp) {
+        Log.line("a command that came {route.name} at {stamp} was late every time")
+        return 1
+      }
+    }
+  }
+
+  0
+}
