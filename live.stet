@@ -51,6 +51,10 @@ fn Timebase.now(self) -> Duration { @offset + (Clock.monotonic() - @origin) }
 pub fn Runtime.inbox(self, patience: Duration) -> Inbox<Value> uses Clock, tasks {
   require patience >= 0s
 
+  // It takes up where the runtime left off.
+  claim identical(result.gate, @gate) and result.is_quiet == @schedule.is_quiet
+  claim every stamp in @gate.promised { stamp * 1us <= result.latest_stamp }
+
   Inbox {
     timebase: Timebase { origin: Clock.monotonic(), offset: max(@finished_through(), 0s) },
     patience: patience.micros(),
@@ -108,11 +112,16 @@ pub fn Inbox.promise(edit self, sensor: Sensor, through: Duration) uses tasks {
 // Refuses all further readings. `serve` returns once it has reached the present, and the stamp of
 // every reading that was accepted.
 pub fn Inbox.close(edit self) uses Clock, tasks {
-  claim @has_news and @closes_at is not none
+  claim @has_news and @closes_at is some(end) and @gate.has_heard_from_all(end.micros())
 
   end = @closes_at else max(@now(), @latest_stamp)
   @closes_at = end
-  for sensor in 0..@gate.promised.size { @gate.promise(sensor, end.micros()) }
+  for sensor in 0..@gate.promised.size {
+    invariant every done in 0..sensor { @gate.promised[done] >= end.micros() }
+
+    @gate.promise(sensor, end.micros())
+  }
+
   announce(edit @has_news, @news)
 }
 
@@ -134,6 +143,12 @@ internal fn Inbox.deliver(edit self, through: Duration) -> Delivery<Value> uses 
     or (last Timebase.now returned now
       and @gate.sealed <= now.micros()
       and (@gate.has_heard_from_all(@gate.sealed) or @gate.sealed + @patience < now.micros()))
+
+  // Nor is one held back once its time has come, and it has heard from all or lost patience.
+  claim last Timebase.now returned now and every at in 0..min(now, result.end).micros() + 1 {
+    at <= result.sealed.micros()
+      or (not @gate.has_heard_from_all(at) and now.micros() <= at + @patience)
+  }
 
   end = min(@closes_at else through, through)
   @gate.seal(min(@gate.last_runnable(@now().micros(), @patience), end.micros()))

@@ -49,6 +49,7 @@ pub fn Agenda.new(take sensor_signals: List<u32>) -> Agenda<Value> {
 
 // Returns the number of a new lane for delayed values.
 pub fn Agenda.add_lane(edit self) -> u32 {
+  claim result == old @delayed.queues.size and @delayed.queues.size == result + 1
   claim @earliest() == old @earliest()
 
   spec (heads, times) = (@delayed.heads.items(), @delayed.first_times())
