@@ -31,6 +31,8 @@ pub type Design<State: Owned + Copy, Value: Owned + Copy> {
       and every timer in reaction.timers { @signals.get(timer.signal) is some(:timer(_)) }
   }
 
+  claim every signal, id in @shared_signals { @signals.get(id) == signal }
+
 type ComponentEntry<State> { name: Text, state: State, reactions: List<u32> = [] }
 
 type ReactionEntry<State: Owned + Copy, Value: Owned + Copy> {
@@ -107,6 +109,10 @@ pub fn Design.output(edit self, owner: Component, name: Str) -> Output {
 // Adds a timer that's due at `first`, and then after each `period`. With no period it's due once.
 pub fn Design.timer(edit self, owner: Component, period: Duration?, first: Duration = 0s) -> Timer {
   require first >= 0s, (period else 1us) > 0s
+
+  claim @signals.get(result.signal) is some(:timer(beat))
+    and beat.first == first.micros()
+    and beat.period == period.map(length => length.micros())
 
   beat = Beat { first: first.micros(), period: period.map(length => length.micros()) }
   Timer { signal: @shared_signal(:timer(beat)), component: owner.id }
@@ -205,14 +211,23 @@ pub fn Design.connect(edit self, from: any Source, to: any Destination, delay: D
     fails DesignError {
   require delay >= 0s
 
+  // The destination gets the source's own signal, or one that's delayed by just that much.
+  claim fails == (old @inlet(to.as_end()).signal != silent_signal)
+  claim if fails {
+    identical(self, old self)
+  } else {
+    (sent, got) = (@signal_at(from.as_start()), @inlet(to.as_end()).signal)
+    if delay == 0s {
+      got == sent
+    } else {
+      @signals.get(got) is some(:delayed(it)) and it.source == sent and it.length == delay.micros()
+    }
+  }
+
   end = to.as_end()
   if @inlet(end).signal != silent_signal { fail :connected_twice(@inlet(end).name) }
 
-  source = match from.as_start() {
-    :output(output) => output.signal
-    :sensor(sensor) => @sensors[sensor.id]
-  }
-
+  source = @signal_at(from.as_start())
   signal = if delay == 0s {
     source
   } else {
@@ -225,6 +240,13 @@ pub fn Design.connect(edit self, from: any Source, to: any Destination, delay: D
 // Returns the reactions' names, level by level. Those in one level may run at the same time.
 pub fn Design.levels(self) -> List<List<Text>> fails DesignError {
   @reactions_by_level().map(level => level.map(id => @reactions[id].name))
+}
+
+fn Design.signal_at(self, start: Start) -> u32 {
+  match start {
+    :output(output) => output.signal
+    :sensor(sensor) => @sensors[sensor.id]
+  }
 }
 
 fn Design.inlet(self, end: End) -> edit Inlet {
@@ -244,6 +266,8 @@ fn Design.add_signal(edit self, take signal: Signal) -> u32 {
 }
 
 fn Design.shared_signal(edit self, signal: Signal) -> u32 {
+  claim @signals.get(result) == signal and (old @signals).is_prefix_of(@signals)
+
   if @shared_signals.get(signal) is some(id) { return id }
   id = @add_signal(signal)
   @shared_signals[signal] = id

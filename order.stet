@@ -67,6 +67,11 @@ fn Design.reactions_by_level(self) -> List<List<u32>> fails DesignError {
     any path: List<Size> { @is_loop(path) }
   }
 
+  // What's shown is such a loop.
+  claim if fails :undelayed_loop(links) {
+    any path: List<Size> { @is_loop(path) and @shows(links, path) }
+  }
+
   nodes = @nodes()
   first_levels = levels.first_levels(nodes) catch found {
     proof same_loops(self, nodes, found.nodes)
@@ -137,18 +142,45 @@ fn Design.sorted_into_levels(self, first_levels: [Size]) -> List<List<u32>> {
 
 // Names a connection for each step around a loop, in the direction that values travel.
 fn Design.links_around(self, found: levels.Loop) -> List<Link> {
+  claim @shows(result, found.nodes)
+
   var link_between = Map<(Int, Int), Link>()
   for input in reverse @inputs {
+    invariant every ends, link in link_between { @names_link(link, ends.0, ends.1) }
+
     if input.component is some(component) and @signals[input.signal] is :output(outlet) {
       link_between[(outlet.component, component)] = Link { from: outlet.name, to: input.name }
     }
   }
 
+  spec path = found.nodes
   var links = List<Link>(), from = found.nodes[0]
-  for to in reverse found.nodes {
+  for left, to in reverse found.nodes {
+    invariant links.size == path.size - left
+      and from == path[if links.size == 0 { 0 } else { left }]
+    invariant every k, link in links {
+      @names_link(link, path[if k == 0 { 0 } else { path.size - k }], path[path.size - 1 - k])
+    }
+
     links.push(link_between.get((from, to)) else panic("each step of a loop is a connection"))
     from = to
   }
 
   links
+}
+
+// The links go around a loop from its first component, against the order of `path`.
+spec fn Design.shows(self, links: [Link], path: [Size]) -> Bool {
+  links.size == path.size and every k, link in links {
+    @names_link(link, path[if k == 0 { 0 } else { path.size - k }], path[path.size - 1 - k])
+  }
+}
+
+spec fn Design.names_link(self, link: Link, from: Int, to: Int) -> Bool {
+  any input in @inputs {
+    @is_link(input, from, to)
+      and link.to == input.name
+      and @signals[input.signal] is :output(outlet)
+      and link.from == outlet.name
+  }
 }
