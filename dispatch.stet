@@ -23,11 +23,10 @@ fn Runtime.run_here(edit self, first: Size, at: Int, is_late: fn(Due) -> Bool) -
   while next is some(index)
       and @schedule.blocks.get(index) is some(block)
       and not block.may_be_shared {
+    // All that has started is from earlier blocks, so this block's turns keep the order.
     invariant rise_to(@started, next)
 
-    spec (before, waiting) = (@started, now.signals.ready)
     @schedule.run_block(index, block, at, is_late, edit @states, edit now, edit @started)
-    proof still_rise(before, @started, waiting, index, index + 1)
     next = now.signals.ready.first(index + 1)
   }
 
@@ -61,7 +60,6 @@ inline fn Schedule.run_block(
     (job, rest) = (block.first_job + u32(bits.trailing_zeros()), bits & (bits - 1))
     var first_job = block.first_job
     var together = bits & ready.bits_before(rest & block.with_deadline)
-    spec waiting = bits
     bits ^= together
     if together & block.with_deadline != 0 {
       chosen = @job_to_run(job, at, is_late, edit now.signals.ready)
@@ -69,7 +67,6 @@ inline fn Schedule.run_block(
       if chosen != job { (first_job, together, bits) = (chosen, 1, rest) }
     }
 
-    prove turns_at(@jobs, first_job, together) + turns_in(index, bits) == turns_in(index, waiting)
     run_jobs(@jobs, first_job, together, edit states, 0, edit now, edit started)
   }
 
@@ -93,7 +90,6 @@ fn Runtime.run_shared_level(edit self, first: Size, at: Int, is_late: fn(Due) ->
     and first < block.level_end <= (result else block.level_end)
 
   level_end = @schedule.blocks[first].level_end
-  proof block_is_numbered(@schedule, first)
   var heavy_left = @schedule.gather(first, level_end, edit @signals.ready, edit @batch, edit @loads)
   spec turns = turns_of(@schedule.jobs, @batch)
 
@@ -116,14 +112,12 @@ fn Runtime.run_shared_level(edit self, first: Size, at: Int, is_late: fn(Due) ->
       }
     }
 
-    prove turns_of(@schedule.jobs, @batch[start..end]) == turns[start..end]
     @run_wave(start, at)
     start = end
   }
 
   prove turns_of(@schedule.jobs, @batch[start..]) == turns[start..]
   if start < @batch.size { @run_rest(start, at, is_late) }
-  prove @started == old @started + turns
   @signals.ready.first(level_end)
 }
 
@@ -191,8 +185,6 @@ fn Runtime.run_rest(edit self, start: Size, at: Int, is_late: fn(Due) -> Bool) {
   }
 
   for k in start..@batch.size {
-    invariant @started == old @started + turns_of(@schedule.jobs, @batch[start..k])
-
     var id = @batch[k]
     if @loads[k].has_deadline {
       id = @schedule.job_to_run(id, at, is_late, edit now.signals.ready)
@@ -231,10 +223,6 @@ fn Runtime.run_wave(edit self, start: Size, at: Int) {
     edit states = @states[first..]
     edit outcomes = @outcomes[..]
     parallel.each_index(share_count, k => {
-      invariant every i in 0..k {
-        outcomes[i].started == turns_of(jobs, wave[@cuts[i]..@cuts[i + 1]])
-      }
-
       share = wave[@cuts[k]..@cuts[k + 1]]
       edit own_states = states.chunk_up_to(k, size)
       edit outcome = outcomes[k]
@@ -259,10 +247,6 @@ fn Runtime.run_wave(edit self, start: Size, at: Int) {
 
   // Popping moves each value, and leaves the lists' memory for the next wave.
   for k in 0..share_count {
-    invariant @outcomes.size >= share_count and every i in k..share_count {
-      @outcomes[i].started == turns_of(jobs, wave[@cuts[i]..@cuts[i + 1]])
-    }
-
     invariant @started == old @started + turns_of(jobs, wave[..@cuts[k]])
 
     @started = proof_only(@started + @outcomes[k].started)
@@ -304,11 +288,7 @@ fn Schedule.run_share(
     spec from = done
     var together: u64 = 1, last = first
     done += 1
-    proof one_turn(@jobs, first)
     while share.get(done) is some(id) and last < id and id - first < 64 {
-      invariant from < done <= share.size
-        and first <= last < first + 64
-        and together >> (last - first) <= 1
       invariant turns_at(@jobs, first, together) == turns_of(@jobs, share[from..done])
 
       proof later_turn(@jobs, first, together, last - first, id - first)

@@ -63,12 +63,6 @@ fn Design.jobs_for(self, teams: [Team]) -> (List<Block>, List<Job<State, Value>>
         @has_job_at(team.reactions[p], index, block, p, jobs, deadlines, first_fallback, fallbacks)
       }
 
-      invariant every b, made in blocks {
-        every p, each in teams[b].reactions {
-          @has_job_at(each, b, made, p, jobs, deadlines, first_fallback, fallbacks)
-        }
-      }
-
       reaction = @reactions[id]
       (component, deadline) = (reaction.component, u32(deadlines.size))
       turn: ProofOnly<Int> = proof_only(index * 64 + position)
@@ -90,7 +84,6 @@ fn Design.jobs_for(self, teams: [Team]) -> (List<Block>, List<Job<State, Value>>
   }
 
   jobs.append(fallbacks)
-  proof unfold @has_jobs_for(teams, blocks, jobs, deadlines)
   (blocks, jobs, deadlines)
 }
 

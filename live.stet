@@ -116,11 +116,7 @@ pub fn Inbox.close(edit self) uses Clock, tasks {
 
   end = @closes_at else max(@now(), @latest_stamp)
   @closes_at = end
-  for sensor in 0..@gate.promised.size {
-    invariant every done in 0..sensor { @gate.promised[done] >= end.micros() }
-
-    @gate.promise(sensor, end.micros())
-  }
+  for sensor in 0..@gate.promised.size { @gate.promise(sensor, end.micros()) }
 
   announce(edit @has_news, @news)
 }

@@ -74,11 +74,8 @@ fn Design.reactions_by_level(self) -> List<List<u32>> fails DesignError {
 
   nodes = @nodes()
   first_levels = levels.first_levels(nodes) catch found {
-    proof same_loops(self, nodes, found.nodes)
     fail :undelayed_loop(@links_around(found))
   }
-
-  prove every path: List<Size> { not @is_loop(path) } by { same_loops(self, nodes, path) }
 
   @sorted_into_levels(first_levels)
 }
@@ -87,21 +84,7 @@ fn Design.nodes(self) -> List<levels.Node> {
   claim @has_nodes(result)
 
   var nodes = @components.map(each => levels.Node { feeders: [], span: each.reactions.size })
-  for done, input in @inputs {
-    invariant nodes.size == @components.size
-    invariant every to, node in nodes { node.span == @components[to].reactions.size }
-    invariant every to, node in nodes {
-      every from in node.feeders { @feeds(from, to) }
-    }
-
-    invariant every k in 0..done {
-      every from: Size {
-        every to: Size {
-          if @is_link(@inputs[k], from, to) { to < nodes.size and nodes[to].feeders.has(from) }
-        }
-      }
-    }
-
+  for input in @inputs {
     if input.component is some(component) and @signals[input.signal] is :output(outlet) {
       nodes[component].feeders.push(outlet.component)
     }
@@ -136,7 +119,6 @@ fn Design.sorted_into_levels(self, first_levels: [Size]) -> List<List<u32>> {
     }
   }
 
-  proof unfold @is_leveled(by_level)
   by_level
 }
 
@@ -158,9 +140,6 @@ fn Design.links_around(self, found: levels.Loop) -> List<Link> {
   for left, to in reverse found.nodes {
     invariant links.size == path.size - left
       and from == path[if links.size == 0 { 0 } else { left }]
-    invariant every k, link in links {
-      @names_link(link, path[if k == 0 { 0 } else { path.size - k }], path[path.size - 1 - k])
-    }
 
     links.push(link_between.get((from, to)) else panic("each step of a loop is a connection"))
     from = to

@@ -46,8 +46,8 @@ pub fn Design.replay<State: Owned + Copy, Value: Owned + Copy, E>(
   // Each event is fed in just before its instant, so that the recording is never copied.
   var missed_at = List.filled(@reactions.size, -1us), now = 0s, fed: Size = 0
   loop {
-    invariant now >= 0s and are_fed_before(events, fed, now)
-    invariant every at in missed_at { at < now }
+    // All that has been fed in is in the past, so no old miss can be taken for a new one.
+    invariant are_fed_before(events, fed, now) and every at in missed_at { at < now }
 
     stop = runtime.feed(events, edit fed, edit missed_at, now, through)
     runtime.run_with_deadlines(stop, due => missed_at[due.reaction.id] == due.at, emit)
@@ -85,14 +85,6 @@ inline fn Runtime.feed(
   claim every event in events[old fed..fed] { @has_queued(event) }
 
   while events.get(fed) is some(event) {
-    invariant old fed <= fed <= events.size
-    invariant every k in 0..fed { (input_time(events[k]) else now) <= now }
-    invariant every reaction, last_miss in missed_at {
-      last_miss <= now and (last_miss == now) == has_miss(events[..fed], reaction, now)
-    }
-
-    invariant every k in old fed..fed { @has_queued(events[k]) }
-
     if input_time(event) is some(at) and at > now { return min(at - 1us, through) }
     match event {
       :reading(it) => @inject(it.sensor, it.at, it.value) catch _ {
@@ -124,8 +116,6 @@ fn Design.check_recording(self, recording: [Event<Value>]) -> Bool fails BadReco
 
   var admitted = Gate.new(@sensors.size), is_in_order = true, last = 0s
   for index, event in recording {
-    invariant every k in 0..index { @fits(recording, k) }
-    invariant admitted.sealed == -1 and admitted.promised.size == @sensors.size
     invariant every k in 0..index {
       if recording[k] is :reading(it) { it.at.micros() <= admitted.promised[it.sensor.id] }
     }

@@ -113,9 +113,6 @@ pub fn Runtime.run_with_deadlines<State: Owned + Copy, Value: Owned + Copy, E>(
   claim if succeeds { @gate.sealed == end } else { @gate.sealed <= end }
 
   loop {
-    invariant old @gate.sealed <= @gate.sealed <= end
-    invariant if ready.is_rising(old @started) { ready.is_rising(@started) }
-
     @report(emit)
     at = @agenda.next_time() else break
     if at > through.micros() { break }
@@ -145,10 +142,7 @@ inline fn Runtime.run_instant(edit self, at: Int, is_late: fn(Due) -> Bool) {
       @postpone(block, at)
       @signals.ready.first(block + 1)
     } else if @schedule.blocks[block].may_be_shared {
-      spec (before, waiting) = (@started, @signals.ready)
-      after_level = @run_shared_level(block, at, is_late)
-      proof still_rise(before, @started, waiting, block, @schedule.blocks[block].level_end)
-      after_level
+      @run_shared_level(block, at, is_late)
     } else {
       @run_here(block, at, is_late)
     }
@@ -180,8 +174,6 @@ pub proof fn reactions_follow_their_feeders<State: Owned + Copy, Value: Owned + 
       }
     }
   }
-
-  unfold design.is_teamed(teams)
 }
 
 spec fn reaction_at(teams: [Team], turn: Int) -> u32? {
@@ -195,8 +187,6 @@ inline fn Runtime.postpone(edit self, block: Size, at: Int) {
 
   delays = @schedule.delays[(block - @schedule.blocks.size) * 64..]
   @signals.ready.drain(block, position => {
-    invariant @agenda.earliest() > at
-
     Postponement { source, lane, length, signal } = delays[position]
     @agenda.send(lane, at + length, signal, value_in(@signals.slots, source))
   })

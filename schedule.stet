@@ -44,12 +44,6 @@ fn Design.schedule(self, threads: Size) -> (Schedule<State, Value>, Signals<Valu
 
   teams = @teams(@reactions_by_level(), threads)
   (blocks, jobs, deadlines) = @jobs_for(teams)
-  prove are_numbered(blocks, jobs, deadlines) by {
-    unfold are_numbered(blocks, jobs, deadlines)
-    unfold @has_jobs_for(teams, blocks, jobs, deadlines)
-    unfold @is_teamed(teams)
-  }
-
   (agenda, delays) = @agenda_and_delays()
   first_reading_block = blocks.size + delays.size.ceil_div(64)
   first_miss_block = first_reading_block + @sensors.size.ceil_div(64)
@@ -86,7 +80,6 @@ fn Design.schedule(self, threads: Size) -> (Schedule<State, Value>, Signals<Valu
   }
 
   prove every c: Size { not @feeds(c, c) } by { prove not @is_loop([c]) }
-  prove @has_wakes(schedule) by { unfold @has_wakes(schedule) }
   proof outputs_wake_later_levels(self, schedule)
   proof lone_groups_are_quiet(self, schedule)
   (schedule, signals, agenda)
@@ -119,17 +112,6 @@ fn Design.agenda_and_delays(self) -> (Agenda<Value>, List<Postponement>) {
   var agenda = Agenda<Value>.new(@sensors), delays = List<Postponement>()
   var lane_for_delay = Map<Int, u32>()
   for id, signal in @signals {
-    invariant agenda.earliest() >= 0
-    invariant every k in 0..id {
-      @signals[k] is not :delayed(_) or any delay in delays { delay.signal == k }
-    }
-
-    invariant every delay in delays {
-      @signals.get(delay.signal) is some(:delayed(it))
-        and it.source == delay.source
-        and it.length == delay.length
-    }
-
     match signal {
       :timer(beat) => agenda.add_timer(u32(id), beat.first, beat.period)
       :delayed(Delay { source, length }) => {

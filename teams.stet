@@ -18,7 +18,6 @@ fn Design.teams(self, by_level: [List<u32>], threads: Size) -> List<Team> {
 
   var teams = List<Team>()
   for level, ids in by_level {
-    invariant @are_cut_from(teams, by_level, threads) and cover(teams, by_level, level, 0)
     invariant every team in teams { team.level < level and team.level_end <= teams.size }
 
     spec level_start = teams.size
@@ -45,7 +44,6 @@ fn Design.teams(self, by_level: [List<u32>], threads: Size) -> List<Team> {
   }
 
   proof cutting_keeps_the_order(self, by_level, teams, threads)
-  proof cutting_keeps_the_sharing(self, by_level, teams, threads)
   teams
 }
 

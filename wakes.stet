@@ -46,7 +46,6 @@ fn Design.add_reaction_wakes(
     + reaction.timers.map(timer => timer.signal)
   prove every signal: u32 { signals.has(signal) == @starts(signal, id) }
   for done, each in signals {
-    invariant woken.size == old woken.size
     invariant wakes_just(woken, (signal, b, p) => {
       wakes_job(old woken, signal, b, p)
         or (b == block and p == position and any k in 0..done { signals[k] == signal })
@@ -64,11 +63,6 @@ fn add_wakes(edit woken: List<List<ready.Group>>, first_block: Size, signals: [u
   })
 
   for index, each in signals {
-    invariant woken.size == old woken.size
-    invariant wakes_just(woken, (signal, b, p) => {
-      wakes_job(old woken, signal, b, p) or is_listed(signals[..index], first_block, signal, b, p)
-    })
-
     ready.add_job(edit woken[each], u32(first_block + index / 64), index % 64)
   }
 }

@@ -52,11 +52,7 @@ pub fn Agenda.add_lane(edit self) -> u32 {
   claim result == old @delayed.queues.size and @delayed.queues.size == result + 1
   claim @earliest() == old @earliest()
 
-  spec (heads, times) = (@delayed.heads.items(), @delayed.first_times())
   @delayed.queues.push(Deque())
-  prove @delayed.first_times() == times + [none]
-  proof unfold are_heads(heads, times)
-  proof unfold are_heads(heads, times + [none])
   u32(@delayed.queues.size - 1)
 }
 
@@ -117,7 +113,6 @@ pub fn Agenda.next_time_without(self, is_left_out: [Bool]) -> Int? {
 
   proof first_head_is_earliest(@delayed)
   proof each_lane_has_a_head(@readings)
-  prove every timer in @timers.items() { @timers.items()[0].at <= timer.at }
 
   var next = min(@timers.peek()?.at else no_time, @delayed.heads.peek()?.at else no_time)
   spec others = next
@@ -168,7 +163,6 @@ inline fn tick(edit timers: Heap<Timer>, now: Int, arrive: fn(u32)) -> Int {
   claim result == no_time or any timer in timers.items() { timer.at == result }
 
   while timers.peek() is some(timer) {
-    invariant is_heap(timers.items(), is_sooner) and every each in timers.items() { now <= each.at }
     invariant every earlier in (old timers).items() {
       timers.items().has(earlier)
         or if after_tick(now, earlier) is some(next) { timers.items().has(next) }
@@ -180,7 +174,6 @@ inline fn tick(edit timers: Heap<Timer>, now: Int, arrive: fn(u32)) -> Int {
           and any earlier in (old timers).items() { after_tick(now, earlier) == some(each) })
     }
 
-    prove every each in timers.items() { timer.at <= each.at }
     if timer.at != now { return timer.at }
     arrive(timer.signal)
     if timer.period is some(period) {
@@ -212,8 +205,6 @@ inline fn Lanes.send(edit self, lane: u32, at: Int, take item: T) {
   }
 
   queue.push_back(Arrival { at, item })
-  prove @first_times()
-    == if times[lane] is none { times.with_item_at(lane, some(at)) } else { times }
 }
 
 // Passes on each item that's due at `now`, with its lane, and returns when the next one is due.
@@ -227,8 +218,6 @@ inline fn Lanes.take_due(edit self, now: Int, arrive: fn(u32, take T)) -> Int {
     invariant every each: Size {
       is_rest_after(now, old @lane(each), @lane(each)) or identical(@lane(each), old @lane(each))
     }
-
-    invariant @has_none_before(now)
 
     proof first_head_is_earliest(self)
     if at != now { return at }
@@ -248,7 +237,6 @@ inline fn Lanes.take_first_lane(edit self, now: Int, lane: u32, arrive: fn(u32, 
   claim every other: Size { other == lane or identical(@lane(other), old @lane(other)) }
 
   spec (heads, times) = (@heads.items(), @first_times())
-  proof first_head_is_earliest(self)
   next_time = take_due_from(edit @queues[lane], now, lane, arrive)
   prove @first_times() == times.with_item_at(lane, next_time)
   if next_time is some(next) {

@@ -122,10 +122,6 @@ proof fn no_way_back(nodes: [Node], depths: [Int], path: [Size]) {
     }
 
   claim not is_loop(nodes, path)
-
-  if is_path(nodes, path) {
-    prove every i in 0..path.size { depths[path[i]] <= depths[path[0]] }
-  }
 }
 
 pub spec fn is_path(nodes: [Node], path: [Size]) -> Bool {

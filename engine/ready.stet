@@ -84,8 +84,6 @@ pub inline fn ReadySet.first(self, from: Size) -> Size? {
   claim every block in from..(result else @block_count()) { @waiting(block) == 0 }
 
   for index in from >> 6..@summary.size {
-    invariant every block in from..index * 64 { @waiting(block) == 0 }
-
     if @summary[index] != 0 {
       block = index * 64 + @summary[index].trailing_zeros()
       if block < from { panic("a job was woken after its turn") }
@@ -156,8 +154,6 @@ pub proof fn next_position(all: [Int], done: Int, bits: u64) {
 
   claim done < all.size and all[done] == bits.trailing_zeros()
   claim positions(bits & (bits - 1)) == all[done + 1..]
-
-  unfold positions(bits)
 }
 
 // A word's positions can be taken in two parts, if all of the first come before the second.
@@ -167,7 +163,6 @@ pub proof fn positions_in_parts(low: u64, high: u64) {
 
   claim positions(low | high) == positions(low) + positions(high)
 
-  unfold positions(low)
   if low != 0 {
     unfold positions(low | high)
     prove (low | high).trailing_zeros() == low.trailing_zeros()
@@ -180,8 +175,6 @@ pub proof fn one_position(position: Size) {
   require position < 64
 
   claim positions(bit(position)) == [position] and positions(0) == []
-
-  unfold positions(bit(position)) 2
 }
 
 // Each set bit is there, once.

@@ -43,8 +43,6 @@ proof fn stretch_is_set(bits: u64) {
 
 proof fn one_turn<State: Owned + Copy, Value: Owned + Copy>(jobs: [Job<State, Value>], id: Int) {
   claim turns_at(jobs, id, 1) == [turn_of(jobs, id)] and turns_at(jobs, id, 0) == []
-
-  ready.one_position(0)
 }
 
 proof fn next_turn<State: Owned + Copy, Value: Owned + Copy>(
@@ -61,7 +59,6 @@ proof fn next_turn<State: Owned + Copy, Value: Owned + Copy>(
   left = bits_from(bits, position)
   prove left != 0 and left.trailing_zeros() == position
   prove left & (left -% 1) == bits_from(bits, position + 1)
-  unfold ready.positions(left)
 }
 
 proof fn block_is_numbered<State: Owned + Copy, Value: Owned + Copy>(
@@ -78,8 +75,6 @@ proof fn block_is_numbered<State: Owned + Copy, Value: Owned + Copy>(
         has_fallback(schedule.jobs, schedule.deadlines, block.first_job + p)
       }
   }
-
-  unfold are_numbered(schedule.blocks, schedule.jobs, schedule.deadlines)
 }
 
 proof fn turns_of_block<State: Owned + Copy, Value: Owned + Copy>(
@@ -113,9 +108,7 @@ proof fn lowest_in_block<State: Owned + Copy, Value: Owned + Copy>(
     has_fallback(schedule.jobs, schedule.deadlines, job)
   }
 
-  block_is_numbered(schedule, index)
   split_at_deadline(block, bits)
-  unfold ready.positions(bits)
 }
 
 // The jobs up to the next deadline come before the rest, and only the first can have one.
@@ -172,8 +165,6 @@ proof fn block_has_started(before: [Int], waiting: ReadySet, block: Int) {
 
   turns = turns_in(block, waiting.waiting(block))
   ready.positions_are_the_bits(waiting.waiting(block))
-  ready.one_position(0)
-  prove (before + turns)[before.size..] == turns
   prove are_waiting(turns, waiting, block, block + 1)
 }
 
@@ -187,7 +178,6 @@ proof fn block_is_added(turns: [Int], waiting: ReadySet, first: Int, block: Int,
 
   block_has_started([], waiting, block)
   prove are_waiting(turns_in(block, waiting.waiting(block)), waiting, block, block + 1)
-  zero_has_no_bits()
 }
 
 proof fn later_turn<State: Owned + Copy, Value: Owned + Copy>(
@@ -213,12 +203,4 @@ spec fn Schedule.can_fall_back(self, batch: [u32], loads: [waves.Load], start: I
   start >= 0 and loads.size == batch.size and every k in start..batch.size {
     if loads[k].has_deadline { has_fallback(@jobs, @deadlines, batch[k]) }
   }
-}
-
-proof fn still_rise(before: [Int], after: [Int], waiting: ReadySet, first: Int, end: Int) {
-  require first <= end, rise_to(before, first), has_started(before, after, waiting, first, end)
-
-  claim rise_to(after, end)
-
-  prove every k in before.size..after.size { after[k] == after[before.size..][k - before.size] }
 }

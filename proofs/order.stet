@@ -12,16 +12,6 @@ spec fn Design.has_nodes(self, nodes: [levels.Node]) -> Bool {
     }
 }
 
-proof fn same_loops<State: Owned + Copy, Value: Owned + Copy>(
-  design: Design<State, Value>,
-  nodes: [levels.Node],
-  path: [Size],
-) {
-  require design.has_nodes(nodes)
-
-  claim design.is_loop(path) == levels.is_loop(nodes, path)
-}
-
 // The levels have the reactions of the components before `index`, and that one's before `position`.
 spec fn Design.is_sorted_up_to(
   self,

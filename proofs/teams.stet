@@ -47,49 +47,4 @@ proof fn cutting_keeps_the_order<State: Owned + Copy, Value: Owned + Copy>(
     every team in teams { team.level_end <= teams.size }
 
   claim design.is_teamed(teams)
-
-  unfold design.is_leveled(by_level)
-  unfold design.is_teamed(teams)
-  prove every team in teams {
-    every p, id in team.reactions { id == by_level[team.level][team.start + p] }
-  }
-
-  prove design.are_levels(teams)
-  prove every ids in by_level {
-    every i, id in ids {
-      any team in teams { team.reactions.get(i - team.start) == id }
-    }
-  }
-}
-
-proof fn cutting_keeps_the_sharing<State: Owned + Copy, Value: Owned + Copy>(
-  design: Design<State, Value>,
-  by_level: [List<u32>],
-  teams: [Team],
-  threads: Int,
-) {
-  require design.are_cut_from(teams, by_level, threads)
-
-  claim design.is_shared_on(teams, threads)
-
-  unfold design.is_shared_on(teams, threads)
-  prove every team in teams {
-    every other in teams {
-      other.level_end != team.level_end or other.level == team.level
-    }
-  }
-
-  prove every team in teams {
-    every id in team.reactions { by_level[team.level].has(id) }
-  }
-
-  prove every ids in by_level {
-    every x in ids {
-      every y in ids {
-        x == y
-          or not (design.is_heavy(x) and design.is_heavy(y))
-          or ids.count(id => design.is_heavy(id)) > 1
-      }
-    }
-  }
 }

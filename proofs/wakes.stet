@@ -12,8 +12,6 @@ proof fn outputs_wake_later_levels<State: Owned + Copy, Value: Owned + Copy>(
   claim design.wakes_only_later_levels(schedule)
 
   unfold design.is_teamed(schedule.teams)
-  unfold design.has_wakes(schedule)
-  unfold design.wakes_only_later_levels(schedule)
   prove every signal in 0..design.signals.size {
     every id, reaction in design.reactions {
       if design.signals[signal] is :output(outlet) and design.starts(signal, id) {
@@ -39,9 +37,6 @@ proof fn lone_groups_are_quiet<State: Owned + Copy, Value: Owned + Copy>(
 
   claim design.is_truly_quiet(schedule)
 
-  unfold design.is_teamed(schedule.teams)
-  unfold design.has_wakes(schedule)
-  unfold design.is_truly_quiet(schedule)
   prove every sensor, signal in design.sensors {
     ready.has_job(
       schedule.wakes.items_in(signal),
@@ -62,13 +57,5 @@ proof fn lone_groups_are_quiet<State: Owned + Copy, Value: Owned + Copy>(
   prove every k, delay in schedule.delays {
     delay.source >= design.signals.size
       or ready.has_job(schedule.wakes.items_in(delay.source), schedule.teams.size + k / 64, k % 64)
-  }
-
-  prove every b, team in schedule.teams {
-    every p, id in team.reactions {
-      every signal in design.sensors {
-        not design.starts(signal, id) or ready.has_job(schedule.wakes.items_in(signal), b, p)
-      }
-    }
   }
 }

@@ -8,8 +8,6 @@ proof fn first_head_is_earliest<T: Owned>(lanes: Lanes<T>) {
   } else {
     every queue in lanes.queues { queue.size == 0 }
   }
-
-  heads_show_the_earliest(lanes.heads.items(), lanes.first_times())
 }
 
 proof fn each_lane_has_a_head<T: Owned>(lanes: Lanes<T>) {
@@ -17,23 +15,6 @@ proof fn each_lane_has_a_head<T: Owned>(lanes: Lanes<T>) {
     lanes.lane(lane).size == 0
       or any head in lanes.heads.items() { head.lane == lane and head.at == lanes.lane(lane)[0].at }
   }
-
-  unfold are_heads(lanes.heads.items(), lanes.first_times())
-}
-
-proof fn heads_show_the_earliest(heads: [Head], times: [Int?]) {
-  require is_heap(heads, is_earlier), are_heads(heads, times)
-
-  claim if heads.first() is some(head) {
-    head.lane < times.size and times[head.lane] == some(head.at)
-  }
-
-  claim every lane in 0..times.size {
-    if times[lane] is some(at) { heads.size > 0 and heads[0].at <= at }
-  }
-
-  unfold are_heads(heads, times)
-  prove every head in heads { heads[0].at <= head.at }
 }
 
 proof fn head_is_added(heads: [Head], times: [Int?], after: [Head], head: Head) {
@@ -41,9 +22,6 @@ proof fn head_is_added(heads: [Head], times: [Int?], after: [Head], head: Head) 
   require is_permutation(after, heads + [head])
 
   claim are_heads(after, times.with_item_at(head.lane, some(head.at)))
-
-  unfold are_heads(heads, times)
-  unfold are_heads(after, times.with_item_at(head.lane, some(head.at)))
 }
 
 proof fn head_is_removed(heads: [Head], times: [Int?], after: [Head]) {
@@ -53,7 +31,6 @@ proof fn head_is_removed(heads: [Head], times: [Int?], after: [Head]) {
   claim are_heads(after, times.with_item_at(heads[0].lane, none))
 
   unfold are_heads(heads, times)
-  unfold are_heads(after, times.with_item_at(heads[0].lane, none))
 }
 
 proof fn head_is_replaced(heads: [Head], times: [Int?], after: [Head], at: Int) {
@@ -61,7 +38,4 @@ proof fn head_is_replaced(heads: [Head], times: [Int?], after: [Head], at: Int) 
   require is_permutation(after, heads.with_item_at(0, Head { at, lane: heads[0].lane }))
 
   claim are_heads(after, times.with_item_at(heads[0].lane, some(at)))
-
-  unfold are_heads(heads, times)
-  unfold are_heads(after, times.with_item_at(heads[0].lane, some(at)))
 }
