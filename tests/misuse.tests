@@ -1,4 +1,4 @@
-import reactor { Instant, Timer }
+import reactor { Instant, Output, Timer }
 import sim
 import tasks
 import ./helpers { IntDesign, Stage, add_multiplier, multiply }
@@ -46,4 +46,29 @@ test "an input of another design is refused, if it would pass for another compon
     var changed = copy design
     changed.reaction(first, "pry", multiply(_, _, stranger, 2), inputs: [stranger.input])
   }) fails tasks.StopReport { .. }
+}
+
+fn send_one(edit _state: Int, edit now: Instant<Int>, output: Output) { now.set(output, 1) }
+
+// The stranger's output has the number of the design's own sensor, which wakes an earlier level.
+fn run_with_strange_output() {
+  var design = IntDesign.new(), other_design = IntDesign.new()
+  sensor = design.sensor()
+  stage = add_multiplier(edit design, 2)
+  last = design.component("last", 0)
+  input = design.input(last, "in")
+  design.connect(sensor, stage.input)
+  design.connect(stage.output, input)
+
+  _ = other_design.component("first", 0)
+  stranger = other_design.output(other_design.component("second", 0), "out")
+  design.reaction(last, "send", send_one(_, _, stranger), inputs: [input])
+  var runtime = design.start()
+  runtime.inject(sensor, 0s, 1)
+  runtime.run(0s, _ => {})
+}
+
+test "not even an output of another design can start a reaction twice in an instant" {
+  sim.allow_panics(1)
+  expect tasks.isolated(run_with_strange_output) fails tasks.StopReport { .. }
 }
