@@ -132,7 +132,8 @@ data Delivery<Value> { readings: List<Reading<Value>>, sealed: Duration, end: Du
 // Sealing and handing over are one step under the lock, so no reading can slip in between them.
 internal fn Inbox.deliver(edit self, through: Duration) -> Delivery<Value> uses Clock {
   claim identical(result.readings, old @readings) and @readings.is_empty()
-  claim result.sealed.micros() <= @gate.sealed and result.sealed <= result.end <= through
+  claim result.sealed.micros() <= @gate.sealed and result.sealed <= result.end
+  claim result.end == min(@closes_at else through, through)
 
   // No instant is sealed before its time, or while a sensor is still within its patience.
   claim @gate.sealed == old @gate.sealed
