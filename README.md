@@ -110,33 +110,88 @@ bench/station.stet has eight such units, with 16 heaters and two meters each.
 Those meters `promise` the time up to their next reading. Otherwise each instant waits out its patience.
 
 ## What's proved, and what's only tested
-Proved, for calls that return:
-- Given which components feed which with no delay, each starts at a level after all of its feeders
-  have ended, or else the design is refused with a real loop of them.
-- The rule that admits readings accepts one exactly when its stamp is later than both the sealed time
-  and what its own sensor has sent or promised. The sealed time never goes back.
-- The rule for how far time may be sealed never passes the clock, or a sensor that's still within its
-  patience, and doesn't wait longer than that for a silent one.
-- The rule for when a sleeping server is due to wake picks a time no later than its next work, if
-  every sensor has already answered for that, and never later than the end of that work's patience.
-  Waking it sooner for news is only tested.
-- When a level is shared out, no reaction with a deadline is put behind a heavy one in its share.
+The proofs are about calls that return. They're made for Ints, with any reactions at all, and again
+for the types that demo/, bench/ and test/ use. They assume that a parallel loop gives a plain
+loop's result, and that the inbox is used by one thread at a time, as a locked port ensures.
 
-The code that feeds those rules and acts on them is only tested, and so is the main promise:
+**The same commands on any number of threads.** The promise as a whole is only tested. These parts
+of it are proved:
+- Whether it's shared out or not, each of a level's reactions that's waiting when its turn comes is
+  started once, and they come in the same order however the shares are cut.
+- A reaction reads an input or a timer from the same slot either way. What it sets is either raised
+  at once or held back unchanged, and raising a signal wakes just the jobs that wait for it.
+- Nothing in a level feeds anything else in it, and no two of its reactions share a state.
+- On several threads, a level with two heavy reactions is marked to be shared. On one, none is.
+
+It's only tested that no waiting reaction is passed over, that each share is given the right states,
+that what was held back is raised in order, that events are made from the right signals, and that
+the threads really are used.
+
+**After its feeders, and at most once.**
+- Every reaction has one place in the schedule, in a later level than those of its feeders and its
+  component's earlier reactions. Its job has its own body, component, deadline and fallback.
+- A signal wakes just the reactions that it starts, and its own delays and reports. An output never
+  wakes its own level or an earlier one.
+- In an instant, reactions start in the schedule's order, so none starts twice, or before a feeder
+  that runs. The proof has to allow for any reaction's code, so this rests on two checks that are
+  made as each instant runs: that no job is woken after its turn, and none that doesn't exist. It
+  follows a record of starts that's kept beside the one line that calls a reaction.
+
+**Loops.** A design is refused exactly when it has a loop of connections with no delay, even one of
+components that have no reactions, and the connections shown form such a loop. The search always
+ends, and if there's no loop, it finds the earliest level at which each component can start.
+`connect` and `timer` store what they're given. That `reaction` and `set_deadline` do is only
+tested.
+
+**Time and readings.**
+- A runtime's time never goes back, no instant is run twice, and nothing that's queued is ever at or
+  before a time that has been run.
+- A reading is accepted exactly when its stamp is later than both the sealed time and what its
+  sensor has sent or promised, and the inbox is open. It's then kept as it came. A refusal changes
+  nothing.
+- At each instant, the agenda gives up just the readings and delayed values that are due, and moves
+  each timer that's due on by its period. That each queue's times rise is checked on every call.
+- An inbox hands over all of its readings as it seals a time. It seals no instant before its time,
+  or while a sensor is within its patience, and holds none back any longer.
+- A replay refuses a recording at the first event that doesn't fit, if there is one. Otherwise it
+  queues each reading for its own stamp, and marks just the recorded misses before each instant.
+
+It's only tested that `serve` and `replay` act on all that, that the design's timers and delays get
+onto the agenda at the right times, and that what the agenda gives up reaches the right signals.
+
+**Deadlines.** No reaction starts as both its body and its fallback. Judging one picks the fallback
+exactly when it's late, and marks the miss exactly then. When a level is shared out, no reaction
+with a deadline is put behind a heavy one in its share. It's only tested that every deadline is
+judged, that what was picked is what runs, and that the miss is reported.
+
+**No command waits for a sleeping server.**
+- A sensor only counts as quiet if it starts no reaction, and has no delay or actuator.
+- The alarm is set for no later than the next work, or 1 ms after a quiet reading. If that's waiting
+  for a sensor, it may be set for the end of the patience instead, and then the last laggard rings
+  it.
+- Any news that would need the server sooner rings the alarm. That includes what comes while it's
+  busy, and the inbox's closing. The sleep that's worked out from an alarm doesn't go past it.
+
+It's only tested that `serve` sleeps and wakes by those, and notices a cancel between instants.
+
+**The tests** cover the whole of each rule:
 - Random networks give the same events as a slow, plain model, and the same on 1 to 16 threads. They
-  run in order in the tests, and on real threads in test/threads.stet.
-- Just the random designs that have a loop are refused, and the connections shown form one.
+  run in order in the tests, and on real threads in test/threads.stet. test/parallel.stet checks
+  that other threads take their share.
 - With racing sensor threads, exactly the accepted readings are run, and a replay gives the same
   events. That's simulated in the tests, and real in test/sensors.stet.
 - The station gives the same events as a plain loop over its physics. test/station.sh runs its whole
   hour.
-- In simulation, each command goes out as soon as its instant may run, whenever the sensors speak.
-- A late reaction takes its fallback instead of its body, and the miss is reported. That includes one
-  that's late because it had to wait for a thread, in test/overrun.stet.
+- In simulation, each command goes out as soon as its instant may run and the server is free,
+  whenever the sensors speak. test/punctual.stet looks at fractions of a millisecond on the real
+  clock.
+- A late reaction takes its fallback instead of its body, and the miss is reported. That includes
+  one that's late because it had to wait for a thread, in test/overrun.stet.
 
-Checked at run time, by a panic: a reaction uses only its own component's ports and timers, it has
-something to start it, and no delay, period or deadline is out of range. Nothing checks that a handle
-came from the design that it's used with.
+**Checked at run time,** by a panic, besides the checks above: a reaction uses only its own
+component's ports and timers, it has something to start it, and no delay, period or deadline is out
+of range. A handle from another design is only caught by chance, and may otherwise stand for one of
+this design's.
 
 This isn't a hard real-time system. The operating system can make any reaction late, which is what
 deadlines are for, and readings pile up in memory if the reactions can't keep up.
