@@ -63,6 +63,13 @@ fn Design.jobs_for(self, teams: [Team]) -> (List<Block>, List<Job<State, Value>>
         @has_job_at(team.reactions[p], index, block, p, jobs, deadlines, first_fallback, fallbacks)
       }
 
+      // The lists only grow, so the earlier blocks' jobs stay as they are.
+      invariant every b, made in blocks {
+        every p, each in teams[b].reactions {
+          @has_job_at(each, b, made, p, jobs, deadlines, first_fallback, fallbacks)
+        }
+      }
+
       reaction = @reactions[id]
       (component, deadline) = (reaction.component, u32(deadlines.size))
       turn: ProofOnly<Int> = proof_only(index * 64 + position)
