@@ -3,6 +3,7 @@
 // counts.
 
 import reactor { Design, Inbox, Input, Instant, Output }
+import unix
 
 locked port Sensors = Inbox<Int>
 
@@ -51,6 +52,20 @@ fn is_punctual(route: Route, stamp: Duration) -> Bool {
   false
 }
 
+// Linux stretches a long sleep, and five times as much once the priority is lowered. Some other
+// interrupt may end it in time by luck, so this asks for three good tries in a row, of unequal
+// lengths.
+fn is_punctual_after_a_rest() -> Bool {
+  _ = unix.ProcessControl.nice(1)
+  var in_a_row = 0
+  for k in 0..24 {
+    in_a_row = if lag(:by_reaction, 2s + k * 7ms) < 500us { in_a_row + 1 } else { 0 }
+    if in_a_row == 3 { return true }
+  }
+
+  false
+}
+
 fn main() -> u8 {
   for route in Route.all {
     for stamp in [250us, 2250us] {
@@ -59,6 +74,11 @@ fn main() -> u8 {
         return 1
       }
     }
+  }
+
+  if not is_punctual_after_a_rest() {
+    Log.line("commands that came after a long sleep kept being late")
+    return 1
   }
 
   0
