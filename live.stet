@@ -237,6 +237,10 @@ fn time_to_sleep(wait: Duration) -> Duration {
 
   claim 0s < result <= wait and result > wait - 1100us
 
+  // Only a sleep of under a millisecond is precise. A longer one may be put off by a millisecond to
+  // share another task's wakeup, and Linux stretches it by up to half a percent.
+  claim result < 1ms or result + 1ms + result / 200 <= wait
+
   aim = if wait > timer_slack { wait - timer_slack } else { wait }
   if aim < 1ms { aim } else { aim.round_down(1ms) }
 }
