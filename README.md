@@ -170,7 +170,8 @@ judged, that what was picked is what runs, and that the miss is reported.
   for a sensor, it may be set for the end of the patience instead, and then the last laggard rings
   it.
 - Any news that would need the server sooner rings the alarm. That includes what comes while it's
-  busy, and the inbox's closing. The sleep that's worked out from an alarm doesn't go past it.
+  busy, and the inbox's closing. The sleep that's worked out from an alarm doesn't go past it, even
+  if a long one lasts a millisecond and half a percent more than was asked.
 
 It's only tested that `serve` sleeps and wakes by those, and notices a cancel between instants.
 
@@ -184,7 +185,7 @@ It's only tested that `serve` sleeps and wakes by those, and notices a cancel be
   hour.
 - In simulation, each command goes out as soon as its instant may run and the server is free,
   whenever the sensors speak. test/punctual.stet looks at fractions of a millisecond on the real
-  clock.
+  clock, after short sleeps and long ones.
 - A late reaction takes its fallback instead of its body, and the miss is reported. That includes
   one that's late because it had to wait for a thread, in test/overrun.stet.
 

@@ -227,20 +227,20 @@ pub fn Runtime.serve<State: Owned + Copy, Value: Owned + Copy, E>(
   }
 }
 
-// Linux ends a sleep about this much later than it was asked to.
+// Linux ends a short sleep about this much later than it was asked to.
 const timer_slack = 50us
 
-// A server that wakes too soon just sleeps again, so this aims at the end of `wait` and not past
-// it. Only a sleep of under a millisecond is precise, and others are rounded up to whole ones.
+// A server that wakes too soon just sleeps again. So a long sleep stops short of the end of `wait`,
+// and leaves the rest to a precise one.
 fn time_to_sleep(wait: Duration) -> Duration {
   require wait > 0s
 
-  claim 0s < result <= wait and result > wait - 1100us
+  claim 0s < result <= wait and result > wait - wait / 200 - 1100us
 
   // Only a sleep of under a millisecond is precise. A longer one may be put off by a millisecond to
   // share another task's wakeup, and Linux stretches it by up to half a percent.
   claim result < 1ms or result + 1ms + result / 200 <= wait
 
   aim = if wait > timer_slack { wait - timer_slack } else { wait }
-  if aim < 1ms { aim } else { aim.round_down(1ms) }
+  if aim < 1ms { aim } else { max(aim - 1ms - aim / 200, 999us) }
 }
