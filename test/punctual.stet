@@ -52,14 +52,13 @@ fn is_punctual(route: Route, stamp: Duration) -> Bool {
   false
 }
 
-// Linux stretches a long sleep, and five times as much once the priority is lowered. Some other
-// interrupt may end it in time by luck, so this asks for three good tries in a row, of unequal
-// lengths.
+// Once the priority is lowered, Linux stretches a sleep of 4 s by up to 20 ms. Some other interrupt
+// may end it in time by luck, so this asks for three good tries in a row, of unequal lengths.
 fn is_punctual_after_a_rest() -> Bool {
   _ = unix.ProcessControl.nice(1)
   var in_a_row = 0
-  for k in 0..24 {
-    in_a_row = if lag(:by_reaction, 2s + k * 7ms) < 500us { in_a_row + 1 } else { 0 }
+  for k in 0..13 {
+    in_a_row = if lag(:by_reaction, 4s + k * 7ms) < 2ms { in_a_row + 1 } else { 0 }
     if in_a_row == 3 { return true }
   }
 
