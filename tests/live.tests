@@ -1,4 +1,4 @@
-import reactor { Inbox, Runtime, Sensor }
+import reactor { Inbox, Instant, Output, Runtime, Sensor }
 import sim
 import tasks
 import ./helpers { IntDesign, Stage, add_multiplier, multiply }
@@ -245,4 +245,27 @@ test "closing the inbox doesn't drop a reading that was queued before it was mad
     Sensors.close()
     expect served(edit runtime) == [(8ms, 2, 8ms)]
   }
+}
+
+fn send_one(edit _state: Int, edit now: Instant<Int>, output: Output) { now.set(output, 1) }
+
+test "a slow report of a quiet reading isn't put off until it's in a command's way" {
+  sim.set_max_delay(0ms)
+  var design = IntDesign.new()
+  (quiet, clock) = (design.sensor(), design.component("clock", 0))
+  (output, timer) = (design.output(clock, "out"), design.timer(clock, none, first: 5ms))
+  design.reaction(clock, "tick", send_one(_, _, output), timers: [timer])
+  design.connect(output, design.actuator("gate"))
+  var runtime = design.start(), sent_at = List<Duration>()
+  with Sensors = runtime.inbox(patience: 0s) {
+    for at in [3ms, 4ms] { Sensors.inject(quiet, at, 1) }
+    Sensors.promise(quiet, forever)
+
+    // Each reading takes a millisecond to log, so there's just time for both.
+    runtime.serve(Sensors, 10ms, event => {
+      if event is :command(_) { sent_at.push(Sensors.now()) } else { _ = tasks.sleep(1ms) }
+    })
+  }
+
+  expect sent_at == [5ms]
 }
