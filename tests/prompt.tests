@@ -100,7 +100,7 @@ fn expect_prompt(steps: [Step], period: Pause, patience_ms: Pause?, route: Route
   for (event, when) in emitted {
     match event {
       :command(it) => expect when == max(earliest(it.at, log, patience), free_at)
-      :reading(it) => expect 0ms <= when - max(earliest(it.at, log, patience), free_at) <= 1ms
+      :reading(it) => expect when == max(earliest(it.at, log, patience), free_at)
       :miss(_) => panic("nothing has a deadline")
     }
 
@@ -112,7 +112,7 @@ fn expect_prompt(steps: [Step], period: Pause, patience_ms: Pause?, route: Route
   expect runtime.finished_through() == end
 }
 
-test "a command goes out as soon as its instant may run, and a reading within a millisecond" (
+test "each event goes out as soon as its instant may run" (
   steps: List<Step>,
   period: Pause,
   patience_ms: Pause?,
