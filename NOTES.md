@@ -31,8 +31,9 @@
 - A controller that has fallen behind runs every instant that it owes, and skips no timer.
 - A reading may be stamped in the future, and waits for its time. Its sensor can't then send an
   earlier one, and `inject_now` stamps after it.
-- In service, a reading that starts no reaction and isn't passed on may be reported up to 1 ms after
-  its instant could have run, together with the next real work. No command waits for that.
+- In service, each event is reported as soon as its instant has run, and no instant is put off. With
+  `batch_reports`, a reading that starts no reaction and isn't passed on may wait up to 1 ms for the
+  next real work, which then waits for its report.
 - Closing the inbox doesn't drop an accepted reading, even one that the runtime had queued before
   the inbox was made. Serving goes on until the last one's stamp.
 - A recording names sensors, reactions and actuators by the order in which they were added. To replay

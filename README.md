@@ -108,6 +108,7 @@ bench/station.stet has eight such units, with 16 heaters and two meters each.
 | Ten seconds on the real clock | Half of the commands within 25 µs of their instant, and 90% within 70 µs. Serving takes 2% of a core. |
 
 Those meters `promise` the time up to their next reading. Otherwise each instant waits out its patience.
+The station also asks its inbox to `batch_reports`, which saves wakeups but needs a quick `emit`.
 
 ## What's proved, and what's only tested
 The proofs are about calls that return. They're made for Ints, with any reactions at all, and again
@@ -165,7 +166,8 @@ with a deadline is put behind a heavy one in its share. It's only tested that ev
 judged, that what was picked is what runs, and that the miss is reported.
 
 **No command waits for a sleeping server.**
-- A sensor only counts as quiet if it starts no reaction, and has no delay or actuator.
+- A sensor only counts as quiet if `batch_reports` was asked for, and it starts no reaction and has
+  no delay or actuator.
 - The alarm is set for no later than the next work, or 1 ms after a quiet reading. If that's waiting
   for a sensor, it may be set for the end of the patience instead, and then the last laggard rings
   it.

@@ -14,7 +14,7 @@ pub port type Inbox<Value: Owned + Copy> {
   readings: List<Reading<Value>> = [],
   latest_stamp: Duration,
   closes_at: Duration? = none,
-  is_quiet: List<Bool>,
+  is_quiet: List<Bool>,  // Whether the reports of a sensor's readings may be put off
   alarm: Alarm = Alarm.off(),
   has_news: Bool = false,
   news: tasks.Notify,
@@ -48,19 +48,31 @@ fn Timebase.now(self) -> Duration { @offset + (Clock.monotonic() - @origin) }
 // An instant waits up to `patience` for sensors that haven't yet sent or ruled out a reading for
 // it. So a reading that's injected within that long of its stamp is never too late. With `forever`,
 // none is, but a silent sensor stops everything. The wait counts toward deadlines.
-pub fn Runtime.inbox(self, patience: Duration) -> Inbox<Value> uses Clock, tasks {
+//
+// With `batch_reports`, the server wakes less often. A reading that starts no reaction and isn't
+// passed on may then wait up to a millisecond, and be reported just ahead of the next real work.
+// That work waits for those reports, so use it only if `emit` takes next to no time.
+pub fn Runtime.inbox(self, patience: Duration, batch_reports: Bool = false) -> Inbox<Value>
+    uses Clock, tasks {
   require patience >= 0s
 
   // It takes up where the runtime left off.
-  claim identical(result.gate, @gate) and result.is_quiet == @schedule.is_quiet
+  claim identical(result.gate, @gate)
   claim every stamp in @gate.promised { stamp * 1us <= result.latest_stamp }
+
+  // No report is put off unless that was asked for.
+  claim if batch_reports {
+    result.is_quiet == @schedule.is_quiet
+  } else {
+    every is_quiet in result.is_quiet { not is_quiet }
+  }
 
   Inbox {
     timebase: Timebase { origin: Clock.monotonic(), offset: max(@finished_through(), 0s) },
     patience: patience.micros(),
     gate: @gate,
     latest_stamp: (@gate.promised.max() else 0) * 1us,  // Of the readings that are queued already
-    is_quiet: @schedule.is_quiet,
+    is_quiet: if batch_reports { @schedule.is_quiet } else { @schedule.is_quiet.map(_ => false) },
     news: tasks.Notify.new(),
   }
 }
@@ -189,11 +201,11 @@ internal fn Inbox.set_alarm(edit self, next: Duration, next_active: Duration) ->
 }
 
 internal fn Inbox.clock_and_news(self) -> (Timebase, tasks.Notify) { (@timebase, @news) }
+internal fn Inbox.quiet_sensors(self) -> List<Bool> { @is_quiet }
 
 // Runs each instant when its time has come, with the readings from `inbox`, until `through` or
 // until the inbox is closed. Readings with stamps after `through` stay queued. It fails if its task
-// is canceled, and `finished_through` then says how far it got. An instant that only has readings
-// to report, and nothing to do with them, may wait up to a millisecond for the next one.
+// is canceled, and `finished_through` then says how far it got.
 pub fn Runtime.serve<State: Owned + Copy, Value: Owned + Copy, E>(
   edit self,
   inbox: port Inbox<Value>,
@@ -201,6 +213,7 @@ pub fn Runtime.serve<State: Owned + Copy, Value: Owned + Copy, E>(
   emit: fn(Event<Value>) fails E,
 ) fails tasks.CancelReason | E uses Clock, tasks {
   (clock, news) = inbox.clock_and_news()
+  is_quiet = inbox.quiet_sensors()
   loop {
     delivery = inbox.deliver(through)
     for reading in delivery.readings {
@@ -219,7 +232,7 @@ pub fn Runtime.serve<State: Owned + Copy, Value: Owned + Copy, E>(
 
     if delivery.sealed == delivery.end { return }
     next = min(@next_time() else delivery.end, delivery.end)
-    next_active = @agenda.next_time_without(@schedule.is_quiet).map(at => at * 1us)
+    next_active = @agenda.next_time_without(is_quiet).map(at => at * 1us)
     wait = inbox.set_alarm(next, min(next_active else delivery.end, delivery.end))
     if wait > 0s {
       _ = tasks.cancel_on_wake(news, () => tasks.sleep(time_to_sleep(wait)))

@@ -140,7 +140,7 @@ fn Meter.sample(self, length: Duration) {
 fn time_live(length: Duration) -> List<Digest> {
   station = Station.new(layers: 1)
   started = station.design.start()
-  (recording, lags) = with Sensors = started.inbox(patience: 2ms),
+  (recording, lags) = with Sensors = started.inbox(patience: 2ms, batch_reports: true),
       MeterThreads = cores.Crew<Meter>.new() {
     cores.with_threads(
       MeterThreads,

@@ -3,7 +3,8 @@
 //
 // Waking a thread costs far more than running an instant. So a server sleeps through any news that
 // wouldn't let it act sooner. A reading is *quiet* if it starts no reaction and isn't passed on, so
-// that all there is to do for it is to report it. That may wait a little for the next real work.
+// that all there is to do for it is to report it. That may wait a little for the next real work. An
+// inbox only calls a reading quiet if it was asked to batch reports.
 
 import ./gate { Gate }
 

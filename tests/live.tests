@@ -131,7 +131,7 @@ test "a reading that goes straight to an actuator isn't kept waiting for the nex
   sensor = design.sensor()
   design.connect(sensor, design.actuator("gate"))
   var runtime = design.start()
-  with Sensors = runtime.inbox(patience: forever) {
+  with Sensors = runtime.inbox(patience: forever, batch_reports: each(false, true)) {
     Sensors.inject(sensor, 4ms, 1)
     Sensors.promise(sensor, forever)
     expect served(edit runtime, 5ms) == [(4ms, 1, 4ms)]
@@ -142,7 +142,7 @@ test "nor is one that starts a reaction" {
   sim.set_max_delay(0ms)
   (started, sensor) = doubler()
   var runtime = started
-  with Sensors = runtime.inbox(patience: forever) {
+  with Sensors = runtime.inbox(patience: forever, batch_reports: each(false, true)) {
     Sensors.inject(sensor, 4ms, 1)
     Sensors.promise(sensor, forever)
     expect served(edit runtime, 5ms) == [(4ms, 2, 4ms)]
@@ -155,7 +155,7 @@ test "nor is one that comes while the server is busy" {
   sim.set_max_delay(0ms)
   (started, sensor) = doubler()
   var runtime = started, sent_at = List<Duration>()
-  with Sensors = runtime.inbox(patience: forever) {
+  with Sensors = runtime.inbox(patience: forever, batch_reports: each(false, true)) {
     Sensors.inject(sensor, 1ms, 1)
     runtime.serve(Sensors, 5ms, event => if event is :command(sent) {
       sent_at.push(Sensors.now())
@@ -178,7 +178,7 @@ test "nor is one whose last laggard answers while the server is busy" {
   design.connect(sensor, stage.input)
   design.connect(stage.output, design.actuator("gate"))
   var runtime = design.start(), sent_at = List<Duration>()
-  with Sensors = runtime.inbox(patience: forever) {
+  with Sensors = runtime.inbox(patience: forever, batch_reports: each(false, true)) {
     for at in [1ms, 4ms] { Sensors.inject(sensor, at, 1) }
     Sensors.promise(sensor, forever)
     Sensors.promise(laggard, 1ms)

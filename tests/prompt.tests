@@ -65,6 +65,8 @@ fn earliest(at: Duration, log: [Said], patience: Duration) -> Duration {
 fn expect_prompt(steps: [Step], period: Pause, patience_ms: Pause?, route: Route, busy: Duration) {
   sim.set_max_delay(0ms)
   patience = patience_ms.map(ms => ms * 1ms) else forever
+  batch_reports = each(false, true)
+  slack = if batch_reports { 1ms } else { 0ms }
 
   // Sensor 0 drives an actuator, and the other two are quiet.
   var design = IntDesign.new()
@@ -86,7 +88,7 @@ fn expect_prompt(steps: [Step], period: Pause, patience_ms: Pause?, route: Route
   }
 
   var runtime = design.start(), emitted = List<(Event<Int>, Duration)>()
-  (_, log) = with Sensors = runtime.inbox(patience) {
+  (_, log) = with Sensors = runtime.inbox(patience, batch_reports) {
     tasks.all(
       () => runtime.serve(Sensors, end, event => {
         emitted.push((event, Sensors.now()))
@@ -100,7 +102,7 @@ fn expect_prompt(steps: [Step], period: Pause, patience_ms: Pause?, route: Route
   for (event, when) in emitted {
     match event {
       :command(it) => expect when == max(earliest(it.at, log, patience), free_at)
-      :reading(it) => expect when == max(earliest(it.at, log, patience), free_at)
+      :reading(it) => expect 0ms <= when - max(earliest(it.at, log, patience), free_at) <= slack
       :miss(_) => panic("nothing has a deadline")
     }
 
@@ -112,7 +114,7 @@ fn expect_prompt(steps: [Step], period: Pause, patience_ms: Pause?, route: Route
   expect runtime.finished_through() == end
 }
 
-test "each event goes out as soon as its instant may run" (
+test "each event goes out as soon as its instant may run, or a batched report within a millisecond" (
   steps: List<Step>,
   period: Pause,
   patience_ms: Pause?,

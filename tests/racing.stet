@@ -21,7 +21,7 @@ pub data Outcome { events: List<Event<u64>>, accepted: List<Sample> }
 // late.
 pub fn race(network: Network, wired: Wired, patience: Duration, stall: Duration) -> Outcome {
   started = wired.design.start(threads: 2)
-  with Sensors = started.inbox(patience),
+  with Sensors = started.inbox(patience, batch_reports: true),
       Accepted = Receipts {},
       SensorThreads = cores.Crew<Int>.new() {
     events = cores.with_threads(
