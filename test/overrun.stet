@@ -1,22 +1,28 @@
 // Checks on the real clock that a reaction which has to wait for a thread is judged when it finally
 // starts, and not when its level began.
 
-import reactor { Design, Instant }
+import reactor { Design, Instant, Weight }
 
-// This takes tens of milliseconds, since each root needs the last.
-fn grind(edit state: F64, edit _now: Instant<F64>) {
-  for _ in 0..10_000_000 { state = (state + 1.0).sqrt() }
+// A root takes a few nanoseconds, since each needs the last.
+fn grind(edit state: F64, edit _now: Instant<F64>, roots: Size) {
+  for _ in 0..roots { state = (state + 1.0).sqrt() }
 }
 
-// Runs one more slow reaction than there are threads, all in one level.
-fn last_one_misses(threads: Size) -> Bool {
-  var design = Design<F64, F64>.new()
-  reactions = List.filled_by(threads + 1, k => {
-    component = design.component("grinder{k}", 0.0)
-    reaction = design.reaction(component, "grind", grind, timers: [design.timer(component, none)])
-    design.set_deadline(reaction, 5ms, grind)
-    reaction
-  })
+// Some reactions that are alike. Only heavy ones have a deadline, of 5 ms.
+data Kind { count: Size, roots: Size, weight: Weight }
+
+// Runs reactions of each kind, all in one level.
+fn last_one_misses(kinds: [Kind], threads: Size) -> Bool {
+  var design = Design<F64, F64>.new(), last_id = -1
+  for Kind { count, roots, weight } in kinds {
+    for _ in 0..count {
+      component = design.component("grinder", 0.0)
+      timers = [design.timer(component, none)]
+      reaction = design.reaction(component, "grind", grind(_, _, roots), [], timers, weight)
+      if weight == :heavy { design.set_deadline(reaction, 5ms, grind(_, _, roots)) }
+      last_id = reaction.id
+    }
+  }
 
   var runtime = design.start(threads), has_missed = false
   start = Clock.monotonic()
@@ -24,7 +30,7 @@ fn last_one_misses(threads: Size) -> Bool {
     0s,
     due => Clock.monotonic() - start > due.deadline,
     event => {
-      if event is :miss(miss) and miss.reaction == reactions[threads] { has_missed = true }
+      if event is :miss(miss) and miss.reaction.id == last_id { has_missed = true }
     },
   )
 
@@ -33,8 +39,19 @@ fn last_one_misses(threads: Size) -> Bool {
 
 fn main() -> u8 {
   for threads in [1, 2, 3] {
-    if not last_one_misses(threads) {
-      Log.line("on {threads} threads, a late reaction didn't take its fallback")
+    // Each of these takes tens of milliseconds, and there's one more than there are threads.
+    if not last_one_misses(
+      [Kind { count: threads + 1, roots: 10_000_000, weight: :heavy }],
+      threads,
+    ) {
+      Log.line("on {threads} threads, a reaction behind a heavy one didn't take its fallback")
+      return 1
+    }
+
+    // These take as long all together, though each is well under a microsecond.
+    crowd = Kind { count: 100_000, roots: 100, weight: :light }
+    if not last_one_misses([crowd, Kind { count: 2, roots: 1000, weight: :heavy }], threads) {
+      Log.line("on {threads} threads, a reaction behind many light ones didn't take its fallback")
       return 1
     }
   }
