@@ -44,9 +44,12 @@ fn share_end(loads: [Load], start: Size, max_heavy: Int) -> Size {
   loads.size
 }
 
-// No job with a deadline has to wait for a heavy one.
+// Once it has been judged, a job with a deadline waits for no heavy job, and for at most 32 light
+// ones. That's less time than a sleeping thread takes to wake.
 spec fn is_fair(loads: [Load], start: Int, end: Int) -> Bool {
   0 <= start and end <= loads.size and every later in start..end {
-    every earlier in start..later { not (loads[earlier].is_heavy and loads[later].has_deadline) }
+    if loads[later].has_deadline {
+      later - start <= 32 and every earlier in start..later { not loads[earlier].is_heavy }
+    }
   }
 }
