@@ -162,7 +162,7 @@ onto the agenda at the right times, and that what the agenda gives up reaches th
 
 **Deadlines.** No reaction starts as both its body and its fallback. Judging one picks the fallback
 exactly when it's late, and marks the miss exactly then. When a level is shared out, no reaction
-with a deadline is put behind a heavy one in its share. It's only tested that every deadline is
+with a deadline is put behind a heavy one in its share, or behind more than 32 light ones. It's only tested that every deadline is
 judged, that what was picked is what runs, and that the miss is reported.
 
 **No command waits for a sleeping server.**
@@ -189,7 +189,7 @@ It's only tested that `serve` sleeps and wakes by those, and notices a cancel be
   whenever the sensors speak. test/punctual.stet looks at fractions of a millisecond on the real
   clock, after short sleeps and long ones.
 - A late reaction takes its fallback instead of its body, and the miss is reported. That includes
-  one that's late because it had to wait for a thread, in test/overrun.stet.
+  one that's late because of the reactions ahead of it in its level, in test/overrun.stet.
 
 **Checked at run time,** by a panic, besides the checks above: a reaction uses only its own
 component's ports and timers, it has something to start it, and no delay, period or deadline is out

@@ -2,7 +2,10 @@
 //
 // Only the calling thread can read a clock, so a job is judged late or not just before its *wave*
 // begins. A wave has a *share* of jobs for each thread. For that judgment to be fair, a job with a
-// deadline never comes after a heavy one in its share. It starts another share, or another wave.
+// deadline never comes after a heavy one in its share, or after many light ones. It starts another
+// share, or another wave.
+
+const max_light_ahead = 32
 
 pub data Load { is_heavy: Bool, has_deadline: Bool }
 
@@ -24,6 +27,10 @@ pub fn plan_wave(loads: [Load], heavy_count: Size, threads: Size, edit cuts: Lis
 
     start = share_end(loads, start, heavy_per_share)
     cuts.push(start)
+
+    // A first share with no heavy job runs by itself, so that the heavy ones still get every
+    // thread.
+    if cuts.size == 2 and not loads[..start].any(load => load.is_heavy) { return }
   }
 }
 
@@ -37,7 +44,8 @@ fn share_end(loads: [Load], start: Size, max_heavy: Int) -> Size {
     invariant heavy >= 0 and (heavy > 0) == any k in start..at { loads[k].is_heavy }
 
     load = loads[at]
-    if heavy > 0 and (load.has_deadline or (load.is_heavy and heavy >= max_heavy)) { return at }
+    if load.has_deadline and (heavy > 0 or at - start > max_light_ahead) { return at }
+    if load.is_heavy and heavy > 0 and heavy >= max_heavy { return at }
     heavy += Int(load.is_heavy)
   }
 

@@ -17,3 +17,10 @@ test "a deadline starts a new share, or waits for the next wave" {
   expect cuts_for("HdHHH", 2) == [0, 1, 4]
   expect cuts_for("DDDDD", 3) == [0, 1, 2, 3]
 }
+
+test "so does one that's behind many light jobs, and those don't take a thread from heavy ones" {
+  expect cuts_for(".".repeat(32) + "DD", 2) == [0, 33, 34]
+  expect cuts_for(".".repeat(33) + "DD", 2) == [0, 33]
+  expect cuts_for("H" + "d".repeat(40) + "H", 4) == [0, 1, 34, 42]
+  expect cuts_for(".".repeat(100) + "HH", 2) == [0, 101, 102]
+}

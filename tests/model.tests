@@ -25,6 +25,20 @@ test "it agrees when levels are wider than a word of the ready set" {
   expect agrees(network, wired, network.run(wired, threads: each(1, 4)))
 }
 
+test "it agrees when a few heavy reactions are among long runs of light ones" {
+  var network = random_network(each(1, 2), 600, end: 12)
+  for index, edit part in network.parts {
+    for edit rule in part.rules {
+      rule.weight = if index % 300 >= 270 { :heavy } else { :light }
+    }
+  }
+
+  wired = network.wired()
+  events = network.run(wired, threads: 1)
+  expect agrees(network, wired, events)
+  for threads in [2, 4] { expect network.run(wired, threads) == events }
+}
+
 test "it doesn't matter how a run is cut up, or how early readings come" (
   seed: Int,
   step: PartCount,
