@@ -1,6 +1,10 @@
 # Notes
 
 ## Open questions
+- **Should reactions with deadlines run side by side?** They do, and since only the calling thread
+  can read a clock, they're judged together just before they start. If their threads don't all get
+  a core, one can start late with no fallback and no miss, against rule 5. README.md says when. The
+  alternative is to start them all on the calling thread, which is exact but gives up their speed.
 - **Which loops are refused?** SPEC.md says "a loop of connections without a delay". That's taken
   literally: any circle of components that's joined by undelayed connections is refused, even if no
   reaction on it would pass a value on. Some runtimes refuse only a circle of reactions.

@@ -10,10 +10,11 @@ needs `may use Clock, tasks` below its entry in package.stet.
 ## A first controller
 ```stet
 import cores
-import hydro/reactor { Design, Event, Inbox, Input, Instant, Output }
 import tasks
+import hydro/reactor { Design, Event, Inbox, Input, Instant, Output, Sensor }
 
 locked port Sensors = Inbox<F64>
+locked port SensorThreads = cores.Crew<Sensor>
 
 // A reaction edits its component's state, reads its inputs and sets its outputs.
 fn regulate(edit is_on: Bool, edit now: Instant<F64>, hz: Input, kw: Output) {
@@ -28,6 +29,15 @@ fn play_safe(edit is_on: Bool, edit now: Instant<F64>, kw: Output) {
   now.set(kw, 5.0)
 }
 
+fn read_meter(meter: Sensor) {
+  for value in [50.0, 50.3, 49.8] {
+    _ = tasks.sleep(10ms)
+    _ = Sensors.inject_now(meter, value) catch _ { return }  // The inbox has been closed.
+  }
+
+  Sensors.close()
+}
+
 fn main() {
   var design = Design<Bool, F64>.new()  // States are Bools, and ports carry F64s.
   governor = design.component("governor", false)
@@ -38,28 +48,26 @@ fn main() {
   design.connect(meter, hz)
   design.connect(kw, design.actuator("heater"))
 
-  // In service, one thread reads the meter while another serves.
+  // In service, this thread serves while another reads the meter.
   started = design.start(threads: 1)
-  with Sensors = started.inbox(patience: 1ms) {
-    cores.each(2, thread => if thread == 1 {
-      for value in [50.0, 50.3, 49.8] {
-        _ = tasks.sleep(10ms)
-        _ = Sensors.inject_now(meter, value)
-      }
+  with Sensors = started.inbox(patience: 1ms), SensorThreads = cores.Crew<Sensor>.new() {
+    cores.with_threads(
+      SensorThreads,
+      () => {
+        if not SensorThreads.start(meter) { panic("there's a thread for the meter") }
+        var runtime = copy started, recording = List<Event<F64>>()
+        runtime.serve(Sensors, emit: event => {
+          if event is :command(sent) { Console.print("{sent.at}: heater to {sent.value} kW") }
+          recording.push(event)
+        })
 
-      Sensors.close()
-    } else {
-      var runtime = copy started, recording = List<Event<F64>>()
-      runtime.serve(Sensors, emit: event => {
-        if event is :command(sent) { Console.print("{sent.at}: heater to {sent.value} kW") }
-        recording.push(event)
-      })
-
-      // On the bench, the recording gives the same events.
-      var replayed = List<Event<F64>>()
-      design.replay(recording, runtime.finished_through(), emit: event => replayed.push(event))
-      Console.print("the replay is identical: {replayed == recording}")
-    })
+        // On the bench, the recording gives the same events.
+        var replayed = List<Event<F64>>()
+        design.replay(recording, runtime.finished_through(), emit: event => replayed.push(event))
+        Console.print("the replay is identical: {replayed == recording}")
+      },
+      sensor => read_meter(sensor),
+    )
   }
 }
 ```
@@ -76,6 +84,13 @@ fn main() {
 | `runtime.inbox(patience)`, `runtime.serve` | Run on the real clock. An instant waits up to `patience` for silent sensors. |
 | The inbox's `inject`, `inject_now`, `promise`, `close` | What sensor threads call. A reading whose instant has passed is refused. |
 | `design.replay(recording, through, threads, emit)` | Runs a recording's readings and misses again. `bytes.encode` saves a recording exactly. |
+
+**With more than one thread, make sure that each gets a core.** Reactions that are to run side by
+side have their deadlines judged together, just before they start. If they then have to take turns,
+one can start late with no fallback and no miss. That happens if you ask for more threads than there
+are free cores, or run inside `tasks.isolated`, a worker or a server's request. Start sensor threads
+with `cores.with_threads`, as above, since each thread of `cores.each` holds a core even while it
+sleeps.
 
 ## The turbine
 demo/ has a simulated turbine whose governor diverts spare power into heaters. It runs live for three
@@ -180,7 +195,7 @@ It's only tested that `serve` sleeps and wakes by those, and notices a cancel be
 **The tests** cover the whole of each rule:
 - Random networks give the same events as a slow, plain model, and the same on 1 to 16 threads. They
   run in order in the tests, and on real threads in test/threads.stet. test/parallel.stet checks
-  that other threads take their share.
+  that other threads take their share, even beside sleeping sensor threads.
 - With racing sensor threads, exactly the accepted readings are run, and a replay gives the same
   events. That's simulated in the tests, and real in test/sensors.stet.
 - The station gives the same events as a plain loop over its physics. test/station.sh runs its whole

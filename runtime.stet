@@ -41,9 +41,11 @@ pub type Runtime<State: Owned + Copy, Value: Owned + Copy> {
       and if ready.is_rising(old @started) { ready.is_rising(@started) }
   }
 
-// Returns a runtime at time zero, which shares each level among at most `threads` threads. Ask for
-// no more than there are free cores, or shares wait for each other after their deadlines were
-// judged. A design can be started any number of times.
+// Returns a runtime at time zero, which shares each level among at most `threads` threads. Each
+// needs a core, or shares wait for each other after their deadlines were judged. So ask for no more
+// than are free, and for one inside `tasks.isolated`, a worker or a server's request. A thread of
+// `cores.each` holds a core even while it sleeps, and one of `cores.with_threads` doesn't. A design
+// can be started any number of times.
 pub fn Design.start(self, threads: Size = 1) -> Runtime<State, Value> fails DesignError {
   require threads >= 1
 

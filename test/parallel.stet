@@ -4,7 +4,16 @@
 import cores
 import io
 import reactor { Design, Instant }
+import tasks
 import unix
+
+locked port SensorThreads = cores.Crew<Int>
+locked port Stop = Flag { stop, is_stopped }
+
+type Flag { is_set: Bool = false }
+
+fn Flag.stop(edit self) { @is_set = true }
+fn Flag.is_stopped(self) -> Bool { @is_set }
 
 // This takes tens of milliseconds, since each root needs the last.
 fn grind(edit state: F64, edit _now: Instant<F64>) {
@@ -44,6 +53,27 @@ fn is_shared(layout: Str, is_replay: Bool) -> Bool {
   false
 }
 
+// README.md says to start sensor threads like this, so that they hold no core while they sleep.
+fn is_shared_beside_sensors() -> Bool {
+  with SensorThreads = cores.Crew<Int>.new(), Stop = Flag {} {
+    cores.with_threads(
+      SensorThreads,
+      () => {
+        for sensor in 0..cores.count() {
+          if not SensorThreads.start(sensor) { panic("there's a thread for each sensor") }
+        }
+
+        found = is_shared("HH", is_replay: false)
+        Stop.stop()
+        found
+      },
+      _ => {
+        while not Stop.is_stopped() and tasks.sleep(10ms) is :woke {}
+      },
+    )
+  }
+}
+
 fn main() -> u8 {
   if cores.count() < 2 {
     if Env.get("SKIP_FILE") is some(file) { io.save("{file}", "there's only one core") }
@@ -56,6 +86,11 @@ fn main() -> u8 {
       Log.line("the calling thread did all the work of {layout}")
       return 1
     }
+  }
+
+  if not is_shared_beside_sensors() {
+    Log.line("with sleeping sensor threads, the calling thread did all the work")
+    return 1
   }
 
   0
