@@ -10,6 +10,18 @@
   reaction on it would pass a value on. Some runtimes refuse only a circle of reactions.
 - **What if a reading turns up after its instant has run?** SPEC.md doesn't say. It's refused, and
   the sensor's thread is told. The plant chooses how long each instant waits for its sensors.
+- **Should a stamp that's far from the present be refused?** None is. One that's years ahead, such
+  as a Unix time, shuts its sensor out: `inject_now` then stamps after it, and `close` waits for it.
+  An old one is run if the server has slept since, even after the patience, and only a deadline
+  shows that it's stale. The alternative is a limit each way, which the plant would have to choose.
+- **Should a handle from another design be refused?** It isn't, so two designs that are built alike
+  can share handles. But a wrong one can reach another component's signal, and the commands may then
+  depend on the number of threads. Refusing it would take an identity in each design and handle.
+- **Should a reading be reported before its reactions run?** It's reported after them, so that a
+  slow log doesn't make them late. So if one panics, the recording lacks the reading that caused it.
+- **Should an inbox close when `serve` fails or reaches `through`?** It stays open, so that serving
+  can go on. But readings that it accepts meanwhile are lost, against rule 4, if the program drops
+  it and makes a new one.
 
 ## Rules that must always hold
 1. The same stamped readings and recorded deadline misses give the same commands, in the same order,
@@ -35,9 +47,9 @@
 - A controller that has fallen behind runs every instant that it owes, and skips no timer.
 - A reading may be stamped in the future, and waits for its time. Its sensor can't then send an
   earlier one, and `inject_now` stamps after it.
-- In service, each event is reported as soon as its instant has run, and no instant is put off. With
-  `batch_reports`, a reading that starts no reaction and isn't passed on may wait up to 1 ms for the
-  next real work, which then waits for its report.
+- In service, an instant runs and is reported as soon as it may. With `batch_reports`, a reading
+  that starts no reaction and isn't passed on may wait up to 1 ms for the next real work, which then
+  waits for its report.
 - Closing the inbox doesn't drop an accepted reading, even one that the runtime had queued before
   the inbox was made. Serving goes on until the last one's stamp.
 - A recording names sensors, reactions and actuators by the order in which they were added. To replay

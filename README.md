@@ -82,7 +82,7 @@ fn main() {
 | `now.get`, `latest`, `is_due`, `time`, `set` | What a reaction can do. It can't reach a clock, a file or another component. |
 | `runtime.inject`, `run`, `run_with_deadlines` | Run on the bench, as fast as possible and with no clock. |
 | `runtime.inbox(patience)`, `runtime.serve` | Run on the real clock. An instant waits up to `patience` for silent sensors. |
-| The inbox's `inject`, `inject_now`, `promise`, `close` | What sensor threads call. A reading whose instant has passed is refused. |
+| The inbox's `inject`, `inject_now`, `promise`, `close` | What sensor threads call. A reading is refused once the server has gone past its instant. |
 | `design.replay(recording, through, threads, emit)` | Runs a recording's readings and misses again. `bytes.encode` saves a recording exactly. |
 
 **With more than one thread, make sure that each gets a core.** Reactions that are to run side by
@@ -176,11 +176,13 @@ It's only tested that `serve` and `replay` act on all that, that the design's ti
 onto the agenda at the right times, and that what the agenda gives up reaches the right signals.
 
 **Deadlines.** No reaction starts as both its body and its fallback. Judging one picks the fallback
-exactly when it's late, and marks the miss exactly then. When a level is shared out, no reaction
-with a deadline is put behind a heavy one in its share, or behind more than 32 light ones. It's only tested that every deadline is
-judged, that what was picked is what runs, and that the miss is reported.
+exactly when it's found to be late, and marks the miss exactly then. When a level is shared out, no
+reaction with a deadline is put behind a heavy one in its share, or behind more than 32 light ones.
+It's only tested that every deadline is judged, that `serve` compares it with the clock rightly,
+that what was picked is what runs, and that the miss is reported.
 
-**No command waits for a sleeping server.**
+**No command waits for a sleeping server.** The promise as a whole is only tested. These parts of it
+are proved:
 - A sensor only counts as quiet if `batch_reports` was asked for, and it starts no reaction and has
   no delay or actuator.
 - The alarm is set for no later than the next work, or 1 ms after a quiet reading. If that's waiting
@@ -208,8 +210,8 @@ It's only tested that `serve` sleeps and wakes by those, and notices a cancel be
 
 **Checked at run time,** by a panic, besides the checks above: a reaction uses only its own
 component's ports and timers, it has something to start it, and no delay, period or deadline is out
-of range. A handle from another design is only caught by chance, and may otherwise stand for one of
-this design's.
+of range. A handle from another design is only caught by chance, and may otherwise stand for any of
+this design's, which can make the commands depend on the number of threads.
 
 This isn't a hard real-time system. The operating system can make any reaction late, which is what
 deadlines are for, and readings pile up in memory if the reactions can't keep up.

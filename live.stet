@@ -204,8 +204,9 @@ internal fn Inbox.clock_and_news(self) -> (Timebase, tasks.Notify) { (@timebase,
 internal fn Inbox.quiet_sensors(self) -> List<Bool> { @is_quiet }
 
 // Runs each instant when its time has come, with the readings from `inbox`, until `through` or
-// until the inbox is closed. Readings with stamps after `through` stay queued. It fails if its task
-// is canceled, and `finished_through` then says how far it got.
+// until the inbox is closed. Readings with stamps after `through` stay queued, some of them in the
+// inbox, so go on with the same one. It fails if its task is canceled, and `finished_through` then
+// says how far it got.
 pub fn Runtime.serve<State: Owned + Copy, Value: Owned + Copy, E>(
   edit self,
   inbox: port Inbox<Value>,
