@@ -249,15 +249,16 @@ test "closing the inbox doesn't drop a reading that was queued before it was mad
 
 fn send_one(edit _state: Int, edit now: Instant<Int>, output: Output) { now.set(output, 1) }
 
-test "a slow report of a quiet reading isn't put off until it's in a command's way" {
+test "a quiet reading's report is only put off into a command's way if reports are batched" {
   sim.set_max_delay(0ms)
+  batch_reports = each(false, true)
   var design = IntDesign.new()
   (quiet, clock) = (design.sensor(), design.component("clock", 0))
   (output, timer) = (design.output(clock, "out"), design.timer(clock, none, first: 5ms))
   design.reaction(clock, "tick", send_one(_, _, output), timers: [timer])
   design.connect(output, design.actuator("gate"))
   var runtime = design.start(), sent_at = List<Duration>()
-  with Sensors = runtime.inbox(patience: 0s) {
+  with Sensors = runtime.inbox(patience: 0s, batch_reports) {
     for at in [3ms, 4ms] { Sensors.inject(quiet, at, 1) }
     Sensors.promise(quiet, forever)
 
@@ -267,5 +268,5 @@ test "a slow report of a quiet reading isn't put off until it's in a command's w
     })
   }
 
-  expect sent_at == [5ms]
+  expect sent_at == [if batch_reports { 6ms } else { 5ms }]
 }
