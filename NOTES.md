@@ -1,10 +1,6 @@
 # Notes
 
 ## Open questions
-- **Should reactions with deadlines run side by side?** They do, and since only the calling thread
-  can read a clock, they're judged together just before they start. If their threads don't all get
-  a core, one can start late with no fallback and no miss, against rule 5. README.md says when. The
-  alternative is to start them all on the calling thread, which is exact but gives up their speed.
 - **Which loops are refused?** SPEC.md says "a loop of connections without a delay". That's taken
   literally: any circle of components that's joined by undelayed connections is refused, even if no
   reaction on it would pass a value on. Some runtimes refuse only a circle of reactions.
@@ -33,6 +29,8 @@
 4. Time never runs backward. A reading is either handled at its own stamp or refused, and is never
    dropped or moved in silence.
 5. A late reaction takes its fallback in place of its body, never both, and the miss is recorded.
+   That includes one that other reactions have made late, however few cores are free, unless the
+   caller asked for deadlines to be judged together.
 
 ## Other rules
 - An instant is a whole number of microseconds. There are no steps within one, so a delay of zero is

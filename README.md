@@ -78,19 +78,24 @@ fn main() {
 | `design.reaction(…, inputs, timers, weight)` | Adds a reaction. Say `weight: :light` if it takes under a microsecond, so that it isn't handed to another thread. |
 | `design.connect(from, to, delay)` | Connects an output or a sensor to an input or an actuator. |
 | `design.set_deadline(reaction, deadline, fallback)` | Runs the fallback instead, if the reaction would start that long after its instant. |
-| `design.start(threads)`, `design.levels()` | Return a runtime, or its order of reactions. Both refuse a loop with no delay, and show its connections. |
+| `design.start(threads, judge_together)`, `design.levels()` | Return a runtime, or its order of reactions. Both refuse a loop with no delay, and show its connections. |
 | `now.get`, `latest`, `is_due`, `time`, `set` | What a reaction can do. It can't reach a clock, a file or another component. |
 | `runtime.inject`, `run`, `run_with_deadlines` | Run on the bench, as fast as possible and with no clock. |
 | `runtime.inbox(patience)`, `runtime.serve` | Run on the real clock. An instant waits up to `patience` for silent sensors. |
 | The inbox's `inject`, `inject_now`, `promise`, `close` | What sensor threads call. A reading is refused once the server has gone past its instant. |
 | `design.replay(recording, through, threads, emit)` | Runs a recording's readings and misses again. `bytes.encode` saves a recording exactly. |
 
-**With more than one thread, make sure that each gets a core.** Reactions that are to run side by
-side have their deadlines judged together, just before they start. If they then have to take turns,
-one can start late with no fallback and no miss. That happens if you ask for more threads than there
-are free cores, or run inside `tasks.isolated`, a worker or a server's request. Start sensor threads
-with `cores.with_threads`, as above, since each thread of `cores.each` holds a core even while it
-sleeps.
+**Reactions with deadlines run one after another** in `serve` and `run_with_deadlines`. Each is
+judged and then started at once on the calling thread, however few cores are free, so a slow one can
+make later ones miss. In a level that may be shared out, they go ahead of the heavy reactions that
+have no deadline, and those still run side by side. In `run` and `replay`, all heavy reactions do.
+
+If you have the cores, `design.start(threads, judge_together: true)` runs those with deadlines side
+by side too. **That gives up the promise that a late reaction takes its fallback.** Their deadlines
+are judged together, just before they start, so if they then have to take turns, one can start late
+with no fallback and no miss. That happens if you ask for more threads than there are free cores, or
+run inside `tasks.isolated`, a worker or a server's request. Start sensor threads with
+`cores.with_threads`, as above, since each thread of `cores.each` holds a core even while it sleeps.
 
 ## The turbine
 demo/ has a simulated turbine whose governor diverts spare power into heaters. It runs live for three
@@ -133,7 +138,8 @@ loop's result, and that the inbox is used by one thread at a time, as a locked p
 **The same commands on any number of threads.** The promise as a whole is only tested. These parts
 of it are proved:
 - Whether it's shared out or not, each of a level's reactions that's waiting when its turn comes is
-  started once, and they come in the same order however the shares are cut.
+  started once. They come in the same order however the shares are cut, except that one with a
+  deadline may go ahead of those that have none.
 - A reaction reads an input or a timer from the same slot either way. What it sets is either raised
   at once or held back unchanged, and raising a signal wakes just the jobs that wait for it.
 - Nothing in a level feeds anything else in it, and no two of its reactions share a state.
@@ -148,10 +154,10 @@ the threads really are used.
   component's earlier reactions. Its job has its own body, component, deadline and fallback.
 - A signal wakes just the reactions that it starts, and its own delays and reports. An output never
   wakes its own level or an earlier one.
-- In an instant, reactions start in the schedule's order, so none starts twice, or before a feeder
-  that runs. The proof has to allow for any reaction's code, so this rests on two checks that are
-  made as each instant runs: that no job is woken after its turn, and none that doesn't exist. It
-  follows a record of starts that's kept beside the one line that calls a reaction.
+- In an instant, reactions start level by level, and none starts twice, or before a feeder that
+  runs. The proof has to allow for any reaction's code, so this rests on two checks that are made as
+  each instant runs: that no job is woken after its turn, and none that doesn't exist. It follows a
+  record of starts that's kept beside the one line that calls a reaction.
 
 **Loops.** A design is refused exactly when it has a loop of connections with no delay, even one of
 components that have no reactions, and the connections shown form such a loop. The search always
@@ -176,10 +182,11 @@ It's only tested that `serve` and `replay` act on all that, that the design's ti
 onto the agenda at the right times, and that what the agenda gives up reaches the right signals.
 
 **Deadlines.** No reaction starts as both its body and its fallback. Judging one picks the fallback
-exactly when it's found to be late, and marks the miss exactly then. When a level is shared out, no
-reaction with a deadline is put behind a heavy one in its share, or behind more than 32 light ones.
-It's only tested that every deadline is judged, that `serve` compares it with the clock rightly,
-that what was picked is what runs, and that the miss is reported.
+exactly when it's found to be late, and marks the miss exactly then. A reaction with a deadline is
+only put in a thread's share if deadlines are being judged together. Even then it isn't put behind a
+heavy one, or behind more than 32 light ones. It's only tested that every deadline is judged, that
+`serve` compares it with the clock rightly and only judges together when asked, that what was picked
+is what starts next, and that the miss is reported.
 
 **No command waits for a sleeping server.** The promise as a whole is only tested. These parts of it
 are proved:
@@ -206,7 +213,9 @@ It's only tested that `serve` sleeps and wakes by those, and notices a cancel be
   whenever the sensors speak. test/punctual.stet looks at fractions of a millisecond on the real
   clock, after short sleeps and long ones.
 - A late reaction takes its fallback instead of its body, and the miss is reported. That includes
-  one that's late because of the reactions ahead of it in its level, in test/overrun.stet.
+  one that's late because of the reactions ahead of it in its level, in test/overrun.stet, and with
+  too few cores, in test/crowded.stet. In generated levels, no reaction starts between another's
+  judging and its start.
 
 **Checked at run time,** by a panic, besides the checks above: a reaction uses only its own
 component's ports and timers, it has something to start it, and no delay, period or deadline is out

@@ -8,9 +8,9 @@ type Turns = ProofOnly<List<Int>>
 // Runs blocks from `first` on, until it comes to a level that may be shared. Returns the first
 // block that's still waiting.
 fn Runtime.run_here(edit self, first: Size, at: Int, is_late: fn(Due) -> Bool) -> Size? {
-  proved require rise_to(@started, first)
+  proved require @schedule.rise_to(@started, first)
 
-  claim rise_to(@started, result)
+  claim @schedule.rise_to(@started, result)
 
   var now = Instant {
     at,
@@ -24,7 +24,7 @@ fn Runtime.run_here(edit self, first: Size, at: Int, is_late: fn(Due) -> Bool) -
       and @schedule.blocks.get(index) is some(block)
       and not block.may_be_shared {
     // All that has started is from earlier blocks, so this block's turns keep the order.
-    invariant rise_to(@started, next)
+    invariant @schedule.rise_to(@started, next)
 
     @schedule.run_block(index, block, at, is_late, edit @states, edit now, edit @started)
     next = now.signals.ready.first(index + 1)
@@ -83,20 +83,53 @@ inline fn Block.take_from(self, edit waiting: ReadySet, index: Size) -> u64 {
 inline fn Block.has_all(self, bits: u64) -> Bool { bits >> @last_position <= 1 }
 
 // Runs the level that has block `first`, and returns the first block that's still waiting.
-fn Runtime.run_shared_level(edit self, first: Size, at: Int, is_late: fn(Due) -> Bool) -> Size? {
-  // This starts just what `run_block` would on each of the level's blocks, and in the same order.
+fn Runtime.run_shared_level(
+  edit self,
+  first: Size,
+  at: Int,
+  judge_together: Bool,
+  is_late: fn(Due) -> Bool,
+) -> Size? {
+  // This starts just what `run_block` would on each of the level's blocks. The order is the same,
+  // except that deadlines which aren't judged together may go first.
+  spec count = old @started.size
   claim @schedule.blocks.get(first) is some(block)
-    and has_started(old @started, @started, old @signals.ready, first, block.level_end)
+    and (old @started).is_prefix_of(@started)
+    and are_just(@started[count..], old @signals.ready, first, block.level_end)
+    and @schedule.are_in_order(@started[count..])
+    and (not judge_together or ready.is_rising(@started[count..]))
     and first < block.level_end <= (result else block.level_end)
+
+  // Unless they're judged together, no reaction with a deadline is left to wait for a core.
+  claim before Runtime<State, Value>.run_wave(runtime, _, _) {
+    judge_together or every turn in turns_of(runtime.schedule.jobs, runtime.batch) {
+      not runtime.schedule.has_deadline(turn)
+    }
+  }
 
   level_end = @schedule.blocks[first].level_end
   var heavy_left = @schedule.gather(first, level_end, edit @signals.ready, edit @batch, edit @loads)
-  spec turns = turns_of(@schedule.jobs, @batch)
+
+  proof deadlines_may_go_first(
+    @schedule,
+    turns_of(@schedule.jobs, @batch),
+    old @signals.ready,
+    first,
+  )
+
+  // A share may have to wait for a core, so these stay on this thread. They go ahead of any heavy
+  // jobs that have no deadline, which can then still be shared.
+  if not judge_together and @loads.any(load => load.has_deadline) {
+    heavy_left = @loads.count(load => load.is_heavy and not load.has_deadline)
+    if heavy_left > 0 { @run_deadlines(at, is_late) }
+  }
+
+  spec (ahead, turns) = (@started, turns_of(@schedule.jobs, @batch))
 
   // Other threads only help while two heavy jobs are left.
   var start: Size = 0
   while heavy_left > 1 {
-    invariant start <= turns.size and @started == old @started + turns[..start]
+    invariant start <= turns.size and @started == ahead + turns[..start]
     invariant turns_of(@schedule.jobs, @batch) == turns
       and @schedule.can_fall_back(@batch, @loads, start)
 
@@ -134,7 +167,7 @@ inline fn Schedule.gather(
   proved require first < end
 
   claim are_waiting(turns_of(@jobs, batch), old waiting, first, end)
-  claim @can_fall_back(batch, loads, 0)
+  claim @can_fall_back(batch, loads, 0) and @are_marked(batch, loads)
 
   batch.clear()
   loads.clear()
@@ -143,7 +176,7 @@ inline fn Schedule.gather(
     invariant first <= index < end
       and are_waiting(turns_of(@jobs, batch), old waiting, first, index)
     invariant every b: Size { b < index or waiting.waiting(b) == (old waiting).waiting(b) }
-    invariant @can_fall_back(batch, loads, 0)
+    invariant @can_fall_back(batch, loads, 0) and @are_marked(batch, loads)
 
     block = @blocks[index]
     var bits = block.take_from(edit waiting, index)
@@ -152,7 +185,7 @@ inline fn Schedule.gather(
     spec all = before + turns_in(index, bits)
     while bits != 0 {
       invariant block.has_all(bits) and turns_of(@jobs, batch) + turns_in(index, bits) == all
-      invariant @can_fall_back(batch, loads, 0)
+      invariant @can_fall_back(batch, loads, 0) and @are_marked(batch, loads)
 
       proof lowest_in_block(self, index, bits)
       position = bits.trailing_zeros()
@@ -169,6 +202,45 @@ inline fn Schedule.gather(
     if next >= end { return heavy_count }
     index = next
   }
+}
+
+// Runs the batch's jobs that have deadlines, one after another, and leaves just the others in it.
+fn Runtime.run_deadlines(edit self, at: Int, is_late: fn(Due) -> Bool) {
+  proved require @schedule.can_fall_back(@batch, @loads, 0), @schedule.are_marked(@batch, @loads)
+
+  spec turns = old turns_of(@schedule.jobs, @batch)
+  claim @started == old @started + @schedule.picked(turns, true)
+  claim turns_of(@schedule.jobs, @batch) == @schedule.picked(turns, false)
+  claim @loads.size == @batch.size and every load in @loads { not load.has_deadline }
+
+  var now = Instant {
+    at,
+    input_signals: @schedule.input_signals,
+    wakes: @schedule.wakes,
+    signals: replace(edit @signals, Signals {}),
+  }
+
+  var kept: Size = 0
+  for k in 0..@batch.size {
+    invariant kept <= k and @batch.size == turns.size and @loads.size == turns.size
+    invariant every j in k..turns.size { @batch[j] == old @batch[j] and @loads[j] == old @loads[j] }
+    invariant every j in 0..kept { not @loads[j].has_deadline }
+    invariant @started == old @started + @schedule.picked(turns[..k], true)
+    invariant turns_of(@schedule.jobs, @batch[..kept]) == @schedule.picked(turns[..k], false)
+
+    if @loads[k].has_deadline {
+      id = @schedule.job_to_run(@batch[k], at, is_late, edit now.signals.ready)
+      proof one_turn(@schedule.jobs, id)
+      run_jobs(@schedule.jobs, id, 1, edit @states, 0, edit now, edit @started)
+    } else {
+      (@batch[kept], @loads[kept]) = (@batch[k], @loads[k])
+      kept += 1
+    }
+  }
+
+  @batch.truncate(kept)
+  @loads.truncate(kept)
+  @signals = take now.signals
 }
 
 // Runs the batch's jobs from `start` on, one after another.
@@ -393,10 +465,13 @@ spec fn has_started(before: [Int], after: [Int], waiting: ReadySet, first: Int, 
 }
 
 spec fn are_waiting(turns: [Int], waiting: ReadySet, first: Int, end: Int) -> Bool {
-  ready.is_rising(turns)
-    and (every turn in turns {
-      first * 64 <= turn < end * 64 and has_bit(waiting.waiting(turn / 64), turn % 64)
-    })
+  ready.is_rising(turns) and are_just(turns, waiting, first, end)
+}
+
+spec fn are_just(turns: [Int], waiting: ReadySet, first: Int, end: Int) -> Bool {
+  (every turn in turns {
+    first * 64 <= turn < end * 64 and has_bit(waiting.waiting(turn / 64), turn % 64)
+  })
     and every block in first..end {
       every p in 0..64 {
         if has_bit(waiting.waiting(block), p) { turns.has(block * 64 + p) }
@@ -412,9 +487,29 @@ spec fn turns_of<State: Owned + Copy, Value: Owned + Copy>(
 }
 
 // Some turns are in order, and all come before the next block that's to run, if there is one.
-spec fn rise_to(turns: [Int], next: Int?) -> Bool {
-  ready.is_rising(turns)
+spec fn Schedule.rise_to(self, turns: [Int], next: Int?) -> Bool {
+  @are_in_order(turns)
     and if next is some(block) {
       every turn in turns { turn < block * 64 }
     }
+}
+
+// Turns rise, except that one with a deadline may go ahead of those in its level that have none.
+spec fn Schedule.are_in_order(self, turns: [Int]) -> Bool {
+  every later in 0..turns.size {
+    every earlier in 0..later { @may_go_before(turns[earlier], turns[later]) }
+  }
+}
+
+spec fn Schedule.may_go_before(self, a: Int, b: Int) -> Bool {
+  a < b
+    or (@has_deadline(a)
+      and not @has_deadline(b)
+      and b >= 0
+      and @blocks.get(b / 64) is some(block)
+      and a < block.level_end * 64)
+}
+
+spec fn Schedule.has_deadline(self, turn: Int) -> Bool {
+  turn >= 0 and @blocks.get(turn / 64) is some(block) and has_bit(block.with_deadline, turn % 64)
 }

@@ -153,12 +153,14 @@ spec fn are_numbered<State: Owned + Copy, Value: Owned + Copy>(
   opaque
 
   every b, block in blocks {
-    b < block.level_end <= blocks.size and every p in 0..block.last_position + 1 {
-      turn_of(jobs, block.first_job + p) == b * 64 + p
-        and if has_bit(block.with_deadline, p) {
-          has_fallback(jobs, deadlines, block.first_job + p)
-        }
-    }
+    b < block.level_end <= blocks.size
+      and (every c in b..block.level_end { blocks[c].level_end == block.level_end })
+      and every p in 0..block.last_position + 1 {
+        turn_of(jobs, block.first_job + p) == b * 64 + p
+          and if has_bit(block.with_deadline, p) {
+            has_fallback(jobs, deadlines, block.first_job + p)
+          }
+      }
   }
 }
 

@@ -38,7 +38,8 @@ pub fn Design.replay<State: Owned + Copy, Value: Owned + Copy, E>(
 ) fails DesignError | BadRecording | E {
   require threads >= 1
 
-  var runtime = @start(threads)
+  // The misses are already known, so it doesn't matter when a reaction starts.
+  var runtime = @start(threads, judge_together: true)
   is_in_order = @check_recording(recording)
   sorted: List<Event<Value>> = if is_in_order { [] } else { inputs_in_order(recording) }
   events = if is_in_order { recording } else { sorted[..] }

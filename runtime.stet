@@ -17,6 +17,7 @@ pub type Refusal = gate.Refusal
 pub type Runtime<State: Owned + Copy, Value: Owned + Copy> {
   schedule: Schedule<State, Value>,
   threads: Size,
+  judge_together: Bool,
   states: List<State>,
   signals: Signals<Value>,
   agenda: Agenda<Value>,
@@ -35,23 +36,27 @@ pub type Runtime<State: Owned + Copy, Value: Owned + Copy> {
   claim @agenda.earliest() > @gate.sealed
   claim every method { @gate.sealed >= old @gate.sealed }
 
-  // Its schedule never changes, and an instant's reactions start in the order of their turns.
+  // Its schedule never changes, and an instant's reactions start in order.
   claim every pub method {
     identical(@schedule, old @schedule)
-      and if ready.is_rising(old @started) { ready.is_rising(@started) }
+      and if @schedule.are_in_order(old @started) { @schedule.are_in_order(@started) }
   }
 
-// Returns a runtime at time zero, which shares each level among at most `threads` threads. Each
-// needs a core, or shares wait for each other after their deadlines were judged. So ask for no more
-// than are free, and for one inside `tasks.isolated`, a worker or a server's request. A thread of
-// `cores.each` holds a core even while it sleeps, and one of `cores.with_threads` doesn't. A design
+// Returns a runtime at time zero, which shares each level among at most `threads` threads. A design
 // can be started any number of times.
-pub fn Design.start(self, threads: Size = 1) -> Runtime<State, Value> fails DesignError {
+//
+// Wherever a reaction can be late, those with deadlines run one after another, and each starts as
+// soon as it has been judged. With `judge_together` they run side by side instead. Each thread then
+// needs a free core, or a reaction can start late with no fallback and no miss. README.md says when
+// it won't get one.
+pub fn Design.start(self, threads: Size = 1, judge_together: Bool = false) -> Runtime<State, Value>
+    fails DesignError {
   require threads >= 1
 
   claim if succeeds {
     @is_scheduled_by(result.schedule, threads)
       and result.threads == threads
+      and result.judge_together == judge_together
       and result.started == []
   }
 
@@ -60,7 +65,8 @@ pub fn Design.start(self, threads: Size = 1) -> Runtime<State, Value> fails Desi
 
   (schedule, signals, agenda) = @schedule(threads)
   states = @components.map(component => component.state)
-  Runtime { schedule, threads, states, signals, agenda, gate: Gate.new(@sensors.size) }
+  gate = Gate.new(@sensors.size)
+  Runtime { schedule, threads, judge_together, states, signals, agenda, gate }
 }
 
 pub fn Runtime.state(self, component: Component) -> read State { @states[component.id] }
@@ -93,13 +99,13 @@ pub fn Runtime.finished_through(self) -> Duration { @gate.sealed * 1us }
 
 // Runs every instant up to and including `through`, as fast as it can, and passes each one's events
 // to `emit` once it's over. If `emit` fails, the next run begins by offering it that event again.
-// No reaction is ever late in such a run.
+// No reaction is ever late in such a run, so those with deadlines run side by side too.
 pub fn Runtime.run<State: Owned + Copy, Value: Owned + Copy, E>(
   edit self,
   through: Duration,
   emit: fn(Event<Value>) fails E,
 ) fails E {
-  @run_with_deadlines(through, _ => false, emit)
+  @run_through(through, judge_together: true, _ => false, emit)
 }
 
 // Like `run`, but asks `is_late` before each reaction that has a deadline. That's the only way for
@@ -114,22 +120,32 @@ pub fn Runtime.run_with_deadlines<State: Owned + Copy, Value: Owned + Copy, E>(
   spec end = max(old @gate.sealed, through.micros())
   claim if succeeds { @gate.sealed == end } else { @gate.sealed <= end }
 
+  @run_through(through, @judge_together, is_late, emit)
+}
+
+fn Runtime.run_through<State: Owned + Copy, Value: Owned + Copy, E>(
+  edit self,
+  through: Duration,
+  judge_together: Bool,
+  is_late: fn(Due) -> Bool,
+  emit: fn(Event<Value>) fails E,
+) fails E {
   loop {
     @report(emit)
     at = @agenda.next_time() else break
     if at > through.micros() { break }
-    @run_instant(at, is_late)
+    @run_instant(at, judge_together, is_late)
   }
 
   @gate.seal(through.micros())
 }
 
-inline fn Runtime.run_instant(edit self, at: Int, is_late: fn(Due) -> Bool) {
+inline fn Runtime.run_instant(edit self, at: Int, judge_together: Bool, is_late: fn(Due) -> Bool) {
   proved require @agenda.next_time() == at
 
   // No instant is run twice, and within one, no reaction starts twice or out of turn.
   claim old @gate.sealed < at and @gate.sealed == at
-  claim ready.is_rising(@started)
+  claim @schedule.are_in_order(@started)
 
   @started = proof_only([])
   @gate.seal(at)
@@ -138,13 +154,13 @@ inline fn Runtime.run_instant(edit self, at: Int, is_late: fn(Due) -> Bool) {
   // A job only wakes jobs of later blocks, so one pass from the front finds them all.
   var next = @signals.ready.first(0)
   while next is some(block) and block < @schedule.first_reading_block {
-    invariant @gate.sealed == at and rise_to(@started, next)
+    invariant @gate.sealed == at and @schedule.rise_to(@started, next)
 
     next = if block >= @schedule.blocks.size {
       @postpone(block, at)
       @signals.ready.first(block + 1)
     } else if @schedule.blocks[block].may_be_shared {
-      @run_shared_level(block, at, is_late)
+      @run_shared_level(block, at, judge_together, is_late)
     } else {
       @run_here(block, at, is_late)
     }
@@ -161,7 +177,7 @@ pub proof fn reactions_follow_their_feeders<State: Owned + Copy, Value: Owned + 
   runtime: Runtime<State, Value>,
 ) {
   require design.is_scheduled_by(runtime.schedule, runtime.threads),
-    ready.is_rising(runtime.started)
+    runtime.schedule.are_in_order(runtime.started)
 
   spec (teams, turns) = (runtime.schedule.teams, runtime.started)
   claim every j in 0..turns.size {

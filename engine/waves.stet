@@ -3,7 +3,8 @@
 // Only the calling thread can read a clock, so a job is judged late or not just before its *wave*
 // begins. A wave has a *share* of jobs for each thread. For that judgment to be fair, a job with a
 // deadline never comes after a heavy one in its share, or after many light ones. It starts another
-// share, or another wave.
+// share, or another wave. A share can still wait for a core, so such a job only comes here if its
+// caller asked for that, or if no clock is being read.
 
 const max_light_ahead = 32
 

@@ -69,6 +69,7 @@ proof fn block_is_numbered<State: Owned + Copy, Value: Owned + Copy>(
 
   spec block = schedule.blocks[index]
   claim index < block.level_end <= schedule.blocks.size
+  claim every c in index..block.level_end { schedule.blocks[c].level_end == block.level_end }
   claim every p in 0..block.last_position + 1 {
     turn_of(schedule.jobs, block.first_job + p) == index * 64 + p
       and if has_bit(block.with_deadline, p) {
@@ -203,4 +204,49 @@ spec fn Schedule.can_fall_back(self, batch: [u32], loads: [waves.Load], start: I
   start >= 0 and loads.size == batch.size and every k in start..batch.size {
     if loads[k].has_deadline { has_fallback(@jobs, @deadlines, batch[k]) }
   }
+}
+
+// Just the jobs of a batch that have deadlines are marked as such.
+spec fn Schedule.are_marked(self, batch: [u32], loads: [waves.Load]) -> Bool {
+  loads.size == batch.size
+    and every k, id in batch { loads[k].has_deadline == @has_deadline(turn_of(@jobs, id)) }
+}
+
+// The turns that have a deadline, or those that have none.
+spec fn Schedule.picked(self, turns: [Int], with_deadline: Bool) -> [Int] {
+  turns.filter(turn => @has_deadline(turn) == with_deadline)
+}
+
+proof fn picks_are_rising<State: Owned + Copy, Value: Owned + Copy>(
+  schedule: Schedule<State, Value>,
+  turns: [Int],
+  with_deadline: Bool,
+) {
+  require ready.is_rising(turns)
+  decreases turns.size
+
+  claim ready.is_rising(schedule.picked(turns, with_deadline))
+
+  if turns.size > 0 {
+    picks_are_rising(schedule, turns[..turns.size - 1], with_deadline)
+  }
+}
+
+// A level's waiting jobs are still in order when those with deadlines go first.
+proof fn deadlines_may_go_first<State: Owned + Copy, Value: Owned + Copy>(
+  schedule: Schedule<State, Value>,
+  turns: [Int],
+  waiting: ReadySet,
+  first: Int,
+) {
+  require 0 <= first < schedule.blocks.size
+  require are_waiting(turns, waiting, first, schedule.blocks[first].level_end)
+
+  spec sorted = schedule.picked(turns, true) + schedule.picked(turns, false)
+  claim schedule.are_in_order(sorted)
+  claim are_just(sorted, waiting, first, schedule.blocks[first].level_end)
+
+  block_is_numbered(schedule, first)
+  picks_are_rising(schedule, turns, true)
+  picks_are_rising(schedule, turns, false)
 }

@@ -34,8 +34,8 @@ fn slow_deadlines() -> Design<F64, F64> {
   design
 }
 
-fn served(design: Design<F64, F64>) -> List<Event<F64>> {
-  var runtime = design.start(threads: 4), events = List<Event<F64>>()
+fn served(design: Design<F64, F64>, judge_together: Bool = false) -> List<Event<F64>> {
+  var runtime = design.start(threads: 4, judge_together), events = List<Event<F64>>()
   with Sensors = runtime.inbox(patience: 0s) {
     runtime.serve(Sensors, 0s, event => events.push(event))
   }
@@ -57,19 +57,33 @@ fn are_later_ones_missed(design: Design<F64, F64>, events: [Event<F64>]) -> Bool
     and sent == List.filled_by(4, k => if missed.has(u32(k)) { from_fallback } else { from_body })
 }
 
+// A busy machine can make any one try late.
+fn are_none_missed_together(design: Design<F64, F64>) -> Bool {
+  for _ in 0..30 {
+    events = served(design, judge_together: true)
+    if events.size == 4 and events.all(event => event is :command(it) and it.value == from_body) {
+      return true
+    }
+  }
+
+  false
+}
+
 fn main() -> u8 {
   design = slow_deadlines()
   with_all_cores = served(design)
   isolated = tasks.isolated(() => served(design))
+  is_on_time_together = are_none_missed_together(design)
   cores.at_most(1)
   checks = [
     ("late ones miss with all cores", are_later_ones_missed(design, with_all_cores)),
     ("late ones miss when isolated", are_later_ones_missed(design, isolated)),
     ("late ones miss with one core", are_later_ones_missed(design, served(design))),
+    ("none miss when they're judged together", is_on_time_together),
   ]
 
   for (name, holds) in checks {
-    if not holds { Log.line("it isn't true that {name}") }
+    if not holds { Log.line("failed: {name}") }
   }
 
   if checks.all(((_, holds)) => holds) { 0 } else { 1 }

@@ -12,7 +12,7 @@ fn grind(edit state: F64, edit _now: Instant<F64>, roots: Size) {
 data Kind { count: Size, roots: Size, weight: Weight }
 
 // Runs reactions of each kind, all in one level.
-fn last_one_misses(kinds: [Kind], threads: Size) -> Bool {
+fn last_one_misses(kinds: [Kind], threads: Size, judge_together: Bool) -> Bool {
   var design = Design<F64, F64>.new(), last_id = -1
   for Kind { count, roots, weight } in kinds {
     for _ in 0..count {
@@ -24,7 +24,7 @@ fn last_one_misses(kinds: [Kind], threads: Size) -> Bool {
     }
   }
 
-  var runtime = design.start(threads), has_missed = false
+  var runtime = design.start(threads, judge_together), has_missed = false
   start = Clock.monotonic()
   runtime.run_with_deadlines(
     0s,
@@ -38,11 +38,12 @@ fn last_one_misses(kinds: [Kind], threads: Size) -> Bool {
 }
 
 fn main() -> u8 {
-  for threads in [1, 2, 3] {
+  for (threads, together) in [(1, false), (2, false), (3, false), (2, true), (3, true)] {
     // Each of these takes tens of milliseconds, and there's one more than there are threads.
     if not last_one_misses(
       [Kind { count: threads + 1, roots: 10_000_000, weight: :heavy }],
       threads,
+      together,
     ) {
       Log.line("on {threads} threads, a reaction behind a heavy one didn't take its fallback")
       return 1
@@ -50,7 +51,11 @@ fn main() -> u8 {
 
     // These take as long all together, though each is well under a microsecond.
     crowd = Kind { count: 100_000, roots: 100, weight: :light }
-    if not last_one_misses([crowd, Kind { count: 2, roots: 1000, weight: :heavy }], threads) {
+    if not last_one_misses(
+      [crowd, Kind { count: 2, roots: 1000, weight: :heavy }],
+      threads,
+      together,
+    ) {
       Log.line("on {threads} threads, a reaction behind many light ones didn't take its fallback")
       return 1
     }

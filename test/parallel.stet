@@ -3,10 +3,11 @@
 
 import cores
 import io
-import reactor { Design, Instant }
+import reactor { Design, Inbox, Instant }
 import tasks
 import unix
 
+locked port Sensors = Inbox<F64>
 locked port SensorThreads = cores.Crew<Int>
 locked port Stop = Flag { stop, is_stopped }
 
@@ -20,33 +21,46 @@ fn grind(edit state: F64, edit _now: Instant<F64>) {
   for _ in 0..10_000_000 { state = (state + 1.0).sqrt() }
 }
 
+fn rest(edit _state: F64, edit _now: Instant<F64>) {}
+
+type Use = run | replay | serve | serve_judged_together
+
 // Returns the calling thread's nanoseconds for an instant. Each "H" in `layout` is a component with
-// a heavy reaction, and each "." is one with none.
-fn callers_time(layout: Str, threads: Size, is_replay: Bool) -> Int {
+// a slow reaction, and each "." is one with none. "D" has a slow one with a deadline of 5 ms, and
+// "d" a quick one. Those take as long when they're late, so that a miss can't pass for sharing.
+fn callers_time(layout: Str, threads: Size, how: Use) -> Int {
   var design = Design<F64, F64>.new()
   for k, kind in layout.bytes {
     component = design.component("part{k}", 0.0)
-    if kind == 'H' {
-      design.reaction(component, "grind", grind, timers: [design.timer(component, none)])
+    if kind == '.' { continue }
+    timers = [design.timer(component, none)]
+    if kind == 'd' {
+      design.set_deadline(design.reaction(component, "rest", rest, [], timers, :light), 5ms, rest)
+    } else {
+      reaction = design.reaction(component, "grind", grind, [], timers)
+      if kind == 'D' { design.set_deadline(reaction, 5ms, grind) }
     }
   }
 
-  var runtime = design.start(threads)
+  var runtime = design.start(threads, judge_together: how == :serve_judged_together)
   start = unix.Process.read_clock(:thread)
-  if is_replay {
-    design.replay([], 0s, threads, _ => {})
-  } else {
-    runtime.run(0s, _ => {})
+  match how {
+    :run => runtime.run(0s, _ => {})
+    :replay => design.replay([], 0s, threads, _ => {})
+    // allow(per-core-state): Only the thread that serves uses this inbox.
+    :serve | :serve_judged_together => with Sensors = runtime.inbox(patience: 0s) {
+      runtime.serve(Sensors, 0s, _ => {})
+    }
   }
 
   unix.Process.read_clock(:thread) - start
 }
 
-// The caller's share is half. On a busy machine it may do both, or spin while it waits for the
-// other, so this has several tries.
-fn is_shared(layout: Str, is_replay: Bool) -> Bool {
+// The caller's share is at most half. On a busy machine it may do more, or spin while it waits for
+// the others, so this has several tries.
+fn is_shared(layout: Str, threads: Size, how: Use) -> Bool {
   for _ in 0..30 {
-    (alone, shared) = (callers_time(layout, 1, is_replay), callers_time(layout, 2, is_replay))
+    (alone, shared) = (callers_time(layout, 1, how), callers_time(layout, threads, how))
     if shared * 4 < alone * 3 { return true }
   }
 
@@ -63,7 +77,7 @@ fn is_shared_beside_sensors() -> Bool {
           if not SensorThreads.start(sensor) { panic("there's a thread for each sensor") }
         }
 
-        found = is_shared("HH", is_replay: false)
+        found = is_shared("HH", threads: 2, :run)
         Stop.stop()
         found
       },
@@ -81,9 +95,19 @@ fn main() -> u8 {
   }
 
   // Shares whose states are equal stretches of the list are started in another way than the rest.
-  for (layout, is_replay) in [("HH", false), ("HHHH", true), ("H...HHH", false)] {
-    if not is_shared(layout, is_replay) {
-      Log.line("the calling thread did all the work of {layout}")
+  cases = [
+    ("HH", 2, Use.run),
+    ("HHHH", 2, Use.replay),
+    ("H...HHH", 2, Use.run),
+    ("DDDD", 4, Use.run),
+    ("DDDD", 4, Use.replay),
+    ("DDDD", 4, Use.serve_judged_together),
+    ("dHdHdHdH", 4, Use.serve),
+  ]
+
+  for (layout, threads, how) in cases {
+    if not is_shared(layout, threads, how) {
+      Log.line("the calling thread did all the work of {layout} in {how.name}")
       return 1
     }
   }

@@ -15,7 +15,7 @@ fn main() -> u8 {
     }
 
     for threads in [2, 3, 4, 16] {
-      if network.run(wired, threads) != alone {
+      if [false, true].any(together => network.run(wired, threads, together) != alone) {
         Log.line("seed {seed} gives other events on {threads} threads")
         return 1
       }

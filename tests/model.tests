@@ -15,14 +15,16 @@ test "the runtime agrees with the model, on any number of threads" (
   wired = network.wired()
   events = network.run(wired, threads: 1)
   expect agrees(network, wired, events)
-  for threads in [2, 3, 16] { expect network.run(wired, threads) == events }
+  for threads in [2, 3, 16] {
+    for together in [false, true] { expect network.run(wired, threads, together) == events }
+  }
 }
 
 test "it agrees when levels are wider than a word of the ready set" {
   network = random_network(each(1, 2), 400, end: 12)
   wired = network.wired()
   expect wired.design.levels().any(level => level.size > 64)
-  expect agrees(network, wired, network.run(wired, threads: each(1, 4)))
+  expect agrees(network, wired, network.run(wired, threads: each(1, 4), each(false, true)))
 }
 
 test "it agrees when a few heavy reactions are among long runs of light ones" {
@@ -36,7 +38,9 @@ test "it agrees when a few heavy reactions are among long runs of light ones" {
   wired = network.wired()
   events = network.run(wired, threads: 1)
   expect agrees(network, wired, events)
-  for threads in [2, 4] { expect network.run(wired, threads) == events }
+  for threads in [2, 4] {
+    for together in [false, true] { expect network.run(wired, threads, together) == events }
+  }
 }
 
 test "it doesn't matter how a run is cut up, or how early readings come" (
@@ -72,8 +76,8 @@ test "an instant's misses come level by level" (seed: Int) {
   expect misses.is_sorted()
 }
 
-fn deadlines_judged(network: Network, wired: Wired, threads: Size) -> List<Due> {
-  var runtime = wired.design.start(threads), judged = List<Due>()
+fn deadlines_judged(network: Network, wired: Wired, threads: Size, together: Bool) -> List<Due> {
+  var runtime = wired.design.start(threads, together), judged = List<Due>()
   for sample in network.samples {
     runtime.inject(wired.sensors[sample.sensor], sample.at * 1us, sample.value)
   }
@@ -93,9 +97,13 @@ fn deadlines_judged(network: Network, wired: Wired, threads: Size) -> List<Due> 
 test "each deadline is judged once, and in the same order on any number of threads" (seed: Int) {
   network = random_network(seed, 12, end: 30)
   wired = network.wired()
-  judged = deadlines_judged(network, wired, threads: 1)
+  judged = deadlines_judged(network, wired, threads: 1, together: false)
   expect judged.all(due => judged.count(other => other == due) == 1)
-  for threads in [2, 16] { expect deadlines_judged(network, wired, threads) == judged }
+  for threads in [2, 16] {
+    for together in [false, true] {
+      expect deadlines_judged(network, wired, threads, together) == judged
+    }
+  }
 }
 
 data Jammed {}

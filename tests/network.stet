@@ -206,8 +206,13 @@ fn position<T: Equal>(handles: [T], handle: T) -> Int {
 }
 
 // Runs a network on the real runtime, with all of its readings injected beforehand.
-pub fn Network.run(self, wired: Wired, threads: Size) -> List<Event<u64>> {
-  var runtime = wired.design.start(threads), events = List<Event<u64>>()
+pub fn Network.run(
+  self,
+  wired: Wired,
+  threads: Size,
+  judge_together: Bool = false,
+) -> List<Event<u64>> {
+  var runtime = wired.design.start(threads, judge_together), events = List<Event<u64>>()
   for sample in @samples {
     runtime.inject(wired.sensors[sample.sensor], sample.at * 1us, sample.value)
   }

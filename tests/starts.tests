@@ -1,12 +1,13 @@
 // A reaction can't read a clock or log its start, but a panic shows which of two started first. A
 // test runs a parallel loop in order, as a computer with one free core does.
 
-import reactor { Instant, Weight }
+import reactor { Inbox, Instant, Weight }
 import runtime as process
 import sim
 import tasks
 import ./helpers { IntDesign }
 
+locked port Sensors = Inbox<Int>
 locked port Judged = Notes { add, has }
 
 type Notes { reactions: List<Int> = [] }
@@ -29,7 +30,8 @@ fn act(edit _state: Int, edit _now: Instant<Int>, role: Role) {
   }
 }
 
-fn run_level(kinds: [Kind], watched: Int, rival: Int, threads: Threads) {
+// One level, in which just two of the reactions panic.
+fn level(kinds: [Kind], watched: Int, rival: Int) -> IntDesign {
   var design = IntDesign.new()
   for k, kind in kinds {
     component = design.component("part{k}", 0)
@@ -39,27 +41,35 @@ fn run_level(kinds: [Kind], watched: Int, rival: Int, threads: Threads) {
     if kind.deadline != :no_deadline { design.set_deadline(reaction, 5ms, act(_, _, role)) }
   }
 
-  var runtime = design.start(threads)
-  runtime.run_with_deadlines(
-    0s,
-    due => {
-      Judged.add(due.reaction.id)
-      kinds[due.reaction.id].deadline == :missed
-    },
-    _ => {},
-  )
+  design
+}
+
+fn first_to_start<E: Copy>(run: concurrent fn() fails E) -> Role {
+  tasks.isolated(run) catch tasks.StopReport(_) {
+    message = process.last_stop()?.message else panic("it was stopped")
+    if message == "the watched one started" { return :watched }
+    if message == "its rival started" { return :rival }
+  }
+
+  panic("one of the two has to start")
 }
 
 // Whether a rival starts between the judging of one reaction and its start.
 fn is_overtaken(kinds: [Kind], watched: Int, rival: Int, threads: Threads) -> Bool {
   with Judged = Notes {} {
-    tasks.isolated(() => run_level(kinds, watched, rival, threads)) catch tasks.StopReport(_) {
-      message = process.last_stop()?.message else panic("it was stopped")
-      if message == "the watched one started" { return false }
-      if message == "its rival started" { return Judged.has(watched) }
-    }
+    first = first_to_start(() => {
+      var runtime = level(kinds, watched, rival).start(threads)
+      runtime.run_with_deadlines(
+        0s,
+        due => {
+          Judged.add(due.reaction.id)
+          kinds[due.reaction.id].deadline == :missed
+        },
+        _ => {},
+      )
+    })
 
-    panic("one of the two has to start")
+    first == :rival and Judged.has(watched)
   }
 }
 
@@ -71,4 +81,20 @@ test "a reaction that's been found on time waits for no other" (kinds: Level, th
       expect rival == watched or not is_overtaken(kinds, watched, rival, threads)
     }
   }
+}
+
+test "in service, quick deadlines start before the slow reactions that they alternate with" {
+  quick = Kind { weight: each(Weight.all), deadline: :met }
+  slow = Kind { weight: :heavy, deadline: :no_deadline }
+  kinds = List.filled_by(8, k => if k % 2 == 0 { quick } else { slow })
+  design = level(kinds, watched: each(0, 2, 4, 6), rival: each(1, 3, 5, 7))
+  sim.allow_panics(1)
+  first = first_to_start(() => {
+    var runtime = design.start(threads: 4)
+    with Sensors = runtime.inbox(patience: 0s) {
+      runtime.serve(Sensors, 0s, _ => {})
+    }
+  })
+
+  expect first == :watched
 }
