@@ -25,6 +25,9 @@ pub port type Inbox<Value: Owned + Copy> {
   }
   claim if @closes_at is some(end) { @latest_stamp <= end }
 
+  // None is later than `serve` goes by default.
+  claim every reading in @readings { reading.at <= forever }
+
   // No news is lost. Unless the server has been told to look, its alarm allows for all that the
   // sensors have said, and so `alarm.silence_is_safe` applies to each reading.
   claim @has_news or @alarm.is_sound(@gate, @patience)
