@@ -6,10 +6,6 @@
   reaction on it would pass a value on. Some runtimes refuse only a circle of reactions.
 - **What if a reading turns up after its instant has run?** SPEC.md doesn't say. It's refused, and
   the sensor's thread is told. The plant chooses how long each instant waits for its sensors.
-- **Should a stamp that's far from the present be refused?** None is. One that's years ahead, such
-  as a Unix time, shuts its sensor out: `inject_now` then stamps after it, and `close` waits for it.
-  An old one is run if the server has slept since, even after the patience, and only a deadline
-  shows that it's stale. The alternative is a limit each way, which the plant would have to choose.
 - **Should a handle from another design be refused?** It isn't, so two designs that are built alike
   can share handles. But a wrong one can reach another component's signal, and the commands may then
   depend on the number of threads. Refusing it would take an identity in each design and handle.
@@ -27,7 +23,7 @@
 3. A loop of connections without a delay is refused, and what's shown really is such a loop. No
    design is refused for a loop that it doesn't have.
 4. Time never runs backward. A reading is either handled at its own stamp or refused, and is never
-   dropped or moved in silence.
+   dropped or moved in silence. A refusal changes nothing.
 5. A late reaction takes its fallback in place of its body, never both, and the miss is recorded.
    That includes one that other reactions have made late, however few cores are free, unless the
    caller asked for deadlines to be judged together.
@@ -43,8 +39,9 @@
 - A deadline is on a reaction's start, and counts from the instant's stamp, so the wait for sensors is
   part of it. Starting exactly at the deadline is on time.
 - A controller that has fallen behind runs every instant that it owes, and skips no timer.
-- A reading may be stamped in the future, and waits for its time. Its sensor can't then send an
-  earlier one, and `inject_now` stamps after it.
+- A reading may be stamped in the future, up to the inbox's limit, and waits for its time. Its sensor
+  can't then send an earlier one, and `inject_now` stamps after it.
+- A reading is only refused as too far ahead if there's no other reason to refuse it.
 - In service, an instant runs and is reported as soon as it may. With `batch_reports`, a reading
   that starts no reaction and isn't passed on may wait up to 1 ms for the next real work, which then
   waits for its report.

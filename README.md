@@ -81,9 +81,14 @@ fn main() {
 | `design.start(threads, judge_together)`, `design.levels()` | Return a runtime, or its order of reactions. Both refuse a loop with no delay, and show its connections. |
 | `now.get`, `latest`, `is_due`, `time`, `set` | What a reaction can do. It can't reach a clock, a file or another component. |
 | `runtime.inject`, `run`, `run_with_deadlines` | Run on the bench, as fast as possible and with no clock. |
-| `runtime.inbox(patience)`, `runtime.serve` | Run on the real clock. An instant waits up to `patience` for silent sensors. |
+| `runtime.inbox(patience, max_ahead)`, `runtime.serve` | Run on the real clock. An instant waits up to `patience` for silent sensors. |
 | The inbox's `inject`, `inject_now`, `promise`, `close` | What sensor threads call. A reading is refused once the server has gone past its instant. |
 | `design.replay(recording, through, threads, emit)` | Runs a recording's readings and misses again. `bytes.encode` saves a recording exactly. |
+
+**A stamp may be at most a second ahead of the inbox's clock,** or `max_ahead` if you give that, and
+never later than `forever`. Otherwise the reading is refused as `:too_far_ahead`. So is `inject_now`,
+if its sensor has sent or promised so far ahead that its next stamp would be. Promises,
+`runtime.inject` and `replay` have no such limit.
 
 **Reactions with deadlines run one after another** in `serve` and `run_with_deadlines`. Each is
 judged and then started at once on the calling thread, however few cores are free, so a slow one can
@@ -169,8 +174,8 @@ tested.
 - A runtime's time never goes back, no instant is run twice, and nothing that's queued is ever at or
   before a time that has been run.
 - A reading is accepted exactly when its stamp is later than both the sealed time and what its
-  sensor has sent or promised, and the inbox is open. It's then kept as it came. A refusal changes
-  nothing.
+  sensor has sent or promised. An inbox also has to be open, and the stamp within its limit and no
+  later than `forever`. The reading is then kept as it came. A refusal changes nothing.
 - At each instant, the agenda gives up just the readings and delayed values that are due, and moves
   each timer that's due on by its period. That each queue's times rise is checked on every call.
 - An inbox hands over all of its readings as it seals a time. It seals no instant before its time,
@@ -207,6 +212,8 @@ It's only tested that `serve` sleeps and wakes by those, and notices a cancel be
   that other threads take their share, even beside sleeping sensor threads.
 - With racing sensor threads, exactly the accepted readings are run, and a replay gives the same
   events. That's simulated in the tests, and real in test/sensors.stet.
+- Whatever stamps a sensor sends, it's heard again a second later, and `serve` returns within a
+  second of the close.
 - The station gives the same events as a plain loop over its physics. test/station.sh runs its whole
   hour.
 - In simulation, each command goes out as soon as its instant may run and the server is free,
@@ -218,8 +225,8 @@ It's only tested that `serve` sleeps and wakes by those, and notices a cancel be
   judging and its start.
 
 **Checked at run time,** by a panic, besides the checks above: a reaction uses only its own
-component's ports and timers, it has something to start it, and no delay, period or deadline is out
-of range. A handle from another design is only caught by chance, and may otherwise stand for any of
+component's ports and timers, it has something to start it, and no delay, period, deadline or
+limit is out of range. A handle from another design is only caught by chance, and may otherwise stand for any of
 this design's, which can make the commands depend on the number of threads.
 
 This isn't a hard real-time system. The operating system can make any reaction late, which is what

@@ -10,6 +10,7 @@ part of reactor
 pub port type Inbox<Value: Owned + Copy> {
   timebase: Timebase,
   patience: Size,
+  max_ahead: Duration,
   gate: Gate,
   readings: List<Reading<Value>> = [],
   latest_stamp: Duration,
@@ -55,9 +56,18 @@ fn Timebase.now(self) -> Duration { @offset + (Clock.monotonic() - @origin) }
 // With `batch_reports`, the server wakes less often. A reading that starts no reaction and isn't
 // passed on may then wait up to a millisecond, and be reported just ahead of the next real work.
 // That work waits for those reports, so use it only if `emit` takes next to no time.
-pub fn Runtime.inbox(self, patience: Duration, batch_reports: Bool = false) -> Inbox<Value>
-    uses Clock, tasks {
-  require patience >= 0s
+//
+// A reading may be stamped up to `max_ahead` after the inbox's clock, and no later than `forever`.
+// So that's the longest that a wrong stamp can shut its sensor out, or hold up the close.
+pub fn Runtime.inbox(
+  self,
+  patience: Duration,
+  batch_reports: Bool = false,
+  max_ahead: Duration = 1s,
+) -> Inbox<Value> uses Clock, tasks {
+  require patience >= 0s, max_ahead >= 0s
+
+  claim result.max_ahead == max_ahead
 
   // It takes up where the runtime left off.
   claim identical(result.gate, @gate)
@@ -73,6 +83,7 @@ pub fn Runtime.inbox(self, patience: Duration, batch_reports: Bool = false) -> I
   Inbox {
     timebase: Timebase { origin: Clock.monotonic(), offset: max(@finished_through(), 0s) },
     patience: patience.micros(),
+    max_ahead,
     gate: @gate,
     latest_stamp: (@gate.promised.max() else 0) * 1us,  // Of the readings that are queued already
     is_quiet: if batch_reports { @schedule.is_quiet } else { @schedule.is_quiet.map(_ => false) },
@@ -85,11 +96,16 @@ pub fn Inbox.now(self) -> Duration uses Clock { @timebase.now() }
 
 // Adds a reading that its sensor has stamped.
 pub fn Inbox.inject(edit self, sensor: Sensor, at: Duration, take value: Value) fails Refusal
-    uses tasks {
+    uses Clock, tasks {
   // A reading is kept just as it came, or else refused, and only for a good reason.
+  spec is_open =
+    old @closes_at is none and at.micros() > max(old @gate.sealed, old @gate.promised[sensor.id])
   claim succeeds
-    == (old @closes_at is none
-      and at.micros() > max(old @gate.sealed, old @gate.promised[sensor.id]))
+    == (is_open
+      and last Timebase.now returned now
+      and at.micros() <= now.micros() + @max_ahead.micros()
+      and at <= forever)
+  claim (fails :too_far_ahead) == (is_open and fails)
   claim if succeeds {
     identical(@readings, old @readings + [Reading { at, sensor, value }])
   } else {
@@ -98,7 +114,7 @@ pub fn Inbox.inject(edit self, sensor: Sensor, at: Duration, take value: Value) 
 
   if @closes_at is not none { fail :closed }
   before = @gate.promised[sensor.id]
-  @gate.admit(sensor.id, at.micros())
+  @gate.admit(sensor.id, at.micros(), latest: min(@now() + @max_ahead, forever).micros())
   @readings.push(Reading { at, sensor, value })
   @latest_stamp = max(@latest_stamp, at)
   if @alarm.rings_for_promise(before, at.micros())
@@ -108,7 +124,7 @@ pub fn Inbox.inject(edit self, sensor: Sensor, at: Duration, take value: Value) 
 }
 
 // Stamps a reading with the present, or the first time after it that's open to its sensor, and
-// returns the stamp. It's only refused if the inbox is closed.
+// returns the stamp. It's only refused if the inbox is closed, or that time is too far ahead.
 pub fn Inbox.inject_now(edit self, sensor: Sensor, take value: Value) -> ignorable Duration
     fails Refusal uses Clock, tasks {
   at = @gate.first_open_time(sensor.id, @now().micros()) * 1us

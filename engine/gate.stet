@@ -11,9 +11,10 @@ pub type Gate { pub readonly sealed: Int, pub readonly promised: List<Int> }
   }
 
 pub type Refusal =
-  | too_late      // Its instant may already have run.
-  | out_of_order  // Its sensor has already sent, or ruled out, a reading at that time or later.
-  | closed        // The inbox takes no more readings.
+  | too_late       // Its instant may already have run.
+  | out_of_order   // Its sensor has already sent, or ruled out, a reading at that time or later.
+  | closed         // The inbox takes no more readings.
+  | too_far_ahead  // Its stamp is past the inbox's limit, or later than `forever`.
 
 Refusal is Shown {
   fn text(self) -> Text {
@@ -21,6 +22,7 @@ Refusal is Shown {
       :too_late => "the reading's instant has already passed"
       :out_of_order => "the reading's stamp isn't later than its sensor's last one"
       :closed => "the inbox is closed"
+      :too_far_ahead => "the reading's stamp is too far ahead of the clock"
     }
   }
 }
@@ -32,16 +34,17 @@ pub fn Gate.new(sensor_count: Size) -> Gate {
   Gate { sealed: -1, promised: List.filled(sensor_count, -1) }
 }
 
-pub fn Gate.admit(edit self, sensor: Size, at: Int) fails Refusal {
+pub fn Gate.admit(edit self, sensor: Size, at: Int, latest: Int = Int.max_value()) fails Refusal {
   require sensor < @promised.size
 
-  claim succeeds == (at > old @sealed and at > old @promised[sensor])
+  claim succeeds == (at > old @sealed and at > old @promised[sensor] and at <= latest)
   claim if fails { identical(self, old self) } else { @promised[sensor] == at }
   claim every other, through in old @promised { other == sensor or @promised[other] == through }
   claim @sealed == old @sealed
 
   if at <= @sealed { fail :too_late }
   if at <= @promised[sensor] { fail :out_of_order }
+  if at > latest { fail :too_far_ahead }
   @promised[sensor] = at
 }
 

@@ -32,7 +32,7 @@ fn lag(route: Route, stamp: Duration) -> Duration {
   }
 
   var runtime = design.start(), found = forever
-  with Sensors = runtime.inbox(patience: forever, batch_reports: true) {
+  with Sensors = runtime.inbox(patience: forever, batch_reports: true, max_ahead: stamp) {
     Sensors.inject(sensor, stamp, 1)
     Sensors.promise(sensor, forever)
     runtime.serve(Sensors, stamp + 950us, event => {

@@ -1,24 +1,24 @@
 // How far ahead of an inbox's clock a reading may be stamped.
 
-import reactor { Inbox, Refusal, Runtime, Sensor }
+import reactor { Event, Inbox, Refusal, Sensor }
 import sim
 import tasks
-import ./helpers { IntDesign }
+import ./helpers { IntDesign, commands_in, events_through }
 
 locked port Sensors = Inbox<Int>
 
 // One sensor, whose readings go straight to an actuator.
-fn meter() -> (Runtime<Int, Int>, Sensor) {
+fn meter() -> (IntDesign, Sensor) {
   var design = IntDesign.new()
   sensor = design.sensor()
   design.connect(sensor, design.actuator("dial"))
-  (design.start(), sensor)
+  (design, sensor)
 }
 
 test "a wild stamp is refused, and neither silences its sensor nor holds up the close" {
   sim.set_max_delay(0ms)
-  (started, sensor) = meter()
-  var runtime = started, reason = "", sent = List<(Duration, Int, Duration)>()
+  (design, sensor) = meter()
+  var runtime = design.start(), reason = "", sent = List<(Duration, Int, Duration)>()
   with Sensors = runtime.inbox(patience: 1ms) {
     Sensors.inject(sensor, 1_800_000_000s, 1) catch refusal { reason = "{refusal}" }
     expect reason == "the reading's stamp is too far ahead of the clock"
@@ -30,6 +30,74 @@ test "a wild stamp is refused, and neither silences its sensor nor holds up the 
 
     expect sent == [(100ms, 2, 100ms)] and Sensors.now() == 100ms
   }
+}
+
+test "a stamp may be right at the limit, and so may one that's made on arrival" {
+  sim.set_max_delay(0ms)
+  (design, sensor) = meter()
+  with Sensors = design.start().inbox(patience: 1ms) {
+    _ = tasks.sleep(2s)
+    expect Sensors.inject(sensor, 3s + 1us, 1) fails :too_far_ahead
+    expect Sensors.inject(sensor, 3s, 2) succeeds
+    expect Sensors.inject(sensor, 2.5s, 3) fails :out_of_order
+    expect Sensors.inject_now(sensor, 4) fails :too_far_ahead
+    _ = tasks.sleep(1ms)
+    Sensors.promise(sensor, 3001ms - 1us)
+    expect Sensors.inject_now(sensor, 5) == 3001ms
+  }
+}
+
+test "the caller may give another limit" {
+  sim.set_max_delay(0ms)
+  max_ahead = each(0s, 1h)
+  (design, sensor) = meter()
+  with Sensors = design.start().inbox(patience: 1ms, max_ahead: max_ahead) {
+    _ = tasks.sleep(2s)
+    expect Sensors.inject(sensor, 2s + max_ahead + 1us, 1) fails :too_far_ahead
+    expect Sensors.inject(sensor, 2s + max_ahead, 2) succeeds
+  }
+}
+
+test "a negative limit is out of range" {
+  runtime = meter().0.start()
+  limits = [0us, -1us]
+  sim.allow_panics(1)
+  stopped = limits.filter(max_ahead => {
+    tasks.isolated(() => { _ = runtime.inbox(patience: 0s, max_ahead: max_ahead) }) catch _ {
+      return true
+    }
+
+    false
+  })
+
+  expect stopped == [-1us]
+}
+
+test "no limit lets in a stamp after forever, and the other reasons come first" {
+  sim.set_max_delay(0ms)
+  (design, sensor) = meter()
+  with Sensors = design.start().inbox(patience: 1ms, max_ahead: forever) {
+    _ = tasks.sleep(2s)
+    expect Sensors.inject(sensor, forever + 1us, 1) fails :too_far_ahead
+    Sensors.promise(sensor, forever)
+    expect Sensors.inject_now(sensor, 2) fails :too_far_ahead
+    expect Sensors.inject(sensor, 5s, 3) fails :out_of_order
+    Sensors.promise(sensor, forever + 1h)
+    expect Sensors.inject(sensor, forever + 1s, 4) fails :out_of_order
+    Sensors.close()
+    expect Sensors.inject(sensor, forever + 2h, 5) fails :closed
+  }
+}
+
+test "the bench and a replay have no limit" {
+  at = each(1h, 1_800_000_000s)
+  (design, sensor) = meter()
+  var runtime = design.start(), replayed = List<Event<Int>>()
+  runtime.inject(sensor, at, 1)
+  events = events_through(edit runtime, at)
+  expect commands_in(events) == [(at, 1)]
+  design.replay(events, at, emit: event => replayed.push(event))
+  expect replayed == events
 }
 
 type Pause = Int where 0 <= it <= 700
@@ -66,8 +134,8 @@ test "whatever a sensor has sent, it's heard again in a second, and closing take
   steps: List<Step>,
 ) {
   sim.set_max_delay(0ms)
-  (started, sensor) = meter()
-  var runtime = started, ran = List<Duration>()
+  (design, sensor) = meter()
+  var runtime = design.start(), ran = List<Duration>()
   with Sensors = runtime.inbox(patience: 1ms) {
     (_, (accepted, closed_at)) = tasks.all(
       () => runtime.serve(Sensors, emit: event => if event is :reading(it) { ran.push(it.at) }),
