@@ -1,11 +1,12 @@
 // Handles from another design.
 
-import reactor { Instant, Output }
+import reactor { Actuator, Component, Inbox, Input, Instant, Output, Reaction, Sensor, Timer }
 import runtime as process
 import sim
 import tasks
 import ./helpers { IntDesign, Stage, commands_in, events_through }
 
+locked port Sensors = Inbox<Int>
 locked port Reports = Tally { add, count }
 
 type Tally { events: Int = 0 }
@@ -80,4 +81,211 @@ test "designs that are built alike share their handles" {
   design.reaction(only, "send", send_seven(_, _, stray), timers: [design.timer(only, none)])
   var runtime = design.start(threads: each(1, 2))
   expect commands_in(events_through(edit runtime, 0s)) == [(0s, 7)]
+}
+
+// The rest draws two designs, and tries each handle of one in the other. A handle fits if it equals
+// one of that design's own.
+
+type Owner = Int where 0 <= it < 3
+type Part = input(Owner) | output(Owner) | timer(Owner) | reaction(Owner) | sensor | delayed_sensor
+type Parts = List<Part> where it.size <= 8
+data Plan { last_component: Owner, parts: Parts }
+
+data Ports {
+  component: Component,
+  inputs: List<Input> = [],
+  outputs: List<Output> = [],
+  timers: List<Timer> = [],
+}
+
+data Built {
+  design: IntDesign,
+  owners: List<Ports>,
+  sensors: List<Sensor> = [],
+  actuators: List<Actuator> = [],
+  reactions: List<Reaction> = [],
+}
+
+fn idle(edit _state: Int, edit _now: Instant<Int>) {}
+
+fn Plan.built(self) -> Built {
+  var design = IntDesign.new()
+  owners = List.filled_by(@last_component + 1, _ => Ports { component: design.component("c", 0) })
+  var built = Built { design, owners }
+  for part in @parts { built.add(part) }
+
+  // Equal timers are one part, so each component is given both kinds.
+  for edit ports in built.owners {
+    for period in [none, some(1ms)] {
+      ports.timers.push(built.design.timer(ports.component, period))
+    }
+  }
+
+  built
+}
+
+fn Built.add(edit self, part: Part) {
+  owner = match part {
+    :input(k) | :output(k) | :timer(k) | :reaction(k) => k % @owners.size
+    :sensor | :delayed_sensor => 0
+  }
+
+  edit ports = @owners[owner]
+  match part {
+    :input(_) => ports.inputs.push(@design.input(ports.component, "in"))
+    :output(_) => ports.outputs.push(@design.output(ports.component, "out"))
+    :timer(_) => ports.timers.push(@design.timer(ports.component, 1ms))
+    :reaction(_) => {
+      timers = [@design.timer(ports.component, none)]
+      @reactions.push(@design.reaction(ports.component, "idle", idle, [], timers))
+    }
+    :sensor => @sensors.push(@design.sensor())
+    :delayed_sensor => {
+      (sensor, actuator) = (@design.sensor(), @design.actuator("gate"))
+      @design.connect(sensor, actuator, 1ms)
+      @sensors.push(sensor)
+      @actuators.push(actuator)
+    }
+  }
+}
+
+type Use = get(Input) | latest(Input) | set(Output) | is_due(Timer)
+
+fn use_handle(edit _state: Int, edit now: Instant<Int>, how: Use) {
+  match how {
+    :get(input) => _ = now.get(input)
+    :latest(input) => _ = now.latest(input)
+    :set(output) => now.set(output, 7)
+    :is_due(timer) => _ = now.is_due(timer)
+  }
+}
+
+// Each component runs a heavy reaction, so that their level is shared out on several threads.
+fn Built.expect_use(self, user: Ports, how: Use, fits: Bool) {
+  var design = copy @design
+  for ports in @owners {
+    timers = [design.timer(ports.component, none)]
+    if ports.component == user.component {
+      design.reaction(ports.component, "use", use_handle(_, _, how), [], timers)
+    } else {
+      design.reaction(ports.component, "idle", idle, [], timers)
+    }
+  }
+
+  for threads in [1, 2] {
+    expect fits != is_refused(() => {
+      var runtime = design.start(threads)
+      runtime.run(0s, _ => {})
+    })
+  }
+}
+
+test "on any number of threads, a reaction can use just the handles that fit its component" (
+  own: Plan,
+  other: Plan,
+  user: Owner,
+) {
+  (built, strays) = (own.built(), other.built())
+  ports = built.owners[user % built.owners.size]
+  for stray in strays.owners {
+    for input in stray.inputs {
+      built.expect_use(ports, :get(input), fits: ports.inputs.has(input))
+      built.expect_use(ports, :latest(input), fits: ports.inputs.has(input))
+    }
+
+    for output in stray.outputs {
+      built.expect_use(ports, :set(output), fits: ports.outputs.has(output))
+    }
+
+    for timer in stray.timers {
+      built.expect_use(ports, :is_due(timer), fits: ports.timers.has(timer))
+    }
+  }
+}
+
+// A call that fits may still fail, as a second connection does.
+fn Built.expect_call<E: Copy>(self, fits: Bool, call: concurrent fn(edit IntDesign) fails E) {
+  expect fits != is_refused(() => {
+    var design = copy @design
+    call(edit design) catch _ {}
+  })
+}
+
+test "a design takes just the components, ports and timers that fit it" (own: Plan, other: Plan) {
+  (built, strays) = (own.built(), other.built())
+  first = built.owners[0]
+  for stray in strays.owners {
+    owner = stray.component
+    fits = built.owners.any(ports => ports.component == owner)
+    built.expect_call(fits, (edit design) => { _ = design.input(owner, "in") })
+    built.expect_call(fits, (edit design) => { _ = design.output(owner, "out") })
+    built.expect_call(fits, (edit design) => { _ = design.timer(owner, none) })
+    built.expect_call(fits, (edit design) => { _ = design.start().state(owner) })
+
+    for input in stray.inputs {
+      built.expect_call(first.inputs.has(input), (edit design) => {
+        design.reaction(first.component, "idle", idle, inputs: [input])
+      })
+
+      built.expect_call(built.owners.any(ports => ports.inputs.has(input)), (edit design) => {
+        design.connect(design.sensor(), input)
+      })
+    }
+
+    for output in stray.outputs {
+      built.expect_call(built.owners.any(ports => ports.outputs.has(output)), (edit design) => {
+        design.connect(output, design.actuator("gate"))
+      })
+    }
+
+    for timer in stray.timers {
+      built.expect_call(
+        fits and built.owners.any(ports => ports.timers.has(timer)),
+        (edit design) => { design.reaction(owner, "idle", idle, timers: [timer]) },
+      )
+    }
+  }
+}
+
+test "the same goes for sensors, actuators and reactions" (own: Plan, other: Plan) {
+  (built, strays) = (own.built(), other.built())
+  for sensor in strays.sensors {
+    fits = built.sensors.has(sensor)
+    built.expect_call(fits, (edit design) => design.connect(sensor, design.actuator("gate")))
+    built.expect_call(fits, (edit design) => {
+      var runtime = design.start()
+      runtime.inject(sensor, 0s, 1)
+    })
+
+    for is_closed in [false, true] {
+      for call in InboxCall.all {
+        built.expect_call(fits, (edit design) => call_inbox(design, call, sensor, is_closed))
+      }
+    }
+  }
+
+  for actuator in strays.actuators {
+    fits = built.actuators.has(actuator)
+    built.expect_call(fits, (edit design) => design.connect(design.sensor(), actuator))
+    built.expect_call(fits, (edit design) => { _ = design.actuator_name(actuator) })
+  }
+
+  for reaction in strays.reactions {
+    fits = built.reactions.has(reaction)
+    built.expect_call(fits, (edit design) => design.set_deadline(reaction, 1ms, idle))
+    built.expect_call(fits, (edit design) => { _ = design.reaction_name(reaction) })
+  }
+}
+
+type InboxCall = inject | inject_now | promise
+
+fn call_inbox(design: IntDesign, call: InboxCall, sensor: Sensor, is_closed: Bool) {
+  with Sensors = design.start().inbox(patience: 0s) {
+    if is_closed { Sensors.close() }
+    match call {
+      :inject => Sensors.inject(sensor, 0s, 1)
+      :inject_now => _ = Sensors.inject_now(sensor, 1)
+      :promise => Sensors.promise(sensor, 0s)
+    }
+  }
 }
