@@ -6,9 +6,6 @@
   reaction on it would pass a value on. Some runtimes refuse only a circle of reactions.
 - **What if a reading turns up after its instant has run?** SPEC.md doesn't say. It's refused, and
   the sensor's thread is told. The plant chooses how long each instant waits for its sensors.
-- **Should a handle from another design be refused?** It isn't, so two designs that are built alike
-  can share handles. But a wrong one can reach another component's signal, and the commands may then
-  depend on the number of threads. Refusing it would take an identity in each design and handle.
 - **Should a reading be reported before its reactions run?** It's reported after them, so that a
   slow log doesn't make them late. So if one panics, the recording lacks the reading that caused it.
 - **Should an inbox close when `serve` fails or reaches `through`?** It stays open, so that serving
@@ -17,7 +14,7 @@
 
 ## Rules that must always hold
 1. The same stamped readings and recorded deadline misses give the same commands, in the same order,
-   on any number of threads.
+   on any number of threads. Whatever handles were used, they do that or else panic on all.
 2. A reaction runs only after everything that feeds it at that instant has finished, and at most
    once in an instant.
 3. A loop of connections without a delay is refused, and what's shown really is such a loop. No
@@ -49,4 +46,7 @@
   the inbox was made. Serving goes on until the last one's stamp.
 - A recording names sensors, reactions and actuators by the order in which they were added. To replay
   an old one on a changed design, add the new ones last.
+- Whether a handle fits depends only on this design, and not on which component had it in another.
+  A timer is the exception, since equal timers are one part: it has to be from the same component.
+- A recording that names a sensor or a deadline which the design lacks is refused, with no panic.
 - A panic in a reaction isn't caught, and ends the run.

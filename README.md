@@ -85,6 +85,11 @@ fn main() {
 | The inbox's `inject`, `inject_now`, `promise`, `close` | What sensor threads call. A reading is refused once the server has gone past its instant. |
 | `design.replay(recording, through, threads, emit)` | Runs a recording's readings and misses again. `bytes.encode` saves a recording exactly. |
 
+**Use a handle with the design that made it.** It has to name a part of its own kind there, and an
+input or an output has to belong to the component that uses it. Any other panics, at the latest when
+a reaction first uses it. But a handle is only a number, so a stray one that happens to fit isn't
+caught, and is taken as that part. That's how designs that are built alike can share handles.
+
 **A stamp may be at most a second ahead of the inbox's clock,** or `max_ahead` if you give that, and
 never later than `forever`. Otherwise the reading is refused as `:too_far_ahead`. So is `inject_now`,
 if its sensor has sent or promised so far ahead that its next stamp would be. Promises,
@@ -214,6 +219,8 @@ It's only tested that `serve` sleeps and wakes by those, and notices a cancel be
   events. That's simulated in the tests, and real in test/sensors.stet.
 - Whatever stamps a sensor sends, it's heard again a second later, and `serve` returns within a
   second of the close.
+- Each handle of one generated design is tried in another, in every call that takes it. Just those
+  that fit are accepted, on one thread or two.
 - The station gives the same events as a plain loop over its physics. test/station.sh runs its whole
   hour.
 - In simulation, each command goes out as soon as its instant may run and the server is free,
@@ -224,10 +231,10 @@ It's only tested that `serve` sleeps and wakes by those, and notices a cancel be
   too few cores, in test/crowded.stet. In generated levels, no reaction starts between another's
   judging and its start.
 
-**Checked at run time,** by a panic, besides the checks above: a reaction uses only its own
-component's ports and timers, it has something to start it, and no delay, period, deadline or
-limit is out of range. A handle from another design is only caught by chance, and may otherwise stand for any of
-this design's, which can make the commands depend on the number of threads.
+**Checked at run time,** by a panic, besides the checks above: each handle fits the design, a
+reaction uses only its own component's ports and timers, it has something to start it, and no delay,
+period, deadline or limit is out of range. It's proved that the tables which a reaction's handles
+are checked against agree with the design, and that none of its uses skips the check.
 
 This isn't a hard real-time system. The operating system can make any reaction late, which is what
 deadlines are for, and readings pile up in memory if the reactions can't keep up.

@@ -98,12 +98,12 @@ pub fn Design.component(edit self, name: Str, take state: State) -> Component {
 
 pub fn Design.input(edit self, owner: Component, name: Str) -> Input {
   @inputs.push(Inlet { name: @full_name(owner, name), component: owner.id })
-  Input { id: u32(@inputs.size - 1), component: owner.id }
+  Input { id: u32(@inputs.size - 1) }
 }
 
 pub fn Design.output(edit self, owner: Component, name: Str) -> Output {
   signal = @add_signal(:output(Outlet { name: @full_name(owner, name), component: owner.id }))
-  Output { signal, component: owner.id }
+  Output { signal }
 }
 
 // Adds a timer that's due at `first`, and then after each `period`. With no period it's due once.
@@ -114,6 +114,7 @@ pub fn Design.timer(edit self, owner: Component, period: Duration?, first: Durat
     and beat.first == first.micros()
     and beat.period == period.map(length => length.micros())
 
+  check_handle(owner.id < @components.size)
   beat = Beat { first: first.micros(), period: period.map(length => length.micros()) }
   Timer { signal: @shared_signal(:timer(beat)), component: owner.id }
 }
@@ -144,9 +145,11 @@ pub fn Design.reaction(
 ) -> ignorable Reaction {
   require inputs.size > 0 or timers.size > 0
 
-  if inputs.any(it => it.component != owner.id or @inputs[it.id].component != owner.id)
-      or timers.any(it => it.component != owner.id or @signals[it.signal] is not :timer(_)) {
-    panic("a reaction can only be started by its own component's inputs and timers")
+  if inputs.any(it => @inputs.get(it.id)?.component != owner.id)
+      or timers.any(
+        it => it.component != owner.id or @signals.get(it.signal) is not some(:timer(_))
+      ) {
+    panic("what starts a reaction is another component's, or isn't this design's")
   }
 
   id = u32(@reactions.size)
@@ -173,13 +176,20 @@ pub fn Design.set_deadline(
 ) {
   require deadline >= 0s
 
+  check_handle(reaction.id < @reactions.size)
   @reactions[reaction.id].fallback = Fallback { deadline, body: fallback }
 }
 
 // Returns a name such as "governor.regulate".
-pub fn Design.reaction_name(self, reaction: Reaction) -> Str { @reactions[reaction.id].name }
+pub fn Design.reaction_name(self, reaction: Reaction) -> Str {
+  check_handle(reaction.id < @reactions.size)
+  @reactions[reaction.id].name
+}
 
-pub fn Design.actuator_name(self, actuator: Actuator) -> Str { @actuators[actuator.id].name }
+pub fn Design.actuator_name(self, actuator: Actuator) -> Str {
+  check_handle(actuator.id < @actuators.size)
+  @actuators[actuator.id].name
+}
 
 // What a connection can start at, and what it can end at.
 type Start = output(Output) | sensor(Sensor)
@@ -225,6 +235,7 @@ pub fn Design.connect(edit self, from: any Source, to: any Destination, delay: D
   }
 
   end = to.as_end()
+  check_handle(@has_start(from.as_start()) and @has_end(end))
   if @inlet(end).signal != silent_signal { fail :connected_twice(@inlet(end).name) }
 
   source = @signal_at(from.as_start())
@@ -242,6 +253,20 @@ pub fn Design.levels(self) -> List<List<Text>> fails DesignError {
   @reactions_by_level().map(level => level.map(id => @reactions[id].name))
 }
 
+fn Design.has_start(self, start: Start) -> Bool {
+  match start {
+    :output(output) => @signals.get(output.signal) is some(:output(_))
+    :sensor(sensor) => sensor.id < @sensors.size
+  }
+}
+
+fn Design.has_end(self, end: End) -> Bool {
+  match end {
+    :input(input) => input.id < @inputs.size
+    :actuator(actuator) => actuator.id < @actuators.size
+  }
+}
+
 fn Design.signal_at(self, start: Start) -> u32 {
   match start {
     :output(output) => output.signal
@@ -257,6 +282,7 @@ fn Design.inlet(self, end: End) -> edit Inlet {
 }
 
 fn Design.full_name(self, owner: Component, name: Str) -> Text {
+  check_handle(owner.id < @components.size)
   "{@components[owner.id].name}.{name}"
 }
 

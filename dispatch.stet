@@ -12,13 +12,7 @@ fn Runtime.run_here(edit self, first: Size, at: Int, is_late: fn(Due) -> Bool) -
 
   claim @schedule.rise_to(@started, result)
 
-  var now = Instant {
-    at,
-    input_signals: @schedule.input_signals,
-    wakes: @schedule.wakes,
-    signals: replace(edit @signals, Signals {}),
-  }
-
+  var now = @schedule.instant(at, replace(edit @signals, Signals {}))
   var next: Size? = first
   while next is some(index)
       and @schedule.blocks.get(index) is some(block)
@@ -32,6 +26,11 @@ fn Runtime.run_here(edit self, first: Size, at: Int, is_late: fn(Due) -> Bool) -
 
   @signals = take now.signals
   next
+}
+
+// An instant as the reactions on the calling thread see it.
+inline fn Schedule.instant(self, at: Int, take signals: Signals<Value>) -> Instant<Value> {
+  Instant { at, taps: @taps, senders: @senders, wakes: @wakes, signals }
 }
 
 // Runs a block's waiting jobs, one after another.
@@ -213,13 +212,7 @@ fn Runtime.run_deadlines(edit self, at: Int, is_late: fn(Due) -> Bool) {
   claim turns_of(@schedule.jobs, @batch) == @schedule.picked(turns, false)
   claim @loads.size == @batch.size and every load in @loads { not load.has_deadline }
 
-  var now = Instant {
-    at,
-    input_signals: @schedule.input_signals,
-    wakes: @schedule.wakes,
-    signals: replace(edit @signals, Signals {}),
-  }
-
+  var now = @schedule.instant(at, replace(edit @signals, Signals {}))
   var kept: Size = 0
   for k in 0..@batch.size {
     invariant kept <= k and @batch.size == turns.size and @loads.size == turns.size
@@ -249,13 +242,7 @@ fn Runtime.run_rest(edit self, start: Size, at: Int, is_late: fn(Due) -> Bool) {
 
   claim @started == old @started + turns_of(@schedule.jobs, @batch[start..])
 
-  var now = Instant {
-    at,
-    input_signals: @schedule.input_signals,
-    wakes: @schedule.wakes,
-    signals: replace(edit @signals, Signals {}),
-  }
-
+  var now = @schedule.instant(at, replace(edit @signals, Signals {}))
   for k in start..@batch.size {
     var id = @batch[k]
     if @loads[k].has_deadline {
@@ -346,7 +333,8 @@ fn Schedule.run_share(
 
   var now = Instant {
     at,
-    input_signals: @input_signals,
+    taps: @taps,
+    senders: @senders,
     wakes: @wakes,
     shared_slots: slots,
     writes: outcome.writes.take(),

@@ -3,8 +3,8 @@
 part of reactor
 
 // One logical instant, as one component sees it. Using another component's port or timer panics,
-// since the schedule doesn't allow for that. An output is only read at later levels, so the
-// reactions of one level can't affect each other.
+// since the schedule doesn't allow for that, and so does a handle that doesn't fit the design. An
+// output is only read at later levels, so the reactions of one level can't affect each other.
 //
 // On the calling thread, this holds the runtime's own signals, and sets them directly. When a level
 // is shared out, `signals` is empty. Each thread then reads `shared_slots`, and holds back what it
@@ -12,7 +12,8 @@ part of reactor
 pub type Instant<Value: Owned + Copy> {
   at: Int,
   component: u32 = 0,
-  input_signals: [u32],
+  taps: [Tap],
+  senders: read List<Sender>,  // As a slice, this makes the plant about 5% slower.
   wakes: read Rows<ready.Group>,
   signals: Signals<Value> = Signals {},
   shared_slots: [Slot<Value>] = [],
@@ -51,16 +52,19 @@ pub inline fn Instant.latest(self, input: Input) -> Value? {
 }
 
 pub inline fn Instant.is_due(self, timer: Timer) -> Bool {
-  claim timer.component == @component
+  claim timer.component == @component and @senders.get(timer.signal) == by_timer
   claim @seen(timer.signal) is some(slot) and result == (slot.at == @at)
 
-  if timer.component != @component { panic("a reaction used another component's timer") }
+  if timer.component != @component or @senders.get(timer.signal) != by_timer {
+    panic("a reaction used another component's timer, or one that isn't this design's")
+  }
+
   @slot(timer.signal).at == @at
 }
 
 // Gives an output its value for this instant. If it's set again, only the last value is seen.
 pub inline fn Instant.set(edit self, output: Output, take value: Value) {
-  claim output.component == @component
+  claim @senders.get(output.signal) == Int(@component)
 
   // It's raised at once or held back to be raised later, and nothing else changes.
   claim identical(self, Instant { ..old self, signals: @signals, writes: @writes })
@@ -72,7 +76,10 @@ pub inline fn Instant.set(edit self, output: Output, take value: Value) {
       and identical(@signals, old @signals)
   }
 
-  if output.component != @component { panic("a reaction set another component's output") }
+  if @senders.get(output.signal) != Int(@component) {
+    panic("a reaction set another component's output, or one that isn't this design's")
+  }
+
   if output.signal < @signals.slots.size {
     @signals.raise(@wakes, output.signal, @at, value)
   } else {
@@ -85,8 +92,8 @@ inline fn Slot.value_at<Value: Copy>(self, at: Int) -> Value? {
 }
 
 inline fn Instant.signal_of(self, input: Input) -> u32 {
-  if input.component != @component { panic("a reaction read another component's input") }
-  @input_signals[input.id]
+  if @taps.get(input.id) is some(tap) and tap.component == @component { return tap.signal }
+  panic("a reaction read another component's input, or one that isn't this design's")
 }
 
 inline fn Instant.slot(self, signal: u32) -> read Slot<Value> {
@@ -126,8 +133,9 @@ spec fn Instant.seen(self, signal: Int) -> Slot<Value>? {
 
 // It only sees its own component's inputs.
 spec fn Instant.sees(self, input: Input) -> Slot<Value>? {
-  if input.component != @component { return none }
-  @seen(try @input_signals.get(input.id))
+  tap = try @taps.get(input.id)
+  if tap.component != @component { return none }
+  @seen(tap.signal)
 }
 
 // One slot has been set, and just the jobs in its row of wakes have been woken.

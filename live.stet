@@ -112,6 +112,7 @@ pub fn Inbox.inject(edit self, sensor: Sensor, at: Duration, take value: Value) 
     identical(self, old self)
   }
 
+  check_handle(sensor.id < @gate.promised.size)
   if @closes_at is not none { fail :closed }
   before = @gate.promised[sensor.id]
   @gate.admit(sensor.id, at.micros(), latest: min(@now() + @max_ahead, forever).micros())
@@ -127,6 +128,7 @@ pub fn Inbox.inject(edit self, sensor: Sensor, at: Duration, take value: Value) 
 // returns the stamp. It's only refused if the inbox is closed, or that time is too far ahead.
 pub fn Inbox.inject_now(edit self, sensor: Sensor, take value: Value) -> ignorable Duration
     fails Refusal uses Clock, tasks {
+  check_handle(sensor.id < @gate.promised.size)
   at = @gate.first_open_time(sensor.id, @now().micros()) * 1us
   @inject(sensor, at, value)
   at
@@ -135,6 +137,7 @@ pub fn Inbox.inject_now(edit self, sensor: Sensor, take value: Value) -> ignorab
 // Promises that a sensor has no more readings up to and including `through`, so that those instants
 // needn't wait for it. A sensor that samples every 10 ms can promise the next 9.999 ms each time.
 pub fn Inbox.promise(edit self, sensor: Sensor, through: Duration) uses tasks {
+  check_handle(sensor.id < @gate.promised.size)
   before = @gate.promised[sensor.id]
   @gate.promise(sensor.id, through.micros())
   if @alarm.rings_for_promise(before, through.micros()) { announce(edit @has_news, @news) }

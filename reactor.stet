@@ -21,10 +21,11 @@ import ./engine/ready { ReadySet }
 import ./engine/rows { Rows }
 import ./engine/waves
 
-// These handles are numbers within one Design. Use them only with that design and its runtimes.
+// These handles are numbers within one Design. One from another design panics, unless it happens to
+// name a part of its own kind in this one. Then it's taken as that part.
 pub type Component { id: u32 }
-pub type Input { id: u32, component: u32 }
-pub type Output { signal: u32, component: u32 }
+pub type Input { id: u32 }
+pub type Output { signal: u32 }
 pub type Timer { signal: u32, component: u32 }
 
 // Events name these three. Each kind's ids count from 0, in the order that they were added, so an
@@ -40,3 +41,7 @@ Output is Equal
 Timer is Equal
 Sensor is Equal
 Actuator is Equal
+
+inline fn check_handle(fits: Bool) {
+  if not fits { panic("a handle isn't this design's") }
+}

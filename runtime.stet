@@ -69,7 +69,10 @@ pub fn Design.start(self, threads: Size = 1, judge_together: Bool = false) -> Ru
   Runtime { schedule, threads, judge_together, states, signals, agenda, gate }
 }
 
-pub fn Runtime.state(self, component: Component) -> read State { @states[component.id] }
+pub fn Runtime.state(self, component: Component) -> read State {
+  check_handle(component.id < @states.size)
+  @states[component.id]
+}
 
 // Queues a reading for its instant. Each sensor's stamps have to rise, and be later than what has
 // already run.
@@ -87,6 +90,7 @@ pub fn Runtime.inject(edit self, sensor: Sensor, at: Duration, take value: Value
     other == sensor.id or identical(@agenda.readings_of(other), old @agenda.readings_of(other))
   }
 
+  check_handle(sensor.id < @gate.promised.size)
   @gate.admit(sensor.id, at.micros())
   @agenda.add_reading(sensor.id, at.micros(), value)
 }

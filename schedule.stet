@@ -15,12 +15,23 @@ type Schedule<State: Owned + Copy, Value: Owned + Copy> {
   first_command_block: Size,
   actuator_signals: List<u32>,
   wakes: Rows<ready.Group>,  // A row for each signal
-  input_signals: List<u32>,
+  taps: List<Tap>,           // One for each input
+  senders: List<Sender>,     // One for each signal
   sensor_signals: List<u32>,
   is_quiet: List<Bool>,  // Whether a sensor's readings wake nothing but their own reports
   teams: ProofOnly<List<Team>>,
 }
   claim are_numbered(@blocks, @jobs, @deadlines)
+
+// The signal that an input reads, and the component that may read it.
+data Tap { signal: u32, component: u32 }
+
+// What raises a signal: the component whose output it is, or one of two marks. It's a plain number
+// so that checking a handle takes one comparison.
+type Sender = Int
+
+const by_timer: Sender = -1
+const by_runtime: Sender = -2
 
 // Sends each value of `source` down one of the agenda's lanes, to come back as `signal`.
 data Postponement { source: u32, lane: u32, length: Length, signal: u32 }
@@ -73,7 +84,14 @@ fn Design.schedule(self, threads: Size) -> (Schedule<State, Value>, Signals<Valu
     first_command_block,
     actuator_signals,
     wakes: Rows.of(woken),
-    input_signals: @inputs.map(input => input.signal),
+    taps: @inputs.map(input => {
+      Tap { signal: input.signal, component: input.component else panic("an input has an owner") }
+    }),
+    senders: @signals.map(signal => match signal {
+      :output(outlet) => Int(outlet.component)
+      :timer(_) => by_timer
+      :silent | :sensor | :delayed(_) => by_runtime
+    }),
     sensor_signals: @sensors,
     is_quiet: @sensors.map(signal => woken[signal].size == 1),
     teams: proof_only(teams),
@@ -91,7 +109,20 @@ spec fn Design.is_scheduled_by(self, schedule: Schedule<State, Value>, threads: 
     and @has_jobs_for(schedule.teams, schedule.blocks, schedule.jobs, schedule.deadlines)
     and @has_wakes(schedule)
     and @has_delays(schedule.delays)
-    and schedule.input_signals == @inputs.map(input => input.signal)
+    and @has_owners(schedule.taps, schedule.senders)
+}
+
+// The tables that a reaction's handles are checked against say just what the design does.
+spec fn Design.has_owners(self, taps: [Tap], senders: [Sender]) -> Bool {
+  taps.size == @inputs.size
+    and (every id, tap in taps {
+      tap.signal == @inputs[id].signal and @inputs[id].component == tap.component
+    })
+    and senders.size == @signals.size
+    and every id, sender in senders {
+      (sender == by_timer) == (@signals[id] is :timer(_))
+        and if @signals[id] is :output(outlet) { sender == outlet.component } else { sender < 0 }
+    }
 }
 
 // There's a postponement for each delayed signal, and no other.
