@@ -1,16 +1,7 @@
 # Notes
 
 ## Open questions
-- **Which loops are refused?** SPEC.md says "a loop of connections without a delay". That's taken
-  literally: any circle of components that's joined by undelayed connections is refused, even if no
-  reaction on it would pass a value on. Some runtimes refuse only a circle of reactions.
-- **What if a reading turns up after its instant has run?** SPEC.md doesn't say. It's refused, and
-  the sensor's thread is told. The plant chooses how long each instant waits for its sensors.
-- **Should a reading be reported before its reactions run?** It's reported after them, so that a
-  slow log doesn't make them late. So if one panics, the recording lacks the reading that caused it.
-- **Should an inbox close when `serve` fails or reaches `through`?** It stays open, so that serving
-  can go on. But readings that it accepts meanwhile are lost, against rule 4, if the program drops
-  it and makes a new one.
+None.
 
 ## Rules that must always hold
 1. The same stamped readings and recorded deadline misses give the same commands, in the same order,
@@ -28,6 +19,8 @@
 ## Other rules
 - An instant is a whole number of microseconds. There are no steps within one, so a delay of zero is
   no delay, and a sensor has at most one reading in an instant.
+- Loops are refused by component: any circle of components that's joined by undelayed connections,
+  even if no reaction on it would pass a value on.
 - A component's reactions run in the order that they were added. If several set one output in an
   instant, only the last value goes anywhere.
 - An input or an actuator takes one connection. One with none is allowed, and never has a value.
@@ -36,12 +29,18 @@
 - A deadline is on a reaction's start, and counts from the instant's stamp, so the wait for sensors is
   part of it. Starting exactly at the deadline is on time.
 - A controller that has fallen behind runs every instant that it owes, and skips no timer.
-- A reading may be stamped in the future, up to the inbox's limit, and waits for its time. Its sensor
-  can't then send an earlier one, and `inject_now` stamps after it.
+- A reading whose instant has passed is refused, and its sensor's thread is told. An old one whose
+  instant is still open is run, even after the patience, and only a deadline shows that it's stale.
+- A reading may be stamped in the future, up to the inbox's limit, and waits for its time. Its
+  sensor can't then send an earlier one, and `inject_now` stamps after it.
 - A reading is only refused as too far ahead if there's no other reason to refuse it.
+- A reading is reported after its reactions, so that a slow log doesn't make them late. If one of
+  them panics, the reading isn't reported.
 - In service, an instant runs and is reported as soon as it may. With `batch_reports`, a reading
   that starts no reaction and isn't passed on may wait up to 1 ms for the next real work, which then
   waits for its report.
+- An inbox stays open when `serve` returns or fails, and goes on accepting readings. Rule 4 holds
+  for those only if the program serves that same inbox again.
 - Closing the inbox doesn't drop an accepted reading, even one that the runtime had queued before
   the inbox was made. Serving goes on until the last one's stamp.
 - A recording names sensors, reactions and actuators by the order in which they were added. To replay

@@ -95,6 +95,15 @@ never later than `forever`. Otherwise the reading is refused as `:too_far_ahead`
 if its sensor has sent or promised so far ahead that its next stamp would be. Promises,
 `runtime.inject` and `replay` have no such limit.
 
+**An inbox stays open when `serve` returns,** whether it reached `through` or failed. Go on with that
+inbox, or `close` it and serve it to the end. Otherwise the readings that it holds are lost.
+
+**Readings are reported after their reactions,** so if one panics, the recording lacks the reading
+that caused it. To keep that one too, have each sensor's thread save a `Reading` to a file before it
+calls `inject`, and then note any refusal. Stamp it with the inbox's `now`, since `inject_now` gives
+its stamp too late. Replay the ones that weren't refused, with the recorded misses, to see the panic
+again. That instant's own misses are lost too, so add one if it was a fallback that panicked.
+
 **Reactions with deadlines run one after another** in `serve` and `run_with_deadlines`. Each is
 judged and then started at once on the calling thread, however few cores are free, so a slow one can
 make later ones miss. In a level that may be shared out, they go ahead of the heavy reactions that

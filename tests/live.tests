@@ -1,4 +1,4 @@
-import reactor { Inbox, Instant, Output, Runtime, Sensor }
+import reactor { Event, Inbox, Instant, Output, Reading, Runtime, Sensor }
 import sim
 import tasks
 import ./helpers { IntDesign, Stage, add_multiplier, multiply }
@@ -269,4 +269,53 @@ test "a quiet reading's report is only put off into a command's way if reports a
   }
 
   expect sent_at == [if batch_reports { 6ms } else { 5ms }]
+}
+
+test "an old reading is run if its instant is still open, even after the patience" {
+  sim.set_max_delay(0ms)
+  (started, sensor) = doubler()
+  var runtime = started
+  with Sensors = runtime.inbox(patience: 1ms) {
+    _ = tasks.sleep(200ms)
+    Sensors.inject(sensor, 5ms, 1)
+    expect served(edit runtime, 200ms) == [(5ms, -1, 200ms)]
+    expect Sensors.inject(sensor, 6ms, 2) fails :too_late
+  }
+}
+
+test "an inbox stays open when serving ends, and can be closed and served to the end" {
+  sim.set_max_delay(0ms)
+  (started, sensor) = doubler()
+  var runtime = started
+  with Sensors = runtime.inbox(patience: 0s) {
+    expect served(edit runtime, 5ms) == []
+    Sensors.inject(sensor, 8ms, 1)
+    Sensors.close()
+    expect served(edit runtime) == [(8ms, 2, 8ms)]
+  }
+}
+
+data Reported {}
+
+fn break_down(edit _state: Int, edit _now: Instant<Int>) { panic("the reaction broke down") }
+
+test "a reading that causes a panic isn't reported, but its sensor's own copy replays the panic" {
+  var design = IntDesign.new()
+  (component, sensor) = (design.component("fragile", 0), design.sensor())
+  input = design.input(component, "in")
+  design.reaction(component, "break_down", break_down, inputs: [input])
+  design.connect(sensor, input)
+  sim.allow_panics(2)
+  with Sensors = design.start().inbox(patience: 0s) {
+    saved = Reading { at: Sensors.now(), sensor, value: 1 }
+    Sensors.inject(sensor, saved.at, saved.value)
+    expect tasks.isolated(() => {
+      var runtime = design.start()
+      runtime.serve(Sensors, 1s, _ => fail Reported {})
+    }) fails tasks.StopReport { reason: :panic, .. }
+
+    expect tasks.isolated(() => {
+      design.replay([Event.reading(saved)], saved.at, emit: _ => {})
+    }) fails tasks.StopReport { reason: :panic, .. }
+  }
 }
