@@ -91,12 +91,12 @@ a reaction first uses it. But a handle is only a number, so a stray one that hap
 caught, and is taken as that part. That's how designs that are built alike can share handles.
 
 **A stamp may be at most a second ahead of the inbox's clock,** or `max_ahead` if you give that, and
-never later than `forever`. Otherwise the reading is refused as `:too_far_ahead`. So is `inject_now`,
-if its sensor has sent or promised so far ahead that its next stamp would be. Promises,
+never later than `forever`. Otherwise the reading is refused as `:too_far_ahead`. So is
+`inject_now`, if the first stamp that's open to its sensor is too far ahead. Promises,
 `runtime.inject` and `replay` have no such limit.
 
-**An inbox stays open when `serve` returns,** whether it reached `through` or failed. Go on with that
-inbox, or `close` it and serve it to the end. Otherwise the readings that it holds are lost.
+**An inbox stays open when `serve` returns,** whether it reached `through` or failed. Go on with
+that inbox, or `close` it and serve it to the end. Otherwise the readings that it holds are lost.
 
 **Readings are reported after their reactions,** so if one panics, the recording lacks the reading
 that caused it. To keep that one too, have each sensor's thread save a `Reading` to a file before it

@@ -217,7 +217,6 @@ fn Runtime.run_deadlines(edit self, at: Int, is_late: fn(Due) -> Bool) {
   for k in 0..@batch.size {
     invariant kept <= k and @batch.size == turns.size and @loads.size == turns.size
     invariant every j in k..turns.size { @batch[j] == old @batch[j] and @loads[j] == old @loads[j] }
-    invariant every j in 0..kept { not @loads[j].has_deadline }
     invariant @started == old @started + @schedule.picked(turns[..k], true)
     invariant turns_of(@schedule.jobs, @batch[..kept]) == @schedule.picked(turns[..k], false)
 

@@ -69,7 +69,6 @@ proof fn block_is_numbered<State: Owned + Copy, Value: Owned + Copy>(
 
   spec block = schedule.blocks[index]
   claim index < block.level_end <= schedule.blocks.size
-  claim every c in index..block.level_end { schedule.blocks[c].level_end == block.level_end }
   claim every p in 0..block.last_position + 1 {
     turn_of(schedule.jobs, block.first_job + p) == index * 64 + p
       and if has_bit(block.with_deadline, p) {
@@ -246,7 +245,6 @@ proof fn deadlines_may_go_first<State: Owned + Copy, Value: Owned + Copy>(
   claim schedule.are_in_order(sorted)
   claim are_just(sorted, waiting, first, schedule.blocks[first].level_end)
 
-  block_is_numbered(schedule, first)
   picks_are_rising(schedule, turns, true)
   picks_are_rising(schedule, turns, false)
 }
