@@ -81,7 +81,7 @@ fn main() {
 | `design.start(threads, judge_together)`, `design.levels()` | Return a runtime, or its order of reactions. Both refuse a loop with no delay, and show its connections. |
 | `now.get`, `latest`, `is_due`, `time`, `set` | What a reaction can do. It can't reach a clock, a file or another component. |
 | `runtime.inject`, `run`, `run_with_deadlines` | Run on the bench, as fast as possible and with no clock. |
-| `runtime.inbox(patience, max_ahead)`, `runtime.serve` | Run on the real clock. An instant waits up to `patience` for silent sensors. |
+| `runtime.inbox(patience, batch_reports, max_ahead)`, `runtime.serve` | Run on the real clock. An instant waits up to `patience` for silent sensors. |
 | The inbox's `inject`, `inject_now`, `promise`, `close` | What sensor threads call. A reading is refused once the server has gone past its instant. |
 | `design.replay(recording, through, threads, emit)` | Runs a recording's readings and misses again. `bytes.encode` saves a recording exactly. |
 
@@ -243,7 +243,8 @@ It's only tested that `serve` sleeps and wakes by those, and notices a cancel be
 **Checked at run time,** by a panic, besides the checks above: each handle fits the design, a
 reaction uses only its own component's ports and timers, it has something to start it, and no delay,
 period, deadline or limit is out of range. It's proved that the tables which a reaction's handles
-are checked against agree with the design, and that none of its uses skips the check.
+are checked against agree with the design, and that `get`, `latest`, `set` and `is_due` each make
+the check. It's only tested that a reaction is given those tables, and that other calls check.
 
 This isn't a hard real-time system. The operating system can make any reaction late, which is what
 deadlines are for, and readings pile up in memory if the reactions can't keep up.
