@@ -11,10 +11,17 @@ None.
 3. A loop of connections without a delay is refused, and what's shown really is such a loop. No
    design is refused for a loop that it doesn't have.
 4. Time never runs backward. A reading is either handled at its own stamp or refused, and is never
-   dropped or moved in silence. A refusal changes nothing.
+   dropped or moved in silence. A refusal changes nothing, with one exception: if a sensor has a
+   timeout, a reading that's too late but came within the patience is a promise through its stamp.
 5. A late reaction takes its fallback in place of its body, never both, and the miss is recorded.
    That includes one that other reactions have made late, however few cores are free, unless the
    caller asked for deadlines to be judged together.
+6. A sensor is lost exactly when a whole timeout passes without an accepted reading. That depends on
+   stamps alone, so the bench, service and a replay agree, on any number of threads.
+7. A silent sensor with a timeout stops holding instants up once that timeout and the patience have
+   passed.
+8. A reading that comes within the patience is never too late if it's stamped within a timeout of its
+   sensor's last one.
 
 ## Other rules
 - An instant is a whole number of microseconds. There are no steps within one, so a delay of zero is
@@ -48,4 +55,11 @@ None.
 - Whether a handle fits depends only on this design, and not on which component had it in another.
   A timer is the exception, since equal timers are one part: it has to be from the same component.
 - A recording that names a sensor or a deadline which the design lacks is refused, with no panic.
+- A sensor's first reading is a return too, if it comes after the sensor was lost.
+- An input whose loss starts a reaction has to be connected to a sensor with a timeout. Of several
+  that aren't, the refusal names the one that `input` made first, whatever the reactions' order.
+- Every microsecond up to a timeout after a sensor's latest stamp or promise waits for it, even one
+  at which nothing is due. Instants run in order, so those just after can be held up behind them.
+- A loss is reported at once, even with `batch_reports`. A return's report may wait with its
+  reading's. The readings of a sensor whose timeout is under 1 ms are never put off.
 - A panic in a reaction isn't caught, and ends the run.
