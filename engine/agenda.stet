@@ -7,10 +7,13 @@
 
 part proofs/agenda
 
+import ./watchdog { Timeout, Watch, Watchdog }
+
 pub type Agenda<Value: Owned> {
   timers: Heap<Timer> = Heap(),
   readings: Lanes<Value> = Lanes {},
   delayed: Lanes<(u32, Value)> = Lanes {},  // Each value has its signal.
+  watchdog: Watchdog = Watchdog.new(),
   sensor_signals: List<u32>,
   next: Int = no_time,
 }
@@ -19,10 +22,12 @@ pub type Agenda<Value: Owned> {
   // `next` is the earliest time at which anything is due.
   claim every timer in @timers.items() { @next <= timer.at }
   claim @readings.has_none_before(@next) and @delayed.has_none_before(@next)
+  claim @watchdog.has_none_before(@next)
   claim @next == no_time
     or (any timer in @timers.items() { timer.at == @next })
     or @readings.has_one_at(@next)
     or @delayed.has_one_at(@next)
+    or @watchdog.has_one_at(@next)
 
 pub data Timer { at: Int, period: Period?, signal: u32 }
 pub type Period = Int where it > 0
@@ -65,6 +70,16 @@ pub fn Agenda.add_timer(edit self, signal: u32, first: Int, period: Period?) {
 
   @timers.push(Timer { at: first, period, signal }, is_sooner)
   @next = min(@next, first)
+}
+
+// Gives a sensor a timeout, which counts from zero. Sensors have to be given theirs in order.
+pub fn Agenda.add_timeout(edit self, sensor: u32, timeout: Timeout) {
+  claim @earliest() == min(old @earliest(), timeout.length)
+  claim @watch_on(sensor) == Watch { timeout, heard_at: 0, is_lost: false }
+  claim every other: Size { other == sensor or @watch_on(other) == old @watch_on(other) }
+
+  @watchdog.add(sensor, timeout)
+  @next = min(@next, timeout.length)
 }
 
 // Adds a reading. It mustn't be due before its sensor's last one.
@@ -111,10 +126,13 @@ pub fn Agenda.next_time_without(self, is_left_out: [Bool]) -> Int? {
     is_out or every arrival in @readings_of(sensor) { limit <= arrival.at }
   }
 
+  claim @watchdog.has_none_before(limit)
+
   proof first_head_is_earliest(@delayed)
   proof each_lane_has_a_head(@readings)
 
   var next = min(@timers.peek()?.at else no_time, @delayed.heads.peek()?.at else no_time)
+  next = min(next, @watchdog.next_check() else no_time)
   spec others = next
   for k, head in @readings.heads.unordered() {
     invariant next <= others
@@ -129,7 +147,7 @@ pub fn Agenda.next_time_without(self, is_left_out: [Bool]) -> Int? {
 }
 
 // Removes everything that's due at the next time, and passes each one's signal and value to
-// `arrive`, in no particular order. A timer has no value.
+// `arrive`, in no particular order. Only readings and delayed values have values.
 pub inline fn Agenda.take_next(edit self, arrive: fn(u32, take Value?)) {
   require @next_time() is not none
 
@@ -143,13 +161,27 @@ pub inline fn Agenda.take_next(edit self, arrive: fn(u32, take Value?)) {
 
   claim every lane: Size { is_rest_after(due, old @delayed_in(lane), @delayed_in(lane)) }
 
+  // A sensor that had a reading has been heard. Any other is lost if its timeout has just ended.
+  claim every sensor: Size {
+    @watch_on(sensor) == (old @watch_on(sensor)).map(watch => {
+      if @readings_of(sensor).size < old @readings_of(sensor).size {
+        Watch { timeout: watch.timeout, heard_at: due, is_lost: false }
+      } else {
+        watch.checked(due)
+      }
+    })
+  }
+
   now = @next
-  next_reading =
-    @readings.take_due(now, (sensor, take value) => { arrive(@sensor_signals[sensor], value) })
+  next_reading = @readings.take_due(now, (sensor, take value) => {
+    arrive(@sensor_signals[sensor], value)
+    if @watchdog.hear(sensor, now) is some(comeback) { arrive(comeback, none) }
+  })
 
   next_delayed = @delayed.take_due(now, (_, take item) => arrive(item.0, take item.1))
   next_timer = tick(edit @timers, now, signal => arrive(signal, none))
-  @next = min(min(next_reading, next_delayed), next_timer)
+  next_loss = @watchdog.take_due(now, signal => arrive(signal, none)) else no_time
+  @next = min(min(next_reading, next_delayed), min(next_timer, next_loss))
 }
 
 // Passes on the signal of each timer that's due at `now`, and returns when the next one is due.
@@ -287,6 +319,7 @@ pub spec fn Agenda.readings_of(self, sensor: Int) -> [Arrival<Value>] { @reading
 pub spec fn Agenda.delayed_in(self, lane: Int) -> [Arrival<(u32, Value)>] { @delayed.lane(lane) }
 
 pub spec fn Agenda.running_timers(self) -> [Timer] { @timers.items() }
+pub spec fn Agenda.watch_on(self, sensor: Int) -> Watch? { @watchdog.watch(sensor) }
 
 // The timers that were due at `now` have moved on by exactly a period, or ended if they have none.
 // The others are as they were.

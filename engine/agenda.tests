@@ -34,3 +34,16 @@ test "a queue that has run dry can be used again, and a timer with no period end
   agenda.send(lane, 9, 1, "b")
   expect agenda.next_instant() == (9, [(1, "b")])
 }
+
+test "a loss is due by itself, unless its sensor has a reading at that very instant" {
+  var agenda = Agenda<Text>.new([4])
+  agenda.add_timeout(0, Timeout { length: 30, loss: 5, comeback: 6 })
+  agenda.add_reading(0, 30, "a")
+  agenda.add_reading(0, 61, "b")
+  expect agenda.next_instant() == (30, [(4, "a")])
+  expect agenda.next_time_without([true]) == 60
+  expect agenda.next_instant() == (60, [(5, none)])
+  expect agenda.next_instant() == (61, [(4, "b"), (6, none)])
+  expect agenda.next_instant() == (91, [(5, none)])
+  expect agenda.next_instant() is none
+}
