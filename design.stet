@@ -7,7 +7,8 @@ pub type Design<State: Owned + Copy, Value: Owned + Copy> {
   reactions: List<ReactionEntry<State, Value>> = [],
   inputs: List<Inlet> = [],
   actuators: List<Inlet> = [],
-  sensors: List<u32> = [],  // Each sensor's signal
+  sensors: List<u32> = [],        // Each sensor's signal
+  timeouts: List<Timeout?> = [],  // One for each sensor
   signals: List<Signal> = [:silent],
 
   // Equal timers share a signal, as do equal delays of one source, so that a thousand of them cost
@@ -58,8 +59,9 @@ type Fallback<State: Owned + Copy, Value: Owned + Copy> {
 // Where a connection ends: an input, or an actuator, which has no component.
 type Inlet { name: Text, component: u32?, signal: u32 = silent_signal }
 
-// Something that can happen at an instant. Times are in microseconds.
-type Signal = silent | output(Outlet) | sensor | timer(Beat) | delayed(Delay)
+// Something that can happen at an instant. A notice is a sensor's loss or its return, and has no
+// value. Times are in microseconds.
+type Signal = silent | output(Outlet) | sensor | notice | timer(Beat) | delayed(Delay)
 
 data Outlet { name: Text, component: u32 }
 data Beat { first: Int where it >= 0, period: Period? }
@@ -119,9 +121,16 @@ pub fn Design.timer(edit self, owner: Component, period: Duration?, first: Durat
   Timer { signal: @shared_signal(:timer(beat)), component: owner.id }
 }
 
-// Adds a source of stamped readings.
-pub fn Design.sensor(edit self) -> Sensor {
+// Adds a source of stamped readings. With a `timeout`, it's lost that long after its last reading's
+// stamp, or after zero, unless it has another by then. It returns at its next reading's stamp.
+pub fn Design.sensor(edit self, timeout: Duration? = none) -> Sensor {
+  require (timeout else 1us) > 0s
+
   @sensors.push(@add_signal(:sensor))
+  @timeouts.push(timeout.map(length => {
+    Timeout { length: length.micros(), loss: @add_signal(:notice), comeback: @add_signal(:notice) }
+  }))
+
   Sensor { id: u32(@sensors.size - 1) }
 }
 

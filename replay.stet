@@ -25,10 +25,10 @@ BadRecording is Shown {
   }
 }
 
-// Runs the design from time zero to `through`, with a recording's readings and misses. The
-// recording's commands are ignored. If it came from this design, `emit` gets the very same events.
-// If the design has changed, the events show how, and a miss of a reaction that no longer runs at
-// that instant is left out of them.
+// Runs the design from time zero to `through`, with a recording's readings and misses. Its
+// commands, losses and returns are ignored, and worked out afresh. If it came from this design,
+// `emit` gets the very same events. If the design has changed, the events show how, and a miss of a
+// reaction that no longer runs at that instant is left out of them.
 pub fn Design.replay<State: Owned + Copy, Value: Owned + Copy, E>(
   self,
   recording: [Event<Value>],
@@ -92,7 +92,7 @@ inline fn Runtime.feed(
         panic("a recording's readings were checked, and are fed in before their time")
       }
       :miss(it) => missed_at[it.reaction.id] = it.at
-      :command(_) => {}
+      :lost(_) | :returned(_) | :command(_) => {}
     }
 
     fed += 1
@@ -148,7 +148,7 @@ fn Design.check_recording(self, recording: [Event<Value>]) -> Bool fails BadReco
 
         it.at
       }
-      :command(_) => continue
+      :lost(_) | :returned(_) | :command(_) => continue
     }
 
     if at < last { is_in_order = false }
@@ -158,21 +158,21 @@ fn Design.check_recording(self, recording: [Event<Value>]) -> Bool fails BadReco
   is_in_order
 }
 
-// The time of a reading or a miss. A replay ignores commands.
+// The time of a reading or a miss. A replay ignores the other events.
 inline fn input_time<Value>(event: Event<Value>) -> Duration? {
   match event {
     :reading(it) => it.at
     :miss(it) => it.at
-    :command(_) => none
+    :lost(_) | :returned(_) | :command(_) => none
   }
 }
 
 fn inputs_in_order<Value: Owned + Copy>(recording: [Event<Value>]) -> List<Event<Value>> {
   claim is_in_time_order(result)
-  claim is_permutation(result, recording.filter(event => event is not :command(_)))
+  claim is_permutation(result, recording.filter(event => event is :reading(_) | :miss(_)))
 
-  var inputs = recording.filter(event => event is not :command(_))
-  inputs.sort_by(event => input_time(event) else panic("the commands were left out"))
+  var inputs = recording.filter(event => event is :reading(_) | :miss(_))
+  inputs.sort_by(event => input_time(event) else panic("the other events were left out"))
   inputs
 }
 
@@ -186,7 +186,7 @@ spec fn Design.fits(self, recording: [Event<Value>], index: Int) -> Bool {
       if recording[k] is :reading(earlier) { earlier.sensor != it.sensor or earlier.at < it.at }
     }
     :miss(it) => @reactions.get(it.reaction.id) is some(entry) and entry.fallback is not none
-    :command(_) => true
+    :lost(_) | :returned(_) | :command(_) => true
   }
 }
 

@@ -3,9 +3,17 @@
 part of reactor
 
 // What a run reports. Within an instant, readings come in the order that their sensors were added,
-// then misses level by level, and then commands in the order of their actuators.
-pub type Event<Value> = reading(Reading<Value>) | miss(Miss) | command(Command<Value>)
+// then losses and returns by sensor too, then misses level by level, and then commands in the
+// order of their actuators.
+pub type Event<Value> =
+  | reading(Reading<Value>)
+  | lost(Notice)
+  | returned(Notice)
+  | miss(Miss)
+  | command(Command<Value>)
+
 pub data Reading<Value> { at: Duration, sensor: Sensor, value: Value }
+pub data Notice { at: Duration, sensor: Sensor }
 pub data Miss { at: Duration, reaction: Reaction }
 pub data Command<Value> { at: Duration, actuator: Actuator, value: Value }
 
@@ -233,6 +241,12 @@ inline fn Runtime.report<State: Owned + Copy, Value: Owned + Copy, E>(
       first = (block - @schedule.first_miss_block) * 64
       @signals.ready.drain(block, position => {
         emit(:miss(Miss { at, reaction: @schedule.deadlines[first + position].reaction }))
+      })
+    } else if block >= @schedule.first_notice_block {
+      first = (block - @schedule.first_notice_block) * 64
+      @signals.ready.drain(block, position => {
+        notice = Notice { at, sensor: Sensor { id: u32((first + position) / 2) } }
+        emit(if position % 2 == 0 { :lost(notice) } else { :returned(notice) })
       })
     } else {
       first = (block - @schedule.first_reading_block) * 64

@@ -4,13 +4,14 @@ part of reactor
 
 // All that an instant has to do is a job, with a bit in one of the ready set's blocks. The
 // reactions' blocks come first, level by level, and then those of the delays, which so see only
-// final values. The rest are the events to report: readings, misses and then commands.
+// final values. The rest are the events to report: readings, notices, misses and then commands.
 type Schedule<State: Owned + Copy, Value: Owned + Copy> {
   blocks: List<Block>,  // Just the reactions'
   jobs: List<Job<State, Value>>,
   deadlines: List<Deadline>,
   delays: List<Postponement>,
   first_reading_block: Size,
+  first_notice_block: Size,
   first_miss_block: Size,
   first_command_block: Size,
   actuator_signals: List<u32>,
@@ -57,13 +58,16 @@ fn Design.schedule(self, threads: Size) -> (Schedule<State, Value>, Signals<Valu
   (blocks, jobs, deadlines) = @jobs_for(teams)
   (agenda, delays) = @agenda_and_delays()
   first_reading_block = blocks.size + delays.size.ceil_div(64)
-  first_miss_block = first_reading_block + @sensors.size.ceil_div(64)
+  notice_signals = @notice_signals()
+  first_notice_block = first_reading_block + @sensors.size.ceil_div(64)
+  first_miss_block = first_notice_block + notice_signals.size.ceil_div(64)
   first_command_block = first_miss_block + deadlines.size.ceil_div(64)
   actuator_signals = @actuators.map(actuator => actuator.signal)
 
   var woken = @reactions_woken(teams)
   add_wakes(edit woken, blocks.size, delays.map(delay => delay.source))
   add_wakes(edit woken, first_reading_block, @sensors)
+  add_wakes(edit woken, first_notice_block, notice_signals)
   add_wakes(edit woken, first_command_block, actuator_signals)
 
   signals = Signals {
@@ -80,6 +84,7 @@ fn Design.schedule(self, threads: Size) -> (Schedule<State, Value>, Signals<Valu
     deadlines,
     delays,
     first_reading_block,
+    first_notice_block,
     first_miss_block,
     first_command_block,
     actuator_signals,
@@ -90,7 +95,7 @@ fn Design.schedule(self, threads: Size) -> (Schedule<State, Value>, Signals<Valu
     senders: @signals.map(signal => match signal {
       :output(outlet) => Int(outlet.component)
       :timer(_) => by_timer
-      :silent | :sensor | :delayed(_) => by_runtime
+      :silent | :sensor | :notice | :delayed(_) => by_runtime
     }),
     sensor_signals: @sensors,
     is_quiet: @sensors.map(signal => woken[signal].size == 1),
@@ -101,6 +106,14 @@ fn Design.schedule(self, threads: Size) -> (Schedule<State, Value>, Signals<Valu
   proof outputs_wake_later_levels(self, schedule)
   proof lone_groups_are_quiet(self, schedule)
   (schedule, signals, agenda)
+}
+
+// Each sensor has two signals here: that of its loss, and then that of its return.
+fn Design.notice_signals(self) -> List<u32> {
+  List.filled_by(@timeouts.size * 2, k => {
+    timeout = @timeouts[k / 2] else return silent_signal
+    if k % 2 == 0 { timeout.loss } else { timeout.comeback }
+  })
 }
 
 spec fn Design.is_scheduled_by(self, schedule: Schedule<State, Value>, threads: Int) -> Bool {
@@ -149,8 +162,12 @@ fn Design.agenda_and_delays(self) -> (Agenda<Value>, List<Postponement>) {
         lane = lane_for_delay.get_or_insert_by(length, () => agenda.add_lane())
         delays.push(Postponement { source, lane, length, signal: u32(id) })
       }
-      :silent | :output(_) | :sensor => {}
+      :silent | :output(_) | :sensor | :notice => {}
     }
+  }
+
+  for sensor, timeout in @timeouts {
+    if timeout is some(it) { agenda.add_timeout(u32(sensor), it) }
   }
 
   (agenda, delays)

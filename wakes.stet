@@ -67,16 +67,18 @@ fn add_wakes(edit woken: List<List<ready.Group>>, first_block: Size, signals: [u
   }
 }
 
-// A signal wakes just the reactions that it starts, its delays, and the reports of its own reading
-// and commands. Those kinds of job have blocks of their own, in that order.
+// A signal wakes just the reactions that it starts, its delays, and the reports of its own reading,
+// notice and commands. Those kinds of job have blocks of their own, in that order.
 spec fn Design.has_wakes(self, schedule: Schedule<State, Value>) -> Bool {
   opaque
 
   sources = schedule.delays.map(delay => delay.source)
+  notices = @notice_signals()
   schedule.sensor_signals == @sensors
     and schedule.actuator_signals == @actuators.map(actuator => actuator.signal)
     and schedule.teams.size * 64 + sources.size <= schedule.first_reading_block * 64
-    and schedule.first_reading_block * 64 + @sensors.size <= schedule.first_miss_block * 64
+    and schedule.first_reading_block * 64 + @sensors.size <= schedule.first_notice_block * 64
+    and schedule.first_notice_block * 64 + notices.size <= schedule.first_miss_block * 64
     and schedule.first_miss_block * 64 + schedule.deadlines.size
       <= schedule.first_command_block * 64
     and every signal in 0..@signals.size {
@@ -86,6 +88,7 @@ spec fn Design.has_wakes(self, schedule: Schedule<State, Value>) -> Bool {
             == (@starts_member(schedule.teams, signal, b, p)
               or is_listed(sources, schedule.teams.size, signal, b, p)
               or is_listed(schedule.sensor_signals, schedule.first_reading_block, signal, b, p)
+              or is_listed(notices, schedule.first_notice_block, signal, b, p)
               or is_listed(schedule.actuator_signals, schedule.first_command_block, signal, b, p))
         }
       }

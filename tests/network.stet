@@ -192,6 +192,7 @@ pub type Entry = reading(Int, Int, u64) | miss(Int, Text) | command(Int, Int, u6
 pub fn Wired.entry(self, event: Event<u64>) -> Entry {
   match event {
     :reading(it) => :reading(it.at.micros(), position(@sensors, it.sensor), it.value)
+    :lost(_) | :returned(_) => panic("nothing has a timeout")
     :miss(it) => :miss(it.at.micros(), @design.reaction_name(it.reaction))
     :command(it) => :command(it.at.micros(), position(@actuators, it.actuator), it.value)
   }
