@@ -56,8 +56,9 @@ type Fallback<State: Owned + Copy, Value: Owned + Copy> {
   body: fn(edit State, edit Instant<Value>),
 }
 
-// Where a connection ends: an input, or an actuator, which has no component.
-type Inlet { name: Text, component: u32?, signal: u32 = silent_signal }
+// Where a connection ends: an input, or an actuator, which has no component. Only an input from a
+// sensor with a timeout has a signal for its `loss`.
+type Inlet { name: Text, component: u32?, signal: u32 = silent_signal, loss: u32 = silent_signal }
 
 // Something that can happen at an instant. A notice is a sensor's loss or its return, and has no
 // value. Times are in microseconds.
@@ -224,8 +225,8 @@ pub Actuator is Destination {
 }
 
 // Connects an Output or a Sensor to an Input or an Actuator. Each value arrives `delay` after it
-// was sent. A source may have many connections, but a destination has only one, since nothing would
-// say which of two values wins.
+// was sent, and so does a sensor's loss at an input. A source may have many connections, but a
+// destination has only one, since nothing would say which of two values wins.
 pub fn Design.connect(edit self, from: any Source, to: any Destination, delay: Duration = 0s)
     fails DesignError {
   require delay >= 0s
@@ -235,26 +236,36 @@ pub fn Design.connect(edit self, from: any Source, to: any Destination, delay: D
   claim if fails {
     identical(self, old self)
   } else {
-    (sent, got) = (@signal_at(from.as_start()), @inlet(to.as_end()).signal)
-    if delay == 0s {
-      got == sent
+    @is_delayed(@inlet(to.as_end()).signal, @signal_at(from.as_start()), delay)
+  }
+
+  // The same goes for a loss, which only an input gets.
+  claim if succeeds {
+    got = @inlet(to.as_end()).loss
+    if from.as_start() is :sensor(sensor)
+        and @timeouts.get(sensor.id) is some(some(timeout))
+        and to.as_end() is :input(_) {
+      @is_delayed(got, timeout.loss, delay)
     } else {
-      @signals.get(got) is some(:delayed(it)) and it.source == sent and it.length == delay.micros()
+      got == old @inlet(to.as_end()).loss
     }
   }
 
-  end = to.as_end()
-  check_handle(@has_start(from.as_start()) and @has_end(end))
+  (start, end) = (from.as_start(), to.as_end())
+  check_handle(@has_start(start) and @has_end(end))
   if @inlet(end).signal != silent_signal { fail :connected_twice(@inlet(end).name) }
 
-  source = @signal_at(from.as_start())
-  signal = if delay == 0s {
-    source
-  } else {
-    @shared_signal(:delayed(Delay { source, length: delay.micros() }))
-  }
-
+  signal = @delayed_signal(@signal_at(start), delay)
   @inlet(end).signal = signal
+  if start is :sensor(sensor) and @timeouts[sensor.id] is some(timeout) and end is :input(_) {
+    loss = @delayed_signal(timeout.loss, delay)
+    @inlet(end).loss = loss
+  }
+}
+
+spec fn Design.is_delayed(self, got: u32, sent: u32, delay: Duration) -> Bool {
+  if delay == 0s { return got == sent }
+  @signals.get(got) is some(:delayed(it)) and it.source == sent and it.length == delay.micros()
 }
 
 // Returns the reactions' names, level by level. Those in one level may run at the same time.
@@ -298,6 +309,11 @@ fn Design.full_name(self, owner: Component, name: Str) -> Text {
 fn Design.add_signal(edit self, take signal: Signal) -> u32 {
   @signals.push(signal)
   u32(@signals.size - 1)
+}
+
+fn Design.delayed_signal(edit self, source: u32, delay: Duration) -> u32 {
+  if delay == 0s { return source }
+  @shared_signal(:delayed(Delay { source, length: delay.micros() }))
 }
 
 fn Design.shared_signal(edit self, signal: Signal) -> u32 {

@@ -39,7 +39,7 @@ pub inline fn Instant.get(self, input: Input) -> Value? {
   claim @sees(input) is some(slot)
     and identical(result, if slot.at == @at { slot.value } else { none })
 
-  signal = @signal_of(input)
+  signal = @tap_of(input).signal
   if signal < @signals.slots.size { return @signals.slots[signal].value_at(@at) }
   @shared_slots[signal].value_at(@at)
 }
@@ -48,7 +48,26 @@ pub inline fn Instant.get(self, input: Input) -> Value? {
 pub inline fn Instant.latest(self, input: Input) -> Value? {
   claim @sees(input) is some(slot) and identical(result, slot.value)
 
-  @slot(@signal_of(input)).value
+  @slot(@tap_of(input).signal).value
+}
+
+// Returns the time since an input's latest value arrived, or none if none has.
+pub inline fn Instant.age(self, input: Input) -> Duration? {
+  claim @sees(input) is some(slot)
+    and result == if slot.at < 0 { none } else { some((@at - slot.at) * 1us) }
+
+  arrived = @slot(@tap_of(input).signal).at
+  if arrived < 0 { none } else { (@at - arrived) * 1us }
+}
+
+// Whether the loss of an input's sensor has arrived there, and no value has since.
+pub inline fn Instant.is_lost(self, input: Input) -> Bool {
+  claim @sees(input) is some(slot)
+    and @seen(@taps[input.id].loss) is some(loss)
+    and result == (loss.at > slot.at)
+
+  tap = @tap_of(input)
+  @slot(tap.loss).at > @slot(tap.signal).at
 }
 
 pub inline fn Instant.is_due(self, timer: Timer) -> Bool {
@@ -91,8 +110,8 @@ inline fn Slot.value_at<Value: Copy>(self, at: Int) -> Value? {
   if @at == at { @value } else { none }
 }
 
-inline fn Instant.signal_of(self, input: Input) -> u32 {
-  if @taps.get(input.id) is some(tap) and tap.component == @component { return tap.signal }
+inline fn Instant.tap_of(self, input: Input) -> Tap {
+  if @taps.get(input.id) is some(tap) and tap.component == @component { return tap }
   panic("a reaction read another component's input, or one that isn't this design's")
 }
 

@@ -211,14 +211,14 @@ spec fn reaction_at(teams: [Team], turn: Int) -> u32? {
   (try teams.get(turn / 64)).reactions.get(turn % 64)
 }
 
-// Sends values down the delayed connections of one block.
+// Sends values and losses down the delayed connections of one block.
 inline fn Runtime.postpone(edit self, block: Size, at: Int) {
   proved require at == @gate.sealed
 
   delays = @schedule.delays[(block - @schedule.blocks.size) * 64..]
   @signals.ready.drain(block, position => {
     Postponement { source, lane, length, signal } = delays[position]
-    @agenda.send(lane, at + length, signal, value_in(@signals.slots, source))
+    @agenda.send(lane, at + length, signal, @signals.slots[source].value)
   })
 }
 
@@ -262,5 +262,5 @@ inline fn Runtime.report<State: Owned + Copy, Value: Owned + Copy, E>(
 }
 
 inline fn value_in<Value: Copy>(slots: [Slot<Value>], signal: u32) -> Value {
-  slots[signal].value else panic("only a value is delayed or reported")
+  slots[signal].value else panic("a reading or a command has a value")
 }

@@ -24,8 +24,8 @@ type Schedule<State: Owned + Copy, Value: Owned + Copy> {
 }
   claim are_numbered(@blocks, @jobs, @deadlines)
 
-// The signal that an input reads, and the component that may read it.
-data Tap { signal: u32, component: u32 }
+// The signals of an input's values and of its losses, and the component that may read them.
+data Tap { signal: u32, loss: u32, component: u32 }
 
 // What raises a signal: the component whose output it is, or one of two marks. It's a plain number
 // so that checking a handle takes one comparison.
@@ -34,7 +34,7 @@ type Sender = Int
 const by_timer: Sender = -1
 const by_runtime: Sender = -2
 
-// Sends each value of `source` down one of the agenda's lanes, to come back as `signal`.
+// Sends each value or loss of `source` down one of the agenda's lanes, to come back as `signal`.
 data Postponement { source: u32, lane: u32, length: Length, signal: u32 }
 
 // Also returns the signals and the agenda that a run starts with.
@@ -90,7 +90,8 @@ fn Design.schedule(self, threads: Size) -> (Schedule<State, Value>, Signals<Valu
     actuator_signals,
     wakes: Rows.of(woken),
     taps: @inputs.map(input => {
-      Tap { signal: input.signal, component: input.component else panic("an input has an owner") }
+      component = input.component else panic("an input has an owner")
+      Tap { signal: input.signal, loss: input.loss, component }
     }),
     senders: @signals.map(signal => match signal {
       :output(outlet) => Int(outlet.component)
@@ -129,7 +130,9 @@ spec fn Design.is_scheduled_by(self, schedule: Schedule<State, Value>, threads: 
 spec fn Design.has_owners(self, taps: [Tap], senders: [Sender]) -> Bool {
   taps.size == @inputs.size
     and (every id, tap in taps {
-      tap.signal == @inputs[id].signal and @inputs[id].component == tap.component
+      tap.signal == @inputs[id].signal
+        and tap.loss == @inputs[id].loss
+        and @inputs[id].component == tap.component
     })
     and senders.size == @signals.size
     and every id, sender in senders {

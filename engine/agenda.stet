@@ -12,7 +12,7 @@ import ./watchdog { Timeout, Watch, Watchdog }
 pub type Agenda<Value: Owned> {
   timers: Heap<Timer> = Heap(),
   readings: Lanes<Value> = Lanes {},
-  delayed: Lanes<(u32, Value)> = Lanes {},  // Each value has its signal.
+  delayed: Lanes<(u32, Value?)> = Lanes {},  // Each has its signal, and a loss has no value.
   watchdog: Watchdog = Watchdog.new(),
   sensor_signals: List<u32>,
   next: Int = no_time,
@@ -95,7 +95,7 @@ pub inline fn Agenda.add_reading(edit self, sensor: u32, at: Int, take value: Va
 }
 
 // Adds a delayed value to a lane. It mustn't be due before the last one there.
-pub inline fn Agenda.send(edit self, lane: u32, at: Int, signal: u32, take value: Value) {
+pub inline fn Agenda.send(edit self, lane: u32, at: Int, signal: u32, take value: Value?) {
   claim @earliest() == min(old @earliest(), at)
   claim identical(
     @delayed_in(lane),
@@ -147,7 +147,7 @@ pub fn Agenda.next_time_without(self, is_left_out: [Bool]) -> Int? {
 }
 
 // Removes everything that's due at the next time, and passes each one's signal and value to
-// `arrive`, in no particular order. Only readings and delayed values have values.
+// `arrive`, in no particular order. A timer, a loss and a return have no value.
 pub inline fn Agenda.take_next(edit self, arrive: fn(u32, take Value?)) {
   require @next_time() is not none
 
@@ -316,7 +316,7 @@ pub spec fn is_rest_after<T>(now: Int, before: [Arrival<T>], after: [Arrival<T>]
 
 // What's queued for a sensor, and in a lane of delayed values.
 pub spec fn Agenda.readings_of(self, sensor: Int) -> [Arrival<Value>] { @readings.lane(sensor) }
-pub spec fn Agenda.delayed_in(self, lane: Int) -> [Arrival<(u32, Value)>] { @delayed.lane(lane) }
+pub spec fn Agenda.delayed_in(self, lane: Int) -> [Arrival<(u32, Value?)>] { @delayed.lane(lane) }
 
 pub spec fn Agenda.running_timers(self) -> [Timer] { @timers.items() }
 pub spec fn Agenda.watch_on(self, sensor: Int) -> Watch? { @watchdog.watch(sensor) }

@@ -3,13 +3,15 @@ import sim
 import tasks
 import ./helpers { IntDesign, Stage, add_multiplier, multiply }
 
-type Trespass = nothing | get | latest | set | is_due
+type Trespass = nothing | get | latest | age | is_lost | set | is_due
 
 fn trespass(edit _state: Int, edit now: Instant<Int>, how: Trespass, other: Stage, timer: Timer) {
   match how {
     :nothing => {}
     :get => _ = now.get(other.input)
     :latest => _ = now.latest(other.input)
+    :age => _ = now.age(other.input)
+    :is_lost => _ = now.is_lost(other.input)
     :set => now.set(other.output, 1)
     :is_due => _ = now.is_due(timer)
   }

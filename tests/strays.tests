@@ -149,12 +149,14 @@ fn Built.add(edit self, part: Part) {
   }
 }
 
-type Use = get(Input) | latest(Input) | set(Output) | is_due(Timer)
+type Use = get(Input) | latest(Input) | age(Input) | is_lost(Input) | set(Output) | is_due(Timer)
 
 fn use_handle(edit _state: Int, edit now: Instant<Int>, how: Use) {
   match how {
     :get(input) => _ = now.get(input)
     :latest(input) => _ = now.latest(input)
+    :age(input) => _ = now.age(input)
+    :is_lost(input) => _ = now.is_lost(input)
     :set(output) => now.set(output, 7)
     :is_due(timer) => _ = now.is_due(timer)
   }
@@ -189,8 +191,9 @@ test "on any number of threads, a reaction can use just the handles that fit its
   ports = built.owners[user % built.owners.size]
   for stray in strays.owners {
     for input in stray.inputs {
-      built.expect_use(ports, :get(input), fits: ports.inputs.has(input))
-      built.expect_use(ports, :latest(input), fits: ports.inputs.has(input))
+      for how in [Use.get(input), :latest(input), :age(input), :is_lost(input)] {
+        built.expect_use(ports, how, fits: ports.inputs.has(input))
+      }
     }
 
     for output in stray.outputs {
