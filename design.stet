@@ -29,6 +29,9 @@ pub type Design<State: Owned + Copy, Value: Owned + Copy> {
   // A reaction is only started by its own component's inputs, and by timers.
   claim every reaction in @reactions {
     (every input in reaction.inputs { @inputs.get(input.id)?.component == reaction.component })
+      and (every input in reaction.losses {
+        @inputs.get(input.id)?.component == reaction.component
+      })
       and every timer in reaction.timers { @signals.get(timer.signal) is some(:timer(_)) }
   }
 
@@ -42,6 +45,7 @@ type ReactionEntry<State: Owned + Copy, Value: Owned + Copy> {
   body: fn(edit State, edit Instant<Value>),
   inputs: List<Input>,
   timers: List<Timer>,
+  losses: List<Input>,
   weight: Weight,
   fallback: Fallback<State, Value>? = none,
 }
@@ -78,6 +82,7 @@ pub data Link { from: Text, to: Text }
 pub type DesignError =
   | undelayed_loop(List<Link>)  // Each link ends at the component where the next one starts.
   | connected_twice(Text)
+  | never_lost(Text)  // This input's loss starts a reaction, but can't happen.
 
 DesignError is Shown {
   fn text(self) -> Text {
@@ -87,6 +92,8 @@ DesignError is Shown {
         "a loop of connections has no delay: {shown}"
       }
       :connected_twice(name) => "{name} already has a connection"
+      :never_lost(name) =>
+        "the loss of {name} starts a reaction, but it isn't connected to a sensor with a timeout"
     }
   }
 }
@@ -141,9 +148,9 @@ pub fn Design.actuator(edit self, name: Str) -> Actuator {
   Actuator { id: u32(@actuators.size - 1) }
 }
 
-// Adds a reaction, which runs once at each instant when any of `inputs` has a value or any of
-// `timers` is due. It may read all of its component's inputs, and set all of its outputs. A
-// component's reactions run in the order that they were added.
+// Adds a reaction, which runs once at each instant when any of `inputs` has a value, any of
+// `timers` is due, or a loss arrives at any of `losses`. It may read all of its component's inputs,
+// and set all of its outputs. A component's reactions run in the order that they were added.
 pub fn Design.reaction(
   edit self,
   owner: Component,
@@ -152,10 +159,12 @@ pub fn Design.reaction(
   inputs: [Input] = [],
   timers: [Timer] = [],
   weight: Weight = :heavy,
+  losses: [Input] = [],
 ) -> ignorable Reaction {
-  require inputs.size > 0 or timers.size > 0
+  require inputs.size > 0 or timers.size > 0 or losses.size > 0
 
   if inputs.any(it => @inputs.get(it.id)?.component != owner.id)
+      or losses.any(it => @inputs.get(it.id)?.component != owner.id)
       or timers.any(
         it => it.component != owner.id or @signals.get(it.signal) is not some(:timer(_))
       ) {
@@ -169,6 +178,7 @@ pub fn Design.reaction(
     body,
     inputs: copy inputs,
     timers: copy timers,
+    losses: copy losses,
     weight,
   })
 

@@ -1,4 +1,4 @@
-// Puts a design's reactions in levels, or refuses it for a loop.
+// Puts a design's reactions in levels, or refuses it for a loop or for a loss that can't happen.
 
 part of reactor
 
@@ -60,11 +60,24 @@ spec fn Design.is_leveled(self, by_level: [List<u32>]) -> Bool {
 fn Design.reactions_by_level(self) -> List<List<u32>> fails DesignError {
   claim if succeeds { @is_leveled(result) }
 
-  // Just the designs that have a loop are refused.
-  claim if succeeds {
-    every path: List<Size> { not @is_loop(path) }
-  } else {
+  // Just the designs that have a loop are refused for one, whatever else is wrong with them.
+  claim if fails :undelayed_loop(_) {
     any path: List<Size> { @is_loop(path) }
+  } else {
+    every path: List<Size> { not @is_loop(path) }
+  }
+
+  // Any other is refused just if a reaction waits for a loss in vain. The first such input is
+  // named.
+  claim if succeeds {
+    every input in 0..@inputs.size { not @waits_in_vain(input) }
+  } else {
+    (fails :undelayed_loop(_))
+      or (fails :never_lost(name) and any id, input in @inputs {
+        input.name == name
+          and @waits_in_vain(id)
+          and every earlier in 0..id { not @waits_in_vain(earlier) }
+      })
   }
 
   // What's shown is such a loop.
@@ -77,7 +90,32 @@ fn Design.reactions_by_level(self) -> List<List<u32>> fails DesignError {
     fail :undelayed_loop(@links_around(found))
   }
 
+  if @first_vain_wait() is some(input) { fail :never_lost(@inputs[input].name) }
   @sorted_into_levels(first_levels)
+}
+
+// Whether a reaction is started by the loss of an input that no loss can reach.
+spec fn Design.waits_in_vain(self, input: Int) -> Bool {
+  @inputs.get(input)?.loss == silent_signal and any reaction in @reactions {
+    any each in reaction.losses { each.id == input }
+  }
+}
+
+fn Design.first_vain_wait(self) -> u32? {
+  claim if result is some(input) {
+    @waits_in_vain(input) and every earlier in 0..input { not @waits_in_vain(earlier) }
+  } else {
+    every input in 0..@inputs.size { not @waits_in_vain(input) }
+  }
+
+  var first: u32? = none
+  for reaction in @reactions {
+    for input in reaction.losses {
+      if @inputs[input.id].loss == silent_signal { first = min(first else input.id, input.id) }
+    }
+  }
+
+  first
 }
 
 fn Design.nodes(self) -> List<levels.Node> {

@@ -68,8 +68,8 @@ pub fn Design.start(self, threads: Size = 1, judge_together: Bool = false) -> Ru
       and result.started == []
   }
 
-  // Just the designs that have a loop are refused.
-  claim fails == any path: List<Size> { @is_loop(path) }
+  // Just the designs that have a loop, or wait for a loss in vain, are refused.
+  claim fails == @is_faulty()
 
   (schedule, signals, agenda) = @schedule(threads)
   states = @components.map(component => component.state)

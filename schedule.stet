@@ -40,7 +40,7 @@ data Postponement { source: u32, lane: u32, length: Length, signal: u32 }
 // Also returns the signals and the agenda that a run starts with.
 fn Design.schedule(self, threads: Size) -> (Schedule<State, Value>, Signals<Value>, Agenda<Value>)
     fails DesignError {
-  claim fails == any path: List<Size> { @is_loop(path) }
+  claim fails == @is_faulty()
   claim if succeeds { @is_scheduled_by(result.0, threads) }
   claim if succeeds {
     @wakes_only_later_levels(result.0) and @is_truly_quiet(result.0)
@@ -115,6 +115,12 @@ fn Design.notice_signals(self) -> List<u32> {
     timeout = @timeouts[k / 2] else return silent_signal
     if k % 2 == 0 { timeout.loss } else { timeout.comeback }
   })
+}
+
+// Whether it has a loop, or a reaction that's started by a loss which can't happen.
+spec fn Design.is_faulty(self) -> Bool {
+  (any path: List<Size> { @is_loop(path) })
+    or any input in 0..@inputs.size { @waits_in_vain(input) }
 }
 
 spec fn Design.is_scheduled_by(self, schedule: Schedule<State, Value>, threads: Int) -> Bool {

@@ -44,6 +44,7 @@ fn Design.add_reaction_wakes(
   reaction = @reactions[id]
   signals = reaction.inputs.map(input => @inputs[input.id].signal)
     + reaction.timers.map(timer => timer.signal)
+    + reaction.losses.map(input => @inputs[input.id].loss)
   prove every signal: u32 { signals.has(signal) == @starts(signal, id) }
   for done, each in signals {
     invariant wakes_just(woken, (signal, b, p) => {
@@ -126,12 +127,16 @@ spec fn Design.is_truly_quiet(self, schedule: Schedule<State, Value>) -> Bool {
   }
 }
 
-// Whether a signal is on one of the inputs or timers that start a reaction.
+// Whether a signal is on one of the inputs, timers or losses that start a reaction.
 spec fn Design.starts(self, signal: Int, id: Int) -> Bool {
   reaction = @reactions.get(id) else return false
   (any input in reaction.inputs {
     @inputs.get(input.id) is some(inlet) and inlet.signal == signal
-  }) or any timer in reaction.timers { timer.signal == signal }
+  })
+    or (any input in reaction.losses {
+      @inputs.get(input.id) is some(inlet) and inlet.loss == signal
+    })
+    or any timer in reaction.timers { timer.signal == signal }
 }
 
 spec fn Design.starts_member(self, teams: [Team], signal: Int, b: Int, p: Int) -> Bool {

@@ -230,6 +230,10 @@ test "a design takes just the components, ports and timers that fit it" (own: Pl
         design.reaction(first.component, "idle", idle, inputs: [input])
       })
 
+      built.expect_call(first.inputs.has(input), (edit design) => {
+        design.reaction(first.component, "idle", idle, losses: [input])
+      })
+
       built.expect_call(built.owners.any(ports => ports.inputs.has(input)), (edit design) => {
         design.connect(design.sensor(), input)
       })
