@@ -4,8 +4,9 @@ import ../tests/model
 import ../tests/network { random_network }
 
 fn main() -> u8 {
-  for seed in 0..60 {
-    network = random_network(seed, part_count: 10 + seed * 3, end: 60)
+  for seed in 0..120 {
+    plain = random_network(seed, part_count: 10 + seed % 60 * 3, end: 60)
+    network = if seed < 60 { plain } else { plain.with_timeouts(seed) }
     wired = network.wired()
     alone = network.run(wired, threads: 1)
     if model.with_misses_sorted(alone.map(event => wired.entry(event)))

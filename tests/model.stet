@@ -18,6 +18,12 @@ pub fn expected_entries(network: Network) -> List<Entry> {
       entries.push(:reading(at, sample.sensor, sample.value))
     }
 
+    for sensor in 0..network.timeouts.size {
+      (before, after) = (is_lost(network, sensor, at - 1), is_lost(network, sensor, at))
+      if after and not before { entries.push(:lost(at, sensor)) }
+      if before and not after { entries.push(:returned(at, sensor)) }
+    }
+
     for index in 0..network.parts.size { model.run_part(network, index, at) }
     entries.append(replace(edit model.misses, []))
     for index, wire in network.actuators {
@@ -26,6 +32,17 @@ pub fn expected_entries(network: Network) -> List<Entry> {
   }
 
   with_misses_sorted(entries)
+}
+
+// A sensor is lost while a whole timeout has passed without a reading.
+fn is_lost(network: Network, sensor: Int, at: Int) -> Bool {
+  timeout = network.timeouts[sensor] else return false
+  at >= timeout
+    and not network.samples.any(it => it.sensor == sensor and at - timeout < it.at <= at)
+}
+
+fn is_lost_on(network: Network, input: Wire?, at: Int) -> Bool {
+  input is some(Wire { source: :sensor(sensor), delay }) and is_lost(network, sensor, at - delay)
 }
 
 // The model has no levels, so it finds an instant's misses in another order than the runtime does.
@@ -52,6 +69,8 @@ fn Model.run_part(edit self, network: Network, index: Int, at: Int) {
     at,
     present: part.inputs.map(wire => @value_on(try wire, at)),
     latest: part.inputs.map(wire => @latest_on(try wire, at)),
+    ages: part.inputs.map(wire => @age_on(try wire, at)),
+    lost: part.inputs.map(wire => is_lost_on(network, wire, at)),
     due: part.timers.map(beat => {
       at == beat.first
         or (at > beat.first and beat.period is some(period) and (at - beat.first) % period == 0)
@@ -59,7 +78,9 @@ fn Model.run_part(edit self, network: Network, index: Int, at: Int) {
   }
 
   for rule in part.rules {
-    if rule.inputs.any(k => view.present[k] is not none) or rule.timers.any(k => view.due[k]) {
+    if rule.inputs.any(k => view.present[k] is not none)
+        or rule.timers.any(k => view.due[k])
+        or rule.losses.any(k => view.lost[k] and not is_lost_on(network, part.inputs[k], at - 1)) {
       falls_back = rule.has_deadline and is_late(rule.name, at)
       if falls_back { @misses.push(:miss(at, rule.name)) }
       salt = if falls_back { ~rule.salt } else { rule.salt }
@@ -73,8 +94,12 @@ fn Model.run_part(edit self, network: Network, index: Int, at: Int) {
 fn Model.value_on(self, wire: Wire, at: Int) -> u64? { @sent.get((at - wire.delay, wire.source)) }
 
 fn Model.latest_on(self, wire: Wire, at: Int) -> u64? {
-  for earlier in reverse 0..=at {
-    if @value_on(wire, earlier) is some(value) { return value }
+  @value_on(wire, at - (try @age_on(wire, at)))
+}
+
+fn Model.age_on(self, wire: Wire, at: Int) -> Int? {
+  for age in 0..=at {
+    if @value_on(wire, at - age) is not none { return age }
   }
 
   none

@@ -11,7 +11,8 @@ test "the runtime agrees with the model, on any number of threads" (
   seed: Int,
   part_count: PartCount,
 ) {
-  network = random_network(seed, part_count, end: 30)
+  plain = random_network(seed, part_count, end: 30)
+  network = if each(false, true) { plain.with_timeouts(seed) } else { plain }
   wired = network.wired()
   events = network.run(wired, threads: 1)
   expect agrees(network, wired, events)
@@ -21,7 +22,8 @@ test "the runtime agrees with the model, on any number of threads" (
 }
 
 test "it agrees when levels are wider than a word of the ready set" {
-  network = random_network(each(1, 2), 400, end: 12)
+  plain = random_network(each(1, 2), 400, end: 12)
+  network = if each(false, true) { plain.with_timeouts(1) } else { plain }
   wired = network.wired()
   expect wired.design.levels().any(level => level.size > 64)
   expect agrees(network, wired, network.run(wired, threads: each(1, 4), each(false, true)))
@@ -47,7 +49,8 @@ test "it doesn't matter how a run is cut up, or how early readings come" (
   seed: Int,
   step: PartCount,
 ) {
-  network = random_network(seed, 6, end: 30)
+  plain = random_network(seed, 6, end: 30)
+  network = if each(false, true) { plain.with_timeouts(seed) } else { plain }
   wired = network.wired()
   var runtime = wired.design.start()
   var events = List<Event<u64>>()
@@ -112,7 +115,8 @@ test "wherever emit fails, its instant is over, and no event is lost or repeated
   seed: Int,
   gap: PartCount,
 ) {
-  network = random_network(seed, 8, end: 20)
+  plain = random_network(seed, 8, end: 20)
+  network = if each(false, true) { plain.with_timeouts(seed) } else { plain }
   wired = network.wired()
   var runtime = wired.design.start(threads: 2), events = List<Event<u64>>(), offers = 0
   for sample in network.samples {

@@ -16,16 +16,31 @@ pub data Rule {
   salt: u64,
   inputs: List<Int>,
   timers: List<Int>,
+  losses: List<Int> = [],
   has_deadline: Bool,
   weight: Weight,
 }
 
 pub data Part { inputs: List<Wire?>, timers: List<Beat>, rules: List<Rule> }
 pub data Sample { at: Int, sensor: Int, value: u64 }
-pub data Network { parts: List<Part>, actuators: List<Wire>, samples: List<Sample>, end: Int }
+
+pub data Network {
+  parts: List<Part>,
+  actuators: List<Wire>,
+  samples: List<Sample>,
+  end: Int,
+  timeouts: List<Int?> = List.filled(sensor_count, none),
+}
 
 // What a reaction can see at an instant.
-pub data View { at: Int, present: List<u64?>, latest: List<u64?>, due: List<Bool> }
+pub data View {
+  at: Int,
+  present: List<u64?>,
+  latest: List<u64?>,
+  ages: List<Int?>,
+  lost: List<Bool>,
+  due: List<Bool>,
+}
 
 // What every reaction does, and with its salt inverted, every fallback. It returns the value, if
 // any, for each output.
@@ -33,6 +48,8 @@ pub fn behave(edit state: u64, salt: u64, view: View) -> List<u64?> {
   state = mix(mix(state, salt), u64(view.at))
   for value in view.present { state = mix(state, value else 1) }
   for value in view.latest { state = mix(state, value else 2) }
+  for age in view.ages { state = mix(state, u64.wrap(age else -1)) }
+  for is_lost in view.lost { state = mix(state, u64(Int(is_lost))) }
   for is_due in view.due { state = mix(state, u64(Int(is_due))) }
   List.filled_by(outputs_each, k => if mix(state, u64(k)) % 4 == 0 {
     none
@@ -86,6 +103,28 @@ pub fn random_network(seed: Int, part_count: Size, end: Size, may_loop: Bool = f
   Network { parts, actuators, samples, end }
 }
 
+// Gives most sensors a timeout that's near the gap between their readings. Many of the reactions
+// that could be started by a loss then are, and some by nothing else.
+pub fn Network.with_timeouts(self, seed: Int) -> Network {
+  var rng = random.new(seed), network = self
+  for edit timeout in network.timeouts {
+    if rng.chance(0.8) { timeout = 1 + rng.below(8) }
+  }
+
+  for edit part in network.parts {
+    for edit rule in part.rules {
+      for k, input in part.inputs {
+        :sensor(sensor) = (input else continue).source else continue
+        if network.timeouts[sensor] is not none and rng.chance(0.6) { rule.losses.push(k) }
+      }
+
+      if rule.losses.size > 0 and rng.chance(0.3) { (rule.inputs, rule.timers) = ([], []) }
+    }
+  }
+
+  network
+}
+
 fn random_wire(edit rng: Rng, part_count: Size) -> Wire {
   source: Source = if part_count == 0 or rng.chance(0.2) {
     :sensor(rng.below(sensor_count))
@@ -134,6 +173,7 @@ pub fn Network.wired(self) -> Wired {
         inputs,
         timers,
         rule.weight,
+        losses: rule.losses.map(input => ports.inputs[input]),
       )
       if rule.has_deadline {
         design.set_deadline(reaction, 1ms, react(_, _, copy ports, ~rule.salt))
@@ -143,7 +183,7 @@ pub fn Network.wired(self) -> Wired {
     all_ports.push(ports)
   }
 
-  sensors = List.filled_by(sensor_count, _ => design.sensor())
+  sensors = @timeouts.map(timeout => design.sensor(timeout.map(length => length * 1us)))
   for index, part in @parts {
     for k, input in part.inputs {
       wire = input else continue
@@ -174,6 +214,8 @@ fn react(edit state: u64, edit now: Instant<u64>, ports: Ports, salt: u64) {
     at: now.time().micros(),
     present: ports.inputs.map(input => now.get(input)),
     latest: ports.inputs.map(input => now.latest(input)),
+    ages: ports.inputs.map(input => now.age(input)?.micros()),
+    lost: ports.inputs.map(input => now.is_lost(input)),
     due: ports.timers.map(timer => now.is_due(timer)),
   }
 
@@ -187,12 +229,18 @@ fn react(edit state: u64, edit now: Instant<u64>, ports: Ports, salt: u64) {
 }
 
 // An event in the network's own terms: a time, what it's about and a value.
-pub type Entry = reading(Int, Int, u64) | miss(Int, Text) | command(Int, Int, u64)
+pub type Entry =
+  | reading(Int, Int, u64)
+  | lost(Int, Int)
+  | returned(Int, Int)
+  | miss(Int, Text)
+  | command(Int, Int, u64)
 
 pub fn Wired.entry(self, event: Event<u64>) -> Entry {
   match event {
     :reading(it) => :reading(it.at.micros(), position(@sensors, it.sensor), it.value)
-    :lost(_) | :returned(_) => panic("nothing has a timeout")
+    :lost(it) => :lost(it.at.micros(), position(@sensors, it.sensor))
+    :returned(it) => :returned(it.at.micros(), position(@sensors, it.sensor))
     :miss(it) => :miss(it.at.micros(), @design.reaction_name(it.reaction))
     :command(it) => :command(it.at.micros(), position(@actuators, it.actuator), it.value)
   }

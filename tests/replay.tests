@@ -4,7 +4,8 @@ import ./helpers { IntDesign, Stage, multiply }
 import ./network { Network, random_network }
 
 test "a saved recording gives the same events on any number of threads" (seed: Int) {
-  network = random_network(seed, 10, end: 30)
+  plain = random_network(seed, 10, end: 30)
+  network = if each(false, true) { plain.with_timeouts(seed) } else { plain }
   wired = network.wired()
   recording = network.run(wired, threads: 2)
 
@@ -22,7 +23,8 @@ test "a recording needn't be in order of time, and a replay may stop short of it
   seed: Int,
   end: u8,
 ) {
-  network = random_network(seed, 10, end: 30)
+  plain = random_network(seed, 10, end: 30)
+  network = if each(false, true) { plain.with_timeouts(seed) } else { plain }
   wired = network.wired()
   recording = network.run(wired, threads: 1)
 
