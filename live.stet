@@ -53,6 +53,8 @@ fn Timebase.now(self) -> Duration { @offset + (Clock.monotonic() - @origin) }
 // it. So a reading that's injected within that long of its stamp is never too late. With `forever`,
 // none is, but a silent sensor stops everything. The wait counts toward deadlines.
 //
+// A sensor with a timeout is only waited for up to one timeout after its latest stamp or promise.
+//
 // With `batch_reports`, the server wakes less often. A reading that starts no reaction and isn't
 // passed on may then wait up to a millisecond, and be reported just ahead of the next real work.
 // That work waits for those reports, so use it only if `emit` takes next to no time.
@@ -146,7 +148,9 @@ pub fn Inbox.promise(edit self, sensor: Sensor, through: Duration) uses tasks {
 // Refuses all further readings. `serve` returns once it has reached the present, and the stamp of
 // every reading that was accepted.
 pub fn Inbox.close(edit self) uses Clock, tasks {
-  claim @has_news and @closes_at is some(end) and @gate.has_heard_from_all(end.micros())
+  claim @has_news
+    and @closes_at is some(end)
+    and every through in @gate.promised { through >= end.micros() }
 
   end = @closes_at else max(@now(), @latest_stamp)
   @closes_at = end
@@ -169,16 +173,19 @@ internal fn Inbox.deliver(edit self, through: Duration) -> Delivery<Value> uses 
   claim result.sealed.micros() <= @gate.sealed and result.sealed <= result.end
   claim result.end == min(@closes_at else through, through)
 
-  // No instant is sealed before its time, or while a sensor is still within its patience.
-  claim @gate.sealed == old @gate.sealed
-    or (last Timebase.now returned now
-      and @gate.sealed <= now.micros()
-      and (@gate.has_heard_from_all(@gate.sealed) or @gate.sealed + @patience < now.micros()))
+  // No instant is sealed before its time, or while it waits for a sensor within its patience.
+  claim last Timebase.now returned now and every at in old @gate.sealed + 1..@gate.sealed + 1 {
+    at <= now.micros()
+      and (at + @patience < now.micros()
+        or every sensor in 0..@gate.promised.size { not @gate.waits_for(sensor, at) })
+  }
 
-  // Nor is one held back once its time has come, and it has heard from all or lost patience.
+  // Nor is one held back once its time has come, unless the first that's open is waiting like that.
   claim last Timebase.now returned now and every at in 0..min(now, result.end).micros() + 1 {
     at <= result.sealed.micros()
-      or (not @gate.has_heard_from_all(at) and now.micros() <= at + @patience)
+      or (@gate.sealed < at
+        and now.micros() <= @gate.sealed + 1 + @patience
+        and any sensor in 0..@gate.promised.size { @gate.waits_for(sensor, @gate.sealed + 1) })
   }
 
   end = min(@closes_at else through, through)

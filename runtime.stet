@@ -73,7 +73,7 @@ pub fn Design.start(self, threads: Size = 1, judge_together: Bool = false) -> Ru
 
   (schedule, signals, agenda) = @schedule(threads)
   states = @components.map(component => component.state)
-  gate = Gate.new(@sensors.size)
+  gate = Gate.with_timeouts(@timeouts.map(timeout => timeout?.length))
   Runtime { schedule, threads, judge_together, states, signals, agenda, gate }
 }
 

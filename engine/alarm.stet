@@ -17,16 +17,27 @@ pub data Alarm { time: Int, active_before: Int, quiet_before: Int, awaited: Int,
 
 // Whether a server that sleeps by this alarm is up in time for an instant. It is if it wakes by
 // `due`. Otherwise the instant has to be waiting for a sensor, and the server then wakes at the end
-// of the patience.
+// of the patience, or sooner if that sensor's timeout cuts the wait short.
 pub spec fn Alarm.is_in_time(self, gate: Gate, patience: Int, at: Int, due: Int) -> Bool {
-  @time <= due or (@time <= due + patience + 1 and any through in gate.promised { through < at })
+  @time <= due
+    or (@time <= due + patience + 1
+      and any sensor in 0..gate.promised.size { @outlasts(gate, patience, sensor, at) })
+}
+
+// Whether a sensor holds an instant up until the alarm's time, unless it speaks.
+spec fn Alarm.outlasts(self, gate: Gate, patience: Int, sensor: Int, at: Int) -> Bool {
+  gate.holds_up(sensor, at, @time - patience - 2)
 }
 
 // The alarm keeps true count of its laggards, and any reading that would need it sooner rings it.
+// A sensor that's back from a timeout may be taken for one of them, which only rings it early.
 pub spec fn Alarm.is_sound(self, gate: Gate, patience: Int) -> Bool {
   due = min(@active_before, @quiet_before + quiet_slack)
   if @laggards == 0 { return @time <= due }
-  @laggards == gate.promised.count(through => through < @awaited)
+  count =
+    range_list(0, gate.promised.size).count(sensor => @outlasts(gate, patience, sensor, @awaited))
+  @laggards <= count
+    and (@laggards == count or any timeout in gate.timeouts { timeout is not none })
     and @awaited <= min(@active_before, @quiet_before)
     and @time <= due + patience + 1
 }
@@ -66,10 +77,18 @@ pub fn Alarm.plan(gate: Gate, now: Int, patience: Int, next: Int, next_active: I
     return Alarm.at(target)
   }
 
-  laggards = gate.promised.count(through => through < next)
+  // The wait for a laggard with a timeout may end sooner, and the server then has to count again.
+  var laggards: Size = 0, last_held = target
+  for sensor in 0..gate.promised.size {
+    if gate.is_behind(sensor, next) {
+      laggards += 1
+      last_held = min(last_held, gate.last_awaited(sensor) else target)
+    }
+  }
+
   if laggards == 0 { return Alarm.at(next) }
   Alarm {
-    time: target + patience + 1,
+    time: last_held + patience + 1,
     active_before: target,
     quiet_before: next,
     awaited: next,

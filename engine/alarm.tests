@@ -34,3 +34,12 @@ test "a server doesn't wake in the hope of a sensor that's overdue" {
   gate = gate_with([100])
   expect Alarm.plan(gate, now: 5000, patience: 2000, next: 6000, next_active: 6000).time == 8001
 }
+
+test "a server wakes when a laggard's timeout and patience have passed, and then leaves it out" {
+  var gate = Gate.with_timeouts([5000, none])
+  var alarm = Alarm.plan(gate, now: 6000, patience: 2000, next: 6000, next_active: 6000)
+  expect alarm.time == 7001 and alarm.laggards == 2
+  gate.seal(5000)
+  alarm = Alarm.plan(gate, now: 7001, patience: 2000, next: 6000, next_active: 6000)
+  expect alarm.time == 8001 and alarm.rings_for_promise(-1, 6000)
+}

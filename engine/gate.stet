@@ -2,13 +2,19 @@
 
 // Instants up to `sealed` may have run, so no reading can be added to them. Each sensor has also
 // promised not to send another reading for a time up to its entry in `promised`.
-pub type Gate { pub readonly sealed: Int, pub readonly promised: List<Int> }
-  claim @sealed >= -1
+pub type Gate {
+  pub readonly sealed: Int,
+  pub readonly promised: List<Int>,
+  pub readonly timeouts: List<Length?>,
+}
+  claim @sealed >= -1 and @timeouts.size == @promised.size
 
   // Time never runs backward.
   claim every method {
-    @sealed >= old @sealed and @promised.size == old @promised.size
+    @sealed >= old @sealed and @promised.size == old @promised.size and @timeouts == old @timeouts
   }
+
+pub type Length = Int where it > 0
 
 pub type Refusal =
   | too_late       // Its instant may already have run.
@@ -31,7 +37,14 @@ pub fn Gate.new(sensor_count: Size) -> Gate {
   claim result.sealed == -1 and result.promised.size == sensor_count
   claim every through in result.promised { through == -1 }
 
-  Gate { sealed: -1, promised: List.filled(sensor_count, -1) }
+  Gate.with_timeouts(List.filled(sensor_count, none))
+}
+
+pub fn Gate.with_timeouts(take timeouts: List<Length?>) -> Gate {
+  claim result.sealed == -1 and result.timeouts == timeouts
+  claim every through in result.promised { through == -1 }
+
+  Gate { sealed: -1, promised: List.filled(timeouts.size, -1), timeouts }
 }
 
 pub fn Gate.admit(edit self, sensor: Size, at: Int, latest: Int = Int.max_value()) fails Refusal {
@@ -67,11 +80,53 @@ pub fn Gate.promise(edit self, sensor: Size, through: Int) {
   @promised[sensor] = max(@promised[sensor], through)
 }
 
-// Whether no sensor can have more to say about a time.
-pub fn Gate.has_heard_from_all(self, at: Int) -> Bool {
-  claim result == not any through in @promised { through < at }
+// Whether an instant waits for a sensor while there's patience left. If the sensor has a timeout,
+// that's only up to one timeout after its latest stamp or promise, or after zero.
+pub spec fn Gate.waits_for(self, sensor: Int, at: Int) -> Bool {
+  @promised.get(sensor) is some(through)
+    and through < at
+    and if @timeouts.get(sensor) is some(some(timeout)) { at <= max(through, 0) + timeout }
+}
 
-  @promised.all(through => through >= at)
+// Whether a sensor holds up `at`, once all up to `past` may run. Instants run in order, so it does
+// if any of those in between waits for it.
+pub spec fn Gate.holds_up(self, sensor: Int, at: Int, past: Int) -> Bool {
+  @promised.get(sensor) is some(through)
+    and through < at
+    and if @timeouts.get(sensor) is some(some(timeout)) {
+      max(@sealed, past) < max(through, 0) + timeout
+    }
+}
+
+pub proof fn holding_up_is_waiting(gate: Gate, sensor: Int, at: Int, past: Int) {
+  require gate.sealed <= past < at
+
+  claim gate.holds_up(sensor, at, past)
+    == any each in past + 1..at + 1 { gate.waits_for(sensor, each) }
+
+  prove if gate.holds_up(sensor, at, past) {
+    gate.waits_for(sensor, max(past, gate.promised[sensor]) + 1)
+  }
+}
+
+// The last instant that waits for a sensor, if it has a timeout.
+pub inline fn Gate.last_awaited(self, sensor: Size) -> Int? {
+  @timeouts[sensor].map(timeout => max(@promised[sensor], 0) + timeout)
+}
+
+pub inline fn Gate.is_behind(self, sensor: Size, at: Int, past: Int = -1) -> Bool {
+  claim result == @holds_up(sensor, at, past)
+
+  if @promised[sensor] >= at { return false }
+  last = @last_awaited(sensor) else return true
+  last > max(@sealed, past)
+}
+
+// Whether no sensor that's still waited for can have more to say about a time.
+pub fn Gate.has_heard_from_all(self, at: Int) -> Bool {
+  claim result == not any sensor in 0..@promised.size { @holds_up(sensor, at, -1) }
+
+  every sensor in 0..@promised.size { not @is_behind(sensor, at) }
 }
 
 // The gate's rules agree. An instant whose time has come may run as soon as all have been heard
@@ -79,25 +134,35 @@ pub fn Gate.has_heard_from_all(self, at: Int) -> Bool {
 pub proof fn hearing_from_all_frees_an_instant(gate: Gate, at: Size, now: Size, patience: Size) {
   require at <= now <= at + patience
 
-  claim gate.has_heard_from_all(at) == (at <= gate.last_runnable(now, patience))
+  claim if gate.has_heard_from_all(at) { at <= gate.last_runnable(now, patience) }
+  claim (at <= gate.last_runnable(now, patience))
+    == not any sensor in 0..gate.promised.size { gate.holds_up(sensor, at, now - patience - 1) }
 }
 
 // The last instant that may run when the clock reads `now`. An instant waits until its time has
-// come, and then until every sensor is past it or `patience` has run out.
+// come, and then until every sensor that it waits for is past it or `patience` has run out.
 pub fn Gate.last_runnable(self, now: Int, patience: Int) -> Int {
   require patience >= 0
 
   // Nothing runs early, or shuts out a sensor that's still within its patience.
   claim result <= now
-  claim every through in @promised { result <= through or result + patience < now }
+  claim every sensor in 0..@promised.size {
+    not @holds_up(sensor, result, now - patience - 1) or result + patience < now
+  }
 
-  // A dead sensor holds nothing up for longer than that, and sensors that have answered, not at
-  // all.
+  // A dead sensor holds nothing up for longer than that. Nor do sensors that have answered at all,
+  // or those whose timeout and patience have both passed.
   claim result >= now - patience - 1
-  claim result == now or any through in @promised { through <= result }
+  claim result == now
+    or any sensor in 0..@promised.size { @holds_up(sensor, result + 1, now - patience - 1) }
 
-  slowest = @promised.min() else now
-  min(now, max(slowest, now - patience - 1))
+  out_of_patience = now - patience - 1
+  var last = now
+  for sensor, through in @promised {
+    if @is_behind(sensor, last, out_of_patience) { last = through }
+  }
+
+  max(last, out_of_patience)
 }
 
 pub fn Gate.seal(edit self, through: Int) {

@@ -32,3 +32,20 @@ test "a sensor has been heard from up to and including the time that it promised
   expect gate.has_heard_from_all(90) and not gate.has_heard_from_all(91)
   expect gate.first_open_time(0, now: 50) == 91 and gate.first_open_time(0, now: 95) == 95
 }
+
+test "a sensor with a timeout is waited for up to one timeout after its last word, or after zero" {
+  var gate = Gate.with_timeouts([30])
+  expect gate.last_runnable(now: 50, patience: 20) == 29
+  expect gate.last_runnable(now: 51, patience: 20) == 51
+  gate.promise(0, 10)
+  expect gate.last_runnable(now: 60, patience: 20) == 39
+  expect gate.last_runnable(now: 61, patience: 20) == 61
+}
+
+test "nothing waits for it once all those instants have run, however long the patience is" {
+  var gate = Gate.with_timeouts([30])
+  gate.seal(29)
+  expect not gate.has_heard_from_all(31) and gate.last_runnable(now: 40, patience: 1000) < 30
+  gate.seal(30)
+  expect gate.has_heard_from_all(31) and gate.last_runnable(now: 40, patience: 1000) == 40
+}

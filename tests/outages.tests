@@ -1,0 +1,127 @@
+// Serving while a sensor with a timeout falls silent.
+
+import reactor { Event, Inbox, Instant, Output, Runtime, Sensor }
+import sim
+import tasks
+import ./helpers { IntDesign }
+
+locked port Sensors = Inbox<Int>
+
+fn idle(edit _state: Int, edit _now: Instant<Int>) {}
+fn send_one(edit _state: Int, edit now: Instant<Int>, output: Output) { now.set(output, 1) }
+
+fn sleep_until(time: Duration) { _ = tasks.sleep(time - Sensors.now()) }
+
+// A governor that runs each second with a deadline of 1.5 s, and a sensor that it doesn't use. The
+// simulator's clock moves in whole milliseconds, so seconds here stand for a plant's milliseconds.
+fn bystander(timeout: Duration?) -> (IntDesign, Sensor) {
+  var design = IntDesign.new()
+  governor = design.component("governor", 0)
+  reaction = design.reaction(governor, "run", idle, timers: [design.timer(governor, 1s)])
+  design.set_deadline(reaction, 1.5s, idle)
+  sensor = design.sensor(timeout)
+  (design, sensor)
+}
+
+// Serves it with a patience of 2 s. The sensor sends a reading at 10 s, and falls silent.
+fn served_after_one_reading(
+  design: IntDesign,
+  sensor: Sensor,
+  through: Duration,
+) -> List<Event<Int>> {
+  sim.set_max_delay(0ms)
+  var runtime = design.start(), events = List<Event<Int>>()
+  with Sensors = runtime.inbox(patience: 2s) {
+    Sensors.promise(sensor, 10s - 1us)
+    _ = tasks.all(
+      () => runtime.serve(Sensors, through, event => events.push(event)),
+      () => {
+        sleep_until(10s)
+        Sensors.inject(sensor, 10s, 1)
+      },
+    )
+  }
+
+  events
+}
+
+fn misses_in(events: [Event<Int>]) -> List<Duration> {
+  events.filter_map(event => if event is :miss(it) { it.at } else { none })
+}
+
+fn losses_in(events: [Event<Int>]) -> List<Duration> {
+  events.filter_map(event => if event is :lost(it) { it.at } else { none })
+}
+
+test "a dead sensor makes others miss their deadlines until it's lost, and no longer" {
+  (design, sensor) = bystander(30s)
+  events = served_after_one_reading(design, sensor, 100s)
+  expect losses_in(events) == [40s] and misses_in(events) == List.filled_by(30, k => 11s + k * 1s)
+}
+
+test "with no timeout, they miss for as long as it's silent" {
+  (design, sensor) = bystander(none)
+  events = served_after_one_reading(design, sensor, 100s)
+  expect losses_in(events) == [] and misses_in(events) == List.filled_by(90, k => 11s + k * 1s)
+}
+
+// A sensor whose loss starts the only reaction, which sends a command.
+fn guarded(timeout: Duration) -> (IntDesign, Sensor) {
+  var design = IntDesign.new()
+  (guard, sensor) = (design.component("guard", 0), design.sensor(timeout))
+  (input, output) = (design.input(guard, "in"), design.output(guard, "out"))
+  design.reaction(guard, "play_safe", send_one(_, _, output), losses: [input])
+  design.connect(sensor, input)
+  design.connect(output, design.actuator("gate"))
+  (design, sensor)
+}
+
+// Returns each event's kind and stamp, and the time when it came out.
+fn served(edit runtime: Runtime<Int, Int>, through: Duration) -> List<(Text, Duration, Duration)> {
+  var emitted = List<(Text, Duration, Duration)>()
+  runtime.serve(Sensors, through, event => emitted.push(match event {
+    :reading(it) => ("reading", it.at, Sensors.now())
+    :lost(it) => ("lost", it.at, Sensors.now())
+    :returned(it) => ("returned", it.at, Sensors.now())
+    :miss(it) => ("miss", it.at, Sensors.now())
+    :command(it) => ("command", it.at, Sensors.now())
+  }))
+
+  emitted
+}
+
+test "a promise doesn't put a loss off, and closing doesn't wait for one" {
+  sim.set_max_delay(0ms)
+  closes_at = each(35ms, 600ms)
+  (design, sensor) = guarded(30ms)
+  var runtime = design.start()
+  with Sensors = runtime.inbox(patience: 2ms, batch_reports: each(false, true)) {
+    (emitted, _) = tasks.all(
+      () => served(edit runtime, forever),
+      () => {
+        sleep_until(10ms)
+        Sensors.inject(sensor, 10ms, 1)
+        Sensors.promise(sensor, 500ms)
+        sleep_until(closes_at)
+        Sensors.close()
+      },
+    )
+
+    expect Sensors.now() == closes_at and runtime.finished_through() == closes_at
+    expect emitted[0] == ("reading", 10ms, 10ms)
+    if closes_at == 35ms {
+      expect emitted.size == 1
+    } else {
+      expect emitted[1..] == [("lost", 40ms, 40ms), ("command", 40ms, 40ms)]
+    }
+  }
+}
+
+test "a sensor that was lost on the bench isn't waited for in service" {
+  sim.set_max_delay(0ms)
+  var runtime = guarded(30ms).0.start()
+  runtime.run(30ms, _ => {})
+  with Sensors = runtime.inbox(patience: forever) {
+    expect served(edit runtime, 35ms) == [] and Sensors.now() == 35ms
+  }
+}
