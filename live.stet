@@ -96,7 +96,9 @@ pub fn Runtime.inbox(
 // The present, on the clock that stamps and deadlines go by.
 pub fn Inbox.now(self) -> Duration uses Clock { @timebase.now() }
 
-// Adds a reading that its sensor has stamped.
+// Adds a reading that its sensor has stamped. Instants don't wait for a sensor that has been silent
+// for longer than its timeout, so its next reading may be too late although it came within the
+// patience. That one then counts as a promise, so that the reading after it is waited for.
 pub fn Inbox.inject(edit self, sensor: Sensor, at: Duration, take value: Value) fails Refusal
     uses Clock, tasks {
   // A reading is kept just as it came, or else refused, and only for a good reason.
@@ -110,14 +112,37 @@ pub fn Inbox.inject(edit self, sensor: Sensor, at: Duration, take value: Value) 
   claim (fails :too_far_ahead) == (is_open and fails)
   claim if succeeds {
     identical(@readings, old @readings + [Reading { at, sensor, value }])
+  } else if at.micros() <= old @gate.sealed
+      and old @closes_at is none
+      and @gate.timeouts[sensor.id] is not none
+      and last Timebase.now returned now
+      and now.micros() <= at.micros() + @patience {
+    identical(self, Inbox { ..old self, gate: @gate, alarm: @alarm, has_news: @has_news })
+      and @gate.sealed == old @gate.sealed
+      and every other, through in old @gate.promised {
+        @gate.promised[other]
+          == if other == sensor.id { max(through, at.micros()) } else { through }
+      }
   } else {
     identical(self, old self)
   }
 
   check_handle(sensor.id < @gate.promised.size)
   if @closes_at is not none { fail :closed }
-  before = @gate.promised[sensor.id]
-  @gate.admit(sensor.id, at.micros(), latest: min(@now() + @max_ahead, forever).micros())
+  (before, now) = (@gate.promised[sensor.id], @now())
+  @gate.admit(
+    sensor.id,
+    at.micros(),
+    latest: min(now + @max_ahead, forever).micros(),
+  ) catch refusal {
+    is_in_patience = now.micros() <= at.micros() + @patience
+    if refusal == :too_late and is_in_patience and @gate.timeouts[sensor.id] is not none {
+      @promise(sensor, at)
+    }
+
+    fail refusal
+  }
+
   @readings.push(Reading { at, sensor, value })
   @latest_stamp = max(@latest_stamp, at)
   if @alarm.rings_for_promise(before, at.micros())

@@ -23,26 +23,38 @@ fn bystander(timeout: Duration?) -> (IntDesign, Sensor) {
   (design, sensor)
 }
 
-// Serves it with a patience of 2 s. The sensor sends a reading at 10 s, and falls silent.
-fn served_after_one_reading(
-  design: IntDesign,
-  sensor: Sensor,
-  through: Duration,
-) -> List<Event<Int>> {
+// A reading that's sent when the clock reads `when`.
+data Sending { when: Duration, stamp: Duration }
+data Outcome { events: List<Event<Int>>, too_late: List<Duration> }
+
+// Returns the stamps that were too late.
+fn send(sensor: Sensor, sendings: [Sending]) -> List<Duration> {
+  var too_late = List<Duration>()
+  for Sending { when, stamp } in sendings {
+    sleep_until(when)
+    Sensors.inject(sensor, stamp, 1) catch :too_late { too_late.push(stamp) }
+  }
+
+  too_late
+}
+
+// Serves it with a patience of 2 s. The sensor sends a reading at 10 s, and then the `later` ones.
+fn serve_bystander(timeout: Duration?, through: Duration, later: [Sending] = []) -> Outcome {
   sim.set_max_delay(0ms)
+  (design, sensor) = bystander(timeout)
   var runtime = design.start(), events = List<Event<Int>>()
-  with Sensors = runtime.inbox(patience: 2s) {
+  (_, too_late) = with Sensors = runtime.inbox(patience: 2s) {
     Sensors.promise(sensor, 10s - 1us)
-    _ = tasks.all(
+    tasks.all(
       () => runtime.serve(Sensors, through, event => events.push(event)),
-      () => {
-        sleep_until(10s)
-        Sensors.inject(sensor, 10s, 1)
-      },
+      () => send(sensor, [Sending { when: 10s, stamp: 10s }] + later),
     )
   }
 
-  events
+  var replayed = List<Event<Int>>()
+  design.replay(events, through, emit: event => replayed.push(event))
+  expect replayed == events
+  Outcome { events, too_late }
 }
 
 fn misses_in(events: [Event<Int>]) -> List<Duration> {
@@ -54,15 +66,27 @@ fn losses_in(events: [Event<Int>]) -> List<Duration> {
 }
 
 test "a dead sensor makes others miss their deadlines until it's lost, and no longer" {
-  (design, sensor) = bystander(30s)
-  events = served_after_one_reading(design, sensor, 100s)
+  events = serve_bystander(30s, through: 100s).events
   expect losses_in(events) == [40s] and misses_in(events) == List.filled_by(30, k => 11s + k * 1s)
 }
 
 test "with no timeout, they miss for as long as it's silent" {
-  (design, sensor) = bystander(none)
-  events = served_after_one_reading(design, sensor, 100s)
+  events = serve_bystander(none, through: 100s).events
   expect losses_in(events) == [] and misses_in(events) == List.filled_by(90, k => 11s + k * 1s)
+}
+
+// A reading is within the patience up to and including 2 s after its stamp.
+test "a meter that lags gets back in with its second reading, if its first was within the patience" {
+  (first, gets_in) = each((99.5s, true), (98.5s, true), (98.5s - 1us, false), (97s, false))
+  later = [Sending { when: 100.5s, stamp: first }, Sending { when: 110.5s, stamp: 109.5s }]
+  Outcome { events, too_late } = serve_bystander(30s, through: 120s, later)
+  returns = events.filter_map(event => if event is :returned(it) { it.at } else { none })
+  expect losses_in(events) == [40s]
+  if gets_in {
+    expect too_late == [first] and returns == [109.5s]
+  } else {
+    expect too_late == [first, 109.5s] and returns == []
+  }
 }
 
 // A sensor whose loss starts the only reaction, which sends a command.
