@@ -19,7 +19,7 @@ type Schedule<State: Owned + Copy, Value: Owned + Copy> {
   taps: List<Tap>,           // One for each input
   senders: List<Sender>,     // One for each signal
   sensor_signals: List<u32>,
-  is_quiet: List<Bool>,  // Whether a sensor's readings wake nothing but their own reports
+  is_quiet: List<Bool>,  // Whether nothing but a sensor's own reports could wait for its readings
   teams: ProofOnly<List<Team>>,
 }
   claim are_numbered(@blocks, @jobs, @deadlines)
@@ -99,7 +99,9 @@ fn Design.schedule(self, threads: Size) -> (Schedule<State, Value>, Signals<Valu
       :silent | :sensor | :notice | :delayed(_) => by_runtime
     }),
     sensor_signals: @sensors,
-    is_quiet: @sensors.map(signal => woken[signal].size == 1),
+    is_quiet: List.filled_by(@sensors.size, sensor => {
+      woken[@sensors[sensor]].size == 1 and not @may_be_lost_soon(sensor)
+    }),
     teams: proof_only(teams),
   }
 
@@ -107,6 +109,11 @@ fn Design.schedule(self, threads: Size) -> (Schedule<State, Value>, Signals<Valu
   proof outputs_wake_later_levels(self, schedule)
   proof lone_groups_are_quiet(self, schedule)
   (schedule, signals, agenda)
+}
+
+// Whether a sensor could be lost while the report of its last reading was still being put off.
+fn Design.may_be_lost_soon(self, sensor: Size) -> Bool {
+  @timeouts.get(sensor) is some(some(timeout)) and timeout.length < alarm.quiet_slack
 }
 
 // Each sensor has two signals here: that of its loss, and then that of its return.

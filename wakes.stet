@@ -114,13 +114,15 @@ spec fn Design.wakes_only_later_levels(self, schedule: Schedule<State, Value>) -
   }
 }
 
-// No command can come of a quiet sensor's reading, by a reaction, a connection or a delay.
+// No command can come of a quiet sensor's reading, by a reaction, a connection or a delay. Nor
+// can a loss, within the millisecond that its report may wait.
 spec fn Design.is_truly_quiet(self, schedule: Schedule<State, Value>) -> Bool {
   opaque
 
   schedule.is_quiet.size == @sensors.size and every sensor, signal in @sensors {
     if schedule.is_quiet[sensor] {
       (every id in 0..@reactions.size { not @starts(signal, id) })
+        and (if @timeouts.get(sensor) is some(some(timeout)) { timeout.length >= 1000 })
         and (every actuator in @actuators { actuator.signal != signal })
         and every other in @signals { not (other is :delayed(delay) and delay.source == signal) }
     }

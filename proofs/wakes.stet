@@ -32,7 +32,8 @@ proof fn lone_groups_are_quiet<State: Owned + Copy, Value: Owned + Copy>(
   require schedule.is_quiet.size == design.sensors.size,
     every sensor, signal in design.sensors {
       signal < design.signals.size
-        and schedule.is_quiet[sensor] == (schedule.wakes.items_in(signal).size == 1)
+        and schedule.is_quiet[sensor]
+          == (schedule.wakes.items_in(signal).size == 1 and not design.may_be_lost_soon(sensor))
     }
 
   claim design.is_truly_quiet(schedule)

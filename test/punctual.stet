@@ -7,25 +7,33 @@ import unix
 
 locked port Sensors = Inbox<Int>
 
-// How a sensor's readings get to an actuator.
-type Route = straight | by_reaction | by_delay
+// How a sensor's readings lead to a command. By loss, that's a microsecond after each one.
+type Route = straight | by_reaction | by_delay | by_loss
 
 fn pass_on(edit _state: Int, edit now: Instant<Int>, input: Input, output: Output) {
   if now.get(input) is some(value) { now.set(output, value) }
 }
 
-// Returns how long a command follows its instant. Serving ends 950 µs after the reading, so a
-// server that took it for a quiet one would sleep until then.
+fn play_safe(edit _state: Int, edit now: Instant<Int>, output: Output) { now.set(output, 0) }
+
+// Returns how long the last command follows its instant. Serving ends 950 µs after the reading, so
+// a server that took it for a quiet one would sleep until then.
 fn lag(route: Route, stamp: Duration) -> Duration {
   var design = Design<Int, Int>.new()
-  (sensor, gate) = (design.sensor(), design.actuator("gate"))
+  sensor = design.sensor(if route == :by_loss { 1us } else { none })
+  gate = design.actuator("gate")
   match route {
     :straight => design.connect(sensor, gate)
     :by_delay => design.connect(sensor, gate, 1us)
-    :by_reaction => {
+    :by_reaction | :by_loss => {
       relay = design.component("relay", 0)
       (input, output) = (design.input(relay, "in"), design.output(relay, "out"))
-      design.reaction(relay, "pass_on", pass_on(_, _, input, output), inputs: [input])
+      if route == :by_loss {
+        design.reaction(relay, "play_safe", play_safe(_, _, output), losses: [input])
+      } else {
+        design.reaction(relay, "pass_on", pass_on(_, _, input, output), inputs: [input])
+      }
+
       design.connect(sensor, input)
       design.connect(output, gate)
     }
