@@ -6,8 +6,9 @@ import ../tests/racing
 
 fn main() -> u8 {
   var refused = 0, accepted = 0, misses = 0
-  for seed in 0..12 {
-    network = random_network(seed, part_count: 6, end: 2000)
+  for seed in 0..24 {
+    plain = random_network(seed, part_count: 6, end: 2000)
+    network = if seed < 12 { plain } else { plain.with_timeouts(seed) }
     wired = network.wired()
     patience = [0s, 5ms, forever][seed % 3]
     outcome = racing.race(network, wired, patience, stall: 50us)
