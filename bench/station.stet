@@ -4,7 +4,8 @@
 //     station heavy [SECONDS]   a minute with heaters that each take about 2 µs
 //     station live [SECONDS]    ten seconds on the real clock, with a thread for each sensor
 //
-// Each run prints a digest of its events, which has to be the same on any number of threads.
+// Each run prints a digest of its events, which has to be the same on any number of threads. After
+// SECONDS, a number of milliseconds gives each meter that timeout.
 
 import cores
 import reactor { Design, Due, Event, Inbox, Sensor }
@@ -20,10 +21,11 @@ const sample_period = 10ms
 data Meter { sensor: Sensor, is_water: Bool, phase: Duration }
 data Station { design: Design<Machine, F64>, meters: List<Meter> }
 
-fn Station.new(layers: Size) -> Station {
+fn Station.new(layers: Size, timeout: Duration? = none) -> Station {
   var design = Design<Machine, F64>.new(), meters = List<Meter>()
   for _ in 0..unit_count {
-    unit = plant.add_unit(edit design, physics.heater_bank(heaters_each, layers))
+    unit =
+      plant.add_unit(edit design, physics.heater_bank(heaters_each, layers), meter_timeout: timeout)
     for sensor in [unit.water, unit.village] {
       phase = 137us + 613us * meters.size
       meters.push(Meter { sensor, is_water: sensor == unit.water, phase })
@@ -108,8 +110,8 @@ fn Station.replay(self, recording: [Event<F64>], through: Duration, threads: Siz
   digest
 }
 
-fn time_light(length: Duration) -> List<Digest> {
-  station = Station.new(layers: 1)
+fn time_light(length: Duration, timeout: Duration?) -> List<Digest> {
+  station = Station.new(layers: 1, timeout)
   var digests = List<Digest>(), recording = List<Event<F64>>()
   for threads in [1, 4] {
     digests.push(station.run_on_bench(length, threads, edit recording))
@@ -119,8 +121,8 @@ fn time_light(length: Duration) -> List<Digest> {
   digests
 }
 
-fn time_heavy(length: Duration) -> List<Digest> {
-  station = Station.new(heavy_layers)
+fn time_heavy(length: Duration, timeout: Duration?) -> List<Digest> {
+  station = Station.new(heavy_layers, timeout)
   var recording = List<Event<F64>>()
   [1, 2, 4].map(threads => station.run_on_bench(length, threads, edit recording))
 }
@@ -139,8 +141,8 @@ fn Meter.sample(self, length: Duration) {
 }
 
 // Run it under `time` to see what it takes of the processor.
-fn time_live(length: Duration) -> List<Digest> {
-  station = Station.new(layers: 1)
+fn time_live(length: Duration, timeout: Duration?) -> List<Digest> {
+  station = Station.new(layers: 1, timeout)
   started = station.design.start()
   (recording, lags) = with Sensors = started.inbox(patience: 2ms, batch_reports: true),
       MeterThreads = cores.Crew<Meter>.new() {
@@ -173,12 +175,13 @@ fn time_live(length: Duration) -> List<Digest> {
 fn main() -> u8 {
   arguments = Env.args()
   length = arguments.get(1)?.to_int().map(seconds => seconds * 1s)
+  timeout = arguments.get(2)?.to_int().map(ms => ms * 1ms)
   digests = match arguments.first()?.text() {
-    "light" => time_light(length else 1h)
-    "heavy" => time_heavy(length else 1m)
-    "live" => time_live(length else 10s)
+    "light" => time_light(length else 1h, timeout)
+    "heavy" => time_heavy(length else 1m, timeout)
+    "live" => time_live(length else 10s, timeout)
     else => {
-      Log.line("usage: station light|heavy|live [SECONDS]")
+      Log.line("usage: station light|heavy|live [SECONDS [TIMEOUT_MS]]")
       return 2
     }
   }

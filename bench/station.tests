@@ -69,7 +69,7 @@ test "the station gives the events of a plain loop, and so does its replay" {
   set_time_limit(120s)
   (layers, through) = each((1, 1200ms), (250, 100ms))
   threads = each(1, 4)
-  station = Station.new(layers)
+  station = Station.new(layers, timeout: each(none, some(sample_period)))
   var runtime = station.design.start(threads), recording = List<Event<F64>>()
   for meter in station.meters {
     for sample in 0..=through / sample_period {

@@ -45,8 +45,9 @@ pub fn add_unit(
   edit design: Design<Machine, F64>,
   heaters: [Heater],
   feedback_delay: Duration = physics.step,
+  meter_timeout: Duration? = none,
 ) -> Unit {
-  (water, village) = (design.sensor(), design.sensor())
+  (water, village) = (design.sensor(meter_timeout), design.sensor(meter_timeout))
   turbine = add_turbine(edit design)
   governor = add_governor(edit design)
   design.connect(turbine.hz, governor.hz)
