@@ -30,7 +30,14 @@ fn Runtime.run_here(edit self, first: Size, at: Int, is_late: fn(Due) -> Bool) -
 
 // An instant as the reactions on the calling thread see it.
 inline fn Schedule.instant(self, at: Int, take signals: Signals<Value>) -> Instant<Value> {
-  Instant { at, taps: @taps, senders: @senders, wakes: @wakes, signals }
+  Instant {
+    at,
+    taps: @taps,
+    loss_signals: @loss_signals,
+    senders: @senders,
+    wakes: @wakes,
+    signals,
+  }
 }
 
 // Runs a block's waiting jobs, one after another.
@@ -333,6 +340,7 @@ fn Schedule.run_share(
   var now = Instant {
     at,
     taps: @taps,
+    loss_signals: @loss_signals,
     senders: @senders,
     wakes: @wakes,
     shared_slots: slots,

@@ -13,6 +13,7 @@ pub type Instant<Value: Owned + Copy> {
   at: Int,
   component: u32 = 0,
   taps: [Tap],
+  loss_signals: read List<u32>,
   senders: read List<Sender>,  // As a slice, this makes the plant about 5% slower.
   wakes: read Rows<ready.Group>,
   signals: Signals<Value> = Signals {},
@@ -39,7 +40,7 @@ pub inline fn Instant.get(self, input: Input) -> Value? {
   claim @sees(input) is some(slot)
     and identical(result, if slot.at == @at { slot.value } else { none })
 
-  signal = @tap_of(input).signal
+  signal = @signal_of(input)
   if signal < @signals.slots.size { return @signals.slots[signal].value_at(@at) }
   @shared_slots[signal].value_at(@at)
 }
@@ -48,7 +49,7 @@ pub inline fn Instant.get(self, input: Input) -> Value? {
 pub inline fn Instant.latest(self, input: Input) -> Value? {
   claim @sees(input) is some(slot) and identical(result, slot.value)
 
-  @slot(@tap_of(input).signal).value
+  @slot(@signal_of(input)).value
 }
 
 // Returns the time since an input's latest value arrived, or none if none has.
@@ -56,18 +57,17 @@ pub inline fn Instant.age(self, input: Input) -> Duration? {
   claim @sees(input) is some(slot)
     and result == if slot.at < 0 { none } else { some((@at - slot.at) * 1us) }
 
-  arrived = @slot(@tap_of(input).signal).at
+  arrived = @slot(@signal_of(input)).at
   if arrived < 0 { none } else { (@at - arrived) * 1us }
 }
 
 // Whether the loss of an input's sensor has arrived there, and no value has since.
 pub inline fn Instant.is_lost(self, input: Input) -> Bool {
   claim @sees(input) is some(slot)
-    and @seen(@taps[input.id].loss) is some(loss)
+    and @seen(@loss_signals[input.id]) is some(loss)
     and result == (loss.at > slot.at)
 
-  tap = @tap_of(input)
-  @slot(tap.loss).at > @slot(tap.signal).at
+  @slot(@signal_of(input)).at < @slot(@loss_signals[input.id]).at
 }
 
 pub inline fn Instant.is_due(self, timer: Timer) -> Bool {
@@ -110,8 +110,8 @@ inline fn Slot.value_at<Value: Copy>(self, at: Int) -> Value? {
   if @at == at { @value } else { none }
 }
 
-inline fn Instant.tap_of(self, input: Input) -> Tap {
-  if @taps.get(input.id) is some(tap) and tap.component == @component { return tap }
+inline fn Instant.signal_of(self, input: Input) -> u32 {
+  if @taps.get(input.id) is some(tap) and tap.component == @component { return tap.signal }
   panic("a reaction read another component's input, or one that isn't this design's")
 }
 

@@ -17,6 +17,7 @@ type Schedule<State: Owned + Copy, Value: Owned + Copy> {
   actuator_signals: List<u32>,
   wakes: Rows<ready.Group>,  // A row for each signal
   taps: List<Tap>,           // One for each input
+  loss_signals: List<u32>,   // Likewise. Inside the taps, these make the station 4% more work.
   senders: List<Sender>,     // One for each signal
   sensor_signals: List<u32>,
   is_quiet: List<Bool>,  // Whether nothing but a sensor's own reports could wait for its readings
@@ -24,8 +25,8 @@ type Schedule<State: Owned + Copy, Value: Owned + Copy> {
 }
   claim are_numbered(@blocks, @jobs, @deadlines)
 
-// The signals of an input's values and of its losses, and the component that may read them.
-data Tap { signal: u32, loss: u32, component: u32 }
+// The signal that an input reads, and the component that may read it.
+data Tap { signal: u32, component: u32 }
 
 // What raises a signal: the component whose output it is, or one of two marks. It's a plain number
 // so that checking a handle takes one comparison.
@@ -90,9 +91,9 @@ fn Design.schedule(self, threads: Size) -> (Schedule<State, Value>, Signals<Valu
     actuator_signals,
     wakes: Rows.of(woken),
     taps: @inputs.map(input => {
-      component = input.component else panic("an input has an owner")
-      Tap { signal: input.signal, loss: input.loss, component }
+      Tap { signal: input.signal, component: input.component else panic("an input has an owner") }
     }),
+    loss_signals: @inputs.map(input => input.loss),
     senders: @signals.map(signal => match signal {
       :output(outlet) => Int(outlet.component)
       :timer(_) => by_timer
@@ -137,15 +138,14 @@ spec fn Design.is_scheduled_by(self, schedule: Schedule<State, Value>, threads: 
     and @has_wakes(schedule)
     and @has_delays(schedule.delays)
     and @has_owners(schedule.taps, schedule.senders)
+    and schedule.loss_signals == @inputs.map(input => input.loss)
 }
 
 // The tables that a reaction's handles are checked against say just what the design does.
 spec fn Design.has_owners(self, taps: [Tap], senders: [Sender]) -> Bool {
   taps.size == @inputs.size
     and (every id, tap in taps {
-      tap.signal == @inputs[id].signal
-        and tap.loss == @inputs[id].loss
-        and @inputs[id].component == tap.component
+      tap.signal == @inputs[id].signal and @inputs[id].component == tap.component
     })
     and senders.size == @signals.size
     and every id, sender in senders {

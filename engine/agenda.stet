@@ -173,15 +173,32 @@ pub inline fn Agenda.take_next(edit self, arrive: fn(u32, take Value?)) {
   }
 
   now = @next
-  next_reading = @readings.take_due(now, (sensor, take value) => {
-    arrive(@sensor_signals[sensor], value)
-    if @watchdog.hear(sensor, now) is some(comeback) { arrive(comeback, none) }
-  })
+  next_reading = if @watchdog.watches.is_empty() {
+    @readings.take_due(now, (sensor, take value) => { arrive(@sensor_signals[sensor], value) })
+  } else {
+    take_watched(edit @readings, edit @watchdog, @sensor_signals, now, arrive)
+  }
 
   next_delayed = @delayed.take_due(now, (_, take item) => arrive(item.0, take item.1))
   next_timer = tick(edit @timers, now, signal => arrive(signal, none))
-  next_loss = @watchdog.take_due(now, signal => arrive(signal, none)) else no_time
-  @next = min(min(next_reading, next_delayed), min(next_timer, next_loss))
+  @next = min(min(next_reading, next_delayed), next_timer)
+}
+
+// Passes on the readings, returns and losses at `now`, and returns when the next is due. It's apart
+// from `take_next` so that a design with no timeouts doesn't pay for them.
+fn take_watched<Value: Owned>(
+  edit readings: Lanes<Value>,
+  edit watchdog: Watchdog,
+  sensor_signals: [u32],
+  now: Int,
+  arrive: fn(u32, take Value?),
+) -> Int {
+  next_reading = readings.take_due(now, (sensor, take value) => {
+    arrive(sensor_signals[sensor], value)
+    if watchdog.hear(sensor, now) is some(comeback) { arrive(comeback, none) }
+  })
+
+  min(next_reading, watchdog.take_due(now, signal => arrive(signal, none)) else no_time)
 }
 
 // Passes on the signal of each timer that's due at `now`, and returns when the next one is due.
