@@ -1,15 +1,17 @@
 // Runs the plant for three seconds on the real clock, with a thread for each meter, and then
-// replays the recording as a test bench would.
+// replays the recording as a test bench would. One meter dies for a while, and the plant plays
+// safe.
 
 import bytes
 import cores
-import reactor { Event, Inbox, Sensor }
+import reactor { Event, Inbox, Notice, Sensor }
 import tasks
 import ./physics
 import ./plant { Plant }
 
 const run_time = 3s
 const sample_period = 20ms
+const meter_timeout = 50ms
 
 type Meter = water | village
 
@@ -24,9 +26,16 @@ fn true_kw(meter: Meter, at: Duration) -> F64 {
   }
 }
 
+fn is_dead(meter: Meter, at: Duration) -> Bool { meter == :village and 1300ms <= at < 1700ms }
+
 fn sample(meter: Meter, sensor: Sensor) {
   var at = 0s
   while at <= run_time and tasks.sleep(at - Sensors.now()) is :woke {
+    if is_dead(meter, at) {
+      at += sample_period
+      continue
+    }
+
     noise_kw = F64(Random.below(101) - 50) / 100.0
     Sensors.inject(sensor, at, true_kw(meter, at) + noise_kw) catch refusal {
       Console.print("the {meter.name} reading for {at} was refused: {refusal}")
@@ -65,11 +74,23 @@ fn run_live(plant: Plant) -> List<Event<F64>> {
   }
 }
 
+fn print_notice(plant: Plant, what: Str, notice: Notice) {
+  meter: Meter = if notice.sensor == plant.water { :water } else { :village }
+  Console.print("         the {meter.name} meter {what} at {notice.at}")
+}
+
 fn print_dials(plant: Plant, recording: [Event<F64>]) {
   Console.print("  time  frequency  diverted to heaters")
   var hz = 0.0
   for event in recording {
+    if event is :lost(notice) { print_notice(plant, "is lost", notice) }
+    if event is :returned(notice) { print_notice(plant, "returns", notice) }
     :command(sent) = event else continue
+    if sent.actuator == plant.alarm {
+      what = if sent.value > 0.0 { "plays safe" } else { "is back to normal" }
+      Console.print("         the plant {what}")
+    }
+
     if sent.actuator == plant.frequency_dial { hz = sent.value }
     if sent.actuator == plant.diverted_dial and sent.at.ms() % 100 == 0 {
       bar = "#".repeat((sent.value / 2.0).to_int_clamped(0, 50))
@@ -83,7 +104,7 @@ fn print_dials(plant: Plant, recording: [Event<F64>]) {
 
 fn main() -> u8 {
   heaters = physics.heater_bank(8, layers: 1000)
-  plant = Plant.new(heaters)
+  plant = Plant.new(heaters, meter_timeout: meter_timeout)
   recording = run_live(plant)
   print_dials(plant, recording)
 

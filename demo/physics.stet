@@ -6,6 +6,7 @@
 
 pub const step = 1ms
 pub const nominal_hz = 50.0
+pub const cautious_hz = 49.5
 pub const heater_bank_kw = 100.0
 
 const seconds_per_step = 0.001
@@ -22,19 +23,21 @@ pub fn Turbine.turn(edit self, surplus_kw: F64) -> F64 {
   @hz
 }
 
-// A proportional and integral controller.
-pub data Governor { integral_kw: F64 = 0.0 }
+// A proportional and integral controller. While it's blind, it can't trust the meters. It then runs
+// the turbine a little slow, since overspeed is the greater danger.
+pub data Governor { integral_kw: F64 = 0.0, is_blind: Bool = false }
 
 // Returns the power that the heaters should take.
 pub fn Governor.regulate(edit self, hz: F64) -> F64 {
-  error = hz - nominal_hz
+  error = hz - if @is_blind { cautious_hz } else { nominal_hz }
   @integral_kw = within_bank(@integral_kw + error * kw_per_hz_second * seconds_per_step)
   within_bank(@integral_kw + error * kw_per_hz)
 }
 
-// When the frequency is too stale to steer by, this diverts what the meters say is spare.
+// When the frequency is too stale to steer by, this diverts what the meters say is spare. If it's
+// blind too, it holds steady.
 pub fn Governor.balance(edit self, spare_kw: F64) -> F64 {
-  @integral_kw = within_bank(spare_kw)
+  if not @is_blind { @integral_kw = within_bank(spare_kw) }
   @integral_kw
 }
 

@@ -4,7 +4,7 @@
 //                           ^                                  │
 //                           └───────────── delay ──────────────┘
 
-import reactor { Actuator, Design, Input, Instant, Output, Sensor, Weight }
+import reactor { Actuator, Component, Design, Input, Instant, Output, Sensor, Weight }
 import ./physics { Governor, Heater, Turbine }
 
 pub type Machine = turbine(Turbine) | governor(Governor) | heater(Heater) | bus
@@ -16,6 +16,7 @@ pub data Plant {
   frequency_dial: Actuator,
   diverted_dial: Actuator,
   relays: List<Actuator>,  // Each is told its heater's percentage, when that changes.
+  alarm: Actuator,         // It's told 1 when the plant starts to play safe, and 0 when it stops.
 }
 
 pub data Unit {
@@ -24,20 +25,28 @@ pub data Unit {
   frequency_dial: Actuator,
   diverted_dial: Actuator,
   relays: List<Actuator>,
+  governor: GovernorPorts,
 }
 
 pub const governor_deadline = 5ms
 
 data Meters { water: Input, village: Input }
 data TurbinePorts { meters: Meters, diverted: Input, hz: Output }
-data GovernorPorts { meters: Meters, hz: Input, demand: Output }
+data GovernorPorts { component: Component, meters: Meters, hz: Input, demand: Output }
 data HeaterPorts { demand: Input, kw: Output, percent: Output }
 
-pub fn Plant.new(heaters: [Heater], feedback_delay: Duration = physics.step) -> Plant {
+// With a `meter_timeout`, the plant plays safe while either meter is lost.
+pub fn Plant.new(
+  heaters: [Heater],
+  feedback_delay: Duration = physics.step,
+  meter_timeout: Duration? = none,
+) -> Plant {
   var design = Design<Machine, F64>.new()
-  Unit { water, village, frequency_dial, diverted_dial, relays } =
-    add_unit(edit design, heaters, feedback_delay)
-  Plant { design, water, village, frequency_dial, diverted_dial, relays }
+  Unit { water, village, frequency_dial, diverted_dial, relays, governor } =
+    add_unit(edit design, heaters, feedback_delay, meter_timeout)
+  alarm = design.actuator("alarm")
+  if meter_timeout is not none { add_meter_watch(edit design, governor, alarm) }
+  Plant { design, water, village, frequency_dial, diverted_dial, relays, alarm }
 }
 
 // Adds one turbine with all that goes with it. A larger station has several.
@@ -75,7 +84,7 @@ pub fn add_unit(
   (frequency_dial, diverted_dial) = (design.actuator("frequency"), design.actuator("diverted"))
   design.connect(turbine.hz, frequency_dial)
   design.connect(total, diverted_dial)
-  Unit { water, village, frequency_dial, diverted_dial, relays }
+  Unit { water, village, frequency_dial, diverted_dial, relays, governor }
 }
 
 fn add_turbine(edit design: Design<Machine, F64>) -> TurbinePorts {
@@ -97,6 +106,7 @@ fn add_turbine(edit design: Design<Machine, F64>) -> TurbinePorts {
 fn add_governor(edit design: Design<Machine, F64>) -> GovernorPorts {
   governor = design.component("governor", :governor(Governor {}))
   ports = GovernorPorts {
+    component: governor,
     meters: Meters {
       water: design.input(governor, "water"),
       village: design.input(governor, "village"),
@@ -109,6 +119,15 @@ fn add_governor(edit design: Design<Machine, F64>) -> GovernorPorts {
   reaction = design.reaction(governor, "regulate", body, inputs: [ports.hz], weight: :light)
   design.set_deadline(reaction, governor_deadline, balance(_, _, ports))
   ports
+}
+
+// The meters' losses start this reaction, and so do their readings, which is how it sees a return.
+fn add_meter_watch(edit design: Design<Machine, F64>, governor: GovernorPorts, alarm: Actuator) {
+  output = design.output(governor.component, "alarm")
+  meters = [governor.meters.water, governor.meters.village]
+  body = watch_meters(_, _, governor.meters, output)
+  design.reaction(governor.component, "watch", body, inputs: meters, weight: :light, losses: meters)
+  design.connect(output, alarm)
 }
 
 fn add_heater(edit design: Design<Machine, F64>, name: Str, heater: Heater) -> HeaterPorts {
@@ -145,6 +164,16 @@ fn regulate(edit machine: Machine, edit now: Instant<F64>, ports: GovernorPorts)
 fn balance(edit machine: Machine, edit now: Instant<F64>, ports: GovernorPorts) {
   :governor(governor) = edit machine else panic("this is the governor's fallback")
   now.set(ports.demand, governor.balance(spare_kw(now, ports.meters)))
+}
+
+fn watch_meters(edit machine: Machine, edit now: Instant<F64>, meters: Meters, alarm: Output) {
+  :governor(governor) = edit machine else panic("this is the governor's reaction")
+  is_blind = now.is_lost(meters.water) or now.is_lost(meters.village)
+  if is_blind != governor.is_blind {
+    now.set(alarm, if is_blind { 1.0 } else { 0.0 })
+  }
+
+  governor.is_blind = is_blind
 }
 
 fn heat(edit machine: Machine, edit now: Instant<F64>, ports: HeaterPorts) {

@@ -32,6 +32,28 @@ test "the other heaters make up for one that has cut out" {
   expect is_near_nominal(frequencies(heaters, is_late: false)[3000], 0.02)
 }
 
+test "the plant runs slow and sounds its alarm while a meter is lost, and then recovers" {
+  plant = Plant.new(physics.heater_bank(4, layers: 1), meter_timeout: 50ms)
+  var runtime = plant.design.start(), dial = List<F64>(), alarms = List<(Duration, F64)>()
+  for ms in 0..=3000 by 20 {
+    runtime.inject(plant.water, ms * 1ms, 80.0)
+    if ms <= 1000 or ms >= 2000 { runtime.inject(plant.village, ms * 1ms, 60.0) }
+  }
+
+  runtime.run(3s, event => if event is :command(sent) {
+    if sent.actuator == plant.frequency_dial { dial.push(sent.value) }
+    if sent.actuator == plant.alarm { alarms.push((sent.at, sent.value)) }
+  })
+
+  expect alarms == [(1050ms, 1.0), (2s, 0.0)]
+  expect (dial[2000] - physics.cautious_hz).abs() < 0.02 and is_near_nominal(dial[3000], 0.02)
+}
+
+test "a governor that's both blind and late doesn't steer by the stale meter" {
+  var governor = physics.Governor { integral_kw: 20.0, is_blind: true }
+  expect governor.balance(spare_kw: 60.0) == 20.0
+}
+
 test "without its delay, the plant is refused" {
   plant = Plant.new(physics.heater_bank(1, layers: 1), feedback_delay: 0s)
   expect plant.design.start() fails :undelayed_loop([
