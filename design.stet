@@ -35,6 +35,15 @@ pub type Design<State: Owned + Copy, Value: Owned + Copy> {
       and every timer in reaction.timers { @signals.get(timer.signal) is some(:timer(_)) }
   }
 
+  // A loss is never taken for an output, or for silence.
+  claim @timeouts.size == @sensors.size and @signals.get(silent_signal) is some(:silent)
+  claim every timeout in @timeouts {
+    if timeout is some(it) { @signals.get(it.loss) is some(:notice) }
+  }
+  claim every input in @inputs {
+    @signals.get(input.loss) is some(:silent | :notice | :delayed(_))
+  }
+
   claim every signal, id in @shared_signals { @signals.get(id) == signal }
 
 type ComponentEntry<State> { name: Text, state: State, reactions: List<u32> = [] }
@@ -134,11 +143,16 @@ pub fn Design.timer(edit self, owner: Component, period: Duration?, first: Durat
 pub fn Design.sensor(edit self, timeout: Duration? = none) -> Sensor {
   require (timeout else 1us) > 0s
 
-  @sensors.push(@add_signal(:sensor))
-  @timeouts.push(timeout.map(length => {
-    Timeout { length: length.micros(), loss: @add_signal(:notice), comeback: @add_signal(:notice) }
-  }))
+  claim @timeouts.get(result.id) is some(kept)
+    and kept?.length == timeout.map(length => length.micros())
 
+  signal = @add_signal(:sensor)
+  stored = timeout.map(length => {
+    Timeout { length: length.micros(), loss: @add_signal(:notice), comeback: @add_signal(:notice) }
+  })
+
+  @sensors.push(signal)
+  @timeouts.push(stored)
   Sensor { id: u32(@sensors.size - 1) }
 }
 

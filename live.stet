@@ -53,7 +53,8 @@ fn Timebase.now(self) -> Duration { @offset + (Clock.monotonic() - @origin) }
 // it. So a reading that's injected within that long of its stamp is never too late. With `forever`,
 // none is, but a silent sensor stops everything. The wait counts toward deadlines.
 //
-// A sensor with a timeout is only waited for up to one timeout after its latest stamp or promise.
+// A sensor with a timeout is only waited for up to one timeout after its latest stamp or promise,
+// so a reading of its that's stamped later than that can be too late even within the patience.
 //
 // With `batch_reports`, the server wakes less often. A reading that starts no reaction and isn't
 // passed on may then wait up to a millisecond, and be reported just ahead of the next real work.

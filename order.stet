@@ -108,14 +108,8 @@ fn Design.first_vain_wait(self) -> u32? {
     every input in 0..@inputs.size { not @waits_in_vain(input) }
   }
 
-  var first: u32? = none
-  for reaction in @reactions {
-    for input in reaction.losses {
-      if @inputs[input.id].loss == silent_signal { first = min(first else input.id, input.id) }
-    }
-  }
-
-  first
+  awaited = @reactions.flat_map(reaction => reaction.losses).map(input => input.id)
+  awaited.filter(id => @inputs[id].loss == silent_signal).min()
 }
 
 fn Design.nodes(self) -> List<levels.Node> {

@@ -19,7 +19,7 @@ import ./engine/gate { Gate }
 import ./engine/levels
 import ./engine/ready { ReadySet }
 import ./engine/rows { Rows }
-import ./engine/watchdog { Timeout }
+import ./engine/watchdog { Timeout, Watch }
 import ./engine/waves
 
 // These handles are numbers within one Design. One from another design panics, unless it happens to

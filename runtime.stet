@@ -68,6 +68,12 @@ pub fn Design.start(self, threads: Size = 1, judge_together: Bool = false) -> Ru
       and result.started == []
   }
 
+  // It watches each sensor that has a timeout from time zero, and no other.
+  claim if succeeds {
+    @is_watched_by(result.agenda)
+      and result.gate.timeouts == @timeouts.map(timeout => timeout?.length)
+  }
+
   // Just the designs that have a loop, or wait for a loss in vain, are refused.
   claim fails == @is_faulty()
 

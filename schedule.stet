@@ -53,7 +53,7 @@ fn Design.schedule(self, threads: Size) -> (Schedule<State, Value>, Signals<Valu
       and every slot in result.1.slots { slot.at < 0 and slot.value is none }
   }
 
-  claim if succeeds { result.2.earliest() >= 0 }
+  claim if succeeds { result.2.earliest() >= 0 and @is_watched_by(result.2) }
 
   teams = @teams(@reactions_by_level(), threads)
   (blocks, jobs, deadlines) = @jobs_for(teams)
@@ -166,8 +166,16 @@ spec fn Design.has_delays(self, delays: [Postponement]) -> Bool {
     }
 }
 
+spec fn Design.is_watched_by(self, agenda: Agenda<Value>) -> Bool {
+  opaque
+
+  every sensor, timeout in @timeouts {
+    agenda.watch_on(sensor) == timeout.map(it => Watch { timeout: it, heard_at: 0, is_lost: false })
+  }
+}
+
 fn Design.agenda_and_delays(self) -> (Agenda<Value>, List<Postponement>) {
-  claim result.0.earliest() >= 0 and @has_delays(result.1)
+  claim result.0.earliest() >= 0 and @has_delays(result.1) and @is_watched_by(result.0)
 
   var agenda = Agenda<Value>.new(@sensors), delays = List<Postponement>()
   var lane_for_delay = Map<Int, u32>()

@@ -46,7 +46,7 @@ fn is_sooner(a: Timer, b: Timer) -> Bool { a.at < b.at }
 fn is_earlier(a: Head, b: Head) -> Bool { a.at < b.at }
 
 pub fn Agenda.new(take sensor_signals: List<u32>) -> Agenda<Value> {
-  claim result.next_time() is none
+  claim result.next_time() is none and every sensor: Size { result.watch_on(sensor) is none }
 
   queues = sensor_signals.map(_ => Deque<Arrival<Value>>())
   Agenda { readings: Lanes { queues }, sensor_signals }
@@ -161,15 +161,9 @@ pub inline fn Agenda.take_next(edit self, arrive: fn(u32, take Value?)) {
 
   claim every lane: Size { is_rest_after(due, old @delayed_in(lane), @delayed_in(lane)) }
 
-  // A sensor that had a reading has been heard. Any other is lost if its timeout has just ended.
   claim every sensor: Size {
-    @watch_on(sensor) == (old @watch_on(sensor)).map(watch => {
-      if @readings_of(sensor).size < old @readings_of(sensor).size {
-        Watch { timeout: watch.timeout, heard_at: due, is_lost: false }
-      } else {
-        watch.checked(due)
-      }
-    })
+    had_reading = @readings_of(sensor).size < old @readings_of(sensor).size
+    has_watched(due, old @watch_on(sensor), @watch_on(sensor), had_reading)
   }
 
   now = @next
@@ -193,11 +187,43 @@ fn take_watched<Value: Owned>(
   now: Int,
   arrive: fn(u32, take Value?),
 ) -> Int {
-  next_reading = readings.take_due(now, (sensor, take value) => {
-    arrive(sensor_signals[sensor], value)
-    if watchdog.hear(sensor, now) is some(comeback) { arrive(comeback, none) }
-  })
+  proved require now < no_time, readings.has_none_before(now), watchdog.has_none_before(now)
 
+  claim every lane: Size {
+    is_rest_after(now, (old readings).lane(lane), readings.lane(lane))
+  }
+
+  claim every sensor: Size {
+    has_watched(
+      now,
+      (old watchdog).watch(sensor),
+      watchdog.watch(sensor),
+      readings.lane(sensor).size < (old readings).lane(sensor).size,
+    )
+  }
+
+  claim result > now and readings.has_none_before(result) and watchdog.has_none_before(result)
+  claim result == no_time or readings.has_one_at(result) or watchdog.has_one_at(result)
+
+  while readings.heads.peek() is some(Head { at, lane }) and at == now {
+    invariant readings.has_none_before(now) and watchdog.has_none_before(now)
+    invariant every each: Size {
+      (before, after) = ((old readings).lane(each), readings.lane(each))
+      if after.size < before.size {
+        is_rest_after(now, before, after)
+          and has_watched(now, (old watchdog).watch(each), watchdog.watch(each), true)
+      } else {
+        identical(after, before) and watchdog.watch(each) == (old watchdog).watch(each)
+      }
+    }
+
+    proof first_head_is_earliest(readings)
+    readings.take_first_lane(now, lane, (_, take value) => arrive(sensor_signals[lane], value))
+    if watchdog.hear(lane, now) is some(comeback) { arrive(comeback, none) }
+  }
+
+  proof first_head_is_earliest(readings)
+  next_reading = readings.heads.peek()?.at else no_time
   min(next_reading, watchdog.take_due(now, signal => arrive(signal, none)) else no_time)
 }
 
@@ -321,6 +347,19 @@ inline fn take_due_from<T: Owned>(
     next = try queue.first()?.at
     if next != now { return next }
   }
+}
+
+// A sensor that had a reading at `now` has been heard. Any other is lost if its timeout ended then.
+spec fn has_watched(now: Int, before: Watch?, after: Watch?, had_reading: Bool) -> Bool {
+  watch = before else return after is none
+  after is some(it)
+    and it.timeout == watch.timeout
+    and if had_reading {
+      it.heard_at == now and not it.is_lost
+    } else {
+      it.heard_at == watch.heard_at
+        and it.is_lost == (watch.is_lost or now == watch.heard_at + watch.timeout.length)
+    }
 }
 
 // `after` is `before` without the arrivals at `now`, which were its first.

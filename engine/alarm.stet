@@ -80,6 +80,11 @@ pub fn Alarm.plan(gate: Gate, now: Int, patience: Int, next: Int, next_active: I
   // The wait for a laggard with a timeout may end sooner, and the server then has to count again.
   var laggards: Size = 0, last_held = target
   for sensor in 0..gate.promised.size {
+    invariant laggards == range_list(0, sensor).count(each => gate.holds_up(each, next, -1))
+    invariant last_held <= target and every each in 0..sensor {
+      gate.holds_up(each, next, -1) == gate.holds_up(each, next, last_held - 1)
+    }
+
     if gate.is_behind(sensor, next) {
       laggards += 1
       last_held = min(last_held, gate.last_awaited(sensor) else target)

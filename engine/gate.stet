@@ -98,6 +98,7 @@ pub spec fn Gate.holds_up(self, sensor: Int, at: Int, past: Int) -> Bool {
     }
 }
 
+// Those two agree.
 pub proof fn holding_up_is_waiting(gate: Gate, sensor: Int, at: Int, past: Int) {
   require gate.sealed <= past < at
 
@@ -150,8 +151,8 @@ pub fn Gate.last_runnable(self, now: Int, patience: Int) -> Int {
     not @holds_up(sensor, result, now - patience - 1) or result + patience < now
   }
 
-  // A dead sensor holds nothing up for longer than that. Nor do sensors that have answered at all,
-  // or those whose timeout and patience have both passed.
+  // A dead sensor holds nothing up for longer than that. One that has answered, or whose timeout
+  // and patience have both passed, holds nothing up at all.
   claim result >= now - patience - 1
   claim result == now
     or any sensor in 0..@promised.size { @holds_up(sensor, result + 1, now - patience - 1) }

@@ -20,6 +20,9 @@ pub type Watchdog { pub readonly watches: List<Watch?> = [], checks: Heap<Check>
     }
   }
 
+  // However many readings there have been, there are no more checks than that.
+  claim @checks.size == @watches.count(each => each is some(watch) and not watch.is_lost)
+
 data Check { at: Int, sensor: u32 }
 
 fn is_sooner(a: Check, b: Check) -> Bool { a.at < b.at }
