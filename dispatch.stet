@@ -350,6 +350,7 @@ fn Schedule.run_share(
   outcome.started = proof_only([])
   var done: Size = 0
   while share.get(done) is some(first) {
+    // Just the jobs that are done have started.
     invariant done <= share.size and outcome.started == turns_of(@jobs, share[..done])
 
     spec from = done

@@ -52,6 +52,7 @@ fn Design.jobs_for(self, teams: [Team]) -> (List<Block>, List<Job<State, Value>>
 
     spec first_job = jobs.size
     for position, id in team.reactions {
+      // The block's jobs are side by side, from its first one on.
       invariant block.is_for(team)
         and block.first_job == first_job
         and jobs.size == first_job + position

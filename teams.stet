@@ -18,6 +18,7 @@ fn Design.teams(self, by_level: [List<u32>], threads: Size) -> List<Team> {
 
   var teams = List<Team>()
   for level, ids in by_level {
+    // The earlier levels are complete.
     invariant every team in teams { team.level < level and team.level_end <= teams.size }
 
     spec level_start = teams.size

@@ -246,5 +246,7 @@ proof fn deadlines_may_go_first<State: Owned + Copy, Value: Owned + Copy>(
   claim are_just(sorted, waiting, first, schedule.blocks[first].level_end)
 
   picks_are_rising(schedule, turns, true)
+
+  // The same goes for those that have none.
   picks_are_rising(schedule, turns, false)
 }
