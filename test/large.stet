@@ -1,5 +1,5 @@
-// Runs very deep and very wide designs, with values that own memory, and a million values in
-// flight.
+// Runs very deep and very wide designs, with values that own memory, a million values in flight,
+// and very many sensors with timeouts.
 
 import reactor { Design, Input, Instant, Output }
 
@@ -55,12 +55,28 @@ fn delayed_on_time(count: Size) -> Int {
   on_time
 }
 
+// Each sensor is lost, returns and is lost again, at times of its own. Returns how many of those
+// events come on time.
+fn notices_on_time(count: Size) -> Int {
+  var design = Design<Int, Int>.new()
+  sensors = List.filled_by(count, k => design.sensor(timeout: (count - k) * 1us))
+  var runtime = design.start(), on_time = 0
+  for sensor in sensors { runtime.inject(sensor, 1h, 0) }
+  runtime.run(2h, event => {
+    if event is :returned(it) and it.at == 1h { on_time += 1 }
+    if event is :lost(it) and it.at.micros() % 1h.micros() == count - it.sensor.id { on_time += 1 }
+  })
+
+  on_time
+}
+
 fn main() -> u8 {
   checks = [
     ("a chain", total(is_chain: true, threads: 4), component_count * (component_count + 1) / 2),
     ("a fan on one thread", total(is_chain: false, threads: 1), component_count),
     ("a fan on four threads", total(is_chain: false, threads: 4), component_count),
     ("a long delay", delayed_on_time(1_000_000), 1_000_000),
+    ("many timeouts", notices_on_time(200_000), 600_000),
   ]
 
   for (name, found, expected) in checks {
