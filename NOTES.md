@@ -20,8 +20,8 @@ None.
    stamps alone, so the bench, service and a replay agree, on any number of threads.
 7. A silent sensor with a timeout stops holding instants up once that timeout and the patience have
    passed.
-8. A reading that comes within the patience is never too late if it's stamped within a timeout of its
-   sensor's last one.
+8. A reading that comes within the patience is never too late if it's stamped within a timeout of
+   its sensor's last one.
 
 ## Other rules
 - An instant is a whole number of microseconds. There are no steps within one, so a delay of zero is

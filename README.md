@@ -75,11 +75,12 @@ fn main() {
 | Call | What it does |
 |-|-|
 | `design.component`, `input`, `output`, `timer`, `sensor`, `actuator` | Declare the parts. If components have different kinds of state, or ports of value, make that type a variant. |
-| `design.reaction(…, inputs, timers, weight)` | Adds a reaction. Say `weight: :light` if it takes under a microsecond, so that it isn't handed to another thread. |
+| `design.sensor(timeout)` | Gives a sensor a timeout, so that it's noticed if it dies. See "A dead sensor". |
+| `design.reaction(…, inputs, timers, weight, losses)` | Adds a reaction. Say `weight: :light` if it takes under a microsecond, so that it isn't handed to another thread. |
 | `design.connect(from, to, delay)` | Connects an output or a sensor to an input or an actuator. |
 | `design.set_deadline(reaction, deadline, fallback)` | Runs the fallback instead, if the reaction would start that long after its instant. |
-| `design.start(threads, judge_together)`, `design.levels()` | Return a runtime, or its order of reactions. Both refuse a loop with no delay, and show its connections. |
-| `now.get`, `latest`, `is_due`, `time`, `set` | What a reaction can do. It can't reach a clock, a file or another component. |
+| `design.start(threads, judge_together)`, `design.levels()` | Return a runtime, or its order of reactions. Both refuse a loop with no delay, and show its connections. They also refuse a reaction to a loss that can't happen. |
+| `now.get`, `latest`, `age`, `is_lost`, `is_due`, `time`, `set` | What a reaction can do. It can't reach a clock, a file or another component. |
 | `runtime.inject`, `run`, `run_with_deadlines` | Run on the bench, as fast as possible and with no clock. |
 | `runtime.inbox(patience, batch_reports, max_ahead)`, `runtime.serve` | Run on the real clock. An instant waits up to `patience` for silent sensors. |
 | The inbox's `inject`, `inject_now`, `promise`, `close` | What sensor threads call. A reading is refused once the server has gone past its instant. |
@@ -116,10 +117,51 @@ with no fallback and no miss. That happens if you ask for more threads than ther
 run inside `tasks.isolated`, a worker or a server's request. Start sensor threads with
 `cores.with_threads`, as above, since each thread of `cores.each` holds a core even while it sleeps.
 
+## A dead sensor
+A sensor with no timeout is never lost. If it dies, every instant waits out the patience, and its
+inputs keep their stale values. So give it a timeout, and react to its loss:
+```stet fragment
+meter = design.sensor(timeout: 30ms)
+design.connect(meter, hz)
+design.reaction(governor, "play_safe", play_safe(_, _, kw), losses: [hz])
+```
+**It's lost one timeout after its last reading's stamp,** unless it has another by then, that
+instant included. Before its first reading, that counts from zero. It returns at its next reading's
+stamp. Only accepted readings count, and promises don't, so the bench, service and a replay agree.
+
+**A loss reaches each of the sensor's inputs,** after that connection's delay. It has no value,
+leaves `latest` as it was, and sends no command to an actuator. It starts just the reactions that
+list the input in `losses`, which may have values, timers and a deadline too. Such an input has to
+be connected to a sensor with a timeout, or the design is refused as `:never_lost`, once it has no
+loop. `now.is_lost(input)` is true from the loss's arrival until just before the next value's.
+`now.age(input)` is the time since any input's latest value arrived, or none if none has.
+
+**Each loss and return is an event,** `:lost` or `:returned`. In an instant they come after the
+readings and before the misses, in their sensors' order. A replay ignores the recorded ones and
+works them out afresh, so you can try another timeout on a recording, even one from before there
+were any.
+
+**Deadlines can still be missed until the loss.** In service, an instant waits for the sensor as
+usual if it's at most one timeout after that sensor's latest stamp or promise, or after zero if
+there's neither. That includes the loss's own instant, unless the sensor has promised past it. Once
+that timeout and the patience have passed, nothing waits for it. Say the patience is 2 ms and the
+timeout 30 ms, and a meter dies after a reading at 10 ms. A governor that runs each millisecond with
+a deadline of 1.5 ms misses those at 11 to 40 ms, and none after, whether or not it uses that meter.
+With a patience of `forever`, a silent sensor still stops everything. Closing doesn't wait for a
+loss.
+
+**A returning sensor's first reading may be refused as `:too_late`,** even within the patience,
+since nothing was waiting for it. If it was within the patience, it counts as a promise through its
+stamp. The next one is then waited for, if it's stamped within a timeout of that. So a meter that
+always lags a little gets back in by itself, provided that its timeout is no shorter than its
+period.
+
 ## The turbine
 demo/ has a simulated turbine whose governor diverts spare power into heaters. It runs live for three
-seconds with a thread for each meter, stalls once to miss some deadlines, and replays the recording on
-1, 2 and 4 threads. bench/ times the same plant against a loop that calls its physics directly.
+seconds with a thread for each meter. One meter dies, and until it returns the plant plays safe, by
+sounding an alarm and running a little slow. The demo also stalls once to miss some deadlines, and
+replays the recording on 1, 2 and 4 threads. bench/ times the same plant against a loop that calls
+its physics directly.
 
     stet build demo/main.stet -o tmp/demo && tmp/demo
     stet build bench/main.stet -o tmp/bench && tmp/bench
@@ -148,6 +190,8 @@ bench/station.stet has eight such units, with 16 heaters and two meters each.
 
 Those meters `promise` the time up to their next reading. Otherwise each instant waits out its patience.
 The station also asks its inbox to `batch_reports`, which saves wakeups but needs a quick `emit`.
+`tmp/station light 3600 30` gives each meter a timeout of 30 ms, which takes about 6% more time.
+It takes no more memory, however long the timeout is.
 
 ## What's proved, and what's only tested
 The proofs are about calls that return. They're made for Ints, with any reactions at all, and again
@@ -178,10 +222,10 @@ the threads really are used.
   each instant runs: that no job is woken after its turn, and none that doesn't exist. It follows a
   record of starts that's kept beside the one line that calls a reaction.
 
-**Loops.** A design is refused exactly when it has a loop of connections with no delay, even one of
-components that have no reactions, and the connections shown form such a loop. The search always
-ends, and if there's no loop, it finds the earliest level at which each component can start.
-`connect` and `timer` store what they're given. That `reaction` and `set_deadline` do is only
+**Loops.** A design is refused for a loop exactly when it has a loop of connections with no delay,
+even one of components that have no reactions, and the connections shown form such a loop. The
+search always ends, and if there's no loop, it finds the earliest level at which each component can
+start. `connect` and `timer` store what they're given. That `reaction` and `set_deadline` do is only
 tested.
 
 **Time and readings.**
@@ -189,16 +233,34 @@ tested.
   before a time that has been run.
 - A reading is accepted exactly when its stamp is later than both the sealed time and what its
   sensor has sent or promised. An inbox also has to be open, and the stamp within its limit and no
-  later than `forever`. The reading is then kept as it came. A refusal changes nothing.
+  later than `forever`. The reading is then kept as it came. A refusal changes nothing, except that
+  a reading that's too late but within the patience is a promise, if its sensor has a timeout.
 - At each instant, the agenda gives up just the readings and delayed values that are due, and moves
   each timer that's due on by its period. That each queue's times rise is checked on every call.
 - An inbox hands over all of its readings as it seals a time. It seals no instant before its time,
-  or while a sensor is within its patience, and holds none back any longer.
+  or while that instant waits for a sensor that's within its patience, and holds none back any
+  longer than it and the earlier ones need. Which instants wait is as "A dead sensor" says.
 - A replay refuses a recording at the first event that doesn't fit, if there is one. Otherwise it
   queues each reading for its own stamp, and marks just the recorded misses before each instant.
 
 It's only tested that `serve` and `replay` act on all that, that the design's timers and delays get
 onto the agenda at the right times, and that what the agenda gives up reaches the right signals.
+
+**Timeouts.** That the bench, service and a replay agree on losses is only tested. These parts are
+proved:
+- `sensor` stores its timeout, and a runtime starts by counting each one from zero.
+- At each instant, a sensor that has a reading is marked as heard. Any other is marked as lost
+  exactly if a whole timeout has just passed since it was last heard. The agenda never passes such a
+  time, and keeps one entry for each sensor that may yet be lost, however many readings there have
+  been.
+- `connect` gives an input its sensor's loss with the same delay as its values, and gives an
+  actuator none. `is_lost` says whether the input's last loss came after its last value, and `age`
+  how long ago that value came.
+- A design with no loop is refused exactly when a reaction is started by the loss of an input that
+  `connect` gave none, and the first such input is named.
+
+It's only tested that marking a sensor as lost or as heard again raises the right signal, and that
+the right event is made from that.
 
 **Deadlines.** No reaction starts as both its body and its fallback. Judging one picks the fallback
 exactly when it's found to be late, and marks the miss exactly then. A reaction with a deadline is
@@ -210,10 +272,10 @@ is what starts next, and that the miss is reported.
 **No command waits for a sleeping server.** The promise as a whole is only tested. These parts of it
 are proved:
 - A sensor only counts as quiet if `batch_reports` was asked for, and it starts no reaction and has
-  no delay or actuator.
+  no delay or actuator, and no timeout under 1 ms.
 - The alarm is set for no later than the next work, or 1 ms after a quiet reading. If that's waiting
-  for a sensor, it may be set for the end of the patience instead, and then the last laggard rings
-  it.
+  for a sensor, it may be set for as late as the end of that wait instead, and then the last laggard
+  rings it, if it hasn't rung already.
 - Any news that would need the server sooner rings the alarm. That includes what comes while it's
   busy, and the inbox's closing. The sleep that's worked out from an alarm doesn't go past it, even
   if a long one lasts a millisecond and half a percent more than was asked.
@@ -221,11 +283,15 @@ are proved:
 It's only tested that `serve` sleeps and wakes by those, and notices a cancel between instants.
 
 **The tests** cover the whole of each rule:
-- Random networks give the same events as a slow, plain model, and the same on 1 to 16 threads. They
-  run in order in the tests, and on real threads in test/threads.stet. test/parallel.stet checks
-  that other threads take their share, even beside sleeping sensor threads.
+- Random networks, with and without timeouts, give the same events as a slow, plain model, and the
+  same on 1 to 16 threads. They run in order in the tests, and on real threads in test/threads.stet.
+  test/parallel.stet checks that other threads take their share, even beside sleeping sensor
+  threads.
 - With racing sensor threads, exactly the accepted readings are run, and a replay gives the same
   events. That's simulated in the tests, and real in test/sensors.stet.
+- In simulation, however sensors with timeouts speak and fall silent, no reading is shut out that's
+  within the patience and within a timeout of its sensor's last one. No event waits longer than it
+  has to, and the bench gives the same events.
 - Whatever stamps a sensor sends, it's heard again a second later, and `serve` returns within a
   second of the close.
 - Each handle of one generated design is tried in another, in every call that takes it. Just those
@@ -242,9 +308,10 @@ It's only tested that `serve` sleeps and wakes by those, and notices a cancel be
 
 **Checked at run time,** by a panic, besides the checks above: each handle fits the design, a
 reaction uses only its own component's ports and timers, it has something to start it, and no delay,
-period, deadline or limit is out of range. It's proved that the tables which a reaction's handles
-are checked against agree with the design, and that `get`, `latest`, `set` and `is_due` each make
-the check. It's only tested that a reaction is given those tables, and that other calls check.
+period, timeout, deadline or limit is out of range. It's proved that the tables which a reaction's
+handles are checked against agree with the design, and that `get`, `latest`, `age`, `is_lost`, `set`
+and `is_due` each make the check. It's only tested that a reaction is given those tables, and that
+other calls check.
 
 This isn't a hard real-time system. The operating system can make any reaction late, which is what
 deadlines are for, and readings pile up in memory if the reactions can't keep up.
