@@ -75,6 +75,12 @@ test "with no timeout, they miss for as long as it's silent" {
   expect losses_in(events) == [] and misses_in(events) == List.filled_by(90, k => 11s + k * 1s)
 }
 
+test "a reading at the very end of both the timeout and the patience is in time" {
+  later = [Sending { when: 42s, stamp: 40s }]
+  Outcome { events, too_late } = serve_bystander(30s, through: 100s, later)
+  expect too_late == [] and losses_in(events) == [70s]
+}
+
 // A reading is within the patience up to and including 2 s after its stamp.
 test "a meter that lags gets back in with its second reading, if its first was within the patience" {
   (first, gets_in) = each((99.5s, true), (98.5s, true), (98.5s - 1us, false), (97s, false))
