@@ -32,6 +32,7 @@ fn send(sensor: Sensor, sendings: [Sending]) -> List<Duration> {
   var too_late = List<Duration>()
   for Sending { when, stamp } in sendings {
     sleep_until(when)
+    for _ in 0..10 { _ = tasks.yield_now() }  // If the server wakes now too, it goes first.
     Sensors.inject(sensor, stamp, 1) catch :too_late { too_late.push(stamp) }
   }
 
