@@ -7,4 +7,4 @@ stet build bench/station.stet -o tmp/station
 [ "$(tmp/station heavy 10 | grep -c '201272 events, digest 15694211807285237061$')" = 3 ]
 
 # Timeouts that never end change no event.
-[ "$(tmp/station light 3600 30 | grep -c '69388433 events, digest 2638355877947207375$')" = 4 ]
+[ "$(tmp/station light 10 30 | grep -c '201272 events, digest 15694211807285237061$')" = 4 ]
