@@ -4,24 +4,27 @@
 None.
 
 ## Rules that must always hold
-1. The same stamped readings and recorded deadline misses give the same commands, in the same order,
-   on any number of threads. Whatever handles were used, they do that or else panic on all.
+1. The same stamped readings, failures and recorded deadline misses give the same commands, in the
+   same order, on any number of threads. Whatever handles were used, they do that or else panic on
+   all.
 2. A reaction runs only after everything that feeds it at that instant has finished, and at most
    once in an instant.
 3. A loop of connections without a delay is refused, and what's shown really is such a loop. No
    design is refused for a loop that it doesn't have.
-4. Time never runs backward. A reading is either handled at its own stamp or refused, and is never
-   dropped or moved in silence. A refusal changes nothing, with one exception: if a sensor has a
-   timeout, a reading that's too late but came within the patience is a promise through its stamp.
+4. Time never runs backward. A reading or a failure is either handled at its own stamp or refused,
+   and is never dropped or moved in silence. A refusal changes nothing, with one exception: if a
+   sensor has a timeout, a reading that's too late but came within the patience is a promise through
+   its stamp.
 5. A late reaction takes its fallback in place of its body, never both, and the miss is recorded.
    That includes one that other reactions have made late, however few cores are free, unless the
    caller asked for deadlines to be judged together.
-6. A sensor is lost exactly when a whole timeout passes without an accepted reading. That depends on
-   stamps alone, so the bench, service and a replay agree, on any number of threads.
+6. A sensor is lost exactly when a whole timeout passes without an accepted reading, or it's said to
+   have failed. It stays lost until its next reading, and each loss is reported once. That depends
+   on stamps alone, so the bench, service and a replay agree, on any number of threads.
 7. A silent sensor with a timeout stops holding instants up once that timeout and the patience have
-   passed.
+   passed. One that's said to have failed stops at once, until it sends or promises a later stamp.
 8. A reading that comes within the patience is never too late if it's stamped within a timeout of
-   its sensor's last one.
+   its sensor's last one, unless that sensor has been said to have failed since.
 
 ## Other rules
 - An instant is a whole number of microseconds. There are no steps within one, so a delay of zero is
@@ -48,18 +51,24 @@ None.
   waits for its report.
 - An inbox stays open when `serve` returns or fails, and goes on accepting readings. Rule 4 holds
   for those only if the program serves that same inbox again.
-- Closing the inbox doesn't drop an accepted reading, even one that the runtime had queued before
-  the inbox was made. Serving goes on until the last one's stamp.
+- Closing the inbox doesn't drop an accepted reading or failure, even one that the runtime had
+  queued before the inbox was made. Serving goes on until the last one's stamp.
 - A recording names sensors, reactions and actuators by the order in which they were added. To replay
   an old one on a changed design, add the new ones last.
 - Whether a handle fits depends only on this design, and not on which component had it in another.
   A timer is the exception, since equal timers are one part: it has to be from the same component.
-- A recording that names a sensor or a deadline which the design lacks is refused, with no panic.
+- A recording that names a sensor or a deadline which the design lacks is refused, with no panic. So
+  is one with a failure of a sensor that has no timeout in this design.
+- Every accepted failure is an event of its own, even if its sensor was lost already. A replay needs
+  it, since it works losses out afresh, and may be trying a longer timeout.
+- A sensor's readings and failures share one rising series of stamps, on the bench and in a
+  recording too. So it never has both in one instant.
 - A sensor's first reading is a return too, if it comes after the sensor was lost.
 - An input whose loss starts a reaction has to be connected to a sensor with a timeout. Of several
   that aren't, the refusal names the one that `input` made first, whatever the reactions' order.
 - Every microsecond up to a timeout after a sensor's latest stamp or promise waits for it, even one
-  at which nothing is due. Instants run in order, so those just after can be held up behind them.
-- A loss is reported at once, even with `batch_reports`. A return's report may wait with its
-  reading's. The readings of a sensor whose timeout is under 1 ms are never put off.
+  at which nothing is due, unless that stamp is a failure's. Instants run in order, so those just
+  after can be held up behind them.
+- A failure or a loss is reported at once, even with `batch_reports`. A return's report may wait
+  with its reading's. The readings of a sensor whose timeout is under 1 ms are never put off.
 - A panic in a reaction isn't caught, and ends the run.
