@@ -73,8 +73,8 @@ type Fallback<State: Owned + Copy, Value: Owned + Copy> {
 // sensor with a timeout has a signal for its `loss`.
 type Inlet { name: Text, component: u32?, signal: u32 = silent_signal, loss: u32 = silent_signal }
 
-// Something that can happen at an instant. A notice is a sensor's loss or its return, and has no
-// value. Times are in microseconds.
+// Something that can happen at an instant. A notice is a sensor's failure, loss or return, and has
+// no value. Times are in microseconds.
 type Signal = silent | output(Outlet) | sensor | notice | timer(Beat) | delayed(Delay)
 
 data Outlet { name: Text, component: u32 }
@@ -148,7 +148,12 @@ pub fn Design.sensor(edit self, timeout: Duration? = none) -> Sensor {
 
   signal = @add_signal(:sensor)
   stored = timeout.map(length => {
-    Timeout { length: length.micros(), loss: @add_signal(:notice), comeback: @add_signal(:notice) }
+    Timeout {
+      length: length.micros(),
+      failure: @add_signal(:notice),
+      loss: @add_signal(:notice),
+      comeback: @add_signal(:notice),
+    }
   })
 
   @sensors.push(signal)

@@ -94,6 +94,21 @@ pub inline fn Agenda.add_reading(edit self, sensor: u32, at: Int, take value: Va
   @next = min(@next, at)
 }
 
+// Adds a failure of a sensor that has a timeout.
+pub fn Agenda.add_failure(edit self, sensor: u32, at: Int) {
+  claim @earliest() == min(old @earliest(), at)
+  claim every other: Size {
+    every time: Int {
+      @fails_at(other, time) == (old @fails_at(other, time) or (other == sensor and time == at))
+    }
+  }
+
+  claim every other: Size { identical(@readings_of(other), old @readings_of(other)) }
+
+  @watchdog.add_failure(sensor, at)
+  @next = min(@next, at)
+}
+
 // Adds a delayed value to a lane. It mustn't be due before the last one there.
 pub inline fn Agenda.send(edit self, lane: u32, at: Int, signal: u32, take value: Value?) {
   claim @earliest() == min(old @earliest(), at)
@@ -147,7 +162,7 @@ pub fn Agenda.next_time_without(self, is_left_out: [Bool]) -> Int? {
 }
 
 // Removes everything that's due at the next time, and passes each one's signal and value to
-// `arrive`, in no particular order. A timer, a loss and a return have no value.
+// `arrive`, in no particular order. Only readings and delayed values have a value.
 pub inline fn Agenda.take_next(edit self, arrive: fn(u32, take Value?)) {
   require @next_time() is not none
 
@@ -163,8 +178,16 @@ pub inline fn Agenda.take_next(edit self, arrive: fn(u32, take Value?)) {
 
   claim every sensor: Size {
     had_reading = @readings_of(sensor).size < old @readings_of(sensor).size
-    has_watched(due, old @watch_on(sensor), @watch_on(sensor), had_reading)
+    has_watched(
+      due,
+      old @watch_on(sensor),
+      @watch_on(sensor),
+      had_reading,
+      old @fails_at(sensor, due),
+    )
   }
+
+  claim @watchdog.has_failures_after(due, old @watchdog)
 
   now = @next
   next_reading = if @watchdog.watches.is_empty() {
@@ -178,8 +201,8 @@ pub inline fn Agenda.take_next(edit self, arrive: fn(u32, take Value?)) {
   @next = min(min(next_reading, next_delayed), next_timer)
 }
 
-// Passes on the readings, returns and losses at `now`, and returns when the next is due. It's apart
-// from `take_next` so that a design with no timeouts doesn't pay for them.
+// Passes on the readings, returns, failures and losses at `now`, and returns when the next is due.
+// It's apart from `take_next` so that a design with no timeouts doesn't pay for them.
 fn take_watched<Value: Owned>(
   edit readings: Lanes<Value>,
   edit watchdog: Watchdog,
@@ -199,19 +222,22 @@ fn take_watched<Value: Owned>(
       (old watchdog).watch(sensor),
       watchdog.watch(sensor),
       readings.lane(sensor).size < (old readings).lane(sensor).size,
+      (old watchdog).fails_at(sensor, now),
     )
   }
 
+  claim watchdog.has_failures_after(now, old watchdog)
   claim result > now and readings.has_none_before(result) and watchdog.has_none_before(result)
   claim result == no_time or readings.has_one_at(result) or watchdog.has_one_at(result)
 
   while readings.heads.peek() is some(Head { at, lane }) and at == now {
     invariant readings.has_none_before(now) and watchdog.has_none_before(now)
+    invariant watchdog.has_failures_of(old watchdog)
     invariant every each: Size {
       (before, after) = ((old readings).lane(each), readings.lane(each))
       if after.size < before.size {
         is_rest_after(now, before, after)
-          and has_watched(now, (old watchdog).watch(each), watchdog.watch(each), true)
+          and has_watched(now, (old watchdog).watch(each), watchdog.watch(each), true, false)
       } else {
         identical(after, before) and watchdog.watch(each) == (old watchdog).watch(each)
       }
@@ -349,16 +375,24 @@ inline fn take_due_from<T: Owned>(
   }
 }
 
-// A sensor that had a reading at `now` has been heard. Any other is lost if its timeout ended then.
-spec fn has_watched(now: Int, before: Watch?, after: Watch?, had_reading: Bool) -> Bool {
+// A sensor that had a reading at `now` has been heard. Any other is lost if its timeout ended then,
+// and so is one that failed then.
+spec fn has_watched(
+  now: Int,
+  before: Watch?,
+  after: Watch?,
+  had_reading: Bool,
+  had_failure: Bool,
+) -> Bool {
   watch = before else return after is none
   after is some(it)
     and it.timeout == watch.timeout
     and if had_reading {
-      it.heard_at == now and not it.is_lost
+      it.heard_at == now and it.is_lost == had_failure
     } else {
       it.heard_at == watch.heard_at
-        and it.is_lost == (watch.is_lost or now == watch.heard_at + watch.timeout.length)
+        and it.is_lost
+          == (watch.is_lost or had_failure or now == watch.heard_at + watch.timeout.length)
     }
 }
 
@@ -376,6 +410,7 @@ pub spec fn Agenda.delayed_in(self, lane: Int) -> [Arrival<(u32, Value?)>] { @de
 
 pub spec fn Agenda.running_timers(self) -> [Timer] { @timers.items() }
 pub spec fn Agenda.watch_on(self, sensor: Int) -> Watch? { @watchdog.watch(sensor) }
+pub spec fn Agenda.fails_at(self, sensor: Int, at: Int) -> Bool { @watchdog.fails_at(sensor, at) }
 
 // The timers that were due at `now` have moved on by exactly a period, or ended if they have none.
 // The others are as they were.

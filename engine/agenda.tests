@@ -37,7 +37,7 @@ test "a queue that has run dry can be used again, and a timer with no period end
 
 test "a loss is due by itself, unless its sensor has a reading at that very instant" {
   var agenda = Agenda<Text>.new([4])
-  agenda.add_timeout(0, Timeout { length: 30, loss: 5, comeback: 6 })
+  agenda.add_timeout(0, Timeout { length: 30, failure: 7, loss: 5, comeback: 6 })
   agenda.add_reading(0, 30, "a")
   agenda.add_reading(0, 61, "b")
   expect agenda.next_instant() == (30, [(4, "a")])
@@ -45,5 +45,19 @@ test "a loss is due by itself, unless its sensor has a reading at that very inst
   expect agenda.next_instant() == (60, [(5, none)])
   expect agenda.next_instant() == (61, [(4, "b"), (6, none)])
   expect agenda.next_instant() == (91, [(5, none)])
+  expect agenda.next_instant() is none
+}
+
+test "a failure is due even if its sensor's readings are left out" {
+  var agenda = Agenda<Text>.new([4])
+  agenda.add_timeout(0, Timeout { length: 30, failure: 7, loss: 5, comeback: 6 })
+  agenda.add_reading(0, 10, "a")
+  agenda.add_failure(0, 20)
+  agenda.add_reading(0, 25, "b")
+  expect agenda.next_time_without([true]) == 20
+  expect agenda.next_instant() == (10, [(4, "a")])
+  expect agenda.next_instant() == (20, [(5, none), (7, none)])
+  expect agenda.next_instant() == (25, [(4, "b"), (6, none)])
+  expect agenda.next_instant() == (55, [(5, none)])
   expect agenda.next_instant() is none
 }
