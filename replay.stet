@@ -25,8 +25,8 @@ BadRecording is Shown {
   }
 }
 
-// Runs the design from time zero to `through`, with a recording's readings and misses. Its
-// commands, losses and returns are ignored, and worked out afresh. If it came from this design,
+// Runs the design from time zero to `through`, with a recording's readings, failures and misses.
+// Its commands, losses and returns are ignored, and worked out afresh. If it came from this design,
 // `emit` gets the very same events. If the design has changed, the events show how, and a miss of a
 // reaction that no longer runs at that instant is left out of them.
 pub fn Design.replay<State: Owned + Copy, Value: Owned + Copy, E>(
@@ -82,7 +82,7 @@ inline fn Runtime.feed(
     last_miss <= now and (last_miss == now) == has_miss(events[..fed], reaction, now)
   }
 
-  // Each reading is queued for its own stamp.
+  // Each reading and failure is queued for its own stamp.
   claim every event in events[old fed..fed] { @has_queued(event) }
 
   while events.get(fed) is some(event) {
@@ -90,6 +90,9 @@ inline fn Runtime.feed(
     match event {
       :reading(it) => @inject(it.sensor, it.at, it.value) catch _ {
         panic("a recording's readings were checked, and are fed in before their time")
+      }
+      :failed(it) => @inject_failure(it.sensor, it.at) catch _ {
+        panic("a recording's failures were checked, and are fed in before their time")
       }
       :miss(it) => missed_at[it.reaction.id] = it.at
       :lost(_) | :returned(_) | :command(_) => {}
@@ -101,8 +104,8 @@ inline fn Runtime.feed(
   through
 }
 
-// Fails at the first event that doesn't fit. Otherwise returns whether the readings and misses are
-// in order of time, as a run's own are.
+// Fails at the first event that doesn't fit. Otherwise returns whether the readings, failures and
+// misses are in order of time, as a run's own are.
 fn Design.check_recording(self, recording: [Event<Value>]) -> Bool fails BadRecording {
   claim if succeeds {
     every index in 0..recording.size { @fits(recording, index) }
@@ -118,12 +121,12 @@ fn Design.check_recording(self, recording: [Event<Value>]) -> Bool fails BadReco
   var admitted = Gate.new(@sensors.size), is_in_order = true, last = 0s
   for index, event in recording {
     invariant every k in 0..index {
-      if recording[k] is :reading(it) { it.at.micros() <= admitted.promised[it.sensor.id] }
+      if stamp_of(recording[k]) is some(it) { it.at.micros() <= admitted.promised[it.sensor.id] }
     }
 
     invariant every sensor, stamp in admitted.promised {
       stamp == -1 or any k in 0..index {
-        recording[k] is :reading(it) and it.sensor.id == sensor and it.at.micros() == stamp
+        stamp_of(recording[k]) is some(it) and it.sensor.id == sensor and it.at.micros() == stamp
       }
     }
 
@@ -133,13 +136,17 @@ fn Design.check_recording(self, recording: [Event<Value>]) -> Bool fails BadReco
     }
 
     at = match event {
-      :reading(it) => {
-        if it.sensor.id >= @sensors.size { fail BadRecording { index, reason: :no_such_sensor } }
-        admitted.admit(it.sensor.id, it.at.micros()) catch refusal {
+      :reading(Reading { at: stamp, sensor, .. }) | :failed(Notice { at: stamp, sensor }) => {
+        if sensor.id >= @sensors.size { fail BadRecording { index, reason: :no_such_sensor } }
+        if event is :failed(_) and @timeouts[sensor.id] is none {
+          fail BadRecording { index, reason: :refused(:no_timeout) }
+        }
+
+        admitted.admit(sensor.id, stamp.micros()) catch refusal {
           fail BadRecording { index, reason: :refused(refusal) }
         }
 
-        it.at
+        stamp
       }
       :miss(it) => {
         if not (@reactions.get(it.reaction.id) is some(entry) and entry.fallback is not none) {
@@ -158,10 +165,11 @@ fn Design.check_recording(self, recording: [Event<Value>]) -> Bool fails BadReco
   is_in_order
 }
 
-// The time of a reading or a miss. A replay ignores the other events.
+// The time of a reading, a failure or a miss. A replay ignores the other events.
 inline fn input_time<Value>(event: Event<Value>) -> Duration? {
   match event {
     :reading(it) => it.at
+    :failed(it) => it.at
     :miss(it) => it.at
     :lost(_) | :returned(_) | :command(_) => none
   }
@@ -169,24 +177,49 @@ inline fn input_time<Value>(event: Event<Value>) -> Duration? {
 
 fn inputs_in_order<Value: Owned + Copy>(recording: [Event<Value>]) -> List<Event<Value>> {
   claim is_in_time_order(result)
-  claim is_permutation(result, recording.filter(event => event is :reading(_) | :miss(_)))
+  claim is_permutation(
+    result,
+    recording.filter(event => event is :reading(_) | :failed(_) | :miss(_)),
+  )
 
-  var inputs = recording.filter(event => event is :reading(_) | :miss(_))
+  var inputs = recording.filter(event => event is :reading(_) | :failed(_) | :miss(_))
   inputs.sort_by(event => input_time(event) else panic("the other events were left out"))
   inputs
 }
 
-// A miss is of a reaction that has a deadline. A reading is from one of the design's sensors, and
-// is stamped after that sensor's earlier ones.
+// A miss is of a reaction that has a deadline. A reading is from one of the design's sensors, and a
+// failure from one with a timeout. Each is stamped after that sensor's earlier ones of both kinds.
 spec fn Design.fits(self, recording: [Event<Value>], index: Int) -> Bool {
   require 0 <= index < recording.size
 
   match recording[index] {
-    :reading(it) => it.sensor.id < @sensors.size and it.at >= 0s and every k in 0..index {
-      if recording[k] is :reading(earlier) { earlier.sensor != it.sensor or earlier.at < it.at }
-    }
+    :reading(it) => it.sensor.id < @sensors.size and comes_after(recording, index, it.sensor, it.at)
+    :failed(it) => @timeouts.get(it.sensor.id) is some(some(_))
+      and comes_after(recording, index, it.sensor, it.at)
     :miss(it) => @reactions.get(it.reaction.id) is some(entry) and entry.fallback is not none
     :lost(_) | :returned(_) | :command(_) => true
+  }
+}
+
+spec fn comes_after<Value>(
+  recording: [Event<Value>],
+  index: Int,
+  sensor: Sensor,
+  at: Duration,
+) -> Bool {
+  require 0 <= index < recording.size
+
+  at >= 0s and every k in 0..index {
+    if stamp_of(recording[k]) is some(earlier) { earlier.sensor != sensor or earlier.at < at }
+  }
+}
+
+// The stamp and the sensor of a reading or a failure.
+spec fn stamp_of<Value>(event: Event<Value>) -> Notice? {
+  match event {
+    :reading(it) => Notice { at: it.at, sensor: it.sensor }
+    :failed(it) => it
+    :lost(_) | :returned(_) | :miss(_) | :command(_) => none
   }
 }
 
@@ -210,8 +243,9 @@ spec fn has_miss<Value>(events: [Event<Value>], reaction: Int, at: Duration) -> 
   }
 }
 
-// If an event is a reading, it's on the agenda.
+// If an event is a reading or a failure, it's on the agenda.
 spec fn Runtime.has_queued(self, event: Event<Value>) -> Bool {
+  if event is :failed(it) { return @agenda.fails_at(it.sensor.id, it.at.micros()) }
   :reading(it) = event else return true
   any arrival in @agenda.readings_of(it.sensor.id) {
     arrival.at == it.at.micros() and identical(arrival.item, it.value)

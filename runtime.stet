@@ -3,10 +3,11 @@
 part of reactor
 
 // What a run reports. Within an instant, readings come in the order that their sensors were added,
-// then losses and returns by sensor too, then misses level by level, and then commands in the
-// order of their actuators.
+// then failures, losses and returns by sensor too, then misses level by level, and then commands in
+// the order of their actuators. A failure comes just before the loss that it causes, if any.
 pub type Event<Value> =
   | reading(Reading<Value>)
+  | failed(Notice)
   | lost(Notice)
   | returned(Notice)
   | miss(Miss)
@@ -107,6 +108,31 @@ pub fn Runtime.inject(edit self, sensor: Sensor, at: Duration, take value: Value
   check_handle(sensor.id < @gate.promised.size)
   @gate.admit(sensor.id, at.micros())
   @agenda.add_reading(sensor.id, at.micros(), value)
+}
+
+// Queues a failure of a sensor that has a timeout, which is then lost from `at` until its next
+// reading. The stamp has to be one that a reading could have, and the next has to be later.
+pub fn Runtime.inject_failure(edit self, sensor: Sensor, at: Duration) fails Refusal {
+  // It's queued for its own stamp, or else refused, and only for a good reason.
+  claim succeeds
+    == (@gate.timeouts[sensor.id] is not none
+      and at.micros() > max(old @gate.sealed, old @gate.promised[sensor.id]))
+  claim if fails { identical(self, old self) }
+  claim every other: Size {
+    every time: Int {
+      @agenda.fails_at(other, time)
+        == (old @agenda.fails_at(other, time)
+          or (succeeds and other == sensor.id and time == at.micros()))
+    }
+  }
+
+  claim every other: Size {
+    identical(@agenda.readings_of(other), old @agenda.readings_of(other))
+  }
+
+  check_handle(sensor.id < @gate.promised.size)
+  @gate.admit_failure(sensor.id, at.micros())
+  @agenda.add_failure(sensor.id, at.micros())
 }
 
 // Returns the next time at which anything is due, as far as the readings so far show.
@@ -251,8 +277,12 @@ inline fn Runtime.report<State: Owned + Copy, Value: Owned + Copy, E>(
     } else if block >= @schedule.first_notice_block {
       first = (block - @schedule.first_notice_block) * 64
       @signals.ready.drain(block, position => {
-        notice = Notice { at, sensor: Sensor { id: u32((first + position) / 2) } }
-        emit(if position % 2 == 0 { :lost(notice) } else { :returned(notice) })
+        notice = Notice { at, sensor: Sensor { id: u32((first + position) / 3) } }
+        emit(match (first + position) % 3 {
+          0 => :failed(notice)
+          1 => :lost(notice)
+          else => :returned(notice)
+        })
       })
     } else {
       first = (block - @schedule.first_reading_block) * 64

@@ -117,11 +117,11 @@ fn Design.may_be_lost_soon(self, sensor: Size) -> Bool {
   @timeouts.get(sensor) is some(some(timeout)) and timeout.length < alarm.quiet_slack
 }
 
-// Each sensor has two signals here: that of its loss, and then that of its return.
+// Each sensor has three signals here: those of its failure, its loss and its return.
 fn Design.notice_signals(self) -> List<u32> {
-  List.filled_by(@timeouts.size * 2, k => {
-    timeout = @timeouts[k / 2] else return silent_signal
-    if k % 2 == 0 { timeout.loss } else { timeout.comeback }
+  List.filled_by(@timeouts.size * 3, k => {
+    timeout = @timeouts[k / 3] else return silent_signal
+    [timeout.failure, timeout.loss, timeout.comeback][k % 3]
   })
 }
 

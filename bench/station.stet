@@ -58,6 +58,7 @@ data Digest { events: Int = 0, hash: u64 = 0 }
 fn Digest.add(edit self, event: Event<F64>) {
   (at, id, bits) = match event {
     :reading(it) => (it.at, it.sensor.id, it.value.bits())
+    :failed(it) => (it.at, it.sensor.id, u64(4))
     :lost(it) => (it.at, it.sensor.id, u64(2))
     :returned(it) => (it.at, it.sensor.id, u64(3))
     :miss(it) => (it.at, it.reaction.id, u64(1))

@@ -6,7 +6,7 @@ type Entry = reading(Duration, Int, F64) | miss(Duration, Int) | command(Duratio
 fn entry(event: Event<F64>) -> Entry {
   match event {
     :reading(it) => :reading(it.at, it.sensor.id, it.value)
-    :lost(_) | :returned(_) => panic("no meter falls silent")
+    :failed(_) | :lost(_) | :returned(_) => panic("no meter falls silent")
     :miss(it) => :miss(it.at, it.reaction.id)
     :command(it) => :command(it.at, it.actuator.id, it.value)
   }

@@ -21,6 +21,7 @@ pub type Refusal =
   | out_of_order   // Its sensor has already sent, or ruled out, a reading at that time or later.
   | closed         // The inbox takes no more readings.
   | too_far_ahead  // Its stamp is past the inbox's limit, or later than `forever`.
+  | no_timeout     // It's a failure, and only a sensor with a timeout can be lost.
 
 Refusal is Shown {
   fn text(self) -> Text {
@@ -29,6 +30,7 @@ Refusal is Shown {
       :out_of_order => "the reading's stamp isn't later than its sensor's last one"
       :closed => "the inbox is closed"
       :too_far_ahead => "the reading's stamp is too far ahead of the clock"
+      :no_timeout => "the sensor has no timeout, so it can't be said to have failed"
     }
   }
 }
@@ -59,6 +61,25 @@ pub fn Gate.admit(edit self, sensor: Size, at: Int, latest: Int = Int.max_value(
   if at <= @promised[sensor] { fail :out_of_order }
   if at > latest { fail :too_far_ahead }
   @promised[sensor] = at
+}
+
+// A failure takes up its stamp as a reading would.
+pub fn Gate.admit_failure(edit self, sensor: Size, at: Int, latest: Int = Int.max_value())
+    fails Refusal {
+  require sensor < @promised.size
+
+  claim (fails :no_timeout) == (@timeouts[sensor] is none)
+  claim succeeds
+    == (@timeouts[sensor] is not none
+      and at > old @sealed
+      and at > old @promised[sensor]
+      and at <= latest)
+  claim if fails { identical(self, old self) } else { @promised[sensor] == at }
+  claim every other, through in old @promised { other == sensor or @promised[other] == through }
+  claim @sealed == old @sealed
+
+  if @timeouts[sensor] is none { fail :no_timeout }
+  @admit(sensor, at, latest)
 }
 
 // The earliest stamp, from `now` on, that a sensor can use.

@@ -231,6 +231,7 @@ fn react(edit state: u64, edit now: Instant<u64>, ports: Ports, salt: u64) {
 // An event in the network's own terms: a time, what it's about and a value.
 pub type Entry =
   | reading(Int, Int, u64)
+  | failed(Int, Int)
   | lost(Int, Int)
   | returned(Int, Int)
   | miss(Int, Text)
@@ -239,6 +240,7 @@ pub type Entry =
 pub fn Wired.entry(self, event: Event<u64>) -> Entry {
   match event {
     :reading(it) => :reading(it.at.micros(), position(@sensors, it.sensor), it.value)
+    :failed(it) => :failed(it.at.micros(), position(@sensors, it.sensor))
     :lost(it) => :lost(it.at.micros(), position(@sensors, it.sensor))
     :returned(it) => :returned(it.at.micros(), position(@sensors, it.sensor))
     :miss(it) => :miss(it.at.micros(), @design.reaction_name(it.reaction))

@@ -112,6 +112,7 @@ fn served(edit runtime: Runtime<Int, Int>, through: Duration) -> List<(Text, Dur
   var emitted = List<(Text, Duration, Duration)>()
   runtime.serve(Sensors, through, event => emitted.push(match event {
     :reading(it) => ("reading", it.at, Sensors.now())
+    :failed(it) => ("failed", it.at, Sensors.now())
     :lost(it) => ("lost", it.at, Sensors.now())
     :returned(it) => ("returned", it.at, Sensors.now())
     :miss(it) => ("miss", it.at, Sensors.now())

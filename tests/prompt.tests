@@ -103,7 +103,7 @@ fn expect_prompt(steps: [Step], period: Pause, patience_ms: Pause?, route: Route
     match event {
       :command(it) => expect when == max(earliest(it.at, log, patience), free_at)
       :reading(it) => expect 0ms <= when - max(earliest(it.at, log, patience), free_at) <= slack
-      :lost(_) | :returned(_) => panic("nothing has a timeout")
+      :failed(_) | :lost(_) | :returned(_) => panic("nothing has a timeout")
       :miss(_) => panic("nothing has a deadline")
     }
 

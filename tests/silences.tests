@@ -130,6 +130,7 @@ test "timeouts shut out no reading that's in time, hold nothing up, and agree wi
     (at, may_wait) = match event {
       :reading(it) => (it.at.ms(), batch_reports)
       :returned(it) => (it.at.ms(), batch_reports)
+      :failed(it) => (it.at.ms(), false)
       :lost(it) => (it.at.ms(), false)
       :command(it) => (it.at.ms(), false)
       :miss(_) => panic("nothing has a deadline")

@@ -264,6 +264,11 @@ test "the same goes for sensors, actuators and reactions" (own: Plan, other: Pla
       runtime.inject(sensor, 0s, 1)
     })
 
+    built.expect_call(fits, (edit design) => {
+      var runtime = design.start()
+      runtime.inject_failure(sensor, 0s)
+    })
+
     for is_closed in [false, true] {
       for call in InboxCall.all {
         built.expect_call(fits, (edit design) => call_inbox(design, call, sensor, is_closed))

@@ -2,7 +2,7 @@
 
 import bytes
 import codec
-import reactor { Event, Notice, Reading, Runtime, Sensor }
+import reactor { BadRecording, Event, Mismatch, Notice, Reading, Runtime, Sensor }
 import sim
 import tasks
 import ./helpers { IntDesign, events_through }
@@ -24,6 +24,7 @@ fn reading(sensor: Sensor, at: Duration) -> Event<Int> {
   :reading(Reading { at, sensor, value: at.ms() })
 }
 
+fn failed(sensor: Sensor, at: Duration) -> Event<Int> { :failed(Notice { at, sensor }) }
 fn lost(sensor: Sensor, at: Duration) -> Event<Int> { :lost(Notice { at, sensor }) }
 fn returned(sensor: Sensor, at: Duration) -> Event<Int> { :returned(Notice { at, sensor }) }
 
@@ -119,4 +120,84 @@ const old_recording = "63c1c57983ad429491cdb51910270a81d85d00c1c57983ad429491cdb
 test "a recording from before there were timeouts still loads and replays" {
   saved = codec.from_hex(old_recording) else panic("it's in hex")
   expect replayed(saved, 30ms) == two_losses(meter(30ms).1)
+}
+
+// The three readings with their losses and return, as they were saved before there were failures.
+const recording_with_losses = "66c1c57983ad429491cdb51910270a81d85d00c1c57983ad429491cdb519409c1828"
+  + "81d85d00c10f9182ad42cdb51a70110181d85d00c1c57983ad429491cdb51aa08601186481d85d00c178a582ad42"
+  + "cdb51aa0860181d85d00c10f9182ad42cdb51ad0fb0181d85d00"
+
+test "a recording from before there were failures still loads, and is saved the same way" {
+  saved = codec.from_hex(recording_with_losses) else panic("it's in hex")
+  events = two_losses(meter(30ms).1)
+  expect bytes.try_decode<List<Event<Int>>>(saved) == events and bytes.encode(events) == saved
+}
+
+// With a timeout of 30 ms, the sensor is lost already when it fails the second time.
+fn two_failures(sensor: Sensor) -> List<Event<Int>> {
+  [
+    reading(sensor, 10ms),
+    failed(sensor, 20ms),
+    lost(sensor, 20ms),
+    reading(sensor, 25ms),
+    returned(sensor, 25ms),
+    lost(sensor, 55ms),
+    failed(sensor, 60ms),
+  ]
+}
+
+test "on the bench, a failure takes up its stamp, and loses its sensor until its next reading" {
+  (design, sensor) = meter(30ms)
+  var runtime = design.start()
+  runtime.inject(sensor, 10ms, 10)
+  expect runtime.inject_failure(sensor, 10ms) fails :out_of_order
+  runtime.inject_failure(sensor, 20ms)
+  expect runtime.inject(sensor, 20ms, 20) fails :out_of_order
+  runtime.inject(sensor, 25ms, 25)
+  runtime.inject_failure(sensor, 60ms)
+  expect events_through(edit runtime, 200ms) == two_failures(sensor)
+  expect runtime.inject_failure(sensor, 200ms) fails :too_late
+  expect runtime.next_time() is none
+}
+
+test "a sensor with no timeout can't fail" {
+  (design, sensor) = meter(none)
+  var runtime = design.start()
+  expect runtime.inject_failure(sensor, each(-1ms, 20ms)) fails :no_timeout
+  runtime.inject(sensor, 10ms, 10)
+  expect events_through(edit runtime, 200ms) == [reading(sensor, 10ms)]
+}
+
+test "a replay runs the recorded failures, even one that only matters with a longer timeout" {
+  sensor = meter(30ms).1
+  saved = bytes.encode(two_failures(sensor))
+  expect replayed(saved, 30ms, threads: each(1, 4)) == two_failures(sensor)
+  expect replayed(saved, 100ms)
+    == two_failures(sensor)[..5] + [failed(sensor, 60ms), lost(sensor, 60ms)]
+}
+
+test "a recording is refused if one of its failures doesn't fit" {
+  var design = IntDesign.new()
+  (timed, plain) = (design.sensor(30ms), design.sensor())
+  var larger = copy design
+  stranger = larger.sensor(30ms)
+  misfits: List<(Event<Int>, Mismatch)> = [
+    (failed(stranger, 30ms), :no_such_sensor),
+    (failed(plain, 30ms), :refused(:no_timeout)),
+    (failed(timed, 20ms), :refused(:out_of_order)),
+    (reading(timed, 20ms), :refused(:out_of_order)),
+  ]
+
+  for (event, reason) in misfits {
+    var refusal: BadRecording? = none
+    design.replay(
+      [failed(timed, 20ms), event],
+      1s,
+      emit: _ => panic("nothing runs"),
+    ) catch BadRecording(bad) {
+      refusal = bad
+    }
+
+    expect refusal == BadRecording { index: 1, reason }
+  }
 }
