@@ -12,7 +12,7 @@ pub port type Inbox<Value: Owned + Copy> {
   patience: Size,
   max_ahead: Duration,
   gate: Gate,
-  readings: List<Reading<Value>> = [],
+  messages: List<Message<Value>> = [],
   latest_stamp: Duration,
   closes_at: Duration? = none,
   is_quiet: List<Bool>,  // Whether the reports of a sensor's readings may be put off
@@ -20,20 +20,25 @@ pub port type Inbox<Value: Owned + Copy> {
   has_news: Bool = false,
   news: tasks.Notify,
 }
-  // Each reading that's waiting here can still be run at its own stamp, and before the close.
-  claim every reading in @readings {
-    reading.at.micros() > @gate.sealed and reading.at <= @latest_stamp
+  // Each message that's waiting here can still be run at its own stamp, and before the close.
+  claim every message in @messages {
+    message.at.micros() > @gate.sealed and message.at <= @latest_stamp
   }
   claim if @closes_at is some(end) { @latest_stamp <= end }
 
   // None is later than `serve` goes by default.
-  claim every reading in @readings { reading.at <= forever }
+  claim every message in @messages { message.at <= forever }
 
   // No news is lost. Unless the server has been told to look, its alarm allows for all that the
-  // sensors have said, and so `alarm.silence_is_safe` applies to each reading.
+  // sensors have said, and so `alarm.silence_is_safe` applies to each reading. A failure always
+  // tells it to look.
   claim @has_news or @alarm.is_sound(@gate, @patience)
-  claim @has_news or every reading in @readings {
-    not @alarm.rings_for_reading(reading.at.micros(), @is_quiet.get(reading.sensor.id) == true)
+  claim @has_news or every message in @messages {
+    message.value is not none
+      and not @alarm.rings_for_reading(
+        message.at.micros(),
+        @is_quiet.get(message.sensor.id) == true,
+      )
   }
 
   // News wakes the server, and only a delivery clears it.
@@ -41,13 +46,17 @@ pub port type Inbox<Value: Owned + Copy> {
     if old @has_news { @has_news } else { not @has_news or announce called }
   }
 
+// A reading, or with no value, a failure. They share a list, since a sensor's have to stay in
+// order.
+data Message<Value> { at: Duration, sensor: Sensor, value: Value? }
+
 // The logical time was `offset` when the clock read `origin`.
 data Timebase { origin: MonotonicTime, offset: Duration }
 
 fn Timebase.now(self) -> Duration { @offset + (Clock.monotonic() - @origin) }
 
 // Returns an inbox for this runtime, whose clock starts now, from where the runtime has got to.
-// From then on, inject readings only through the inbox.
+// From then on, inject readings and failures only through the inbox.
 //
 // An instant waits up to `patience` for sensors that haven't yet sent or ruled out a reading for
 // it. So a reading that's injected within that long of its stamp is never too late. With `forever`,
@@ -88,7 +97,7 @@ pub fn Runtime.inbox(
     patience: patience.micros(),
     max_ahead,
     gate: @gate,
-    latest_stamp: (@gate.promised.max() else 0) * 1us,  // Of the readings that are queued already
+    latest_stamp: (@gate.promised.max() else 0) * 1us,  // Of what's queued already
     is_quiet: if batch_reports { @schedule.is_quiet } else { @schedule.is_quiet.map(_ => false) },
     news: tasks.Notify.new(),
   }
@@ -112,7 +121,7 @@ pub fn Inbox.inject(edit self, sensor: Sensor, at: Duration, take value: Value) 
       and at <= forever)
   claim (fails :too_far_ahead) == (is_open and fails)
   claim if succeeds {
-    identical(@readings, old @readings + [Reading { at, sensor, value }])
+    identical(@messages, old @messages + [Message { at, sensor, value: some(value) }])
   } else if at.micros() <= old @gate.sealed
       and old @closes_at is none
       and @gate.timeouts[sensor.id] is not none
@@ -144,7 +153,7 @@ pub fn Inbox.inject(edit self, sensor: Sensor, at: Duration, take value: Value) 
     fail refusal
   }
 
-  @readings.push(Reading { at, sensor, value })
+  @messages.push(Message { at, sensor, value: some(value) })
   @latest_stamp = max(@latest_stamp, at)
   if @alarm.rings_for_promise(before, at.micros())
       or @alarm.rings_for_reading(at.micros(), @is_quiet[sensor.id]) {
@@ -162,6 +171,47 @@ pub fn Inbox.inject_now(edit self, sensor: Sensor, take value: Value) -> ignorab
   at
 }
 
+// Says that a sensor has failed, so that it's lost without waiting for its timeout. The failure is
+// stamped as `inject_now` would stamp a reading, and this returns the stamp. It's refused if the
+// inbox is closed, the sensor has no timeout, or that time is too far ahead.
+pub fn Inbox.inject_failure(edit self, sensor: Sensor) -> ignorable Duration fails Refusal
+    uses Clock, tasks {
+  // It's refused for the first reason that applies, or else kept with the stamp that's returned.
+  claim if old @closes_at is not none {
+    fails :closed
+  } else if @gate.timeouts[sensor.id] is none {
+    fails :no_timeout
+  } else {
+    last Timebase.now returned now and {
+      stamp = max(now.micros(), max(old @gate.sealed, old @gate.promised[sensor.id]) + 1)
+      if stamp <= min(now.micros() + @max_ahead.micros(), forever.micros()) {
+        succeeds and result.micros() == stamp
+      } else {
+        fails :too_far_ahead
+      }
+    }
+  }
+
+  claim if succeeds {
+    identical(@messages, old @messages + [Message { at: result, sensor, value: none }])
+      and @gate.promised[sensor.id] == result.micros()
+  } else {
+    identical(self, old self)
+  }
+
+  check_handle(sensor.id < @gate.promised.size)
+  if @closes_at is not none { fail :closed }
+  now = @now()
+  stamp = @gate.first_open_time(sensor.id, now.micros())
+  @gate.admit_failure(sensor.id, stamp, latest: min(now + @max_ahead, forever).micros())
+
+  at = stamp * 1us
+  @messages.push(Message { at, sensor, value: none })
+  @latest_stamp = max(@latest_stamp, at)
+  announce(edit @has_news, @news)
+  at
+}
+
 // Promises that a sensor has no more readings up to and including `through`, so that those instants
 // needn't wait for it. A sensor that samples every 10 ms can promise the next 9.999 ms each time.
 pub fn Inbox.promise(edit self, sensor: Sensor, through: Duration) uses tasks {
@@ -171,8 +221,8 @@ pub fn Inbox.promise(edit self, sensor: Sensor, through: Duration) uses tasks {
   if @alarm.rings_for_promise(before, through.micros()) { announce(edit @has_news, @news) }
 }
 
-// Refuses all further readings. `serve` returns once it has reached the present, and the stamp of
-// every reading that was accepted.
+// Refuses all further readings and failures. `serve` returns once it has reached the present, and
+// the stamp of every one that was accepted.
 pub fn Inbox.close(edit self) uses Clock, tasks {
   claim @has_news
     and @closes_at is some(end)
@@ -189,13 +239,13 @@ fn announce(edit has_news: Bool, news: tasks.Notify) {
   if not replace(edit has_news, true) { news.wake_all() }
 }
 
-// Every reading for the instants up to `sealed` is in this delivery or an earlier one. Serving
+// Every message for the instants up to `sealed` is in this delivery or an earlier one. Serving
 // stops at `end`.
-data Delivery<Value> { readings: List<Reading<Value>>, sealed: Duration, end: Duration }
+data Delivery<Value> { messages: List<Message<Value>>, sealed: Duration, end: Duration }
 
 // Sealing and handing over are one step under the lock, so no reading can slip in between them.
 internal fn Inbox.deliver(edit self, through: Duration) -> Delivery<Value> uses Clock {
-  claim identical(result.readings, old @readings) and @readings.is_empty()
+  claim identical(result.messages, old @messages) and @messages.is_empty()
   claim result.sealed.micros() <= @gate.sealed and result.sealed <= result.end
   claim result.end == min(@closes_at else through, through)
 
@@ -217,7 +267,7 @@ internal fn Inbox.deliver(edit self, through: Duration) -> Delivery<Value> uses 
   end = min(@closes_at else through, through)
   @gate.seal(min(@gate.last_runnable(@now().micros(), @patience), end.micros()))
   (@has_news, @alarm) = (false, Alarm.off())
-  Delivery { readings: replace(edit @readings, []), sealed: min(@gate.sealed * 1us, end), end }
+  Delivery { messages: replace(edit @messages, []), sealed: min(@gate.sealed * 1us, end), end }
 }
 
 // Sets the alarm for a server that has nothing due before `next`, and nothing but quiet readings
@@ -238,11 +288,12 @@ internal fn Inbox.set_alarm(edit self, next: Duration, next_active: Duration) ->
 
   if @has_news { return 0s }
 
-  // The server hasn't seen the readings that have come since its last delivery.
+  // The server hasn't seen the readings that have come since its last delivery. With no news,
+  // there's no failure among them.
   var first = next, first_active = next_active
-  for k, reading in @readings {
+  for k, reading in @messages {
     invariant first <= next and first_active <= next_active
-    invariant every seen in @readings[..k] {
+    invariant every seen in @messages[..k] {
       first <= seen.at and (@is_quiet.get(seen.sensor.id) == true or first_active <= seen.at)
     }
 
@@ -272,8 +323,10 @@ pub fn Runtime.serve<State: Owned + Copy, Value: Owned + Copy, E>(
   is_quiet = inbox.quiet_sensors()
   loop {
     delivery = inbox.deliver(through)
-    for reading in delivery.readings {
-      @inject(reading.sensor, reading.at, reading.value) catch _ {
+    for Message { at, sensor, value } in delivery.messages {
+      {
+        if value is some(it) { @inject(sensor, at, it) } else { @inject_failure(sensor, at) }
+      } catch _ {
         panic("a runtime was run or given readings apart from its inbox")
       }
     }

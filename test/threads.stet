@@ -1,12 +1,12 @@
 // A test runs parallel loops in order, so this script runs random networks on real threads.
 
 import ../tests/model
-import ../tests/network { random_network }
+import ../tests/network { Outages, random_network }
 
 fn main() -> u8 {
-  for seed in 0..120 {
+  for seed in 0..180 {
     plain = random_network(seed, part_count: 10 + seed % 60 * 3, end: 60)
-    network = if seed < 60 { plain } else { plain.with_timeouts(seed) }
+    network = plain.with_outages(Outages.all[seed / 60], seed)
     wired = network.wired()
     alone = network.run(wired, threads: 1)
     if model.with_misses_sorted(alone.map(event => wired.entry(event)))

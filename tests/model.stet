@@ -1,7 +1,7 @@
 // The slow, plain version. It has no levels or queues: it visits every microsecond, keeps every
 // value that was ever sent, and runs a component by first running whatever feeds it.
 
-import ./network { Entry, Network, Source, View, Wire, behave, is_late }
+import ./network { Entry, Network, Sample, Source, View, Wire, behave, is_late }
 
 type Model {
   states: List<u64>,
@@ -14,11 +14,16 @@ pub fn expected_entries(network: Network) -> List<Entry> {
   var model = Model { states: network.parts.map(_ => u64(0)) }, entries = List<Entry>()
   for at in 0..=network.end {
     for sample in network.samples.filter(sample => sample.at == at) {
-      model.sent[(at, :sensor(sample.sensor))] = sample.value
-      entries.push(:reading(at, sample.sensor, sample.value))
+      value = sample.value else continue
+      model.sent[(at, :sensor(sample.sensor))] = value
+      entries.push(:reading(at, sample.sensor, value))
     }
 
     for sensor in 0..network.timeouts.size {
+      if network.samples.has(Sample { at, sensor, value: none }) {
+        entries.push(:failed(at, sensor))
+      }
+
       (before, after) = (is_lost(network, sensor, at - 1), is_lost(network, sensor, at))
       if after and not before { entries.push(:lost(at, sensor)) }
       if before and not after { entries.push(:returned(at, sensor)) }
@@ -34,11 +39,14 @@ pub fn expected_entries(network: Network) -> List<Entry> {
   with_misses_sorted(entries)
 }
 
-// A sensor is lost while a whole timeout has passed without a reading.
+// A sensor is lost while a whole timeout has passed without a reading, and from each failure until
+// its next reading.
 fn is_lost(network: Network, sensor: Int, at: Int) -> Bool {
   timeout = network.timeouts[sensor] else return false
-  at >= timeout
-    and not network.samples.any(it => it.sensor == sensor and at - timeout < it.at <= at)
+  said = network.samples.filter(it => it.sensor == sensor and it.at <= at)
+  readings = said.filter(it => it.value is not none)
+  (at >= timeout and not readings.any(it => it.at > at - timeout))
+    or said.any(failure => failure.value is none and not readings.any(it => it.at > failure.at))
 }
 
 fn is_lost_on(network: Network, input: Wire?, at: Int) -> Bool {

@@ -1,5 +1,5 @@
 import reactor { Due, Event, Link }
-import ./network { Wired, random_network }
+import ./network { Outages, Wired, random_network }
 
 type PartCount = Int where 0 <= it <= 12
 
@@ -12,7 +12,7 @@ test "the runtime agrees with the model, on any number of threads" (
   part_count: PartCount,
 ) {
   plain = random_network(seed, part_count, end: 30)
-  network = if each(false, true) { plain.with_timeouts(seed) } else { plain }
+  network = plain.with_outages(each(Outages.all), seed)
   wired = network.wired()
   events = network.run(wired, threads: 1)
   expect agrees(network, wired, events)
@@ -23,7 +23,7 @@ test "the runtime agrees with the model, on any number of threads" (
 
 test "it agrees when levels are wider than a word of the ready set" {
   plain = random_network(each(1, 2), 400, end: 12)
-  network = if each(false, true) { plain.with_timeouts(1) } else { plain }
+  network = plain.with_outages(each(Outages.all), 1)
   wired = network.wired()
   expect wired.design.levels().any(level => level.size > 64)
   expect agrees(network, wired, network.run(wired, threads: each(1, 4), each(false, true)))
@@ -50,7 +50,7 @@ test "it doesn't matter how a run is cut up, or how early readings come" (
   step: PartCount,
 ) {
   plain = random_network(seed, 6, end: 30)
-  network = if each(false, true) { plain.with_timeouts(seed) } else { plain }
+  network = plain.with_outages(each(Outages.all), seed)
   wired = network.wired()
   var runtime = wired.design.start()
   var events = List<Event<u64>>()
@@ -58,7 +58,7 @@ test "it doesn't matter how a run is cut up, or how early readings come" (
   for at in 0..=network.end {
     if at % (step + 1) != 0 and at != network.end { continue }
     while samples.first() is some(sample) and sample.at <= at {
-      runtime.inject(wired.sensors[sample.sensor], sample.at * 1us, sample.value)
+      wired.inject(edit runtime, sample)
       samples.pop_front()
     }
 
@@ -81,9 +81,7 @@ test "an instant's misses come level by level" (seed: Int) {
 
 fn deadlines_judged(network: Network, wired: Wired, threads: Size, together: Bool) -> List<Due> {
   var runtime = wired.design.start(threads, together), judged = List<Due>()
-  for sample in network.samples {
-    runtime.inject(wired.sensors[sample.sensor], sample.at * 1us, sample.value)
-  }
+  for sample in network.samples { wired.inject(edit runtime, sample) }
 
   runtime.run_with_deadlines(
     network.end * 1us,
@@ -116,12 +114,10 @@ test "wherever emit fails, its instant is over, and no event is lost or repeated
   gap: PartCount,
 ) {
   plain = random_network(seed, 8, end: 20)
-  network = if each(false, true) { plain.with_timeouts(seed) } else { plain }
+  network = plain.with_outages(each(Outages.all), seed)
   wired = network.wired()
   var runtime = wired.design.start(threads: 2), events = List<Event<u64>>(), offers = 0
-  for sample in network.samples {
-    runtime.inject(wired.sensors[sample.sensor], sample.at * 1us, sample.value)
-  }
+  for sample in network.samples { wired.inject(edit runtime, sample) }
 
   // This one is never interrupted.
   var witness = copy runtime

@@ -2,7 +2,9 @@
 // are in microseconds. Each reaction hashes all that it can see, so any slip reaches a command.
 
 import random { Rng }
-import reactor { Actuator, Design, Due, Event, Input, Instant, Output, Sensor, Timer, Weight }
+import reactor {
+  Actuator, Design, Due, Event, Input, Instant, Output, Runtime, Sensor, Timer, Weight,
+}
 
 pub const sensor_count = 3
 pub const outputs_each = 2
@@ -22,7 +24,7 @@ pub data Rule {
 }
 
 pub data Part { inputs: List<Wire?>, timers: List<Beat>, rules: List<Rule> }
-pub data Sample { at: Int, sensor: Int, value: u64 }
+pub data Sample { at: Int, sensor: Int, value: u64? }  // One with no value is a failure.
 
 pub data Network {
   parts: List<Part>,
@@ -123,6 +125,27 @@ pub fn Network.with_timeouts(self, seed: Int) -> Network {
   }
 
   network
+}
+
+// Turns many of the readings into failures, of the sensors that have timeouts.
+pub fn Network.with_failures(self, seed: Int) -> Network {
+  var rng = random.new(~seed), network = self
+  for edit sample in network.samples {
+    if @timeouts[sample.sensor] is not none and rng.chance(0.4) { sample.value = none }
+  }
+
+  network
+}
+
+// The ways in which a network's sensors can be lost.
+pub type Outages = no_outages | timeouts | timeouts_and_failures
+
+pub fn Network.with_outages(self, outages: Outages, seed: Int) -> Network {
+  match outages {
+    :no_outages => self
+    :timeouts => @with_timeouts(seed)
+    :timeouts_and_failures => @with_timeouts(seed).with_failures(seed)
+  }
 }
 
 fn random_wire(edit rng: Rng, part_count: Size) -> Wire {
@@ -252,6 +275,15 @@ pub fn Wired.is_late(self, due: Due) -> Bool {
   is_late(@design.reaction_name(due.reaction), due.at.micros())
 }
 
+pub fn Wired.inject(self, edit runtime: Runtime<u64, u64>, sample: Sample) {
+  (sensor, at) = (@sensors[sample.sensor], sample.at * 1us)
+  if sample.value is some(value) {
+    runtime.inject(sensor, at, value)
+  } else {
+    runtime.inject_failure(sensor, at)
+  }
+}
+
 fn position<T: Equal>(handles: [T], handle: T) -> Int {
   handles.find(handle) else panic("an event names a handle from another design")
 }
@@ -264,10 +296,7 @@ pub fn Network.run(
   judge_together: Bool = false,
 ) -> List<Event<u64>> {
   var runtime = wired.design.start(threads, judge_together), events = List<Event<u64>>()
-  for sample in @samples {
-    runtime.inject(wired.sensors[sample.sensor], sample.at * 1us, sample.value)
-  }
-
+  for sample in @samples { wired.inject(edit runtime, sample) }
   runtime.run_with_deadlines(@end * 1us, due => wired.is_late(due), event => events.push(event))
   events
 }

@@ -45,7 +45,8 @@ pub fn race(network: Network, wired: Wired, patience: Duration, stall: Duration)
 fn send_samples(network: Network, wired: Wired, sensor: Int, stall: Duration) {
   for index, sample in network.samples.filter(each => each.sensor == sensor) {
     if index % 4 == sensor { _ = tasks.sleep(stall) }
-    Sensors.inject(wired.sensors[sensor], sample.at * 1us, sample.value) catch refusal {
+    value = sample.value else panic("no sensor fails in a race")
+    Sensors.inject(wired.sensors[sensor], sample.at * 1us, value) catch refusal {
       if refusal != :too_late { panic("a reading was refused: {refusal}") }
       continue
     }

@@ -1,11 +1,11 @@
 import bytes
 import reactor { BadRecording, Event, Miss, Reading }
 import ./helpers { IntDesign, Stage, multiply }
-import ./network { Network, random_network }
+import ./network { Network, Outages, random_network }
 
 test "a saved recording gives the same events on any number of threads" (seed: Int) {
   plain = random_network(seed, 10, end: 30)
-  network = if each(false, true) { plain.with_timeouts(seed) } else { plain }
+  network = plain.with_outages(each(Outages.all), seed)
   wired = network.wired()
   recording = network.run(wired, threads: 2)
 
@@ -24,15 +24,19 @@ test "a recording needn't be in order of time, and a replay may stop short of it
   end: u8,
 ) {
   plain = random_network(seed, 10, end: 30)
-  network = if each(false, true) { plain.with_timeouts(seed) } else { plain }
+  network = plain.with_outages(each(Outages.all), seed)
   wired = network.wired()
   recording = network.run(wired, threads: 1)
 
-  // The misses come first, backward and twice, and then each sensor's readings.
+  // The misses come first, backward and twice, and then each sensor's readings and failures.
   misses = recording.filter(event => event is :miss(_)).reversed()
-  readings = recording.filter_map(event => if event is :reading(it) { it } else { none })
   var jumbled = misses + misses
-  for reading in readings.sorted_by(it => -Int(it.sensor.id)) { jumbled.push(:reading(reading)) }
+  for sensor in wired.sensors.reversed() {
+    jumbled += recording.filter(event => {
+      (event is :reading(it) and it.sensor == sensor)
+        or (event is :failed(it) and it.sensor == sensor)
+    })
+  }
 
   through = Int(end % 32) - 1
   shorter = Network { ..network, end: through }

@@ -289,7 +289,7 @@ test "the same goes for sensors, actuators and reactions" (own: Plan, other: Pla
   }
 }
 
-type InboxCall = inject | inject_now | promise
+type InboxCall = inject | inject_now | inject_failure | promise
 
 fn call_inbox(design: IntDesign, call: InboxCall, sensor: Sensor, is_closed: Bool) {
   with Sensors = design.start().inbox(patience: 0s) {
@@ -297,6 +297,7 @@ fn call_inbox(design: IntDesign, call: InboxCall, sensor: Sensor, is_closed: Boo
     match call {
       :inject => Sensors.inject(sensor, 0s, 1)
       :inject_now => _ = Sensors.inject_now(sensor, 1)
+      :inject_failure => _ = Sensors.inject_failure(sensor)
       :promise => Sensors.promise(sensor, 0s)
     }
   }

@@ -1,0 +1,248 @@
+// Serving while a sensor's thread says that its meter has failed.
+
+import reactor { Design, Event, Inbox, Input, Instant, Output, Runtime, Sensor }
+import sim
+import tasks
+import ./helpers { IntDesign }
+
+locked port Sensors = Inbox<Int>
+
+fn send_one(edit _state: Int, edit now: Instant<Int>, output: Output) { now.set(output, 1) }
+
+// A sensor whose loss starts a reaction that sends a command, unless it has no timeout.
+fn guarded(timeout: Duration? = 30ms) -> (IntDesign, Sensor) {
+  var design = IntDesign.new()
+  (guard, sensor) = (design.component("guard", 0), design.sensor(timeout))
+  (input, output) = (design.input(guard, "in"), design.output(guard, "out"))
+  if timeout is not none {
+    design.reaction(guard, "play_safe", send_one(_, _, output), losses: [input])
+  }
+
+  design.connect(sensor, input)
+  design.connect(output, design.actuator("gate"))
+  (design, sensor)
+}
+
+fn sleep_until(time: Duration) {
+  _ = tasks.sleep(time - Sensors.now())
+  for _ in 0..10 { _ = tasks.yield_now() }  // If the server wakes now too, it goes first.
+}
+
+fn read_at(time: Duration, sensor: Sensor) {
+  sleep_until(time)
+  Sensors.inject(sensor, time, 7)
+}
+
+fn fail_at(time: Duration, sensor: Sensor) -> Duration {
+  sleep_until(time)
+  Sensors.inject_failure(sensor)
+}
+
+// Each event with the time when it came out, and the time when serving ended.
+data Outcome { emitted: List<(Event<Int>, Duration)>, ended_at: Duration }
+
+// Serves until the inbox is closed or through 100 ms, and checks that a replay agrees.
+fn serve(design: IntDesign, edit runtime: Runtime<Int, Int>) -> Outcome {
+  var emitted = List<(Event<Int>, Duration)>(), replayed = List<Event<Int>>()
+  runtime.serve(Sensors, 100ms, event => emitted.push((event, Sensors.now())))
+  recording = emitted.map(((event, _)) => event)
+  design.replay(recording, runtime.finished_through(), emit: event => replayed.push(event))
+  expect replayed == recording
+  Outcome { emitted, ended_at: Sensors.now() }
+}
+
+fn Outcome.losses(self) -> List<Duration> {
+  @emitted.filter_map(((event, _)) => if event is :lost(it) { it.at } else { none })
+}
+
+fn Outcome.returns(self) -> List<Duration> {
+  @emitted.filter_map(((event, _)) => if event is :returned(it) { it.at } else { none })
+}
+
+// Each event's kind and stamp, and the time when it came out.
+fn Outcome.timeline(self) -> List<(Text, Duration, Duration)> {
+  @emitted.map(((event, when)) => match event {
+    :reading(it) => ("reading", it.at, when)
+    :failed(it) => ("failed", it.at, when)
+    :lost(it) => ("lost", it.at, when)
+    :returned(it) => ("returned", it.at, when)
+    :miss(it) => ("miss", it.at, when)
+    :command(it) => ("command", it.at, when)
+  })
+}
+
+// What follows the first reading, if a failure's loss and its command come out at their stamp.
+fn prompt_loss(at: Duration) -> List<(Text, Duration, Duration)> {
+  [("failed", at, at), ("lost", at, at), ("command", at, at)]
+}
+
+test "a failure is a loss at once, and there's no other when the timeout would have ended" {
+  sim.set_max_delay(0ms)
+  (design, sensor) = guarded()
+  var runtime = design.start()
+  with Sensors = runtime.inbox(patience: 2ms, batch_reports: each(false, true)) {
+    (outcome, _) = tasks.all(
+      () => serve(design, edit runtime),
+      () => {
+        read_at(10ms, sensor)
+        expect fail_at(20ms, sensor) == 20ms
+      },
+    )
+
+    expect outcome.timeline()[1..] == prompt_loss(20ms)
+  }
+}
+
+// What a reaction saw of one input.
+data Sight { is_lost: Bool, age: Duration?, latest: Int? }
+type Diary = Map<Duration, List<Sight>>
+
+fn look(edit diary: Diary, edit now: Instant<Int>, inputs: [Input]) {
+  diary[now.time()] = inputs.map(input => {
+    Sight { is_lost: now.is_lost(input), age: now.age(input), latest: now.latest(input) }
+  })
+}
+
+test "that loss reaches each input after its delay, and leaves its latest value" {
+  sim.set_max_delay(0ms)
+  var design = Design<Diary, Int>.new()
+  (watcher, sensor) = (design.component("watcher", Map()), design.sensor(30ms))
+  both: List<Input> = [design.input(watcher, "a"), design.input(watcher, "b")]
+  design.connect(sensor, both[0])
+  design.connect(sensor, both[1], 5ms)
+  design.reaction(watcher, "look", look(_, _, copy both), timers: [design.timer(watcher, 5ms)])
+  var runtime = design.start()
+  with Sensors = runtime.inbox(patience: 2ms) {
+    _ = tasks.all(
+      () => runtime.serve(Sensors, 100ms, _ => {}),
+      () => {
+        read_at(10ms, sensor)
+        expect fail_at(20ms, sensor) == 20ms
+      },
+    )
+  }
+
+  diary = runtime.state(watcher)
+  expect diary[20ms] == [
+    Sight { is_lost: true, age: 10ms, latest: 7 },
+    Sight { is_lost: false, age: 5ms, latest: 7 },
+  ]
+
+  expect diary[25ms][1] == Sight { is_lost: true, age: 10ms, latest: 7 }
+}
+
+test "a failed sensor returns with a later reading, and its timeout counts from there" {
+  sim.set_max_delay(0ms)
+  is_later = each(true, false)
+  (design, sensor) = guarded()
+  var runtime = design.start()
+  with Sensors = runtime.inbox(patience: 2ms) {
+    (outcome, _) = tasks.all(
+      () => serve(design, edit runtime),
+      () => {
+        read_at(10ms, sensor)
+        expect fail_at(20ms, sensor) == 20ms
+        if is_later {
+          sleep_until(24ms)
+          expect Sensors.inject(sensor, 25ms, 8) succeeds
+        } else {
+          sleep_until(21ms)
+          expect Sensors.inject(sensor, 20ms, 8) fails :too_late
+        }
+      },
+    )
+
+    expect outcome.returns() == if is_later { [25ms] } else { [] }
+    expect outcome.losses() == if is_later { [20ms, 55ms] } else { [20ms] }
+  }
+}
+
+// The sensor has a reading at 10 ms, unless it has failed before then.
+test "a sensor is lost once, whenever and however often it's said to have failed" {
+  sim.set_max_delay(0ms)
+  cases: List<(List<Duration>, Duration)> = [
+    ([20ms, 25ms, 30ms], 20ms),
+    ([40ms], 40ms),
+    ([60ms], 40ms),
+    ([5ms], 5ms),
+  ]
+  (times, lost_at) = each(cases)
+  (design, sensor) = guarded()
+  var runtime = design.start()
+  with Sensors = runtime.inbox(patience: 2ms) {
+    (outcome, _) = tasks.all(
+      () => serve(design, edit runtime),
+      () => {
+        if times[0] > 10ms { read_at(10ms, sensor) }
+        for time in times { expect fail_at(time, sensor) == time }
+      },
+    )
+
+    expect outcome.losses() == [lost_at]
+    expect outcome.emitted.count(((event, _)) => event is :command(_)) == 1
+  }
+}
+
+test "a failure is stamped after its sensor's promise, and closing waits for it" {
+  sim.set_max_delay(0ms)
+  closes = each(false, true)
+  (design, sensor) = guarded()
+  var runtime = design.start()
+  with Sensors = runtime.inbox(patience: 2ms, batch_reports: each(false, true)) {
+    (outcome, _) = tasks.all(
+      () => serve(design, edit runtime),
+      () => {
+        read_at(10ms, sensor)
+        Sensors.promise(sensor, 25ms - 1us)
+        expect fail_at(20ms, sensor) == 25ms
+        sleep_until(22ms)
+        if closes { Sensors.close() }
+      },
+    )
+
+    expect outcome.timeline()[1..] == prompt_loss(25ms)
+    expect outcome.ended_at == if closes { 25ms } else { 100ms }
+  }
+}
+
+test "readings and failures that the server gets together are run in order" {
+  sim.set_max_delay(0ms)
+  (design, sensor) = guarded()
+  var runtime = design.start()
+  with Sensors = runtime.inbox(patience: 2ms) {
+    expect Sensors.inject_failure(sensor) == 0us
+    expect Sensors.inject(sensor, 0us, 7) fails :out_of_order
+    expect Sensors.inject_now(sensor, 7) == 1us
+    expect Sensors.inject_failure(sensor) == 2us
+    outcome = serve(design, edit runtime)
+    expect outcome.losses() == [0us, 2us] and outcome.returns() == [1us]
+  }
+}
+
+test "a failure is refused for the first reason that applies, and changes nothing" {
+  sim.set_max_delay(0ms)
+  (timeout, promised) = (each(none, some(30ms)), each(10ms, 2s, forever))
+  (design, sensor) = guarded(timeout)
+  var runtime = design.start()
+  with Sensors = runtime.inbox(patience: 2ms) {
+    (outcome, _) = tasks.all(
+      () => serve(design, edit runtime),
+      () => {
+        read_at(10ms, sensor)
+        Sensors.promise(sensor, promised)
+        if timeout is none {
+          expect fail_at(20ms, sensor) fails :no_timeout
+        } else if promised > 10ms {
+          expect fail_at(20ms, sensor) fails :too_far_ahead
+        }
+
+        sleep_until(90ms)
+        Sensors.close()
+        expect Sensors.inject_failure(sensor) fails :closed
+      },
+    )
+
+    expect outcome.losses() == if timeout is none { [] } else { [40ms] }
+    expect not outcome.emitted.any(((event, _)) => event is :failed(_)) and outcome.ended_at == 90ms
+  }
+}
