@@ -63,7 +63,8 @@ fn Timebase.now(self) -> Duration { @offset + (Clock.monotonic() - @origin) }
 // none is, but a silent sensor stops everything. The wait counts toward deadlines.
 //
 // A sensor with a timeout is only waited for up to one timeout after its latest stamp or promise,
-// so a reading of its that's stamped later than that can be too late even within the patience.
+// so a reading of its that's stamped later than that can be too late even within the patience. So
+// can its first after a failure.
 //
 // With `batch_reports`, the server wakes less often. A reading that starts no reaction and isn't
 // passed on may then wait up to a millisecond, and be reported just ahead of the next real work.
@@ -107,8 +108,8 @@ pub fn Runtime.inbox(
 pub fn Inbox.now(self) -> Duration uses Clock { @timebase.now() }
 
 // Adds a reading that its sensor has stamped. Instants don't wait for a sensor that has been silent
-// for longer than its timeout, so its next reading may be too late although it came within the
-// patience. That one then counts as a promise, so that the reading after it is waited for.
+// for longer than its timeout, or has failed, so its next reading may be too late although it came
+// within the patience. That one then counts as a promise, so that the one after it is waited for.
 pub fn Inbox.inject(edit self, sensor: Sensor, at: Duration, take value: Value) fails Refusal
     uses Clock, tasks {
   // A reading is kept just as it came, or else refused, and only for a good reason.
@@ -129,6 +130,7 @@ pub fn Inbox.inject(edit self, sensor: Sensor, at: Duration, take value: Value) 
       and now.micros() <= at.micros() + @patience {
     identical(self, Inbox { ..old self, gate: @gate, alarm: @alarm, has_news: @has_news })
       and @gate.sealed == old @gate.sealed
+      and @gate.failed_at == old @gate.failed_at
       and every other, through in old @gate.promised {
         @gate.promised[other]
           == if other == sensor.id { max(through, at.micros()) } else { through }
@@ -171,9 +173,10 @@ pub fn Inbox.inject_now(edit self, sensor: Sensor, take value: Value) -> ignorab
   at
 }
 
-// Says that a sensor has failed, so that it's lost without waiting for its timeout. The failure is
-// stamped as `inject_now` would stamp a reading, and this returns the stamp. It's refused if the
-// inbox is closed, the sensor has no timeout, or that time is too far ahead.
+// Says that a sensor has failed. The failure is stamped as `inject_now` would stamp a reading, and
+// this returns the stamp. The sensor is lost from then until its next reading, and no instant waits
+// for it until it sends or promises a later stamp. It's refused if the inbox is closed, the sensor
+// has no timeout, or the stamp would be too far ahead.
 pub fn Inbox.inject_failure(edit self, sensor: Sensor) -> ignorable Duration fails Refusal
     uses Clock, tasks {
   // It's refused for the first reason that applies, or else kept with the stamp that's returned.
@@ -197,6 +200,17 @@ pub fn Inbox.inject_failure(edit self, sensor: Sensor) -> ignorable Duration fai
       and @gate.promised[sensor.id] == result.micros()
   } else {
     identical(self, old self)
+  }
+
+  // A dead meter holds nothing up, the server is told, and no other sensor is given up on.
+  claim if succeeds {
+    @has_news and every instant: Int { not @gate.waits_for(sensor.id, instant) }
+  }
+
+  claim every other: Size {
+    every instant: Int {
+      other == sensor.id or @gate.waits_for(other, instant) == old @gate.waits_for(other, instant)
+    }
   }
 
   check_handle(sensor.id < @gate.promised.size)

@@ -30,7 +30,8 @@ spec fn Alarm.outlasts(self, gate: Gate, patience: Int, sensor: Int, at: Int) ->
 }
 
 // The alarm keeps true count of its laggards, and any reading that would need it sooner rings it.
-// A sensor that's back from a timeout may be taken for one of them, which only rings it early.
+// A sensor that's back from a timeout or a failure may be taken for one of them, which only rings
+// it early.
 pub spec fn Alarm.is_sound(self, gate: Gate, patience: Int) -> Bool {
   due = min(@active_before, @quiet_before + quiet_slack)
   if @laggards == 0 { return @time <= due }

@@ -6,8 +6,14 @@ pub type Gate {
   pub readonly sealed: Int,
   pub readonly promised: List<Int>,
   pub readonly timeouts: List<Length?>,
+  pub readonly failed_at: List<Int?>,  // The stamp of each sensor's latest failure
 }
-  claim @sealed >= -1 and @timeouts.size == @promised.size
+  claim @sealed >= -1 and @timeouts.size == @promised.size and @failed_at.size == @promised.size
+  claim every sensor, stamp in @failed_at {
+    if stamp is some(at) { at <= @promised[sensor] and @timeouts[sensor] is not none }
+  }
+
+  claim every method except [admit_failure] { @failed_at == old @failed_at }
 
   // Time never runs backward.
   claim every method {
@@ -45,8 +51,10 @@ pub fn Gate.new(sensor_count: Size) -> Gate {
 pub fn Gate.with_timeouts(take timeouts: List<Length?>) -> Gate {
   claim result.sealed == -1 and result.timeouts == timeouts
   claim every through in result.promised { through == -1 }
+  claim every stamp in result.failed_at { stamp is none }
 
-  Gate { sealed: -1, promised: List.filled(timeouts.size, -1), timeouts }
+  (promised, failed_at) = (List.filled(timeouts.size, -1), List<Int?>.filled(timeouts.size, none))
+  Gate { sealed: -1, promised, timeouts, failed_at }
 }
 
 pub fn Gate.admit(edit self, sensor: Size, at: Int, latest: Int = Int.max_value()) fails Refusal {
@@ -77,9 +85,13 @@ pub fn Gate.admit_failure(edit self, sensor: Size, at: Int, latest: Int = Int.ma
   claim if fails { identical(self, old self) } else { @promised[sensor] == at }
   claim every other, through in old @promised { other == sensor or @promised[other] == through }
   claim @sealed == old @sealed
+  claim if succeeds {
+    @failed_at == (old @failed_at).with_item_at(sensor, some(at))
+  }
 
   if @timeouts[sensor] is none { fail :no_timeout }
   @admit(sensor, at, latest)
+  @failed_at[sensor] = at
 }
 
 // The earliest stamp, from `now` on, that a sensor can use.
@@ -101,11 +113,18 @@ pub fn Gate.promise(edit self, sensor: Size, through: Int) {
   @promised[sensor] = max(@promised[sensor], through)
 }
 
+// Whether a sensor is said to have failed, and hasn't sent or promised a later stamp since.
+pub spec fn Gate.has_failed(self, sensor: Int) -> Bool {
+  @failed_at.get(sensor) is some(some(at)) and @promised[sensor] <= at
+}
+
 // Whether an instant waits for a sensor while there's patience left. If the sensor has a timeout,
-// that's only up to one timeout after its latest stamp or promise, or after zero.
+// that's only up to one timeout after its latest stamp or promise, or after zero. None waits for
+// one that has failed.
 pub spec fn Gate.waits_for(self, sensor: Int, at: Int) -> Bool {
   @promised.get(sensor) is some(through)
     and through < at
+    and not @has_failed(sensor)
     and if @timeouts.get(sensor) is some(some(timeout)) { at <= max(through, 0) + timeout }
 }
 
@@ -114,6 +133,7 @@ pub spec fn Gate.waits_for(self, sensor: Int, at: Int) -> Bool {
 pub spec fn Gate.holds_up(self, sensor: Int, at: Int, past: Int) -> Bool {
   @promised.get(sensor) is some(through)
     and through < at
+    and not @has_failed(sensor)
     and if @timeouts.get(sensor) is some(some(timeout)) {
       max(@sealed, past) < max(through, 0) + timeout
     }
@@ -131,7 +151,7 @@ pub proof fn holding_up_is_waiting(gate: Gate, sensor: Int, at: Int, past: Int) 
   }
 }
 
-// The last instant that waits for a sensor, if it has a timeout.
+// The last instant that waits for a sensor, if it has a timeout and hasn't failed.
 pub inline fn Gate.last_awaited(self, sensor: Size) -> Int? {
   @timeouts[sensor].map(timeout => max(@promised[sensor], 0) + timeout)
 }
@@ -141,7 +161,7 @@ pub inline fn Gate.is_behind(self, sensor: Size, at: Int, past: Int = -1) -> Boo
 
   if @promised[sensor] >= at { return false }
   last = @last_awaited(sensor) else return true
-  last > max(@sealed, past)
+  last > max(@sealed, past) and @failed_at[sensor] != @promised[sensor]
 }
 
 // Whether no sensor that's still waited for can have more to say about a time.

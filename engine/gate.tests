@@ -49,3 +49,13 @@ test "nothing waits for it once all those instants have run, however long the pa
   gate.seal(30)
   expect gate.has_heard_from_all(31) and gate.last_runnable(now: 40, patience: 1000) == 40
 }
+
+test "nothing waits for a failed sensor until it sends or promises a later stamp" {
+  var gate = Gate.with_timeouts([30])
+  gate.admit_failure(0, 20)
+  gate.promise(0, 20)
+  expect gate.admit(0, 20) fails :out_of_order
+  expect gate.has_heard_from_all(21) and gate.last_runnable(now: 30, patience: 1000) == 30
+  if each(false, true) { gate.admit(0, 21) } else { gate.promise(0, 21) }
+  expect gate.last_runnable(now: 30, patience: 1000) == 21
+}

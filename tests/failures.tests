@@ -41,10 +41,10 @@ fn fail_at(time: Duration, sensor: Sensor) -> Duration {
 // Each event with the time when it came out, and the time when serving ended.
 data Outcome { emitted: List<(Event<Int>, Duration)>, ended_at: Duration }
 
-// Serves until the inbox is closed or through 100 ms, and checks that a replay agrees.
-fn serve(design: IntDesign, edit runtime: Runtime<Int, Int>) -> Outcome {
+// Serves until the inbox is closed or through `through`, and checks that a replay agrees.
+fn serve(design: IntDesign, edit runtime: Runtime<Int, Int>, through: Duration = 100ms) -> Outcome {
   var emitted = List<(Event<Int>, Duration)>(), replayed = List<Event<Int>>()
-  runtime.serve(Sensors, 100ms, event => emitted.push((event, Sensors.now())))
+  runtime.serve(Sensors, through, event => emitted.push((event, Sensors.now())))
   recording = emitted.map(((event, _)) => event)
   design.replay(recording, runtime.finished_through(), emit: event => replayed.push(event))
   expect replayed == recording
@@ -71,7 +71,7 @@ fn Outcome.timeline(self) -> List<(Text, Duration, Duration)> {
   })
 }
 
-// What follows the first reading, if a failure's loss and its command come out at their stamp.
+// The timeline of a failure, its loss and its command, if they come out at their stamp.
 fn prompt_loss(at: Duration) -> List<(Text, Duration, Duration)> {
   [("failed", at, at), ("lost", at, at), ("command", at, at)]
 }
@@ -244,5 +244,65 @@ test "a failure is refused for the first reason that applies, and changes nothin
 
     expect outcome.losses() == if timeout is none { [] } else { [40ms] }
     expect not outcome.emitted.any(((event, _)) => event is :failed(_)) and outcome.ended_at == 90ms
+  }
+}
+
+fn idle(edit _state: Int, edit _now: Instant<Int>) {}
+
+// Adds a reaction that runs each second with a deadline of 1.5 s, and uses no sensor. The
+// simulator's clock moves in whole milliseconds, so seconds here stand for a plant's milliseconds.
+fn add_bystander(edit design: IntDesign) {
+  governor = design.component("governor", 0)
+  reaction = design.reaction(governor, "run", idle, timers: [design.timer(governor, 1s)])
+  design.set_deadline(reaction, 1.5s, idle)
+}
+
+fn Outcome.misses(self) -> List<Duration> {
+  @emitted.filter_map(((event, _)) => if event is :miss(it) { it.at } else { none })
+}
+
+test "a failed sensor makes no more deadlines miss, and gets back in as after any loss" {
+  sim.set_max_delay(0ms)
+  comes_back = each(false, true)
+  (plain, sensor) = guarded(30s)
+  var design = plain
+  add_bystander(edit design)
+  var runtime = design.start()
+  with Sensors = runtime.inbox(patience: 2s) {
+    Sensors.promise(sensor, 10s - 1us)
+    (outcome, _) = tasks.all(
+      () => serve(design, edit runtime, through: 100s),
+      () => {
+        read_at(10s, sensor)
+        expect fail_at(20s, sensor) == 20s
+        if not comes_back { return }
+        sleep_until(26s)
+        expect Sensors.inject(sensor, 25s, 8) fails :too_late
+        sleep_until(36s)
+        expect Sensors.inject(sensor, 35s, 9) succeeds
+      },
+    )
+
+    before_failure = List.filled_by(8, k => 11s + k * 1s)
+    if comes_back {
+      expect outcome.returns() == [35s] and outcome.losses() == [20s, 65s]
+      expect outcome.misses().filter(at => at <= 25s) == before_failure
+    } else {
+      expect outcome.losses() == [20s] and outcome.misses() == before_failure
+    }
+  }
+}
+
+test "a failure that was queued on the bench isn't waited for in service, or dropped by closing" {
+  sim.set_max_delay(0ms)
+  closes = each(false, true)
+  (design, sensor) = guarded()
+  var runtime = design.start()
+  runtime.inject_failure(sensor, 20ms)
+  with Sensors = runtime.inbox(patience: forever) {
+    if closes { Sensors.close() }
+    outcome = serve(design, edit runtime)
+    expect outcome.timeline() == prompt_loss(20ms)
+    expect outcome.ended_at == if closes { 20ms } else { 100ms }
   }
 }
