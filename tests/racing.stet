@@ -1,4 +1,4 @@
-// Serves a random network while a thread for each sensor races to inject its readings.
+// Serves a random network while a thread for each sensor races to inject its readings and failures.
 
 import cores
 import reactor { Event, Inbox }
@@ -43,9 +43,22 @@ pub fn race(network: Network, wired: Wired, patience: Duration, stall: Duration)
 }
 
 fn send_samples(network: Network, wired: Wired, sensor: Int, stall: Duration) {
+  var failed_at = -1
   for index, sample in network.samples.filter(each => each.sensor == sensor) {
     if index % 4 == sensor { _ = tasks.sleep(stall) }
-    value = sample.value else panic("no sensor fails in a race")
+
+    // A failure is stamped by the inbox, so it may pass some of the samples that follow it.
+    value = sample.value else {
+      stamp = Sensors.inject_failure(wired.sensors[sensor]) catch refusal {
+        panic("a failure was refused: {refusal}")
+      }
+
+      failed_at = stamp.micros()
+      if failed_at <= network.end { Accepted.add(Sample { ..sample, at: failed_at }) }
+      continue
+    }
+
+    if sample.at <= failed_at { continue }
     Sensors.inject(wired.sensors[sensor], sample.at * 1us, value) catch refusal {
       if refusal != :too_late { panic("a reading was refused: {refusal}") }
       continue
@@ -59,16 +72,18 @@ fn send_samples(network: Network, wired: Wired, sensor: Int, stall: Duration) {
 
 // Says what's wrong with an outcome, if anything is.
 pub fn Outcome.fault(self, network: Network, wired: Wired) -> Text? {
-  handled = @events.filter_map(event => {
-    if wired.entry(event) is :reading(at, sensor, value) {
-      Sample { at, sensor, value }
-    } else {
-      none
+  var handled = List<Sample>()
+  for event in @events {
+    match wired.entry(event) {
+      :reading(at, sensor, value) => handled.push(Sample { at, sensor, value })
+      :failed(at, sensor) => handled.push(Sample { at, sensor, value: none })
+      else => {}
     }
-  })
+  }
 
-  if handled != @accepted {
-    return "the readings that ran aren't those that were accepted"
+  // An instant's failures come after all of its readings.
+  if handled != @accepted.sorted_by(sample => (sample.at, sample.value is none)) {
+    return "the readings and failures that ran aren't those that were accepted"
   }
 
   for threads in [1, 4] {

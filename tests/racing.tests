@@ -1,9 +1,9 @@
 import sim
-import ./network { random_network }
+import ./network { Outages, random_network }
 
 test "however sensor threads race, what's accepted is run, and a replay gives the same" (seed: u8) {
   plain = random_network(seed, 4, end: 25)
-  network = if each(false, true) { plain.with_timeouts(seed) } else { plain }
+  network = plain.with_outages(each(Outages.all), seed)
   wired = network.wired()
   outcome = simulate(only: [], () => race(network, wired, patience: 2ms, stall: 1500us))
   expect outcome.fault(network, wired) is none

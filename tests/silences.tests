@@ -1,5 +1,6 @@
-// Three sensors speak and fall silent at random, while a server runs. Their timeouts mustn't shut
-// out a reading that's in time, or let a silent sensor hold anything up for longer than they say.
+// Three sensors speak, fail and fall silent at random, while a server runs. Their timeouts mustn't
+// shut out a reading that's in time, or let a dead sensor hold anything up for longer than they
+// say.
 
 import reactor { Event, Inbox, Instant, Output, Refusal, Sensor }
 import sim
@@ -13,15 +14,15 @@ type Pause = Int where 0 <= it <= 4
 type Lead = Int where -4 <= it <= 5
 type Length = Int where 1 <= it <= 8
 type Which = Int where 0 <= it < 3
-type Act = inject | promise
+type Act = inject | promise | inject_failure
 data Step { pause: Pause, sensor: Which, act: Act, lead: Lead }
 type Steps = List<Step> where it.size <= 30
 data Setup { timeouts: [Length?; 3], patience: Pause, period: Pause }
 
-// What a sensor said when the clock read `when`.
-data Said { when: Int, sensor: Which, act: Act, stamp: Int, refusal: Refusal? = none }
+// What a sensor said when the clock read `when`. A failure's stamp needn't be a whole millisecond.
+data Said { when: Duration, sensor: Which, act: Act, stamp: Duration, refusal: Refusal? = none }
 
-const end = 50
+const end = 50ms
 
 fn send_one(edit _state: Int, edit now: Instant<Int>, output: Output) { now.set(output, 1) }
 
@@ -53,13 +54,17 @@ fn play(steps: [Step], sensors: [Sensor]) -> List<Said> {
   var log = List<Said>()
   for Step { pause, sensor, act, lead } in steps {
     if pause > 0 { _ = tasks.sleep(pause * 1ms) }
-    when = Sensors.now().ms()
-    var said = Said { when, sensor, act, stamp: max(when + lead, 0) }
+    when = Sensors.now()
+    var said = Said { when, sensor, act, stamp: max(when + lead * 1ms, 0s) }
     match act {
-      :inject => Sensors.inject(sensors[sensor], said.stamp * 1ms, 1) catch why {
-        said.refusal = why
+      :inject => Sensors.inject(sensors[sensor], said.stamp, 1) catch why { said.refusal = why }
+      :promise => Sensors.promise(sensors[sensor], said.stamp)
+      :inject_failure => {
+        said.stamp = Sensors.inject_failure(sensors[sensor]) catch why {
+          said.refusal = why
+          when
+        }
       }
-      :promise => Sensors.promise(sensors[sensor], said.stamp * 1ms)
     }
 
     log.push(said)
@@ -69,81 +74,103 @@ fn play(steps: [Step], sensors: [Sensor]) -> List<Said> {
 }
 
 fn Said.is_reading(self) -> Bool { @act == :inject and @refusal is none }
+fn Said.is_failure(self) -> Bool { @act == :inject_failure and @refusal is none }
 
 // A sensor's latest stamp or promise. A reading that's too late but within the patience is one.
-fn Setup.last_word(self, log: [Said], sensor: Which) -> Int? {
+fn Setup.last_word(self, log: [Said], sensor: Which) -> Duration? {
   words = log.filter(it => {
     it.sensor == sensor
-      and (it.refusal is none or (it.refusal == :too_late and it.when <= it.stamp + @patience))
+      and (it.refusal is none
+        or (it.refusal == :too_late and it.when <= it.stamp + @patience * 1ms))
   })
 
   words.map(it => it.stamp).max()
 }
 
 // Whether an instant or an earlier one is still waiting for a sensor when the clock reads `now`.
-fn Setup.is_held_up(self, log: [Said], at: Int, now: Int) -> Bool {
+fn Setup.is_held_up(self, log: [Said], at: Duration, now: Duration) -> Bool {
   said = log.filter(it => it.when <= now)
   any sensor in 0..3 {
     word = @last_word(said, sensor)
-    last_awaited = @timeouts[sensor].map(timeout => (word else 0) + timeout) else at
-    (word else -1) < at and now <= min(at, last_awaited) + @patience
+    last_awaited = @timeouts[sensor].map(timeout => (word else 0s) + timeout * 1ms) else at
+    has_failed = said.any(it => it.sensor == sensor and it.is_failure() and it.stamp == word)
+    not has_failed and (word else -1us) < at and now <= min(at, last_awaited) + @patience * 1ms
   }
 }
 
 // The first time at which an instant has come, has all of its readings, and isn't held up.
-fn Setup.time_to_run(self, log: [Said], at: Int) -> Int {
+fn Setup.time_to_run(self, log: [Said], at: Duration) -> Duration {
   arrivals = log.filter_map(it => if it.is_reading() and it.stamp <= at { it.when } else { none })
-  var now = max(at, arrivals.max() else at)
-  while @is_held_up(log, at, now) { now += 1 }
+  var now = max(at.micros().round_up(1000) * 1us, arrivals.max() else at)
+  while @is_held_up(log, at, now) { now += 1ms }
   now
 }
 
-// A reading within the patience may only be too late if its sensor had ruled it out, or if it's
-// stamped more than a timeout after that sensor's last reading.
+// A reading within the patience may only be too late if its sensor had ruled it out, or has failed
+// since its last reading, or if it's stamped more than a timeout after that reading.
 fn Setup.may_be_too_late(self, before: [Said], said: Said) -> Bool {
-  last = before.last_where(it => it.sensor == said.sensor and it.is_reading())?.stamp else 0
-  said.when > said.stamp + @patience
-    or said.stamp <= (@last_word(before, said.sensor) else -1)
-    or (@timeouts[said.sensor] is some(timeout) and said.stamp > last + timeout)
+  own = before.filter(it => it.sensor == said.sensor)
+  last = own.last_where(it => it.is_reading())?.stamp
+  said.when > said.stamp + @patience * 1ms
+    or own.any(it => it.is_failure() and it.stamp > (last else -1us))
+    or said.stamp <= (@last_word(before, said.sensor) else -1us)
+    or (@timeouts[said.sensor] is some(timeout) and said.stamp > (last else 0s) + timeout * 1ms)
 }
 
-test "timeouts shut out no reading that's in time, hold nothing up, and agree with the bench" (
-  setup: Setup,
-  steps: Steps,
-) {
+fn expect_fair(setup: Setup, steps: [Step]) {
   sim.set_max_delay(0ms)
   batch_reports = each(false, true)
   (design, sensors) = setup.design()
-  var runtime = design.start(), emitted = List<(Event<Int>, Int)>()
+  var runtime = design.start(), emitted = List<(Event<Int>, Duration)>()
   (_, log) = with Sensors = runtime.inbox(setup.patience * 1ms, batch_reports) {
     tasks.all(
-      () => runtime.serve(Sensors, end * 1ms, event => emitted.push((event, Sensors.now().ms()))),
+      () => runtime.serve(Sensors, end, event => emitted.push((event, Sensors.now()))),
       () => play(steps, sensors),
     )
   }
 
   for k, said in log {
     expect said.refusal != :too_late or setup.may_be_too_late(log[..k], said)
+    if said.act == :inject_failure {
+      expect said.refusal
+        == if setup.timeouts[said.sensor] is none { some(:no_timeout) } else { none }
+    }
   }
 
   for (event, when) in emitted {
     (at, may_wait) = match event {
-      :reading(it) => (it.at.ms(), batch_reports)
-      :returned(it) => (it.at.ms(), batch_reports)
-      :failed(it) => (it.at.ms(), false)
-      :lost(it) => (it.at.ms(), false)
-      :command(it) => (it.at.ms(), false)
+      :reading(it) => (it.at, batch_reports)
+      :returned(it) => (it.at, batch_reports)
+      :failed(it) => (it.at, false)
+      :lost(it) => (it.at, false)
+      :command(it) => (it.at, false)
       :miss(_) => panic("nothing has a deadline")
     }
 
-    expect at <= when <= setup.time_to_run(log, at) + Int(may_wait)
+    expect at <= when <= setup.time_to_run(log, at) + Int(may_wait) * 1ms
   }
 
   var bench = design.start(), expected = List<Event<Int>>()
-  for said in log.filter(it => it.is_reading()) {
-    bench.inject(sensors[said.sensor], said.stamp * 1ms, 1)
+  for said in log {
+    if said.is_reading() { bench.inject(sensors[said.sensor], said.stamp, 1) }
+    if said.is_failure() { bench.inject_failure(sensors[said.sensor], said.stamp) }
   }
 
-  bench.run(end * 1ms, event => expected.push(event))
+  bench.run(end, event => expected.push(event))
   expect emitted.map(((event, _)) => event) == expected
+}
+
+test "timeouts shut out no reading that's in time, hold nothing up, and agree with the bench" (
+  setup: Setup,
+  steps: Steps,
+) {
+  expect_fair(setup, steps.map(it => if it.act == :inject_failure {
+    Step { ..it, act: :inject }
+  } else {
+    it
+  }))
+}
+
+test "the same goes for sensors that are said to have failed" (setup: Setup, steps: Steps) {
+  expect_fair(setup, steps)
 }
