@@ -1,5 +1,5 @@
 // Runs very deep and very wide designs, with values that own memory, a million values in flight,
-// and very many sensors with timeouts.
+// and very many sensors with timeouts and failures.
 
 import reactor { Design, Input, Instant, Output }
 
@@ -70,6 +70,27 @@ fn notices_on_time(count: Size) -> Int {
   on_time
 }
 
+// Each sensor fails and returns five times, long before its timeout would end. Returns how many of
+// the losses come at a failure's stamp.
+fn failures_on_time(count: Size) -> Int {
+  var design = Design<Int, Int>.new()
+  sensors = List.filled_by(count, _ => design.sensor(timeout: 1h))
+  var runtime = design.start(), on_time = 0
+  for sensor in sensors {
+    for round in 0..5 {
+      at = round * 1s + (count - sensor.id) * 1us
+      runtime.inject_failure(sensor, at)
+      runtime.inject(sensor, at + 1us, 0)
+    }
+  }
+
+  runtime.run(1m, event => {
+    if event is :lost(it) and it.at.micros() % 1s.micros() == count - it.sensor.id { on_time += 1 }
+  })
+
+  on_time
+}
+
 fn main() -> u8 {
   checks = [
     ("a chain", total(is_chain: true, threads: 4), component_count * (component_count + 1) / 2),
@@ -77,6 +98,7 @@ fn main() -> u8 {
     ("a fan on four threads", total(is_chain: false, threads: 4), component_count),
     ("a long delay", delayed_on_time(1_000_000), 1_000_000),
     ("many timeouts", notices_on_time(200_000), 600_000),
+    ("many failures", failures_on_time(200_000), 1_000_000),
   ]
 
   for (name, found, expected) in checks {
