@@ -126,8 +126,19 @@ inline fn Watchdog.take_failures(edit self, now: Int, arrive: fn(u32)) {
   }
 
   claim @has_failures_after(now, old self)
+    and every failure in @failures.items() { failure.at > now }
 
   while @failures.peek() is some(Check { at, sensor }) and at == now {
+    invariant every left in @failures.items() { left.at >= now and old @failures.items().has(left) }
+    invariant every queued in old @failures.items() {
+      @failures.items().has(queued) or (queued.at == now and @watch(queued.sensor)?.is_lost == true)
+    }
+
+    invariant every each: Size {
+      @watch(each) == old @watch(each)
+        or @watch(each) == (old @watch(each)).map(watch => watch.lost_if(old @fails_at(each, now)))
+    }
+
     @failures.pop(is_sooner)
     edit watch = @watches[sensor] else panic("a sensor that fails has a timeout")
     arrive(watch.timeout.failure)
