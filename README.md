@@ -81,10 +81,11 @@ fn main() {
 | `design.set_deadline(reaction, deadline, fallback)` | Runs the fallback instead, if the reaction would start that long after its instant. |
 | `design.start(threads, judge_together)`, `design.levels()` | Return a runtime, or its order of reactions. Both refuse a loop with no delay, and show its connections. They also refuse a reaction to a loss that can't happen. |
 | `now.get`, `latest`, `age`, `is_lost`, `is_due`, `time`, `set` | What a reaction can do. It can't reach a clock, a file or another component. |
-| `runtime.inject`, `run`, `run_with_deadlines` | Run on the bench, as fast as possible and with no clock. |
+| `runtime.inject`, `inject_failure`, `run`, `run_with_deadlines` | Run on the bench, as fast as possible and with no clock. |
 | `runtime.inbox(patience, batch_reports, max_ahead)`, `runtime.serve` | Run on the real clock. An instant waits up to `patience` for silent sensors. |
 | The inbox's `inject`, `inject_now`, `promise`, `close` | What sensor threads call. A reading is refused once the server has gone past its instant. |
-| `design.replay(recording, through, threads, emit)` | Runs a recording's readings and misses again. `bytes.encode` saves a recording exactly. |
+| The inbox's `inject_failure` | Says that a sensor has failed, so that it's lost at once. See "A meter that has failed". |
+| `design.replay(recording, through, threads, emit)` | Runs a recording's readings, failures and misses again. `bytes.encode` saves a recording exactly. |
 
 **Use a handle with the design that made it.** It has to name a part of its own kind there, and an
 input or an output has to belong to the component that uses it. Any other panics, at the latest when
@@ -93,17 +94,18 @@ caught, and is taken as that part. That's how designs that are built alike can s
 
 **A stamp may be at most a second ahead of the inbox's clock,** or `max_ahead` if you give that, and
 never later than `forever`. Otherwise the reading is refused as `:too_far_ahead`. So is
-`inject_now`, if the first stamp that's open to its sensor is too far ahead. Promises,
-`runtime.inject` and `replay` have no such limit.
+`inject_now` or `inject_failure`, if the first stamp that's open to its sensor is too far ahead.
+Promises, the bench and `replay` have no such limit.
 
 **An inbox stays open when `serve` returns,** whether it reached `through` or failed. Go on with
-that inbox, or `close` it and serve it to the end. Otherwise the readings that it holds are lost.
+that inbox, or `close` it and serve it to the end. Otherwise all that it holds is lost.
 
 **Readings are reported after their reactions,** so if one panics, the recording lacks the reading
 that caused it. To keep that one too, have each sensor's thread save a `Reading` to a file before it
 calls `inject`, and then note any refusal. Stamp it with the inbox's `now`, since `inject_now` gives
-its stamp too late. Replay the ones that weren't refused, with the recorded misses, to see the panic
-again. That instant's own misses are lost too, so add one if it was a fallback that panicked.
+its stamp too late. Replay the ones that weren't refused, in order of time with the recorded failures
+and misses, to see the panic again. That instant's own failures and misses are lost too, so add a
+miss if it was a fallback that panicked, and a failure if a thread had just been given that stamp.
 
 **Reactions with deadlines run one after another** in `serve` and `run_with_deadlines`. Each is
 judged and then started at once on the calling thread, however few cores are free, so a slow one can
@@ -155,6 +157,34 @@ since nothing was waiting for it. If it was within the patience, it counts as a 
 stamp. The next one is then waited for, if it's stamped within a timeout of that. So a meter that
 always lags a little gets back in by itself, provided that its timeout is no shorter than its
 period.
+
+## A meter that has failed
+A thread that knows that its meter is dead needn't leave the plant to wait for the timeout:
+```stet fragment
+if read_hz() is some(value) {
+  _ = Sensors.inject_now(meter, value) catch _ { return }
+} else {
+  _ = Sensors.inject_failure(meter) catch _ { return }
+}
+```
+**The sensor is lost at the failure's stamp,** just as if its timeout had ended there. The call
+returns that stamp, which is the present, or the first time after it that's open to the sensor. So a
+promise that the sensor has made puts its failure off. If it's lost already there's no second loss,
+so a thread can say it each time that a read fails. Its next reading has to be stamped after the
+failure. It returns then, and its timeout counts from there.
+
+**Nothing waits for it any longer,** until it sends or promises a later stamp. So its first reading
+afterwards may be `:too_late`, even within a timeout of its last one, and it then gets back in as
+after any loss. Don't promise the next period after a failure, or instants will wait for it again.
+
+**The call is refused, and changes nothing,** as `:closed`, as `:no_timeout` if the sensor has none,
+or as `:too_far_ahead`, whichever applies first. Closing doesn't drop a failure that was accepted.
+
+**Each failure is a `:failed` event,** even if it causes no loss. It comes in its sensor's place
+among the losses and returns, just before its own loss. Keep those in a recording, in order with
+their sensor's readings, since a replay runs them again. It refuses one whose sensor has no timeout
+in the design that's replayed. On the bench, `runtime.inject_failure(meter, at)` queues one for any
+stamp that a reading could have.
 
 ## The turbine
 demo/ has a simulated turbine whose governor diverts spare power into heaters. It runs live for three
@@ -235,23 +265,30 @@ tested.
   sensor has sent or promised. An inbox also has to be open, and the stamp within its limit and no
   later than `forever`. The reading is then kept as it came. A refusal changes nothing, except that
   a reading that's too late but within the patience is a promise, if its sensor has a timeout.
-- At each instant, the agenda gives up just the readings and delayed values that are due, and moves
-  each timer that's due on by its period. That each queue's times rise is checked on every call.
-- An inbox hands over all of its readings as it seals a time. It seals no instant before its time,
-  or while that instant waits for a sensor that's within its patience, and holds none back any
-  longer than it and the earlier ones need. Which instants wait is as "A dead sensor" says.
+- At each instant, the agenda gives up just the readings, failures and delayed values that are due,
+  and moves each timer that's due on by its period. That each queue's times rise is checked on every
+  call.
+- An inbox hands over all of its readings and failures as it seals a time. It seals no instant
+  before its time, or while that instant waits for a sensor that's within its patience, and holds
+  none back any longer than it and the earlier ones need. Which instants wait is as "A dead sensor"
+  and "A meter that has failed" say.
 - A replay refuses a recording at the first event that doesn't fit, if there is one. Otherwise it
-  queues each reading for its own stamp, and marks just the recorded misses before each instant.
+  queues each reading and failure for its own stamp, and marks just the recorded misses before each
+  instant.
 
 It's only tested that `serve` and `replay` act on all that, that the design's timers and delays get
 onto the agenda at the right times, and that what the agenda gives up reaches the right signals.
 
-**Timeouts.** That the bench, service and a replay agree on losses is only tested. These parts are
-proved:
+**Timeouts and failures.** That the bench, service and a replay agree on losses is only tested.
+These parts are proved:
 - `sensor` stores its timeout, and a runtime starts by counting each one from zero.
+- An inbox refuses a failure for the first reason that applies, and nothing then changes. Otherwise
+  it keeps it with the first open stamp from the present on, returns that stamp, and tells the
+  server. No instant then waits for that sensor, and the waits for the others are as they were.
 - At each instant, a sensor that has a reading is marked as heard. Any other is marked as lost
-  exactly if a whole timeout has just passed since it was last heard. The agenda never passes such a
-  time, and keeps one entry for each sensor that may yet be lost, however many readings there have
+  exactly if it fails then, or a whole timeout has just passed since it was last heard, and it stays
+  so until it's heard. The agenda never passes such a time. Besides the failures that are still to
+  come, it keeps at most one entry for each timeout, however many readings and failures there have
   been.
 - `connect` gives an input its sensor's loss with the same delay as its values, and gives an
   actuator none. `is_lost` says whether the input's last loss came after its last value, and `age`
@@ -259,8 +296,9 @@ proved:
 - A design with no loop is refused exactly when a reaction is started by the loss of an input that
   `connect` gave none, and the first such input is named.
 
-It's only tested that marking a sensor as lost or as heard again raises the right signal, and that
-the right event is made from that.
+It's only tested that a failure, or marking a sensor as lost or as heard again, raises the right
+signal, and that the right event is made from that. So it's only tested that each loss is reported
+once.
 
 **Deadlines.** No reaction starts as both its body and its fallback. Judging one picks the fallback
 exactly when it's found to be late, and marks the miss exactly then. A reaction with a deadline is
@@ -283,15 +321,15 @@ are proved:
 It's only tested that `serve` sleeps and wakes by those, and notices a cancel between instants.
 
 **The tests** cover the whole of each rule:
-- Random networks, with and without timeouts, give the same events as a slow, plain model, and the
-  same on 1 to 16 threads. They run in order in the tests, and on real threads in test/threads.stet.
-  test/parallel.stet checks that other threads take their share, even beside sleeping sensor
-  threads.
-- With racing sensor threads, exactly the accepted readings are run, and a replay gives the same
-  events. That's simulated in the tests, and real in test/sensors.stet.
-- In simulation, however sensors with timeouts speak and fall silent, no reading is shut out that's
-  within the patience and within a timeout of its sensor's last one. No event waits longer than it
-  has to, and the bench gives the same events.
+- Random networks, with and without timeouts and failures, give the same events as a slow, plain
+  model, and the same on 1 to 16 threads. They run in order in the tests, and on real threads in
+  test/threads.stet. test/parallel.stet checks that other threads take their share, even beside
+  sleeping sensor threads.
+- With racing sensor threads, exactly the accepted readings and failures are run, and a replay gives
+  the same events. That's simulated in the tests, and real in test/sensors.stet.
+- In simulation, however sensors with timeouts speak, fail and fall silent, no reading is shut out
+  that's within the patience and within a timeout of its sensor's last one, unless that sensor has
+  failed since. No event waits longer than it has to, and the bench gives the same events.
 - Whatever stamps a sensor sends, it's heard again a second later, and `serve` returns within a
   second of the close.
 - Each handle of one generated design is tried in another, in every call that takes it. Just those
