@@ -245,6 +245,7 @@ proof fn deadlines_may_go_first<State: Owned + Copy, Value: Owned + Copy>(
   claim schedule.are_in_order(sorted)
   claim are_just(sorted, waiting, first, schedule.blocks[first].level_end)
 
+  // The turns that have a deadline keep their order.
   picks_are_rising(schedule, turns, true)
 
   // The same goes for those that have none.
