@@ -228,19 +228,24 @@ The proofs are about calls that return. They're made for Ints, with any reaction
 for the types that demo/, bench/ and test/ use. They assume that a parallel loop gives a plain
 loop's result, and that the inbox is used by one thread at a time, as a locked port ensures.
 
+Below, a *signal* is something that happens at an instant, such as a value, a timer or a loss.
+Raising it wakes *jobs*, which are reactions to run, values to delay and events to report. The
+*agenda* holds what's due later. A *share* is the part of a level that one thread runs. A time is
+*sealed* once it may have run, so that nothing more can be stamped at or before it.
+
 **The same commands on any number of threads.** The promise as a whole is only tested. These parts
 of it are proved:
 - Whether it's shared out or not, each of a level's reactions that's waiting when its turn comes is
   started once. They come in the same order however the shares are cut, except that one with a
   deadline may go ahead of those that have none.
-- A reaction reads an input or a timer from the same slot either way. What it sets is either raised
-  at once or held back unchanged, and raising a signal wakes just the jobs that wait for it.
+- A reaction looks an input or a timer up in the same way on any thread. What it sets is either
+  raised at once or held back unchanged, and raising a signal wakes just the jobs that wait for it.
 - Nothing in a level feeds anything else in it, and no two of its reactions share a state.
 - On several threads, a level with two heavy reactions is marked to be shared. On one, none is.
 
-It's only tested that no waiting reaction is passed over, that each share is given the right states,
-that what was held back is raised in order, that events are made from the right signals, and that
-the threads really are used.
+It's only tested that no waiting reaction is passed over, that each share is given the right states
+and signals, that what was held back is raised in order, that events are made from the right
+signals, and that the threads really are used.
 
 **After its feeders, and at most once.**
 - Every reaction has one place in the schedule, in a later level than those of its feeders and its
@@ -261,30 +266,33 @@ tested.
 **Time and readings.**
 - A runtime's time never goes back, no instant is run twice, and nothing that's queued is ever at or
   before a time that has been run.
-- A reading is accepted exactly when its stamp is later than both the sealed time and what its
-  sensor has sent or promised. An inbox also has to be open, and the stamp within its limit and no
-  later than `forever`. The reading is then kept as it came. A refusal changes nothing, except that
-  a reading that's too late but within the patience is a promise, if its sensor has a timeout.
+- `inject` accepts a reading exactly when its stamp is later than both the sealed time and the last
+  stamp or promise that's noted for its sensor. An inbox also has to be open, and the stamp within
+  its limit and no later than `forever`. The reading is then kept as it came. A refusal changes
+  nothing, except that a reading that's too late but within the patience is a promise, if its sensor
+  has a timeout.
 - At each instant, the agenda gives up just the readings, failures and delayed values that are due,
   and moves each timer that's due on by its period. That each queue's times rise is checked on every
   call.
 - An inbox hands over all of its readings and failures as it seals a time. It seals no instant
   before its time, or while that instant waits for a sensor that's within its patience, and holds
-  none back any longer than it and the earlier ones need. Which instants wait is as "A dead sensor"
-  and "A meter that has failed" say.
+  none back any longer than it and the earlier ones need. Going by the stamps and promises that are
+  noted, instants wait as "A dead sensor" and "A meter that has failed" say.
 - A replay refuses a recording at the first event that doesn't fit, if there is one. Otherwise it
   queues each reading and failure for its own stamp, and marks just the recorded misses before each
   instant.
 
-It's only tested that `serve` and `replay` act on all that, that the design's timers and delays get
-onto the agenda at the right times, and that what the agenda gives up reaches the right signals.
+It's only tested that every reading's stamp and every promise gets noted, that an inbox has the
+patience that you gave it, that its clock is right, and that `inject_now` picks the right stamp.
+It's also only tested that `serve` and `replay` act on all of the above, that the design's timers
+and delays get onto the agenda at the right times, and that what's due raises the right signals.
 
 **Timeouts and failures.** That the bench, service and a replay agree on losses is only tested.
 These parts are proved:
 - `sensor` stores its timeout, and a runtime starts by counting each one from zero.
 - An inbox refuses a failure for the first reason that applies, and nothing then changes. Otherwise
-  it keeps it with the first open stamp from the present on, returns that stamp, and tells the
-  server. No instant then waits for that sensor, and the waits for the others are as they were.
+  it keeps it with the first open stamp from the present on, returns that stamp, and rings the
+  server's alarm. No instant then waits for that sensor, and the waits for the others don't change.
 - At each instant, a sensor that has a reading is marked as heard. Any other is marked as lost
   exactly if it fails then, or a whole timeout has just passed since it was last heard, and it stays
   so until it's heard. The agenda never passes such a time. Besides the failures that are still to
@@ -302,23 +310,26 @@ once.
 
 **Deadlines.** No reaction starts as both its body and its fallback. Judging one picks the fallback
 exactly when it's found to be late, and marks the miss exactly then. A reaction with a deadline is
-only put in a thread's share if deadlines are being judged together. Even then it isn't put behind a
-heavy one, or behind more than 32 light ones. It's only tested that every deadline is judged, that
-`serve` compares it with the clock rightly and only judges together when asked, that what was picked
-is what starts next, and that the miss is reported.
+only put in a share if deadlines are being judged together. Even then, the plan for the shares never
+puts it behind a heavy one, or behind more than 32 light ones. It's only tested that the plan is
+made from the right weights, that every deadline is judged, that `serve` compares it with the clock
+rightly and only judges together when asked, that what was picked is what starts next, and that the
+miss is reported.
 
-**No command waits for a sleeping server.** The promise as a whole is only tested. These parts of it
-are proved:
-- A sensor only counts as quiet if `batch_reports` was asked for, and it starts no reaction and has
-  no delay or actuator, and no timeout under 1 ms.
+**No command waits for a sleeping server.** Between instants, `serve` sets an alarm and sleeps, and
+a sensor's thread can ring that alarm early. The promise as a whole is only tested. These parts of
+it are proved:
+- A reading is *quiet* if its report may wait. That's only so if `batch_reports` was asked for, and
+  its sensor starts no reaction and has no delay or actuator, and no timeout under 1 ms.
 - The alarm is set for no later than the next work, or 1 ms after a quiet reading. If that's waiting
-  for a sensor, it may be set for as late as the end of that wait instead, and then the last laggard
-  rings it, if it hasn't rung already.
+  for sensors, it may be set for as late as the end of that wait instead. The last of them to answer
+  then rings it, if it hasn't rung already.
 - Any news that would need the server sooner rings the alarm. That includes what comes while it's
   busy, and the inbox's closing. The sleep that's worked out from an alarm doesn't go past it, even
   if a long one lasts a millisecond and half a percent more than was asked.
 
-It's only tested that `serve` sleeps and wakes by those, and notices a cancel between instants.
+It's only tested that `serve` sleeps by that alarm, that ringing it really wakes the server, and
+that a cancel is noticed between instants.
 
 **The tests** cover the whole of each rule:
 - Random networks, with and without timeouts and failures, give the same events as a slow, plain
