@@ -16,12 +16,16 @@ type Flag { is_set: Bool = false }
 fn Flag.stop(edit self) { @is_set = true }
 fn Flag.is_stopped(self) -> Bool { @is_set }
 
+// The padding keeps each root on a cache line of its own. Threads that kept writing to one line
+// would stall each other, and that would count as the caller's time.
+data State { root: F64 = 0.0, padding: [u8; 128] = [0; 128] }
+
 // This takes tens of milliseconds, since each root needs the last.
-fn grind(edit state: F64, edit _now: Instant<F64>) {
-  for _ in 0..10_000_000 { state = (state + 1.0).sqrt() }
+fn grind(edit state: State, edit _now: Instant<F64>) {
+  for _ in 0..10_000_000 { state.root = (state.root + 1.0).sqrt() }
 }
 
-fn rest(edit _state: F64, edit _now: Instant<F64>) {}
+fn rest(edit _state: State, edit _now: Instant<F64>) {}
 
 type Use = run | replay | serve | serve_judged_together
 
@@ -29,9 +33,9 @@ type Use = run | replay | serve | serve_judged_together
 // a slow reaction, and each "." is one with none. "D" has a slow one with a deadline of 5 ms, and
 // "d" a quick one. Those take as long when they're late, so that a miss can't pass for sharing.
 fn callers_time(layout: Str, threads: Size, how: Use) -> Int {
-  var design = Design<F64, F64>.new()
+  var design = Design<State, F64>.new()
   for k, kind in layout.bytes {
-    component = design.component("part{k}", 0.0)
+    component = design.component("part{k}", State {})
     if kind == '.' { continue }
     timers = [design.timer(component, none)]
     if kind == 'd' {
