@@ -99,10 +99,12 @@ fn main() -> u8 {
   }
 
   // Shares whose states are equal stretches of the list are started in another way than the rest.
+  // The last stretch may be shorter, so it takes a longer one, as in "HHH...H", to be unequal.
   cases = [
     ("HH", 2, Use.run),
     ("HHHH", 2, Use.replay),
     ("H...HHH", 2, Use.run),
+    ("HHH...H", 2, Use.run),
     ("DDDD", 4, Use.run),
     ("DDDD", 4, Use.replay),
     ("DDDD", 4, Use.serve_judged_together),
