@@ -208,6 +208,10 @@ On a four-core EPYC virtual machine, an instant took:
 
 So dispatch adds 4 to 13 ns to a light reaction. Light reactions stay on one thread.
 
+Components' states lie side by side in memory. So heavy reactions that keep writing to small states
+can stall each other, and take longer on several threads than on one. To keep the states apart, give
+their type a field such as `padding: [u8; 128] = [0; 128]`.
+
 bench/station.stet has eight such units, with 16 heaters and two meters each.
 
     stet build bench/station.stet -o tmp/station && tmp/station light    # or heavy, or live

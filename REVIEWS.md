@@ -42,6 +42,11 @@ The worst come first.
    sensor failed at 20 ms, and at 90 ms sent a reading stamped 21 ms. It was accepted as a return.
 7. **Do two older rules suit failures too?** A failure that's accepted after `serve` returns is
    never run if the program goes on with a new inbox. One whose reaction panics isn't reported.
+8. **Should the runtime keep small states apart?** Four heavy reactions each wrote to a state of 16
+   bytes ten million times. That took 185 ms on one thread, 317 ms on two and 345 ms on four. With
+   128 bytes of padding in each state, it took 179, 89 and 45 ms. Working on a local copy didn't
+   help, since the compiler removed the copy. README.md now says to pad. The same stall made
+   test/parallel.stet fail the gate, so that script's states are now padded.
 
 Two other gaps are as README.md says. On one core, `judge_together` let three reactions of about
 60 ms each start far past a deadline of 5 ms, with no miss. And another design's sensor handle that
