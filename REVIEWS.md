@@ -51,3 +51,65 @@ The worst come first.
 Two other gaps are as README.md says. On one core, `judge_together` let three reactions of about
 60 ms each start far past a deadline of 5 ms, with no miss. And another design's sensor handle that
 happened to fit was taken as this design's sensor, and failed it.
+
+## 2027-01-07, at 71b38e2
+**One bug was found.** This review looked where the one above didn't.
+
+### Bug: a healthy meter that lags by more than its timeout never returns from a loss
+**Input.** The only sensor has a timeout of 3 ms, and the inbox a patience of 10 ms. A reaction runs
+on a timer of period 1 ms. The meter samples each millisecond from 1 ms to 2 s, and its thread calls
+`inject` 4 ms after each stamp, with no promises. It has one outage, and skips the stamps from 101 to
+199 ms. Serve through 2.2 s.
+
+**Right answer.** It's lost at 103 ms, and returns a few readings after 200 ms. README.md says that
+a refused reading that came within the patience counts as a promise, and that "the next one is then
+waited for, if it's stamped within a timeout of that. So a meter that always lags a little gets back
+in by itself, provided that its timeout is no shorter than its period." This meter lags by less than
+half of the patience, and its timeout is three periods. With no outage, all 2,000 of its readings get
+in. The ticket for timeouts (abe3947) says that a meter that lags a little "must still get back in".
+Neither says how much "a little" is, but the patience is the only limit that they put on a lag.
+
+**What it did.** The first 100 readings were accepted, and it was lost at 103 ms. All 1,801 later
+ones were refused as `:too_late`, and it never returned. That's so in simulated time and on the real
+clock, where no reading lagged by more than 4.3 ms. A plant would play safe for good, with a working
+meter. These were seen on the real clock too:
+- If the meter's first stamp is 10 ms, as when its thread is slow to start, none of its 1,991
+  readings gets in. That takes no outage.
+- A patience of 100 ms doesn't help. With a lag of 2 ms, or a timeout of 5 ms, it's back by 205 ms.
+- With a period of 10 ms, a timeout of 30 ms and a patience of 50 ms, a lag of 29 ms returns at
+  230 ms, and one of 31 ms never does. If it also promises its next period each time, a lag of 35 ms
+  returns, and one of 45 ms never does. With no timer, a lag of 35 ms returns at once.
+
+### What else was tried
+These went rightly, through a new project that added the package, and isn't committed:
+- States and values that own memory (Text, List, Map and Frozen), optional values, a runtime copied
+  in mid-run, and runtimes as components' states. One thread and four agreed. They also did for a
+  reaction that recursed four million deep, and both panicked at eight million.
+- NaNs with payloads, infinities, subnormals and -0.0. Six million commands had the same bits on one
+  thread and four, and again after the recording of 171 MB was encoded, decoded and replayed.
+- Six threads sent 470,000 readings while `serve` was stopped and resumed 4,800 times, by time
+  limits, cancels, `through` and a failing `emit`. As many were reported as were accepted, and the
+  replay agreed, even beside eight busy processes. So did a replay after SIGTERM and a cleanup.
+- 1.5 million readings of 20 KB were served in at most 13 MB of memory. Two controllers fed each
+  other's inboxes 50,000 times, and their replays agreed.
+- 300,000 reactions as a chain in either order, in one component, in one level with deadlines, and
+  each with its own delay or timer. Each started and ran in about a second or less. A loop of 300,000
+  components was refused and shown in 0.1 s.
+- The demo, on an idle machine, a busy one and one core. Its replays were identical.
+
+### More for the owner to decide
+Each of these was seen, and breaks no written rule, but could hurt a plant. The worst come first.
+
+9. **Should closing make healthy meters lost?** Two meters with timeouts of 30 ms sent a reading
+   every 10 ms. At 101 ms one sent a reading stamped 100 ms ahead, and the inbox was closed. The other
+   could then send no more, and was reported lost at 121 ms, with a command from its loss's reaction.
+   So an orderly shutdown can sound the alarm.
+10. **Should an inbox refuse a second runtime?** One runtime served an inbox through 100 ms. A fresh
+    `copy started` then served the same inbox, as a loop that retries README.md's sample would. With
+    no warning, it sent the commands for 0 to 100 ms again, worked out without the earlier reading.
+11. **Should README.md say how to finish after a cancel?** It says to close the inbox and serve it to
+    the end. In a task that had timed out, that ran one of five accepted readings, and failed again.
+    Inside `as_cleanup`, it ran all five.
+12. **Should a runtime show that it still owes events?** `emit` failed on a loss at 40 ms, so the
+    command to play safe wasn't yet sent. `finished_through` was 40 ms and `next_time` was none, so a
+    caller that goes by those would stop without it. A replay through 40 ms had both events.
