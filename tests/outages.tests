@@ -66,6 +66,10 @@ fn losses_in(events: [Event<Int>]) -> List<Duration> {
   events.filter_map(event => if event is :lost(it) { it.at } else { none })
 }
 
+fn returns_in(events: [Event<Int>]) -> List<Duration> {
+  events.filter_map(event => if event is :returned(it) { it.at } else { none })
+}
+
 test "a dead sensor makes others miss their deadlines until it's lost, and no longer" {
   events = serve_bystander(30s, through: 100s).events
   expect losses_in(events) == [40s] and misses_in(events) == List.filled_by(30, k => 11s + k * 1s)
@@ -87,7 +91,7 @@ test "a meter that lags gets back in with its second reading, if its first was w
   (first, gets_in) = each((99.5s, true), (98.5s, true), (98.5s - 1us, false), (97s, false))
   later = [Sending { when: 100.5s, stamp: first }, Sending { when: 110.5s, stamp: 109.5s }]
   Outcome { events, too_late } = serve_bystander(30s, through: 120s, later)
-  returns = events.filter_map(event => if event is :returned(it) { it.at } else { none })
+  returns = returns_in(events)
   expect losses_in(events) == [40s]
   if gets_in {
     expect too_late == [first] and returns == [109.5s]
@@ -155,5 +159,83 @@ test "a sensor that was lost on the bench isn't waited for in service" {
   runtime.run(30ms, _ => {})
   with Sensors = runtime.inbox(patience: forever) {
     expect served(edit runtime, 35ms) == [] and Sensors.now() == 35ms
+  }
+}
+
+// That design, with another reaction that sends a command on a timer.
+fn ticking(timeout: Duration, period: Duration) -> (IntDesign, Sensor) {
+  (plain, sensor) = guarded(timeout)
+  var design = plain
+  clock = design.component("clock", 0)
+  output = design.output(clock, "out")
+  design.reaction(clock, "tick", send_one(_, _, output), timers: [design.timer(clock, period)])
+  design.connect(output, design.actuator("dial"))
+  (design, sensor)
+}
+
+fn lagging(stamps: [Duration], lag: Duration) -> List<Sending> {
+  stamps.map(stamp => Sending { when: stamp + lag, stamp })
+}
+
+fn serve_ticking(
+  sendings: [Sending],
+  timeout: Duration,
+  patience: Duration,
+  period: Duration,
+  through: Duration,
+) -> Outcome {
+  sim.set_max_delay(0ms)
+  (design, sensor) = ticking(timeout, period)
+  var runtime = design.start(), events = List<Event<Int>>(), replayed = List<Event<Int>>()
+  (_, too_late) = with Sensors = runtime.inbox(patience) {
+    tasks.all(
+      () => runtime.serve(Sensors, through, event => events.push(event)),
+      () => send(sensor, sendings),
+    )
+  }
+
+  design.replay(events, through, emit: event => replayed.push(event))
+  expect replayed == events
+  Outcome { events, too_late }
+}
+
+// The stamps 10 ms, 20 ms and so on to 100 ms.
+fn stamps_before_outage() -> List<Duration> { List.filled_by(10, k => 10ms + k * 10ms) }
+
+test "a meter that lags by more than its timeout returns after an outage" {
+  stamps = stamps_before_outage() + List.filled_by(181, k => 200ms + k * 10ms)
+  Outcome { events, too_late } =
+    serve_ticking(lagging(stamps, 35ms), timeout: 30ms, patience: 50ms, period: 1ms, through: 2.2s)
+  expect returns_in(events) == [240ms] and losses_in(events) == [130ms, 2030ms]
+  expect too_late == [200ms, 210ms, 220ms, 230ms]
+}
+
+test "such a meter also gets in if it's slow to start" {
+  stamps = List.filled_by(81, k => 20s + k * 1s)
+  Outcome { events, too_late } =
+    serve_ticking(lagging(stamps, 4.5s), timeout: 3s, patience: 10s, period: 1s, through: 200s)
+  expect returns_in(events) == [25s] and losses_in(events) == [3s, 103s]
+  expect too_late == [20s, 21s, 22s, 23s, 24s]
+}
+
+test "a late reading starts a wait of one timeout from when it came, unless a failure is later" {
+  sim.set_max_delay(0ms)
+  has_failed = each(false, true)
+  (design, sensor) = ticking(timeout: 30ms, period: 1ms)
+  var runtime = design.start()
+  with Sensors = runtime.inbox(patience: 50ms) {
+    (emitted, _) = tasks.all(
+      () => served(edit runtime, 2.2s),
+      () => {
+        expect send(sensor, lagging(stamps_before_outage(), 35ms)) == []
+        sleep_until(220ms)
+        if has_failed { expect Sensors.inject_failure(sensor) succeeds }
+        expect send(sensor, lagging([200ms], 35ms)) == [200ms]
+      },
+    )
+
+    expect not emitted.any(((kind, _, _)) => kind == "returned")
+    last_held_up = emitted.last_where(((_, at, when)) => when >= at + 1ms)?.1
+    expect last_held_up == if has_failed { 180ms } else { 315ms }
   }
 }
