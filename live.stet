@@ -139,6 +139,18 @@ pub fn Inbox.inject(edit self, sensor: Sensor, at: Duration, take value: Value) 
     identical(self, old self)
   }
 
+  // A meter that's too late within the patience isn't shut out. Unless it has failed since that
+  // stamp, all that it may stamp in the next timeout is waited for, however much it lags.
+  claim if fails :too_late
+      and @gate.timeouts[sensor.id] is some(timeout)
+      and not (@gate.failed_at[sensor.id] is some(failure) and at.micros() <= failure)
+      and last Timebase.now returned now
+      and now.micros() <= at.micros() + @patience {
+    every stamp in now.micros() + 1..now.micros() + timeout + 1 {
+      stamp <= @gate.promised[sensor.id] or @gate.waits_for(sensor.id, stamp)
+    }
+  }
+
   check_handle(sensor.id < @gate.promised.size)
   if @closes_at is not none { fail :closed }
   (before, now) = (@gate.promised[sensor.id], @now())

@@ -239,3 +239,29 @@ test "a late reading starts a wait of one timeout from when it came, unless a fa
     expect last_held_up == if has_failed { 180ms } else { 315ms }
   }
 }
+
+type Span = Int where 1 <= it <= 12
+data Beat { gap: u8, lag: u8 }
+type Beats = List<Beat> where 1 <= it.size <= 8
+
+// The meter repeats its beats, which are cut down to gaps of at most the timeout and lags of at
+// most the patience.
+test "however a meter lags within the patience, all that it stamps after it's first heard gets in" (
+  timeout: Span,
+  patience: Span,
+  period: Span,
+  outage: Span,
+  beats: Beats,
+) {
+  var sendings = List<Sending>(), stamp = (timeout + outage) * 1ms
+  for k in 0..20 {
+    Beat { gap, lag } = beats[k % beats.size]
+    sendings.push(Sending { when: stamp + (patience - lag % (patience + 1)) * 1ms, stamp })
+    stamp += (timeout - gap % timeout) * 1ms
+  }
+
+  Outcome { events, too_late } =
+    serve_ticking(sendings, timeout * 1ms, patience * 1ms, period * 1ms, through: stamp)
+  expect too_late.all(refused => refused <= sendings[0].when)
+  expect returns_in(events).size == 1
+}
