@@ -14,7 +14,8 @@ None.
 4. Time never runs backward. A reading or a failure is either handled at its own stamp or refused,
    and is never dropped or moved in silence. A refusal changes nothing, with one exception: if a
    sensor has a timeout, a reading that's too late but came within the patience is a promise through
-   its stamp.
+   its stamp. Instants then wait for that sensor up to one timeout after the moment when it came,
+   unless it's stamped no later than the sensor's last failure.
 5. A late reaction takes its fallback in place of its body, never both, and the miss is recorded.
    That includes one that other reactions have made late, however few cores are free, unless the
    caller asked for deadlines to be judged together.
@@ -25,6 +26,8 @@ None.
    passed. One that's said to have failed stops at once, until it sends or promises a later stamp.
 8. A reading that comes within the patience is never too late if it's stamped within a timeout of
    its sensor's last one, unless that sensor has been said to have failed since.
+9. A meter that keeps sending within the patience, with stamps at most a timeout apart and no
+   failures, returns by itself. All that it stamps after its first such reading came gets in.
 
 ## Other rules
 - An instant is a whole number of microseconds. There are no steps within one, so a delay of zero is

@@ -146,7 +146,7 @@ were any.
 **Deadlines can still be missed until the loss.** In service, an instant waits for the sensor as
 usual if it's at most one timeout after that sensor's latest stamp or promise, or after zero if
 there's neither. That includes the loss's own instant, unless the sensor has promised past it. Once
-that timeout and the patience have passed, nothing waits for it. Say the patience is 2 ms and the
+that timeout and the patience pass in silence, nothing waits for it. Say the patience is 2 ms and the
 timeout 30 ms, and a meter dies after a reading at 10 ms. A governor that runs each millisecond with
 a deadline of 1.5 ms misses those at 11 to 40 ms, and none after, whether or not it uses that meter.
 With a patience of `forever`, a silent sensor still stops everything. Closing doesn't wait for a
@@ -154,9 +154,10 @@ loss.
 
 **A returning sensor's first reading may be refused as `:too_late`,** even within the patience,
 since nothing was waiting for it. If it was within the patience, it counts as a promise through its
-stamp. The next one is then waited for, if it's stamped within a timeout of that. So a meter that
-always lags a little gets back in by itself, provided that its timeout is no shorter than its
-period.
+stamp, and instants wait for its sensor up to one timeout after the moment when it came. Every
+reading that's stamped after that moment gets in, while the stamps are at most a timeout apart and
+each comes within the patience. So a meter with any lag within the patience gets back in by itself.
+One that samples every 10 ms and lags by 35 ms may lose its first four readings.
 
 ## A meter that has failed
 A thread that knows that its meter is dead needn't leave the plant to wait for the timeout:
@@ -175,7 +176,8 @@ failure. It returns then, and its timeout counts from there.
 
 **Nothing waits for it any longer,** until it sends or promises a later stamp. So its first reading
 afterwards may be `:too_late`, even within a timeout of its last one, and it then gets back in as
-after any loss. Don't promise the next period after a failure, or instants will wait for it again.
+after any loss. Don't promise the next period after a failure, or instants will wait for it again. A
+late reading that's stamped no later than the failure starts no wait.
 
 **The call is refused, and changes nothing,** as `:closed`, as `:no_timeout` if the sensor has none,
 or as `:too_far_ahead`, whichever applies first. Closing doesn't drop a failure that was accepted.

@@ -64,7 +64,7 @@ fn Timebase.now(self) -> Duration { @offset + (Clock.monotonic() - @origin) }
 //
 // A sensor with a timeout is only waited for up to one timeout after its latest stamp or promise,
 // so a reading of its that's stamped later than that can be too late even within the patience. So
-// can its first after a failure.
+// can its first after a failure. `Inbox.inject` says how it then gets back in.
 //
 // With `batch_reports`, the server wakes less often. A reading that starts no reaction and isn't
 // passed on may then wait up to a millisecond, and be reported just ahead of the next real work.
@@ -109,12 +109,17 @@ pub fn Inbox.now(self) -> Duration uses Clock { @timebase.now() }
 
 // Adds a reading that its sensor has stamped. Instants don't wait for a sensor that has been silent
 // for longer than its timeout, or has failed, so its next reading may be too late although it came
-// within the patience. That one then counts as a promise, so that the one after it is waited for.
+// within the patience. That one then counts as a promise, and the sensor is waited for up to one
+// timeout after the moment when it came, unless it's stamped no later than a failure.
 pub fn Inbox.inject(edit self, sensor: Sensor, at: Duration, take value: Value) fails Refusal
     uses Clock, tasks {
   // A reading is kept just as it came, or else refused, and only for a good reason.
   spec is_open =
     old @closes_at is none and at.micros() > max(old @gate.sealed, old @gate.promised[sensor.id])
+  spec is_after_failures = if old @gate.failed_at[sensor.id] is some(failure) {
+    at.micros() > failure
+  }
+
   claim succeeds
     == (is_open
       and last Timebase.now returned now
@@ -133,7 +138,13 @@ pub fn Inbox.inject(edit self, sensor: Sensor, at: Duration, take value: Value) 
       and @gate.failed_at == old @gate.failed_at
       and every other, through in old @gate.promised {
         @gate.promised[other]
-          == if other == sensor.id { max(through, at.micros()) } else { through }
+            == if other == sensor.id { max(through, at.micros()) } else { through }
+          and @gate.came_late_at[other]
+            == if other == sensor.id and is_after_failures {
+              max(old @gate.came_late_at[other], now.micros())
+            } else {
+              old @gate.came_late_at[other]
+            }
       }
   } else {
     identical(self, old self)
@@ -143,7 +154,7 @@ pub fn Inbox.inject(edit self, sensor: Sensor, at: Duration, take value: Value) 
   // stamp, all that it may stamp in the next timeout is waited for, however much it lags.
   claim if fails :too_late
       and @gate.timeouts[sensor.id] is some(timeout)
-      and not (@gate.failed_at[sensor.id] is some(failure) and at.micros() <= failure)
+      and is_after_failures
       and last Timebase.now returned now
       and now.micros() <= at.micros() + @patience {
     every stamp in now.micros() + 1..now.micros() + timeout + 1 {
@@ -162,6 +173,7 @@ pub fn Inbox.inject(edit self, sensor: Sensor, at: Duration, take value: Value) 
     is_in_patience = now.micros() <= at.micros() + @patience
     if refusal == :too_late and is_in_patience and @gate.timeouts[sensor.id] is not none {
       @promise(sensor, at)
+      @gate.note_late_reading(sensor.id, at.micros(), now.micros())
     }
 
     fail refusal

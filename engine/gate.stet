@@ -1,19 +1,23 @@
 // Decides which readings may still come in. Times are in microseconds.
 
 // Instants up to `sealed` may have run, so no reading can be added to them. Each sensor has also
-// promised not to send another reading for a time up to its entry in `promised`.
+// promised not to send another reading for a time up to its entry in `promised`. Its entry in
+// `came_late_at` is when it last sent one that was too late but within the patience, or else zero.
 pub type Gate {
   pub readonly sealed: Int,
   pub readonly promised: List<Int>,
   pub readonly timeouts: List<Length?>,
   pub readonly failed_at: List<Int?>,  // The stamp of each sensor's latest failure
+  pub readonly came_late_at: List<Int>,
 }
   claim @sealed >= -1 and @timeouts.size == @promised.size and @failed_at.size == @promised.size
+  claim @came_late_at.size == @promised.size
   claim every sensor, stamp in @failed_at {
     if stamp is some(at) { at <= @promised[sensor] and @timeouts[sensor] is not none }
   }
 
   claim every method except [admit_failure] { @failed_at == old @failed_at }
+  claim every method except [note_late_reading] { @came_late_at == old @came_late_at }
 
   // Time never runs backward.
   claim every method {
@@ -52,9 +56,11 @@ pub fn Gate.with_timeouts(take timeouts: List<Length?>) -> Gate {
   claim result.sealed == -1 and result.timeouts == timeouts
   claim every through in result.promised { through == -1 }
   claim every stamp in result.failed_at { stamp is none }
+  claim every moment in result.came_late_at { moment == 0 }
 
   (promised, failed_at) = (List.filled(timeouts.size, -1), List<Int?>.filled(timeouts.size, none))
-  Gate { sealed: -1, promised, timeouts, failed_at }
+  came_late_at = List.filled(timeouts.size, 0)
+  Gate { sealed: -1, promised, timeouts, failed_at, came_late_at }
 }
 
 pub fn Gate.admit(edit self, sensor: Size, at: Int, latest: Int = Int.max_value()) fails Refusal {
@@ -113,19 +119,30 @@ pub fn Gate.promise(edit self, sensor: Size, through: Int) {
   @promised[sensor] = max(@promised[sensor], through)
 }
 
+// Notes that a reading which came at `now` was too late, but within the patience. Any time up to
+// `now` may have been sealed, so the wait for its sensor has to count from then, and not from `at`.
+pub fn Gate.note_late_reading(edit self, sensor: Size, at: Int, now: Int) {
+  require sensor < @promised.size
+
+  if @failed_at[sensor] is some(failure) and at <= failure { return }
+  @came_late_at[sensor] = max(@came_late_at[sensor], now)
+}
+
 // Whether a sensor is said to have failed, and hasn't sent or promised a later stamp since.
 pub spec fn Gate.has_failed(self, sensor: Int) -> Bool {
   @failed_at.get(sensor) is some(some(at)) and @promised[sensor] <= at
 }
 
 // Whether an instant waits for a sensor while there's patience left. If the sensor has a timeout,
-// that's only up to one timeout after its latest stamp or promise, or after zero. None waits for
-// one that has failed.
+// that's only up to one timeout after its latest stamp or promise, or the moment when it last came
+// late, or zero. None waits for one that has failed.
 pub spec fn Gate.waits_for(self, sensor: Int, at: Int) -> Bool {
   @promised.get(sensor) is some(through)
     and through < at
     and not @has_failed(sensor)
-    and if @timeouts.get(sensor) is some(some(timeout)) { at <= max(through, 0) + timeout }
+    and if @timeouts.get(sensor) is some(some(timeout)) {
+      at <= max(through, @came_late_at[sensor]) + timeout
+    }
 }
 
 // Whether a sensor holds up `at`, once all up to `past` may run. Instants run in order, so it does
@@ -135,7 +152,7 @@ pub spec fn Gate.holds_up(self, sensor: Int, at: Int, past: Int) -> Bool {
     and through < at
     and not @has_failed(sensor)
     and if @timeouts.get(sensor) is some(some(timeout)) {
-      max(@sealed, past) < max(through, 0) + timeout
+      max(@sealed, past) < max(through, @came_late_at[sensor]) + timeout
     }
 }
 
@@ -153,7 +170,7 @@ pub proof fn holding_up_is_waiting(gate: Gate, sensor: Int, at: Int, past: Int) 
 
 // The last instant that waits for a sensor, if it has a timeout and hasn't failed.
 pub inline fn Gate.last_awaited(self, sensor: Size) -> Int? {
-  @timeouts[sensor].map(timeout => max(@promised[sensor], 0) + timeout)
+  @timeouts[sensor].map(timeout => max(@promised[sensor], @came_late_at[sensor]) + timeout)
 }
 
 pub inline fn Gate.is_behind(self, sensor: Size, at: Int, past: Int = -1) -> Bool {

@@ -76,15 +76,22 @@ fn play(steps: [Step], sensors: [Sensor]) -> List<Said> {
 fn Said.is_reading(self) -> Bool { @act == :inject and @refusal is none }
 fn Said.is_failure(self) -> Bool { @act == :inject_failure and @refusal is none }
 
-// A sensor's latest stamp or promise. A reading that's too late but within the patience is one.
-fn Setup.last_word(self, log: [Said], sensor: Which) -> Duration? {
-  words = log.filter(it => {
-    it.sensor == sensor
-      and (it.refusal is none
-        or (it.refusal == :too_late and it.when <= it.stamp + @patience * 1ms))
-  })
+// Whether a reading was too late although it came within the patience.
+fn Setup.came_late(self, said: Said) -> Bool {
+  said.refusal == :too_late and said.when <= said.stamp + @patience * 1ms
+}
 
+// A sensor's latest stamp or promise. A reading that came late is one.
+fn Setup.last_word(self, log: [Said], sensor: Which) -> Duration? {
+  words = log.filter(it => it.sensor == sensor and (it.refusal is none or @came_late(it)))
   words.map(it => it.stamp).max()
+}
+
+// When a sensor last came late with a reading that's stamped after all its failures, or else zero.
+fn Setup.last_came_late(self, log: [Said], sensor: Which) -> Duration {
+  own = log.filter(it => it.sensor == sensor)
+  failure = own.last_where(it => it.is_failure())?.stamp else -1us
+  own.last_where(it => @came_late(it) and it.stamp > failure)?.when else 0s
 }
 
 // Whether an instant or an earlier one is still waiting for a sensor when the clock reads `now`.
@@ -92,7 +99,8 @@ fn Setup.is_held_up(self, log: [Said], at: Duration, now: Duration) -> Bool {
   said = log.filter(it => it.when <= now)
   any sensor in 0..3 {
     word = @last_word(said, sensor)
-    last_awaited = @timeouts[sensor].map(timeout => (word else 0s) + timeout * 1ms) else at
+    since = max(word else 0s, @last_came_late(said, sensor))
+    last_awaited = @timeouts[sensor].map(timeout => since + timeout * 1ms) else at
     has_failed = said.any(it => it.sensor == sensor and it.is_failure() and it.stamp == word)
     not has_failed and (word else -1us) < at and now <= min(at, last_awaited) + @patience * 1ms
   }
@@ -106,15 +114,18 @@ fn Setup.time_to_run(self, log: [Said], at: Duration) -> Duration {
   now
 }
 
-// A reading within the patience may only be too late if its sensor had ruled it out, or has failed
-// since its last reading, or if it's stamped more than a timeout after that reading.
+// A reading within the patience that its sensor hasn't ruled out gets in if it's stamped in the
+// timeout after that sensor's last reading, or after it last came late, with no failure since.
 fn Setup.may_be_too_late(self, before: [Said], said: Said) -> Bool {
   own = before.filter(it => it.sensor == said.sensor)
   last = own.last_where(it => it.is_reading())?.stamp
-  said.when > said.stamp + @patience * 1ms
-    or own.any(it => it.is_failure() and it.stamp > (last else -1us))
-    or said.stamp <= (@last_word(before, said.sensor) else -1us)
-    or (@timeouts[said.sensor] is some(timeout) and said.stamp > (last else 0s) + timeout * 1ms)
+  if said.when > said.stamp + @patience * 1ms { return true }
+  if said.stamp <= (@last_word(before, said.sensor) else -1us) { return true }
+  timeout = (@timeouts[said.sensor] else return false) * 1ms
+  came_late_at = @last_came_late(before, said.sensor)
+  if 0s < came_late_at < said.stamp <= came_late_at + timeout { return false }
+  own.any(it => it.is_failure() and it.stamp > (last else -1us))
+    or said.stamp > (last else 0s) + timeout
 }
 
 fn expect_fair(setup: Setup, steps: [Step]) {
