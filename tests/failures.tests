@@ -183,6 +183,31 @@ test "a sensor is lost once, whenever and however often it's said to have failed
   }
 }
 
+test "saying it again gives the first stamp, adds no event and doesn't put the next reading off" {
+  sim.set_max_delay(0ms)
+  (design, sensor) = guarded()
+  var runtime = design.start()
+  with Sensors = runtime.inbox(patience: 2ms, max_ahead: each(1ms, 1s)) {
+    (outcome, _) = tasks.all(
+      () => serve(design, edit runtime),
+      () => {
+        read_at(10ms, sensor)
+        sleep_until(20ms)
+        for _ in 0..2000 { expect Sensors.inject_failure(sensor) == 20ms }
+        expect fail_at(25ms, sensor) == 20ms
+        sleep_until(26ms)
+        expect Sensors.inject_now(sensor, 8) == 26ms
+        expect fail_at(50ms, sensor) == 50ms
+        Sensors.close()
+        expect Sensors.inject_failure(sensor) fails :closed
+      },
+    )
+
+    expect outcome.timeline()[1..]
+      == prompt_loss(20ms) + [("reading", 26ms, 26ms), ("returned", 26ms, 26ms)] + prompt_loss(50ms)
+  }
+}
+
 test "a failure is stamped after its sensor's promise, and closing waits for it" {
   sim.set_max_delay(0ms)
   closes = each(false, true)

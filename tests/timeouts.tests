@@ -176,6 +176,22 @@ test "a replay runs the recorded failures, even one that only matters with a lon
     == two_failures(sensor)[..5] + [failed(sensor, 60ms), lost(sensor, 60ms)]
 }
 
+// A reading at 10 ms and failures at 20, 25 and 30 ms, as an inbox once recorded them.
+const recording_with_repeats = "65c1c57983ad429491cdb51910270a81d85d00c1182f82ad42cdb519204e81d85d"
+  + "00c10f9182ad42cdb519204e81d85d00c1182f82ad42cdb519a86181d85d00c1182f82ad42cdb519307581d85d00"
+
+test "the bench and a replay keep each of a sensor's repeated failures" {
+  (design, sensor) = meter(30ms)
+  expected = two_failures(sensor)[..3] + [failed(sensor, 25ms), failed(sensor, 30ms)]
+  saved = codec.from_hex(recording_with_repeats) else panic("it's in hex")
+  expect replayed(saved, 30ms) == expected
+
+  var runtime = design.start()
+  runtime.inject(sensor, 10ms, 10)
+  for at in [20ms, 25ms, 30ms] { runtime.inject_failure(sensor, at) }
+  expect events_through(edit runtime, 200ms) == expected
+}
+
 test "a recording is refused if one of its failures doesn't fit" {
   var design = IntDesign.new()
   (timed, plain) = (design.sensor(30ms), design.sensor())
