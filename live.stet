@@ -226,6 +226,11 @@ pub fn Inbox.inject_failure(edit self, sensor: Sensor) -> ignorable Duration fai
     identical(self, old self)
   }
 
+  // However often a failure is repeated, it's kept once, and takes no stamp from the next reading.
+  spec is_repeat = old @closes_at is none and old @gate.has_failed(sensor.id)
+  claim if is_repeat { succeeds and identical(self, old self) }
+  claim if succeeds { @gate.has_failed(sensor.id) and @gate.failed_at[sensor.id] == result.micros() }
+
   // A dead meter holds nothing up, the server is told, and no other sensor is given up on.
   claim if succeeds {
     @has_news and every instant: Int { not @gate.waits_for(sensor.id, instant) }

@@ -94,6 +94,12 @@ fn Setup.last_came_late(self, log: [Said], sensor: Which) -> Duration {
   own.last_where(it => @came_late(it) and it.stamp > failure)?.when else 0s
 }
 
+// The stamp of a sensor's last failure, if it has sent and promised no later one.
+fn Setup.standing_failure(self, log: [Said], sensor: Which) -> Duration? {
+  word = @last_word(log, sensor)
+  log.first_where(it => it.sensor == sensor and it.is_failure() and it.stamp == word)?.stamp
+}
+
 // Whether an instant or an earlier one is still waiting for a sensor when the clock reads `now`.
 fn Setup.is_held_up(self, log: [Said], at: Duration, now: Duration) -> Bool {
   said = log.filter(it => it.when <= now)
@@ -101,7 +107,7 @@ fn Setup.is_held_up(self, log: [Said], at: Duration, now: Duration) -> Bool {
     word = @last_word(said, sensor)
     since = max(word else 0s, @last_came_late(said, sensor))
     last_awaited = @timeouts[sensor].map(timeout => since + timeout * 1ms) else at
-    has_failed = said.any(it => it.sensor == sensor and it.is_failure() and it.stamp == word)
+    has_failed = @standing_failure(said, sensor) is not none
     not has_failed and (word else -1us) < at and now <= min(at, last_awaited) + @patience * 1ms
   }
 }
@@ -146,6 +152,15 @@ fn expect_fair(setup: Setup, steps: [Step]) {
       expect said.refusal
         == if setup.timeouts[said.sensor] is none { some(:no_timeout) } else { none }
     }
+
+    // A failure takes a new stamp unless it's a repeat.
+    if said.is_failure() {
+      expect if setup.standing_failure(log[..k], said.sensor) is some(stamp) {
+        said.stamp == stamp
+      } else {
+        said.stamp >= said.when and said.stamp > (setup.last_word(log[..k], said.sensor) else -1us)
+      }
+    }
   }
 
   for (event, when) in emitted {
@@ -162,9 +177,11 @@ fn expect_fair(setup: Setup, steps: [Step]) {
   }
 
   var bench = design.start(), expected = List<Event<Int>>()
-  for said in log {
+  for k, said in log {
     if said.is_reading() { bench.inject(sensors[said.sensor], said.stamp, 1) }
-    if said.is_failure() { bench.inject_failure(sensors[said.sensor], said.stamp) }
+    if said.is_failure() and setup.standing_failure(log[..k], said.sensor) is none {
+      bench.inject_failure(sensors[said.sensor], said.stamp)
+    }
   }
 
   bench.run(end, event => expected.push(event))
