@@ -28,6 +28,8 @@ None.
    its sensor's last one, unless that sensor has been said to have failed since.
 9. A meter that keeps sending within the patience, with stamps at most a timeout apart and no
    failures, returns by itself. All that it stamps after its first such reading came gets in.
+10. However often a failure is repeated to an inbox, it's recorded once and doesn't put off the next
+    reading. It's a repeat if its sensor has sent and promised no later stamp since.
 
 ## Other rules
 - An instant is a whole number of microseconds. There are no steps within one, so a delay of zero is
@@ -62,8 +64,9 @@ None.
   A timer is the exception, since equal timers are one part: it has to be from the same component.
 - A recording that names a sensor or a deadline which the design lacks is refused, with no panic. So
   is one with a failure of a sensor that has no timeout in this design.
-- Every accepted failure is an event of its own, even if its sensor was lost already. A replay needs
-  it, since it works losses out afresh, and may be trying a longer timeout.
+- Every accepted failure but a repeat is an event of its own, even if its sensor was lost already. A
+  replay needs it, since it works losses out afresh, and may be trying a longer timeout.
+- A refused reading only makes its sensor's next failure a new one if it counted as a promise.
 - A sensor's readings and failures share one rising series of stamps, on the bench and in a
   recording too. So it never has both in one instant.
 - A sensor's first reading is a return too, if it comes after the sensor was lost.

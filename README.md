@@ -170,9 +170,13 @@ if read_hz() is some(value) {
 ```
 **The sensor is lost at the failure's stamp,** just as if its timeout had ended there. The call
 returns that stamp, which is the present, or the first time after it that's open to the sensor. So a
-promise that the sensor has made puts its failure off. If it's lost already there's no second loss,
-so a thread can say it each time that a read fails. Its next reading has to be stamped after the
-failure. It returns then, and its timeout counts from there.
+promise that the sensor has made puts its failure off. If it's lost already there's no second loss.
+Its next reading has to be stamped after the failure. It returns then, and its timeout counts from
+there.
+
+**A thread can say it each time that a read fails.** Until the sensor sends or promises a later
+stamp, saying it again changes nothing, adds no event, and returns that failure's stamp. Only a
+closed inbox refuses such a repeat.
 
 **Nothing waits for it any longer,** until it sends or promises a later stamp. So its first reading
 afterwards may be `:too_late`, even within a timeout of its last one, and it then gets back in as
@@ -182,11 +186,11 @@ late reading that's stamped no later than the failure starts no wait.
 **The call is refused, and changes nothing,** as `:closed`, as `:no_timeout` if the sensor has none,
 or as `:too_far_ahead`, whichever applies first. Closing doesn't drop a failure that was accepted.
 
-**Each failure is a `:failed` event,** even if it causes no loss. It comes in its sensor's place
+**Each new failure is a `:failed` event,** even if it causes no loss. It comes in its sensor's place
 among the losses and returns, just before its own loss. Keep those in a recording, in order with
 their sensor's readings, since a replay runs them again. It refuses one whose sensor has no timeout
 in the design that's replayed. On the bench, `runtime.inject_failure(meter, at)` queues one for any
-stamp that a reading could have.
+stamp that a reading could have. There and in a replay, a repeat is an event too.
 
 ## The turbine
 demo/ has a simulated turbine whose governor diverts spare power into heaters. It runs live for three

@@ -201,14 +201,18 @@ pub fn Inbox.inject_now(edit self, sensor: Sensor, take value: Value) -> ignorab
 // this returns the stamp. The sensor is lost from then until its next reading, and no instant waits
 // for it until it sends or promises a later stamp. It's refused if the inbox is closed, the sensor
 // has no timeout, or the stamp would be too far ahead.
+//
+// Until the sensor sends or promises a later stamp, saying it again just returns the same stamp.
 pub fn Inbox.inject_failure(edit self, sensor: Sensor) -> ignorable Duration fails Refusal
     uses Clock, tasks {
+  spec is_repeat = old @closes_at is none and old @gate.has_failed(sensor.id)
+
   // It's refused for the first reason that applies, or else kept with the stamp that's returned.
   claim if old @closes_at is not none {
     fails :closed
   } else if @gate.timeouts[sensor.id] is none {
     fails :no_timeout
-  } else {
+  } else if not is_repeat {
     last Timebase.now returned now and {
       stamp = max(now.micros(), max(old @gate.sealed, old @gate.promised[sensor.id]) + 1)
       if stamp <= min(now.micros() + @max_ahead.micros(), forever.micros()) {
@@ -219,7 +223,7 @@ pub fn Inbox.inject_failure(edit self, sensor: Sensor) -> ignorable Duration fai
     }
   }
 
-  claim if succeeds {
+  claim if succeeds and not is_repeat {
     identical(@messages, old @messages + [Message { at: result, sensor, value: none }])
       and @gate.promised[sensor.id] == result.micros()
   } else {
@@ -227,13 +231,14 @@ pub fn Inbox.inject_failure(edit self, sensor: Sensor) -> ignorable Duration fai
   }
 
   // However often a failure is repeated, it's kept once, and takes no stamp from the next reading.
-  spec is_repeat = old @closes_at is none and old @gate.has_failed(sensor.id)
   claim if is_repeat { succeeds and identical(self, old self) }
-  claim if succeeds { @gate.has_failed(sensor.id) and @gate.failed_at[sensor.id] == result.micros() }
+  claim if succeeds {
+    @gate.has_failed(sensor.id) and @gate.failed_at[sensor.id] is some(at) and result == at * 1us
+  }
 
   // A dead meter holds nothing up, the server is told, and no other sensor is given up on.
   claim if succeeds {
-    @has_news and every instant: Int { not @gate.waits_for(sensor.id, instant) }
+    (is_repeat or @has_news) and every instant: Int { not @gate.waits_for(sensor.id, instant) }
   }
 
   claim every other: Size {
@@ -244,6 +249,8 @@ pub fn Inbox.inject_failure(edit self, sensor: Sensor) -> ignorable Duration fai
 
   check_handle(sensor.id < @gate.promised.size)
   if @closes_at is not none { fail :closed }
+  if @gate.standing_failure(sensor.id) is some(stamp) { return stamp * 1us }
+
   now = @now()
   stamp = @gate.first_open_time(sensor.id, now.micros())
   @gate.admit_failure(sensor.id, stamp, latest: min(now + @max_ahead, forever).micros())

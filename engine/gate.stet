@@ -133,6 +133,13 @@ pub spec fn Gate.has_failed(self, sensor: Int) -> Bool {
   @failed_at.get(sensor) is some(some(at)) and @promised[sensor] <= at
 }
 
+// The stamp of that failure.
+pub fn Gate.standing_failure(self, sensor: Size) -> Int? {
+  require sensor < @promised.size
+
+  if @failed_at[sensor] == @promised[sensor] { @failed_at[sensor] } else { none }
+}
+
 // Whether an instant waits for a sensor while there's patience left. If the sensor has a timeout,
 // that's only up to one timeout after its latest stamp or promise, or the moment when it last came
 // late, or zero. None waits for one that has failed.

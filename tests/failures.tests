@@ -174,7 +174,7 @@ test "a sensor is lost once, whenever and however often it's said to have failed
       () => serve(design, edit runtime),
       () => {
         if times[0] > 10ms { read_at(10ms, sensor) }
-        for time in times { expect fail_at(time, sensor) == time }
+        for time in times { expect fail_at(time, sensor) == times[0] }
       },
     )
 

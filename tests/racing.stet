@@ -53,6 +53,7 @@ fn send_samples(network: Network, wired: Wired, sensor: Int, stall: Duration) {
         panic("a failure was refused: {refusal}")
       }
 
+      if stamp.micros() == failed_at { continue }  // A repeat adds no event.
       failed_at = stamp.micros()
       if failed_at <= network.end { Accepted.add(Sample { ..sample, at: failed_at }) }
       continue
