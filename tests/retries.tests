@@ -3,7 +3,7 @@
 import reactor { Event, Inbox, Instant, Output, Runtime, Sensor }
 import sim
 import tasks
-import ./helpers { IntDesign, commands_in }
+import ./helpers { IntDesign, commands_in, events_through }
 
 locked port Sensors = Inbox<Int>
 locked port Reported = Journal { add, all }
@@ -80,5 +80,140 @@ test "a runtime may go on with a new inbox, and later with its old one" {
     expect commands_in(events) == ticks(110ms, 5)
     runtime.serve(Sensors, 200ms, event => events.push(event))
     expect commands_in(events) == ticks(110ms, 10)
+  }
+}
+
+test "a copy that got as far by itself has still missed the inbox's reading" {
+  sim.set_max_delay(0ms)
+  sim.allow_panics(1)
+  (design, sensor) = plant(timeout: 1s, period: 10ms)
+  var runtime = design.start(), other = design.start()
+  if each(false, true) {
+    other.run(100ms, _ => {})
+  } else {
+    with Sensors = other.inbox(patience: 2ms) {
+      Sensors.inject(sensor, 10ms, 8)
+      other.serve(Sensors, 100ms, _ => {})
+    }
+  }
+
+  with Sensors = runtime.inbox(patience: 2ms), Reported = Journal {} {
+    Sensors.inject(sensor, 10ms, 7)
+    runtime.serve(Sensors, 100ms, _ => {})
+    expect copy_panics(other, 150ms) and Reported.all() == []
+  }
+}
+
+test "a copy that has missed nothing may serve" {
+  sim.set_max_delay(0ms)
+  var runtime = plant(timeout: 1s, period: 10ms).0.start()
+  with Sensors = runtime.inbox(patience: 2ms), Reported = Journal {} {
+    runtime.serve(Sensors, 100ms, _ => {})
+    earlier = copy runtime
+    runtime.serve(Sensors, each(50ms, 100ms), _ => {})
+    expect not copy_panics(earlier, 150ms) and commands_in(Reported.all()) == ticks(110ms, 5)
+  }
+}
+
+test "what was served before a panic isn't served again" {
+  sim.set_max_delay(0ms)
+  sim.allow_panics(2)
+  started = plant(timeout: 1s, period: 10ms).0.start()
+  with Sensors = started.inbox(patience: 2ms), Reported = Journal {} {
+    _ = tasks.sleep(200ms)
+    expect tasks.isolated(() => {
+      var runtime = copy started
+      runtime.serve(Sensors, 100ms, event => {
+        if event is :command(sent) and sent.at == 50ms { panic("the dial broke") }
+      })
+    }) fails tasks.StopReport { reason: :panic, .. }
+
+    expect copy_panics(started, 100ms) and Reported.all() == []
+  }
+}
+
+test "of several copies that serve an inbox at once, just one goes on" {
+  sim.allow_panics(2)
+  started = plant(timeout: 1s, period: 10ms).0.start()
+  with Sensors = started.inbox(patience: 2ms), Reported = Journal {} {
+    panics = simulate(only: [], () => tasks.map_index(3, f: _ => copy_panics(started, 40ms)))
+    expect panics.count(it => it) == 2 and commands_in(Reported.all()) == ticks(0ms, 5)
+  }
+}
+
+type Span = Int where 0 <= it <= 4
+type Which = Int where 0 <= it < 3
+type Trouble = no_trouble | jam_after(Span) | time_limit(Span)
+
+type Step =
+  | pause(Span)
+  | inject(Span)
+  | inject_failure
+  | copy_over(Which, Which)
+  | serve(Which, Span, Trouble)
+
+type Steps = List<Step> where it.size <= 25
+
+data Jammed {}
+
+// Serves with a copy of a runtime until `through` or the trouble, and returns it unless it panics.
+fn after_serving(original: IntRuntime, through: Duration, trouble: Trouble) -> IntRuntime? {
+  tasks.isolated(() => {
+    var runtime = copy original, count = 0
+    tasks.limit_waits(if trouble is :time_limit(ms) { ms * 1ms } else { forever }, () => {
+      runtime.serve(Sensors, through, event => {
+        if trouble is :jam_after(limit) and count == limit { fail Jammed {} }
+        count += 1
+        Reported.add(event)
+      })
+    }) catch _ {}
+
+    some(runtime)
+  }) catch tasks.StopReport { reason: :panic, .. } {
+    none
+  }
+}
+
+test "whichever copies serve an inbox, and however they stop, its events come out just once" (
+  period: Span,
+  steps: Steps,
+) {
+  sim.set_max_delay(0ms)
+  sim.allow_panics(25)
+  (design, sensor) = plant(timeout: 3ms, period: if period > 0 { period * 1ms } else { none })
+  var bench = design.start(), copies = List.filled(3, design.start())
+  var is_current = [true; 3], last: Which = 0
+  with Sensors = bench.inbox(patience: 1ms), Reported = Journal {} {
+    for step in steps {
+      match step {
+        :pause(ms) => _ = tasks.sleep(ms * 1ms)
+        :inject(lead) => {
+          at = Sensors.now() + lead * 1ms
+          Sensors.inject(sensor, at, 7) catch _ { continue }
+          bench.inject(sensor, at, 7)
+        }
+        :inject_failure => {
+          at = Sensors.inject_failure(sensor)
+          bench.inject_failure(sensor, at) catch :out_of_order {}  // It was a repeat.
+        }
+        :copy_over(from, to) => if to != last {
+          (copies[to], is_current[to]) = (copies[from], is_current[from])
+        }
+        :serve(which, lead, trouble) => {
+          before = Reported.all()
+          if after_serving(copies[which], Sensors.now() + lead * 1ms, trouble) is some(runtime) {
+            expect copies[which].finished_through() == copies[last].finished_through()
+            (copies[which], last, is_current) = (runtime, which, [false; 3])
+            is_current[which] = true
+          } else {
+            expect not is_current[which] and Reported.all() == before
+          }
+        }
+      }
+    }
+
+    end = Sensors.now() + 10ms
+    expect not copy_panics(copies[last], end)
+    expect Reported.all() == events_through(edit bench, end)
   }
 }
