@@ -30,6 +30,8 @@ None.
    failures, returns by itself. All that it stamps after its first such reading came gets in.
 10. However often a failure is repeated to an inbox, it's recorded once and doesn't put off the next
     reading. It's a repeat if its sensor has sent and promised no later stamp since.
+11. No instant is served twice from one inbox. A runtime that has missed any of what was served from
+    it panics, before it runs or reports anything, and the inbox is left as it was.
 
 ## Other rules
 - An instant is a whole number of microseconds. There are no steps within one, so a delay of zero is
@@ -56,6 +58,9 @@ None.
   waits for its report.
 - An inbox stays open when `serve` returns or fails, and goes on accepting readings. Rule 4 holds
   for those only if the program serves that same inbox again.
+- A copy has missed something once another runtime has taken a reading or a failure from the inbox,
+  served a later time, even one at which nothing was due, or offered an owed event again. Running
+  the copy as far on the bench, or from another inbox, doesn't make up for that.
 - Closing the inbox doesn't drop an accepted reading or failure, even one that the runtime had
   queued before the inbox was made. Serving goes on until the last one's stamp.
 - A recording names sensors, reactions and actuators by the order in which they were added. To replay

@@ -100,6 +100,12 @@ Promises, the bench and `replay` have no such limit.
 **An inbox stays open when `serve` returns,** whether it reached `through` or failed. Go on with
 that inbox, or `close` it and serve it to the end. Otherwise all that it holds is lost.
 
+**Go on with the runtime that last served the inbox,** or a copy that was made of it since, even
+after a failed report or a cancel. If a runtime has missed instants, readings or failures that were
+already served from that inbox, `serve` panics before it runs or reports anything. So a loop that
+retries has to make its `copy started` before the loop. To tell, a runtime keeps a few dozen bytes
+for each inbox that it has served.
+
 **Readings are reported after their reactions,** so if one panics, the recording lacks the reading
 that caused it. To keep that one too, have each sensor's thread save a `Reading` to a file before it
 calls `inject`, and then note any refusal. Stamp it with the inbox's `now`, since `inject_now` gives

@@ -19,6 +19,7 @@ pub port type Inbox<Value: Owned + Copy> {
   alarm: Alarm = Alarm.off(),
   has_news: Bool = false,
   news: tasks.Notify,
+  rounds: Size = 0,  // How many deliveries have left a runtime something to queue, run or report
 }
   // Each message that's waiting here can still be run at its own stamp, and before the close.
   claim every message in @messages {
@@ -42,9 +43,10 @@ pub port type Inbox<Value: Owned + Copy> {
   }
 
   // News wakes the server, and only a delivery clears it.
-  claim every method except [deliver] {
+  claim every method except [deliver, deliver_to] {
     if old @has_news { @has_news } else { not @has_news or announce called }
   }
+  claim every method except [deliver_to] { @rounds == old @rounds }
 
 // A reading, or with no value, a failure. They share a list, since a sensor's have to stay in
 // order.
@@ -293,8 +295,44 @@ fn announce(edit has_news: Bool, news: tasks.Notify) {
 // stops at `end`.
 data Delivery<Value> { messages: List<Message<Value>>, sealed: Duration, end: Duration }
 
+// How far a runtime has got, and how many of an inbox's rounds it has served.
+data Progress { rounds: Size, finished_through: Duration, owes_events: Bool }
+
+// Returns a delivery and the number of rounds with it, or none if the runtime has missed a round. A
+// round counts from its start, so no other runtime can repeat it, however it ends.
+internal fn Inbox.deliver_to(
+  edit self,
+  runtime: Progress,
+  through: Duration,
+) -> (Delivery<Value>, Size)? uses Clock {
+  claim (result is none) == (runtime.rounds != old @rounds)
+
+  // Once anything has been handed out, a copy of the runtime as it was has too few rounds.
+  claim if result is some((delivery, rounds)) {
+    is_idle = (old @messages).is_empty()
+      and delivery.sealed <= runtime.finished_through
+      and not runtime.owes_events
+    rounds == @rounds
+      and rounds == runtime.rounds + Int(not is_idle)
+      and last Inbox<Value>.deliver returned delivered
+      and identical(delivery, delivered)
+  } else {
+    identical(self, old self)
+  }
+
+  if runtime.rounds != @rounds { return none }
+  delivery = @deliver(through)
+  if runtime.owes_events
+      or delivery.sealed > runtime.finished_through
+      or not delivery.messages.is_empty() {
+    @rounds += 1
+  }
+
+  (delivery, @rounds)
+}
+
 // Sealing and handing over are one step under the lock, so no reading can slip in between them.
-internal fn Inbox.deliver(edit self, through: Duration) -> Delivery<Value> uses Clock {
+fn Inbox.deliver(edit self, through: Duration) -> Delivery<Value> uses Clock {
   claim identical(result.messages, old @messages) and @messages.is_empty()
   claim result.sealed.micros() <= @gate.sealed and result.sealed <= result.end
   claim result.end == min(@closes_at else through, through)
@@ -363,6 +401,9 @@ internal fn Inbox.quiet_sensors(self) -> List<Bool> { @is_quiet }
 // until the inbox is closed. Readings with stamps after `through` stay queued, some of them in the
 // inbox, so go on with the same one. It fails if its task is canceled, and `finished_through` then
 // says how far it got.
+//
+// Go on with the runtime that last served the inbox, or a copy that was made of it since. One that
+// has missed any of what was served from the inbox panics, before it runs or reports anything.
 pub fn Runtime.serve<State: Owned + Copy, Value: Owned + Copy, E>(
   edit self,
   inbox: port Inbox<Value>,
@@ -372,7 +413,15 @@ pub fn Runtime.serve<State: Owned + Copy, Value: Owned + Copy, E>(
   (clock, news) = inbox.clock_and_news()
   is_quiet = inbox.quiet_sensors()
   loop {
-    delivery = inbox.deliver(through)
+    progress = Progress {
+      rounds: @rounds.get(news) else 0,
+      finished_through: @finished_through(),
+      owes_events: @next_report is not none,
+    }
+
+    (delivery, rounds) = inbox.deliver_to(progress, through)
+      else panic("a runtime has missed what was already served from its inbox")
+    @rounds[news] = rounds
     for Message { at, sensor, value } in delivery.messages {
       {
         if value is some(it) { @inject(sensor, at, it) } else { @inject_failure(sensor, at) }

@@ -34,6 +34,9 @@ pub type Runtime<State: Owned + Copy, Value: Owned + Copy> {
   next_report: Size? = none,        // The first block that has an event to emit
   started: Turns = proof_only([]),  // The reactions that have started at the latest instant
 
+  // How many rounds it has served of each inbox. An inbox is known by its `news`, which is unique.
+  rounds: Map<tasks.Notify, Size> = Map(),
+
   // Scratch space for one level, which is kept so that it needn't be allocated each time.
   batch: List<u32> = [],
   loads: List<waves.Load> = [],
