@@ -1,4 +1,4 @@
-import reactor { Command, Event, Input, Instant, Output, Reading, Runtime, Timer }
+import reactor { Command, Event, Input, Instant, Notice, Output, Reading, Runtime, Timer }
 import ./helpers { IntDesign, Stage, add_multiplier, commands_in, events_through, multiply }
 
 fn commands_through(edit runtime: Runtime<Int, Int>, through: Duration) -> List<(Duration, Int)> {
@@ -98,6 +98,37 @@ test "a command that couldn't be sent is offered again" {
   expect runtime.run(1s, event => if event is :command(_) { fail Jammed {} }) fails Jammed {}
   runtime.inject(sensor, 2ms, 8)
   expect commands_through(edit runtime, 1s) == [(1ms, 7), (2ms, 8)]
+}
+
+fn send_one(edit _state: Int, edit now: Instant<Int>, output: Output) { now.set(output, 1) }
+
+test "an instant is the next that's due until all of its events are reported" {
+  (has_timer, accepted) = (each(false, true), each(0, 1))
+  var design = IntDesign.new()
+  (guard, sensor, actuator) =
+    (design.component("guard", 0), design.sensor(30ms), design.actuator("gate"))
+  (input, output) = (design.input(guard, "in"), design.output(guard, "out"))
+  design.reaction(guard, "play_safe", send_one(_, _, output), losses: [input])
+  design.connect(sensor, input)
+  design.connect(output, actuator)
+  if has_timer {
+    unused = design.output(guard, "unused")
+    design.reaction(guard, "tick", send_one(_, _, unused), timers: [design.timer(guard, 25ms)])
+  }
+
+  at_the_loss: List<Event<Int>> = [
+    :lost(Notice { at: 40ms, sensor }),
+    :command(Command { at: 40ms, actuator, value: 1 }),
+  ]
+  var runtime = design.start()
+  runtime.inject(sensor, 10ms, 7)
+  expect runtime.run(40ms, event => if event == at_the_loss[accepted] {
+    fail Jammed {}
+  }) fails Jammed {}
+
+  expect runtime.finished_through() == 40ms and runtime.next_time() == 40ms
+  expect events_through(edit runtime, 40ms) == at_the_loss[accepted..]
+  expect runtime.next_time() == if has_timer { some(50ms) } else { none }
 }
 
 test "a value that's delayed past the end of time never arrives" {
