@@ -152,6 +152,9 @@ pub fn Runtime.run<State: Owned + Copy, Value: Owned + Copy, E>(
   through: Duration,
   emit: fn(Event<Value>) fails E,
 ) fails E {
+  // A caller that runs until nothing is due loses no event.
+  claim if fails { @next_time() == @finished_through() }
+
   @run_through(through, judge_together: true, _ => false, emit)
 }
 
@@ -167,6 +170,9 @@ pub fn Runtime.run_with_deadlines<State: Owned + Copy, Value: Owned + Copy, E>(
   spec end = max(old @gate.sealed, through.micros())
   claim if succeeds { @gate.sealed == end } else { @gate.sealed <= end }
 
+  // A caller that runs until nothing is due loses no event.
+  claim if fails { @next_time() == @finished_through() }
+
   @run_through(through, @judge_together, is_late, emit)
 }
 
@@ -177,6 +183,8 @@ fn Runtime.run_through<State: Owned + Copy, Value: Owned + Copy, E>(
   is_late: fn(Due) -> Bool,
   emit: fn(Event<Value>) fails E,
 ) fails E {
+  claim if fails { @next_time() == @finished_through() }
+
   loop {
     @report(emit)
     at = @agenda.next_time() else break

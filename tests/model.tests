@@ -131,8 +131,13 @@ test "wherever emit fails, its instant is over, and no event is lost or repeated
         events.push(event)
       },
     ) catch _ {
-      witness.run_with_deadlines(runtime.finished_through(), due => wired.is_late(due), _ => {})
-      expect runtime.next_time() == witness.next_time()
+      // That instant is due until the rest of its events are reported, and no longer.
+      at = runtime.finished_through()
+      expect runtime.next_time() == at
+      var reported = copy runtime
+      reported.run(at, _ => {})
+      witness.run_with_deadlines(at, due => wired.is_late(due), _ => {})
+      expect reported.next_time() == witness.next_time()
       continue
     }
 
