@@ -32,6 +32,7 @@ None.
     reading. It's a repeat if its sensor has sent and promised no later stamp since.
 11. No instant is served twice from one inbox. A runtime that has missed any of what was served from
     it panics, before it runs or reports anything, and the inbox is left as it was.
+12. A runtime that owes an event never says that nothing is due. Its next time is that event's.
 
 ## Other rules
 - An instant is a whole number of microseconds. There are no steps within one, so a delay of zero is

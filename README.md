@@ -106,6 +106,10 @@ already served from that inbox, `serve` panics before it runs or reports anythin
 retries has to make its `copy started` before the loop. To tell, a runtime keeps a few dozen bytes
 for each inbox that it has served.
 
+**If `emit` fails, the next run offers it that event again,** and then the rest of that instant's.
+Until they're all reported, `runtime.next_time()` is that instant, so a loop that runs until nothing
+is due loses none. `finished_through()` includes the instant as soon as its reactions have run.
+
 **Readings are reported after their reactions,** so if one panics, the recording lacks the reading
 that caused it. To keep that one too, have each sensor's thread save a `Reading` to a file before it
 calls `inject`, and then note any refusal. Stamp it with the inbox's `now`, since `inject_now` gives

@@ -416,7 +416,7 @@ pub fn Runtime.serve<State: Owned + Copy, Value: Owned + Copy, E>(
     progress = Progress {
       rounds: @rounds.get(news) else 0,
       finished_through: @finished_through(),
-      owes_events: @next_report is not none,
+      owes_events: @owes_events(),
     }
 
     (delivery, rounds) = inbox.deliver_to(progress, through)

@@ -138,8 +138,14 @@ pub fn Runtime.inject_failure(edit self, sensor: Sensor, at: Duration) fails Ref
   @agenda.add_failure(sensor.id, at.micros())
 }
 
-// Returns the next time at which anything is due, as far as the readings so far show.
-pub fn Runtime.next_time(self) -> Duration? { @agenda.next_time().map(at => at * 1us) }
+// Returns the next time at which anything is due, as far as the readings so far show. While an
+// instant still has events to report, it's that instant's.
+pub fn Runtime.next_time(self) -> Duration? {
+  if @owes_events() { return @finished_through() }
+  @agenda.next_time().map(at => at * 1us)
+}
+
+fn Runtime.owes_events(self) -> Bool { @next_report is not none }
 
 // Every instant up to this time has run, and none after it. It's negative before the first run.
 pub fn Runtime.finished_through(self) -> Duration { @gate.sealed * 1us }
