@@ -141,6 +141,41 @@ test "of several copies that serve an inbox at once, just one goes on" {
   }
 }
 
+// Serves, and after a cancel finishes just as README.md says to.
+fn serve_and_finish(edit runtime: IntRuntime, edit recording: List<Event<Int>>) {
+  runtime.serve(Sensors, emit: event => recording.push(event)) catch tasks.CancelReason(_) {
+    Sensors.close()
+    runtime.serve(Sensors, emit: event => recording.push(event))
+  }
+}
+
+fn readings_in(events: [Event<Int>]) -> List<Duration> {
+  events.filter_map(event => if event is :reading(it) { it.at } else { none })
+}
+
+test "a task that's timed out or canceled can finish serving, but not with a copy from before" {
+  sim.set_max_delay(0ms)
+  sim.allow_panics(1)
+  (design, sensor) = plant(timeout: 1s, period: none)
+  (started, stamps) = (design.start(), [50ms, 60ms, 70ms, 80ms, 90ms])
+  var runtime = copy started, recording = List<Event<Int>>()
+  with Sensors = runtime.inbox(patience: 2ms), Reported = Journal {} {
+    for at in stamps { Sensors.inject(sensor, at, 7) }
+    if each(false, true) {
+      tasks.limit_waits(20ms, () => serve_and_finish(edit runtime, edit recording))
+    } else {
+      tasks.cancel_when(
+        () => serve_and_finish(edit runtime, edit recording),
+        () => { _ = tasks.sleep(20ms) },
+      )
+    }
+
+    expect readings_in(recording) == stamps
+    expect runtime.finished_through() == 90ms and Sensors.now() == 90ms
+    expect copy_panics(started, forever) and Reported.all() == []
+  }
+}
+
 type Span = Int where 0 <= it <= 4
 type Which = Int where 0 <= it < 3
 type Trouble = no_trouble | jam_after(Span) | time_limit(Span)
