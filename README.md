@@ -100,6 +100,19 @@ Promises, the bench and `replay` have no such limit.
 **An inbox stays open when `serve` returns,** whether it reached `through` or failed. Go on with
 that inbox, or `close` it and serve it to the end. Otherwise all that it holds is lost.
 
+**After a cancel or a time limit, finish inside `as_cleanup`.** The task stays canceled, so a plain
+`serve` would just fail again:
+```stet fragment
+runtime.serve(Sensors, emit: event => recording.push(event)) catch tasks.CancelReason(_) {
+  Sensors.close()
+  as_cleanup(() => runtime.serve(Sensors, emit: event => recording.push(event)))
+}
+```
+**That has until 5 s after the cancel,** which all of the task's cleanups share. It has to cover any
+backlog, and the wait for the last stamp, which may be `max_ahead` after the close. If the time runs
+out, `serve` fails again, and the rest stays queued. For longer, write `tasks.uncanceled(1m, () => …)`
+with a limit of your own in place of `as_cleanup`. Only a program can do that, and not a package.
+
 **Go on with the runtime that last served the inbox,** or a copy that was made of it since, even
 after a failed report or a cancel. If a runtime has missed instants, readings or failures that were
 already served from that inbox, `serve` panics before it runs or reports anything. So a loop that

@@ -145,7 +145,7 @@ test "of several copies that serve an inbox at once, just one goes on" {
 fn serve_and_finish(edit runtime: IntRuntime, edit recording: List<Event<Int>>) {
   runtime.serve(Sensors, emit: event => recording.push(event)) catch tasks.CancelReason(_) {
     Sensors.close()
-    runtime.serve(Sensors, emit: event => recording.push(event))
+    as_cleanup(() => runtime.serve(Sensors, emit: event => recording.push(event)))
   }
 }
 
@@ -173,6 +173,22 @@ test "a task that's timed out or canceled can finish serving, but not with a cop
     expect readings_in(recording) == stamps
     expect runtime.finished_through() == 90ms and Sensors.now() == 90ms
     expect copy_panics(started, forever) and Reported.all() == []
+  }
+}
+
+test "finishing stops 5 s after the cancel, and the rest can be given a time limit of its own" {
+  sim.set_max_delay(0ms)
+  (design, sensor) = plant(timeout: 1s, period: none)
+  var runtime = design.start(), recording = List<Event<Int>>()
+  with Sensors = runtime.inbox(patience: 2ms, max_ahead: 1m) {
+    for at in [5s, 6s] { Sensors.inject(sensor, at, 7) }
+    tasks.limit_waits(20ms, () => {
+      expect serve_and_finish(edit runtime, edit recording) fails tasks.CancelReason(_)
+      expect readings_in(recording) == [5s] and Sensors.now() == 5020ms
+      tasks.uncanceled(1m, () => runtime.serve(Sensors, emit: event => recording.push(event)))
+    })
+
+    expect readings_in(recording) == [5s, 6s]
   }
 }
 
