@@ -110,8 +110,9 @@ runtime.serve(Sensors, emit: event => recording.push(event)) catch tasks.CancelR
 ```
 **That has until 5 s after the cancel,** which all of the task's cleanups share. It has to cover any
 backlog, and the wait for the last stamp, which may be `max_ahead` after the close. If the time runs
-out, `serve` fails again, and the rest stays queued. For longer, write `tasks.uncanceled(1m, () => …)`
-with a limit of your own in place of `as_cleanup`. Only a program can do that, and not a package.
+out, `serve` fails again, and the rest stays queued. For longer, write
+`tasks.uncanceled(1m, () => …)` with a limit of your own in place of `as_cleanup`. Only a program
+can do that, and not a package.
 
 **Go on with the runtime that last served the inbox,** or a copy that was made of it since, even
 after a failed report or a cancel. If a runtime has missed instants, readings or failures that were
@@ -169,11 +170,11 @@ were any.
 **Deadlines can still be missed until the loss.** In service, an instant waits for the sensor as
 usual if it's at most one timeout after that sensor's latest stamp or promise, or after zero if
 there's neither. That includes the loss's own instant, unless the sensor has promised past it. Once
-that timeout and the patience pass in silence, nothing waits for it. Say the patience is 2 ms and the
-timeout 30 ms, and a meter dies after a reading at 10 ms. A governor that runs each millisecond with
-a deadline of 1.5 ms misses those at 11 to 40 ms, and none after, whether or not it uses that meter.
-With a patience of `forever`, a silent sensor still stops everything. Closing doesn't wait for a
-loss.
+that timeout and the patience pass in silence, nothing waits for it. Say the patience is 2 ms and
+the timeout 30 ms, and a meter dies after a reading at 10 ms. A governor that runs each millisecond
+with a deadline of 1.5 ms misses those at 11 to 40 ms, and none after, whether or not it uses that
+meter. With a patience of `forever`, a silent sensor still stops everything. Closing doesn't wait
+for a loss.
 
 **A returning sensor's first reading may be refused as `:too_late`,** even within the patience,
 since nothing was waiting for it. If it was within the patience, it counts as a promise through its
@@ -181,6 +182,10 @@ stamp, and instants wait for its sensor up to one timeout after the moment when 
 reading that's stamped after that moment gets in, while the stamps are at most a timeout apart and
 each comes within the patience. So a meter with any lag within the patience gets back in by itself.
 One that samples every 10 ms and lags by 35 ms may lose its first four readings.
+
+**Closing with a reading stamped ahead can make other sensors lost.** Serving goes on until that
+stamp, and they can send no more, so any whose timeout ends by then is lost, and its loss starts its
+reactions. An orderly shutdown can then sound the alarm.
 
 ## A meter that has failed
 A thread that knows that its meter is dead needn't leave the plant to wait for the timeout:
@@ -205,6 +210,10 @@ closed inbox refuses such a repeat.
 afterwards may be `:too_late`, even within a timeout of its last one, and it then gets back in as
 after any loss. Don't promise the next period after a failure, or instants will wait for it again. A
 late reading that's stamped no later than the failure starts no wait.
+
+**A lagging meter may never return if it's said to have failed between its readings.** Each new
+failure ends the wait that its last late reading began, so the next one is too late as well. If such
+a meter only errs now and then, keep quiet about those reads, and leave it to its timeout.
 
 **The call is refused, and changes nothing,** as `:closed`, as `:no_timeout` if the sensor has none,
 or as `:too_far_ahead`, whichever applies first. Closing doesn't drop a failure that was accepted.
@@ -303,7 +312,8 @@ tested.
   stamp or promise that's noted for its sensor. An inbox also has to be open, and the stamp within
   its limit and no later than `forever`. The reading is then kept as it came. A refusal changes
   nothing, except that a reading that's too late but within the patience is a promise, if its sensor
-  has a timeout.
+  has a timeout. Unless it's stamped no later than a failure, each instant in the timeout after the
+  moment when it came then waits for that sensor, if the sensor hasn't ruled it out.
 - At each instant, the agenda gives up just the readings, failures and delayed values that are due,
   and moves each timer that's due on by its period. That each queue's times rise is checked on every
   call.
@@ -311,6 +321,9 @@ tested.
   before its time, or while that instant waits for a sensor that's within its patience, and holds
   none back any longer than it and the earlier ones need. Going by the stamps and promises that are
   noted, instants wait as "A dead sensor" and "A meter that has failed" say.
+- An inbox counts each time that it gives a runtime something to queue, run or report. It gives
+  nothing to a runtime that shows another count, and nothing then changes.
+- After `emit` fails in `run` or `run_with_deadlines`, the next time due is the last that was run.
 - A replay refuses a recording at the first event that doesn't fit, if there is one. Otherwise it
   queues each reading and failure for its own stamp, and marks just the recorded misses before each
   instant.
@@ -319,6 +332,8 @@ It's only tested that every reading's stamp and every promise gets noted, that a
 patience that you gave it, that its clock is right, and that `inject_now` picks the right stamp.
 It's also only tested that `serve` and `replay` act on all of the above, that the design's timers
 and delays get onto the agenda at the right times, and that what's due raises the right signals.
+So it's only tested that a lagging meter really returns, and that no instant is served twice from
+one inbox, since that rests on `serve` keeping its count and panicking.
 
 **Timeouts and failures.** That the bench, service and a replay agree on losses is only tested.
 These parts are proved:
@@ -326,6 +341,8 @@ These parts are proved:
 - An inbox refuses a failure for the first reason that applies, and nothing then changes. Otherwise
   it keeps it with the first open stamp from the present on, returns that stamp, and rings the
   server's alarm. No instant then waits for that sensor, and the waits for the others don't change.
+  The exception is a repeat, for which an open inbox returns the failure's stamp and changes
+  nothing.
 - At each instant, a sensor that has a reading is marked as heard. Any other is marked as lost
   exactly if it fails then, or a whole timeout has just passed since it was last heard, and it stays
   so until it's heard. The agenda never passes such a time. Besides the failures that are still to
@@ -374,6 +391,11 @@ that a cancel is noticed between instants.
 - In simulation, however sensors with timeouts speak, fail and fall silent, no reading is shut out
   that's within the patience and within a timeout of its sensor's last one, unless that sensor has
   failed since. No event waits longer than it has to, and the bench gives the same events.
+- In simulation, a meter with any lags within the patience returns. test/recovery.stet tries one on
+  the real clock, after three million repeats of a failure.
+- Whichever copies of a runtime serve an inbox, through failed reports and time limits, its events
+  come out just once, and the runtime that last served it never panics. A canceled task can finish
+  as shown above.
 - Whatever stamps a sensor sends, it's heard again a second later, and `serve` returns within a
   second of the close.
 - Each handle of one generated design is tried in another, in every call that takes it. Just those

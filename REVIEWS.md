@@ -1,4 +1,6 @@
 # Reviews
+The owner has answered all twelve questions below. The bug and questions 2, 10, 11 and 12 have been
+mended, and the others are settled as the program stands. README.md warns of 1 and 9.
 
 ## 2027-01-07, at 30fdf78
 **No bug was found.** These were tried, through callers that aren't committed:
