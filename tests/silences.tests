@@ -115,7 +115,12 @@ fn Setup.is_held_up(self, log: [Said], at: Duration, now: Duration) -> Bool {
 // The first time at which an instant has come, has all of its readings, and isn't held up.
 fn Setup.time_to_run(self, log: [Said], at: Duration) -> Duration {
   arrivals = log.filter_map(it => if it.is_reading() and it.stamp <= at { it.when } else { none })
-  var now = max(at.micros().round_up(1000) * 1us, arrivals.max() else at)
+  @end_of_hold(log, at, from: max(at.micros().round_up(1000) * 1us, arrivals.max() else at))
+}
+
+// The first time, starting at `from`, at which an instant isn't held up.
+fn Setup.end_of_hold(self, log: [Said], at: Duration, from: Duration) -> Duration {
+  var now = from
   while @is_held_up(log, at, now) { now += 1ms }
   now
 }
@@ -173,7 +178,9 @@ fn expect_fair(setup: Setup, steps: [Step]) {
       :miss(_) => panic("nothing has a deadline")
     }
 
-    expect at <= when <= setup.time_to_run(log, at) + Int(may_wait) * 1ms
+    // While a report is put off, a sensor that had been given up on may speak, and be waited for.
+    due = setup.time_to_run(log, at)
+    expect at <= when <= if may_wait { setup.end_of_hold(log, at, from: due + 1ms) } else { due }
   }
 
   var bench = design.start(), expected = List<Event<Int>>()
@@ -201,4 +208,14 @@ test "timeouts shut out no reading that's in time, hold nothing up, and agree wi
 
 test "the same goes for sensors that are said to have failed" (setup: Setup, steps: Steps) {
   expect_fair(setup, steps)
+}
+
+test "a report that's put off may then wait for a sensor that has spoken meanwhile" {
+  expect_fair(Setup { timeouts: [1, 3, none], patience: 1, period: 0 }, [
+    Step { pause: 0, sensor: 1, act: :inject, lead: 3 },
+    Step { pause: 2, sensor: 2, act: :promise, lead: 1 },
+    Step { pause: 2, sensor: 2, act: :inject, lead: 1 },
+    Step { pause: 1, sensor: 1, act: :inject, lead: 0 },
+    Step { pause: 1, sensor: 0, act: :promise, lead: -2 },
+  ])
 }
