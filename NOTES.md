@@ -11,28 +11,29 @@ None.
    once in an instant.
 3. A loop of connections without a delay is refused, and what's shown really is such a loop. No
    design is refused for a loop that it doesn't have.
-4. Time never runs backward. A reading or a failure is either handled at its own stamp or refused,
-   and is never dropped or moved in silence. A refusal changes nothing, with one exception: if a
-   sensor has a timeout, a reading that's too late but came within the patience is a promise through
-   its stamp. Instants then wait for that sensor up to one timeout after the moment when it came,
-   unless it's stamped no later than the sensor's last failure.
-5. A late reaction takes its fallback in place of its body, never both, and the miss is recorded.
+4. A late reaction takes its fallback in place of its body, never both, and the miss is recorded.
    That includes one that other reactions have made late, however few cores are free, unless the
    caller asked for deadlines to be judged together.
+5. Waiting shuts out no sensor that keeps up, and ends for one that's dead. A reading or a failure
+   is either handled at its own stamp or refused, and is never dropped or moved in silence.
+   - A reading that comes within the patience is never too late if it's stamped within a timeout of
+     its sensor's last one, unless that sensor has been said to have failed since.
+   - A silent sensor with a timeout stops holding instants up once that timeout and the patience
+     have passed. A failed one stops at once, until it sends or promises a later stamp.
+   - A refusal changes nothing, unless the reading is too late, came within the patience, and its
+     sensor has a timeout. It's then a promise through its stamp, and if it's stamped after the
+     sensor's last failure, instants wait for that sensor up to one timeout after it came.
+   - So a meter that keeps sending within the patience, with stamps at most a timeout apart and no
+     failures, returns by itself. All that it stamps after its first such reading came gets in.
 6. A sensor is lost exactly when a whole timeout passes without an accepted reading, or it's said to
    have failed. It stays lost until its next reading, and each loss is reported once. That depends
-   on stamps alone, so the bench, service and a replay agree, on any number of threads.
-7. A silent sensor with a timeout stops holding instants up once that timeout and the patience have
-   passed. One that's said to have failed stops at once, until it sends or promises a later stamp.
-8. A reading that comes within the patience is never too late if it's stamped within a timeout of
-   its sensor's last one, unless that sensor has been said to have failed since.
-9. A meter that keeps sending within the patience, with stamps at most a timeout apart and no
-   failures, returns by itself. All that it stamps after its first such reading came gets in.
-10. However often a failure is repeated to an inbox, it's recorded once and doesn't put off the next
-    reading. It's a repeat if its sensor has sent and promised no later stamp since.
-11. No instant is served twice from one inbox. A runtime that has missed any of what was served from
-    it panics, before it runs or reports anything, and the inbox is left as it was.
-12. A runtime that owes an event never says that nothing is due. Its next time is that event's.
+   on stamps alone, so the bench, service and a replay agree. An inbox also records each failure
+   once, however often it's repeated before the sensor sends or promises a later stamp, and the
+   repeats don't put off the next reading.
+7. Time never runs backward, and no instant is served twice from one inbox. A runtime that has missed
+   any of what was served from it panics, before it runs or reports anything, and the inbox is left
+   as it was.
+8. A runtime that owes an event never says that nothing is due. Its next time is that event's.
 
 ## Other rules
 - An instant is a whole number of microseconds. There are no steps within one, so a delay of zero is
@@ -57,7 +58,7 @@ None.
 - In service, an instant runs and is reported as soon as it may. With `batch_reports`, a reading
   that starts no reaction and isn't passed on may wait up to 1 ms for the next real work, which then
   waits for its report.
-- An inbox stays open when `serve` returns or fails, and goes on accepting readings. Rule 4 holds
+- An inbox stays open when `serve` returns or fails, and goes on accepting readings. Rule 5 holds
   for those only if the program serves that same inbox again.
 - A copy has missed something once another runtime has taken a reading or a failure from the inbox,
   served a later time, even one at which nothing was due, or offered an owed event again. Running
