@@ -50,6 +50,7 @@ None.
 - A controller that has fallen behind runs every instant that it owes, and skips no timer.
 - A reading whose instant has passed is refused, and its sensor's thread is told. An old one whose
   instant is still open is run, even after the patience, and only a deadline shows that it's stale.
+  Such a reading also brings a lost or failed sensor back.
 - A reading may be stamped in the future, up to the inbox's limit, and waits for its time. Its
   sensor can't then send an earlier one, and `inject_now` stamps after it.
 - A reading is only refused as too far ahead if there's no other reason to refuse it.
@@ -64,7 +65,8 @@ None.
   served a later time, even one at which nothing was due, or offered an owed event again. Running
   the copy as far on the bench, or from another inbox, doesn't make up for that.
 - Closing the inbox doesn't drop an accepted reading or failure, even one that the runtime had
-  queued before the inbox was made. Serving goes on until the last one's stamp.
+  queued before the inbox was made. Serving goes on until the last one's stamp, but doesn't wait for
+  a value or a loss that's still on a delayed connection.
 - A recording names sensors, reactions and actuators by the order in which they were added. To replay
   an old one on a changed design, add the new ones last.
 - Whether a handle fits depends only on this design, and not on which component had it in another.
