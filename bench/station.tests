@@ -1,4 +1,5 @@
 import ../demo/physics { Governor, Heater, Turbine }
+import ../tests/helpers/events { replayed }
 
 // An event with plain numbers for its handles.
 type Entry = reading(Duration, Int, F64) | miss(Duration, Int) | command(Duration, Int, F64)
@@ -81,8 +82,5 @@ test "the station gives the events of a plain loop, and so does its replay" {
   runtime.run_with_deadlines(through, is_late, event => recording.push(event))
   expect recording.map(entry) == station.plain_entries(layers, through)
   expect through < 1s or recording.any(event => event is :miss(_))
-
-  var replayed = List<Event<F64>>()
-  station.design.replay(recording, through, threads, event => replayed.push(event))
-  expect replayed == recording
+  expect replayed(station.design, recording, through, threads) == recording
 }

@@ -1,5 +1,5 @@
 import reactor { Command, Due, Event, Instant, Miss, Reading }
-import ./helpers { IntDesign, Stage }
+import ./helpers/designs { IntDesign, Stage }
 
 fn regulate(edit runs: Int, edit now: Instant<Int>, stage: Stage) {
   runs += 1

@@ -1,21 +1,16 @@
-import reactor { Design, Input, Instant, Link, Output }
+import reactor { Link }
+import ./helpers/designs { IntDesign, Stage, idle }
 
-fn do_nothing(edit _state: Int, edit _now: Instant<Int>) {}
-
-data Stage { input: Input, output: Output }
-
-fn add_stage(edit design: Design<Int, Int>, name: Str, reactions: [Str] = ["run"]) -> Stage {
+fn add_stage(edit design: IntDesign, name: Str, reactions: [Str] = ["run"]) -> Stage {
   component = design.component(name, 0)
   input = design.input(component, "in")
-  for reaction in reactions {
-    design.reaction(component, reaction, do_nothing, inputs: [input])
-  }
+  for reaction in reactions { design.reaction(component, reaction, idle, inputs: [input]) }
 
   Stage { input, output: design.output(component, "out") }
 }
 
 test "reactions come after all of their feeders', whatever order they were declared in" {
-  var design = Design<Int, Int>.new()
+  var design = IntDesign.new()
   valve = add_stage(edit design, "valve")
   alarm = add_stage(edit design, "alarm")
   filter = add_stage(edit design, "filter", ["smooth", "limit"])
@@ -25,7 +20,7 @@ test "reactions come after all of their feeders', whatever order they were decla
 }
 
 test "a loop with no delay is refused, and shown in the direction of its connections" {
-  var design = Design<Int, Int>.new()
+  var design = IntDesign.new()
   meter = add_stage(edit design, "meter")
   turbine = add_stage(edit design, "turbine")
   governor = add_stage(edit design, "governor")
@@ -44,7 +39,7 @@ test "a loop with no delay is refused, and shown in the direction of its connect
 
 test "a component may feed itself only through a delay" {
   delay = each(0s, 1us)
-  var design = Design<Int, Int>.new()
+  var design = IntDesign.new()
   echo = add_stage(edit design, "echo")
   design.connect(echo.output, echo.input, delay)
   if delay == 0s {
@@ -55,13 +50,13 @@ test "a component may feed itself only through a delay" {
 }
 
 test "an actuator can be told by its id or its name" {
-  var design = Design<Int, Int>.new()
+  var design = IntDesign.new()
   (gate, brake) = (design.actuator("gate"), design.actuator("brake"))
   expect gate.id == 0 and brake.id == 1 and design.actuator_name(brake) == "brake"
 }
 
 test "a second connection to an input or an actuator is refused" {
-  var design = Design<Int, Int>.new()
+  var design = IntDesign.new()
   stage = add_stage(edit design, "stage")
   sensor = design.sensor()
   gate = design.actuator("gate")

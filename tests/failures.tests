@@ -1,27 +1,14 @@
 // Serving while a sensor's thread says that its meter has failed.
 
-import reactor { Design, Event, Inbox, Input, Instant, Output, Runtime, Sensor }
+import reactor { Design, Event, Inbox, Input, Runtime, Sensor }
 import sim
 import tasks
-import ./helpers { IntDesign }
+import ./helpers/designs {
+  Diary, IntDesign, Sight, add_bystander, add_guarded_sensor, guarded, look,
+}
+import ./helpers/events { replayed }
 
 locked port Sensors = Inbox<Int>
-
-fn send_one(edit _state: Int, edit now: Instant<Int>, output: Output) { now.set(output, 1) }
-
-// A sensor whose loss starts a reaction that sends a command, unless it has no timeout.
-fn guarded(timeout: Duration? = 30ms) -> (IntDesign, Sensor) {
-  var design = IntDesign.new()
-  (guard, sensor) = (design.component("guard", 0), design.sensor(timeout))
-  (input, output) = (design.input(guard, "in"), design.output(guard, "out"))
-  if timeout is not none {
-    design.reaction(guard, "play_safe", send_one(_, _, output), losses: [input])
-  }
-
-  design.connect(sensor, input)
-  design.connect(output, design.actuator("gate"))
-  (design, sensor)
-}
 
 fn sleep_until(time: Duration) {
   _ = tasks.sleep(time - Sensors.now())
@@ -43,11 +30,10 @@ data Outcome { emitted: List<(Event<Int>, Duration)>, ended_at: Duration }
 
 // Serves until the inbox is closed or through `through`, and checks that a replay agrees.
 fn serve(design: IntDesign, edit runtime: Runtime<Int, Int>, through: Duration = 100ms) -> Outcome {
-  var emitted = List<(Event<Int>, Duration)>(), replayed = List<Event<Int>>()
+  var emitted = List<(Event<Int>, Duration)>()
   runtime.serve(Sensors, through, event => emitted.push((event, Sensors.now())))
   recording = emitted.map(((event, _)) => event)
-  design.replay(recording, runtime.finished_through(), emit: event => replayed.push(event))
-  expect replayed == recording
+  expect replayed(design, recording, runtime.finished_through()) == recording
   Outcome { emitted, ended_at: Sensors.now() }
 }
 
@@ -78,7 +64,7 @@ fn prompt_loss(at: Duration) -> List<(Text, Duration, Duration)> {
 
 test "a failure is a loss at once, and there's no other when the timeout would have ended" {
   sim.set_max_delay(0ms)
-  (design, sensor) = guarded()
+  (design, sensor) = guarded(30ms)
   var runtime = design.start()
   with Sensors = runtime.inbox(patience: 2ms, batch_reports: each(false, true)) {
     (outcome, _) = tasks.all(
@@ -91,16 +77,6 @@ test "a failure is a loss at once, and there's no other when the timeout would h
 
     expect outcome.timeline()[1..] == prompt_loss(20ms)
   }
-}
-
-// What a reaction saw of one input.
-data Sight { is_lost: Bool, age: Duration?, latest: Int? }
-type Diary = Map<Duration, List<Sight>>
-
-fn look(edit diary: Diary, edit now: Instant<Int>, inputs: [Input]) {
-  diary[now.time()] = inputs.map(input => {
-    Sight { is_lost: now.is_lost(input), age: now.age(input), latest: now.latest(input) }
-  })
 }
 
 test "that loss reaches each input after its delay, and leaves its latest value" {
@@ -134,7 +110,7 @@ test "that loss reaches each input after its delay, and leaves its latest value"
 test "a failed sensor returns with a later reading, and its timeout counts from there" {
   sim.set_max_delay(0ms)
   is_later = each(true, false)
-  (design, sensor) = guarded()
+  (design, sensor) = guarded(30ms)
   var runtime = design.start()
   with Sensors = runtime.inbox(patience: 2ms) {
     (outcome, _) = tasks.all(
@@ -167,7 +143,7 @@ test "a sensor is lost once, whenever and however often it's said to have failed
     ([5ms], 5ms),
   ]
   (times, lost_at) = each(cases)
-  (design, sensor) = guarded()
+  (design, sensor) = guarded(30ms)
   var runtime = design.start()
   with Sensors = runtime.inbox(patience: 2ms) {
     (outcome, _) = tasks.all(
@@ -185,7 +161,7 @@ test "a sensor is lost once, whenever and however often it's said to have failed
 
 test "saying it again gives the first stamp, adds no event and doesn't put the next reading off" {
   sim.set_max_delay(0ms)
-  (design, sensor) = guarded()
+  (design, sensor) = guarded(30ms)
   var runtime = design.start()
   with Sensors = runtime.inbox(patience: 2ms, max_ahead: each(1ms, 1s)) {
     (outcome, _) = tasks.all(
@@ -211,7 +187,7 @@ test "saying it again gives the first stamp, adds no event and doesn't put the n
 test "a failure is stamped after its sensor's promise, and closing waits for it" {
   sim.set_max_delay(0ms)
   closes = each(false, true)
-  (design, sensor) = guarded()
+  (design, sensor) = guarded(30ms)
   var runtime = design.start()
   with Sensors = runtime.inbox(patience: 2ms, batch_reports: each(false, true)) {
     (outcome, _) = tasks.all(
@@ -232,7 +208,7 @@ test "a failure is stamped after its sensor's promise, and closing waits for it"
 
 test "readings and failures that the server gets together are run in order" {
   sim.set_max_delay(0ms)
-  (design, sensor) = guarded()
+  (design, sensor) = guarded(30ms)
   var runtime = design.start()
   with Sensors = runtime.inbox(patience: 2ms) {
     expect Sensors.inject_failure(sensor) == 0us
@@ -272,16 +248,6 @@ test "a failure is refused for the first reason that applies, and changes nothin
   }
 }
 
-fn idle(edit _state: Int, edit _now: Instant<Int>) {}
-
-// Adds a reaction that runs each second with a deadline of 1.5 s, and uses no sensor. The
-// simulator's clock moves in whole milliseconds, so seconds here stand for a plant's milliseconds.
-fn add_bystander(edit design: IntDesign) {
-  governor = design.component("governor", 0)
-  reaction = design.reaction(governor, "run", idle, timers: [design.timer(governor, 1s)])
-  design.set_deadline(reaction, 1.5s, idle)
-}
-
 fn Outcome.misses(self) -> List<Duration> {
   @emitted.filter_map(((event, _)) => if event is :miss(it) { it.at } else { none })
 }
@@ -289,8 +255,8 @@ fn Outcome.misses(self) -> List<Duration> {
 test "a failed sensor makes no more deadlines miss, and gets back in as after any loss" {
   sim.set_max_delay(0ms)
   comes_back = each(false, true)
-  (plain, sensor) = guarded(30s)
-  var design = plain
+  var design = IntDesign.new()
+  sensor = add_guarded_sensor(edit design, 30s)
   add_bystander(edit design)
   var runtime = design.start()
   with Sensors = runtime.inbox(patience: 2s) {
@@ -321,7 +287,7 @@ test "a failed sensor makes no more deadlines miss, and gets back in as after an
 test "a failure that was queued on the bench isn't waited for in service, or dropped by closing" {
   sim.set_max_delay(0ms)
   closes = each(false, true)
-  (design, sensor) = guarded()
+  (design, sensor) = guarded(30ms)
   var runtime = design.start()
   runtime.inject_failure(sensor, 20ms)
   with Sensors = runtime.inbox(patience: forever) {

@@ -1,7 +1,7 @@
-import reactor { Event, Inbox, Instant, Output, Reading, Runtime, Sensor }
+import reactor { Event, Inbox, Instant, Reading, Runtime, Sensor }
 import sim
 import tasks
-import ./helpers { IntDesign, Stage, add_multiplier, multiply }
+import ./helpers/designs { IntDesign, Stage, add_multiplier, add_ticker, multiply }
 
 locked port Sensors = Inbox<Int>
 
@@ -247,16 +247,12 @@ test "closing the inbox doesn't drop a reading that was queued before it was mad
   }
 }
 
-fn send_one(edit _state: Int, edit now: Instant<Int>, output: Output) { now.set(output, 1) }
-
 test "a quiet reading's report is only put off into a command's way if reports are batched" {
   sim.set_max_delay(0ms)
   batch_reports = each(false, true)
   var design = IntDesign.new()
-  (quiet, clock) = (design.sensor(), design.component("clock", 0))
-  (output, timer) = (design.output(clock, "out"), design.timer(clock, none, first: 5ms))
-  design.reaction(clock, "tick", send_one(_, _, output), timers: [timer])
-  design.connect(output, design.actuator("gate"))
+  quiet = design.sensor()
+  add_ticker(edit design, period: none, first: 5ms)
   var runtime = design.start(), sent_at = List<Duration>()
   with Sensors = runtime.inbox(patience: 0s, batch_reports) {
     for at in [3ms, 4ms] { Sensors.inject(quiet, at, 1) }

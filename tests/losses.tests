@@ -1,21 +1,9 @@
 // What reactions see of a sensor's loss.
 
-import reactor { Command, Design, Event, Input, Instant, Link, Miss, Notice, Output, Reading }
+import reactor { Command, Design, Event, Input, Link, Miss, Notice, Reading }
+import ./helpers/designs { Diary, Sight, idle, look, send_one }
 
-// What a reaction saw of one input.
-data Sight { is_lost: Bool, age: Duration?, value: Int? = none, latest: Int? }
-type Diary = Map<Duration, List<Sight>>
 type Watcher = Design<Diary, Int>
-
-fn look(edit diary: Diary, edit now: Instant<Int>, inputs: [Input]) {
-  expect not diary.has(now.time())
-  diary[now.time()] = inputs.map(input => Sight {
-    is_lost: now.is_lost(input),
-    age: now.age(input),
-    value: now.get(input),
-    latest: now.latest(input),
-  })
-}
 
 type Trigger = timer | values | losses | all_three
 
@@ -79,9 +67,6 @@ test "a loss starts a reaction after its connection's delay" {
 test "a reaction that's started by a loss and a timer at once runs once" {
   expect diary_of(:all_three) == diary_of(:timer)
 }
-
-fn idle(edit _diary: Diary, edit _now: Instant<Int>) {}
-fn send_one(edit _diary: Diary, edit now: Instant<Int>, output: Output) { now.set(output, 1) }
 
 test "losses and returns come after the readings and before the misses, in their sensors' order" {
   var design = Watcher.new()

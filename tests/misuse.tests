@@ -1,7 +1,7 @@
-import reactor { Instant, Output, Timer }
+import reactor { Instant, Timer }
 import sim
 import tasks
-import ./helpers { IntDesign, Stage, add_multiplier, multiply }
+import ./helpers/designs { IntDesign, Stage, add_multiplier, multiply, send_one }
 
 type Trespass = nothing | get | latest | age | is_lost | set | is_due
 
@@ -49,8 +49,6 @@ test "an input of another design is refused, if it would pass for another compon
     changed.reaction(first, "pry", multiply(_, _, stranger, 2), inputs: [stranger.input])
   }) fails tasks.StopReport { .. }
 }
-
-fn send_one(edit _state: Int, edit now: Instant<Int>, output: Output) { now.set(output, 1) }
 
 // The stranger's output has the number of the design's own sensor, which wakes an earlier level.
 fn run_with_strange_output() {

@@ -1,4 +1,5 @@
 import reactor { Due, Event, Link }
+import ./helpers/events { Jammed }
 import ./network { Outages, Wired, random_network }
 
 type PartCount = Int where 0 <= it <= 12
@@ -106,8 +107,6 @@ test "each deadline is judged once, and in the same order on any number of threa
     }
   }
 }
-
-data Jammed {}
 
 test "wherever emit fails, its instant is over, and no event is lost or repeated" (
   seed: Int,

@@ -1,27 +1,14 @@
 // Serving while a sensor with a timeout falls silent.
 
-import reactor { Event, Inbox, Instant, Output, Runtime, Sensor }
+import reactor { Event, Inbox, Runtime, Sensor }
 import sim
 import tasks
-import ./helpers { IntDesign }
+import ./helpers/designs { IntDesign, add_bystander, add_guarded_sensor, add_ticker, guarded }
+import ./helpers/events { losses_in, misses_in, replayed, returns_in }
 
 locked port Sensors = Inbox<Int>
 
-fn idle(edit _state: Int, edit _now: Instant<Int>) {}
-fn send_one(edit _state: Int, edit now: Instant<Int>, output: Output) { now.set(output, 1) }
-
 fn sleep_until(time: Duration) { _ = tasks.sleep(time - Sensors.now()) }
-
-// A governor that runs each second with a deadline of 1.5 s, and a sensor that it doesn't use. The
-// simulator's clock moves in whole milliseconds, so seconds here stand for a plant's milliseconds.
-fn bystander(timeout: Duration?) -> (IntDesign, Sensor) {
-  var design = IntDesign.new()
-  governor = design.component("governor", 0)
-  reaction = design.reaction(governor, "run", idle, timers: [design.timer(governor, 1s)])
-  design.set_deadline(reaction, 1.5s, idle)
-  sensor = design.sensor(timeout)
-  (design, sensor)
-}
 
 // A reading that's sent when the clock reads `when`.
 data Sending { when: Duration, stamp: Duration }
@@ -39,10 +26,13 @@ fn send(sensor: Sensor, sendings: [Sending]) -> List<Duration> {
   too_late
 }
 
-// Serves it with a patience of 2 s. The sensor sends a reading at 10 s, and then the `later` ones.
+// Serves a bystander with a patience of 2 s. The only sensor sends a reading at 10 s, and then the
+// `later` ones.
 fn serve_bystander(timeout: Duration?, through: Duration, later: [Sending] = []) -> Outcome {
   sim.set_max_delay(0ms)
-  (design, sensor) = bystander(timeout)
+  var design = IntDesign.new()
+  add_bystander(edit design)
+  sensor = design.sensor(timeout)
   var runtime = design.start(), events = List<Event<Int>>()
   (_, too_late) = with Sensors = runtime.inbox(patience: 2s) {
     Sensors.promise(sensor, 10s - 1us)
@@ -52,22 +42,8 @@ fn serve_bystander(timeout: Duration?, through: Duration, later: [Sending] = [])
     )
   }
 
-  var replayed = List<Event<Int>>()
-  design.replay(events, through, emit: event => replayed.push(event))
-  expect replayed == events
+  expect replayed(design, events, through) == events
   Outcome { events, too_late }
-}
-
-fn misses_in(events: [Event<Int>]) -> List<Duration> {
-  events.filter_map(event => if event is :miss(it) { it.at } else { none })
-}
-
-fn losses_in(events: [Event<Int>]) -> List<Duration> {
-  events.filter_map(event => if event is :lost(it) { it.at } else { none })
-}
-
-fn returns_in(events: [Event<Int>]) -> List<Duration> {
-  events.filter_map(event => if event is :returned(it) { it.at } else { none })
 }
 
 test "a dead sensor makes others miss their deadlines until it's lost, and no longer" {
@@ -98,17 +74,6 @@ test "a meter that lags gets back in with its second reading, if its first was w
   } else {
     expect too_late == [first, 109.5s] and returns == []
   }
-}
-
-// A sensor whose loss starts the only reaction, which sends a command.
-fn guarded(timeout: Duration) -> (IntDesign, Sensor) {
-  var design = IntDesign.new()
-  (guard, sensor) = (design.component("guard", 0), design.sensor(timeout))
-  (input, output) = (design.input(guard, "in"), design.output(guard, "out"))
-  design.reaction(guard, "play_safe", send_one(_, _, output), losses: [input])
-  design.connect(sensor, input)
-  design.connect(output, design.actuator("gate"))
-  (design, sensor)
 }
 
 // Returns each event's kind and stamp, and the time when it came out.
@@ -162,14 +127,11 @@ test "a sensor that was lost on the bench isn't waited for in service" {
   }
 }
 
-// That design, with another reaction that sends a command on a timer.
+// A guarded sensor, and another reaction that sends a command on a timer.
 fn ticking(timeout: Duration, period: Duration) -> (IntDesign, Sensor) {
-  (plain, sensor) = guarded(timeout)
-  var design = plain
-  clock = design.component("clock", 0)
-  output = design.output(clock, "out")
-  design.reaction(clock, "tick", send_one(_, _, output), timers: [design.timer(clock, period)])
-  design.connect(output, design.actuator("dial"))
+  var design = IntDesign.new()
+  sensor = add_guarded_sensor(edit design, timeout)
+  add_ticker(edit design, period)
   (design, sensor)
 }
 
@@ -186,7 +148,7 @@ fn serve_ticking(
 ) -> Outcome {
   sim.set_max_delay(0ms)
   (design, sensor) = ticking(timeout, period)
-  var runtime = design.start(), events = List<Event<Int>>(), replayed = List<Event<Int>>()
+  var runtime = design.start(), events = List<Event<Int>>()
   (_, too_late) = with Sensors = runtime.inbox(patience) {
     tasks.all(
       () => runtime.serve(Sensors, through, event => events.push(event)),
@@ -194,8 +156,7 @@ fn serve_ticking(
     )
   }
 
-  design.replay(events, through, emit: event => replayed.push(event))
-  expect replayed == events
+  expect replayed(design, events, through) == events
   Outcome { events, too_late }
 }
 

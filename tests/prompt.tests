@@ -1,9 +1,9 @@
 // A server sleeps through most news. This checks that it never sleeps through any that matters.
 
-import reactor { Event, Inbox, Instant, Output, Sensor }
+import reactor { Event, Inbox, Sensor }
 import sim
 import tasks
-import ./helpers { IntDesign, add_multiplier }
+import ./helpers/designs { IntDesign, add_multiplier, add_ticker }
 
 locked port Sensors = Inbox<Int>
 
@@ -21,8 +21,6 @@ data Said { when: Duration, sensor: Which, through: Duration, act: Act }
 type Route = straight | by_reaction
 
 const end = 30ms
-
-fn tick(edit _state: Int, edit now: Instant<Int>, output: Output) { now.set(output, 0) }
 
 fn play(steps: [Step], sensors: [Sensor]) -> List<Said> {
   var log = List<Said>()
@@ -80,12 +78,7 @@ fn expect_prompt(steps: [Step], period: Pause, patience_ms: Pause?, route: Route
     }
   }
 
-  if period > 0 {
-    clock = design.component("clock", 0)
-    (output, timer) = (design.output(clock, "out"), design.timer(clock, period * 1ms))
-    design.reaction(clock, "tick", tick(_, _, output), timers: [timer])
-    design.connect(output, design.actuator("dial"))
-  }
+  if period > 0 { add_ticker(edit design, period * 1ms) }
 
   var runtime = design.start(), emitted = List<(Event<Int>, Duration)>()
   (_, log) = with Sensors = runtime.inbox(patience, batch_reports) {

@@ -3,6 +3,7 @@
 import cores
 import reactor { Event, Inbox }
 import tasks
+import ./helpers/events { replayed }
 import ./network { Network, Sample, Wired, sensor_count }
 
 locked port Sensors = Inbox<u64>
@@ -88,9 +89,9 @@ pub fn Outcome.fault(self, network: Network, wired: Wired) -> Text? {
   }
 
   for threads in [1, 4] {
-    var replayed = List<Event<u64>>()
-    wired.design.replay(@events, network.end * 1us, threads, event => replayed.push(event))
-    if replayed != @events { return "a replay on {threads} threads gave other events" }
+    if replayed(wired.design, @events, network.end * 1us, threads) != @events {
+      return "a replay on {threads} threads gave other events"
+    }
   }
 
   none

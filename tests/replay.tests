@@ -1,6 +1,7 @@
 import bytes
 import reactor { BadRecording, Event, Miss, Reading }
-import ./helpers { IntDesign, Stage, multiply }
+import ./helpers/designs { IntDesign, Stage, multiply }
+import ./helpers/events { replayed }
 import ./network { Network, Outages, random_network }
 
 test "a saved recording gives the same events on any number of threads" (seed: Int) {
@@ -13,9 +14,7 @@ test "a saved recording gives the same events on any number of threads" (seed: I
   saved = bytes.encode(recording.filter(event => event is not :command(_)))
   loaded = bytes.try_decode<List<Event<u64>>>(saved) else panic("a recording reads back")
   for threads in [1, 3] {
-    var events = List<Event<u64>>()
-    wired.design.replay(loaded, network.end * 1us, threads, event => events.push(event))
-    expect events == recording
+    expect replayed(wired.design, loaded, network.end * 1us, threads) == recording
   }
 }
 
@@ -41,9 +40,7 @@ test "a recording needn't be in order of time, and a replay may stop short of it
   through = Int(end % 32) - 1
   shorter = Network { ..network, end: through }
   for given in [recording, jumbled] {
-    var events = List<Event<u64>>()
-    wired.design.replay(given, through * 1us, 1, event => events.push(event))
-    expect events == shorter.run(wired, threads: 1)
+    expect replayed(wired.design, given, through * 1us) == shorter.run(wired, threads: 1)
   }
 }
 

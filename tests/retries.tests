@@ -1,9 +1,10 @@
 // Serving an inbox again, with the same runtime or with a copy.
 
-import reactor { Event, Inbox, Instant, Output, Runtime, Sensor }
+import reactor { Event, Inbox, Runtime, Sensor }
 import sim
 import tasks
-import ./helpers { IntDesign, commands_in, events_through }
+import ./helpers/designs { IntDesign, add_ticker }
+import ./helpers/events { Jammed, commands_in, events_through, readings_in }
 
 locked port Sensors = Inbox<Int>
 locked port Reported = Journal { add, all }
@@ -15,18 +16,11 @@ fn Journal.all(self) -> List<Event<Int>> { @events }
 
 type IntRuntime = Runtime<Int, Int>
 
-fn send_one(edit _state: Int, edit now: Instant<Int>, output: Output) { now.set(output, 1) }
-
 // A sensor, and a timer that sends a command if it has a period.
 fn plant(timeout: Duration, period: Duration?) -> (IntDesign, Sensor) {
   var design = IntDesign.new()
-  (clock, sensor) = (design.component("clock", 0), design.sensor(timeout))
-  output = design.output(clock, "out")
-  design.connect(output, design.actuator("dial"))
-  if period is not none {
-    design.reaction(clock, "tick", send_one(_, _, output), timers: [design.timer(clock, period)])
-  }
-
+  sensor = design.sensor(timeout)
+  if period is not none { add_ticker(edit design, period) }
   (design, sensor)
 }
 
@@ -149,10 +143,6 @@ fn serve_and_finish(edit runtime: IntRuntime, edit recording: List<Event<Int>>) 
   }
 }
 
-fn readings_in(events: [Event<Int>]) -> List<Duration> {
-  events.filter_map(event => if event is :reading(it) { it.at } else { none })
-}
-
 test "a task that's timed out or canceled can finish serving, but not with a copy from before" {
   sim.set_max_delay(0ms)
   sim.allow_panics(1)
@@ -204,8 +194,6 @@ type Step =
   | serve(Which, Span, Trouble)
 
 type Steps = List<Step> where it.size <= 25
-
-data Jammed {}
 
 // Serves with a copy of a runtime until `through` or the trouble, and returns it unless it panics.
 fn after_serving(original: IntRuntime, through: Duration, trouble: Trouble) -> IntRuntime? {

@@ -1,5 +1,6 @@
 import reactor { Command, Event, Input, Instant, Notice, Output, Reading, Runtime, Timer }
-import ./helpers { IntDesign, Stage, add_multiplier, commands_in, events_through, multiply }
+import ./helpers/designs { IntDesign, Stage, add_multiplier, multiply, send_one }
+import ./helpers/events { Jammed, commands_in, events_through }
 
 fn commands_through(edit runtime: Runtime<Int, Int>, through: Duration) -> List<(Duration, Int)> {
   commands_in(events_through(edit runtime, through))
@@ -86,8 +87,6 @@ test "a reading for a time that has been run is refused, and changes nothing" {
   expect commands_through(edit runtime, 1s) == [(12ms, 2)]
 }
 
-data Jammed {}
-
 test "a command that couldn't be sent is offered again" {
   var design = IntDesign.new()
   sensor = design.sensor()
@@ -99,8 +98,6 @@ test "a command that couldn't be sent is offered again" {
   runtime.inject(sensor, 2ms, 8)
   expect commands_through(edit runtime, 1s) == [(1ms, 7), (2ms, 8)]
 }
-
-fn send_one(edit _state: Int, edit now: Instant<Int>, output: Output) { now.set(output, 1) }
 
 test "an instant is the next that's due until all of its events are reported" {
   (has_timer, accepted) = (each(false, true), each(0, 1))

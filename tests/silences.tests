@@ -2,10 +2,11 @@
 // shut out a reading that's in time, or let a dead sensor hold anything up for longer than they
 // say.
 
-import reactor { Event, Inbox, Instant, Output, Refusal, Sensor }
+import reactor { Event, Inbox, Refusal, Sensor }
 import sim
 import tasks
-import ./helpers { IntDesign }
+import ./helpers/designs { IntDesign, send_one }
+import ./helpers/events { events_through }
 
 locked port Sensors = Inbox<Int>
 
@@ -23,8 +24,6 @@ data Setup { timeouts: [Length?; 3], patience: Pause, period: Pause }
 data Said { when: Duration, sensor: Which, act: Act, stamp: Duration, refusal: Refusal? = none }
 
 const end = 50ms
-
-fn send_one(edit _state: Int, edit now: Instant<Int>, output: Output) { now.set(output, 1) }
 
 // The first sensor drives an actuator, and the others are quiet. Each loss sends a command.
 fn Setup.design(self) -> (IntDesign, List<Sensor>) {
@@ -183,7 +182,7 @@ fn expect_fair(setup: Setup, steps: [Step]) {
     expect at <= when <= if may_wait { setup.end_of_hold(log, at, from: due + 1ms) } else { due }
   }
 
-  var bench = design.start(), expected = List<Event<Int>>()
+  var bench = design.start()
   for k, said in log {
     if said.is_reading() { bench.inject(sensors[said.sensor], said.stamp, 1) }
     if said.is_failure() and setup.standing_failure(log[..k], said.sensor) is none {
@@ -191,8 +190,7 @@ fn expect_fair(setup: Setup, steps: [Step]) {
     }
   }
 
-  bench.run(end, event => expected.push(event))
-  expect emitted.map(((event, _)) => event) == expected
+  expect emitted.map(((event, _)) => event) == events_through(edit bench, end)
 }
 
 test "timeouts shut out no reading that's in time, hold nothing up, and agree with the bench" (

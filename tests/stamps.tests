@@ -1,9 +1,10 @@
 // How far ahead of an inbox's clock a reading may be stamped.
 
-import reactor { Event, Inbox, Refusal, Sensor }
+import reactor { Inbox, Refusal, Sensor }
 import sim
 import tasks
-import ./helpers { IntDesign, commands_in, events_through }
+import ./helpers/designs { IntDesign }
+import ./helpers/events { commands_in, events_through, replayed }
 
 locked port Sensors = Inbox<Int>
 
@@ -92,12 +93,11 @@ test "no limit lets in a stamp after forever, and the other reasons come first" 
 test "the bench and a replay have no limit" {
   at = each(1h, 1_800_000_000s)
   (design, sensor) = meter()
-  var runtime = design.start(), replayed = List<Event<Int>>()
+  var runtime = design.start()
   runtime.inject(sensor, at, 1)
   events = events_through(edit runtime, at)
   expect commands_in(events) == [(at, 1)]
-  design.replay(events, at, emit: event => replayed.push(event))
-  expect replayed == events
+  expect replayed(design, events, at) == events
 }
 
 type Pause = Int where 0 <= it <= 700

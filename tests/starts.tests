@@ -5,7 +5,7 @@ import reactor { Inbox, Instant, Weight }
 import runtime as process
 import sim
 import tasks
-import ./helpers { IntDesign }
+import ./helpers/designs { IntDesign }
 
 locked port Sensors = Inbox<Int>
 locked port Judged = Notes { add, has }

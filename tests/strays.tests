@@ -4,7 +4,8 @@ import reactor { Actuator, Component, Inbox, Input, Instant, Output, Reaction, S
 import runtime as process
 import sim
 import tasks
-import ./helpers { IntDesign, Stage, commands_in, events_through }
+import ./helpers/designs { IntDesign, Stage, idle }
+import ./helpers/events { commands_in, events_through }
 
 locked port Sensors = Inbox<Int>
 locked port Reports = Tally { add, count }
@@ -105,8 +106,6 @@ data Built {
   actuators: List<Actuator> = [],
   reactions: List<Reaction> = [],
 }
-
-fn idle(edit _state: Int, edit _now: Instant<Int>) {}
 
 fn Plan.built(self) -> Built {
   var design = IntDesign.new()

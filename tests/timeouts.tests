@@ -5,7 +5,8 @@ import codec
 import reactor { BadRecording, Event, Mismatch, Notice, Reading, Runtime, Sensor }
 import sim
 import tasks
-import ./helpers { IntDesign, events_through }
+import ./helpers/designs { IntDesign }
+import ./helpers/events { events_through, replayed }
 
 fn meter(timeout: Duration?) -> (IntDesign, Sensor) {
   var design = IntDesign.new()
@@ -87,22 +88,20 @@ test "losses and returns name the right sensors, however many there are" {
       + timed.map(sensor => returned(sensor, 31ms))
 }
 
-fn replayed(saved: [u8], timeout: Duration?, threads: Size = 1) -> List<Event<Int>> {
+fn replay_saved(saved: [u8], timeout: Duration?, threads: Size = 1) -> List<Event<Int>> {
   loaded = bytes.try_decode<List<Event<Int>>>(saved) else panic("a recording reads back")
-  var events = List<Event<Int>>()
-  meter(timeout).0.replay(loaded, 200ms, threads, event => events.push(event))
-  events
+  replayed(meter(timeout).0, loaded, 200ms, threads)
 }
 
 test "a replay ignores the recorded losses and returns, and works them out afresh" {
   sensor = meter(30ms).1
   saved = bytes.encode(two_losses(sensor))
   expect bytes.try_decode<List<Event<Int>>>(saved) == two_losses(sensor)
-  expect replayed(saved, 30ms, threads: each(1, 4)) == two_losses(sensor)
+  expect replay_saved(saved, 30ms, threads: each(1, 4)) == two_losses(sensor)
 
   readings = [10ms, 40ms, 100ms].map(at => reading(sensor, at))
-  expect replayed(saved, 60ms) == readings + [lost(sensor, 160ms)]
-  expect replayed(saved, none) == readings
+  expect replay_saved(saved, 60ms) == readings + [lost(sensor, 160ms)]
+  expect replay_saved(saved, none) == readings
 }
 
 test "it ignores even those that are out of order, or of a sensor that the design lacks" {
@@ -110,7 +109,7 @@ test "it ignores even those that are out of order, or of a sensor that the desig
   var larger = design
   stranger = larger.sensor(1ms)
   recording = [lost(stranger, 1h), returned(sensor, -1ms)] + two_losses(sensor)
-  expect replayed(bytes.encode(recording), 30ms) == two_losses(sensor)
+  expect replay_saved(bytes.encode(recording), 30ms) == two_losses(sensor)
 }
 
 // The three readings, as they were saved before sensors had timeouts.
@@ -119,7 +118,7 @@ const old_recording = "63c1c57983ad429491cdb51910270a81d85d00c1c57983ad429491cdb
 
 test "a recording from before there were timeouts still loads and replays" {
   saved = codec.from_hex(old_recording) else panic("it's in hex")
-  expect replayed(saved, 30ms) == two_losses(meter(30ms).1)
+  expect replay_saved(saved, 30ms) == two_losses(meter(30ms).1)
 }
 
 // The three readings with their losses and return, as they were saved before there were failures.
@@ -171,8 +170,8 @@ test "a sensor with no timeout can't fail" {
 test "a replay runs the recorded failures, even one that only matters with a longer timeout" {
   sensor = meter(30ms).1
   saved = bytes.encode(two_failures(sensor))
-  expect replayed(saved, 30ms, threads: each(1, 4)) == two_failures(sensor)
-  expect replayed(saved, 100ms)
+  expect replay_saved(saved, 30ms, threads: each(1, 4)) == two_failures(sensor)
+  expect replay_saved(saved, 100ms)
     == two_failures(sensor)[..5] + [failed(sensor, 60ms), lost(sensor, 60ms)]
 }
 
@@ -184,7 +183,7 @@ test "the bench and a replay keep each of a sensor's repeated failures" {
   (design, sensor) = meter(30ms)
   expected = two_failures(sensor)[..3] + [failed(sensor, 25ms), failed(sensor, 30ms)]
   saved = codec.from_hex(recording_with_repeats) else panic("it's in hex")
-  expect replayed(saved, 30ms) == expected
+  expect replay_saved(saved, 30ms) == expected
 
   var runtime = design.start()
   runtime.inject(sensor, 10ms, 10)
