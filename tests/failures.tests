@@ -1,61 +1,13 @@
 // Serving while a sensor's thread says that its meter has failed.
 
-import reactor { Design, Event, Inbox, Input, Runtime, Sensor }
+import reactor { Design, Input }
 import sim
 import tasks
 import ./helpers/designs {
   Diary, IntDesign, Sight, add_bystander, add_guarded_sensor, guarded, look,
 }
-import ./helpers/events { replayed }
-
-locked port Sensors = Inbox<Int>
-
-fn sleep_until(time: Duration) {
-  _ = tasks.sleep(time - Sensors.now())
-  for _ in 0..10 { _ = tasks.yield_now() }  // If the server wakes now too, it goes first.
-}
-
-fn read_at(time: Duration, sensor: Sensor) {
-  sleep_until(time)
-  Sensors.inject(sensor, time, 7)
-}
-
-fn fail_at(time: Duration, sensor: Sensor) -> Duration {
-  sleep_until(time)
-  Sensors.inject_failure(sensor)
-}
-
-// Each event with the time when it came out, and the time when serving ended.
-data Outcome { emitted: List<(Event<Int>, Duration)>, ended_at: Duration }
-
-// Serves until the inbox is closed or through `through`, and checks that a replay agrees.
-fn serve(design: IntDesign, edit runtime: Runtime<Int, Int>, through: Duration = 100ms) -> Outcome {
-  var emitted = List<(Event<Int>, Duration)>()
-  runtime.serve(Sensors, through, event => emitted.push((event, Sensors.now())))
-  recording = emitted.map(((event, _)) => event)
-  expect replayed(design, recording, runtime.finished_through()) == recording
-  Outcome { emitted, ended_at: Sensors.now() }
-}
-
-fn Outcome.losses(self) -> List<Duration> {
-  @emitted.filter_map(((event, _)) => if event is :lost(it) { it.at } else { none })
-}
-
-fn Outcome.returns(self) -> List<Duration> {
-  @emitted.filter_map(((event, _)) => if event is :returned(it) { it.at } else { none })
-}
-
-// Each event's kind and stamp, and the time when it came out.
-fn Outcome.timeline(self) -> List<(Text, Duration, Duration)> {
-  @emitted.map(((event, when)) => match event {
-    :reading(it) => ("reading", it.at, when)
-    :failed(it) => ("failed", it.at, when)
-    :lost(it) => ("lost", it.at, when)
-    :returned(it) => ("returned", it.at, when)
-    :miss(it) => ("miss", it.at, when)
-    :command(it) => ("command", it.at, when)
-  })
-}
+import ./helpers/events { commands_in, losses_in, misses_in, returns_in }
+import ./helpers/serving { Outcome, Sensors, fail_at, read_at, serve_and_replay, sleep_until }
 
 // The timeline of a failure, its loss and its command, if they come out at their stamp.
 fn prompt_loss(at: Duration) -> List<(Text, Duration, Duration)> {
@@ -68,7 +20,7 @@ test "a failure is a loss at once, and there's no other when the timeout would h
   var runtime = design.start()
   with Sensors = runtime.inbox(patience: 2ms, batch_reports: each(false, true)) {
     (outcome, _) = tasks.all(
-      () => serve(design, edit runtime),
+      () => serve_and_replay(design, edit runtime, 100ms),
       () => {
         read_at(10ms, sensor)
         expect fail_at(20ms, sensor) == 20ms
@@ -113,8 +65,8 @@ test "a failed sensor returns with a later reading, and its timeout counts from 
   (design, sensor) = guarded(30ms)
   var runtime = design.start()
   with Sensors = runtime.inbox(patience: 2ms) {
-    (outcome, _) = tasks.all(
-      () => serve(design, edit runtime),
+    (events, _) = tasks.all(
+      () => serve_and_replay(design, edit runtime, 100ms).events(),
       () => {
         read_at(10ms, sensor)
         expect fail_at(20ms, sensor) == 20ms
@@ -128,8 +80,8 @@ test "a failed sensor returns with a later reading, and its timeout counts from 
       },
     )
 
-    expect outcome.returns() == if is_later { [25ms] } else { [] }
-    expect outcome.losses() == if is_later { [20ms, 55ms] } else { [20ms] }
+    expect returns_in(events) == if is_later { [25ms] } else { [] }
+    expect losses_in(events) == if is_later { [20ms, 55ms] } else { [20ms] }
   }
 }
 
@@ -146,16 +98,16 @@ test "a sensor is lost once, whenever and however often it's said to have failed
   (design, sensor) = guarded(30ms)
   var runtime = design.start()
   with Sensors = runtime.inbox(patience: 2ms) {
-    (outcome, _) = tasks.all(
-      () => serve(design, edit runtime),
+    (events, _) = tasks.all(
+      () => serve_and_replay(design, edit runtime, 100ms).events(),
       () => {
         if times[0] > 10ms { read_at(10ms, sensor) }
         for time in times { expect fail_at(time, sensor) == times[0] }
       },
     )
 
-    expect outcome.losses() == [lost_at]
-    expect outcome.emitted.count(((event, _)) => event is :command(_)) == 1
+    expect losses_in(events) == [lost_at]
+    expect commands_in(events).size == 1
   }
 }
 
@@ -165,7 +117,7 @@ test "saying it again gives the first stamp, adds no event and doesn't put the n
   var runtime = design.start()
   with Sensors = runtime.inbox(patience: 2ms, max_ahead: each(1ms, 1s)) {
     (outcome, _) = tasks.all(
-      () => serve(design, edit runtime),
+      () => serve_and_replay(design, edit runtime, 100ms),
       () => {
         read_at(10ms, sensor)
         sleep_until(20ms)
@@ -191,7 +143,7 @@ test "a failure is stamped after its sensor's promise, and closing waits for it"
   var runtime = design.start()
   with Sensors = runtime.inbox(patience: 2ms, batch_reports: each(false, true)) {
     (outcome, _) = tasks.all(
-      () => serve(design, edit runtime),
+      () => serve_and_replay(design, edit runtime, 100ms),
       () => {
         read_at(10ms, sensor)
         Sensors.promise(sensor, 25ms - 1us)
@@ -215,8 +167,8 @@ test "readings and failures that the server gets together are run in order" {
     expect Sensors.inject(sensor, 0us, 7) fails :out_of_order
     expect Sensors.inject_now(sensor, 7) == 1us
     expect Sensors.inject_failure(sensor) == 2us
-    outcome = serve(design, edit runtime)
-    expect outcome.losses() == [0us, 2us] and outcome.returns() == [1us]
+    events = serve_and_replay(design, edit runtime, 100ms).events()
+    expect losses_in(events) == [0us, 2us] and returns_in(events) == [1us]
   }
 }
 
@@ -227,7 +179,7 @@ test "a failure is refused for the first reason that applies, and changes nothin
   var runtime = design.start()
   with Sensors = runtime.inbox(patience: 2ms) {
     (outcome, _) = tasks.all(
-      () => serve(design, edit runtime),
+      () => serve_and_replay(design, edit runtime, 100ms),
       () => {
         read_at(10ms, sensor)
         Sensors.promise(sensor, promised)
@@ -243,8 +195,8 @@ test "a failure is refused for the first reason that applies, and changes nothin
       },
     )
 
-    expect outcome.losses() == if timeout is none { [] } else { [40ms] }
-    expect not outcome.emitted.any(((event, _)) => event is :failed(_)) and outcome.ended_at == 90ms
+    expect losses_in(outcome.events()) == if timeout is none { [] } else { [40ms] }
+    expect not outcome.events().any(event => event is :failed(_)) and outcome.ended_at == 90ms
   }
 }
 
@@ -261,8 +213,8 @@ test "a failed sensor makes no more deadlines miss, and gets back in as after an
   var runtime = design.start()
   with Sensors = runtime.inbox(patience: 2s) {
     Sensors.promise(sensor, 10s - 1us)
-    (outcome, _) = tasks.all(
-      () => serve(design, edit runtime, through: 100s),
+    (events, _) = tasks.all(
+      () => serve_and_replay(design, edit runtime, 100s).events(),
       () => {
         read_at(10s, sensor)
         expect fail_at(20s, sensor) == 20s
@@ -276,10 +228,10 @@ test "a failed sensor makes no more deadlines miss, and gets back in as after an
 
     before_failure = List.filled_by(8, k => 11s + k * 1s)
     if comes_back {
-      expect outcome.returns() == [35s] and outcome.losses() == [20s, 65s]
-      expect outcome.misses().filter(at => at <= 25s) == before_failure
+      expect returns_in(events) == [35s] and losses_in(events) == [20s, 65s]
+      expect misses_in(events).filter(at => at <= 25s) == before_failure
     } else {
-      expect outcome.losses() == [20s] and outcome.misses() == before_failure
+      expect losses_in(events) == [20s] and misses_in(events) == before_failure
     }
   }
 }
@@ -292,7 +244,7 @@ test "a failure that was queued on the bench isn't waited for in service, or dro
   runtime.inject_failure(sensor, 20ms)
   with Sensors = runtime.inbox(patience: forever) {
     if closes { Sensors.close() }
-    outcome = serve(design, edit runtime)
+    outcome = serve_and_replay(design, edit runtime, 100ms)
     expect outcome.timeline() == prompt_loss(20ms)
     expect outcome.ended_at == if closes { 20ms } else { 100ms }
   }

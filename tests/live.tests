@@ -1,9 +1,9 @@
-import reactor { Event, Inbox, Instant, Reading, Runtime, Sensor }
+import reactor { Event, Instant, Reading, Runtime, Sensor }
 import sim
 import tasks
 import ./helpers/designs { IntDesign, Stage, add_multiplier, add_ticker, multiply }
-
-locked port Sensors = Inbox<Int>
+import ./helpers/events { Jammed }
+import ./helpers/serving { Sensors, served }
 
 // One sensor, whose readings are doubled, or negated if that would start over 3 ms late.
 fn doubler() -> (Runtime<Int, Int>, Sensor) {
@@ -18,26 +18,13 @@ fn doubler() -> (Runtime<Int, Int>, Sensor) {
   (design.start(), sensor)
 }
 
-// Returns each command's stamp and value, and the time when it came out.
-fn served(
-  edit runtime: Runtime<Int, Int>,
-  through: Duration = forever,
-) -> List<(Duration, Int, Duration)> {
-  var commands = List<(Duration, Int, Duration)>()
-  runtime.serve(Sensors, through, event => {
-    if event is :command(sent) { commands.push((sent.at, sent.value, Sensors.now())) }
-  })
-
-  commands
-}
-
 test "a reading waits for its time, and one that comes past the deadline takes the fallback" {
   sim.set_max_delay(0ms)
   (started, sensor) = doubler()
   var runtime = started
   with Sensors = runtime.inbox(patience: 10ms) {
     (commands, _) = tasks.all(
-      () => served(edit runtime, 100ms),
+      () => served(edit runtime, 100ms).commands(),
       () => {
         Sensors.inject(sensor, 20ms, 1)
         _ = tasks.sleep(33ms)
@@ -62,7 +49,7 @@ test "a silent sensor holds an instant up for the patience, and is then too late
   with Sensors = runtime.inbox(patience: 10ms) {
     if has_promised { Sensors.promise(silent, 5ms) }
     Sensors.inject(prompt, 5ms, 1)
-    [(_, _, sent_at)] = served(edit runtime, 5ms) else panic("there's one command")
+    [(_, _, sent_at)] = served(edit runtime, 5ms).commands() else panic("there's one command")
     expect if has_promised { sent_at == 5ms } else { 15ms < sent_at <= 16ms }
     expect Sensors.inject(silent, 5ms, 2) fails :too_late
   }
@@ -74,7 +61,7 @@ test "readings that are stamped on arrival all get in, until the inbox is closed
   var runtime = started
   with Sensors = runtime.inbox(patience: 0s) {
     (commands, stamps) = tasks.all(
-      () => served(edit runtime),
+      () => served(edit runtime).commands(),
       () => {
         _ = tasks.sleep(7ms)
         burst = [Sensors.inject_now(sensor, 1), Sensors.inject_now(sensor, 2)]
@@ -98,7 +85,7 @@ test "serving that's interrupted says so, and can go on later with nothing lost"
   with Sensors = runtime.inbox(patience: 0s) {
     Sensors.inject(sensor, 50ms, 1)
     expect tasks.limit_waits(10ms, () => served(edit runtime)) fails tasks.CancelReason(_)
-    expect served(edit runtime, 60ms) == [(50ms, 2, 50ms)]
+    expect served(edit runtime, 60ms).commands() == [(50ms, 2, 50ms)]
   }
 }
 
@@ -110,7 +97,7 @@ test "after a run on the bench, the inbox's clock carries on from there" {
   with Sensors = runtime.inbox(patience: 0s) {
     expect Sensors.inject(sensor, 1h, 1) fails :too_late
     Sensors.inject(sensor, 1h + 2ms, 1)
-    expect served(edit runtime, 1h + 5ms) == [(1h + 2ms, 2, 1h + 2ms)]
+    expect served(edit runtime, 1h + 5ms).commands() == [(1h + 2ms, 2, 1h + 2ms)]
   }
 }
 
@@ -121,7 +108,7 @@ test "closing the inbox doesn't drop a reading that it has accepted" {
   with Sensors = runtime.inbox(patience: forever) {
     Sensors.inject(sensor, 8ms, 1)
     Sensors.close()
-    expect served(edit runtime) == [(8ms, 2, 8ms)]
+    expect served(edit runtime).commands() == [(8ms, 2, 8ms)]
   }
 }
 
@@ -134,7 +121,7 @@ test "a reading that goes straight to an actuator isn't kept waiting for the nex
   with Sensors = runtime.inbox(patience: forever, batch_reports: each(false, true)) {
     Sensors.inject(sensor, 4ms, 1)
     Sensors.promise(sensor, forever)
-    expect served(edit runtime, 5ms) == [(4ms, 1, 4ms)]
+    expect served(edit runtime, 5ms).commands() == [(4ms, 1, 4ms)]
   }
 }
 
@@ -145,7 +132,7 @@ test "nor is one that starts a reaction" {
   with Sensors = runtime.inbox(patience: forever, batch_reports: each(false, true)) {
     Sensors.inject(sensor, 4ms, 1)
     Sensors.promise(sensor, forever)
-    expect served(edit runtime, 5ms) == [(4ms, 2, 4ms)]
+    expect served(edit runtime, 5ms).commands() == [(4ms, 2, 4ms)]
   }
 }
 
@@ -203,7 +190,7 @@ test "once the inbox is closed, nothing waits for a silent sensor" {
   with Sensors = runtime.inbox(patience: 1h) {
     Sensors.inject(prompt, 5ms, 1)
     Sensors.close()
-    expect served(edit runtime) == [(5ms, 1, 5ms)]
+    expect served(edit runtime).commands() == [(5ms, 1, 5ms)]
   }
 }
 
@@ -232,7 +219,8 @@ test "a cancel is noticed in the middle of a backlog, and the rest can be served
     }) fails tasks.CancelReason(_)
 
     expect runtime.finished_through() == 3ms
-    expect served(edit runtime, 30ms).map(((at, _, _)) => at.ms()) == [4, 5, 6, 7, 8, 9, 10]
+    expect served(edit runtime, 30ms).commands().map(((at, _, _)) => at.ms())
+      == [4, 5, 6, 7, 8, 9, 10]
   }
 }
 
@@ -243,7 +231,7 @@ test "closing the inbox doesn't drop a reading that was queued before it was mad
   runtime.inject(sensor, 8ms, 1)
   with Sensors = runtime.inbox(patience: forever) {
     Sensors.close()
-    expect served(edit runtime) == [(8ms, 2, 8ms)]
+    expect served(edit runtime).commands() == [(8ms, 2, 8ms)]
   }
 }
 
@@ -274,7 +262,7 @@ test "an old reading is run if its instant is still open, even after the patienc
   with Sensors = runtime.inbox(patience: 1ms) {
     _ = tasks.sleep(200ms)
     Sensors.inject(sensor, 5ms, 1)
-    expect served(edit runtime, 200ms) == [(5ms, -1, 200ms)]
+    expect served(edit runtime, 200ms).commands() == [(5ms, -1, 200ms)]
     expect Sensors.inject(sensor, 6ms, 2) fails :too_late
   }
 }
@@ -284,14 +272,12 @@ test "an inbox stays open when serving ends, and can be closed and served to the
   (started, sensor) = doubler()
   var runtime = started
   with Sensors = runtime.inbox(patience: 0s) {
-    expect served(edit runtime, 5ms) == []
+    expect served(edit runtime, 5ms).commands() == []
     Sensors.inject(sensor, 8ms, 1)
     Sensors.close()
-    expect served(edit runtime) == [(8ms, 2, 8ms)]
+    expect served(edit runtime).commands() == [(8ms, 2, 8ms)]
   }
 }
-
-data Reported {}
 
 fn break_down(edit _state: Int, edit _now: Instant<Int>) { panic("the reaction broke down") }
 
@@ -307,7 +293,7 @@ test "a reading that causes a panic isn't reported, but its sensor's own copy re
     Sensors.inject(sensor, saved.at, saved.value)
     expect tasks.isolated(() => {
       var runtime = design.start()
-      runtime.serve(Sensors, 1s, _ => fail Reported {})
+      runtime.serve(Sensors, 1s, _ => fail Jammed {})
     }) fails tasks.StopReport { reason: :panic, .. }
 
     expect tasks.isolated(() => {

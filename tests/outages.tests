@@ -1,64 +1,46 @@
 // Serving while a sensor with a timeout falls silent.
 
-import reactor { Event, Inbox, Runtime, Sensor }
+import reactor { Event, Sensor }
 import sim
 import tasks
 import ./helpers/designs { IntDesign, add_bystander, add_guarded_sensor, add_ticker, guarded }
-import ./helpers/events { losses_in, misses_in, replayed, returns_in }
-
-locked port Sensors = Inbox<Int>
-
-fn sleep_until(time: Duration) { _ = tasks.sleep(time - Sensors.now()) }
-
-// A reading that's sent when the clock reads `when`.
-data Sending { when: Duration, stamp: Duration }
-data Outcome { events: List<Event<Int>>, too_late: List<Duration> }
-
-// Returns the stamps that were too late.
-fn send(sensor: Sensor, sendings: [Sending]) -> List<Duration> {
-  var too_late = List<Duration>()
-  for Sending { when, stamp } in sendings {
-    sleep_until(when)
-    for _ in 0..10 { _ = tasks.yield_now() }  // If the server wakes now too, it goes first.
-    Sensors.inject(sensor, stamp, 1) catch :too_late { too_late.push(stamp) }
-  }
-
-  too_late
-}
+import ./helpers/events { losses_in, misses_in, returns_in }
+import ./helpers/serving { Sending, Sensors, read_at, send, serve_and_replay, served, sleep_until }
 
 // Serves a bystander with a patience of 2 s. The only sensor sends a reading at 10 s, and then the
-// `later` ones.
-fn serve_bystander(timeout: Duration?, through: Duration, later: [Sending] = []) -> Outcome {
+// `later` ones. Returns the events, and the stamps that were too late.
+fn serve_bystander(
+  timeout: Duration?,
+  through: Duration,
+  later: [Sending] = [],
+) -> (List<Event<Int>>, List<Duration>) {
   sim.set_max_delay(0ms)
   var design = IntDesign.new()
   add_bystander(edit design)
   sensor = design.sensor(timeout)
-  var runtime = design.start(), events = List<Event<Int>>()
-  (_, too_late) = with Sensors = runtime.inbox(patience: 2s) {
+  var runtime = design.start()
+  with Sensors = runtime.inbox(patience: 2s) {
     Sensors.promise(sensor, 10s - 1us)
     tasks.all(
-      () => runtime.serve(Sensors, through, event => events.push(event)),
+      () => serve_and_replay(design, edit runtime, through).events(),
       () => send(sensor, [Sending { when: 10s, stamp: 10s }] + later),
     )
   }
-
-  expect replayed(design, events, through) == events
-  Outcome { events, too_late }
 }
 
 test "a dead sensor makes others miss their deadlines until it's lost, and no longer" {
-  events = serve_bystander(30s, through: 100s).events
+  (events, _) = serve_bystander(30s, through: 100s)
   expect losses_in(events) == [40s] and misses_in(events) == List.filled_by(30, k => 11s + k * 1s)
 }
 
 test "with no timeout, they miss for as long as it's silent" {
-  events = serve_bystander(none, through: 100s).events
+  (events, _) = serve_bystander(none, through: 100s)
   expect losses_in(events) == [] and misses_in(events) == List.filled_by(90, k => 11s + k * 1s)
 }
 
 test "a reading at the very end of both the timeout and the patience is in time" {
   later = [Sending { when: 42s, stamp: 40s }]
-  Outcome { events, too_late } = serve_bystander(30s, through: 100s, later)
+  (events, too_late) = serve_bystander(30s, through: 100s, later)
   expect too_late == [] and losses_in(events) == [70s]
 }
 
@@ -66,7 +48,7 @@ test "a reading at the very end of both the timeout and the patience is in time"
 test "a meter that lags gets back in with its second reading, if its first was within the patience" {
   (first, gets_in) = each((99.5s, true), (98.5s, true), (98.5s - 1us, false), (97s, false))
   later = [Sending { when: 100.5s, stamp: first }, Sending { when: 110.5s, stamp: 109.5s }]
-  Outcome { events, too_late } = serve_bystander(30s, through: 120s, later)
+  (events, too_late) = serve_bystander(30s, through: 120s, later)
   returns = returns_in(events)
   expect losses_in(events) == [40s]
   if gets_in {
@@ -76,21 +58,6 @@ test "a meter that lags gets back in with its second reading, if its first was w
   }
 }
 
-// Returns each event's kind and stamp, and the time when it came out.
-fn served(edit runtime: Runtime<Int, Int>, through: Duration) -> List<(Text, Duration, Duration)> {
-  var emitted = List<(Text, Duration, Duration)>()
-  runtime.serve(Sensors, through, event => emitted.push(match event {
-    :reading(it) => ("reading", it.at, Sensors.now())
-    :failed(it) => ("failed", it.at, Sensors.now())
-    :lost(it) => ("lost", it.at, Sensors.now())
-    :returned(it) => ("returned", it.at, Sensors.now())
-    :miss(it) => ("miss", it.at, Sensors.now())
-    :command(it) => ("command", it.at, Sensors.now())
-  }))
-
-  emitted
-}
-
 test "a promise doesn't put a loss off, and closing doesn't wait for one" {
   sim.set_max_delay(0ms)
   closes_at = each(35ms, 600ms)
@@ -98,10 +65,9 @@ test "a promise doesn't put a loss off, and closing doesn't wait for one" {
   var runtime = design.start()
   with Sensors = runtime.inbox(patience: 2ms, batch_reports: each(false, true)) {
     (emitted, _) = tasks.all(
-      () => served(edit runtime, forever),
+      () => served(edit runtime).timeline(),
       () => {
-        sleep_until(10ms)
-        Sensors.inject(sensor, 10ms, 1)
+        read_at(10ms, sensor)
         Sensors.promise(sensor, 500ms)
         sleep_until(closes_at)
         Sensors.close()
@@ -123,7 +89,7 @@ test "a sensor that was lost on the bench isn't waited for in service" {
   var runtime = guarded(30ms).0.start()
   runtime.run(30ms, _ => {})
   with Sensors = runtime.inbox(patience: forever) {
-    expect served(edit runtime, 35ms) == [] and Sensors.now() == 35ms
+    expect served(edit runtime, 35ms).timeline() == [] and Sensors.now() == 35ms
   }
 }
 
@@ -139,25 +105,23 @@ fn lagging(stamps: [Duration], lag: Duration) -> List<Sending> {
   stamps.map(stamp => Sending { when: stamp + lag, stamp })
 }
 
+// Returns the events, and the stamps that were too late.
 fn serve_ticking(
   sendings: [Sending],
   timeout: Duration,
   patience: Duration,
   period: Duration,
   through: Duration,
-) -> Outcome {
+) -> (List<Event<Int>>, List<Duration>) {
   sim.set_max_delay(0ms)
   (design, sensor) = ticking(timeout, period)
-  var runtime = design.start(), events = List<Event<Int>>()
-  (_, too_late) = with Sensors = runtime.inbox(patience) {
+  var runtime = design.start()
+  with Sensors = runtime.inbox(patience) {
     tasks.all(
-      () => runtime.serve(Sensors, through, event => events.push(event)),
+      () => serve_and_replay(design, edit runtime, through).events(),
       () => send(sensor, sendings),
     )
   }
-
-  expect replayed(design, events, through) == events
-  Outcome { events, too_late }
 }
 
 // The stamps 10 ms, 20 ms and so on to 100 ms.
@@ -165,7 +129,7 @@ fn stamps_before_outage() -> List<Duration> { List.filled_by(10, k => 10ms + k *
 
 test "a meter that lags by more than its timeout returns after an outage" {
   stamps = stamps_before_outage() + List.filled_by(181, k => 200ms + k * 10ms)
-  Outcome { events, too_late } =
+  (events, too_late) =
     serve_ticking(lagging(stamps, 35ms), timeout: 30ms, patience: 50ms, period: 1ms, through: 2.2s)
   expect returns_in(events) == [240ms] and losses_in(events) == [130ms, 2030ms]
   expect too_late == [200ms, 210ms, 220ms, 230ms]
@@ -173,7 +137,7 @@ test "a meter that lags by more than its timeout returns after an outage" {
 
 test "such a meter also gets in if it's slow to start" {
   stamps = List.filled_by(81, k => 20s + k * 1s)
-  Outcome { events, too_late } =
+  (events, too_late) =
     serve_ticking(lagging(stamps, 4.5s), timeout: 3s, patience: 10s, period: 1s, through: 200s)
   expect returns_in(events) == [25s] and losses_in(events) == [3s, 103s]
   expect too_late == [20s, 21s, 22s, 23s, 24s]
@@ -186,7 +150,7 @@ test "a late reading starts a wait of one timeout from when it came, unless a fa
   var runtime = design.start()
   with Sensors = runtime.inbox(patience: 50ms) {
     (emitted, _) = tasks.all(
-      () => served(edit runtime, 2.2s),
+      () => served(edit runtime, 2.2s).timeline(),
       () => {
         expect send(sensor, lagging(stamps_before_outage(), 35ms)) == []
         sleep_until(220ms)
@@ -221,7 +185,7 @@ test "however a meter lags within the patience, all that it stamps after it's fi
     stamp += (timeout - gap % timeout) * 1ms
   }
 
-  Outcome { events, too_late } =
+  (events, too_late) =
     serve_ticking(sendings, timeout * 1ms, patience * 1ms, period * 1ms, through: stamp)
   expect too_late.all(refused => refused <= sendings[0].when)
   expect returns_in(events).size == 1

@@ -1,11 +1,10 @@
 // A server sleeps through most news. This checks that it never sleeps through any that matters.
 
-import reactor { Event, Inbox, Sensor }
+import reactor { Event, Sensor }
 import sim
 import tasks
 import ./helpers/designs { IntDesign, add_multiplier, add_ticker }
-
-locked port Sensors = Inbox<Int>
+import ./helpers/serving { Sensors }
 
 // The simulator's clock moves in whole milliseconds, and so do these times.
 type Pause = Int where 0 <= it <= 4

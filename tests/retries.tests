@@ -1,18 +1,11 @@
 // Serving an inbox again, with the same runtime or with a copy.
 
-import reactor { Event, Inbox, Runtime, Sensor }
+import reactor { Event, Runtime, Sensor }
 import sim
 import tasks
 import ./helpers/designs { IntDesign, add_ticker }
 import ./helpers/events { Jammed, commands_in, events_through, readings_in }
-
-locked port Sensors = Inbox<Int>
-locked port Reported = Journal { add, all }
-
-type Journal { events: List<Event<Int>> = [] }
-
-fn Journal.add(edit self, event: Event<Int>) { @events.push(event) }
-fn Journal.all(self) -> List<Event<Int>> { @events }
+import ./helpers/serving { Journal, Reported, Sensors }
 
 type IntRuntime = Runtime<Int, Int>
 

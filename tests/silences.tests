@@ -2,13 +2,12 @@
 // shut out a reading that's in time, or let a dead sensor hold anything up for longer than they
 // say.
 
-import reactor { Event, Inbox, Refusal, Sensor }
+import reactor { Refusal, Sensor }
 import sim
 import tasks
 import ./helpers/designs { IntDesign, send_one }
 import ./helpers/events { events_through }
-
-locked port Sensors = Inbox<Int>
+import ./helpers/serving { Sensors, served }
 
 // The simulator's clock moves in whole milliseconds, and so do these times.
 type Pause = Int where 0 <= it <= 4
@@ -142,12 +141,9 @@ fn expect_fair(setup: Setup, steps: [Step]) {
   sim.set_max_delay(0ms)
   batch_reports = each(false, true)
   (design, sensors) = setup.design()
-  var runtime = design.start(), emitted = List<(Event<Int>, Duration)>()
-  (_, log) = with Sensors = runtime.inbox(setup.patience * 1ms, batch_reports) {
-    tasks.all(
-      () => runtime.serve(Sensors, end, event => emitted.push((event, Sensors.now()))),
-      () => play(steps, sensors),
-    )
+  var runtime = design.start()
+  (outcome, log) = with Sensors = runtime.inbox(setup.patience * 1ms, batch_reports) {
+    tasks.all(() => served(edit runtime, end), () => play(steps, sensors))
   }
 
   for k, said in log {
@@ -167,7 +163,7 @@ fn expect_fair(setup: Setup, steps: [Step]) {
     }
   }
 
-  for (event, when) in emitted {
+  for (event, when) in outcome.emitted {
     (at, may_wait) = match event {
       :reading(it) => (it.at, batch_reports)
       :returned(it) => (it.at, batch_reports)
@@ -190,7 +186,7 @@ fn expect_fair(setup: Setup, steps: [Step]) {
     }
   }
 
-  expect emitted.map(((event, _)) => event) == events_through(edit bench, end)
+  expect outcome.events() == events_through(edit bench, end)
 }
 
 test "timeouts shut out no reading that's in time, hold nothing up, and agree with the bench" (

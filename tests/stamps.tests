@@ -1,12 +1,11 @@
 // How far ahead of an inbox's clock a reading may be stamped.
 
-import reactor { Inbox, Refusal, Sensor }
+import reactor { Refusal, Sensor }
 import sim
 import tasks
 import ./helpers/designs { IntDesign }
-import ./helpers/events { commands_in, events_through, replayed }
-
-locked port Sensors = Inbox<Int>
+import ./helpers/events { commands_in, events_through, readings_in, replayed }
+import ./helpers/serving { Sensors, served }
 
 // One sensor, whose readings go straight to an actuator.
 fn meter() -> (IntDesign, Sensor) {
@@ -19,17 +18,13 @@ fn meter() -> (IntDesign, Sensor) {
 test "a wild stamp is refused, and neither silences its sensor nor holds up the close" {
   sim.set_max_delay(0ms)
   (design, sensor) = meter()
-  var runtime = design.start(), reason = "", sent = List<(Duration, Int, Duration)>()
+  var runtime = design.start(), reason = ""
   with Sensors = runtime.inbox(patience: 1ms) {
     Sensors.inject(sensor, 1_800_000_000s, 1) catch refusal { reason = "{refusal}" }
     expect reason == "the reading's stamp is too far ahead of the clock"
     Sensors.inject(sensor, 100ms, 2)
     Sensors.close()
-    runtime.serve(Sensors, emit: event => {
-      if event is :command(it) { sent.push((it.at, it.value, Sensors.now())) }
-    })
-
-    expect sent == [(100ms, 2, 100ms)] and Sensors.now() == 100ms
+    expect served(edit runtime).commands() == [(100ms, 2, 100ms)] and Sensors.now() == 100ms
   }
 }
 
@@ -135,10 +130,10 @@ test "whatever a sensor has sent, it's heard again in a second, and closing take
 ) {
   sim.set_max_delay(0ms)
   (design, sensor) = meter()
-  var runtime = design.start(), ran = List<Duration>()
+  var runtime = design.start()
   with Sensors = runtime.inbox(patience: 1ms) {
-    (_, (accepted, closed_at)) = tasks.all(
-      () => runtime.serve(Sensors, emit: event => if event is :reading(it) { ran.push(it.at) }),
+    (ran, (accepted, closed_at)) = tasks.all(
+      () => readings_in(served(edit runtime).events()),
       () => {
         var stamps = play(steps, sensor)
         _ = tasks.sleep(1001ms)

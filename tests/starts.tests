@@ -1,13 +1,13 @@
 // A reaction can't read a clock or log its start, but a panic shows which of two started first. A
 // test runs a parallel loop in order, as a computer with one free core does.
 
-import reactor { Inbox, Instant, Weight }
+import reactor { Instant, Weight }
 import runtime as process
 import sim
 import tasks
 import ./helpers/designs { IntDesign }
+import ./helpers/serving { Sensors }
 
-locked port Sensors = Inbox<Int>
 locked port Judged = Notes { add, has }
 
 type Notes { reactions: List<Int> = [] }

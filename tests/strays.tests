@@ -1,19 +1,12 @@
 // Handles from another design.
 
-import reactor { Actuator, Component, Inbox, Input, Instant, Output, Reaction, Sensor, Timer }
+import reactor { Actuator, Component, Input, Instant, Output, Reaction, Sensor, Timer }
 import runtime as process
 import sim
 import tasks
 import ./helpers/designs { IntDesign, Stage, idle }
 import ./helpers/events { commands_in, events_through }
-
-locked port Sensors = Inbox<Int>
-locked port Reports = Tally { add, count }
-
-type Tally { events: Int = 0 }
-
-fn Tally.add(edit self) { @events += 1 }
-fn Tally.count(self) -> Int { @events }
+import ./helpers/serving { Journal, Reported, Sensors }
 
 // Whether something panics, and says that a handle isn't this design's.
 fn is_refused<E: Copy>(act: concurrent fn() fails E) -> Bool {
@@ -26,13 +19,13 @@ fn is_refused<E: Copy>(act: concurrent fn() fails E) -> Bool {
 }
 
 fn expect_refused_in_silence(design: IntDesign, threads: Size) {
-  with Reports = Tally {} {
+  with Reported = Journal {} {
     expect is_refused(() => {
       var runtime = design.start(threads)
-      runtime.run(0s, _ => Reports.add())
+      runtime.run(0s, event => Reported.add(event))
     })
 
-    expect Reports.count() == 0
+    expect Reported.all() == []
   }
 }
 
