@@ -1,10 +1,10 @@
-// Handles from another design.
+// Handles that belong to another component, or come from another design.
 
 import reactor { Actuator, Component, Input, Instant, Output, Reaction, Sensor, Timer }
 import runtime as process
 import sim
 import tasks
-import ./helpers/designs { IntDesign, Stage, idle }
+import ./helpers/designs { IntDesign, Stage, add_multiplier, idle, multiply, send_one }
 import ./helpers/events { commands_in, events_through }
 import ./helpers/serving { Journal, Reported, Sensors }
 
@@ -29,7 +29,72 @@ fn expect_refused_in_silence(design: IntDesign, threads: Size) {
   }
 }
 
-fn send_seven(edit _state: Int, edit now: Instant<Int>, output: Output) { now.set(output, 7) }
+type Trespass = nothing | get | latest | age | is_lost | set | is_due
+
+fn trespass(edit _state: Int, edit now: Instant<Int>, how: Trespass, other: Stage, timer: Timer) {
+  match how {
+    :nothing => {}
+    :get => _ = now.get(other.input)
+    :latest => _ = now.latest(other.input)
+    :age => _ = now.age(other.input)
+    :is_lost => _ = now.is_lost(other.input)
+    :set => now.set(other.output, 1)
+    :is_due => _ = now.is_due(timer)
+  }
+}
+
+fn run_trespasser(how: Trespass) {
+  var design = IntDesign.new()
+  other = add_multiplier(edit design, 2)
+  other_timer = design.timer(design.component("clock", 0), 1ms)
+  intruder = design.component("intruder", 0)
+  tick = design.timer(intruder, 1ms)
+  design.reaction(intruder, "pry", trespass(_, _, how, other, other_timer), timers: [tick])
+  var runtime = design.start()
+  runtime.run(0s, _ => {})
+}
+
+test "a reaction can't get round the schedule by using another component's ports" {
+  how = each(Trespass.all)
+  if how == :nothing {
+    expect run_trespasser(how) succeeds
+  } else {
+    expect is_refused(() => run_trespasser(how))
+  }
+}
+
+test "an input of another design is refused, if it would pass for another component's" {
+  var design = IntDesign.new(), other_design = IntDesign.new()
+  (first, second) = (design.component("first", 0), design.component("second", 0))
+  _ = design.input(second, "in")
+  stranger = add_multiplier(edit other_design, 2)
+  expect is_refused(() => {
+    var changed = copy design
+    changed.reaction(first, "pry", multiply(_, _, stranger, 2), inputs: [stranger.input])
+  })
+}
+
+// The stranger's output has the number of the design's own sensor, which wakes an earlier level.
+fn run_with_strange_output() {
+  var design = IntDesign.new(), other_design = IntDesign.new()
+  sensor = design.sensor()
+  stage = add_multiplier(edit design, 2)
+  last = design.component("last", 0)
+  input = design.input(last, "in")
+  design.connect(sensor, stage.input)
+  design.connect(stage.output, input)
+
+  _ = other_design.component("first", 0)
+  stranger = other_design.output(other_design.component("second", 0), "out")
+  design.reaction(last, "send", send_one(_, _, stranger), inputs: [input])
+  var runtime = design.start()
+  runtime.inject(sensor, 0s, 1)
+  runtime.run(0s, _ => {})
+}
+
+test "not even an output of another design can start a reaction twice in an instant" {
+  expect is_refused(run_with_strange_output)
+}
 
 fn relay(edit _state: Int, edit now: Instant<Int>, stage: Stage) {
   now.set(stage.output, now.get(stage.input) else -1)
@@ -47,7 +112,7 @@ test "an output of another design can't pass for a sensor" {
   design.connect(sensor, stage.input)
   design.connect(stage.output, design.actuator("gate"))
   stray = only_output_of_a_design()
-  design.reaction(a, "send", send_seven(_, _, stray), timers: [design.timer(a, none)])
+  design.reaction(a, "send", send_one(_, _, stray), timers: [design.timer(a, none)])
   design.reaction(b, "relay", relay(_, _, stage), timers: [design.timer(b, none)])
   expect_refused_in_silence(design, threads: each(1, 2))
 }
@@ -62,7 +127,7 @@ test "an input of another design can't read another component's" {
   stage = Stage { input: stray, output: design.output(b, "out") }
   design.connect(output, input)
   design.connect(stage.output, design.actuator("gate"))
-  design.reaction(c, "send", send_seven(_, _, output), timers: [design.timer(c, none)])
+  design.reaction(c, "send", send_one(_, _, output), timers: [design.timer(c, none)])
   design.reaction(b, "relay", relay(_, _, stage), timers: [design.timer(b, none)])
   expect_refused_in_silence(design, threads: each(1, 2))
 }
@@ -72,9 +137,9 @@ test "designs that are built alike share their handles" {
   only = design.component("only", 0)
   design.connect(design.output(only, "out"), design.actuator("gate"))
   stray = only_output_of_a_design()
-  design.reaction(only, "send", send_seven(_, _, stray), timers: [design.timer(only, none)])
+  design.reaction(only, "send", send_one(_, _, stray), timers: [design.timer(only, none)])
   var runtime = design.start(threads: each(1, 2))
-  expect commands_in(events_through(edit runtime, 0s)) == [(0s, 7)]
+  expect commands_in(events_through(edit runtime, 0s)) == [(0s, 1)]
 }
 
 // The rest draws two designs, and tries each handle of one in the other. A handle fits if it equals
