@@ -1,3 +1,5 @@
+// Late reactions and their fallbacks.
+
 import reactor { Command, Due, Event, Instant, Miss, Reading }
 import ./helpers/designs { IntDesign, Stage }
 

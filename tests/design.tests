@@ -1,3 +1,5 @@
+// The order of a design's reactions, and which designs are refused.
+
 import reactor { Link }
 import ./helpers/designs { IntDesign, Stage, idle }
 

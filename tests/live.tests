@@ -1,3 +1,5 @@
+// Serving on the clock: waiting for sensors with no timeout, closing the inbox and being canceled.
+
 import reactor { Event, Instant, Reading, Runtime, Sensor }
 import sim
 import tasks

@@ -1,3 +1,5 @@
+// Replaying a recording, and refusing one that doesn't fit.
+
 import bytes
 import reactor { BadRecording, Event, Miss, Reading }
 import ./helpers/designs { IntDesign, Stage, multiply }

@@ -1,3 +1,5 @@
+// Running on the bench: values, delays, timers, readings and reports.
+
 import reactor { Command, Event, Input, Instant, Notice, Output, Reading, Runtime, Timer }
 import ./helpers/designs { IntDesign, Stage, add_multiplier, multiply, send_one }
 import ./helpers/events { Jammed, commands_in, events_through }

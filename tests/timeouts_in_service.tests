@@ -1,4 +1,4 @@
-// Serving while a sensor with a timeout falls silent.
+// Serving while a sensor with a timeout falls silent, and how a meter that lags gets back in.
 
 import reactor { Event, Sensor }
 import sim

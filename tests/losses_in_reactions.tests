@@ -1,4 +1,4 @@
-// What reactions see of a sensor's loss.
+// What reactions see of a sensor's loss, and which reactions it may start.
 
 import reactor { Command, Design, Event, Input, Link, Miss, Notice, Reading }
 import ./helpers/designs { Diary, Sight, idle, look, send_one }

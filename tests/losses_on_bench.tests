@@ -1,4 +1,4 @@
-// When a sensor is lost and when it returns, on the bench and in a replay.
+// When a timeout or a failure loses a sensor, and when it returns, on the bench and in a replay.
 
 import bytes
 import codec
