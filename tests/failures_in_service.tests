@@ -4,10 +4,12 @@ import reactor { Design, Input }
 import sim
 import tasks
 import ./helpers/designs {
-  Diary, IntDesign, Sight, add_bystander, add_guarded_sensor, guarded, look,
+  Diary, IntDesign, Sight, add_bystander, add_guarded_sensor, guarded, idle, look,
 }
 import ./helpers/events { commands_in, losses_in, misses_in, returns_in }
-import ./helpers/serving { Outcome, Sensors, fail_at, read_at, serve_and_replay, sleep_until }
+import ./helpers/serving {
+  Outcome, Sending, Sensors, fail_at, read_at, send, serve_and_replay, served, sleep_until,
+}
 
 // The timeline of a failure, its loss and its command, if they come out at their stamp.
 fn prompt_loss(at: Duration) -> List<(Text, Duration, Duration)> {
@@ -155,6 +157,82 @@ test "a failure is stamped after its sensor's promise, and closing waits for it"
 
     expect outcome.timeline()[1..] == prompt_loss(25ms)
     expect outcome.ended_at == if closes { 25ms } else { 100ms }
+  }
+}
+
+test "closing doesn't wait for a failure's loss to pass through a delay" {
+  sim.set_max_delay(0ms)
+  closes_at = each(25ms, 24ms)
+  var design = IntDesign.new()
+  sensor = add_guarded_sensor(edit design, 30ms, delay: 5ms)
+  var runtime = design.start()
+  with Sensors = runtime.inbox(patience: 2ms) {
+    (outcome, _) = tasks.all(
+      () => serve_and_replay(design, edit runtime),
+      () => {
+        expect fail_at(20ms, sensor) == 20ms
+        sleep_until(closes_at)
+        Sensors.close()
+      },
+    )
+
+    expect outcome.timeline()[..2] == [("failed", 20ms, 20ms), ("lost", 20ms, 20ms)]
+    if closes_at == 25ms {
+      expect outcome.timeline()[2..] == [("command", 25ms, 25ms)]
+    } else {
+      expect outcome.emitted.size == 2 and runtime.next_time() == 25ms
+    }
+  }
+}
+
+test "a stale reading brings a failed sensor back, if its instant is still open" {
+  sim.set_max_delay(0ms)
+  (design, sensor) = guarded(30ms)
+  var runtime = design.start()
+  with Sensors = runtime.inbox(patience: 2ms) {
+    expect Sensors.inject_failure(sensor) == 0ms
+    expect served(edit runtime, 20ms).timeline() == prompt_loss(0ms)
+    sleep_until(90ms)
+    expect Sensors.inject(sensor, 20ms, 7) fails :too_late
+    expect Sensors.inject_failure(sensor) == 0ms
+    expect Sensors.inject(sensor, 21ms, 7) succeeds
+    expect served(edit runtime, 90ms).timeline() == [
+      ("reading", 21ms, 90ms),
+      ("returned", 21ms, 90ms),
+      ("lost", 51ms, 90ms),
+      ("command", 51ms, 90ms),
+    ]
+  }
+}
+
+test "a lagging meter doesn't return if it's said to have failed between all of its readings" {
+  sim.set_max_delay(0ms)
+  keeps_failing = each(true, false)
+  var design = IntDesign.new()
+  (sensor, clock) = (add_guarded_sensor(edit design, 100ms), design.component("clock", 0))
+  design.reaction(clock, "tick", idle, timers: [design.timer(clock, 1ms)])
+  var runtime = design.start()
+  with Sensors = runtime.inbox(patience: 5ms) {
+    (events, too_late) = tasks.all(
+      () => serve_and_replay(design, edit runtime, 70ms).events(),
+      () => {
+        var refused = List<Duration>()
+        for stamp in [20ms, 40ms, 60ms] {
+          if keeps_failing or stamp == 20ms { expect fail_at(stamp - 10ms, sensor) succeeds }
+          refused += send(sensor, [Sending { when: stamp + 2ms, stamp }])
+        }
+
+        refused
+      },
+    )
+
+    failures = events.count(event => event is :failed(_))
+    expect losses_in(events) == [10ms] and commands_in(events) == [(10ms, 1)]
+    if keeps_failing {
+      expect too_late == [20ms, 40ms, 60ms] and failures == 3 and returns_in(events) == []
+    } else {
+      expect too_late == [20ms] and failures == 1 and returns_in(events) == [40ms]
+    }
   }
 }
 

@@ -1,9 +1,9 @@
 // Serving an inbox again, with the same runtime or with a copy.
 
-import reactor { Event, Runtime, Sensor }
+import reactor { Event, Reading, Runtime, Sensor }
 import sim
 import tasks
-import ./helpers/designs { IntDesign, add_ticker }
+import ./helpers/designs { IntDesign, add_ticker, guarded }
 import ./helpers/events { Jammed, commands_in, events_through, readings_in }
 import ./helpers/serving { Journal, Reported, Sensors }
 
@@ -88,6 +88,24 @@ test "a copy that got as far by itself has still missed the inbox's reading" {
     Sensors.inject(sensor, 10ms, 7)
     runtime.serve(Sensors, 100ms, _ => {})
     expect copy_panics(other, 150ms) and Reported.all() == []
+  }
+}
+
+test "serving panics if the runtime was run on the bench past a reading that its inbox holds" {
+  sim.set_max_delay(0ms)
+  bench_end = each(10ms, 9ms)
+  (design, sensor) = guarded(30ms)
+  var runtime = design.start()
+  with Sensors = runtime.inbox(patience: 2ms), Reported = Journal {} {
+    Sensors.inject(sensor, 10ms, 7)
+    runtime.run(bench_end, _ => {})
+    if bench_end == 10ms {
+      sim.allow_panics(1)
+      expect copy_panics(runtime, 20ms) and Reported.all() == []
+    } else {
+      expect not copy_panics(runtime, 20ms)
+      expect Reported.all() == [:reading(Reading { at: 10ms, sensor, value: 7 })]
+    }
   }
 }
 

@@ -84,6 +84,33 @@ test "a promise doesn't put a loss off, and closing doesn't wait for one" {
   }
 }
 
+test "closing with a reading stamped ahead loses another sensor whose timeout ends by then" {
+  sim.set_max_delay(0ms)
+  ahead = each(40ms, 39ms)
+  var design = IntDesign.new()
+  (first, second) = (add_guarded_sensor(edit design, 30ms), design.sensor())
+  var runtime = design.start()
+  with Sensors = runtime.inbox(patience: 2ms) {
+    (outcome, _) = tasks.all(
+      () => serve_and_replay(design, edit runtime),
+      () => {
+        read_at(10ms, first)
+        Sensors.inject(second, ahead, 7)
+        Sensors.close()
+      },
+    )
+
+    expect outcome.timeline()[..2] == [("reading", 10ms, 10ms), ("reading", ahead, ahead)]
+    if ahead == 40ms {
+      expect outcome.timeline()[2..] == [("lost", 40ms, 40ms), ("command", 40ms, 40ms)]
+    } else {
+      expect outcome.emitted.size == 2
+    }
+
+    expect outcome.ended_at == ahead
+  }
+}
+
 test "a sensor that was lost on the bench isn't waited for in service" {
   sim.set_max_delay(0ms)
   var runtime = guarded(30ms).0.start()

@@ -40,14 +40,18 @@ pub fn add_bystander(edit design: IntDesign) {
 }
 
 // Adds a sensor whose loss starts a reaction that sends a command, unless it has no timeout.
-pub fn add_guarded_sensor(edit design: IntDesign, timeout: Duration?) -> Sensor {
+pub fn add_guarded_sensor(
+  edit design: IntDesign,
+  timeout: Duration?,
+  delay: Duration = 0s,
+) -> Sensor {
   (guard, sensor) = (design.component("guard", 0), design.sensor(timeout))
   (input, output) = (design.input(guard, "in"), design.output(guard, "out"))
   if timeout is not none {
     design.reaction(guard, "play_safe", send_one(_, _, output), losses: [input])
   }
 
-  design.connect(sensor, input)
+  design.connect(sensor, input, delay)
   design.connect(output, design.actuator("gate"))
   sensor
 }
