@@ -80,7 +80,6 @@ type Signal = silent | output(Outlet) | sensor | notice | timer(Beat) | delayed(
 data Outlet { name: Text, component: u32 }
 data Beat { first: Int where it >= 0, period: Period? }
 data Delay { source: u32, length: Length }
-type Length = Int where it > 0
 
 // What an input reads until it's connected.
 const silent_signal: u32 = 0

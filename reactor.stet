@@ -16,6 +16,7 @@ import tasks
 import ./engine/agenda { Agenda, Arrival, Period }
 import ./engine/alarm { Alarm }
 import ./engine/gate { Gate }
+import ./engine/length { Length }
 import ./engine/levels
 import ./engine/ready { ReadySet }
 import ./engine/rows { Rows }

@@ -118,7 +118,7 @@ fn Design.check_recording(self, recording: [Event<Value>]) -> Bool fails BadReco
       and every index in 0..bad.index { @fits(recording, index) }
   }
 
-  var admitted = Gate.new(@sensors.size), is_in_order = true, last = 0s
+  var admitted = @new_gate(), is_in_order = true, last = 0s
   for index, event in recording {
     invariant every k in 0..index {
       if stamp_of(recording[k]) is some(it) { it.at.micros() <= admitted.promised[it.sensor.id] }
@@ -138,11 +138,13 @@ fn Design.check_recording(self, recording: [Event<Value>]) -> Bool fails BadReco
     at = match event {
       :reading(Reading { at: stamp, sensor, .. }) | :failed(Notice { at: stamp, sensor }) => {
         if sensor.id >= @sensors.size { fail BadRecording { index, reason: :no_such_sensor } }
-        if event is :failed(_) and @timeouts[sensor.id] is none {
-          fail BadRecording { index, reason: :refused(:no_timeout) }
-        }
-
-        admitted.admit(sensor.id, stamp.micros()) catch refusal {
+        {
+          if event is :failed(_) {
+            admitted.admit_failure(sensor.id, stamp.micros())
+          } else {
+            admitted.admit(sensor.id, stamp.micros())
+          }
+        } catch refusal {
           fail BadRecording { index, reason: :refused(refusal) }
         }
 

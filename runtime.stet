@@ -83,9 +83,10 @@ pub fn Design.start(self, threads: Size = 1, judge_together: Bool = false) -> Ru
 
   (schedule, signals, agenda) = @schedule(threads)
   states = @components.map(component => component.state)
-  gate = Gate.with_timeouts(@timeouts.map(timeout => timeout?.length))
-  Runtime { schedule, threads, judge_together, states, signals, agenda, gate }
+  Runtime { schedule, threads, judge_together, states, signals, agenda, gate: @new_gate() }
 }
+
+fn Design.new_gate(self) -> Gate { Gate.new(@timeouts.map(timeout => timeout?.length)) }
 
 pub fn Runtime.state(self, component: Component) -> read State {
   check_handle(component.id < @states.size)

@@ -1,5 +1,5 @@
 fn gate_with(promises: [Int]) -> Gate {
-  var gate = Gate.new(promises.size)
+  var gate = Gate.new(List.filled(promises.size, none))
   for sensor, through in promises { gate.promise(sensor, through) }
   gate
 }
@@ -36,7 +36,7 @@ test "a server doesn't wake in the hope of a sensor that's overdue" {
 }
 
 test "a server wakes when a laggard's timeout and patience have passed, and then leaves it out" {
-  var gate = Gate.with_timeouts([5000, none])
+  var gate = Gate.new([5000, none])
   var alarm = Alarm.plan(gate, now: 6000, patience: 2000, next: 6000, next_active: 6000)
   expect alarm.time == 7001 and alarm.laggards == 2
   gate.seal(5000)

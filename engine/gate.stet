@@ -1,4 +1,8 @@
-// Decides which readings may still come in. Times are in microseconds.
+// Decides which readings and failures may still come in, and which instants may run. Each depends
+// on the other, since an instant waits for the sensors that could still add to it, and nothing can
+// be added once it may have run. Times are in microseconds.
+
+import ./length { Length }
 
 // Instants up to `sealed` may have run, so no reading can be added to them. Each sensor has also
 // promised not to send another reading for a time up to its entry in `promised`. Its entry in
@@ -24,8 +28,6 @@ pub type Gate {
     @sealed >= old @sealed and @promised.size == old @promised.size and @timeouts == old @timeouts
   }
 
-pub type Length = Int where it > 0
-
 pub type Refusal =
   | too_late       // Its instant may already have run.
   | out_of_order   // Its sensor has already sent, or ruled out, a reading at that time or later.
@@ -45,14 +47,8 @@ Refusal is Shown {
   }
 }
 
-pub fn Gate.new(sensor_count: Size) -> Gate {
-  claim result.sealed == -1 and result.promised.size == sensor_count
-  claim every through in result.promised { through == -1 }
-
-  Gate.with_timeouts(List.filled(sensor_count, none))
-}
-
-pub fn Gate.with_timeouts(take timeouts: List<Length?>) -> Gate {
+// There's an entry in `timeouts` for each sensor.
+pub fn Gate.new(take timeouts: List<Length?>) -> Gate {
   claim result.sealed == -1 and result.timeouts == timeouts
   claim every through in result.promised { through == -1 }
   claim every stamp in result.failed_at { stamp is none }
@@ -78,7 +74,7 @@ pub fn Gate.admit(edit self, sensor: Size, at: Int, latest: Int = Int.max_value(
 }
 
 // A failure takes up its stamp as a reading would.
-pub fn Gate.admit_failure(edit self, sensor: Size, at: Int, latest: Int = Int.max_value())
+pub inline fn Gate.admit_failure(edit self, sensor: Size, at: Int, latest: Int = Int.max_value())
     fails Refusal {
   require sensor < @promised.size
 
@@ -134,7 +130,7 @@ pub spec fn Gate.has_failed(self, sensor: Int) -> Bool {
 }
 
 // The stamp of that failure.
-pub fn Gate.standing_failure(self, sensor: Size) -> Int? {
+pub inline fn Gate.standing_failure(self, sensor: Size) -> Int? {
   require sensor < @promised.size
 
   if @failed_at[sensor] == @promised[sensor] { @failed_at[sensor] } else { none }
@@ -175,7 +171,8 @@ pub proof fn holding_up_is_waiting(gate: Gate, sensor: Int, at: Int, past: Int) 
   }
 }
 
-// The last instant that waits for a sensor, if it has a timeout and hasn't failed.
+// If a sensor has a timeout, no instant after this one waits for it. A failure ends that wait
+// sooner, which is left to the caller.
 pub inline fn Gate.last_awaited(self, sensor: Size) -> Int? {
   @timeouts[sensor].map(timeout => max(@promised[sensor], @came_late_at[sensor]) + timeout)
 }
@@ -185,7 +182,7 @@ pub inline fn Gate.is_behind(self, sensor: Size, at: Int, past: Int = -1) -> Boo
 
   if @promised[sensor] >= at { return false }
   last = @last_awaited(sensor) else return true
-  last > max(@sealed, past) and @failed_at[sensor] != @promised[sensor]
+  last > max(@sealed, past) and @standing_failure(sensor) is none
 }
 
 // Whether no sensor that's still waited for can have more to say about a time.

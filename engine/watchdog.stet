@@ -5,8 +5,10 @@
 // the readings, however long a timeout is. A failure leaves the check there too, to be dropped when
 // it comes first, or used again if the sensor has returned by then.
 
+import ./length { Length }
+
 // The signals say when its sensor is said to have failed, when it's lost, and when it returns.
-pub data Timeout { length: Int where it > 0, failure: u32, loss: u32, comeback: u32 }
+pub data Timeout { length: Length, failure: u32, loss: u32, comeback: u32 }
 
 // `heard_at` is the stamp of a sensor's last reading, or zero before its first.
 pub data Watch { timeout: Timeout, heard_at: Int = 0, is_lost: Bool = false }
