@@ -7,7 +7,9 @@
 
 pub module
 
-part design, dispatch, instant, jobs, live, order, replay, runtime, schedule, teams, wakes
+part design, order, teams, jobs, wakes, schedule  // From a design to its schedule
+part runtime, instant, dispatch, replay           // Running it
+part inbox, handover, serve                       // Running it on the clock
 part proofs/dispatch, proofs/order, proofs/teams, proofs/wakes
 
 import bytes { Bytes }
@@ -20,6 +22,7 @@ import ./engine/length { Length }
 import ./engine/levels
 import ./engine/ready { ReadySet }
 import ./engine/rows { Rows }
+import ./engine/sleep { time_to_sleep }
 import ./engine/watchdog { Timeout, Watch }
 import ./engine/waves
 

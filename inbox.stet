@@ -1,4 +1,4 @@
-// Running in step with the clock, on readings that other threads send.
+// The inbox, and the calls that sensor threads make on it. The server's are in handover.stet.
 
 part of reactor
 
@@ -289,179 +289,4 @@ pub fn Inbox.close(edit self) uses Clock, tasks {
 
 fn announce(edit has_news: Bool, news: tasks.Notify) {
   if not replace(edit has_news, true) { news.wake_all() }
-}
-
-// Every message for the instants up to `sealed` is in this delivery or an earlier one. Serving
-// stops at `end`.
-data Delivery<Value> { messages: List<Message<Value>>, sealed: Duration, end: Duration }
-
-// How far a runtime has got, and how many of an inbox's rounds it has served.
-data Progress { rounds: Size, finished_through: Duration, owes_events: Bool }
-
-// Returns a delivery and the number of rounds with it, or none if the runtime has missed a round. A
-// round counts from its start, so no other runtime can repeat it, however it ends.
-internal fn Inbox.deliver_to(
-  edit self,
-  runtime: Progress,
-  through: Duration,
-) -> (Delivery<Value>, Size)? uses Clock {
-  claim (result is none) == (runtime.rounds != old @rounds)
-
-  // Once anything has been handed out, a copy of the runtime as it was has too few rounds.
-  claim if result is some((delivery, rounds)) {
-    is_idle = (old @messages).is_empty()
-      and delivery.sealed <= runtime.finished_through
-      and not runtime.owes_events
-    rounds == @rounds
-      and rounds == runtime.rounds + Int(not is_idle)
-      and last Inbox<Value>.deliver returned delivered
-      and identical(delivery, delivered)
-  } else {
-    identical(self, old self)
-  }
-
-  if runtime.rounds != @rounds { return none }
-  delivery = @deliver(through)
-  if runtime.owes_events
-      or delivery.sealed > runtime.finished_through
-      or not delivery.messages.is_empty() {
-    @rounds += 1
-  }
-
-  (delivery, @rounds)
-}
-
-// Sealing and handing over are one step under the lock, so no reading can slip in between them.
-fn Inbox.deliver(edit self, through: Duration) -> Delivery<Value> uses Clock {
-  claim identical(result.messages, old @messages) and @messages.is_empty()
-  claim result.sealed.micros() <= @gate.sealed and result.sealed <= result.end
-  claim result.end == min(@closes_at else through, through)
-
-  // No instant is sealed before its time, or while it waits for a sensor within its patience.
-  claim last Timebase.now returned now and every at in old @gate.sealed + 1..@gate.sealed + 1 {
-    at <= now.micros()
-      and (at + @patience < now.micros()
-        or every sensor in 0..@gate.promised.size { not @gate.waits_for(sensor, at) })
-  }
-
-  // Nor is one held back once its time has come, unless the first that's open is waiting like that.
-  claim last Timebase.now returned now and every at in 0..min(now, result.end).micros() + 1 {
-    at <= result.sealed.micros()
-      or (@gate.sealed < at
-        and now.micros() <= @gate.sealed + 1 + @patience
-        and any sensor in 0..@gate.promised.size { @gate.waits_for(sensor, @gate.sealed + 1) })
-  }
-
-  end = min(@closes_at else through, through)
-  @gate.seal(min(@gate.last_runnable(@now().micros(), @patience), end.micros()))
-  (@has_news, @alarm) = (false, Alarm.off())
-  Delivery { messages: replace(edit @messages, []), sealed: min(@gate.sealed * 1us, end), end }
-}
-
-// Sets the alarm for a server that has nothing due before `next`, and nothing but quiet readings
-// before `next_active`. Returns how long it may sleep, unless there's news.
-internal fn Inbox.set_alarm(edit self, next: Duration, next_active: Duration) -> Duration
-    uses Clock {
-  require next <= next_active
-
-  // The server sleeps through neither its own work nor any news that came while it was busy.
-  claim if old @has_news {
-    result == 0s
-  } else {
-    @alarm.is_in_time(@gate, @patience, next_active.micros(), next_active.micros())
-      and @alarm.is_in_time(@gate, @patience, next.micros(), next.micros() + 1000)
-      and last Timebase.now returned now
-      and result <= max(@alarm.time * 1us - now, 0s)
-  }
-
-  if @has_news { return 0s }
-
-  // The server hasn't seen the readings that have come since its last delivery. With no news,
-  // there's no failure among them.
-  var first = next, first_active = next_active
-  for k, reading in @messages {
-    invariant first <= next and first_active <= next_active
-    invariant every seen in @messages[..k] {
-      first <= seen.at and (@is_quiet.get(seen.sensor.id) == true or first_active <= seen.at)
-    }
-
-    first = min(first, reading.at)
-    if not @is_quiet[reading.sensor.id] { first_active = min(first_active, reading.at) }
-  }
-
-  now = @now()
-  @alarm = Alarm.plan(@gate, now.micros(), @patience, first.micros(), first_active.micros())
-  @alarm.time * 1us - now
-}
-
-internal fn Inbox.clock_and_news(self) -> (Timebase, tasks.Notify) { (@timebase, @news) }
-internal fn Inbox.quiet_sensors(self) -> List<Bool> { @is_quiet }
-
-// Runs each instant when its time has come, with the readings from `inbox`, until `through` or
-// until the inbox is closed. Readings with stamps after `through` stay queued, some of them in the
-// inbox, so go on with the same one. It fails if its task is canceled, and `finished_through` then
-// says how far it got.
-//
-// Go on with the runtime that last served the inbox, or a copy that was made of it since. One that
-// has missed any of what was served from the inbox panics, before it runs or reports anything.
-pub fn Runtime.serve<State: Owned + Copy, Value: Owned + Copy, E>(
-  edit self,
-  inbox: port Inbox<Value>,
-  through: Duration = forever,
-  emit: fn(Event<Value>) fails E,
-) fails tasks.CancelReason | E uses Clock, tasks {
-  (clock, news) = inbox.clock_and_news()
-  is_quiet = inbox.quiet_sensors()
-  loop {
-    progress = Progress {
-      rounds: @rounds.get(news) else 0,
-      finished_through: @finished_through(),
-      owes_events: @owes_events(),
-    }
-
-    (delivery, rounds) = inbox.deliver_to(progress, through)
-      else panic("a runtime has missed what was already served from its inbox")
-    @rounds[news] = rounds
-    for Message { at, sensor, value } in delivery.messages {
-      {
-        if value is some(it) { @inject(sensor, at, it) } else { @inject_failure(sensor, at) }
-      } catch _ {
-        panic("a runtime was run or given readings apart from its inbox")
-      }
-    }
-
-    // A backlog is run an instant at a time, so that a cancel is noticed.
-    loop {
-      next = min(@next_time() else delivery.sealed, delivery.sealed)
-      @run_with_deadlines(next, due => clock.now() - due.at > due.deadline, emit)
-      if not tasks.yield_now() and tasks.cancel_reason() is some(reason) { fail reason }
-      if next == delivery.sealed { break }
-    }
-
-    if delivery.sealed == delivery.end { return }
-    next = min(@next_time() else delivery.end, delivery.end)
-    next_active = @agenda.next_time_without(is_quiet).map(at => at * 1us)
-    wait = inbox.set_alarm(next, min(next_active else delivery.end, delivery.end))
-    if wait > 0s {
-      _ = tasks.cancel_on_wake(news, () => tasks.sleep(time_to_sleep(wait)))
-    }
-  }
-}
-
-// Linux ends a short sleep about this much later than it was asked to.
-const timer_slack = 50us
-
-// A server that wakes too soon just sleeps again. So a long sleep stops short of the end of `wait`,
-// and leaves the rest to a precise one.
-fn time_to_sleep(wait: Duration) -> Duration {
-  require wait > 0s
-
-  claim 0s < result <= wait and result > wait - wait / 200 - 1100us
-
-  // Only a sleep of under a millisecond is precise. A longer one may be put off by a millisecond to
-  // share another task's wakeup, and Linux stretches it by up to half a percent.
-  claim result < 1ms or result + 1ms + result / 200 <= wait
-
-  aim = if wait > timer_slack { wait - timer_slack } else { wait }
-  if aim < 1ms { aim } else { max(aim - 1ms - aim / 200, 999us) }
 }
