@@ -166,27 +166,20 @@ pub fn Inbox.inject(edit self, sensor: Sensor, at: Duration, take value: Value) 
 
   check_handle(sensor.id < @gate.promised.size)
   if @closes_at is not none { fail :closed }
-  (before, now) = (@gate.promised[sensor.id], @now())
-  @gate.admit(
-    sensor.id,
-    at.micros(),
-    latest: min(now + @max_ahead, forever).micros(),
-  ) catch refusal {
-    is_in_patience = now.micros() <= at.micros() + @patience
-    if refusal == :too_late and is_in_patience and @gate.timeouts[sensor.id] is not none {
-      @promise(sensor, at)
-      @gate.note_late_reading(sensor.id, at.micros(), now.micros())
-    }
 
-    fail refusal
+  // The gate refuses a lagging reading too, but its sensor's later ones will be waited for.
+  now = @now()
+  if @gate.is_lagging(sensor.id, at.micros(), now.micros(), @patience) {
+    @wait_for_lagging(sensor, at, now)
   }
 
-  @messages.push(Message { at, sensor, value: some(value) })
-  @latest_stamp = max(@latest_stamp, at)
-  if @alarm.rings_for_promise(before, at.micros())
-      or @alarm.rings_for_reading(at.micros(), @is_quiet[sensor.id]) {
-    announce(edit @has_news, @news)
-  }
+  @accept(Message { at, sensor, value: some(value) }, now)
+}
+
+// Lets a lagging meter back in. Its reading counts as a promise, and starts a wait for its sensor.
+fn Inbox.wait_for_lagging(edit self, sensor: Sensor, at: Duration, now: Duration) uses tasks {
+  @promise(sensor, at)
+  @gate.note_late_reading(sensor.id, at.micros(), now.micros())
 }
 
 // Stamps a reading with the present, or the first time after it that's open to its sensor, and
@@ -254,14 +247,32 @@ pub fn Inbox.inject_failure(edit self, sensor: Sensor) -> ignorable Duration fai
   if @gate.standing_failure(sensor.id) is some(stamp) { return stamp * 1us }
 
   now = @now()
-  stamp = @gate.first_open_time(sensor.id, now.micros())
-  @gate.admit_failure(sensor.id, stamp, latest: min(now + @max_ahead, forever).micros())
-
-  at = stamp * 1us
-  @messages.push(Message { at, sensor, value: none })
-  @latest_stamp = max(@latest_stamp, at)
-  announce(edit @has_news, @news)
+  at = @gate.first_open_time(sensor.id, now.micros()) * 1us
+  @accept(Message { at, sensor, value: none }, now)
   at
+}
+
+// Queues a message if the gate admits it, and tells the server if that can't wait for its alarm.
+inline fn Inbox.accept(edit self, take message: Message<Value>, now: Duration) fails Refusal
+    uses tasks {
+  proved require @closes_at is none
+
+  (sensor, stamp, is_failure) = (message.sensor.id, message.at.micros(), message.value is none)
+  before = @gate.promised[sensor]
+  latest = min(now + @max_ahead, forever).micros()
+  if is_failure {
+    @gate.admit_failure(sensor, stamp, latest)
+  } else {
+    @gate.admit(sensor, stamp, latest)
+  }
+
+  @latest_stamp = max(@latest_stamp, message.at)
+  @messages.push(message)
+  if is_failure
+      or @alarm.rings_for_promise(before, stamp)
+      or @alarm.rings_for_reading(stamp, @is_quiet[sensor]) {
+    announce(edit @has_news, @news)
+  }
 }
 
 // Promises that a sensor has no more readings up to and including `through`, so that those instants

@@ -115,8 +115,15 @@ pub fn Gate.promise(edit self, sensor: Size, through: Int) {
   @promised[sensor] = max(@promised[sensor], through)
 }
 
-// Notes that a reading which came at `now` was too late, but within the patience. Any time up to
-// `now` may have been sealed, so the wait for its sensor has to count from then, and not from `at`.
+// Whether a reading that comes at `now` is too late although it's within the patience, and is from
+// a sensor with a timeout. Instants may have stopped waiting for such a sensor, and all of its
+// readings would then be too late, unless one of them started another wait.
+pub inline fn Gate.is_lagging(self, sensor: Size, at: Int, now: Int, patience: Size) -> Bool {
+  at <= @sealed and now <= at + patience and @timeouts[sensor] is not none
+}
+
+// Starts that wait, unless the reading is stamped no later than a failure. Any time up to `now` may
+// have been sealed, so the wait has to count from then, and not from `at`.
 pub fn Gate.note_late_reading(edit self, sensor: Size, at: Int, now: Int) {
   require sensor < @promised.size
 
