@@ -2,6 +2,16 @@
 
 part of reactor
 
+// Tells one inbox from another. It wraps the inbox's `news`, since no two Notifys are equal.
+data InboxId { news: tasks.Notify }
+
+// What a server needs to know of an inbox. None of it changes, so it's asked for just once.
+data InboxFacts { id: InboxId, clock: Timebase, news: tasks.Notify, is_quiet: List<Bool> }
+
+internal fn Inbox.facts(self) -> InboxFacts {
+  InboxFacts { id: InboxId { news: @news }, clock: @timebase, news: @news, is_quiet: @is_quiet }
+}
+
 // Every message for the instants up to `sealed` is in this delivery or an earlier one. Serving
 // stops at `end`.
 data Delivery<Value> { messages: List<Message<Value>>, sealed: Duration, end: Duration }
@@ -87,23 +97,20 @@ internal fn Inbox.set_alarm(edit self, next: Duration, next_active: Duration) ->
 
   if @has_news { return 0s }
 
-  // The server hasn't seen the readings that have come since its last delivery. With no news,
+  // The server hasn't seen the messages that have come since its last delivery. With no news,
   // there's no failure among them.
   var first = next, first_active = next_active
-  for k, reading in @messages {
+  for k, message in @messages {
     invariant first <= next and first_active <= next_active
     invariant every seen in @messages[..k] {
       first <= seen.at and (@is_quiet.get(seen.sensor.id) == true or first_active <= seen.at)
     }
 
-    first = min(first, reading.at)
-    if not @is_quiet[reading.sensor.id] { first_active = min(first_active, reading.at) }
+    first = min(first, message.at)
+    if not @is_quiet[message.sensor.id] { first_active = min(first_active, message.at) }
   }
 
   now = @now()
   @alarm = Alarm.plan(@gate, now.micros(), @patience, first.micros(), first_active.micros())
   @alarm.time * 1us - now
 }
-
-internal fn Inbox.clock_and_news(self) -> (Timebase, tasks.Notify) { (@timebase, @news) }
-internal fn Inbox.quiet_sensors(self) -> List<Bool> { @is_quiet }

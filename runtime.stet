@@ -31,11 +31,9 @@ pub type Runtime<State: Owned + Copy, Value: Owned + Copy> {
   signals: Signals<Value>,
   agenda: Agenda<Value>,
   gate: Gate,
-  next_report: Size? = none,        // The first block that has an event to emit
-  started: Turns = proof_only([]),  // The reactions that have started at the latest instant
-
-  // How many rounds it has served of each inbox. An inbox is known by its `news`, which is unique.
-  rounds: Map<tasks.Notify, Size> = Map(),
+  next_report: Size? = none,           // The first block that has an event to emit
+  started: Turns = proof_only([]),     // The reactions that have started at the latest instant
+  rounds: Map<InboxId, Size> = Map(),  // How many it has served of each inbox
 
   // Scratch space for one level, which is kept so that it needn't be allocated each time.
   batch: List<u32> = [],
