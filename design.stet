@@ -38,7 +38,7 @@ pub type Design<State: Owned + Copy, Value: Owned + Copy> {
   // A loss is never taken for an output, or for silence.
   claim @timeouts.size == @sensors.size and @signals.get(silent_signal) is some(:silent)
   claim every timeout in @timeouts {
-    if timeout is some(it) { @signals.get(it.loss) is some(:notice) }
+    if timeout is some(it) { @signals.get(it.loss_signal) is some(:notice) }
   }
   claim every input in @inputs {
     @signals.get(input.loss) is some(:silent | :notice | :delayed(_))
@@ -149,9 +149,9 @@ pub fn Design.sensor(edit self, timeout: Duration? = none) -> Sensor {
   stored = timeout.map(length => {
     Timeout {
       length: length.micros(),
-      failure: @add_signal(:notice),
-      loss: @add_signal(:notice),
-      comeback: @add_signal(:notice),
+      failure_signal: @add_signal(:notice),
+      loss_signal: @add_signal(:notice),
+      return_signal: @add_signal(:notice),
     }
   })
 
@@ -273,7 +273,7 @@ pub fn Design.connect(edit self, from: any Source, to: any Destination, delay: D
     if from.as_start() is :sensor(sensor)
         and @timeouts.get(sensor.id) is some(some(timeout))
         and to.as_end() is :input(_) {
-      @is_delayed(got, timeout.loss, delay)
+      @is_delayed(got, timeout.loss_signal, delay)
     } else {
       got == old @inlet(to.as_end()).loss
     }
@@ -286,7 +286,7 @@ pub fn Design.connect(edit self, from: any Source, to: any Destination, delay: D
   signal = @delayed_signal(@signal_at(start), delay)
   @inlet(end).signal = signal
   if start is :sensor(sensor) and @timeouts[sensor.id] is some(timeout) and end is :input(_) {
-    loss = @delayed_signal(timeout.loss, delay)
+    loss = @delayed_signal(timeout.loss_signal, delay)
     @inlet(end).loss = loss
   }
 }

@@ -292,14 +292,7 @@ inline fn Runtime.report<State: Owned + Copy, Value: Owned + Copy, E>(
       })
     } else if block >= @schedule.first_notice_block {
       first = (block - @schedule.first_notice_block) * 64
-      @signals.ready.drain(block, position => {
-        notice = Notice { at, sensor: Sensor { id: u32((first + position) / 3) } }
-        emit(match (first + position) % 3 {
-          0 => :failed(notice)
-          1 => :lost(notice)
-          else => :returned(notice)
-        })
-      })
+      @signals.ready.drain(block, position => { emit(notice_event<Value>(first + position, at)) })
     } else {
       first = (block - @schedule.first_reading_block) * 64
       @signals.ready.drain(block, position => {

@@ -117,14 +117,6 @@ fn Design.may_be_lost_soon(self, sensor: Size) -> Bool {
   @timeouts.get(sensor) is some(some(timeout)) and timeout.length < alarm.quiet_slack
 }
 
-// Each sensor has three signals here: those of its failure, its loss and its return.
-fn Design.notice_signals(self) -> List<u32> {
-  List.filled_by(@timeouts.size * 3, k => {
-    timeout = @timeouts[k / 3] else return silent_signal
-    [timeout.failure, timeout.loss, timeout.comeback][k % 3]
-  })
-}
-
 // Whether it has a loop, or a reaction that's started by a loss which can't happen.
 spec fn Design.is_faulty(self) -> Bool {
   (any path: List<Size> { @is_loop(path) })

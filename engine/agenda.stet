@@ -245,7 +245,7 @@ fn take_watched<Value: Owned>(
 
     proof first_head_is_earliest(readings)
     readings.take_first_lane(now, lane, (_, take value) => arrive(sensor_signals[lane], value))
-    if watchdog.hear(lane, now) is some(comeback) { arrive(comeback, none) }
+    if watchdog.hear(lane, now) is some(return_signal) { arrive(return_signal, none) }
   }
 
   proof first_head_is_earliest(readings)

@@ -37,7 +37,7 @@ test "a queue that has run dry can be used again, and a timer with no period end
 
 test "a loss is due by itself, unless its sensor has a reading at that very instant" {
   var agenda = Agenda<Text>.new([4])
-  agenda.add_timeout(0, Timeout { length: 30, failure: 7, loss: 5, comeback: 6 })
+  agenda.add_timeout(0, Timeout { length: 30, failure_signal: 7, loss_signal: 5, return_signal: 6 })
   agenda.add_reading(0, 30, "a")
   agenda.add_reading(0, 61, "b")
   expect agenda.next_instant() == (30, [(4, "a")])
@@ -50,7 +50,7 @@ test "a loss is due by itself, unless its sensor has a reading at that very inst
 
 test "a failure is due even if its sensor's readings are left out" {
   var agenda = Agenda<Text>.new([4])
-  agenda.add_timeout(0, Timeout { length: 30, failure: 7, loss: 5, comeback: 6 })
+  agenda.add_timeout(0, Timeout { length: 30, failure_signal: 7, loss_signal: 5, return_signal: 6 })
   agenda.add_reading(0, 10, "a")
   agenda.add_failure(0, 20)
   agenda.add_reading(0, 25, "b")

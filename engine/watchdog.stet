@@ -4,11 +4,13 @@
 // check where it is, and it's only moved on once it comes first. So the memory doesn't grow with
 // the readings, however long a timeout is. A failure leaves the check there too, to be dropped when
 // it comes first, or used again if the sensor has returned by then.
+//
+// Failures wait for their stamps in a heap of their own, where a sensor may have any number.
 
 import ./length { Length }
 
 // The signals say when its sensor is said to have failed, when it's lost, and when it returns.
-pub data Timeout { length: Length, failure: u32, loss: u32, comeback: u32 }
+pub data Timeout { length: Length, failure_signal: u32, loss_signal: u32, return_signal: u32 }
 
 // `heard_at` is the stamp of a sensor's last reading, or zero before its first.
 pub data Watch { timeout: Timeout, heard_at: Int = 0, is_lost: Bool = false }
@@ -17,9 +19,9 @@ pub type Watchdog {
   pub readonly watches: List<Watch?> = [],
   has_check: List<Bool> = [],
   checks: Heap<Check> = Heap(),
-  failures: Heap<Check> = Heap(),  // Those whose time hasn't come
+  failures: Heap<Failure> = Heap(),  // Those whose time hasn't come
 }
-  claim is_heap(@checks.items(), is_sooner) and is_heap(@failures.items(), is_sooner)
+  claim is_heap(@checks.items(), is_sooner) and is_heap(@failures.items(), fails_sooner)
   claim @has_check.size == @watches.size
   claim every failure in @failures.items() { @watch(failure.sensor) is not none }
 
@@ -37,9 +39,11 @@ pub type Watchdog {
   // However many readings and failures there have been, no sensor has more than that one check.
   claim @checks.size == @has_check.count(has_check => has_check)
 
-data Check { at: Int, sensor: u32 }
+data Check { at: Int, sensor: u32 }  // When to look whether a sensor's timeout has ended
+data Failure { at: Int, sensor: u32 }
 
 fn is_sooner(a: Check, b: Check) -> Bool { a.at < b.at }
+fn fails_sooner(a: Failure, b: Failure) -> Bool { a.at < b.at }
 
 pub fn Watchdog.new() -> Watchdog { Watchdog {} }
 
@@ -69,14 +73,14 @@ pub fn Watchdog.add_failure(edit self, sensor: u32, at: Int) {
     }
   }
 
-  @failures.push(Check { at, sensor }, is_sooner)
+  @failures.push(Failure { at, sensor }, fails_sooner)
 }
 
 // Notes a reading. If its sensor was lost, this returns the signal of its return.
 pub inline fn Watchdog.hear(edit self, sensor: u32, now: Int) -> u32? {
   claim if old @watch(sensor) is some(before) {
     @watch(sensor) == Watch { timeout: before.timeout, heard_at: now, is_lost: false }
-      and result == if before.is_lost { some(before.timeout.comeback) } else { none }
+      and result == if before.is_lost { some(before.timeout.return_signal) } else { none }
   } else {
     @watch(sensor) is none and result is none
   }
@@ -94,7 +98,7 @@ pub inline fn Watchdog.hear(edit self, sensor: u32, now: Int) -> u32? {
     @checks.push(Check { at: now + watch.timeout.length, sensor }, is_sooner)
   }
 
-  watch.timeout.comeback
+  watch.timeout.return_signal
 }
 
 // Passes on the signal of each failure and loss that's due at `now`, and returns when the next one
@@ -130,7 +134,7 @@ inline fn Watchdog.take_failures(edit self, now: Int, arrive: fn(u32)) {
   claim @has_failures_after(now, old self)
     and every failure in @failures.items() { failure.at > now }
 
-  while @failures.peek() is some(Check { at, sensor }) and at == now {
+  while @failures.peek() is some(Failure { at, sensor }) and at == now {
     invariant every left in @failures.items() { left.at >= now and old @failures.items().has(left) }
     invariant every queued in old @failures.items() {
       @failures.items().has(queued) or (queued.at == now and @watch(queued.sensor)?.is_lost == true)
@@ -141,10 +145,10 @@ inline fn Watchdog.take_failures(edit self, now: Int, arrive: fn(u32)) {
         or @watch(each) == (old @watch(each)).map(watch => watch.lost_if(old @fails_at(each, now)))
     }
 
-    @failures.pop(is_sooner)
+    @failures.pop(fails_sooner)
     edit watch = @watches[sensor] else panic("a sensor that fails has a timeout")
-    arrive(watch.timeout.failure)
-    if not replace(edit watch.is_lost, true) { arrive(watch.timeout.loss) }
+    arrive(watch.timeout.failure_signal)
+    if not replace(edit watch.is_lost, true) { arrive(watch.timeout.loss_signal) }
   }
 }
 
@@ -174,7 +178,7 @@ inline fn Watchdog.take_timeouts(edit self, now: Int, arrive: fn(u32)) -> Int? {
     if watch.is_lost or due == now {
       if not replace(edit @has_check[sensor], false) { panic("a sensor has at most one check") }
       @checks.pop(is_sooner)
-      if not replace(edit watch.is_lost, true) { arrive(watch.timeout.loss) }
+      if not replace(edit watch.is_lost, true) { arrive(watch.timeout.loss_signal) }
     } else if at != due {
       @checks.replace_first(Check { at: due, sensor }, is_sooner)
     } else {

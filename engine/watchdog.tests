@@ -7,8 +7,8 @@ fn Watchdog.losses_at(edit self, now: Int) -> (List<u32>, Int?) {
 
 test "a sensor is lost once, a timeout after it was last heard, and returns when it's heard again" {
   var watchdog = Watchdog.new()
-  watchdog.add(1, Timeout { length: 30, failure: 8, loss: 1, comeback: 2 })
-  watchdog.add(2, Timeout { length: 40, failure: 9, loss: 3, comeback: 4 })
+  watchdog.add(1, Timeout { length: 30, failure_signal: 8, loss_signal: 1, return_signal: 2 })
+  watchdog.add(2, Timeout { length: 40, failure_signal: 9, loss_signal: 3, return_signal: 4 })
   expect watchdog.hear(1, 10) is none
   expect watchdog.losses_at(10) == ([], 40)
   expect watchdog.losses_at(40) == ([1, 3], none)
@@ -20,15 +20,15 @@ test "a sensor is lost once, a timeout after it was last heard, and returns when
 
 test "a sensor with no timeout is never lost" {
   var watchdog = Watchdog.new()
-  watchdog.add(1, Timeout { length: 30, failure: 8, loss: 1, comeback: 2 })
+  watchdog.add(1, Timeout { length: 30, failure_signal: 8, loss_signal: 1, return_signal: 2 })
   expect watchdog.hear(each(u32(0), u32(2)), 10) is none
   expect watchdog.losses_at(30) == ([1], none)
 }
 
 test "however long a timeout is, readings add no checks" {
   var watchdog = Watchdog.new()
-  watchdog.add(0, Timeout { length: 1 << 60, failure: 8, loss: 1, comeback: 2 })
-  watchdog.add(1, Timeout { length: 1 << 50, failure: 9, loss: 3, comeback: 4 })
+  watchdog.add(0, Timeout { length: 1 << 60, failure_signal: 8, loss_signal: 1, return_signal: 2 })
+  watchdog.add(1, Timeout { length: 1 << 50, failure_signal: 9, loss_signal: 3, return_signal: 4 })
   for now in 0..1000 {
     expect watchdog.hear(0, now) is none
     expect watchdog.losses_at(now) == ([], 1 << 50) and watchdog.checks.size == 2
@@ -37,8 +37,8 @@ test "however long a timeout is, readings add no checks" {
 
 test "a failure loses its sensor, unless that's lost already, and its timeout then ends nothing" {
   var watchdog = Watchdog.new()
-  watchdog.add(0, Timeout { length: 30, failure: 8, loss: 1, comeback: 2 })
-  watchdog.add(1, Timeout { length: 40, failure: 9, loss: 3, comeback: 4 })
+  watchdog.add(0, Timeout { length: 30, failure_signal: 8, loss_signal: 1, return_signal: 2 })
+  watchdog.add(1, Timeout { length: 40, failure_signal: 9, loss_signal: 3, return_signal: 4 })
   for (sensor, at) in [(u32(1), 40), (u32(0), 20), (u32(0), 25)] {
     watchdog.add_failure(sensor, at)
   }
@@ -52,8 +52,8 @@ test "a failure loses its sensor, unless that's lost already, and its timeout th
 // The first sensor's check stays ahead of the second's, which so is never dropped.
 test "a sensor that keeps failing and returning adds no checks, and its timeout still ends" {
   var watchdog = Watchdog.new()
-  watchdog.add(0, Timeout { length: 2000, failure: 8, loss: 1, comeback: 2 })
-  watchdog.add(1, Timeout { length: 3000, failure: 9, loss: 3, comeback: 4 })
+  watchdog.add(0, Timeout { length: 2000, failure_signal: 8, loss_signal: 1, return_signal: 2 })
+  watchdog.add(1, Timeout { length: 3000, failure_signal: 9, loss_signal: 3, return_signal: 4 })
   for now in 0..1000 by 2 {
     watchdog.add_failure(1, now)
     expect watchdog.losses_at(now) == ([3, 9], 2000)
