@@ -28,8 +28,15 @@ fn Runtime.run_here(edit self, first: Size, at: Int, is_late: fn(Due) -> Bool) -
   next
 }
 
-// An instant as the reactions on the calling thread see it.
-inline fn Schedule.instant(self, at: Int, take signals: Signals<Value>) -> Instant<Value> {
+// An instant as its reactions see it. In a share, it has `shared_slots` and `writes`, and its
+// `signals` are empty.
+inline fn Schedule.instant(
+  self,
+  at: Int,
+  take signals: Signals<Value>,
+  shared_slots: [Slot<Value>] = [],
+  take writes: List<Write<Value>> = [],
+) -> Instant<Value> {
   Instant {
     at,
     taps: @taps,
@@ -37,6 +44,8 @@ inline fn Schedule.instant(self, at: Int, take signals: Signals<Value>) -> Insta
     senders: @senders,
     wakes: @wakes,
     signals,
+    shared_slots,
+    writes,
   }
 }
 
@@ -62,21 +71,39 @@ inline fn Schedule.run_block(
 
     proof next_in_block(self, index, bits)
 
-    // Only the first of the jobs that run together may have a deadline.
+    // A job has to start as soon as it's judged, so only the first of those that run together may
+    // have a deadline.
     (job, rest) = (block.first_job + u32(bits.trailing_zeros()), bits & (bits - 1))
-    var first_job = block.first_job
-    var together = bits & ready.bits_before(rest & block.with_deadline)
-    bits ^= together
+    together = bits & ready.bits_before(rest & block.with_deadline)
     if together & block.with_deadline != 0 {
+      // A fallback isn't among the block's jobs, so it has to run by itself.
       chosen = @job_to_run(job, at, is_late, edit now.signals.ready)
-      proof one_turn(@jobs, chosen)
-      if chosen != job { (first_job, together, bits) = (chosen, 1, rest) }
+      if chosen != job {
+        @run_alone(chosen, edit states, edit now, edit started)
+        bits = rest
+        continue
+      }
     }
 
-    run_jobs(@jobs, first_job, together, edit states, 0, edit now, edit started)
+    bits ^= together
+    run_jobs(@jobs, block.first_job, together, edit states, 0, edit now, edit started)
   }
 
   proof block_has_started(old started, old now.signals.ready, index)
+}
+
+// Runs one job on this thread.
+inline fn Schedule.run_alone(
+  self,
+  job: u32,
+  edit states: [State],
+  edit now: Instant<Value>,
+  edit started: Turns,
+) {
+  claim started == old started + [turn_of(@jobs, job)]
+
+  proof one_turn(@jobs, job)
+  run_jobs(@jobs, job, 1, edit states, 0, edit now, edit started)
 }
 
 // Removes a block's waiting jobs from the ready set, and returns their bits.
@@ -228,9 +255,7 @@ fn Runtime.run_deadlines(edit self, at: Int, is_late: fn(Due) -> Bool) {
     invariant turns_of(@schedule.jobs, @batch[..kept]) == @schedule.picked(turns[..k], false)
 
     if @loads[k].has_deadline {
-      id = @schedule.job_to_run(@batch[k], at, is_late, edit now.signals.ready)
-      proof one_turn(@schedule.jobs, id)
-      run_jobs(@schedule.jobs, id, 1, edit @states, 0, edit now, edit @started)
+      @schedule.judge_and_run(@batch[k], at, is_late, edit @states, edit now, edit @started)
     } else {
       (@batch[kept], @loads[kept]) = (@batch[k], @loads[k])
       kept += 1
@@ -250,16 +275,28 @@ fn Runtime.run_rest(edit self, start: Size, at: Int, is_late: fn(Due) -> Bool) {
 
   var now = @schedule.instant(at, replace(edit @signals, Signals {}))
   for k in start..@batch.size {
-    var id = @batch[k]
     if @loads[k].has_deadline {
-      id = @schedule.job_to_run(id, at, is_late, edit now.signals.ready)
+      @schedule.judge_and_run(@batch[k], at, is_late, edit @states, edit now, edit @started)
+    } else {
+      @schedule.run_alone(@batch[k], edit @states, edit now, edit @started)
     }
-
-    proof one_turn(@schedule.jobs, id)
-    run_jobs(@schedule.jobs, id, 1, edit @states, 0, edit now, edit @started)
   }
 
   @signals = take now.signals
+}
+
+// Runs a job that has a deadline, or its fallback if it's late, as soon as it has been judged.
+inline fn Schedule.judge_and_run(
+  self,
+  job: u32,
+  at: Int,
+  is_late: fn(Due) -> Bool,
+  edit states: [State],
+  edit now: Instant<Value>,
+  edit started: Turns,
+) {
+  chosen = @job_to_run(job, at, is_late, edit now.signals.ready)
+  @run_alone(chosen, edit states, edit now, edit started)
 }
 
 // A level's jobs are in the order of their components. So each share's states are a separate
@@ -337,16 +374,7 @@ fn Schedule.run_share(
 ) {
   claim outcome.started == turns_of(@jobs, share)
 
-  var now = Instant {
-    at,
-    taps: @taps,
-    loss_signals: @loss_signals,
-    senders: @senders,
-    wakes: @wakes,
-    shared_slots: slots,
-    writes: outcome.writes.take(),
-  }
-
+  var now = @instant(at, Signals {}, shared_slots: slots, writes: outcome.writes.take())
   outcome.started = proof_only([])
   var done: Size = 0
   while share.get(done) is some(first) {
