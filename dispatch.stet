@@ -1,4 +1,6 @@
-// Running an instant's reactions, on this thread or on several.
+// Running an instant's reactions. `run_here` runs most levels a block at a time, on this thread.
+// `run_shared_level` gathers a level with heavy reactions into a batch, and hands waves of it to
+// other threads, as shares.stet describes. Every reaction is called from `run_jobs`.
 
 part of reactor
 
@@ -71,8 +73,8 @@ inline fn Schedule.run_block(
 
     proof next_in_block(self, index, bits)
 
-    // A job has to start as soon as it's judged, so only the first of those that run together may
-    // have a deadline.
+    // Jobs go to `run_jobs` together, since a call for each doubles the cost of dispatch, from 5 ns
+    // a job to 10. Only the first may have a deadline, as it has to start as soon as it's judged.
     (job, rest) = (block.first_job + u32(bits.trailing_zeros()), bits & (bits - 1))
     together = bits & ready.bits_before(rest & block.with_deadline)
     if together & block.with_deadline != 0 {
@@ -297,106 +299,6 @@ inline fn Schedule.judge_and_run(
 ) {
   chosen = @job_to_run(job, at, is_late, edit now.signals.ready)
   @run_alone(chosen, edit states, edit now, edit started)
-}
-
-// A level's jobs are in the order of their components. So each share's states are a separate
-// stretch of the list, which its thread edits in place with no lock.
-fn Runtime.run_wave(edit self, start: Size, at: Int) {
-  proved require @cuts.size >= 2, @cuts[0] == 0, start <= @batch.size
-  proved require every k in 1..@cuts.size { @cuts[k - 1] < @cuts[k] <= @batch.size - start }
-
-  // Each job of the wave is in one share, however it's cut up.
-  claim @started
-    == old @started + turns_of(@schedule.jobs, @batch[start..start + @cuts[@cuts.size - 1]])
-
-  (jobs, wave, share_count) = (@schedule.jobs[..], @batch[start..], @cuts.size - 1)
-  @bounds.clear()
-  for cut in @cuts[..share_count] { @bounds.push(jobs[wave[cut]].component) }
-  @bounds.push(jobs[wave[@cuts[share_count] - 1]].component + 1)
-
-  // Threads start on equal stretches a few microseconds sooner, and a regular design has those.
-  (first, size) = (@bounds[0], @bounds[1] - @bounds[0])
-  is_even = @bounds[share_count] <= first + share_count * size and every k in 1..share_count {
-    jobs[wave[@cuts[k] - 1]].component < first + k * size <= @bounds[k]
-  }
-
-  if is_even {
-    @outcomes.grow_to(share_count, Outcome {})
-    edit states = @states[first..]
-    edit outcomes = @outcomes[..]
-    parallel.each_index(share_count, k => {
-      share = wave[@cuts[k]..@cuts[k + 1]]
-      edit own_states = states.chunk_up_to(k, size)
-      edit outcome = outcomes[k]
-      @schedule.run_share(
-        share,
-        at,
-        @signals.slots,
-        edit own_states,
-        first + k * size,
-        edit outcome,
-      )
-    })
-  } else {
-    @outcomes = parallel.map_parts(edit @states, @bounds, (k, edit states) => {
-      share = wave[@cuts[k]..@cuts[k + 1]]
-      var outcome = Outcome<Value> {}
-      outcome.writes.reserve(share.size)
-      @schedule.run_share(share, at, @signals.slots, edit states, @bounds[k], edit outcome)
-      outcome
-    })
-  }
-
-  // Popping moves each value, and leaves the lists' memory for the next wave.
-  for k in 0..share_count {
-    invariant @started == old @started + turns_of(jobs, wave[..@cuts[k]])
-
-    @started = proof_only(@started + @outcomes[k].started)
-    edit writes = @outcomes[k].writes
-    while writes.pop() is some(write) {
-      @signals.raise(@schedule.wakes, write.signal, at, take write.value)
-    }
-  }
-}
-
-// What a thread hands back from its share: all that its reactions set, last first.
-data Outcome<Value> { writes: List<Write<Value>> = [], started: Turns = proof_only([]) }
-
-// Runs some jobs whose states are in `states`.
-fn Schedule.run_share(
-  self,
-  share: [u32],
-  at: Int,
-  slots: [Slot<Value>],
-  edit states: [State],
-  first_component: Size,
-  edit outcome: Outcome<Value>,
-) {
-  claim outcome.started == turns_of(@jobs, share)
-
-  var now = @instant(at, Signals {}, shared_slots: slots, writes: outcome.writes.take())
-  outcome.started = proof_only([])
-  var done: Size = 0
-  while share.get(done) is some(first) {
-    // Just the jobs that are done have started.
-    invariant done <= share.size and outcome.started == turns_of(@jobs, share[..done])
-
-    spec from = done
-    var together: u64 = 1, last = first
-    done += 1
-    while share.get(done) is some(id) and last < id and id - first < 64 {
-      invariant turns_at(@jobs, first, together) == turns_of(@jobs, share[from..done])
-
-      proof later_turn(@jobs, first, together, last - first, id - first)
-      together |= ready.bit(id - first)
-      (last, done) = (id, done + 1)
-    }
-
-    run_jobs(@jobs, first, together, edit states, first_component, edit now, edit outcome.started)
-  }
-
-  outcome.writes = take now.writes
-  outcome.writes.reverse()
 }
 
 // Returns a job that has a deadline, or if it's late, reports the miss and returns its fallback.

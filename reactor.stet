@@ -7,9 +7,9 @@
 
 pub module
 
-part design, order, teams, jobs, wakes, schedule  // From a design to its schedule
-part runtime, instant, dispatch, notices, replay  // Running it
-part inbox, handover, serve                       // Running it on the clock
+part design, order, teams, jobs, wakes, schedule          // From a design to its schedule
+part runtime, instant, dispatch, shares, notices, replay  // Running it
+part inbox, handover, serve                               // Running it on the clock
 part proofs/dispatch, proofs/order, proofs/teams, proofs/wakes
 
 import bytes { Bytes }
