@@ -24,13 +24,13 @@ fn run_by_hand(bank: [Heater], steps: Size) -> F64 {
 
 fn run_on_runtime(plant: Plant, steps: Size, threads: Size) -> F64 {
   var runtime = plant.design.start(threads), hz = 0.0
-  runtime.inject(plant.water, 0s, water_kw)
+  runtime.inject(plant.unit.water, 0s, water_kw)
   for step in 0..steps by 1000 {
-    runtime.inject(plant.village, physics.step * step, village_kw(step))
+    runtime.inject(plant.unit.village, physics.step * step, village_kw(step))
   }
 
   runtime.run(physics.step * (steps - 1), event => {
-    if event is :command(sent) and sent.actuator == plant.frequency_dial { hz = sent.value }
+    if event is :command(sent) and sent.actuator == plant.unit.frequency_dial { hz = sent.value }
   })
 
   hz

@@ -69,13 +69,13 @@ fn run_live(plant: Plant) -> List<Event<F64>> {
 
         recording
       },
-      meter => sample(meter, if meter == :water { plant.water } else { plant.village }),
+      meter => sample(meter, if meter == :water { plant.unit.water } else { plant.unit.village }),
     )
   }
 }
 
 fn print_notice(plant: Plant, what: Str, notice: Notice) {
-  meter: Meter = if notice.sensor == plant.water { :water } else { :village }
+  meter: Meter = if notice.sensor == plant.unit.water { :water } else { :village }
   Console.print("         the {meter.name} meter {what} at {notice.at}")
 }
 
@@ -91,8 +91,8 @@ fn print_dials(plant: Plant, recording: [Event<F64>]) {
       Console.print("         the plant {what}")
     }
 
-    if sent.actuator == plant.frequency_dial { hz = sent.value }
-    if sent.actuator == plant.diverted_dial and sent.at.ms() % 100 == 0 {
+    if sent.actuator == plant.unit.frequency_dial { hz = sent.value }
+    if sent.actuator == plant.unit.diverted_dial and sent.at.ms() % 100 == 0 {
       bar = "#".repeat((sent.value / 2.0).to_int_clamped(0, 50))
       kw = sent.value.to_fixed(1).pad_start(5)
       Console.print(

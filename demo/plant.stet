@@ -11,12 +11,8 @@ pub type Machine = turbine(Turbine) | governor(Governor) | heater(Heater) | bus
 
 pub data Plant {
   design: Design<Machine, F64>,
-  water: Sensor,
-  village: Sensor,
-  frequency_dial: Actuator,
-  diverted_dial: Actuator,
-  relays: List<Actuator>,  // Each is told its heater's percentage, when that changes.
-  alarm: Actuator,         // It's told 1 when the plant starts to play safe, and 0 when it stops.
+  unit: Unit,
+  alarm: Actuator,  // It's told 1 when the plant starts to play safe, and 0 when it stops.
 }
 
 pub data Unit {
@@ -24,7 +20,7 @@ pub data Unit {
   village: Sensor,
   frequency_dial: Actuator,
   diverted_dial: Actuator,
-  relays: List<Actuator>,
+  relays: List<Actuator>,  // Each is told its heater's percentage, when that changes.
   governor: GovernorPorts,
 }
 
@@ -42,11 +38,10 @@ pub fn Plant.new(
   meter_timeout: Duration? = none,
 ) -> Plant {
   var design = Design<Machine, F64>.new()
-  Unit { water, village, frequency_dial, diverted_dial, relays, governor } =
-    add_unit(edit design, heaters, feedback_delay, meter_timeout)
+  unit = add_unit(edit design, heaters, feedback_delay, meter_timeout)
   alarm = design.actuator("alarm")
-  if meter_timeout is not none { add_meter_watch(edit design, governor, alarm) }
-  Plant { design, water, village, frequency_dial, diverted_dial, relays, alarm }
+  if meter_timeout is not none { add_meter_watch(edit design, unit.governor, alarm) }
+  Plant { design, unit, alarm }
 }
 
 // Adds one turbine with all that goes with it. A larger station has several.

@@ -4,14 +4,16 @@ import reactor { Link }
 fn frequencies(heaters: [Heater], is_late: Bool) -> List<F64> {
   plant = Plant.new(heaters)
   var runtime = plant.design.start(threads: 2), dial = List<F64>()
-  runtime.inject(plant.water, 0s, 80.0)
-  runtime.inject(plant.village, 0s, 60.0)
-  runtime.inject(plant.village, 1s, 20.0)
+  runtime.inject(plant.unit.water, 0s, 80.0)
+  runtime.inject(plant.unit.village, 0s, 60.0)
+  runtime.inject(plant.unit.village, 1s, 20.0)
   runtime.run_with_deadlines(
     3s,
     _ => is_late,
     event => {
-      if event is :command(sent) and sent.actuator == plant.frequency_dial { dial.push(sent.value) }
+      if event is :command(sent) and sent.actuator == plant.unit.frequency_dial {
+        dial.push(sent.value)
+      }
     },
   )
 
@@ -36,12 +38,12 @@ test "the plant runs slow and sounds its alarm while a meter is lost, and then r
   plant = Plant.new(physics.heater_bank(4, layers: 1), meter_timeout: 50ms)
   var runtime = plant.design.start(), dial = List<F64>(), alarms = List<(Duration, F64)>()
   for ms in 0..=3000 by 20 {
-    runtime.inject(plant.water, ms * 1ms, 80.0)
-    if ms <= 1000 or ms >= 2000 { runtime.inject(plant.village, ms * 1ms, 60.0) }
+    runtime.inject(plant.unit.water, ms * 1ms, 80.0)
+    if ms <= 1000 or ms >= 2000 { runtime.inject(plant.unit.village, ms * 1ms, 60.0) }
   }
 
   runtime.run(3s, event => if event is :command(sent) {
-    if sent.actuator == plant.frequency_dial { dial.push(sent.value) }
+    if sent.actuator == plant.unit.frequency_dial { dial.push(sent.value) }
     if sent.actuator == plant.alarm { alarms.push((sent.at, sent.value)) }
   })
 
