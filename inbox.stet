@@ -173,7 +173,7 @@ pub fn Inbox.inject(edit self, sensor: Sensor, at: Duration, take value: Value) 
     @wait_for_lagging(sensor, at, now)
   }
 
-  @accept(Message { at, sensor, value: some(value) }, now)
+  @accept(sensor, at.micros(), some(value), now)
 }
 
 // Lets a lagging meter back in. Its reading counts as a promise, and starts a wait for its sensor.
@@ -247,30 +247,31 @@ pub fn Inbox.inject_failure(edit self, sensor: Sensor) -> ignorable Duration fai
   if @gate.standing_failure(sensor.id) is some(stamp) { return stamp * 1us }
 
   now = @now()
-  at = @gate.first_open_time(sensor.id, now.micros()) * 1us
-  @accept(Message { at, sensor, value: none }, now)
-  at
+  stamp = @gate.first_open_time(sensor.id, now.micros())
+  @accept(sensor, stamp, none, now)
+  stamp * 1us
 }
 
-// Queues a message if the gate admits it, and tells the server if that can't wait for its alarm.
-inline fn Inbox.accept(edit self, take message: Message<Value>, now: Duration) fails Refusal
-    uses tasks {
-  proved require @closes_at is none
+// Queues a reading, or with no value a failure, if the gate admits it, and tells the server if that
+// can't wait for its alarm. The stamp is in microseconds, since a failure's may not fit a Duration.
+inline fn Inbox.accept(edit self, sensor: Sensor, stamp: Int, take value: Value?, now: Duration)
+    fails Refusal uses tasks {
+  proved require @closes_at is none, sensor.id < @gate.promised.size
 
-  (sensor, stamp, is_failure) = (message.sensor.id, message.at.micros(), message.value is none)
-  before = @gate.promised[sensor]
+  (before, is_failure) = (@gate.promised[sensor.id], value is none)
   latest = min(now + @max_ahead, forever).micros()
   if is_failure {
-    @gate.admit_failure(sensor, stamp, latest)
+    @gate.admit_failure(sensor.id, stamp, latest)
   } else {
-    @gate.admit(sensor, stamp, latest)
+    @gate.admit(sensor.id, stamp, latest)
   }
 
-  @latest_stamp = max(@latest_stamp, message.at)
-  @messages.push(message)
+  at = stamp * 1us
+  @messages.push(Message { at, sensor, value })
+  @latest_stamp = max(@latest_stamp, at)
   if is_failure
       or @alarm.rings_for_promise(before, stamp)
-      or @alarm.rings_for_reading(stamp, @is_quiet[sensor]) {
+      or @alarm.rings_for_reading(stamp, @is_quiet[sensor.id]) {
     announce(edit @has_news, @news)
   }
 }

@@ -74,7 +74,7 @@ pub fn Gate.admit(edit self, sensor: Size, at: Int, latest: Int = Int.max_value(
 }
 
 // A failure takes up its stamp as a reading would.
-pub inline fn Gate.admit_failure(edit self, sensor: Size, at: Int, latest: Int = Int.max_value())
+pub fn Gate.admit_failure(edit self, sensor: Size, at: Int, latest: Int = Int.max_value())
     fails Refusal {
   require sensor < @promised.size
 

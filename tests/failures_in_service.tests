@@ -252,7 +252,7 @@ test "readings and failures that the server gets together are run in order" {
 
 test "a failure is refused for the first reason that applies, and changes nothing" {
   sim.set_max_delay(0ms)
-  (timeout, promised) = (each(none, some(30ms)), each(10ms, 2s, forever))
+  (timeout, promised) = (each(none, some(30ms)), each(10ms, 2s, forever, (1 << 60) * 1us))
   (design, sensor) = guarded(timeout)
   var runtime = design.start()
   with Sensors = runtime.inbox(patience: 2ms) {
