@@ -1,20 +1,34 @@
 # reactor
-Controllers on logical time. You declare components with ports, timers and delayed connections, and
-the runtime runs their reactions in timestamp order. Within an instant it goes level by level, and
-independent reactions run in parallel. The same readings and the same recorded deadline misses give
-the same commands on any number of threads, so a controller behaves in service as it did on the bench.
+This package is for controllers that have to behave in service just as they did on the bench. You
+declare components with ports, timers and delayed connections, and it runs their reactions in the
+order of their timestamps. All that has one stamp is an *instant*. Within an instant, a reaction runs
+after those that feed it, and independent ones can run in parallel. The same readings, failures and
+recorded deadline misses give the same commands on any number of threads.
 
-Add it to a program with `stet add PATH/TO/THIS/FOLDER hydro/reactor`. To run on the real clock, it
-needs `may use Clock, tasks` below its entry in package.stet.
+This isn't a hard real-time system. The operating system can make any reaction late, which is what
+deadlines are for, and readings pile up in memory if the reactions can't keep up.
 
 ## A first controller
+Make a project, add this package, and let it use the clock:
+```sh
+stet new governor tool empty
+cd governor
+stet add PATH/TO/THIS/FOLDER hydro/reactor
+echo '  may use Clock, tasks' >> package.stet
+```
+Put this in src/main.stet. Its governor turns a heater on when a turbine runs fast. It's tried on the
+bench, where there's no clock, then served on the real clock, and then replayed from its recording.
 ```stet
 import cores
 import tasks
 import hydro/reactor { Design, Event, Inbox, Input, Instant, Output, Sensor }
 
+type Governor = Design<Bool, F64>  // States are Bools, and ports carry F64s.
+
 locked port Sensors = Inbox<F64>
 locked port SensorThreads = cores.Crew<Sensor>
+
+const samples = [(1s, 50.0), (2s, 50.3), (3s, 49.8)]
 
 // A reaction edits its component's state, reads its inputs and sets its outputs.
 fn regulate(edit is_on: Bool, edit now: Instant<F64>, hz: Input, kw: Output) {
@@ -29,47 +43,74 @@ fn play_safe(edit is_on: Bool, edit now: Instant<F64>, kw: Output) {
   now.set(kw, 5.0)
 }
 
+fn show(event: Event<F64>) {
+  if event is :command(sent) { Console.print("  at {sent.at}, heater to {sent.value} kW") }
+}
+
 fn read_meter(meter: Sensor) {
-  for value in [50.0, 50.3, 49.8] {
-    _ = tasks.sleep(10ms)
-    _ = Sensors.inject_now(meter, value) catch _ { return }  // The inbox has been closed.
+  for (at, value) in samples {
+    _ = tasks.sleep(at - Sensors.now())
+    Sensors.inject(meter, at, value) catch refusal { Log.line("refused: {refusal}") }
   }
 
   Sensors.close()
 }
 
-fn main() {
-  var design = Design<Bool, F64>.new()  // States are Bools, and ports carry F64s.
-  governor = design.component("governor", false)
-  (hz, kw) = (design.input(governor, "hz"), design.output(governor, "kw"))
-  reaction = design.reaction(governor, "regulate", regulate(_, _, hz, kw), inputs: [hz])
-  design.set_deadline(reaction, 5ms, play_safe(_, _, kw))
-  meter = design.sensor()
-  design.connect(meter, hz)
-  design.connect(kw, design.actuator("heater"))
-
-  // In service, this thread serves while another reads the meter.
-  started = design.start(threads: 1)
-  with Sensors = started.inbox(patience: 1ms), SensorThreads = cores.Crew<Sensor>.new() {
+// This thread serves while another reads the meter. Returns the events, and the time that it reached.
+fn serve(design: Governor, meter: Sensor) -> (List<Event<F64>>, Duration) {
+  started = design.start()
+  with Sensors = started.inbox(patience: 500ms), SensorThreads = cores.Crew<Sensor>.new() {
     cores.with_threads(
       SensorThreads,
       () => {
         if not SensorThreads.start(meter) { panic("there's a thread for the meter") }
         var runtime = copy started, recording = List<Event<F64>>()
         runtime.serve(Sensors, emit: event => {
-          if event is :command(sent) { Console.print("{sent.at}: heater to {sent.value} kW") }
+          show(event)
           recording.push(event)
         })
 
-        // On the bench, the recording gives the same events.
-        var replayed = List<Event<F64>>()
-        design.replay(recording, runtime.finished_through(), emit: event => replayed.push(event))
-        Console.print("the replay is identical: {replayed == recording}")
+        (recording, runtime.finished_through())
       },
       sensor => read_meter(sensor),
     )
   }
 }
+
+fn main() {
+  var design = Governor.new()
+  governor = design.component("governor", false)
+  (hz, kw) = (design.input(governor, "hz"), design.output(governor, "kw"))
+  reaction = design.reaction(governor, "regulate", regulate(_, _, hz, kw), inputs: [hz])
+  design.set_deadline(reaction, 750ms, play_safe(_, _, kw))
+  meter = design.sensor()
+  design.connect(meter, hz)
+  design.connect(kw, design.actuator("heater"))
+
+  Console.print("On the bench:")
+  var bench = design.start()
+  for (at, value) in samples { bench.inject(meter, at, value) }
+  bench.run(through: 3s, emit: show)
+
+  Console.print("In service:")
+  (recording, end) = serve(design, meter)
+
+  var replayed = List<Event<F64>>()
+  design.replay(recording, end, emit: event => replayed.push(event))
+  Console.print("The replay is identical: {replayed == recording}")
+}
+```
+Then `stet run` serves for three seconds, and prints:
+```text
+On the bench:
+  at 1s, heater to 0 kW
+  at 2s, heater to 5 kW
+  at 3s, heater to 0 kW
+In service:
+  at 1s, heater to 0 kW
+  at 2s, heater to 5 kW
+  at 3s, heater to 0 kW
+The replay is identical: true
 ```
 
 | Call | What it does |
