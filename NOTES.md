@@ -43,24 +43,21 @@ None.
 - A component's reactions run in the order that they were added. If several set one output in an
   instant, only the last value goes anywhere.
 - An input or an actuator takes one connection. One with none is allowed, and never has a value.
-- An instant's commands come out together, after its last level. So a slow reaction delays the
-  others' commands at that instant, even if they met their deadlines.
-- A deadline is on a reaction's start, and counts from the instant's stamp, so the wait for sensors is
-  part of it. Starting exactly at the deadline is on time.
+- An instant's events come out together, after all of its reactions. So a slow log doesn't make those
+  late, but a slow reaction delays the others' commands, even if they met their deadlines.
+- Its readings come first, then its failures, losses and returns, then its misses and then its
+  commands. The first two groups go by sensor, and a failure comes just before its own loss.
 - A controller that has fallen behind runs every instant that it owes, and skips no timer.
-- A reading whose instant has passed is refused, and its sensor's thread is told. An old one whose
-  instant is still open is run, even after the patience, and only a deadline shows that it's stale.
-  Such a reading also brings a lost or failed sensor back.
-- A reading may be stamped in the future, up to the inbox's limit, and waits for its time. Its
-  sensor can't then send an earlier one, and `inject_now` stamps after it.
+- An old reading whose instant is still open is run, even after the patience, and only a deadline
+  shows that it's stale. It brings a lost or failed sensor back too.
+- A sensor's readings and failures share one rising series of stamps, on the bench and in a
+  recording too, so it never has both in one instant. A reading that's stamped ahead waits for its
+  time. Its sensor can't then send an earlier one, and `inject_now` stamps after it.
 - A reading is only refused as too far ahead if there's no other reason to refuse it.
-- A reading is reported after its reactions, so that a slow log doesn't make them late. If one of
-  them panics, the reading isn't reported.
 - In service, an instant runs and is reported as soon as it may. With `batch_reports`, a reading
   that starts no reaction and isn't passed on may wait up to 1 ms for the next real work, which then
-  waits for its report.
-- An inbox stays open when `serve` returns or fails, and goes on accepting readings. Rule 5 holds
-  for those only if the program serves that same inbox again.
+  waits for its report. A return's report may wait with its reading's. A failure or a loss is never
+  put off, and nor is a reading of a sensor whose timeout is under 1 ms.
 - A copy has missed something once another runtime has taken a reading or a failure from the inbox,
   served a later time, even one at which nothing was due, or offered an owed event again. Running
   the copy as far on the bench, or from another inbox, doesn't make up for that.
@@ -68,22 +65,15 @@ None.
   queued before the inbox was made. Serving goes on until the last one's stamp, but doesn't wait for
   a value or a loss that's still on a delayed connection.
 - A recording names sensors, reactions and actuators by the order in which they were added. To replay
-  an old one on a changed design, add the new ones last.
+  an old one on a changed design, add the new ones last. It's refused, with no panic, if it names a
+  sensor or a deadline that the design lacks, or has a failure of a sensor with no timeout there.
 - Whether a handle fits depends only on this design, and not on which component had it in another.
   A timer is the exception, since equal timers are one part: it has to be from the same component.
-- A recording that names a sensor or a deadline which the design lacks is refused, with no panic. So
-  is one with a failure of a sensor that has no timeout in this design.
-- Every accepted failure but a repeat is an event of its own, even if its sensor was lost already. A
-  replay needs it, since it works losses out afresh, and may be trying a longer timeout.
 - A refused reading only makes its sensor's next failure a new one if it counted as a promise.
-- A sensor's readings and failures share one rising series of stamps, on the bench and in a
-  recording too. So it never has both in one instant.
 - A sensor's first reading is a return too, if it comes after the sensor was lost.
-- An input whose loss starts a reaction has to be connected to a sensor with a timeout. Of several
-  that aren't, the refusal names the one that `input` made first, whatever the reactions' order.
-- Every microsecond up to a timeout after a sensor's latest stamp or promise waits for it, even one
-  at which nothing is due, unless that stamp is a failure's. Instants run in order, so those just
-  after can be held up behind them.
-- A failure or a loss is reported at once, even with `batch_reports`. A return's report may wait
-  with its reading's. The readings of a sensor whose timeout is under 1 ms are never put off.
+- A design is only refused as `:never_lost` once it has no loop. Of several such inputs, the refusal
+  names the one that `input` made first, whatever the reactions' order.
+- Every microsecond up to and including a timeout after a sensor's latest stamp or promise waits for
+  it, even one at which nothing is due, unless that stamp is a failure's. With neither, that counts
+  from zero. Instants run in order, so those just after can be held up behind them.
 - A panic in a reaction isn't caught, and ends the run.

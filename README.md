@@ -113,33 +113,75 @@ In service:
 The replay is identical: true
 ```
 
+## Declaring a controller
 | Call | What it does |
 |-|-|
-| `design.component`, `input`, `output`, `timer`, `sensor`, `actuator` | Declare the parts. If components have different kinds of state, or ports of value, make that type a variant. |
-| `design.sensor(timeout)` | Gives a sensor a timeout, so that it's noticed if it dies. See "A dead sensor". |
-| `design.reaction(…, inputs, timers, weight, losses)` | Adds a reaction. Say `weight: :light` if it takes under a microsecond, so that it isn't handed to another thread. |
-| `design.connect(from, to, delay)` | Connects an output or a sensor to an input or an actuator. |
-| `design.set_deadline(reaction, deadline, fallback)` | Runs the fallback instead, if the reaction would start that long after its instant. |
-| `design.start(threads, judge_together)`, `design.levels()` | Return a runtime, or its order of reactions. Both refuse a loop with no delay, and show its connections. They also refuse a reaction to a loss that can't happen. |
-| `now.get`, `latest`, `age`, `is_lost`, `is_due`, `time`, `set` | What a reaction can do. It can't reach a clock, a file or another component. |
-| `runtime.inject`, `inject_failure`, `run`, `run_with_deadlines` | Run on the bench, as fast as possible and with no clock. |
-| `runtime.inbox(patience, batch_reports, max_ahead)`, `runtime.serve` | Run on the real clock. An instant waits up to `patience` for silent sensors. |
-| The inbox's `inject`, `inject_now`, `promise`, `close` | What sensor threads call. A reading is refused once the server has gone past its instant. |
-| The inbox's `inject_failure` | Says that a sensor has failed, so that it's lost at once. See "A meter that has failed". |
-| `design.replay(recording, through, threads, emit)` | Runs a recording's readings, failures and misses again. `bytes.encode` saves a recording exactly. |
+| `design.component`, `input`, `output`, `timer`, `sensor`, `actuator` | These declare the parts. For several kinds of state or of value, make that type a variant. |
+| `design.reaction(…, inputs, timers, weight, losses)` | This adds a reaction. Say `weight: :light` if it takes under a microsecond, so that it isn't handed to another thread. |
+| `design.connect(from, to, delay)` | This connects an output or a sensor to an input or an actuator. |
+| `design.set_deadline(reaction, deadline, fallback)` | The fallback runs instead, if the reaction would start more than that long after its instant. |
+| `design.start(threads)`, `design.levels()` | These return a runtime, or its order of reactions. Both refuse a loop with no delay, and show its connections. |
+| `now.get`, `latest`, `age`, `is_lost`, `is_due`, `time`, `set` | These are all that a reaction can do. It can't reach a clock, a file or another component. |
 
-**Use a handle with the design that made it.** It has to name a part of its own kind there, and an
-input or an output has to belong to the component that uses it. Any other panics, at the latest when
-a reaction first uses it. But a handle is only a number, so a stray one that happens to fit isn't
-caught, and is taken as that part. That's how designs that are built alike can share handles.
+**Use a handle with the design that made it,** and a port or a timer with its own component. One that
+doesn't fit panics, at the latest when a reaction first uses it. But a handle is only a number, so a
+stray one that happens to fit is taken as that part. That lets designs that are built alike share
+handles.
+
+### Threads and deadlines
+In `serve` and `run_with_deadlines`, reactions with deadlines run one after another on the calling
+thread, each as soon as it's judged. So a slow one can make later ones miss. On several threads they
+go ahead of the independent heavy reactions that have no deadline, which still run side by side. In
+`run` and `replay`, all heavy reactions do.
+
+`design.start(threads, judge_together: true)` runs those with deadlines side by side too. **That
+gives up the promise that a late reaction takes its fallback.** They're judged together, so if they
+then have to take turns, one can start late with no fallback and no miss. That happens with more
+threads than free cores, or inside `tasks.isolated`, a worker or a server's request.
+
+Heavy reactions that keep writing to small states can stall each other, and take longer on several
+threads than on one. To keep the states apart, give their type a field such as
+`padding: [u8; 128] = [0; 128]`.
+
+## On the bench and in a replay
+`runtime.inject` queues a reading, and `runtime.run` runs as fast as it can. To try the fallbacks,
+`run_with_deadlines` lets you say which reactions are late. A run passes each event to your `emit`,
+and a recording is just a list of them, which `bytes.encode` saves exactly. `design.replay` runs a
+recording's readings, failures and misses again, and works out the other events afresh. So you can
+try a changed design, or another timeout, on an old recording.
+
+**If `emit` fails, the next run offers it that event again,** and then the rest of that instant's.
+Until they're all reported, `runtime.next_time()` is that instant, so a loop that runs until nothing
+is due loses none. `finished_through()` includes the instant as soon as its reactions have run.
+
+**If a reaction panics, the recording lacks that instant's events,** even the reading that caused
+it. To keep that one, have each sensor's thread stamp its `Reading` with the inbox's `now`, save it
+before calling `inject`, and note any refusal. Replay those that weren't refused, in order of time
+with the recorded failures and misses. Add a miss if it was a fallback that panicked, and a failure
+if a thread had just been given that stamp.
+
+## In service
+`runtime.serve` runs on the real clock, with the readings that sensor threads leave in an inbox. They
+call `inject` with their own stamp, or `inject_now` to have the inbox stamp it. Start them with
+`cores.with_threads`, since each thread of `cores.each` holds a core even while it sleeps.
+
+An instant waits up to the inbox's `patience` for silent sensors, and that counts toward deadlines.
+A sensor avoids the wait if it `promise`s the time up to its next reading. Once the server has gone
+past an instant, a reading for it is refused as `:too_late`. An inbox with `batch_reports` wakes the
+server less often, but needs a quick `emit`.
 
 **A stamp may be at most a second ahead of the inbox's clock,** or `max_ahead` if you give that, and
-never later than `forever`. Otherwise the reading is refused as `:too_far_ahead`. So is
-`inject_now` or `inject_failure`, if the first stamp that's open to its sensor is too far ahead.
-Promises, the bench and `replay` have no such limit.
+never later than `forever`. Otherwise it's refused as `:too_far_ahead`, even if the inbox chose it as
+the first that's open to its sensor. Promises, the bench and a replay have no such limit.
 
+### Stopping and going on
 **An inbox stays open when `serve` returns,** whether it reached `through` or failed. Go on with
 that inbox, or `close` it and serve it to the end. Otherwise all that it holds is lost.
+
+**Go on with the runtime that last served the inbox,** or a copy that was made of it since. If a
+runtime has missed any of what was served from that inbox, `serve` panics before it runs or reports
+anything. So a loop that retries has to make its `copy started` before the loop. To tell, a runtime
+keeps a few dozen bytes for each inbox that it has served.
 
 **After a cancel or a time limit, finish inside `as_cleanup`.** The task stays canceled, so a plain
 `serve` would just fail again:
@@ -149,42 +191,12 @@ runtime.serve(Sensors, emit: event => recording.push(event)) catch tasks.CancelR
   as_cleanup(() => runtime.serve(Sensors, emit: event => recording.push(event)))
 }
 ```
-**That has until 5 s after the cancel,** which all of the task's cleanups share. It has to cover any
+That has until 5 s after the cancel, which all of the task's cleanups share. It has to cover any
 backlog, and the wait for the last stamp, which may be `max_ahead` after the close. If the time runs
-out, `serve` fails again, and the rest stays queued. For longer, write
-`tasks.uncanceled(1m, () => …)` with a limit of your own in place of `as_cleanup`. Only a program
-can do that, and not a package.
+out, `serve` fails again, and the rest stays queued. For longer, a program, but not a package, can
+write `tasks.uncanceled(1m, () => …)` in place of `as_cleanup`.
 
-**Go on with the runtime that last served the inbox,** or a copy that was made of it since, even
-after a failed report or a cancel. If a runtime has missed instants, readings or failures that were
-already served from that inbox, `serve` panics before it runs or reports anything. So a loop that
-retries has to make its `copy started` before the loop. To tell, a runtime keeps a few dozen bytes
-for each inbox that it has served.
-
-**If `emit` fails, the next run offers it that event again,** and then the rest of that instant's.
-Until they're all reported, `runtime.next_time()` is that instant, so a loop that runs until nothing
-is due loses none. `finished_through()` includes the instant as soon as its reactions have run.
-
-**Readings are reported after their reactions,** so if one panics, the recording lacks the reading
-that caused it. To keep that one too, have each sensor's thread save a `Reading` to a file before it
-calls `inject`, and then note any refusal. Stamp it with the inbox's `now`, since `inject_now` gives
-its stamp too late. Replay the ones that weren't refused, in order of time with the recorded failures
-and misses, to see the panic again. That instant's own failures and misses are lost too, so add a
-miss if it was a fallback that panicked, and a failure if a thread had just been given that stamp.
-
-**Reactions with deadlines run one after another** in `serve` and `run_with_deadlines`. Each is
-judged and then started at once on the calling thread, however few cores are free, so a slow one can
-make later ones miss. In a level that may be shared out, they go ahead of the heavy reactions that
-have no deadline, and those still run side by side. In `run` and `replay`, all heavy reactions do.
-
-If you have the cores, `design.start(threads, judge_together: true)` runs those with deadlines side
-by side too. **That gives up the promise that a late reaction takes its fallback.** Their deadlines
-are judged together, just before they start, so if they then have to take turns, one can start late
-with no fallback and no miss. That happens if you ask for more threads than there are free cores, or
-run inside `tasks.isolated`, a worker or a server's request. Start sensor threads with
-`cores.with_threads`, as above, since each thread of `cores.each` holds a core even while it sleeps.
-
-## A dead sensor
+## When a sensor dies
 A sensor with no timeout is never lost. If it dies, every instant waits out the patience, and its
 inputs keep their stale values. So give it a timeout, and react to its loss:
 ```stet fragment
@@ -192,43 +204,32 @@ meter = design.sensor(timeout: 30ms)
 design.connect(meter, hz)
 design.reaction(governor, "play_safe", play_safe(_, _, kw), losses: [hz])
 ```
-**It's lost one timeout after its last reading's stamp,** unless it has another by then, that
-instant included. Before its first reading, that counts from zero. It returns at its next reading's
-stamp. Only accepted readings count, and promises don't, so the bench, service and a replay agree.
+It's lost one timeout after its last reading's stamp, or after zero, unless it has another by then,
+that instant included. It returns at its next reading's stamp. Only accepted readings count, and
+promises don't. Each change is an event, `:lost` or `:returned`.
 
-**A loss reaches each of the sensor's inputs,** after that connection's delay. It has no value,
-leaves `latest` as it was, and sends no command to an actuator. It starts just the reactions that
-list the input in `losses`, which may have values, timers and a deadline too. Such an input has to
-be connected to a sensor with a timeout, or the design is refused as `:never_lost`, once it has no
-loop. `now.is_lost(input)` is true from the loss's arrival until just before the next value's.
-`now.age(input)` is the time since any input's latest value arrived, or none if none has.
+A loss reaches each of the sensor's inputs after that connection's delay. It has no value, leaves
+`latest` as it was, and sends no command to an actuator. It starts just the reactions that list the
+input in `losses`, and a design is refused as `:never_lost` if no loss could reach such an input.
+`now.is_lost(input)` is true from the loss's arrival until the next value's, and `now.age(input)` is
+the time since the latest value arrived, if any has.
 
-**Each loss and return is an event,** `:lost` or `:returned`. In an instant they come after the
-readings and before the misses, in their sensors' order. A replay ignores the recorded ones and
-works them out afresh, so you can try another timeout on a recording, even one from before there
-were any.
+**Deadlines can still be missed until the loss,** since instants wait for the sensor up to one
+timeout after its latest stamp or promise. Say that the patience is 2 ms and the timeout 30 ms, and a
+meter dies after a reading at 10 ms. A governor that runs each millisecond with a deadline of 1.5 ms
+misses those at 11 to 40 ms, whether or not it uses that meter. With a patience of `forever`, a
+silent sensor still stops everything.
 
-**Deadlines can still be missed until the loss.** In service, an instant waits for the sensor as
-usual if it's at most one timeout after that sensor's latest stamp or promise, or after zero if
-there's neither. That includes the loss's own instant, unless the sensor has promised past it. Once
-that timeout and the patience pass in silence, nothing waits for it. Say the patience is 2 ms and
-the timeout 30 ms, and a meter dies after a reading at 10 ms. A governor that runs each millisecond
-with a deadline of 1.5 ms misses those at 11 to 40 ms, and none after, whether or not it uses that
-meter. With a patience of `forever`, a silent sensor still stops everything. Closing doesn't wait
-for a loss.
-
-**A returning sensor's first reading may be refused as `:too_late`,** even within the patience,
-since nothing was waiting for it. If it was within the patience, it counts as a promise through its
-stamp, and instants wait for its sensor up to one timeout after the moment when it came. Every
-reading that's stamped after that moment gets in, while the stamps are at most a timeout apart and
-each comes within the patience. So a meter with any lag within the patience gets back in by itself.
+**A returning sensor's first readings may be `:too_late`,** since nothing was waiting for it. If one
+came within the patience, it counts as a promise, and instants wait for the sensor again. So a meter
+gets back in by itself, if its stamps are at most a timeout apart and its lag is within the patience.
 One that samples every 10 ms and lags by 35 ms may lose its first four readings.
 
-**Closing with a reading stamped ahead can make other sensors lost.** Serving goes on until that
-stamp, and they can send no more, so any whose timeout ends by then is lost, and its loss starts its
-reactions. An orderly shutdown can then sound the alarm.
+**An orderly shutdown can sound the alarm.** Closing doesn't wait for a loss, but it does wait for a
+reading that's stamped ahead. The other sensors can send no more, so any whose timeout ends by then
+is lost, and its loss starts its reactions.
 
-## A meter that has failed
+### Saying that it has failed
 A thread that knows that its meter is dead needn't leave the plant to wait for the timeout:
 ```stet fragment
 if read_hz() is some(value) {
@@ -237,45 +238,36 @@ if read_hz() is some(value) {
   _ = Sensors.inject_failure(meter) catch _ { return }
 }
 ```
-**The sensor is lost at the failure's stamp,** just as if its timeout had ended there. The call
-returns that stamp, which is the present, or the first time after it that's open to the sensor. So a
-promise that the sensor has made puts its failure off. If it's lost already there's no second loss.
-Its next reading has to be stamped after the failure. It returns then, and its timeout counts from
-there.
+The sensor is lost at the stamp that the call returns, unless it's lost already, and it returns with
+a later reading. That stamp is the present, or the first time after it that's open to the sensor, so
+**a promise or a reading that's stamped ahead puts the failure off.** The call is refused as
+`:closed`, as `:no_timeout` if the sensor has none, or as `:too_far_ahead`, whichever applies first.
 
-**A thread can say it each time that a read fails.** Until the sensor sends or promises a later
-stamp, saying it again changes nothing, adds no event, and returns that failure's stamp. Only a
-closed inbox refuses such a repeat.
+A thread can say it each time that a read fails. Until the sensor sends or promises a later stamp, a
+repeat just returns the same stamp, unless the inbox is closed. Nothing waits for the sensor in that
+time, so its next reading may be `:too_late`, as after any loss. **Don't promise the next period
+after a failure,** or instants will wait for it again.
 
-**Nothing waits for it any longer,** until it sends or promises a later stamp. So its first reading
-afterwards may be `:too_late`, even within a timeout of its last one, and it then gets back in as
-after any loss. Don't promise the next period after a failure, or instants will wait for it again. A
-late reading that's stamped no later than the failure starts no wait.
+**A lagging meter may never return if it's said to have failed between its readings,** since each
+new failure ends the wait that its last late reading began. If such a meter only errs now and then,
+keep quiet about those reads, and leave it to its timeout.
 
-**A lagging meter may never return if it's said to have failed between its readings.** Each new
-failure ends the wait that its last late reading began, so the next one is too late as well. If such
-a meter only errs now and then, keep quiet about those reads, and leave it to its timeout.
+Each new failure is a `:failed` event, even if it causes no loss. Keep those in a recording, in order
+with their sensor's readings, since a replay runs them again. On the bench,
+`runtime.inject_failure(meter, at)` queues one for any stamp that a reading could have. There and in
+a replay, a repeat is an event too.
 
-**The call is refused, and changes nothing,** as `:closed`, as `:no_timeout` if the sensor has none,
-or as `:too_far_ahead`, whichever applies first. Closing doesn't drop a failure that was accepted.
-
-**Each new failure is a `:failed` event,** even if it causes no loss. It comes in its sensor's place
-among the losses and returns, just before its own loss. Keep those in a recording, in order with
-their sensor's readings, since a replay runs them again. It refuses one whose sensor has no timeout
-in the design that's replayed. On the bench, `runtime.inject_failure(meter, at)` queues one for any
-stamp that a reading could have. There and in a replay, a repeat is an event too.
-
-## The turbine
+## The demo, and how fast it is
 demo/ has a simulated turbine whose governor diverts spare power into heaters. It runs live for three
-seconds with a thread for each meter. One meter dies, and until it returns the plant plays safe, by
-sounding an alarm and running a little slow. The demo also stalls once to miss some deadlines, and
-replays the recording on 1, 2 and 4 threads. bench/ times the same plant against a loop that calls
-its physics directly.
+seconds, in which a meter dies and returns and some deadlines are missed. It then replays the
+recording on 1, 2 and 4 threads. bench/main.stet times the same plant against a loop that calls its
+physics directly, and bench/station.stet times eight such units, with 16 heaters and two meters each.
 
     stet build demo/main.stet -o tmp/demo && tmp/demo
     stet build bench/main.stet -o tmp/bench && tmp/bench
+    stet build bench/station.stet -o tmp/station && tmp/station light    # or heavy, or live
 
-On a four-core EPYC virtual machine, an instant took:
+On a four-core EPYC virtual machine, dispatch adds 4 to 13 ns to a light reaction. An instant took:
 
 | Heaters | Plain loop | 1 thread | 2 threads | 4 threads |
 |-|-:|-:|-:|-:|
@@ -285,26 +277,12 @@ On a four-core EPYC virtual machine, an instant took:
 | 8 heavy | 17 µs | 18 µs | 12 µs | 8.1 µs |
 | 64 heavy | 140 µs | 140 µs | 77 µs | 44 µs |
 
-So dispatch adds 4 to 13 ns to a light reaction. Light reactions stay on one thread.
-
-Components' states lie side by side in memory. So heavy reactions that keep writing to small states
-can stall each other, and take longer on several threads than on one. To keep the states apart, give
-their type a field such as `padding: [u8; 128] = [0; 128]`.
-
-bench/station.stet has eight such units, with 16 heaters and two meters each.
-
-    stet build bench/station.stet -o tmp/station && tmp/station light    # or heavy, or live
-
-| Use | On the same machine |
+| The station | On the same machine |
 |-|-|
 | An hour with light reactions, run or replayed | 4.5 s on 1 thread or 4, in little more memory than the recording |
+| The same with a timeout on each meter | About 6% more time, and no more memory |
 | A minute with heaters that take 2 µs each | 16.2 s on 1 thread, 8.3 s on 2 and 5.0 s on 4 |
-| Ten seconds on the real clock | Half of the commands within 25 µs of their instant, and 90% within 70 µs. Serving takes 2% of a core. |
-
-Those meters `promise` the time up to their next reading. Otherwise each instant waits out its patience.
-The station also asks its inbox to `batch_reports`, which saves wakeups but needs a quick `emit`.
-`tmp/station light 3600 30` gives each meter a timeout of 30 ms, which takes about 6% more time.
-It takes no more memory, however long the timeout is.
+| Ten seconds on the real clock, with promises and `batch_reports` | Half of the commands within 25 µs of their instant, and 90% within 70 µs, for 2% of a core |
 
 ## What's proved, and what's only tested
 The proofs are about calls that return. They're made for Ints, with any reactions at all, and again
@@ -361,7 +339,7 @@ tested.
 - An inbox hands over all of its readings and failures as it seals a time. It seals no instant
   before its time, or while that instant waits for a sensor that's within its patience, and holds
   none back any longer than it and the earlier ones need. Going by the stamps and promises that are
-  noted, instants wait as "A dead sensor" and "A meter that has failed" say.
+  noted, instants wait as "When a sensor dies" says.
 - An inbox counts each time that it gives a runtime something to queue, run or report. It gives
   nothing to a runtime that shows another count, and nothing then changes.
 - After `emit` fails in `run` or `run_with_deadlines`, the next time due is the last that was run.
