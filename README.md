@@ -285,156 +285,47 @@ On a four-core EPYC virtual machine, dispatch adds 4 to 13 ns to a light reactio
 | Ten seconds on the real clock, with promises and `batch_reports` | Half of the commands within 25 µs of their instant, and 90% within 70 µs, for 2% of a core |
 
 ## What's proved, and what's only tested
-The proofs are about calls that return. They're made for Ints, with any reactions at all, and again
-for the types that demo/, bench/ and test/ use. They assume that a parallel loop gives a plain
-loop's result, and that the inbox is used by one thread at a time, as a locked port ensures.
+The proofs cover the decisions behind each promise. That the whole runtime acts on them, with real
+threads and a real clock, is only tested. The proofs are about calls that return, with any reactions
+at all, for Ints and for the types that demo/, bench/ and test/ use. They assume that a parallel loop
+gives a plain loop's result, and that one thread uses an inbox at a time, as a locked port ensures.
 
-Below, a *signal* is something that happens at an instant, such as a value, a timer or a loss.
-Raising it wakes *jobs*, which are reactions to run, values to delay and events to report. The
-*agenda* holds what's due later. A *share* is the part of a level that one thread runs. A time is
-*sealed* once it may have run, so that nothing more can be stamped at or before it.
+**The same commands on any number of threads.** It's proved that reactions which run side by side
+never feed each other or share a state, and that each of them starts once however they're shared
+out. That the commands come out the same is only tested. Random designs give the events of a slow,
+plain model on 1 to 16 threads, and the station gives those of a plain loop over its physics.
 
-**The same commands on any number of threads.** The promise as a whole is only tested. These parts
-of it are proved:
-- Whether it's shared out or not, each of a level's reactions that's waiting when its turn comes is
-  started once. They come in the same order however the shares are cut, except that one with a
-  deadline may go ahead of those that have none.
-- A reaction looks an input or a timer up in the same way on any thread. What it sets is either
-  raised at once or held back unchanged, and raising a signal wakes just the jobs that wait for it.
-- Nothing in a level feeds anything else in it, and no two of its reactions share a state.
-- On several threads, a level with two heavy reactions is marked to be shared. On one, none is.
+**A reaction runs after its feeders.** It's proved that in an instant, no reaction starts twice or
+before a feeder that runs. That rests on a check, made as each instant runs, that nothing is woken
+out of turn. It's only tested that no reaction that's due is passed over.
 
-It's only tested that no waiting reaction is passed over, that each share is given the right states
-and signals, that what was held back is raised in order, that events are made from the right
-signals, and that the threads really are used.
+**Loops are refused.** It's proved that a design is refused for a loop exactly when it has one with
+no delay, and that the connections shown form such a loop.
 
-**After its feeders, and at most once.**
-- Every reaction has one place in the schedule, in a later level than those of its feeders and its
-  component's earlier reactions. Its job has its own body, component, deadline and fallback.
-- A signal wakes just the reactions that it starts, and its own delays and reports. An output never
-  wakes its own level or an earlier one.
-- In an instant, reactions start level by level, and none starts twice, or before a feeder that
-  runs. The proof has to allow for any reaction's code, so this rests on two checks that are made as
-  each instant runs: that no job is woken after its turn, and none that doesn't exist. It follows a
-  record of starts that's kept beside the one line that calls a reaction.
+**No reading is lost.** It's proved that time never goes back, and that a runtime runs no instant
+twice and leaves nothing queued behind. A reading or a failure is refused only for a reason that's
+given above, or for being out of order, and is otherwise kept with its stamp. Going by the stamps and
+promises that it has noted, an inbox releases each instant just when its time has come and the waits
+for its sensors are over. A replay refuses a recording at the first event that doesn't fit. It's only
+tested that exactly the accepted readings are run when threads race, that a replay gives the same
+events, and that an inbox's events come out just once through failed reports, cancels and retries.
 
-**Loops.** A design is refused for a loop exactly when it has a loop of connections with no delay,
-even one of components that have no reactions, and the connections shown form such a loop. The
-search always ends, and if there's no loop, it finds the earliest level at which each component can
-start. `connect` and `timer` store what they're given. That `reaction` and `set_deadline` do is only
-tested.
+**A dead sensor is noticed.** It's proved that a sensor is marked as lost exactly when it fails or a
+whole timeout passes without a reading, and stays so until its next one. A failure ends the wait for
+its sensor, a repeat changes nothing, and a later reading that's too late but within the patience
+starts a new wait. It's only tested that each loss is reported once and reaches its reactions, that a
+lagging meter really returns, and that the bench, service and a replay agree on losses.
 
-**Time and readings.**
-- A runtime's time never goes back, no instant is run twice, and nothing that's queued is ever at or
-  before a time that has been run.
-- `inject` accepts a reading exactly when its stamp is later than both the sealed time and the last
-  stamp or promise that's noted for its sensor. An inbox also has to be open, and the stamp within
-  its limit and no later than `forever`. The reading is then kept as it came. A refusal changes
-  nothing, except that a reading that's too late but within the patience is a promise, if its sensor
-  has a timeout. Unless it's stamped no later than a failure, each instant in the timeout after the
-  moment when it came then waits for that sensor, if the sensor hasn't ruled it out.
-- At each instant, the agenda gives up just the readings, failures and delayed values that are due,
-  and moves each timer that's due on by its period. That each queue's times rise is checked on every
-  call.
-- An inbox hands over all of its readings and failures as it seals a time. It seals no instant
-  before its time, or while that instant waits for a sensor that's within its patience, and holds
-  none back any longer than it and the earlier ones need. Going by the stamps and promises that are
-  noted, instants wait as "When a sensor dies" says.
-- An inbox counts each time that it gives a runtime something to queue, run or report. It gives
-  nothing to a runtime that shows another count, and nothing then changes.
-- After `emit` fails in `run` or `run_with_deadlines`, the next time due is the last that was run.
-- A replay refuses a recording at the first event that doesn't fit, if there is one. Otherwise it
-  queues each reading and failure for its own stamp, and marks just the recorded misses before each
-  instant.
+**A late reaction takes its fallback.** It's proved that no reaction starts as both its body and its
+fallback, and that the fallback is picked and the miss is marked exactly when it's found to be late.
+Unless deadlines are judged together, it's never left to wait for another thread. It's only tested
+that every deadline is compared with the clock, that what was picked starts next, and that the miss
+is reported.
 
-It's only tested that every reading's stamp and every promise gets noted, that an inbox has the
-patience that you gave it, that its clock is right, and that `inject_now` picks the right stamp.
-It's also only tested that `serve` and `replay` act on all of the above, that the design's timers
-and delays get onto the agenda at the right times, and that what's due raises the right signals.
-So it's only tested that a lagging meter really returns, and that no instant is served twice from
-one inbox, since that rests on `serve` keeping its count and panicking.
+**No command waits for a sleeping server.** It's proved that the server's alarm is set in time for
+its next work, and that any news which needs it sooner rings that alarm. Only a reading that can lead
+to no command may wait, by up to 1 ms, and only with `batch_reports`. It's only tested that `serve`
+really sleeps and wakes by that alarm, and that it notices a cancel between instants.
 
-**Timeouts and failures.** That the bench, service and a replay agree on losses is only tested.
-These parts are proved:
-- `sensor` stores its timeout, and a runtime starts by counting each one from zero.
-- An inbox refuses a failure for the first reason that applies, and nothing then changes. Otherwise
-  it keeps it with the first open stamp from the present on, returns that stamp, and rings the
-  server's alarm. No instant then waits for that sensor, and the waits for the others don't change.
-  The exception is a repeat, for which an open inbox returns the failure's stamp and changes
-  nothing.
-- At each instant, a sensor that has a reading is marked as heard. Any other is marked as lost
-  exactly if it fails then, or a whole timeout has just passed since it was last heard, and it stays
-  so until it's heard. The agenda never passes such a time. Besides the failures that are still to
-  come, it keeps at most one entry for each timeout, however many readings and failures there have
-  been.
-- `connect` gives an input its sensor's loss with the same delay as its values, and gives an
-  actuator none. `is_lost` says whether the input's last loss came after its last value, and `age`
-  how long ago that value came.
-- A design with no loop is refused exactly when a reaction is started by the loss of an input that
-  `connect` gave none, and the first such input is named.
-
-It's only tested that a failure, or marking a sensor as lost or as heard again, raises the right
-signal, and that the right event is made from that. So it's only tested that each loss is reported
-once.
-
-**Deadlines.** No reaction starts as both its body and its fallback. Judging one picks the fallback
-exactly when it's found to be late, and marks the miss exactly then. A reaction with a deadline is
-only put in a share if deadlines are being judged together. Even then, the plan for the shares never
-puts it behind a heavy one, or behind more than 32 light ones. It's only tested that the plan is
-made from the right weights, that every deadline is judged, that `serve` compares it with the clock
-rightly and only judges together when asked, that what was picked is what starts next, and that the
-miss is reported.
-
-**No command waits for a sleeping server.** Between instants, `serve` sets an alarm and sleeps, and
-a sensor's thread can ring that alarm early. The promise as a whole is only tested. These parts of
-it are proved:
-- A reading is *quiet* if its report may wait. That's only so if `batch_reports` was asked for, and
-  its sensor starts no reaction and has no delay or actuator, and no timeout under 1 ms.
-- The alarm is set for no later than the next work, or 1 ms after a quiet reading. If that's waiting
-  for sensors, it may be set for as late as the end of that wait instead. The last of them to answer
-  then rings it, if it hasn't rung already.
-- Any news that would need the server sooner rings the alarm. That includes what comes while it's
-  busy, and the inbox's closing. The sleep that's worked out from an alarm doesn't go past it, even
-  if a long one lasts a millisecond and half a percent more than was asked.
-
-It's only tested that `serve` sleeps by that alarm, that ringing it really wakes the server, and
-that a cancel is noticed between instants.
-
-**The tests** cover the whole of each rule:
-- Random networks, with and without timeouts and failures, give the same events as a slow, plain
-  model, and the same on 1 to 16 threads. They run in order in the tests, and on real threads in
-  test/threads.stet. test/parallel.stet checks that other threads take their share, even beside
-  sleeping sensor threads.
-- With racing sensor threads, exactly the accepted readings and failures are run, and a replay gives
-  the same events. That's simulated in the tests, and real in test/sensors.stet.
-- In simulation, however sensors with timeouts speak, fail and fall silent, no reading is shut out
-  that's within the patience and within a timeout of its sensor's last one, unless that sensor has
-  failed since. No event waits longer than it has to, and the bench gives the same events.
-- In simulation, a meter with any lags within the patience returns. test/recovery.stet tries one on
-  the real clock, after three million repeats of a failure.
-- Whichever copies of a runtime serve an inbox, through failed reports and time limits, its events
-  come out just once, and the runtime that last served it never panics. A canceled task can finish
-  as shown above.
-- Whatever stamps a sensor sends, it's heard again a second later, and `serve` returns within a
-  second of the close.
-- Each handle of one generated design is tried in another, in every call that takes it. Just those
-  that fit are accepted, on one thread or two.
-- The station gives the same events as a plain loop over its physics. test/station.sh runs its whole
-  hour.
-- In simulation, each command goes out as soon as its instant may run and the server is free,
-  whenever the sensors speak. test/punctual.stet looks at fractions of a millisecond on the real
-  clock, after short sleeps and long ones.
-- A late reaction takes its fallback instead of its body, and the miss is reported. That includes
-  one that's late because of the reactions ahead of it in its level, in test/overrun.stet, and with
-  too few cores, in test/crowded.stet. In generated levels, no reaction starts between another's
-  judging and its start.
-
-**Checked at run time,** by a panic, besides the checks above: each handle fits the design, a
-reaction uses only its own component's ports and timers, it has something to start it, and no delay,
-period, timeout, deadline or limit is out of range. It's proved that the tables which a reaction's
-handles are checked against agree with the design, and that `get`, `latest`, `age`, `is_lost`, `set`
-and `is_due` each make the check. It's only tested that a reaction is given those tables, and that
-other calls check.
-
-This isn't a hard real-time system. The operating system can make any reaction late, which is what
-deadlines are for, and readings pile up in memory if the reactions can't keep up.
+**Misuse is checked at run time,** by a panic. That covers a handle that doesn't fit, a reaction
+with nothing to start it, and a delay, period, timeout, deadline or limit that's out of range.
