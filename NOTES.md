@@ -15,7 +15,8 @@ None.
    That includes one that other reactions have made late, however few cores are free, unless the
    caller asked for deadlines to be judged together.
 5. Waiting shuts out no sensor that keeps up, and ends for one that's dead. A reading or a failure
-   is either handled at its own stamp or refused, and is never dropped or moved in silence.
+   is either handled at its own stamp or refused, and is never dropped or moved in silence, so long
+   as its inbox is served to the end.
    - A reading that comes within the patience is never too late if it's stamped within a timeout of
      its sensor's last one, unless that sensor has been said to have failed since.
    - A silent sensor with a timeout stops holding instants up once that timeout and the patience
@@ -45,8 +46,8 @@ None.
 - An input or an actuator takes one connection. One with none is allowed, and never has a value.
 - An instant's events come out together, after all of its reactions. So a slow log doesn't make those
   late, but a slow reaction delays the others' commands, even if they met their deadlines.
-- Its readings come first, then its failures, losses and returns, then its misses and then its
-  commands. The first two groups go by sensor, and a failure comes just before its own loss.
+- An instant's readings come first, then its failures, losses and returns, then its misses and then
+  its commands. The first two groups go by sensor, and a failure comes just before its own loss.
 - A controller that has fallen behind runs every instant that it owes, and skips no timer.
 - An old reading whose instant is still open is run, even after the patience, and only a deadline
   shows that it's stale. It brings a lost or failed sensor back too.

@@ -175,8 +175,9 @@ never later than `forever`. Otherwise it's refused as `:too_far_ahead`, even if 
 the first that's open to its sensor. Promises, the bench and a replay have no such limit.
 
 ### Stopping and going on
-**An inbox stays open when `serve` returns,** whether it reached `through` or failed. Go on with
-that inbox, or `close` it and serve it to the end. Otherwise all that it holds is lost.
+**An inbox stays open when `serve` returns,** whether it reached `through` or failed, and goes on
+accepting readings. Go on with that inbox, or `close` it and serve it to the end. Otherwise all that
+it holds is lost.
 
 **Go on with the runtime that last served the inbox,** or a copy that was made of it since. If a
 runtime has missed any of what was served from that inbox, `serve` panics before it runs or reports
@@ -290,10 +291,11 @@ threads and a real clock, is only tested. The proofs are about calls that return
 at all, for Ints and for the types that demo/, bench/ and test/ use. They assume that a parallel loop
 gives a plain loop's result, and that one thread uses an inbox at a time, as a locked port ensures.
 
-**The same commands on any number of threads.** It's proved that reactions which run side by side
-never feed each other or share a state, and that each of them starts once however they're shared
-out. That the commands come out the same is only tested. Random designs give the events of a slow,
-plain model on 1 to 16 threads, and the station gives those of a plain loop over its physics.
+**The same commands on any number of threads.** It's proved that reactions which may run side by
+side belong to different components and don't feed each other, and that each of them starts once
+however they're shared out. That the commands come out the same is only tested. Random designs give
+the events of a slow, plain model on 1 to 16 threads, and the station gives those of a plain loop
+over its physics.
 
 **A reaction runs after its feeders.** It's proved that in an instant, no reaction starts twice or
 before a feeder that runs. That rests on a check, made as each instant runs, that nothing is woken
@@ -304,11 +306,12 @@ no delay, and that the connections shown form such a loop.
 
 **No reading is lost.** It's proved that time never goes back, and that a runtime runs no instant
 twice and leaves nothing queued behind. A reading or a failure is refused only for a reason that's
-given above, or for being out of order, and is otherwise kept with its stamp. Going by the stamps and
-promises that it has noted, an inbox releases each instant just when its time has come and the waits
-for its sensors are over. A replay refuses a recording at the first event that doesn't fit. It's only
-tested that exactly the accepted readings are run when threads race, that a replay gives the same
-events, and that an inbox's events come out just once through failed reports, cancels and retries.
+given above, or for being out of order, and is otherwise kept with its stamp. Going by the stamps
+and promises that it has noted, an inbox releases each instant just when its time has come and the
+waits for its sensors are over. A replay refuses a recording at the first event that doesn't fit.
+It's only tested that every promise is noted, that exactly the accepted readings are run when
+threads race, that a replay gives the same events, and that an inbox's events come out just once
+through failed reports, cancels and retries.
 
 **A dead sensor is noticed.** It's proved that a sensor is marked as lost exactly when it fails or a
 whole timeout passes without a reading, and stays so until its next one. A failure ends the wait for
@@ -318,14 +321,15 @@ lagging meter really returns, and that the bench, service and a replay agree on 
 
 **A late reaction takes its fallback.** It's proved that no reaction starts as both its body and its
 fallback, and that the fallback is picked and the miss is marked exactly when it's found to be late.
-Unless deadlines are judged together, it's never left to wait for another thread. It's only tested
-that every deadline is compared with the clock, that what was picked starts next, and that the miss
-is reported.
+Unless deadlines are judged together, a reaction that has one is never handed to another thread.
+It's only tested that every deadline is compared with the clock, that what was picked starts next,
+and that the miss is reported.
 
 **No command waits for a sleeping server.** It's proved that the server's alarm is set in time for
-its next work, and that any news which needs it sooner rings that alarm. Only a reading that can lead
-to no command may wait, by up to 1 ms, and only with `batch_reports`. It's only tested that `serve`
-really sleeps and wakes by that alarm, and that it notices a cancel between instants.
+its next work, and that any news which needs it sooner rings that alarm. Only the report of a
+reading that starts no reaction and isn't passed on may wait, by up to 1 ms, and only with
+`batch_reports`. It's only tested that `serve` really sleeps and wakes by that alarm, and that it
+notices a cancel between instants.
 
 **Misuse is checked at run time,** by a panic. That covers a handle that doesn't fit, a reaction
 with nothing to start it, and a delay, period, timeout, deadline or limit that's out of range.
