@@ -104,7 +104,6 @@ inline fn Schedule.run_alone(
 ) {
   claim started == old started + [turn_of(@jobs, job)]
 
-  proof one_turn(@jobs, job)
   run_jobs(@jobs, job, 1, edit states, 0, edit now, edit started)
 }
 
